@@ -1,0 +1,37 @@
+// The command: it reads the photo and saves the results. The other modules use no files.
+import cli
+import io
+import ./netpbm
+import ./picture { Picture }
+
+// Removes the grain from a photo, which is a binary PGM or PPM file.
+data Options {
+  photo: cli.File,    // the grainy photo
+  cleaned: cli.File,  // where to save the result
+}
+
+Options is cli.Cli { photo as "PHOTO", cleaned as "CLEANED" }
+
+fn save(file: cli.File, picture: Picture) {
+  io.save_with(file.path(), add => {
+    add(netpbm.header(picture))
+    add(picture.samples)
+  })
+}
+
+fn run(options: Options) {
+  photo = netpbm.decode(io.read(options.photo.path()))
+  save(options.cleaned, photo)
+}
+
+fn main() -> u8 {
+  options = cli.read<Options>("degrain") catch e { return cli.report(e) }
+  run(options) catch e {
+    return match e {
+      netpbm.Problem(problem) => io.report(1, "degrain: {options.photo}: {problem.message}")
+      io.Error(failure) => io.report(1, "degrain: {failure}")
+    }
+  }
+
+  0
+}

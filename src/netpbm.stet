@@ -1,0 +1,80 @@
+// Reads and writes binary PGM (gray) and PPM (color) files with 8 bits a sample.
+//
+// A file has "P5" or "P6", and then its width, height and largest sample in decimal. White space
+// and # comments separate those. One byte of white space follows, and then the samples.
+
+must not panic
+
+import ./picture { Channels, Picture, Side }
+
+pub table Problem | message: LogLine {
+  wrong_format    | "it isn't a binary PGM or PPM picture"
+  bad_header      | "its header is damaged"
+  no_pixels       | "it has no pixels"
+  wrong_depth     | "its samples don't run from 0 to 255"
+  truncated       | "it ends before its last pixel"
+  trailing_bytes  | "it has more data after its last pixel"
+}
+
+pub fn decode(file: [u8]) -> Picture fails Problem {
+  // The samples are the end of the file, so a header can't ask for more memory than the file fills.
+  claim if succeeds {
+    result.samples.size < file.size and result.samples == file[file.size - result.samples.size..]
+  }
+
+  channels: Channels = match file {
+    ['P', '5', ..] => 1
+    ['P', '6', ..] => 3
+    else => fail :wrong_format
+  }
+
+  (width, after_width) = read_number(file[2..])
+  (height, after_height) = read_number(after_width)
+  (largest_sample, after_header) = read_number(after_height)
+  if not (after_header.first() is some(byte) and byte.is_space()) { fail :bad_header }
+  if width == 0 or height == 0 { fail :no_pixels }
+  if largest_sample != 255 { fail :wrong_depth }
+
+  samples = after_header[1..]
+  pixels = width.checked_mul(height) else fail :truncated
+  size = pixels.checked_mul(channels) else fail :truncated
+  if samples.size < size { fail :truncated }
+  if samples.size > size { fail :trailing_bytes }
+  Picture { width, height, channels, samples: copy samples }
+}
+
+// Returns what goes before the picture's samples in its file.
+pub fn header(picture: Picture) -> Text {
+  magic = if picture.channels == 1 { "P5" } else { "P6" }
+  "{magic}\n{picture.width} {picture.height}\n255\n"
+}
+
+// Reads a separator and a number, and returns the number with the bytes that follow it.
+fn read_number(bytes: [u8]) -> (Size, [u8]) fails Problem {
+  claim if succeeds {
+    result.1.size <= bytes.size and result.1 == bytes[bytes.size - result.1.size..]
+  }
+
+  start = separator_size(bytes)
+  if start == 0 { fail :bad_header }
+
+  end = bytes.skip(start, digits)
+  number = bytes[start..end].parse_digits(10) else fail :bad_header
+  (Size.of(number) else fail :bad_header, bytes[end..])
+}
+
+const digits = ascii_set("0123456789")
+
+// Counts the white space and comments at the start of the bytes.
+fn separator_size(bytes: [u8]) -> Size {
+  claim result <= bytes.size
+
+  var is_in_comment = false
+  for at, byte in bytes {
+    if byte == '#' { is_in_comment = true }
+    if byte is '\n' | '\r' { is_in_comment = false }
+    if not is_in_comment and not byte.is_space() { return at }
+  }
+
+  bytes.size
+}

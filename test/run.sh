@@ -1,0 +1,22 @@
+#!/bin/sh
+# Tests the files and exit codes of the built program, $PROGRAM. It runs in an empty folder.
+set -eu
+
+# Runs the program, saves what it prints in the files out and err, and checks its exit code.
+expect_exit() {
+  expected_code=$1
+  shift
+  code=0
+  "$PROGRAM" "$@" > out 2> err || code=$?
+  if [ "$code" != "$expected_code" ]; then
+    echo "$*: expected exit code $expected_code, but got $code: $(cat err)"
+    exit 1
+  fi
+}
+
+printf 'P5\n2 1\n255\nab' > photo.pgm
+expect_exit 0 photo.pgm cleaned.pgm
+cmp photo.pgm cleaned.pgm
+
+expect_exit 1 missing.pgm cleaned.pgm
+expect_exit 2 photo.pgm
