@@ -1,0 +1,47 @@
+// Pictures for the other tests.
+import random
+import ./picture { Channels, Picture, Side }
+
+// `level` is given x, y and the channel.
+pub fn painted(
+  width: Side,
+  height: Side,
+  channels: Channels,
+  level: fn(Int, Int, Int) -> Int,
+) -> Picture {
+  var samples = List<u8>()
+  for y in 0..height {
+    for x in 0..width {
+      for channel in 0..channels { samples.push(u8(level(x, y, channel))) }
+    }
+  }
+
+  Picture { width, height, channels, samples }
+}
+
+// Adds Gaussian grain. `grain` is given a sample's level and channel, and returns the average
+// difference that two such samples should have.
+pub fn with_grain(picture: Picture, seed: Int, grain: fn(Int, Int) -> F64) -> Picture {
+  difference_per_deviation = 1.128
+  var rng = random.new(seed), grainy = copy picture
+  for i, level in picture.samples {
+    deviation = grain(level, i % picture.channels) / difference_per_deviation
+    noisy = F64(level) + rng.normal() * deviation
+    grainy.samples[i] = u8(noisy.round().to_int_clamped(0, 255))
+  }
+
+  grainy
+}
+
+// These have fine detail that's 40 levels deep, around a level of 100.
+pub type Texture = upright_hair | slanted_hair | weave
+
+pub fn Texture.level(self, x: Int, y: Int) -> Int {
+  is_light = match self {
+    :upright_hair => x % 5 < 2
+    :slanted_hair => (x + 2 * y) % 7 < 3
+    :weave => (x / 2 + y / 2) % 2 == 0
+  }
+
+  if is_light { 120 } else { 80 }
+}
