@@ -2,6 +2,7 @@
 import cli
 import io
 import ./netpbm
+import ./noise
 import ./picture { Picture }
 
 // Removes the grain from a photo, which is a binary PGM or PPM file.
@@ -21,7 +22,9 @@ fn save(file: cli.File, picture: Picture) {
 
 fn run(options: Options) {
   photo = netpbm.decode(io.read(options.photo.path()))
+  curves = noise.measure(photo)
   save(options.cleaned, photo)
+  io.write_stdout(noise.report(curves))
 }
 
 fn main() -> u8 {

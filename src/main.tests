@@ -14,7 +14,7 @@ fn with_tool(scene: fn()) {
 
 test "a photo is read and saved" with scenarios {
   with_tool(() => {
-    expect run_command("tiny out") == CommandResult {}
+    expect run_command("tiny out") == CommandResult { stdout: "No grain was found.\n" }
     expect read_file("out") == tiny_photo
   })
 }

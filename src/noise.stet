@@ -1,0 +1,86 @@
+// Learns how strong a picture's grain is at each brightness, channel by channel.
+import ./flat { Grain, Reading, grain_per_level }
+import ./picture { Picture }
+
+const band_width = 16
+const band_count = 256 / band_width
+
+// Fewer flat patches than this may be a chance bit of texture.
+const min_patches = 3
+
+// The grain at one brightness.
+pub data Point { brightness: u8, grain: Grain }
+
+// A channel's grain, with a point for each band of brightness that had enough flat patches.
+pub data Curve { points: List<Point> }
+  where every i in 1..points.size { points[i - 1].brightness < points[i].brightness }
+
+// Returns a curve for each channel.
+pub fn measure(picture: Picture) -> List<Curve> {
+  readings = flat.readings(picture)
+  List.filled_by(picture.channels, channel => fit(readings.filter(each => each.channel == channel)))
+}
+
+fn fit(readings: [Reading]) -> Curve {
+  var points = List<Point>()
+  for band in 0..band_count {
+    var in_band = readings.filter(reading => reading.brightness / band_width == band)
+    if in_band.size < min_patches { continue }
+
+    // Faint detail that passed as flat can only add to a reading, so this takes the lower quartile.
+    in_band.sort_by_int(reading => reading.grain)
+    brightness = u8(in_band.sum(reading => Int(reading.brightness)) / in_band.size)
+    points.push(Point { brightness, grain: in_band[in_band.size / 4].grain })
+  }
+
+  Curve { points }
+}
+
+// The curve is straight between its points, and level beyond them. With no points there's no sign
+// of any grain.
+pub fn Curve.grain_at(self, level: u8) -> Grain {
+  // No brightness is taken to be grainier than something that was measured.
+  claim result == 0 or any point in @points { result <= point.grain }
+
+  above = @points.find_where(point => point.brightness > level) else {
+    return @points.last()?.grain else 0
+  }
+
+  high = @points[above]
+  if above == 0 { return high.grain }
+
+  low = @points[above - 1]
+  from_low = Int(level) - low.brightness
+  to_high = Int(high.brightness) - level
+  (low.grain * to_high + high.grain * from_low) / (from_low + to_high)
+}
+
+// Returns a table with a row for each band in which any channel was measured.
+pub fn report(curves: [Curve]) -> Text {
+  if curves.all(curve => curve.points.is_empty()) { return "No grain was found.\n" }
+
+  column_width = 7
+  var text = "brightness"
+  names: List<Str> = if curves.size == 1 { ["gray"] } else { ["red", "green", "blue"] }
+  for name in names { text.add(name.pad_start(column_width)) }
+  text.push('\n')
+
+  for band in 0..band_count {
+    grains = curves.map(curve => curve.grain_in(band))
+    if grains.all(grain => grain is none) { continue }
+
+    text.add("{band * band_width}-{(band + 1) * band_width - 1}".pad_start("brightness".size))
+    for grain in grains {
+      cell = if grain is some(n) { (F64(n) / F64(grain_per_level)).to_fixed(1) } else { "-" }
+      text.add(cell.pad_start(column_width))
+    }
+
+    text.push('\n')
+  }
+
+  text
+}
+
+fn Curve.grain_in(self, band: Int) -> Grain? {
+  @points.first_where(point => point.brightness / band_width == band)?.grain
+}

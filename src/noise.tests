@@ -1,0 +1,58 @@
+import ./scenes { Texture, painted, with_grain }
+
+fn is_near(measured: Grain, levels: F64) -> Bool {
+  (F64(measured) / 256.0 / levels - 1.0).abs() < 0.12
+}
+
+test "shadows and highlights each get their own grain, in each channel" {
+  true_grain = [[3.0, 9.0], [6.0, 12.0], [10.0, 4.0]]
+  clean = painted(84, 52, 3, (x, _, _) => if x < 42 { 40 } else { 200 })
+  curves = measure(with_grain(clean, 1, (level, channel) => true_grain[channel][level / 128]))
+  for channel, curve in curves {
+    expect is_near(curve.grain_at(40), true_grain[channel][0])
+    expect is_near(curve.grain_at(200), true_grain[channel][1])
+  }
+
+  expect curves.size == 3
+}
+
+test "a picture that's mostly hair or fabric is measured on the little that's flat" {
+  texture = each(Texture.all)
+  clean = painted(100, 68, 1, (x, y, _) => if x < 20 { 100 } else { texture.level(x, y) })
+  expect is_near(measure(with_grain(clean, 2, (_, _) => 6.0))[0].grain_at(100), 6.0)
+}
+
+test "a wide black border doesn't hide the grain in the shadows" {
+  clean = painted(68, 68, 1, (_, y, _) => if y < 48 { 0 } else { 12 })
+  grainy = with_grain(clean, 3, (level, _) => if level == 0 { 0.0 } else { 4.0 })
+  expect is_near(measure(grainy)[0].grain_at(12), 4.0)
+}
+
+test "a band takes its lower quartile, and needs three patches" {
+  samples: List<(u8, Grain)> = [(16, 900), (31, 100), (20, 200), (21, 800), (32, 5), (47, 5)]
+  readings = samples.map(((brightness, grain)) => Reading { channel: 0, brightness, grain })
+  expect fit(readings).points == [Point { brightness: 22, grain: 200 }]
+  expect fit(readings[..3]).points == [Point { brightness: 22, grain: 100 }]
+}
+
+fn two_points() -> Curve {
+  Curve { points: [Point { brightness: 20, grain: 1024 }, Point { brightness: 120, grain: 2624 }] }
+}
+
+test "a curve joins its points, and is level beyond them" {
+  levels: List<u8> = [0, 20, 45, 120, 255]
+  expect levels.map(level => two_points().grain_at(level)) == [1024, 1024, 1424, 2624, 2624]
+  expect Curve { points: [] }.grain_at(100) == 0
+}
+
+test "the report has a row for each band that was measured" {
+  unmeasured = Curve { points: [] }
+  shadows = Curve { points: [Point { brightness: 31, grain: 384 }] }
+  expect report([unmeasured]) == "No grain was found.\n"
+  expect report([shadows]) == "brightness   gray\n     16-31    1.5\n"
+  expect report([two_points(), unmeasured, shadows]).lines() == [
+    "brightness    red  green   blue",
+    "     16-31    4.0      -    1.5",
+    "   112-127   10.3      -      -",
+  ]
+}
