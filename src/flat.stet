@@ -4,7 +4,7 @@
 // they lie and however far apart they are. That isn't so of an edge, a slope, hair or a weave. The
 // test compares the patch with itself, so it needs no guess at how strong the grain is.
 import parallel
-import ./picture { Picture }
+import ./picture { Channels, Picture }
 
 const patch_side = 16
 const patch_area = patch_side * patch_side
@@ -36,58 +36,78 @@ const reach = 4
 // How much more one kind of pair may differ than another. Pure grain seldom comes to 25%.
 const max_spread_percent = 30
 
-// Cuts the picture into squares, and returns the readings of those that are flat.
+// A patch that's flat in every channel has a reading for each channel that has any grain.
+type Patch = flat(List<Reading>) | detailed
+
+// Cuts the picture into square patches, and returns the readings of those in a flat area.
 pub fn readings(picture: Picture) -> List<Reading> {
-  rows =
-    parallel.filled_by(patches_along(picture.height), i => row_readings(picture, i * patch_side))
-  rows.join([])
-}
-
-fn patches_along(side: Size) -> Size { max(side - reach, 0) / patch_side }
-
-fn row_readings(picture: Picture, top: Size) -> List<Reading> {
-  channels = picture.channels
-  patches = patches_along(picture.width)
-  if patches == 0 { return [] }
-
-  // Each of these lists has a sum for each column of samples in this row of patches.
-  columns = patches * patch_side * channels
-  var levels = List.filled(columns, u16(0))
-  var differences = List.filled(pairs.size, levels)
-  for y in top..top + patch_side {
-    add_levels(edit levels, picture.row(y)[..columns])
-    for i, ((x1, y1), (x2, y2)) in pairs {
-      first = picture.row(y + y1)[x1 * channels..]
-      second = picture.row(y + y2)[x2 * channels..]
-      add_differences(edit differences[i], first[..columns], second[..columns])
-    }
-  }
-
+  rows = parallel.filled_by(patches_along(picture.height), i => patch_row(picture, i * patch_side))
   var found = List<Reading>()
-  for patch in 0..patches {
-    // A patch only counts if it's flat in every channel.
-    start = found.size
-    for channel in 0..channels {
-      first_column = patch * patch_side * channels + channel
-      var totals = [0; pairs.size]
-      for i in 0..pairs.size {
-        totals[i] = patch_total(differences[i], first_column, channels)
-      }
-
-      if not is_flat(totals) {
-        found.truncate(start)
-        break
-      }
-
-      // A black border or a blown highlight has no grain, and says nothing about the rest.
-      grain = totals.sum() * grain_per_level / (pairs.size * patch_area)
-      if grain == 0 { continue }
-      brightness = u8(patch_total(levels, first_column, channels) / patch_area)
-      found.push(Reading { channel, brightness, grain })
+  for y, row in rows {
+    for x, patch in row {
+      if patch is :flat(own) and is_in_flat_area(rows, x, y) { found.extend(own) }
     }
   }
 
   found
+}
+
+fn patches_along(side: Size) -> Size { max(side - reach, 0) / patch_side }
+
+// Tangled hair runs every way, so here and there a patch of it passes as flat. A whole square of
+// four patches hardly ever does.
+fn is_in_flat_area(rows: [List<Patch>], x: Int, y: Int) -> Bool {
+  [(-1, -1), (1, -1), (-1, 1), (1, 1)].any(((dx, dy)) => {
+    is_flat_at(rows, x + dx, y) and is_flat_at(rows, x, y + dy) and is_flat_at(rows, x + dx, y + dy)
+  })
+}
+
+fn is_flat_at(rows: [List<Patch>], x: Int, y: Int) -> Bool {
+  rows.get(y) is some(row) and row.get(x) is some(:flat(_))
+}
+
+// Sums down each column of samples in a row of patches. `differences` has a list for each pair.
+type ColumnSums { levels: List<u16>, differences: List<List<u16>> }
+
+fn patch_row(picture: Picture, top: Size) -> List<Patch> {
+  channels = picture.channels
+  patches = patches_along(picture.width)
+  if patches == 0 { return [] }
+
+  columns = patches * patch_side * channels
+  zeros = List.filled(columns, u16(0))
+  var sums = ColumnSums { levels: zeros, differences: List.filled(pairs.size, zeros) }
+  for y in top..top + patch_side {
+    add_levels(edit sums.levels, picture.row(y)[..columns])
+    for i, ((x1, y1), (x2, y2)) in pairs {
+      first = picture.row(y + y1)[x1 * channels..]
+      second = picture.row(y + y2)[x2 * channels..]
+      add_differences(edit sums.differences[i], first[..columns], second[..columns])
+    }
+  }
+
+  List.filled_by(patches, i => sums.patch(i * patch_side, channels))
+}
+
+fn ColumnSums.patch(self, left: Size, channels: Channels) -> Patch {
+  var found = List<Reading>()
+  for channel in 0..channels {
+    first_column = left * channels + channel
+    var totals = [0; pairs.size]
+    for i in 0..pairs.size {
+      totals[i] = patch_total(@differences[i], first_column, channels)
+    }
+
+    if not is_flat(totals) { return :detailed }
+
+    // A black border or a blown highlight has no grain, and says nothing about the rest.
+    grain = totals.sum() * grain_per_level / (pairs.size * patch_area)
+    if grain == 0 { continue }
+    brightness = u8(patch_total(@levels, first_column, channels) / patch_area)
+    found.push(Reading { channel, brightness, grain })
+  }
+
+  :flat(found)
 }
 
 fn is_flat(totals: [Int]) -> Bool {

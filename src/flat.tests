@@ -3,7 +3,7 @@ import ./scenes { Texture, painted, with_grain }
 test "a reading, worked by hand" {
   // One sample is 64 above the rest. It's in 2 pairs of each kind, so the 256 pairs of a kind
   // differ by half a level on average.
-  picture = painted(20, 20, 1, (x, y, _) => if x == 8 and y == 8 { 164 } else { 100 })
+  picture = painted(36, 36, 1, (x, y, _) => if x == 8 and y == 8 { 164 } else { 100 })
   expect readings(picture) == [Reading { channel: 0, brightness: 100, grain: 128 }]
 }
 
@@ -22,15 +22,25 @@ test "hair and fabric aren't flat" {
   expect readings(with_grain(clean, 2, (_, _) => 8.0)) == []
 }
 
+test "flat patches only count in a square of four" {
+  // Three patches of the square are flat, and the fourth has a weave in its middle.
+  (left, top) = each((4, 4), (20, 4), (4, 20), (20, 20))
+  clean = painted(36, 36, 1, (x, y, _) => {
+    if left <= x < left + 12 and top <= y < top + 12 { Texture.weave.level(x, y) } else { 100 }
+  })
+
+  expect readings(with_grain(clean, 7, (_, _) => 8.0)) == []
+}
+
 test "an edge or a steep slope isn't flat" {
-  edge = painted(20, 20, 1, (x, _, _) => if x < 9 { 60 } else { 140 })
-  slope = painted(20, 20, 1, (_, y, _) => 60 + 4 * y)
+  edge = painted(36, 36, 1, (x, _, _) => if x < 9 or x >= 25 { 60 } else { 140 })
+  slope = painted(36, 36, 1, (_, y, _) => 60 + 4 * y)
   expect readings(with_grain(each(edge, slope), 3, (_, _) => 8.0)) == []
 }
 
 test "detail in one channel rules out the whole patch" {
   detailed = each(0..3)
-  clean = painted(20, 20, 3, (x, y, channel) => {
+  clean = painted(36, 36, 3, (x, y, channel) => {
     if channel == detailed { Texture.weave.level(x, y) } else { 100 }
   })
 
@@ -38,12 +48,12 @@ test "detail in one channel rules out the whole patch" {
 }
 
 test "a channel with no grain gives no reading" {
-  clean = painted(20, 20, 3, (_, _, channel) => if channel == 1 { 255 } else { 100 })
+  clean = painted(36, 36, 3, (_, _, channel) => if channel == 1 { 255 } else { 100 })
   found = readings(with_grain(clean, 5, (_, channel) => if channel == 1 { 0.0 } else { 8.0 }))
-  expect found.map(reading => reading.channel) == [0, 2]
+  expect found.map(reading => reading.channel) == [0, 2, 0, 2, 0, 2, 0, 2]
 }
 
-test "a picture that's too small for a patch gives no reading" {
-  (width, height) = each((1, 1), (19, 40), (40, 19), (1, 40))
+test "a picture that's too small for four patches gives no reading" {
+  (width, height) = each((1, 1), (19, 40), (40, 19), (35, 40), (40, 35), (1, 40))
   expect readings(with_grain(painted(width, height, 3, (_, _, _) => 100), 6, (_, _) => 8.0)) == []
 }

@@ -18,12 +18,12 @@ test "shadows and highlights each get their own grain, in each channel" {
 
 test "a picture that's mostly hair or fabric is measured on the little that's flat" {
   texture = each(Texture.all)
-  clean = painted(100, 68, 1, (x, y, _) => if x < 20 { 100 } else { texture.level(x, y) })
+  clean = painted(180, 52, 1, (x, y, _) => if x < 36 { 100 } else { texture.level(x, y) })
   expect is_near(measure(with_grain(clean, 2, (_, _) => 6.0))[0].grain_at(100), 6.0)
 }
 
 test "a wide black border doesn't hide the grain in the shadows" {
-  clean = painted(68, 68, 1, (_, y, _) => if y < 48 { 0 } else { 12 })
+  clean = painted(52, 132, 1, (_, y, _) => if y < 96 { 0 } else { 12 })
   grainy = with_grain(clean, 3, (level, _) => if level == 0 { 0.0 } else { 4.0 })
   expect is_near(measure(grainy)[0].grain_at(12), 4.0)
 }
