@@ -1,9 +1,11 @@
 // The command: it reads the photo and saves the results. The other modules use no files.
 import cli
 import io
+import ./matching
 import ./netpbm
 import ./noise
 import ./picture { Picture }
+import ./plain
 
 // Removes the grain from a photo, which is a binary PGM or PPM file.
 data Options {
@@ -23,7 +25,8 @@ fn save(file: cli.File, picture: Picture) {
 fn run(options: Options) {
   photo = netpbm.decode(io.read(options.photo.path()))
   curves = noise.measure(photo)
-  save(options.cleaned, photo)
+  cleaned = plain.denoise(photo, matching.tolerances(curves))
+  save(options.cleaned, cleaned)
   io.write_stdout(noise.report(curves))
 }
 

@@ -15,3 +15,27 @@ pub fn Picture.row(self, y: Size) -> [u8] {
   row_size = @width * @channels
   @samples[y * row_size..(y + 1) * row_size]
 }
+
+// Returns the position that stands in for `at`, as if each edge of the picture were a mirror.
+// Repeating the edge instead would count its grain many times over. The clamp is for a picture so
+// small that the reflection passes its other edge.
+pub fn mirrored(at: Int, side: Side) -> Size {
+  require at > Int.min_value()
+  claim result < side
+
+  // Mirroring never brings in anything from further away.
+  claim every inside in 0..side { (result - inside).abs() <= (at - inside).abs() }
+
+  last = side - 1
+  reflected = if at < 0 { -at } else if at > last { last - (at - last) } else { at }
+  reflected.clamp(0, last)
+}
+
+test mirrored {
+  -2, 5 => 2
+  0, 5  => 0
+  4, 5  => 4
+  6, 5  => 2
+  -3, 2 => 1
+  4, 2  => 0
+}

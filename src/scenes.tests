@@ -1,5 +1,6 @@
 // Pictures for the other tests.
 import random
+import ./matching { Tolerances }
 import ./picture { Channels, Picture, Side }
 
 // `level` is given x, y and the channel.
@@ -45,3 +46,6 @@ pub fn Texture.level(self, x: Int, y: Int) -> Int {
 
   if is_light { 120 } else { 80 }
 }
+
+// Tolerates the same difference, in levels, at every brightness.
+pub fn even_tolerances(levels: u8) -> Tolerances { [[u16(levels) * 8; 256]; 3] }

@@ -1,0 +1,44 @@
+// The terms on which patches are matched, for both the plain filter and the fast one.
+import ./flat { grain_per_level }
+import ./noise { Curve }
+
+// A pixel's search area is 11 by 11, and its patch is 3 by 3. Larger patches find fewer matches in
+// hair and fabric.
+pub const search_radius = 5
+pub const patch_radius = 1
+
+// The distance between two patches is the sum of their samples' differences.
+pub const max_distance = (2 * patch_radius + 1).pow(2) * 3 * 255
+
+// A patch's noise limit, which is the greatest distance at which another patch can still count.
+pub type Limit = Int where 0 <= it <= max_distance
+
+// A pixel gives itself this weight, and no neighbor more.
+pub const max_weight = 31
+
+// What one sample adds to its patch's noise limit, in eighths of a level.
+pub const tolerance_per_level = 8
+const max_tolerance = 255 * tolerance_per_level
+pub type Tolerance = u16 where it <= max_tolerance
+
+// A tolerance for each channel and level. A gray picture only uses the first channel's.
+pub type Tolerances = [[Tolerance; 256]; 3]
+
+// Two patches of the same thing differ by the grain on average, and seldom by this much of it.
+const limit_percent = 175
+
+pub fn tolerances(curves: [Curve]) -> Tolerances {
+  require curves.size <= 3
+
+  var all: Tolerances = [[0; 256]; 3]
+  for channel, curve in curves {
+    for level in 0..256 {
+      scaled = curve.grain_at(u8(level)) * limit_percent * tolerance_per_level
+
+      // No two samples can differ by more than the largest tolerance.
+      all[channel][level] = u16(min(scaled / (100 * grain_per_level), max_tolerance))
+    }
+  }
+
+  all
+}
