@@ -6,14 +6,16 @@ import ./netpbm
 import ./noise
 import ./picture { Picture }
 import ./plain
+import ./removed
 
 // Removes the grain from a photo, which is a binary PGM or PPM file.
 data Options {
   photo: cli.File,    // the grainy photo
   cleaned: cli.File,  // where to save the result
+  removed: cli.File,  // where to save a picture of what was removed
 }
 
-Options is cli.Cli { photo as "PHOTO", cleaned as "CLEANED" }
+Options is cli.Cli { photo as "PHOTO", cleaned as "CLEANED", removed as "REMOVED" }
 
 fn save(file: cli.File, picture: Picture) {
   io.save_with(file.path(), add => {
@@ -27,6 +29,7 @@ fn run(options: Options) {
   curves = noise.measure(photo)
   cleaned = plain.denoise(photo, matching.tolerances(curves))
   save(options.cleaned, cleaned)
+  save(options.removed, removed.between(photo, cleaned))
   io.write_stdout(noise.report(curves))
 }
 

@@ -1,5 +1,6 @@
 // These tests run the real main on a simulated machine.
-import server/scenarios { CommandResult, read_file, run_command }
+import server/scenarios { CommandResult, read_file, read_file_bytes, run_command, write_file }
+import ./scenes { painted, with_grain }
 
 const tiny_photo = "P5\n2 1\n255\nab"
 
@@ -12,19 +13,44 @@ fn with_tool(scene: fn()) {
   )
 }
 
-test "a photo is read and saved" with scenarios {
+// Saves a gray wall with 8 levels of grain as "wall", and returns it.
+fn write_wall() -> Picture {
+  wall = with_grain(painted(36, 36, 1, (_, _, _) => 40), 1, (_, _) => 8.0)
+  write_file("wall", concat([netpbm.header(wall), wall.samples]))
+  wall
+}
+
+fn read_picture(name: Str) -> Picture {
+  netpbm.decode(read_file_bytes(name) else panic("{name} wasn't saved"))
+}
+
+test "a grainy photo is measured and cleaned, and what was removed is saved" with scenarios {
   with_tool(() => {
-    expect run_command("tiny out") == CommandResult { stdout: "No grain was found.\n" }
+    wall = write_wall()
+    expect run_command("wall out removed")
+      == CommandResult { stdout: "brightness   gray\n     32-47    7.6\n" }
+    cleaned = read_picture("out")
+    expect cleaned.samples.sum(level => (Int(level) - 40).abs()) < 2 * 36 * 36
+    for i, level in read_picture("removed").samples {
+      expect cleaned.samples[i] + (Int(level) - 128) / 4 == wall.samples[i]
+    }
+  })
+}
+
+test "a photo with no grain to measure is left as it is" with scenarios {
+  with_tool(() => {
+    expect run_command("tiny out removed") == CommandResult { stdout: "No grain was found.\n" }
     expect read_file("out") == tiny_photo
+    expect read_picture("removed").samples == [128, 128]
   })
 }
 
 test "a photo that's missing or damaged is reported, and nothing is saved" with scenarios {
   with_tool(() => {
-    expect run_command("absent out")
+    expect run_command("absent out removed")
       == CommandResult { exit_code: 1, stderr: "degrain: \"absent\": no such file or folder\n" }
-    expect run_command("cut out")
+    expect run_command("cut out removed")
       == CommandResult { exit_code: 1, stderr: "degrain: cut: it ends before its last pixel\n" }
-    expect read_file("out") is none
+    expect read_file("out") is none and read_file("removed") is none
   })
 }

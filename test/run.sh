@@ -15,8 +15,8 @@ expect_exit() {
 }
 
 printf 'P5\n2 1\n255\nab' > photo.pgm
-expect_exit 0 photo.pgm cleaned.pgm
+expect_exit 0 photo.pgm cleaned.pgm removed.pgm
 cmp photo.pgm cleaned.pgm
 
-expect_exit 1 missing.pgm cleaned.pgm
+expect_exit 1 missing.pgm cleaned.pgm removed.pgm
 expect_exit 2 photo.pgm

@@ -1,0 +1,40 @@
+// The picture of what was removed.
+import ./picture { Picture }
+
+const unchanged = 128
+
+// Grain is too faint to judge at its real size.
+const gain = 4
+
+// The result is mid-gray where nothing changed, lighter where the photo was lighter than the
+// cleaned picture, and darker where it was darker.
+pub fn between(photo: Picture, cleaned: Picture) -> Picture {
+  require cleaned.samples.size == photo.samples.size
+  claim result.width == photo.width and result.height == photo.height
+  claim result.channels == photo.channels
+  claim every i, level in result.samples { shows(photo.samples[i], cleaned.samples[i], level) }
+
+  var samples = List.filled(photo.samples.size, u8(0))
+  draw(photo.samples, cleaned.samples, edit samples)
+  Picture { ..photo, samples }
+}
+
+// No change is hidden or turned around, and one of less than 32 levels can be read back exactly.
+spec fn shows(before: u8, after: u8, level: u8) -> Bool {
+  change = Int(before) - after
+  (Int(level) - 128).sign() == change.sign() and if change.abs() < 32 { level == 128 + 4 * change }
+}
+
+simd fn draw(before: [u8], after: [u8], edit levels: [u8]) {
+  require before.size == levels.size, after.size == levels.size
+
+  for i in 0..levels.size {
+    levels[i] = u8((unchanged + gain * (i16(before[i]) - i16(after[i]))).clamp(0, 255))
+  }
+}
+
+test "a change is shown four times as large, as far as black or white" {
+  photo = Picture { width: 5, height: 1, channels: 1, samples: [9, 10, 7, 255, 0] }
+  cleaned = Picture { ..photo, samples: [9, 9, 9, 0, 255] }
+  expect between(photo, cleaned).samples == [128, 132, 120, 255, 0]
+}
