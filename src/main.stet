@@ -24,11 +24,34 @@ fn save(file: cli.File, picture: Picture) {
   })
 }
 
+// Whether two names lead to the same file, even one that doesn't exist yet.
+fn is_same(first: cli.File, second: cli.File) -> Bool {
+  (a, b) = (first.path(), second.path())
+  io.is_same_file(a, b) or (io.is_within(a, b) and io.is_within(b, a))
+}
+
+fn refuse_overlap(options: Options) {
+  if is_same(options.photo, options.cleaned) or is_same(options.photo, options.removed) {
+    fail cli.invalid("degrain", "a result would overwrite the photo")
+  }
+
+  if is_same(options.cleaned, options.removed) {
+    fail cli.invalid("degrain", "one result would overwrite the other")
+  }
+}
+
 fn run(options: Options) {
+  claim before save(_, _) { refuse_overlap returned _ }
+
+  refuse_overlap(options)
   photo = netpbm.decode(io.read(options.photo.path()))
   curves = noise.measure(photo)
   cleaned = plain.denoise(photo, matching.tolerances(curves))
   save(options.cleaned, cleaned)
+
+  // Some names only turn out to be one file once it exists: a link that led nowhere, or another
+  // spelling on a disk that ignores case.
+  refuse_overlap(options)
   save(options.removed, removed.between(photo, cleaned))
   io.write_stdout(noise.report(curves))
 }
@@ -37,6 +60,7 @@ fn main() -> u8 {
   options = cli.read<Options>("degrain") catch e { return cli.report(e) }
   run(options) catch e {
     return match e {
+      cli.Error(mistake) => cli.report(mistake)
       netpbm.Problem(problem) => io.report(1, "degrain: {options.photo}: {problem.message}")
       io.Error(failure) => io.report(1, "degrain: {failure}")
     }

@@ -1,5 +1,7 @@
 // These tests run the real main on a simulated machine.
-import server/scenarios { CommandResult, read_file, read_file_bytes, run_command, write_file }
+import server/scenarios {
+  CommandResult, check_all_or_nothing, read_file, read_file_bytes, run_command, write_file,
+}
 import ./scenes { painted, with_grain }
 
 const tiny_photo = "P5\n2 1\n255\nab"
@@ -52,5 +54,30 @@ test "a photo that's missing or damaged is reported, and nothing is saved" with 
     expect run_command("cut out removed")
       == CommandResult { exit_code: 1, stderr: "degrain: cut: it ends before its last pixel\n" }
     expect read_file("out") is none and read_file("removed") is none
+  })
+}
+
+test "the photo is never overwritten, however it's named" with scenarios {
+  with_tool(() => {
+    result = run_command(each("tiny tiny removed", "tiny out tiny", "tiny out ./tiny"))
+    expect result.exit_code == 2 and result.stderr.contains("a result would overwrite the photo")
+    expect read_file("tiny") == tiny_photo
+    expect read_file("out") is none and read_file("removed") is none
+  })
+}
+
+test "the two results can't share a file" with scenarios {
+  with_tool(() => {
+    result = run_command(each("tiny out out", "tiny out ./out"))
+    expect result.exit_code == 2 and result.stderr.contains("one result would overwrite the other")
+    expect read_file("out") is none
+  })
+}
+
+test "whatever fails, a result's file is the old one or the whole new one" with scenarios {
+  with_tool(() => {
+    write_file("out", "old")
+    write_file("removed", "old")
+    check_all_or_nothing("tiny out removed", ignored_files: [each("out", "removed")])
   })
 }

@@ -20,3 +20,19 @@ cmp photo.pgm cleaned.pgm
 
 expect_exit 1 missing.pgm cleaned.pgm removed.pgm
 expect_exit 2 photo.pgm
+
+# A link to the photo is the photo.
+ln -s photo.pgm soft.pgm
+ln photo.pgm hard.pgm
+expect_exit 2 photo.pgm cleaned.pgm soft.pgm
+expect_exit 2 photo.pgm hard.pgm removed.pgm
+expect_exit 2 soft.pgm cleaned.pgm photo.pgm
+
+# A link to a result that isn't there yet is that result.
+ln -s new.pgm dangling.pgm
+expect_exit 2 photo.pgm new.pgm dangling.pgm
+cmp photo.pgm new.pgm
+
+# The photo can come from a pipe, and a result can be thrown away.
+cat photo.pgm | expect_exit 0 /dev/stdin piped.pgm /dev/null
+cmp photo.pgm piped.pgm
