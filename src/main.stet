@@ -10,12 +10,15 @@ import ./removed
 
 // Removes the grain from a photo, which is a binary PGM or PPM file.
 data Options {
-  photo: cli.File,    // the grainy photo
-  cleaned: cli.File,  // where to save the result
-  removed: cli.File,  // where to save a picture of what was removed
+  photo: cli.File,      // the grainy photo
+  cleaned: cli.File,    // where to save the result
+  removed: cli.File,    // where to save a picture of what was removed
+  strength: u16 = 100,  // scale the noise limit: less keeps faint detail, more is smoother
 }
 
-Options is cli.Cli { photo as "PHOTO", cleaned as "CLEANED", removed as "REMOVED" }
+Options is cli.Cli {
+  photo as "PHOTO", cleaned as "CLEANED", removed as "REMOVED", strength as "-s --strength PERCENT"
+}
 
 fn save(file: cli.File, picture: Picture) {
   io.save_with(file.path(), add => {
@@ -46,7 +49,7 @@ fn run(options: Options) {
   refuse_overlap(options)
   photo = netpbm.decode(io.read(options.photo.path()))
   curves = noise.measure(photo)
-  cleaned = plain.denoise(photo, matching.tolerances(curves))
+  cleaned = plain.denoise(photo, matching.tolerances(curves, options.strength))
   save(options.cleaned, cleaned)
 
   // Some names only turn out to be one file once it exists: a link that led nowhere, or another

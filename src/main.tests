@@ -81,3 +81,12 @@ test "whatever fails, a result's file is the old one or the whole new one" with 
     check_all_or_nothing("tiny out removed", ignored_files: [each("out", "removed")])
   })
 }
+
+test "a strength of 0 changes nothing, and one below 0 is refused" with scenarios {
+  with_tool(() => {
+    wall = write_wall()
+    expect run_command("wall out removed --strength 0").exit_code == 0
+    expect read_picture("out") == wall
+    expect run_command("wall out removed --strength -1").exit_code == 2
+  })
+}

@@ -27,16 +27,16 @@ pub type Tolerances = [[Tolerance; 256]; 3]
 // Two patches of the same thing differ by the grain on average, and seldom by this much of it.
 const limit_percent = 175
 
-pub fn tolerances(curves: [Curve]) -> Tolerances {
+pub fn tolerances(curves: [Curve], strength_percent: u16) -> Tolerances {
   require curves.size <= 3
 
   var all: Tolerances = [[0; 256]; 3]
   for channel, curve in curves {
     for level in 0..256 {
-      scaled = curve.grain_at(u8(level)) * limit_percent * tolerance_per_level
+      scaled = curve.grain_at(u8(level)) * limit_percent * strength_percent * tolerance_per_level
 
       // No two samples can differ by more than the largest tolerance.
-      all[channel][level] = u16(min(scaled / (100 * grain_per_level), max_tolerance))
+      all[channel][level] = u16(min(scaled / (100 * 100 * grain_per_level), max_tolerance))
     }
   }
 
