@@ -5,8 +5,8 @@ import ./matching
 import ./netpbm
 import ./noise
 import ./picture { Picture }
-import ./plain
 import ./removed
+import ./strips
 
 // Removes the grain from a photo, which is a binary PGM or PPM file.
 data Options {
@@ -49,7 +49,7 @@ fn run(options: Options) {
   refuse_overlap(options)
   photo = netpbm.decode(io.read(options.photo.path()))
   curves = noise.measure(photo)
-  cleaned = plain.denoise(photo, matching.tolerances(curves, options.strength))
+  cleaned = strips.denoise(photo, matching.tolerances(curves, options.strength))
   save(options.cleaned, cleaned)
 
   // Some names only turn out to be one file once it exists: a link that led nowhere, or another
