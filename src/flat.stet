@@ -67,6 +67,7 @@ fn is_flat_at(rows: [List<Patch>], x: Int, y: Int) -> Bool {
 }
 
 // Sums down each column of samples in a row of patches. `differences` has a list for each pair.
+// A column has 16 bytes, so its sum can't wrap, and `+%` saves a guard in the hot loops.
 type ColumnSums { levels: List<u16>, differences: List<List<u16>> }
 
 fn patch_row(picture: Picture, top: Size) -> List<Patch> {
@@ -124,13 +125,13 @@ fn patch_total(columns: [u16], first: Size, step: Size) -> Int {
 simd fn add_levels(edit sums: [u16], row: [u8]) {
   require row.size == sums.size
 
-  for i in 0..sums.size { sums[i] += row[i] }
+  for i in 0..sums.size { sums[i] +%= u16(row[i]) }
 }
 
 simd fn add_differences(edit sums: [u16], first: [u8], second: [u8]) {
   require first.size == sums.size, second.size == sums.size
 
   for i in 0..sums.size {
-    sums[i] += max(first[i], second[i]) - min(first[i], second[i])
+    sums[i] +%= u16(max(first[i], second[i]) - min(first[i], second[i]))
   }
 }

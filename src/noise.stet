@@ -33,6 +33,7 @@ fn fit(readings: [Reading]) -> Curve {
     points.push(Point { brightness, grain: in_band[in_band.size / 4].grain })
   }
 
+  // allow(slow-guard): it checks the order of at most 16 points.
   Curve { points }
 }
 

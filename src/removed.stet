@@ -6,6 +6,8 @@ const unchanged = 128
 // Grain is too faint to judge at its real size.
 const gain = 4
 
+const chunk_size = 256 * 1024
+
 // The result is mid-gray where nothing changed, lighter where the photo was lighter than the
 // cleaned picture, and darker where it was darker.
 pub fn between(photo: Picture, cleaned: Picture) -> Picture {
@@ -15,7 +17,11 @@ pub fn between(photo: Picture, cleaned: Picture) -> Picture {
   claim every i, level in result.samples { shows(photo.samples[i], cleaned.samples[i], level) }
 
   var samples = List.filled(photo.samples.size, u8(0))
-  draw(photo.samples, cleaned.samples, edit samples)
+  samples.parallel_chunks(chunk_size, (start, edit chunk) => {
+    end = start + chunk.size
+    draw(photo.samples[start..end], cleaned.samples[start..end], edit chunk)
+  })
+
   Picture { ..photo, samples }
 }
 
