@@ -2,7 +2,7 @@
 import server/scenarios {
   CommandResult, check_all_or_nothing, read_file, read_file_bytes, run_command, write_file,
 }
-import ./scenes { painted, with_grain }
+import ./scenes { Texture, painted, with_grain }
 
 const tiny_photo = "P5\n2 1\n255\nab"
 
@@ -88,5 +88,29 @@ test "a strength of 0 changes nothing, and one below 0 is refused" with scenario
     expect run_command("wall out removed --strength 0").exit_code == 0
     expect read_picture("out") == wall
     expect run_command("wall out removed --strength -1").exit_code == 2
+  })
+}
+
+// The average difference between two gray pictures, in the columns from `left` up to `right`.
+fn error_in(picture: Picture, truth: Picture, left: Size, right: Size) -> F64 {
+  var total = 0
+  for y in 0..truth.height {
+    for x in left..right { total += (Int(picture.row(y)[x]) - truth.row(y)[x]).abs() }
+  }
+
+  F64(total) / F64((right - left) * truth.height)
+}
+
+// A blur that left so little grain would be about 20 levels off in the texture.
+test "the grain goes, and hair and fabric stay" with scenarios {
+  texture = each(Texture.all)
+  truth = painted(96, 36, 1, (x, y, _) => if x < 36 { 100 } else { texture.level(x, y) })
+  photo = with_grain(truth, 2, (_, _) => 8.0)
+  with_tool(() => {
+    write_file("photo", concat([netpbm.header(photo), photo.samples]))
+    expect run_command("photo out removed").exit_code == 0
+    cleaned = read_picture("out")
+    expect error_in(cleaned, truth, 0, 36) < error_in(photo, truth, 0, 36) / 3.0
+    expect error_in(cleaned, truth, 36, 96) < error_in(photo, truth, 36, 96) / 2.0
   })
 }

@@ -1,0 +1,61 @@
+#!/usr/bin/env python3
+# Runs a 24-megapixel color photo through the built program, $PROGRAM.
+#
+# The photo repeats a small block, so away from the edges the result has to repeat too. The block's
+# sides share no factor with a tile's or a strip's, so a seam anywhere would break the pattern.
+import os
+import random
+import subprocess
+import time
+
+WIDTH, HEIGHT = 6000, 4000
+BLOCK = 101
+MARGIN = 6
+HEADER = b"P6\n%d %d\n255\n" % (WIDTH, HEIGHT)
+ROW_SIZE = WIDTH * 3
+
+
+def true_level(x):
+    return 30 if x < BLOCK // 2 else 180
+
+
+def grainy_row():
+    block_row = bytes(
+        round(random.gauss(true_level(x), 4 + true_level(x) / 30))
+        for x in range(BLOCK)
+        for _ in range(3)
+    )
+    return (block_row * (WIDTH // BLOCK + 1))[:ROW_SIZE]
+
+
+def read_rows(name):
+    with open(name, "rb") as file:
+        assert file.read(len(HEADER)) == HEADER, f"{name} has the wrong header"
+        rows = list(iter(lambda: file.read(ROW_SIZE), b""))
+    assert [len(row) for row in rows] == [ROW_SIZE] * HEIGHT, f"{name} has the wrong size"
+    return rows
+
+
+def error(rows):
+    return sum(
+        abs(row[i] - true_level(i // 3)) for row in rows[:BLOCK] for i in range(BLOCK * 3)
+    )
+
+
+random.seed(1)
+photo = [grainy_row() for _ in range(BLOCK)]
+with open("photo.ppm", "wb") as file:
+    file.write(HEADER)
+    file.writelines(photo[y % BLOCK] for y in range(HEIGHT))
+
+start = time.monotonic()
+command = [os.environ["PROGRAM"], "photo.ppm", "cleaned.ppm", "removed.ppm"]
+subprocess.run(command, check=True, timeout=60)
+print(f"24 megapixels took {time.monotonic() - start:.2f} s")
+
+assert error(read_rows("cleaned.ppm")) < error(photo) / 4, "too much grain is left"
+for name in ["cleaned.ppm", "removed.ppm"]:
+    inner = [row[MARGIN * 3 : -MARGIN * 3] for row in read_rows(name)[MARGIN:-MARGIN]]
+    assert inner[BLOCK:] == inner[:-BLOCK], f"{name} doesn't repeat downward"
+    for row in inner[:BLOCK]:
+        assert row[BLOCK * 3 :] == row[: -BLOCK * 3], f"{name} doesn't repeat across"
