@@ -14,16 +14,16 @@ const patch_area = patch_side * patch_side
 pub const grain_per_level = 256
 pub type Grain = Int where 0 <= it <= 255 * grain_per_level
 
-// One channel of a flat patch.
-pub data Reading { channel: Size, brightness: u8, grain: Grain }
+// One channel of a patch. Unless the patch is flat, its `grain` has detail in it too.
+pub data Reading { channel: Size, brightness: u8, grain: Grain, is_flat: Bool }
 
-// The pairs of pixels that are compared, as (x, y) from each pixel of a patch. None are next to
-// each other, since a camera's processing smears grain over neighbors.
+// The pairs of pixels that are compared, as (x, y) from each pixel of a patch. None are within
+// two pixels of each other, since a camera's processing smears grain that far.
 const pairs = [
-  ((0, 0), (2, 0)),
-  ((0, 0), (0, 2)),
   ((0, 0), (3, 0)),
   ((0, 0), (0, 3)),
+  ((0, 0), (3, 1)),
+  ((1, 0), (0, 3)),
   ((0, 0), (2, 2)),
   ((2, 0), (0, 2)),
   ((0, 0), (4, 4)),
@@ -33,19 +33,22 @@ const pairs = [
 // How far the pairs reach past a patch's right and bottom edges.
 const reach = 4
 
-// How much more one kind of pair may differ than another. Pure grain seldom comes to 25%.
-const max_spread_percent = 30
+// How much more one kind of pair may differ than another. Fine grain seldom comes to 25%, but
+// smeared grain often does.
+const max_spread_percent = 35
 
-// A patch that's flat in every channel has a reading for each channel that has any grain.
-type Patch = flat(List<Reading>) | detailed
+// A reading for each channel that isn't all one level.
+type Patch = List<Reading>
 
-// Cuts the picture into square patches, and returns the readings of those in a flat area.
+// Cuts the picture into square patches, and returns their readings. One only counts as flat if its
+// patch is flat in every channel, and lies in a flat area.
 pub fn readings(picture: Picture) -> List<Reading> {
   rows = parallel.filled_by(patches_along(picture.height), i => patch_row(picture, i * patch_side))
   var found = List<Reading>()
   for y, row in rows {
     for x, patch in row {
-      if patch is :flat(own) and is_in_flat_area(rows, x, y) { found.extend(own) }
+      is_flat = is_flat_at(rows, x, y) and is_in_flat_area(rows, x, y)
+      for reading in patch { found.push(Reading { ..reading, is_flat }) }
     }
   }
 
@@ -55,7 +58,7 @@ pub fn readings(picture: Picture) -> List<Reading> {
 fn patches_along(side: Size) -> Size { max(side - reach, 0) / patch_side }
 
 // Tangled hair runs every way, so here and there a patch of it passes as flat. A whole square of
-// four patches hardly ever does.
+// four patches seldom does.
 fn is_in_flat_area(rows: [List<Patch>], x: Int, y: Int) -> Bool {
   [(-1, -1), (1, -1), (-1, 1), (1, 1)].any(((dx, dy)) => {
     is_flat_at(rows, x + dx, y) and is_flat_at(rows, x, y + dy) and is_flat_at(rows, x + dx, y + dy)
@@ -63,7 +66,7 @@ fn is_in_flat_area(rows: [List<Patch>], x: Int, y: Int) -> Bool {
 }
 
 fn is_flat_at(rows: [List<Patch>], x: Int, y: Int) -> Bool {
-  rows.get(y) is some(row) and row.get(x) is some(:flat(_))
+  rows.get(y) is some(row) and row.get(x) is some(patch) and patch.all(reading => reading.is_flat)
 }
 
 // Sums down each column of samples in a row of patches. `differences` has a list for each pair.
@@ -99,19 +102,17 @@ fn ColumnSums.patch(self, left: Size, channels: Channels) -> Patch {
       totals[i] = patch_total(@differences[i], first_column, channels)
     }
 
-    if not is_flat(totals) { return :detailed }
-
     // A black border or a blown highlight has no grain, and says nothing about the rest.
     grain = totals.sum() * grain_per_level / (pairs.size * patch_area)
     if grain == 0 { continue }
     brightness = u8(patch_total(@levels, first_column, channels) / patch_area)
-    found.push(Reading { channel, brightness, grain })
+    found.push(Reading { channel, brightness, grain, is_flat: are_alike(totals) })
   }
 
-  :flat(found)
+  found
 }
 
-fn is_flat(totals: [Int]) -> Bool {
+fn are_alike(totals: [Int]) -> Bool {
   least = totals.min() else return true
   totals.all(total => total * 100 <= least * (100 + max_spread_percent))
 }

@@ -1,15 +1,19 @@
 import ./scenes { Texture, painted, with_grain }
 
+fn flat_readings(picture: Picture) -> List<Reading> {
+  readings(picture).filter(reading => reading.is_flat)
+}
+
 test "a reading, worked by hand" {
   // One sample is 64 above the rest. It's in 2 pairs of each kind, so the 256 pairs of a kind
   // differ by half a level on average.
   picture = painted(36, 36, 1, (x, y, _) => if x == 8 and y == 8 { 164 } else { 100 })
-  expect readings(picture) == [Reading { channel: 0, brightness: 100, grain: 128 }]
+  expect readings(picture) == [Reading { channel: 0, brightness: 100, grain: 128, is_flat: true }]
 }
 
 test "pure grain is flat, whatever its strength" {
   grain = each(2.0, 8.0, 30.0)
-  found = readings(with_grain(painted(68, 68, 1, (_, _, _) => 128), 1, (_, _) => grain))
+  found = flat_readings(with_grain(painted(68, 68, 1, (_, _, _) => 128), 1, (_, _) => grain))
   expect found.size == 16
   for reading in found {
     expect (F64(reading.grain) / 256.0 / grain - 1.0).abs() < 0.15
@@ -19,7 +23,7 @@ test "pure grain is flat, whatever its strength" {
 test "hair and fabric aren't flat" {
   texture = each(Texture.all)
   clean = painted(68, 68, 1, (x, y, _) => texture.level(x, y))
-  expect readings(with_grain(clean, 2, (_, _) => 8.0)) == []
+  expect flat_readings(with_grain(clean, 2, (_, _) => 8.0)) == []
 }
 
 test "flat patches only count in a square of four" {
@@ -29,13 +33,13 @@ test "flat patches only count in a square of four" {
     if left <= x < left + 12 and top <= y < top + 12 { Texture.weave.level(x, y) } else { 100 }
   })
 
-  expect readings(with_grain(clean, 7, (_, _) => 8.0)) == []
+  expect flat_readings(with_grain(clean, 7, (_, _) => 8.0)) == []
 }
 
 test "an edge or a steep slope isn't flat" {
   edge = painted(36, 36, 1, (x, _, _) => if x < 9 or x >= 25 { 60 } else { 140 })
   slope = painted(36, 36, 1, (_, y, _) => 60 + 4 * y)
-  expect readings(with_grain(each(edge, slope), 3, (_, _) => 8.0)) == []
+  expect flat_readings(with_grain(each(edge, slope), 3, (_, _) => 8.0)) == []
 }
 
 test "detail in one channel rules out the whole patch" {
@@ -44,16 +48,17 @@ test "detail in one channel rules out the whole patch" {
     if channel == detailed { Texture.weave.level(x, y) } else { 100 }
   })
 
-  expect readings(with_grain(clean, 4, (_, _) => 8.0)) == []
+  expect flat_readings(with_grain(clean, 4, (_, _) => 8.0)) == []
 }
 
 test "a channel with no grain gives no reading" {
   clean = painted(36, 36, 3, (_, _, channel) => if channel == 1 { 255 } else { 100 })
-  found = readings(with_grain(clean, 5, (_, channel) => if channel == 1 { 0.0 } else { 8.0 }))
+  found = flat_readings(with_grain(clean, 5, (_, channel) => if channel == 1 { 0.0 } else { 8.0 }))
   expect found.map(reading => reading.channel) == [0, 2, 0, 2, 0, 2, 0, 2]
 }
 
 test "a picture that's too small for four patches gives no reading" {
   (width, height) = each((1, 1), (19, 40), (40, 19), (35, 40), (40, 35), (1, 40))
-  expect readings(with_grain(painted(width, height, 3, (_, _, _) => 100), 6, (_, _) => 8.0)) == []
+  expect flat_readings(with_grain(painted(width, height, 3, (_, _, _) => 100), 6, (_, _) => 8.0))
+    == []
 }

@@ -5,8 +5,10 @@ import ./picture { Picture }
 const band_width = 16
 const band_count = 256 / band_width
 
-// Fewer flat patches than this may be a chance bit of texture.
+// Where there's only hair, a few patches still pass as flat by chance. So a band needs this many
+// flat patches, and this share of all its patches.
 const min_patches = 3
+const min_flat_percent = 10
 
 // The grain at one brightness.
 pub data Point { brightness: u8, grain: Grain }
@@ -24,13 +26,14 @@ pub fn measure(picture: Picture) -> List<Curve> {
 fn fit(readings: [Reading]) -> Curve {
   var points = List<Point>()
   for band in 0..band_count {
-    var in_band = readings.filter(reading => reading.brightness / band_width == band)
-    if in_band.size < min_patches { continue }
+    in_band = readings.filter(reading => reading.brightness / band_width == band)
+    var flats = in_band.filter(reading => reading.is_flat)
+    if flats.size < min_patches or flats.size * 100 < in_band.size * min_flat_percent { continue }
 
     // Faint detail that passed as flat can only add to a reading, so this takes the lower quartile.
-    in_band.sort_by_int(reading => reading.grain)
-    brightness = u8(in_band.sum(reading => Int(reading.brightness)) / in_band.size)
-    points.push(Point { brightness, grain: in_band[in_band.size / 4].grain })
+    flats.sort_by_int(reading => reading.grain)
+    brightness = u8(flats.sum(reading => Int(reading.brightness)) / flats.size)
+    points.push(Point { brightness, grain: flats[flats.size / 4].grain })
   }
 
   // allow(slow-guard): it checks the order of at most 16 points.

@@ -30,9 +30,34 @@ test "a wide black border doesn't hide the grain in the shadows" {
 
 test "a band takes its lower quartile, and needs three patches" {
   samples: List<(u8, Grain)> = [(16, 900), (31, 100), (20, 200), (21, 800), (32, 5), (47, 5)]
-  readings = samples.map(((brightness, grain)) => Reading { channel: 0, brightness, grain })
+  readings =
+    samples.map(((brightness, grain)) => Reading { channel: 0, brightness, grain, is_flat: true })
   expect fit(readings).points == [Point { brightness: 22, grain: 200 }]
   expect fit(readings[..3]).points == [Point { brightness: 22, grain: 100 }]
+}
+
+test "a band is left out if under a tenth of its patches are flat" {
+  readings =
+    List.filled_by(31, i => Reading { channel: 0, brightness: 80, grain: 900, is_flat: i < 3 })
+  expect fit(readings[..30]).points == [Point { brightness: 80, grain: 900 }]
+  expect fit(readings).points == []
+}
+
+test "grain that's smeared over its neighbors is measured too" {
+  // This blur keeps 6/16 of the grain.
+  fine = with_grain(painted(102, 102, 3, (_, _, _) => 104), 4, (_, _) => 16.0)
+  smeared = painted(100, 100, 3, (x, y, channel) => {
+    var total = 8
+    for dy, down in [1, 2, 1] {
+      for dx, across in [1, 2, 1] {
+        total += down * across * Int(fine.row(y + dy)[(x + dx) * 3 + channel])
+      }
+    }
+
+    total / 16
+  })
+
+  for curve in measure(smeared) { expect is_near(curve.grain_at(104), 6.0) }
 }
 
 fn two_points() -> Curve {
