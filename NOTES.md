@@ -3,6 +3,8 @@
 ## Open questions
 - SPEC.md names no file format. The command reads and writes binary PGM and PPM with 8 bits a
   sample, and refuses the rest. Are JPEG, PNG or 16-bit pictures wanted too?
+- SPEC.md doesn't give the noise limit or the sizes of a patch and a search area. Those below were
+  chosen on made-up scenes. Do they suit the owner's real photos?
 
 ## Rules that must always hold
 1. A patch that differs from mine by more than the noise limit contributes nothing to my pixel.
@@ -11,3 +13,19 @@
 4. Grain is measured on flat patches, at each brightness, so my hair and fabric aren't taken for it.
 5. The picture of what was removed shows the difference between my photo and the result.
 6. My photo is never overwritten, and a damaged file is refused with a reason.
+
+## Other rules
+- A search area is 11 by 11 pixels, and a patch is 3 by 3. The picture is mirrored at its edges.
+- Two patches differ by the sum of their samples' absolute differences, over all channels, so a
+  neighbor has one weight for all of them. Rule 2 holds for each channel.
+- A patch's noise limit is 175% of what grain alone would make it differ by, at the brightness of
+  its own samples. A strength of 0 changes nothing.
+- Grain is measured on squares of 16 by 16, for each channel and each band of 16 levels. A square
+  only counts as flat within a block of four flat ones, so a photo has to be at least 36 by 36.
+- A band is measured if at least three of its squares, and a tenth of them, are flat. Other
+  brightnesses take their grain from the nearest bands that were measured.
+- An area that's all one level, such as a black border or a blown highlight, isn't measured.
+- If no grain is found, the command says so, saves the photo's pixels unchanged and exits with 0.
+- A file with anything after its last pixel is refused. Comments in a header aren't kept.
+- Existing results are replaced, the cleaned picture first. If the second save fails, the first stays.
+- The two results can't be the same file.

@@ -1,3 +1,51 @@
 # degrain
 
-Removes the grain from low-light photos. SPEC.md describes it, and NOTES.md lists its rules.
+Removes the grain from a low-light photo, and keeps its hair and fabric. It finds the photo's flat
+patches, and learns from them how grainy each brightness is. Then it averages each pixel with those
+nearby whose surroundings look alike.
+
+    stet build -o degrain
+    ./degrain photo.ppm cleaned.ppm removed.ppm
+    ./degrain photo.ppm cleaned.ppm removed.ppm --strength 80
+
+The pictures are binary PPM (color) or PGM (gray), with 8 bits a sample, so convert a JPEG or a PNG
+first. The photo may be `/dev/stdin`, and one result may be `/dev/null`.
+
+removed.ppm is mid-gray where nothing changed, and shows each change four times as large. It should
+look like plain grain. If you can make out the subject in it, lower `--strength`, which is the noise
+limit as a percentage of the usual one.
+
+The command prints the grain that it found, as the average difference in levels between two pixels
+that should be equal:
+
+    brightness    red  green   blue
+         16-31    7.1    7.2      -
+         32-47    7.7    7.8    8.0
+
+It exits with 1 if a file can't be read or saved, and with 2 for a wrong command line. A
+24-megapixel color photo takes about half a second on four cores, and 215 MB of memory.
+
+Texture that's as random as grain, such as sand or a dense tangle of hair, can be measured as grain
+if nothing flat has the same brightness. That shows as a jump in the table.
+
+## What's proved
+- In the plain filter (src/plain.stet), every result lies between the darkest and the brightest
+  values in its search area.
+- There, a patch that differs by more than the noise limit gets no weight, one within half of it
+  gets nearly full weight, and a closer patch never gets less. Adding up a patch's differences and
+  its limit is only tested.
+- The fast filter's formula for a weight equals the plain one, given an exact scale. Every scale is
+  tested.
+- The removed picture hides no change, and shows one of under 32 levels exactly.
+- No file can make the picture reader panic.
+- Nothing is saved until the check for overwriting the photo has passed. That check is only tested.
+
+## What's only tested
+- The command runs the fast filter (src/strips.stet and src/tile.stet), which works in strips with
+  SIMD. That it gives the plain filter's bytes, and so keeps the first two rules above, is tested on
+  generated pictures, at the seams, at the largest sums and through the built program.
+- Finding flat patches, measuring grain, and how good the result is. The tests use made-up scenes
+  with known grain, and no photos from a camera.
+- Which files are accepted, and that each result is saved whole or not at all.
+
+Indexes and sums that aren't proved are checked at run time, apart from the sums in the vector loops.
