@@ -135,11 +135,6 @@ fn closeness(distance: Size, limit: Limit) -> Int {
 pub proof fn closer_weighs_more(closer: Size, further: Size, limit: Limit) {
   require closer <= further
   claim weight(closer, limit) >= weight(further, limit)
-
-  high = closeness(closer, limit)
-  low = closeness(further, limit)
-  prove high >= low
-  prove high * high >= low * low
 }
 
 // Returns the weighted average of a sample and its neighbors, rounded to the nearest level.
