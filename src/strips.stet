@@ -2,12 +2,16 @@
 import ./matching { Tolerances }
 import ./picture { Picture }
 import ./plain
-import ./tile { Area, Height, Tile, max_height, max_width }
+import ./tile { Area, Tile, max_width }
+
+// Each strip also works through the rows just above it, so a taller one wastes less.
+const usual_height = 64
+type Height = Size where it >= 1
 
 pub fn denoise(
   photo: Picture,
   tolerances: Tolerances,
-  strip_height: Height = max_height,
+  strip_height: Height = usual_height,
 ) -> Picture {
   tested claim same as plain.denoise
 
@@ -26,9 +30,9 @@ pub fn denoise(
 
 fn denoise_strip<channels>(photo: Picture, tolerances: Tolerances, top: Size, edit strip: [u8]) {
   height = strip.size / (photo.width * channels)
-  var tile = Tile.new<channels>()
+  var tile = Tile.new<channels>(tolerances)
   for left in 0..photo.width by max_width {
     width = min(max_width, photo.width - left)
-    tile.denoise(photo, tolerances, Area { left, top, width, height }, edit strip)
+    tile.denoise(photo, Area { left, top, width, height }, edit strip)
   }
 }

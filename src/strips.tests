@@ -44,9 +44,9 @@ test "there's no seam between tiles or strips" {
     (max_width, 2),
     (max_width + 1, 2),
     (2 * max_width + 3, 2),
-    (3, max_height),
-    (3, max_height + 1),
-    (3, 2 * max_height + 7),
+    (3, usual_height),
+    (3, usual_height + 1),
+    (3, 2 * usual_height + 7),
   )
 
   (photo, tolerances) = speckled(width, height, each(1, 3), 40, 1)
@@ -54,7 +54,7 @@ test "there's no seam between tiles or strips" {
 }
 
 test "a full tile, and the corner where four meet" {
-  (photo, tolerances) = speckled(max_width + 2, max_height + 2, 1, 40, 2)
+  (photo, tolerances) = speckled(max_width + 2, usual_height + 2, 1, 40, 2)
   expect denoise(photo, tolerances) == plain.denoise(photo, tolerances)
 }
 

@@ -1,270 +1,404 @@
-// The fast filter, for a piece of the picture that's small enough to stay in a core's cache.
+// The fast filter, for a piece of the picture that's one line of vectors wide (see lines.stet).
 //
-// Each channel is copied to a plane of 16-bit numbers, with a margin all round. A plane's rows lie
-// end to end, so a shifted copy of it is the same plane at another index, and each stage is one
-// loop over whole vectors. The stages work on the margins between the rows too, and those results
-// are dropped.
+// It works down the tile a few rows at a time, in three stages, and keeps only the latest rows of
+// each, so that everything stays in a core's cache:
+// 1. `load` lays out a row of the photo in the forms that the other two stages read.
+// 2. `compare` finds the distance from each patch to its shifted copy, for each shift.
+// 3. `average` turns a row's distances into weights, and adds up its neighbors four at a time.
 //
 // Sums in the hot loops are written with `+%`, which has no guard. None of them wraps, as the claim
 // below the constants shows.
+import ./lines { Line, PackedLine, line_width, phases }
 import ./matching {
   Limit, Tolerances, max_distance, max_weight, patch_radius, search_radius, tolerance_per_level,
 }
 import ./picture { Picture, mirrored }
 import ./plain
-
-const lanes = 32
-type Vector = [u16; lanes]
-
-const margin = search_radius + patch_radius
-const stride = 128
-pub const max_width = stride - 2 * margin
-pub const max_height = 32
-
-pub type Width = Int where 1 <= it <= max_width
-pub type Height = Int where 1 <= it <= max_height
-
-// The index of the top left pixel. A spare row at each end lets the loops keep to whole vectors.
-const origin = (margin + 1) * stride
-const plane_size = max_height * stride + 2 * origin
-type Plane = [u16; plane_size]
-
-// How far along a plane a neighbor is. The distance between two patches is the same both ways, so
-// only the later half of the search area is listed, and each shift serves its opposite too.
-type Shift = Int where 1 <= it <= search_radius * stride + search_radius
-const shifts = later_shifts()
-
-// The shifts are taken a batch at a time, so that most of the adding is done in 16 bits.
-const batch_size = 4
-type Batch = [Shift; batch_size]
-
-// A patch's tolerances, a batch's weighted levels and a pixel's weights each add up to a u16.
-claim max_distance * tolerance_per_level <= 65_535
-  and 2 * batch_size * max_weight * 255 <= 65_535
-  and (2 * shifts.size + 1) * max_weight <= 65_535
-
-// Where a tile is in the picture.
-pub data Area { left: Size, top: Size, width: Width, height: Height }
-
-// Working space, which can be used for one tile after another.
-pub type Tile<channels> {
-  levels: [Plane; channels],
-  cutoffs: Plane,                       // One more than each pixel's noise limit
-  scales: Plane,                        // See `scale_for`
-  terms: Plane,                         // What `sum_patches` adds up
-  columns: Plane,                       // Its partial sums
-  distances: [Plane; batch_size],       // From each patch to its shifted copy, for each shift
-  totals: Plane,                        // Each pixel's weights so far
-  sums: [[u32; plane_size]; channels],  // Its weighted levels so far
+import ./vectors {
+  Bytes, Sums, Words, add_products, as_bytes, as_words, bytes, lanes, look_up, pair, pair_products,
+  plus, unzip, words, zeros, zip,
 }
 
-fn later_shifts() -> List<Shift> {
-  var found = List<Shift>()
-  for dy in 0..=search_radius {
-    for dx in -search_radius..=search_radius {
-      if dy > 0 or dx > 0 { found.push(dy * stride + dx) }
+// How far from a pixel the samples that decide its result can be.
+pub const margin = search_radius + patch_radius
+pub const max_width = line_width - 2 * margin
+pub type Width = Int where 1 <= it <= max_width
+
+// Where a tile is in the picture.
+pub data Area { left: Size, top: Size, width: Width, height: Size }
+
+// The distance between two patches is the same both ways, so only the later half of the search
+// area is compared, and each shift serves its opposite too.
+const search_side = 2 * search_radius + 1
+const shift_count = search_side * search_side / 2
+type Shift = Int where 0 <= it < shift_count
+type Across = Int where -search_radius <= it <= search_radius
+type Down = Int where 0 <= it <= search_radius
+const shifts: List<(Across, Down)> = List.filled_by(shift_count, offset_of)
+
+// Rows are numbered from above the tile's margin, so that its first one is even.
+const first_row = 8
+
+// How many rows are compared at a time, and how many of the latest rows each stage keeps.
+const block_height = 8
+const kept_rows = 16
+const kept_distance_rows = block_height + search_radius
+
+// A line with the extra phases at each end that a sideways shift reaches.
+const wide_phases = phases + 2 * search_radius
+
+// A patch's tolerances add up to a u16. A pixel's weighted levels are exact as an F32.
+claim max_distance * tolerance_per_level <= 65_535
+  and search_side * search_side * max_weight * 255 < 1 << 24
+
+// Two levels differ by their sum less twice the smaller, which takes fewer instructions for a color
+// pixel than three differences do. These are the parts of that. A gray pixel only has its `sum`.
+type Colors { sum: Words, red_and_green: Words, twice_blue: Words }
+
+// A dot product takes the levels as signed bytes, so they're kept less this.
+const mid_level = 128
+
+// Working space, which can be used for one tile after another. Row r is kept at r modulo the size.
+pub type Tile<channels> {
+  // The low and the high byte of each level's tolerance
+  tolerance_bytes: [[[Bytes; 4]; 2]; channels],
+  colors: [[Colors; wide_phases]; kept_rows],
+
+  // For each even row, the levels of it and the three above, side by side, in `zip`'s two halves
+  stacks: [[[[Bytes; 2]; channels]; wide_phases]; kept_rows / 2],
+
+  // The tolerances of each pixel and the two beside it
+  tolerances: [Line; kept_rows],
+
+  // For each shift, the last two rows of `differences`, which the next block needs too
+  carried: [[Line; 2]; shift_count],
+  distances: [u16; kept_distance_rows * shift_count * line_width + 2 * lanes],  // See `slot_of`
+
+  // A row of samples on its way in or out
+  samples: [u8; line_width * channels],
+}
+
+pub fn Tile.new<channels>(tolerances: Tolerances) -> Box<Tile<channels>> {
+  blank = Colors { sum: zeros, red_and_green: zeros, twice_blue: zeros }
+  var tile = Box.of(Tile<channels> {
+    tolerance_bytes: [[[[0; 2 * lanes]; 4]; 2]; channels],
+    colors: [[blank; wide_phases]; kept_rows],
+    stacks: [[[[[0; 2 * lanes]; 2]; channels]; wide_phases]; kept_rows / 2],
+    tolerances: [[zeros; phases]; kept_rows],
+    carried: [[[zeros; phases]; 2]; shift_count],
+    distances: [0; kept_distance_rows * shift_count * line_width + 2 * lanes],
+    samples: [0; line_width * channels],
+  })
+
+  for channel in 0..channels {
+    for level, tolerance in tolerances[channel] {
+      for i, byte in tolerance.le_bytes() {
+        tile.tolerance_bytes[channel][i][level / 64][level % 64] = byte
+      }
     }
   }
 
-  found
-}
-
-pub fn Tile.new<channels>() -> Box<Tile<channels>> {
-  Box.of(Tile {
-    levels: [[0; plane_size]; channels],
-    cutoffs: [0; plane_size],
-    scales: [0; plane_size],
-    terms: [0; plane_size],
-    columns: [0; plane_size],
-    distances: [[0; plane_size]; batch_size],
-    totals: [0; plane_size],
-    sums: [[0; plane_size]; channels],
-  })
+  tile
 }
 
 // `strip` is for the picture's rows from `area.top` on, and only the area's part of it is written.
-pub fn Tile.denoise<channels>(
-  edit self,
-  photo: Picture,
-  tolerances: Tolerances,
-  area: Area,
-  edit strip: [u8],
-) {
+pub fn Tile.denoise<channels>(edit self, photo: Picture, area: Area, edit strip: [u8]) {
   require photo.channels == channels
 
-  @copy_in(photo, tolerances, area)
-  @filter(area.height)
-  for y in 0..area.height {
-    start = (y * photo.width + area.left) * channels
-    @copy_out(y, edit strip[start..start + area.width * channels])
-  }
-}
+  // The first block is above the area, and only gives the distances to the neighbors up there.
+  end = first_row + area.height
+  var loaded: Size = first_row - margin
+  for top in 0..end by block_height {
+    bottom = min(top + block_height, end)
+    for row in loaded..bottom + margin {
+      @fetch(photo, area, mirrored(area.top + row - first_row, photo.height))
+      @load(row)
+    }
 
-// Fills in the levels, and puts each pixel's tolerance in `terms`.
-fn Tile.copy_in<channels>(edit self, photo: Picture, tolerances: Tolerances, area: Area) {
-  var sources = [0; stride]
-  for x in 0..area.width + 2 * margin {
-    sources[x] = mirrored(area.left + x - margin, photo.width) * channels
-  }
-
-  for y in -margin..area.height + margin {
-    row = photo.row(mirrored(area.top + y, photo.height))
-    for x in 0..area.width + 2 * margin {
-      at = origin + y * stride + x - margin
-      pixel = row[sources[x]..][..channels]
-      var tolerance: u16 = 0
-      for channel in 0..channels {
-        @levels[channel][at] = pixel[channel]
-        tolerance += tolerances[channel][pixel[channel]]
-      }
-
-      @terms[at] = tolerance
+    loaded = bottom + margin
+    @compare(top, bottom)
+    for row in max(top, first_row)..bottom {
+      @average(row)
+      start = ((row - first_row) * photo.width + area.left) * channels
+      size = area.width * channels
+      strip[start..start + size].copy_from(@samples[margin * channels..][..size])
     }
   }
 }
 
-simd fn Tile.filter<channels>(edit self, height: Height) {
-  end = origin + height * stride
-  sum_patches(@terms, edit @columns, edit @cutoffs, origin, end)
-  for at in origin..end {
-    @cutoffs[at] = @cutoffs[at] / tolerance_per_level + 1
-    @scales[at] = scale_for(@cutoffs[at])
-    @totals[at] = max_weight
-    for channel in 0..channels { @sums[channel][at] = max_weight * u32(@levels[channel][at]) }
-  }
-
-  for first in 0..shifts.size by batch_size {
-    var batch: Batch = [1; batch_size]
-    for slot in 0..batch_size { batch[slot] = shifts[first + slot] }
-    for slot in 0..batch_size { @compare(batch[slot], slot, height) }
-    @add_batch(batch, height)
+// Copies the area's part of a row to `samples`, with its margins.
+fn Tile.fetch<channels>(edit self, photo: Picture, area: Area, y: Size) {
+  row = photo.row(y)
+  (left, right) = (area.left - margin, area.left + area.width + margin)
+  (start, end) = (max(left, 0), min(right, photo.width))
+  inside = row[start * channels..end * channels]
+  @samples[(start - left) * channels..][..inside.size].copy_from(inside)
+  for (from, to) in [(left, start), (end, right)] {
+    for x in from..to {
+      pixel = row[mirrored(x, photo.width) * channels..]
+      for channel in 0..channels { @samples[(x - left) * channels + channel] = pixel[channel] }
+    }
   }
 }
 
-// Finds the distance from each patch to the one that's `shift` after it. It starts `shift` before
-// the tile, since those patches' distances are the tile's own for the opposite shift.
-inline fn Tile.compare<channels>(edit self, shift: Shift, slot: Size, height: Height) {
-  require slot < batch_size
+simd fn Tile.load<channels>(edit self, row: Size) {
+  var levels: [Line; channels] = [[zeros; phases]; channels], tolerances: Line = [zeros; phases]
+  for channel in 0..channels {
+    packed = lines.deal<channels>(@samples, channel)
+    for phase in 0..phases { levels[channel][phase] = lines.unpack(packed, phase) }
+    for half in 0..phases / 2 {
+      low = as_words(look_up(@tolerance_bytes[channel][0], as_bytes(packed[half])))
+      high = as_words(look_up(@tolerance_bytes[channel][1], as_bytes(packed[half])))
+      even = words(k => (low[k] & 0x00ff) | (high[k] <<% 8))
+      odd = words(k => (low[k] >> 8) | (high[k] & 0xff00))
+      tolerances[2 * half] = plus(tolerances[2 * half], even)
+      tolerances[2 * half + 1] = plus(tolerances[2 * half + 1], odd)
+    }
+  }
 
-  start = origin - (shift + lanes - 1) / lanes * lanes
-  end = origin + height * stride
-  for at in start - stride - lanes..end + stride + lanes by lanes {
-    var differences: Vector = [0; lanes]
+  @tolerances[row % kept_rows] = lines.sum_across(tolerances)
+  for wide in 0..wide_phases {
+    edit colors = @colors[row % kept_rows][wide]
+    first = lines.phase_at(levels[0], wide - search_radius)
+    if channels == 1 {
+      colors.sum = first
+    } else {
+      green = lines.phase_at(levels[channels / 2], wide - search_radius)
+      blue = lines.phase_at(levels[channels - 1], wide - search_radius)
+      colors.sum = plus(plus(first, green), blue)
+      colors.red_and_green = pair(first, green)
+      colors.twice_blue = plus(blue, blue)
+    }
+  }
+
+  if row % 2 == 0 and row >= 3 { @stack(row) }
+}
+
+inline fn Tile.stack<channels>(edit self, row: Size) {
+  require row >= 3
+
+  for wide in 0..wide_phases {
     for channel in 0..channels {
-      here = load(@levels[channel], at)
-      there = load(@levels[channel], at + shift)
-      for k in 0..lanes {
-        differences[k] +%= u16.wrap(i16.wrap(here[k] -% there[k]).abs())
+      upper = pair(@level(row - 3, wide, channel), @level(row - 2, wide, channel))
+      lower = pair(@level(row - 1, wide, channel), @level(row, wide, channel))
+      for half in 0..2 {
+        four = zip(upper, lower, half)
+        @stacks[row % kept_rows / 2][wide][channel][half] = bytes(k => four[k] -% mid_level)
+      }
+    }
+  }
+}
+
+inline fn Tile.level<channels>(self, row: Size, wide: Size, channel: Size) -> Words {
+  require wide < wide_phases
+
+  colors = @colors[row % kept_rows][wide]
+  if channels == 1 { return words(k => colors.sum[k]) }
+  match channel {
+    0 => words(k => colors.red_and_green[k] & 255)
+    1 => words(k => colors.red_and_green[k] >> 8)
+    else => words(k => colors.twice_blue[k] >> 1)
+  }
+}
+
+// Finds the distances for the rows from `top` up to `bottom`. They go two at a time, since two
+// rows' patches share two of their three rows.
+simd fn Tile.compare<channels>(edit self, top: Size, bottom: Size) {
+  // The compiler would unroll a `for`, and then run out of registers.
+  var shift: Size = 0
+  while shift < shift_count {
+    (dx, dy) = shifts[shift]
+    var above: Line = [zeros; phases], middle: Line = [zeros; phases]
+    for phase in 0..phases {
+      above[phase] = words(k => @carried[shift][0][phase][k])
+      middle[phase] = words(k => @carried[shift][1][phase][k])
+    }
+
+    // The tile needs `dy` rows above it. The two rows before those only fill `above` and `middle`.
+    for row in max(top, (first_row - dy - 2) / 2 * 2)..bottom by 2 {
+      below = @differences(row + 1, dx, dy)
+      var shared: Line = [zeros; phases]
+      for phase in 0..phases {
+        shared[phase] = plus(middle[phase], below[phase])
+        @store_distances(slot_of(row, shift, phase), plus(above[phase], shared[phase]))
+      }
+
+      (above, middle) = (copy below, @differences(row + 2, dx, dy))
+      for phase in 0..phases {
+        @store_distances(slot_of(row + 1, shift, phase), plus(shared[phase], middle[phase]))
       }
     }
 
-    store(edit @terms, at, differences)
-  }
+    for phase in 0..phases {
+      for k in 0..lanes { @carried[shift][0][phase][k] = above[phase][k] }
+      for k in 0..lanes { @carried[shift][1][phase][k] = middle[phase][k] }
+    }
 
-  sum_patches(@terms, edit @columns, edit @distances[slot], start, end)
+    shift += 1
+  }
 }
 
-// Adds up the 3 by 3 terms around each index from `start` to `end`.
-inline fn sum_patches(terms: Plane, edit columns: Plane, edit sums: Plane, start: Size, end: Size) {
-  require start >= stride + lanes, end <= plane_size - stride - 2 * lanes
-
-  for at in start - lanes..end + lanes by lanes {
-    store(edit columns, at, sum_of_three(terms, at, stride))
+// How much each pixel of a row, and the two beside it, differ from those that are (dx, dy) away.
+inline fn Tile.differences<channels>(self, row: Size, dx: Across, dy: Down) -> Line {
+  var found: Line = [zeros; phases]
+  for phase in 0..phases {
+    a = @colors[row % kept_rows][search_radius + phase]
+    b = @colors[(row + dy) % kept_rows][search_radius + phase + dx]
+    if channels == 1 {
+      found[phase] = words(k => u16.wrap(i16.wrap(a.sum[k] -% b.sum[k]).abs()))
+    } else {
+      (here, there) = (as_bytes(a.red_and_green), as_bytes(b.red_and_green))
+      red_and_green = pair_products(bytes(k => min(here[k], there[k])), [2; 2 * lanes])
+      blue = words(k => min(a.twice_blue[k], b.twice_blue[k]))
+      found[phase] = words(k => a.sum[k] +% b.sum[k] -% red_and_green[k] -% blue[k])
+    }
   }
 
-  for at in start..end by lanes { store(edit sums, at, sum_of_three(columns, at, 1)) }
+  lines.sum_across(found)
 }
 
-// Weighs each pixel's neighbors at the batch's shifts and their opposites, and adds them in.
-inline fn Tile.add_batch<channels>(edit self, batch: Batch, height: Height) {
-  for at in origin..origin + height * stride by lanes {
-    cutoffs = load(@cutoffs, at)
-    scales = load(@scales, at)
-    var totals = load(@totals, at)
-    var sums: [Vector; channels] = [[0; lanes]; channels]
-    for slot in 0..batch_size {
-      for side in 0..2 {
-        // A distance is kept at the earlier of its two patches.
-        neighbor = if side == 0 { at + batch[slot] } else { at - batch[slot] }
-        distances = load(@distances[slot], if side == 0 { at } else { neighbor })
-        var weights: Vector = [0; lanes]
-        for k in 0..lanes { weights[k] = weight(distances[k], cutoffs[k], scales[k]) }
-        for k in 0..lanes { totals[k] +%= weights[k] }
-        for channel in 0..channels {
-          levels = load(@levels[channel], neighbor)
-          for k in 0..lanes { sums[channel][k] +%= weights[k] *% levels[k] }
+inline fn Tile.store_distances<channels>(edit self, slot: Size, found: Words) {
+  for k in 0..lanes { @distances[slot + k] = found[k] }
+}
+
+fn offset_of(shift: Int) -> (Across, Down) {
+  position = shift + search_radius + 1
+  (position % search_side - search_radius, position / search_side)
+}
+
+inline fn shift_of(dx: Across, dy: Down) -> Shift { dy * search_side + dx - 1 }
+
+// Where a vector of distances starts. A phase past either end of the line is read one lane along,
+// so `distances` has a spare vector at each end.
+inline fn slot_of(row: Size, shift: Shift, phase: Int) -> Size {
+  line = row % kept_distance_rows * shift_count + shift
+  lanes + line * line_width + (phase & (phases - 1)) * lanes + (phase >> 3)
+}
+
+// Leaves a row of the result in `samples`.
+simd fn Tile.average<channels>(edit self, row: Size) {
+  require row >= first_row
+
+  var levels: [Line; channels] = [[zeros; phases]; channels]
+  if row % 2 == 0 { @average_row(row, 0, edit levels) } else { @average_row(row, 1, edit levels) }
+
+  var packed: [PackedLine; channels] = [[zeros; phases / 2]; channels]
+  for channel in 0..channels {
+    for half in 0..phases / 2 {
+      packed[channel][half] = pair(levels[channel][2 * half], levels[channel][2 * half + 1])
+    }
+  }
+
+  lines.gather<channels>(packed, edit @samples)
+}
+
+// Three stacks cover a column of the search area and one more row. That row is below the area for
+// an even row, and above it for the odd row that follows, so the two use the same stacks.
+inline fn Tile.average_row<channels>(self, row: Size, parity: Int, edit levels: [Line; channels]) {
+  require row >= first_row, 0 <= parity <= 1
+
+  var phase: Size = 0
+  while phase < phases {
+    cutoffs = words(k => {
+      var total: u16 = 0
+      for i in 0..3 { total +%= @tolerances[(row - 1 + i) % kept_rows][phase][k] }
+      total / tolerance_per_level + 1
+    })
+
+    scales = words(k => scale_for(cutoffs[k]))
+    var totals: [Sums; 2] = [[0; lanes / 2]; 2]
+    var sums: [[Sums; 2]; channels] = [[[0; lanes / 2]; 2]; channels]
+    for column in 0..search_side {
+      for level in 0..3 {
+        var weights = [zeros; 4]
+        for i in 0..4 {
+          (dx, dy) = (column - search_radius, 4 * level + i - search_radius - parity)
+          if dx == 0 and dy == 0 {
+            weights[i] = [max_weight << weight_shift; lanes]
+          } else if -search_radius <= dy <= search_radius {
+            found = @distances_to(row, phase, dx, dy)
+            weights[i] = words(k => fine_weight(found[k], cutoffs[k], scales[k]))
+          }
+        }
+
+        stacks = @stacks[(row / 2 + 2 * level - 1) % (kept_rows / 2)][phase + column]
+        (upper, lower) =
+          (pair_weights(weights[0], weights[1]), pair_weights(weights[2], weights[3]))
+        for half in 0..2 {
+          four = zip(upper, lower, half)
+          add_products(edit totals[half], four, [1; 2 * lanes])
+          for channel in 0..channels {
+            add_products(edit sums[channel][half], four, stacks[channel][half])
+          }
         }
       }
     }
 
-    store(edit @totals, at, totals)
     for channel in 0..channels {
-      for k in 0..lanes { @sums[channel][at + k] +%= u32(sums[channel][k]) }
+      var averages: [Sums; 2] = [[0; lanes / 2]; 2]
+      for half in 0..2 {
+        for k in 0..lanes / 2 {
+          averages[half][k] = rounded_average(sums[channel][half][k], totals[half][k])
+        }
+      }
+
+      levels[channel][phase] = unzip(averages)
     }
+
+    phase += 1
   }
 }
 
-simd fn Tile.copy_out<channels>(self, y: Size, edit pixels: [u8]) {
-  require y < max_height, pixels.size <= max_width * channels
-
-  start = origin + y * stride
-  var averages = [[u8(0); stride]; channels]
-  for channel in 0..channels {
-    for x in 0..stride {
-      total = u32(@totals[start + x])
-      averages[channel][x] = u8.wrap(quotient(@sums[channel][start + x] +% total / 2, total))
-    }
+// A distance is kept at the earlier of its two patches.
+inline fn Tile.distances_to<channels>(
+  self,
+  row: Size,
+  phase: Size,
+  dx: Across,
+  dy: Across,
+) -> Words {
+  slot = if dy > 0 or (dy == 0 and dx > 0) {
+    slot_of(row, shift_of(dx, dy), phase)
+  } else {
+    slot_of(row + dy, shift_of(-dx, -dy), phase + dx)
   }
 
-  for x in 0..pixels.size / channels {
-    for channel in 0..channels { pixels[x * channels + channel] = averages[channel][x] }
-  }
+  words(k => @distances[slot + k])
 }
 
-// How many of the distances below a cutoff its weight falls over.
+// How many of the distances below a cutoff its weight falls over. A cutoff is one more than a
+// limit.
 inline fn span_of(cutoff: u16) -> u16 { (cutoff +% 1) / 2 }
 
-// What a span is multiplied by to fill 16 bits. It's worked out once for each pixel.
-inline fn scale_for(cutoff: u16) -> u16 { u16.wrap(quotient(65_535, u32(span_of(cutoff)))) }
+// What a span is multiplied by to fill 16 bits. Vectors can't divide integers, but below 2^24 an
+// F32's rounding is too small to reach the next whole number.
+inline fn scale_for(cutoff: u16) -> u16 {
+  u16((F32(65_535) / F32(span_of(cutoff))).to_int_clamped(0, 65_535))
+}
 
-inline fn weight(distance: u16, cutoff: u16, scale: u16) -> u16 {
+// A fine weight has this many bits below the real one.
+const weight_shift = 11
+
+inline fn fine_weight(distance: u16, cutoff: u16, scale: u16) -> u16 {
   closeness = min(cutoff.saturating_sub(distance), span_of(cutoff)) *% scale
-  u16.wrap((u32(closeness) * u32(closeness)) >> 16) >> 11
+  u16.wrap((u32(closeness) * u32(closeness)) >> 16)
 }
 
 // The 16-bit weight is the plain one, given its exact scale.
 pub proof fn weighs_as_plain(distance: u16, limit: Limit) {
-  claim weight(distance, u16(limit + 1), u16(65_535 / (limit / 2 + 1)))
+  claim fine_weight(distance, u16(limit + 1), u16(65_535 / (limit / 2 + 1))) >> weight_shift
     == plain.weight(distance, limit)
 }
 
-// Vectors can't divide integers. Below 2^24 an F32's rounding is too small to reach the next whole
-// number, so this is exact.
-inline fn quotient(dividend: u32, divisor: u32) -> Int {
-  (F32(i32.wrap(dividend)) / F32(i32.wrap(divisor))).to_int_clamped(0, 65_535)
+// Makes each of two fine weights a real one, in a byte of its own.
+inline fn pair_weights(low: Words, high: Words) -> Words {
+  words(k => (low[k] >> weight_shift) | ((high[k] >> (weight_shift - 8)) & (max_weight << 8)))
 }
 
-inline fn sum_of_three(plane: Plane, at: Size, step: Size) -> Vector {
-  require step <= at, at + step + lanes <= plane_size
-
-  var sum: Vector = [0; lanes]
-  for k in 0..lanes {
-    sum[k] = plane[at - step + k] +% plane[at + k] +% plane[at + step + k]
-  }
-
-  sum
-}
-
-inline fn load(plane: Plane, at: Size) -> Vector {
-  require at + lanes <= plane_size
-
-  var vector: Vector = [0; lanes]
-  for k in 0..lanes { vector[k] = plane[at + k] }
-  vector
-}
-
-inline fn store(edit plane: Plane, at: Size, vector: Vector) {
-  require at + lanes <= plane_size
-
-  for k in 0..lanes { plane[at + k] = vector[k] }
+// `sum` is of levels less `mid_level`. The extra half keeps the quotient so far from a whole number
+// that multiplying by a rounded reciprocal, which the channels share, can't change its floor.
+inline fn rounded_average(sum: i32, total: i32) -> i32 {
+  reciprocal = F32(1) / F32(total)
+  rounding = (F32(total >> 1) + 0.5).mul_add(reciprocal, F32(mid_level))
+  i32(F32(sum).mul_add(reciprocal, rounding).to_int_clamped(0, 255))
 }

@@ -12,11 +12,11 @@ import /src/plain
 
 // It's a little over a tile wide and a strip high, with a ramp that gets grainier as it brightens.
 fn grainy_ramp(channels: Channels) -> Picture {
-  (width, height) = (125, 41)
+  (width, height) = (253, 73)
   var rng = random.new(channels), samples = List<u8>()
   for i in 0..width * height * channels {
     x = i / channels % width
-    samples.push(u8(20 + x / 4 + rng.below(20 + x / 4)))
+    samples.push(u8(20 + x / 8 + rng.below(20 + x / 8)))
   }
 
   Picture { width, height, channels, samples }
