@@ -3,11 +3,13 @@
 // In a flat patch two pixels differ only by grain, so they differ by about as much whichever way
 // they lie and however far apart they are. That isn't so of an edge, a slope, hair or a weave. The
 // test compares the patch with itself, so it needs no guess at how strong the grain is.
+//
+// This is the plain form. The command runs survey.stet instead, which is tested against it.
 import parallel
 import ./picture { Channels, Picture }
 
-const patch_side = 16
-const patch_area = patch_side * patch_side
+pub const patch_side = 16
+pub const patch_area = patch_side * patch_side
 
 // Grain is the average difference between two samples that would be equal without it, in 256ths of
 // a level.
@@ -19,7 +21,7 @@ pub data Reading { channel: Size, brightness: u8, grain: Grain, is_flat: Bool }
 
 // The pairs of pixels that are compared, as (x, y) from each pixel of a patch. None are within
 // two pixels of each other, since a camera's processing smears grain that far.
-const pairs = [
+pub const pairs = [
   ((0, 0), (3, 0)),
   ((0, 0), (0, 3)),
   ((0, 0), (3, 1)),
@@ -31,11 +33,11 @@ const pairs = [
 ]
 
 // How far the pairs reach past a patch's right and bottom edges.
-const reach = 4
+pub const reach = 4
 
 // How much more one kind of pair may differ than another. Fine grain seldom comes to 25%, but
 // smeared grain often does.
-const max_spread_percent = 35
+pub const max_spread_percent = 35
 
 // A reading for each channel that isn't all one level.
 type Patch = List<Reading>
@@ -55,7 +57,7 @@ pub fn readings(picture: Picture) -> List<Reading> {
   found
 }
 
-fn patches_along(side: Size) -> Size { max(side - reach, 0) / patch_side }
+pub fn patches_along(side: Size) -> Size { max(side - reach, 0) / patch_side }
 
 // Tangled hair runs every way, so here and there a patch of it passes as flat. A whole square of
 // four patches seldom does.

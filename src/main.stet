@@ -7,6 +7,7 @@ import ./noise
 import ./picture { Picture }
 import ./removed
 import ./strips
+import ./survey
 
 // Removes the grain from a photo, which is a binary PGM or PPM file.
 data Options {
@@ -48,7 +49,7 @@ fn run(options: Options) {
 
   refuse_overlap(options)
   photo = netpbm.decode(io.read(options.photo.path()))
-  curves = noise.measure(photo)
+  curves = survey.measure(photo)
   cleaned = strips.denoise(photo, matching.tolerances(curves, options.strength))
   save(options.cleaned, cleaned)
 

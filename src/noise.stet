@@ -2,13 +2,13 @@
 import ./flat { Grain, Reading, grain_per_level }
 import ./picture { Picture }
 
-const band_width = 16
-const band_count = 256 / band_width
+pub const band_width = 16
+pub const band_count = 256 / band_width
 
 // Where there's only hair, a few patches still pass as flat by chance. So a band needs this many
 // flat patches, and this share of all its patches.
-const min_patches = 3
-const min_flat_percent = 10
+pub const min_patches = 3
+pub const min_flat_percent = 10
 
 // The grain at one brightness.
 pub data Point { brightness: u8, grain: Grain }
@@ -17,7 +17,7 @@ pub data Point { brightness: u8, grain: Grain }
 pub data Curve { points: List<Point> }
   where every i in 1..points.size { points[i - 1].brightness < points[i].brightness }
 
-// Returns a curve for each channel.
+// Returns a curve for each channel. This is the plain form of `survey.measure`.
 pub fn measure(picture: Picture) -> List<Curve> {
   readings = flat.readings(picture)
   List.filled_by(picture.channels, channel => fit(readings.filter(each => each.channel == channel)))

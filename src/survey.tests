@@ -1,0 +1,77 @@
+import random
+import ./scenes { painted }
+
+// Squares of 40 by 40 that each have their own brightness and grain. Some are a weave, some have a
+// channel that's all one level, and some have one speck, which is too little to count as grain.
+fn patchwork(width: Size, height: Size, channels: Channels, seed: Int) -> Picture {
+  var rng = random.new(seed)
+  squares = List.filled_by(16, _ => (rng.below(8), rng.below(3) * 50, rng.between(1, 150)))
+  painted(width, height, channels, (x, y, channel) => {
+    (kind, darkest, depth) = squares[(x / 40 + y / 40 * 5) % 16]
+    match kind {
+      0 => darkest + (x / 2 + y / 2) % 2 * depth
+      1 if channel == 0 => darkest
+      2 if channel == 0 => darkest + Int(x % 40 == 20 and y % 40 == 16)
+      else => darkest + rng.below(depth)
+    }
+  })
+}
+
+type SmallSide = Int where 1 <= it <= 100
+
+test "small pictures give the plain curves" (
+  width: SmallSide,
+  height: SmallSide,
+  channels: Channels,
+  seed: u16,
+) {
+  picture = patchwork(width, height, channels, seed)
+  expect measure(picture) == noise.measure(picture)
+}
+
+test "every reading is the plain one, on both sides of a group's edge" {
+  width = each(group_width + 3, group_width + 4, plane_width - 1, plane_width, 2 * group_width + 20)
+  picture = patchwork(width, 52, each(1, 3), width)
+  rows = List.filled_by(3, i => patch_row(picture, i))
+  marks = in_flat_areas(rows)
+  var found = List<flat.Reading>()
+  for y, row in rows {
+    for x, patch in row {
+      for channel, grain in patch.grains {
+        (brightness, is_flat) = (patch.brightnesses[channel], marks[y][x])
+        if grain > 0 {
+          found.push(flat.Reading { channel, brightness, grain, is_flat })
+        }
+      }
+    }
+  }
+
+  expect found == flat.readings(picture)
+  expect found.any(reading => reading.is_flat)
+  expect measure(picture) == noise.measure(picture)
+}
+
+test "the largest sums fit" {
+  var rng = random.new(1)
+  white = painted(36, 36, 3, (_, _, _) => 255 - rng.below(2))
+  harsh = painted(36, 36, 3, (_, _, _) => 255 * rng.below(2))
+  checkered = painted(36, 36, 3, (x, y, _) => (x + y) % 2 * 255)
+  picture = each(white, harsh, checkered)
+  expect measure(picture) == noise.measure(picture)
+}
+
+fn gray_patch(grain: u16, is_flat: Bool) -> Patch {
+  Patch { grains: [grain, 0, 0], brightnesses: [80, 0, 0], is_flat }
+}
+
+test "a band takes its lower quartile, wherever that falls in a byte" (offset: u8, step: u8) {
+  grains = List.filled_by(12, i => u16(1 + Int(offset) + i * 5 % 12 * step))
+  rows = grains.chunks(6).map(row => row.map(grain => gray_patch(grain, true)))
+  expect fit(rows, 1)[0].points == [Point { brightness: 80, grain: grains.sorted()[3] }]
+}
+
+test "a band is left out if under a tenth of its patches are flat" {
+  (per_row, points) = each((20, 1), (21, 0))
+  row = List.filled_by(per_row, x => gray_patch(900, x < 2))
+  expect fit([row, row], 1)[0].points.size == points
+}
