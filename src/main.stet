@@ -1,11 +1,13 @@
-// The command: it reads the photo and saves the results. The other modules use no files.
+// The command: it reads the photo and saves the results. Only streaming.stet also reads a file.
 import cli
+import file_changes { Writer }
 import io
 import ./matching
 import ./netpbm
-import ./noise
+import ./noise { Curve }
 import ./picture { Picture }
 import ./removed
+import ./streaming
 import ./strips
 import ./survey
 
@@ -28,6 +30,15 @@ fn save(file: cli.File, picture: Picture) {
   })
 }
 
+// The library's can't save to /dev/null. Under any other name, that's left to `clean_whole`.
+fn save_by_writer<E>(file: cli.File, fill: fn(edit Writer) fails E | io.Error) {
+  if file.text() == "/dev/null" {
+    file_changes.write_from(io.open_to_write(file.path(), create: false, durable: false), 0, fill)
+  } else {
+    file_changes.save_by_writer(file.path(), true, fill)
+  }
+}
+
 // Whether two names lead to the same file, even one that doesn't exist yet.
 fn is_same(first: cli.File, second: cli.File) -> Bool {
   (a, b) = (first.path(), second.path())
@@ -46,8 +57,38 @@ fn refuse_overlap(options: Options) {
 
 fn run(options: Options) {
   claim before save(_, _) { refuse_overlap returned _ }
+  claim before save_by_writer(_, _) { refuse_overlap returned _ }
 
   refuse_overlap(options)
+  curves = clean_streaming(options) else clean_whole(options)
+  io.write_stdout(noise.report(curves))
+}
+
+// Writes both results as the photo is filtered. If that can't be done, or fails before the cleaned
+// picture is saved, this returns none. `clean_whole` then saves what it can, and reports the rest.
+fn clean_streaming(options: Options) -> List<Curve>? {
+  var curves = List<Curve>(), is_cleaned_saved = false
+  {
+    source = try streaming.open(options.photo.path())
+    save_by_writer(options.removed, (edit removed_file) => {
+      save_by_writer(options.cleaned, (edit cleaned_file) => {
+        curves = source.measure()
+        tolerances = matching.tolerances(curves, options.strength)
+        source.clean(tolerances, edit cleaned_file, edit removed_file)
+      })
+
+      is_cleaned_saved = true
+      refuse_overlap(options)  // See `clean_whole` for why.
+    })
+  } catch io.Error(failure) {
+    if is_cleaned_saved { fail failure }
+    return none
+  }
+
+  curves
+}
+
+fn clean_whole(options: Options) -> List<Curve> {
   photo = netpbm.decode(io.read(options.photo.path()))
   curves = survey.measure(photo)
   cleaned = strips.denoise(photo, matching.tolerances(curves, options.strength))
@@ -57,7 +98,7 @@ fn run(options: Options) {
   // spelling on a disk that ignores case.
   refuse_overlap(options)
   save(options.removed, removed.between(photo, cleaned))
-  io.write_stdout(noise.report(curves))
+  curves
 }
 
 fn main() -> u8 {

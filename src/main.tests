@@ -1,6 +1,7 @@
 // These tests run the real main on a simulated machine.
 import server/scenarios {
-  CommandResult, check_all_or_nothing, read_file, read_file_bytes, run_command, write_file,
+  CommandResult, check_all_or_nothing, main_host, read_file, read_file_bytes, run_command,
+  write_file,
 }
 import ./scenes { Texture, painted, with_grain }
 
@@ -79,6 +80,39 @@ test "whatever fails, a result's file is the old one or the whole new one" with 
     write_file("out", "old")
     write_file("removed", "old")
     check_all_or_nothing("tiny out removed", ignored_files: [each("out", "removed")])
+  })
+}
+
+test "a photo that has to be read whole gives the same results" with scenarios {
+  with_tool(() => {
+    wall = write_wall()
+    write_file("long", concat(["P5 #{"-".repeat(5000)}\n36 36 255\n", wall.samples]))
+    expect run_command("long out2 removed2") == run_command("wall out removed")
+    expect read_picture("out2") == read_picture("out")
+    expect read_picture("removed2") == read_picture("removed")
+  })
+}
+
+test "the cleaned picture is saved even if the other result can't be" with scenarios {
+  with_tool(() => {
+    result = run_command("tiny out nowhere/removed")
+    expect result.exit_code == 1 and result.stderr.contains("no such file or folder")
+    expect read_file("out") == tiny_photo
+  })
+}
+
+test "a disk with room for one result gets the cleaned picture" with scenarios {
+  with_tool(() => {
+    main_host().edit_disk(disk => { disk.free_bytes = tiny_photo.size + 5 })
+    expect run_command("tiny out removed").exit_code == 1
+    expect read_file("out") == tiny_photo and read_file("removed") is none
+  })
+}
+
+test "nothing is saved if the cleaned picture can't be" with scenarios {
+  with_tool(() => {
+    expect run_command("tiny nowhere/out removed").exit_code == 1
+    expect read_file("removed") is none
   })
 }
 

@@ -22,31 +22,49 @@ pub fn decode(file: [u8]) -> Picture fails Problem {
     result.samples.size < file.size and result.samples == file[file.size - result.samples.size..]
   }
 
-  channels: Channels = match file {
+  Layout { width, height, channels, header_size } = read_layout(file, file.size)
+  Picture { width, height, channels, samples: copy file[header_size..] }
+}
+
+// What a file's header says, and where its samples begin.
+pub data Layout { width: Side, height: Side, channels: Channels, header_size: Size }
+
+// Reads the header from the start of a file, and checks it against the size of the whole file.
+pub fn read_layout(start: [u8], file_size: Size) -> Layout fails Problem {
+  claim if succeeds {
+    result.header_size > 0
+      and result.header_size + result.width * result.height * result.channels == file_size
+  }
+
+  channels: Channels = match start {
     ['P', '5', ..] => 1
     ['P', '6', ..] => 3
     else => fail :wrong_format
   }
 
-  (width, after_width) = read_number(file[2..])
+  (width, after_width) = read_number(start[2..])
   (height, after_height) = read_number(after_width)
   (largest_sample, after_header) = read_number(after_height)
   if not (after_header.first() is some(byte) and byte.is_space()) { fail :bad_header }
   if width == 0 or height == 0 { fail :no_pixels }
   if largest_sample != 255 { fail :wrong_depth }
 
-  samples = after_header[1..]
+  header_size = start.size - after_header.size + 1
   pixels = width.checked_mul(height) else fail :truncated
   size = pixels.checked_mul(channels) else fail :truncated
-  if samples.size < size { fail :truncated }
-  if samples.size > size { fail :trailing_bytes }
-  Picture { width, height, channels, samples: copy samples }
+  if file_size - header_size < size { fail :truncated }
+  if file_size - header_size > size { fail :trailing_bytes }
+  Layout { width, height, channels, header_size }
 }
 
 // Returns what goes before the picture's samples in its file.
 pub fn header(picture: Picture) -> Text {
-  magic = if picture.channels == 1 { "P5" } else { "P6" }
-  "{magic}\n{picture.width} {picture.height}\n255\n"
+  header_for(picture.width, picture.height, picture.channels)
+}
+
+pub fn header_for(width: Side, height: Side, channels: Channels) -> Text {
+  magic = if channels == 1 { "P5" } else { "P6" }
+  "{magic}\n{width} {height}\n255\n"
 }
 
 // Reads a separator and a number, and returns the number with the bytes that follow it.

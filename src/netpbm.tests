@@ -31,6 +31,14 @@ test "a bad file is refused with its reason" {
   expect decode("P5 1 1 255 ab") fails :trailing_bytes
 }
 
+test "the start of a file gives its layout, if the header ends there" {
+  expect read_layout("P6 4 2 255\na", 35)
+    == Layout { width: 4, height: 2, channels: 3, header_size: 11 }
+  expect read_layout("P6 4 2 255\na", 34) fails :truncated
+  expect read_layout("P6 4 2 255\na", 36) fails :trailing_bytes
+  expect read_layout("P6 4 2 255", 35) fails :bad_header
+}
+
 type SmallSide = Int where 1 <= it <= 12
 
 test "what's written reads back the same" (

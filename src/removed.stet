@@ -10,16 +10,15 @@ const chunk_size = 256 * 1024
 
 // The result is mid-gray where nothing changed, lighter where the photo was lighter than the
 // cleaned picture, and darker where it was darker.
-pub fn between(photo: Picture, cleaned: Picture) -> Picture {
+pub fn between(photo: Picture, take cleaned: Picture) -> Picture {
   require cleaned.samples.size == photo.samples.size
   claim result.width == photo.width and result.height == photo.height
   claim result.channels == photo.channels
   claim every i, level in result.samples { shows(photo.samples[i], cleaned.samples[i], level) }
 
-  var samples = List.filled(photo.samples.size, u8(0))
+  var samples = take cleaned.samples
   samples.parallel_chunks(chunk_size, (start, edit chunk) => {
-    end = start + chunk.size
-    draw(photo.samples[start..end], cleaned.samples[start..end], edit chunk)
+    draw(photo.samples[start..start + chunk.size], edit chunk)
   })
 
   Picture { ..photo, samples }
@@ -31,11 +30,26 @@ spec fn shows(before: u8, after: u8, level: u8) -> Bool {
   (Int(level) - 128).sign() == change.sign() and if change.abs() < 32 { level == 128 + 4 * change }
 }
 
-simd fn draw(before: [u8], after: [u8], edit levels: [u8]) {
-  require before.size == levels.size, after.size == levels.size
+// Replaces each cleaned level with the one that shows how it differs from `before`.
+pub simd fn draw(before: [u8], edit levels: [u8]) {
+  require before.size == levels.size
+  claim every i, level in levels { shows(before[i], old levels[i], level) }
 
+  // This keeps to bytes, and a change of this much is already white or black.
+  largest: u8 = unchanged / gain
   for i in 0..levels.size {
-    levels[i] = u8((unchanged + gain * (i16(before[i]) - i16(after[i]))).clamp(0, 255))
+    lighter = min(before[i].saturating_sub(levels[i]), largest) * gain
+    darker = min(levels[i].saturating_sub(before[i]), largest) * gain
+    levels[i] = u8(unchanged).saturating_add(lighter) - darker
+  }
+}
+
+test "every change is drawn as four times itself, around mid-gray" {
+  before = List.filled_by(256 * 256, i => u8(i / 256))
+  var levels = List.filled_by(256 * 256, i => u8(i % 256))
+  draw(before, edit levels)
+  for i, level in levels {
+    expect level == (128 + 4 * (i / 256 - i % 256)).clamp(0, 255)
   }
 }
 

@@ -5,8 +5,8 @@ import ./plain
 import ./tile { Area, Tile, max_width }
 
 // Each strip also works through the rows just above it, so a taller one wastes less.
-const usual_height = 64
-type Height = Size where it >= 1
+pub const usual_height = 64
+pub type Height = Size where it >= 1
 
 pub fn denoise(
   photo: Picture,
@@ -18,17 +18,22 @@ pub fn denoise(
   row_size = photo.width * photo.channels
   var samples = List.filled(photo.samples.size, u8(0))
   samples.parallel_chunks(strip_height * row_size, (start, edit strip) => {
-    if photo.channels == 1 {
-      denoise_strip<1>(photo, tolerances, start / row_size, edit strip)
-    } else {
-      denoise_strip<3>(photo, tolerances, start / row_size, edit strip)
-    }
+    denoise_strip(photo, tolerances, start / row_size, edit strip)
   })
 
   Picture { ..photo, samples }
 }
 
-fn denoise_strip<channels>(photo: Picture, tolerances: Tolerances, top: Size, edit strip: [u8]) {
+// Fills `strip` with the result's rows from `top` on.
+pub fn denoise_strip(photo: Picture, tolerances: Tolerances, top: Size, edit strip: [u8]) {
+  if photo.channels == 1 {
+    denoise_tiles<1>(photo, tolerances, top, edit strip)
+  } else {
+    denoise_tiles<3>(photo, tolerances, top, edit strip)
+  }
+}
+
+fn denoise_tiles<channels>(photo: Picture, tolerances: Tolerances, top: Size, edit strip: [u8]) {
   height = strip.size / (photo.width * channels)
   var tile = Tile.new<channels>(tolerances)
   for left in 0..photo.width by max_width {

@@ -36,3 +36,13 @@ cmp photo.pgm new.pgm
 # The photo can come from a pipe, and a result can be thrown away.
 cat photo.pgm | expect_exit 0 /dev/stdin piped.pgm /dev/null
 cmp photo.pgm piped.pgm
+expect_exit 0 photo.pgm kept.pgm /dev/null
+cmp photo.pgm kept.pgm
+expect_exit 0 photo.pgm /dev/null gray.pgm
+cmp removed.pgm gray.pgm
+
+mkfifo pipe
+cat photo.pgm > pipe &
+expect_exit 0 pipe named.pgm /dev/null
+wait
+cmp photo.pgm named.pgm

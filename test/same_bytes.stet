@@ -9,6 +9,7 @@ import /src/netpbm
 import /src/noise
 import /src/picture { Channels, Picture }
 import /src/plain
+import /src/removed
 
 // It's a little over a tile wide and a strip high, with a ramp that gets grainier as it brightens.
 fn grainy_ramp(channels: Channels) -> Picture {
@@ -26,13 +27,21 @@ fn main() {
   program = Env.get("PROGRAM") else fail error.other("PROGRAM isn't set")
   for channels in [1, 3] {
     photo = grainy_ramp(channels)
-    io.save("photo", concat([netpbm.header(photo), photo.samples]))
-    _ = exec.output("{program} photo cleaned removed", timeout: 60s)
-
     expected = plain.denoise(photo, matching.tolerances(noise.measure(photo), 100))
     if expected == photo { fail error.other("the plain filter changed nothing") }
-    if netpbm.decode(io.read("cleaned")) != expected {
-      fail error.other("the bytes differ from the plain filter's, with {channels} channels")
+
+    // A header with a long comment makes the program read the photo whole.
+    header = netpbm.header(photo)
+    for comment in ["", " #{"-".repeat(5000)}"] {
+      io.save("photo", concat([header.bytes[..2], comment, header.bytes[2..], photo.samples]))
+      _ = exec.output("{program} photo cleaned removed", timeout: 60s)
+      if netpbm.decode(io.read("cleaned")) != expected {
+        fail error.other("the bytes differ from the plain filter's, with {channels} channels")
+      }
+
+      if netpbm.decode(io.read("removed")) != removed.between(photo, expected) {
+        fail error.other("the removed picture is wrong, with {channels} channels")
+      }
     }
   }
 }
