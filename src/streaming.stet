@@ -42,7 +42,7 @@ fn Source.rows(self, top: Size, bottom: Size) -> Picture {
 }
 
 // A read has this many rows of patches, so that it stays in a core's cache.
-const patch_rows_per_read = 2
+const patch_rows_per_read = 3
 
 pub fn Source.measure(self) -> List<Curve> {
   count = flat.patches_along(@layout.height)

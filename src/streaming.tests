@@ -49,7 +49,7 @@ test "there's no seam between strips, even if the last is shorter than a margin"
 }
 
 test "the grain is the plain measure's, however the rows of patches fall into reads" {
-  (photo, source) = open_photo(52, each(1, 19, 20, 35, 36, 52, 68, 85), each(1, 3), 1)
+  (photo, source) = open_photo(52, each(1, 19, 20, 35, 36, 52, 68, 85, 116), each(1, 3), 1)
   expect source.measure() == noise.measure(photo)
   expect source.measure()[0].points.is_empty() == (photo.height < 36)
 }

@@ -4,8 +4,9 @@ import ./picture { Picture }
 import ./plain
 import ./tile { Area, Tile, max_width }
 
-// Each strip also works through the rows just above it, so a taller one wastes less.
-pub const usual_height = 64
+// Each strip also works through the rows just above it, so a taller one wastes less. But it
+// takes more memory, and keeps the other cores waiting longer at the start and the end.
+pub const usual_height = 48
 pub type Height = Size where it >= 1
 
 pub fn denoise(

@@ -44,6 +44,8 @@ const block_height = 8
 const kept_rows = 16
 const kept_distance_rows = block_height + search_radius
 
+const cache_line_size = 64
+
 // A line with the extra phases at each end that a sideways shift reaches.
 const wide_phases = phases + 2 * search_radius
 
@@ -118,9 +120,18 @@ pub fn Tile.denoise<channels>(edit self, photo: Picture, area: Area, edit strip:
     loaded = bottom + margin
     @compare(top, bottom)
     for row in max(top, first_row)..bottom {
-      @average(row)
       start = ((row - first_row) * photo.width + area.left) * channels
       size = area.width * channels
+
+      // The processor can't guess at these, since a tile's rows are far apart.
+      ahead =
+        (area.top + row - first_row + block_height + margin) * photo.width + area.left - margin
+      for at in 0..=line_width * channels by cache_line_size {
+        photo.samples.prefetch(ahead * channels + at)
+        strip.prefetch(start + at)
+      }
+
+      @average(row)
       strip[start..start + size].copy_from(@samples[margin * channels..][..size])
     }
   }
