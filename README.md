@@ -23,7 +23,8 @@ that should be equal:
          32-47    7.7    7.8    8.0
 
 It exits with 1 if a file can't be read or saved, and with 2 for a wrong command line. A
-24-megapixel color photo takes about half a second on four cores, and 215 MB of memory.
+24-megapixel color photo takes about 0.2 s on four cores with AVX-512, and 27 MB of memory. From a
+pipe it has to be held whole, which takes about twice as long, and 145 MB.
 
 Texture that's as random as grain, such as sand or a dense tangle of hair, can be measured as grain
 if nothing flat has the same brightness. That shows as a jump in the table.
@@ -36,14 +37,20 @@ if nothing flat has the same brightness. That shows as a jump in the table.
   its limit is only tested.
 - The fast filter's formula for a weight equals the plain one, given an exact scale. Every scale is
   tested.
-- The removed picture hides no change, and shows one of under 32 levels exactly.
-- No file can make the picture reader panic.
+- Drawing the removed picture hides no change, and shows one of under 32 levels exactly. That each
+  strip is drawn from the right rows is only tested.
+- No file can make the decoder (src/netpbm.stet) panic, and a header is only accepted if its samples
+  fill the rest of the file exactly.
 - Nothing is saved until the check for overwriting the photo has passed. That check is only tested.
 
 ## What's only tested
 - The command runs the fast filter (src/strips.stet and src/tile.stet), which works in strips with
   SIMD. That it gives the plain filter's bytes, and so keeps the first two rules above, is tested on
   generated pictures, at the seams, at the largest sums and through the built program.
+- It also measures grain the fast way (src/survey.stet). That's tested against the plain way
+  (src/flat.stet and src/noise.stet) in the same kinds of test.
+- A photo in a file is read and saved a strip at a time (src/streaming.stet). That's tested to give
+  the plain versions' files, and to notice a photo that changes meanwhile.
 - Finding flat patches, measuring grain, and how good the result is. The tests use made-up scenes
   with known grain, and no photos from a camera.
 - Which files are accepted, and that each result is saved whole or not at all.

@@ -6,8 +6,8 @@
 // 2. `compare` finds the distance from each patch to its shifted copy, for each shift.
 // 3. `average` turns a row's distances into weights, and adds up its neighbors four at a time.
 //
-// Sums in the hot loops are written with `+%`, which has no guard. None of them wraps, as the claim
-// below the constants shows.
+// Sums in the hot loops are written with `+%`, which has no guard. The claim below the constants
+// shows that the largest of them fit.
 import ./lines { Line, PackedLine, line_width, phases }
 import ./matching {
   Limit, Tolerances, max_distance, max_weight, patch_radius, search_radius, tolerance_per_level,

@@ -29,6 +29,7 @@ fn main() {
     photo = grainy_ramp(channels)
     expected = plain.denoise(photo, matching.tolerances(noise.measure(photo), 100))
     if expected == photo { fail error.other("the plain filter changed nothing") }
+    expected_removed = removed.between(photo, copy expected)
 
     // A header with a long comment makes the program read the photo whole.
     header = netpbm.header(photo)
@@ -39,7 +40,7 @@ fn main() {
         fail error.other("the bytes differ from the plain filter's, with {channels} channels")
       }
 
-      if netpbm.decode(io.read("removed")) != removed.between(photo, expected) {
+      if netpbm.decode(io.read("removed")) != expected_removed {
         fail error.other("the removed picture is wrong, with {channels} channels")
       }
     }
