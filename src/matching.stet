@@ -5,6 +5,7 @@ import ./noise { Curve }
 // A pixel's search area is 11 by 11, and its patch is 3 by 3. Larger patches find fewer matches in
 // hair and fabric.
 pub const search_radius = 5
+pub const search_side = 2 * search_radius + 1
 pub const patch_radius = 1
 
 // The distance between two patches is the sum of their samples' differences.

@@ -1,20 +1,33 @@
 // The filter in its plain form, which says what every byte of the result is. It works on the whole
 // picture, a pixel at a time. The command runs strips.stet instead, which is tested against this.
 import ./matching {
-  Limit, Tolerances, max_weight, patch_radius, search_radius, tolerance_per_level,
+  Limit, Tolerances, max_weight, patch_radius, search_radius, search_side, tolerance_per_level,
 }
+import ./model { Pixel }
 import ./picture { Picture, mirrored }
 
 pub fn denoise(photo: Picture, tolerances: Tolerances) -> Picture {
   claim result.width == photo.width and result.height == photo.height
   claim result.channels == photo.channels
   claim every i, level in result.samples { is_in_range(photo, position(photo, i), level) }
+  claim every i, level in result.samples { level == model.cleaned(photo, tolerances, i) }
 
   var samples = List<u8>(), neighbors = List<Neighbor>()
   for i in 0..photo.samples.size {
+    spec pixel = Pixel {
+      photo,
+      tolerances,
+      x: i / photo.channels % photo.width,
+      y: i / photo.channels / photo.width,
+    }
+
+    invariant if i % photo.channels != 0 { are_weighed(neighbors, pixel, search_side, 0) }
+
     at = position(photo, i)
     if at.channel == 0 { neighbors = weighed_neighbors(photo, tolerances, at.x, at.y) }
     samples.push(average(photo, at, neighbors))
+    prove samples[i] == pixel.cleaned(at.channel)
+    prove samples[i] == model.cleaned(photo, tolerances, i)
   }
 
   Picture { ..photo, samples }
@@ -59,6 +72,8 @@ fn position(photo: Picture, index: Size) -> Position {
 }
 
 fn sample(photo: Picture, x: Int, y: Int, channel: Size) -> u8 {
+  claim result == model.level(photo, x, y, channel)
+
   pixel = mirrored(y, photo.height) * photo.width + mirrored(x, photo.width)
   photo.samples[pixel * photo.channels + channel]
 }
@@ -67,18 +82,43 @@ type Offset = Int where -search_radius <= it <= search_radius
 type Weight = Int where 0 <= it <= max_weight
 type Neighbor { dx: Offset, dy: Offset, weight: Weight }
 
+spec fn weighted_sum(neighbors: [Neighbor], photo: Picture, x: Int, y: Int, channel: Int) -> Int {
+  neighbors.sum(each => each.weight * model.level(photo, x + each.dx, y + each.dy, channel))
+}
+
+// The neighbors make up the model's sums for some columns of the search area and some rows of the
+// next, apart from the pixel's own share.
+spec fn are_weighed(neighbors: [Neighbor], pixel: Pixel, columns: Int, rows: Int) -> Bool {
+  dx = columns - search_radius
+  own = if dx > 0 or (dx == 0 and rows > search_radius) { max_weight } else { 0 }
+  own + neighbors.sum(each => each.weight)
+      == pixel.total_weight(columns) + pixel.column_weight(dx, rows)
+    and every channel in 0..3 {
+      own * pixel.level_of(0, 0, channel)
+          + weighted_sum(neighbors, pixel.photo, pixel.x, pixel.y, channel)
+        == pixel.total_sum(columns, channel) + pixel.column_sum(dx, rows, channel)
+    }
+}
+
 // Returns the other pixels of the search area that have any weight.
 fn weighed_neighbors(photo: Picture, tolerances: Tolerances, x: Size, y: Size) -> List<Neighbor> {
+  spec pixel = Pixel { photo, tolerances, x, y }
+  claim are_weighed(result, pixel, search_side, 0)
   claim every neighbor in result {
     distance(photo, x, y, neighbor.dx, neighbor.dy) <= noise_limit(photo, tolerances, x, y)
   }
 
   limit = noise_limit(photo, tolerances, x, y)
   var neighbors = List<Neighbor>()
-  for dy in -search_radius..=search_radius {
-    for dx in -search_radius..=search_radius {
+  for dx in -search_radius..search_radius + 1 {
+    invariant are_weighed(neighbors, pixel, dx + search_radius, 0)
+
+    for dy in -search_radius..search_radius + 1 {
+      invariant are_weighed(neighbors, pixel, dx + search_radius, dy + search_radius)
+
       if dx == 0 and dy == 0 { continue }
       found = weight(distance(photo, x, y, dx, dy), limit)
+      prove found == pixel.weight_of(dx, dy)
       if found > 0 { neighbors.push(Neighbor { dx, dy, weight: found }) }
     }
   }
@@ -88,13 +128,21 @@ fn weighed_neighbors(photo: Picture, tolerances: Tolerances, x: Size, y: Size) -
 
 // The most that another patch may differ from the one around (x, y).
 fn noise_limit(photo: Picture, tolerances: Tolerances, x: Size, y: Size) -> Limit {
+  claim result == model.noise_limit(photo, tolerances, x, y)
+
   var total = 0
   for v in y - patch_radius..=y + patch_radius {
+    spec above = total
     for u in x - patch_radius..=x + patch_radius {
+      spec before = total
       for channel in 0..photo.channels {
         total += tolerances[channel][sample(photo, u, v, channel)]
       }
+
+      prove total == before + model.pixel_tolerance(photo, tolerances, u, v)
     }
+
+    prove total == above + model.row_tolerance(photo, tolerances, x, v)
   }
 
   total / tolerance_per_level
@@ -102,13 +150,21 @@ fn noise_limit(photo: Picture, tolerances: Tolerances, x: Size, y: Size) -> Limi
 
 // Adds up the differences between the patch around (x, y) and the one that's (dx, dy) from it.
 fn distance(photo: Picture, x: Size, y: Size, dx: Offset, dy: Offset) -> Size {
+  claim result == model.distance(photo, x, y, x + dx, y + dy)
+
   var total = 0
   for v in y - patch_radius..=y + patch_radius {
+    spec above = total
     for u in x - patch_radius..=x + patch_radius {
+      spec before = total
       for channel in 0..photo.channels {
         total += (Int(sample(photo, u, v, channel)) - sample(photo, u + dx, v + dy, channel)).abs()
       }
+
+      prove total == before + model.pixel_distance(photo, u, v, u + dx, v + dy)
     }
+
+    prove total == above + model.row_distance(photo, x, v, x + dx, v + dy)
   }
 
   total
@@ -116,6 +172,7 @@ fn distance(photo: Picture, x: Size, y: Size, dx: Offset, dy: Offset) -> Size {
 
 // The weight is level up to half of the limit, and then falls along a parabola to nothing.
 pub fn weight(distance: Size, limit: Limit) -> Weight {
+  claim result == model.weight(distance, limit)
   claim if distance > limit { result == 0 }
   claim if distance <= limit / 2 { result >= max_weight - 3 }
 
@@ -141,13 +198,19 @@ pub proof fn closer_weighs_more(closer: Size, further: Size, limit: Limit) {
 fn average(photo: Picture, at: Position, neighbors: [Neighbor]) -> u8 {
   require at.x < photo.width, at.y < photo.height, at.channel < photo.channels
   claim is_in_range(photo, at, result)
+  spec weights = max_weight + neighbors.sum(each => each.weight)
+  spec own = max_weight * model.level(photo, at.x, at.y, at.channel)
+  claim result
+    == (own + weighted_sum(neighbors, photo, at.x, at.y, at.channel) + weights / 2) / weights
 
   var sum = max_weight * Int(sample(photo, at.x, at.y, at.channel)), total = max_weight
 
   // Where the darkest and the brightest samples so far are.
   spec var dark = (at.x, at.y)
   spec var bright = (at.x, at.y)
-  for neighbor in neighbors {
+  for done, neighbor in neighbors {
+    invariant total == max_weight + neighbors[..done].sum(each => each.weight)
+    invariant sum == own + weighted_sum(neighbors[..done], photo, at.x, at.y, at.channel)
     invariant total > 0
     invariant is_searched(photo, at, dark.0, dark.1) and is_searched(photo, at, bright.0, bright.1)
     invariant sum >= stored(photo, at, dark.0, dark.1) * total

@@ -10,7 +10,8 @@
 // shows that the largest of them fit.
 import ./lines { Line, PackedLine, line_width, phases }
 import ./matching {
-  Limit, Tolerances, max_distance, max_weight, patch_radius, search_radius, tolerance_per_level,
+  Limit, Tolerances, max_distance, max_weight, patch_radius, search_radius, search_side,
+  tolerance_per_level,
 }
 import ./picture { Picture, mirrored }
 import ./plain
@@ -29,7 +30,6 @@ pub data Area { left: Size, top: Size, width: Width, height: Size }
 
 // The distance between two patches is the same both ways, so only the later half of the search
 // area is compared, and each shift serves its opposite too.
-const search_side = 2 * search_radius + 1
 const shift_count = search_side * search_side / 2
 type Shift = Int where 0 <= it < shift_count
 type Across = Int where -search_radius <= it <= search_radius

@@ -1,0 +1,258 @@
+// What every level of a cleaned picture should be. This is never run: the filters are proved to
+// give these levels, and the lemmas at the end show that these levels keep the owner's rules.
+import ./matching {
+  Tolerances, max_distance, max_weight, patch_radius, search_radius, search_side,
+  tolerance_per_level,
+}
+import ./picture { Picture }
+
+// A level of the photo, which is mirrored at its edges.
+pub spec fn level(photo: Picture, x: Int, y: Int, channel: Int) -> Int {
+  opaque
+
+  claim 0 <= result <= 255
+
+  stored(photo, reflected(x, photo.width), reflected(y, photo.height), channel)
+}
+
+pub spec fn stored(photo: Picture, x: Int, y: Int, channel: Int) -> Int {
+  photo.samples.get((y * photo.width + x) * photo.channels + channel) else 0
+}
+
+pub spec fn reflected(at: Int, side: Int) -> Int {
+  if at < 0 { min(-at, side - 1) } else if at < side { at } else { max(2 * (side - 1) - at, 0) }
+}
+
+// The sums over a patch are written out, for one that's 3 by 3.
+claim patch_radius == 1
+
+// How much the patches around (x, y) and (u, v) differ.
+pub spec fn distance(photo: Picture, x: Int, y: Int, u: Int, v: Int) -> Int {
+  opaque
+
+  claim 0 <= result <= max_distance
+
+  row_distance(photo, x, y - 1, u, v - 1)
+    + row_distance(photo, x, y, u, v)
+    + row_distance(photo, x, y + 1, u, v + 1)
+}
+
+pub spec fn row_distance(photo: Picture, x: Int, y: Int, u: Int, v: Int) -> Int {
+  opaque
+
+  claim 0 <= result <= max_distance / 3
+
+  pixel_distance(photo, x - 1, y, u - 1, v)
+    + pixel_distance(photo, x, y, u, v)
+    + pixel_distance(photo, x + 1, y, u + 1, v)
+}
+
+pub spec fn pixel_distance(photo: Picture, x: Int, y: Int, u: Int, v: Int) -> Int {
+  opaque
+
+  claim 0 <= result <= max_distance / 9
+
+  first = (level(photo, x, y, 0) - level(photo, u, v, 0)).abs()
+  if photo.channels == 1 { return first }
+  first
+    + (level(photo, x, y, 1) - level(photo, u, v, 1)).abs()
+    + (level(photo, x, y, 2) - level(photo, u, v, 2)).abs()
+}
+
+// The most that another patch may differ from the one around (x, y).
+pub spec fn noise_limit(photo: Picture, tolerances: Tolerances, x: Int, y: Int) -> Int {
+  opaque
+
+  claim 0 <= result <= max_distance
+
+  total = row_tolerance(photo, tolerances, x, y - 1)
+    + row_tolerance(photo, tolerances, x, y)
+    + row_tolerance(photo, tolerances, x, y + 1)
+  total / tolerance_per_level
+}
+
+pub spec fn row_tolerance(photo: Picture, tolerances: Tolerances, x: Int, y: Int) -> Int {
+  opaque
+
+  claim 0 <= result <= max_distance * tolerance_per_level / 3
+
+  pixel_tolerance(photo, tolerances, x - 1, y)
+    + pixel_tolerance(photo, tolerances, x, y)
+    + pixel_tolerance(photo, tolerances, x + 1, y)
+}
+
+pub spec fn pixel_tolerance(photo: Picture, tolerances: Tolerances, x: Int, y: Int) -> Int {
+  opaque
+
+  claim 0 <= result <= max_distance * tolerance_per_level / 9
+
+  first = Int(tolerances[0][level(photo, x, y, 0)])
+  if photo.channels == 1 { return first }
+  first + tolerances[1][level(photo, x, y, 1)] + tolerances[2][level(photo, x, y, 2)]
+}
+
+// The weight is level up to half of the limit, and then falls along a parabola to nothing.
+pub spec fn weight(difference: Int, limit: Int) -> Int {
+  opaque
+
+  claim 0 <= result <= max_weight
+
+  if not 0 <= difference <= limit { return 0 }
+  span = limit / 2 + 1
+  closeness = min(limit + 1 - difference, span) * (65_535 / span)
+  closeness * closeness * (max_weight + 1) / (1 << 32)
+}
+
+// A pixel of a photo that's being cleaned. Its neighbors are named by their offsets from it.
+pub spec data Pixel { photo: Picture, tolerances: Tolerances, x: Int, y: Int }
+
+pub spec fn Pixel.distance_to(self, dx: Int, dy: Int) -> Int {
+  distance(@photo, @x, @y, @x + dx, @y + dy)
+}
+
+pub spec fn Pixel.limit(self) -> Int { noise_limit(@photo, @tolerances, @x, @y) }
+
+pub spec fn Pixel.level_of(self, dx: Int, dy: Int, channel: Int) -> Int {
+  level(@photo, @x + dx, @y + dy, channel)
+}
+
+pub spec fn Pixel.weight_of(self, dx: Int, dy: Int) -> Int {
+  opaque
+
+  claim 0 <= result <= max_weight
+
+  if dx == 0 and dy == 0 { max_weight } else { weight(@distance_to(dx, dy), @limit()) }
+}
+
+// These two add up the first `rows` of one column of the search area.
+pub spec fn Pixel.column_weight(self, dx: Int, rows: Int) -> Int {
+  claim 0 <= result <= max(rows, 0) * max_weight
+  claim if dx == 0 and rows > search_radius { result >= max_weight }
+
+  if rows <= 0 { return 0 }
+  @column_weight(dx, rows - 1) + @weight_of(dx, rows - 1 - search_radius)
+}
+
+pub spec fn Pixel.column_sum(self, dx: Int, rows: Int, channel: Int) -> Int {
+  claim 0 <= result <= 255 * @column_weight(dx, rows)
+
+  if rows <= 0 { return 0 }
+  dy = rows - 1 - search_radius
+  @column_sum(dx, rows - 1, channel) + @weight_of(dx, dy) * @level_of(dx, dy, channel)
+}
+
+// These two add up its first `columns`.
+pub spec fn Pixel.total_weight(self, columns: Int) -> Int {
+  claim 0 <= result <= max(columns, 0) * search_side * max_weight
+  claim if columns > search_radius { result >= max_weight }
+
+  if columns <= 0 { return 0 }
+  @total_weight(columns - 1) + @column_weight(columns - 1 - search_radius, search_side)
+}
+
+pub spec fn Pixel.total_sum(self, columns: Int, channel: Int) -> Int {
+  claim 0 <= result <= 255 * @total_weight(columns)
+
+  if columns <= 0 { return 0 }
+  @total_sum(columns - 1, channel) + @column_sum(columns - 1 - search_radius, search_side, channel)
+}
+
+// The weighted average of the search area, rounded to the nearest level.
+pub spec fn Pixel.cleaned(self, channel: Int) -> Int {
+  opaque
+
+  claim 0 <= result <= 255
+
+  total = @total_weight(search_side)
+  (@total_sum(search_side, channel) + total / 2) / total
+}
+
+// The cleaned level of the photo's sample with this index.
+pub spec fn cleaned(photo: Picture, tolerances: Tolerances, index: Int) -> Int {
+  opaque
+
+  claim 0 <= result <= 255
+
+  pixel = index / photo.channels
+  Pixel { photo, tolerances, x: pixel % photo.width, y: pixel / photo.width }.cleaned(
+    index % photo.channels
+  )
+}
+
+// Rule 1: a patch that differs by more than the noise limit has no weight in the average.
+pub proof fn unlike_patches_weigh_nothing(pixel: Pixel, dx: Int, dy: Int) {
+  require pixel.distance_to(dx, dy) > pixel.limit()
+  claim pixel.weight_of(dx, dy) == 0
+}
+
+spec fn Pixel.has_look_alikes_between(self, channel: Int, low: Int, high: Int) -> Bool {
+  every dx in -search_radius..=search_radius {
+    every dy in -search_radius..=search_radius {
+      if @distance_to(dx, dy) <= @limit() { low <= @level_of(dx, dy, channel) <= high }
+    }
+  }
+}
+
+// So nothing leaks across an edge: a result stays within the levels of the neighbors that are
+// within the noise limit, whatever the other neighbors are.
+pub proof fn stays_among_look_alikes(pixel: Pixel, channel: Int, low: Int, high: Int) {
+  require pixel.has_look_alikes_between(channel, low, high)
+  claim low <= pixel.cleaned(channel) <= high
+
+  total_is_between(pixel, search_side, channel, low, high)
+  average_is_between(
+    pixel.total_sum(search_side, channel),
+    pixel.total_weight(search_side),
+    low,
+    high,
+  )
+}
+
+// Rule 2: a result is within any bounds that the photo's own samples in its search area are within.
+pub proof fn stays_in_range(pixel: Pixel, channel: Int, low: Int, high: Int) {
+  require 0 <= pixel.x < pixel.photo.width, 0 <= pixel.y < pixel.photo.height
+  require every x in 0..pixel.photo.width {
+    every y in 0..pixel.photo.height {
+      if (x - pixel.x).abs() <= search_radius and (y - pixel.y).abs() <= search_radius {
+        low <= stored(pixel.photo, x, y, channel) <= high
+      }
+    }
+  }
+
+  claim low <= pixel.cleaned(channel) <= high
+
+  stays_among_look_alikes(pixel, channel, low, high)
+}
+
+proof fn average_is_between(sum: Int, total: Int, low: Int, high: Int) {
+  require sum >= 0, total > 0, low * total <= sum <= high * total
+  claim low <= (sum + total / 2) / total <= high
+}
+
+proof fn total_is_between(pixel: Pixel, columns: Int, channel: Int, low: Int, high: Int) {
+  require 0 <= columns <= search_side, pixel.has_look_alikes_between(channel, low, high)
+
+  total = pixel.total_weight(columns)
+  claim low * total <= pixel.total_sum(columns, channel) <= high * total
+
+  if columns > 0 {
+    total_is_between(pixel, columns - 1, channel, low, high)
+    column_is_between(pixel, columns - 1 - search_radius, search_side, channel, low, high)
+  }
+}
+
+proof fn column_is_between(pixel: Pixel, dx: Int, rows: Int, channel: Int, low: Int, high: Int) {
+  require -search_radius <= dx <= search_radius, 0 <= rows <= search_side
+  require pixel.has_look_alikes_between(channel, low, high)
+
+  total = pixel.column_weight(dx, rows)
+  claim low * total <= pixel.column_sum(dx, rows, channel) <= high * total
+
+  if rows > 0 {
+    dy = rows - 1 - search_radius
+    column_is_between(pixel, dx, rows - 1, channel, low, high)
+    if pixel.distance_to(dx, dy) > pixel.limit() { unlike_patches_weigh_nothing(pixel, dx, dy) }
+    found = pixel.weight_of(dx, dy)
+    prove low * found <= found * pixel.level_of(dx, dy, channel) <= high * found
+  }
+}
