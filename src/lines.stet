@@ -19,10 +19,25 @@ pub type PackedLine = [Words; phases / 2]
 // Deals out one channel of a row's samples.
 pub inline fn deal<channels>(samples: [u8], channel: Size) -> PackedLine {
   require samples.size == line_width * channels, channel < channels
+  claim every part in 0..4 {
+    every k in 0..lanes {
+      x = phases * k + 2 * part
+      result[part][k]
+        == samples[x * channels + channel] + 256 * Int(samples[(x + 1) * channels + channel])
+    }
+  }
 
   var in_order: PackedLine = [zeros; 4]
   for part in 0..4 {
     in_order[part] = as_words(channel_of<channels>(samples[2 * lanes * channels * part..], channel))
+  }
+
+  prove every part in 0..4 {
+    every k in 0..lanes {
+      x = 2 * (lanes * part + k)
+      in_order[part][k]
+        == samples[x * channels + channel] + 256 * Int(samples[(x + 1) * channels + channel])
+    }
   }
 
   // Sort each vector by phase, and then gather each phase's eight lanes from the four vectors.
@@ -32,18 +47,55 @@ pub inline fn deal<channels>(samples: [u8], channel: Size) -> PackedLine {
   dealt
 }
 
+// The level of pixel x.
+pub spec fn packed_level(packed: PackedLine, x: Int) -> Int {
+  opaque
+
+  require 0 <= x < line_width
+
+  both = packed[x % phases / 2][x / phases]
+  if x % 2 == 0 { both % 256 } else { both / 256 }
+}
+
 // Undoes `deal`, for all of the channels.
 pub inline fn gather<channels>(dealt: [PackedLine; channels], edit samples: [u8]) {
   require samples.size == line_width * channels
+  claim every i, level in samples { level == packed_level(dealt[i % channels], i / channels) }
 
   for part in 0..4 {
+    invariant every i in 0..2 * lanes * channels * part {
+      samples[i] == packed_level(dealt[i % channels], i / channels)
+    }
+
     var in_order: [Bytes; channels] = [[0; 2 * lanes]; channels]
     for channel in 0..channels {
+      invariant every c in 0..channel {
+        every k in 0..2 * lanes {
+          in_order[c][k] == packed_level(dealt[c], 2 * lanes * part + k)
+        }
+      }
+
       sorted = words(k => dealt[channel][k / 8][part * 8 + k % 8])
       in_order[channel] = as_bytes(words(k => sorted[k % 4 * 8 + k / 4]))
+      prove every k in 0..lanes {
+        in_order[channel][2 * k] + 256 * Int(in_order[channel][2 * k + 1])
+          == dealt[channel][k % 4][part * 8 + k / 4]
+      }
+
+      prove every k in 0..2 * lanes {
+        in_order[channel][k] == packed_level(dealt[channel], 2 * lanes * part + k)
+      } by {
+        prove in_order[channel][2 * (k / 2)] + 256 * Int(in_order[channel][2 * (k / 2) + 1])
+          == dealt[channel][k / 2 % 4][part * 8 + k / 2 / 4]
+        unfold packed_level(dealt[channel], 2 * lanes * part + k)
+      }
     }
 
     for third in 0..channels {
+      invariant every i in 0..2 * lanes * (channels * part + third) {
+        samples[i] == packed_level(dealt[i % channels], i / channels)
+      }
+
       first = 2 * lanes * third
       mixed = bytes(k => in_order[(first + k) % channels][(first + k) / channels])
       for k in 0..2 * lanes { samples[2 * lanes * channels * part + first + k] = mixed[k] }
@@ -53,6 +105,10 @@ pub inline fn gather<channels>(dealt: [PackedLine; channels], edit samples: [u8]
 
 pub inline fn unpack(packed: PackedLine, phase: Size) -> Words {
   require phase < phases
+  claim every k in 0..lanes {
+    result[k]
+      == if phase % 2 == 0 { packed[phase / 2][k] % 256 } else { packed[phase / 2][k] / 256 }
+  }
 
   both = words(k => packed[phase / 2][k])
   if phase % 2 == 0 { words(k => both[k] & 255) } else { words(k => both[k] >> 8) }
@@ -61,6 +117,16 @@ pub inline fn unpack(packed: PackedLine, phase: Size) -> Words {
 // Returns a phase that may be up to a whole line before the first, or after the last.
 pub inline fn phase_at(line: Line, phase: Int) -> Words {
   require -phases <= phase < 2 * phases
+  claim every k in 0..lanes {
+    result[k]
+      == if phase < 0 {
+        line[phase + phases][max(k - 1, 0)]
+      } else if phase >= phases {
+        line[phase - phases][min(k + 1, lanes - 1)]
+      } else {
+        line[phase][k]
+      }
+  }
 
   inside = words(k => line[phase & (phases - 1)][k])
   if phase < 0 {
@@ -72,14 +138,31 @@ pub inline fn phase_at(line: Line, phase: Int) -> Words {
   }
 }
 
+spec fn is_sum_across(sums: Words, line: Line, phase: Int) -> Bool {
+  require 0 <= phase < phases
+
+  every k in 0..lanes {
+    left = if phase == 0 { line[phases - 1][max(k - 1, 0)] } else { line[phase - 1][k] }
+    right = if phase == phases - 1 { line[0][min(k + 1, lanes - 1)] } else { line[phase + 1][k] }
+    total = Int(left) + line[phase][k] + right
+    if total <= 65_535 { sums[k] == total }
+  }
+}
+
 // Adds to each pixel's number those of the pixels on its left and right.
 pub inline fn sum_across(line: Line) -> Line {
+  claim every phase in 0..phases { is_sum_across(result[phase], line, phase) }
+
   var sums: Line = [zeros; phases]
   for half in 0..phases / 2 {
+    invariant every phase in 0..2 * half { is_sum_across(sums[phase], line, phase) }
+
     even = 2 * half
     both = plus(line[even], line[even + 1])
     sums[even] = plus(phase_at(line, even - 1), both)
     sums[even + 1] = plus(both, phase_at(line, even + 2))
+    prove is_sum_across(sums[even], line, even)
+    prove is_sum_across(sums[even + 1], line, even + 1)
   }
 
   sums
