@@ -38,7 +38,9 @@ fn denoise_tiles<channels>(photo: Picture, tolerances: Tolerances, top: Size, ed
   height = strip.size / (photo.width * channels)
   var tile = Tile.new<channels>(tolerances)
   for left in 0..photo.width by max_width {
+    invariant tile.is_for(tolerances)
+
     width = min(max_width, photo.width - left)
-    tile.denoise(photo, Area { left, top, width, height }, edit strip)
+    tile.denoise(photo, proof_only(tolerances), Area { left, top, width, height }, edit strip)
   }
 }

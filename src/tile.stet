@@ -8,16 +8,19 @@
 //
 // Sums in the hot loops are written with `+%`, which has no guard. The claim below the constants
 // shows that the largest of them fit.
+part proofs/tile
+
 import ./lines { Line, PackedLine, line_width, phases }
 import ./matching {
   Limit, Tolerances, max_distance, max_weight, patch_radius, search_radius, search_side,
   tolerance_per_level,
 }
+import ./model
 import ./picture { Picture, mirrored }
 import ./plain
 import ./vectors {
-  Bytes, Sums, Words, add_products, as_bytes, as_words, bytes, lanes, look_up, pair, pair_products,
-  plus, unzip, words, zeros, zip,
+  Bytes, Sums, Words, add_products, as_bytes, as_signed, as_words, bytes, lanes, look_up, pair,
+  pair_products, plus, unzip, words, zeros, zip, zipped_lane,
 }
 
 // How far from a pixel the samples that decide its result can be.
@@ -80,7 +83,13 @@ pub type Tile<channels> {
   samples: [u8; line_width * channels],
 }
 
+pub inline spec fn Tile.is_for<channels>(self, tolerances: Tolerances) -> Bool {
+  has_table(@tolerance_bytes, tolerances)
+}
+
 pub fn Tile.new<channels>(tolerances: Tolerances) -> Box<Tile<channels>> {
+  claim result.is_for(tolerances)
+
   blank = Colors { sum: zeros, red_and_green: zeros, twice_blue: zeros }
   var tile = Box.of(Tile<channels> {
     tolerance_bytes: [[[[0; 2 * lanes]; 4]; 2]; channels],
@@ -93,7 +102,19 @@ pub fn Tile.new<channels>(tolerances: Tolerances) -> Box<Tile<channels>> {
   })
 
   for channel in 0..channels {
+    invariant every done in 0..channel {
+      every level in 0..256 {
+        entry(tile.tolerance_bytes[done], level) == tolerances[done][level]
+      }
+    }
+
+    spec before = tile.tolerance_bytes
     for level, tolerance in tolerances[channel] {
+      invariant every done in 0..channel { identical(tile.tolerance_bytes[done], before[done]) }
+      invariant every done in 0..level {
+        entry(tile.tolerance_bytes[channel], done) == tolerances[channel][done]
+      }
+
       for i, byte in tolerance.le_bytes() {
         tile.tolerance_bytes[channel][i][level / 64][level % 64] = byte
       }
@@ -104,17 +125,31 @@ pub fn Tile.new<channels>(tolerances: Tolerances) -> Box<Tile<channels>> {
 }
 
 // `strip` is for the picture's rows from `area.top` on, and only the area's part of it is written.
-pub fn Tile.denoise<channels>(edit self, photo: Picture, area: Area, edit strip: [u8]) {
+pub fn Tile.denoise<channels>(
+  edit self,
+  photo: Picture,
+  tolerances: ProofOnly<Tolerances>,
+  area: Area,
+  edit strip: [u8],
+) {
   require photo.channels == channels
+  proved require @is_for(tolerances), area.left + area.width <= photo.width
+
+  view: ProofOnly<View> = proof_only(view_of(photo, tolerances, area))
 
   // The first block is above the area, and only gives the distances to the neighbors up there.
   end = first_row + area.height
   var loaded: Size = first_row - margin
   for top in 0..end by block_height {
+    invariant loaded == if top == 0 { first_row - margin } else { top + margin }
+    invariant @is_loaded(view, loaded)
+
     bottom = min(top + block_height, end)
     for row in loaded..bottom + margin {
-      @fetch(photo, area, mirrored(area.top + row - first_row, photo.height))
-      @load(row)
+      invariant @is_loaded(view, row)
+
+      @fetch(photo, area, row, view)
+      @load(row, view)
     }
 
     loaded = bottom + margin
@@ -138,72 +173,215 @@ pub fn Tile.denoise<channels>(edit self, photo: Picture, area: Area, edit strip:
 }
 
 // Copies the area's part of a row to `samples`, with its margins.
-fn Tile.fetch<channels>(edit self, photo: Picture, area: Area, y: Size) {
-  row = photo.row(y)
+fn Tile.fetch<channels>(edit self, photo: Picture, area: Area, row: Size, view: ProofOnly<View>) {
+  proved require photo.channels == channels, area.left + area.width <= photo.width
+  proved require identical(view, view_of(photo, view.tolerances, area))
+  claim has_samples(@samples, channels, view, row, 0, view.width)
+
+  y = area.top + row - first_row
+  levels = photo.row(mirrored(y, photo.height))
   (left, right) = (area.left - margin, area.left + area.width + margin)
   (start, end) = (max(left, 0), min(right, photo.width))
-  inside = row[start * channels..end * channels]
+  inside = levels[start * channels..end * channels]
   @samples[(start - left) * channels..][..inside.size].copy_from(inside)
-  for (from, to) in [(left, start), (end, right)] {
+  prove every i in (start - left) * channels..(end - left) * channels {
+    @samples[i] == view.level(i / channels, row, i % channels)
+  } by {
+    is_in_row(photo, levels, left + i / channels, y, i % channels)
+  }
+
+  for side, (from, to) in [(left, start), (end, right)] {
+    invariant has_samples(
+      @samples,
+      channels,
+      view,
+      row,
+      if side == 0 { start - left } else { 0 },
+      (if side == 2 { right } else { end }) - left,
+    )
+
     for x in from..to {
-      pixel = row[mirrored(x, photo.width) * channels..]
-      for channel in 0..channels { @samples[(x - left) * channels + channel] = pixel[channel] }
-    }
-  }
-}
+      invariant has_samples(@samples, channels, view, row, start - left, end - left)
+      invariant has_samples(@samples, channels, view, row, 0, x - left)
 
-simd fn Tile.load<channels>(edit self, row: Size) {
-  var levels: [Line; channels] = [[zeros; phases]; channels], tolerances: Line = [zeros; phases]
-  for channel in 0..channels {
-    packed = lines.deal<channels>(@samples, channel)
-    for phase in 0..phases { levels[channel][phase] = lines.unpack(packed, phase) }
-    for half in 0..phases / 2 {
-      low = as_words(look_up(@tolerance_bytes[channel][0], as_bytes(packed[half])))
-      high = as_words(look_up(@tolerance_bytes[channel][1], as_bytes(packed[half])))
-      even = words(k => (low[k] & 0x00ff) | (high[k] <<% 8))
-      odd = words(k => (low[k] >> 8) | (high[k] & 0xff00))
-      tolerances[2 * half] = plus(tolerances[2 * half], even)
-      tolerances[2 * half + 1] = plus(tolerances[2 * half + 1], odd)
-    }
-  }
-
-  @tolerances[row % kept_rows] = lines.sum_across(tolerances)
-  for wide in 0..wide_phases {
-    edit colors = @colors[row % kept_rows][wide]
-    first = lines.phase_at(levels[0], wide - search_radius)
-    if channels == 1 {
-      colors.sum = first
-    } else {
-      green = lines.phase_at(levels[channels / 2], wide - search_radius)
-      blue = lines.phase_at(levels[channels - 1], wide - search_radius)
-      colors.sum = plus(plus(first, green), blue)
-      colors.red_and_green = pair(first, green)
-      colors.twice_blue = plus(blue, blue)
-    }
-  }
-
-  if row % 2 == 0 and row >= 3 { @stack(row) }
-}
-
-inline fn Tile.stack<channels>(edit self, row: Size) {
-  require row >= 3
-
-  for wide in 0..wide_phases {
-    for channel in 0..channels {
-      upper = pair(@level(row - 3, wide, channel), @level(row - 2, wide, channel))
-      lower = pair(@level(row - 1, wide, channel), @level(row, wide, channel))
-      for half in 0..2 {
-        four = zip(upper, lower, half)
-        @stacks[row % kept_rows / 2][wide][channel][half] = bytes(k => four[k] -% mid_level)
+      pixel = levels[mirrored(x, photo.width) * channels..]
+      for channel in 0..channels {
+        proof is_in_row(photo, levels, x, y, channel)
+        @samples[(x - left) * channels + channel] = pixel[channel]
       }
     }
   }
 }
 
-inline fn Tile.level<channels>(self, row: Size, wide: Size, channel: Size) -> Words {
-  require wide < wide_phases
+simd fn Tile.load<channels>(edit self, row: Size, view: ProofOnly<View>) {
+  proved require view.fits(channels), row >= first_row - margin, @is_for(view.tolerances)
+  proved require has_samples(@samples, channels, view, row, 0, view.width), @is_loaded(view, row)
+  claim @is_loaded(view, row + 1)
 
-  colors = @colors[row % kept_rows][wide]
+  var levels: [Line; channels] = [[zeros; phases]; channels], tolerances: Line = [zeros; phases]
+  for channel in 0..channels {
+    invariant every done in 0..channel {
+      every phase in 0..phases { has_levels(levels[done][phase], view, row, phase, done) }
+    }
+
+    invariant every phase in 0..phases {
+      has_own_tolerances(tolerances[phase], view, row, phase, channel)
+    }
+
+    packed = lines.deal<channels>(@samples, channel)
+    spec before = levels
+    for phase in 0..phases {
+      invariant every done in 0..channel { identical(levels[done], before[done]) }
+      invariant every done in 0..phase {
+        has_levels(levels[channel][done], view, row, done, channel)
+      }
+
+      levels[channel][phase] = lines.unpack(packed, phase)
+      prove has_levels(levels[channel][phase], view, row, phase, channel)
+    }
+
+    for half in 0..phases / 2 {
+      invariant every phase in 0..2 * half {
+        has_own_tolerances(tolerances[phase], view, row, phase, channel + 1)
+      }
+
+      invariant every phase in 2 * half..phases {
+        has_own_tolerances(tolerances[phase], view, row, phase, channel)
+      }
+
+      (even, odd) = look_up_tolerances(@tolerance_bytes[channel], packed[half])
+      prove every k in 0..lanes {
+        x = phases * k + 2 * half
+        (if view.has(x, 0) {
+          even[k] == view.tolerances[channel][view.level(x, row, channel)]
+        })
+          and if view.has(x + 1, 0) {
+            odd[k] == view.tolerances[channel][view.level(x + 1, row, channel)]
+          }
+      }
+
+      tolerances[2 * half] = plus(tolerances[2 * half], even)
+      tolerances[2 * half + 1] = plus(tolerances[2 * half + 1], odd)
+      prove has_own_tolerances(tolerances[2 * half], view, row, 2 * half, channel + 1)
+      prove has_own_tolerances(tolerances[2 * half + 1], view, row, 2 * half + 1, channel + 1)
+    }
+  }
+
+  @tolerances[row % kept_rows] = lines.sum_across(tolerances)
+  proof adds_tolerances_across(tolerances, view, row)
+  prove keeps_tolerances(@tolerances, view, row + 1)
+  for wide in 0..wide_phases {
+    invariant every slot in 0..kept_rows {
+      slot == row % kept_rows or identical(@colors[slot], (old @colors)[slot])
+    }
+
+    invariant every done in 0..wide {
+      has_colors(@colors[row % kept_rows][done], view, row, done - search_radius)
+    }
+
+    edit colors = @colors[row % kept_rows][wide]
+    first = lines.phase_at(levels[0], wide - search_radius)
+    prove has_levels(first, view, row, wide - search_radius, 0)
+    if channels == 1 {
+      colors.sum = first
+    } else {
+      green = lines.phase_at(levels[channels / 2], wide - search_radius)
+      blue = lines.phase_at(levels[channels - 1], wide - search_radius)
+      prove has_levels(green, view, row, wide - search_radius, 1)
+      prove has_levels(blue, view, row, wide - search_radius, 2)
+      colors.sum = plus(plus(first, green), blue)
+      colors.red_and_green = pair(first, green)
+      colors.twice_blue = plus(blue, blue)
+    }
+
+    prove has_colors(colors, view, row, wide - search_radius)
+  }
+
+  prove keeps_colors(@colors, view, row + 1)
+  if row % 2 == 0 and row >= first_row - 2 { @stack(row, view) }
+}
+
+// Returns the tolerances of the levels in each word's low byte, and of those in its high byte.
+inline fn look_up_tolerances(halves: [[Bytes; 4]; 2], levels: Words) -> (Words, Words) {
+  claim every k in 0..lanes { result.0[k] == entry(halves, levels[k] % 256) }
+  claim every k in 0..lanes { result.1[k] == entry(halves, levels[k] / 256) }
+
+  low = as_words(look_up(halves[0], as_bytes(levels)))
+  high = as_words(look_up(halves[1], as_bytes(levels)))
+  even = words(k => (low[k] & 0x00ff) | (high[k] <<% 8))
+  odd = words(k => (low[k] >> 8) | (high[k] & 0xff00))
+  prove every k in 0..lanes { even[k] == low[k] % 256 + 256 * (high[k] % 256) }
+  prove every k in 0..lanes { odd[k] == low[k] / 256 + 256 * (high[k] / 256) }
+  (even, odd)
+}
+
+inline fn Tile.stack<channels>(edit self, row: Size, view: ProofOnly<View>) {
+  require row >= first_row - 2
+  proved require view.fits(channels), row % 2 == 0
+  proved require keeps_colors(@colors, view, row + 1), keeps_stacks(@stacks, view, row)
+  claim keeps_stacks(@stacks, view, row + 1)
+
+  slot = row % kept_rows / 2
+  for wide in 0..wide_phases {
+    invariant every other in 0..kept_rows / 2 {
+      other == slot or identical(@stacks[other], (old @stacks)[other])
+    }
+
+    invariant every done in 0..wide {
+      has_stacks(@stacks[slot][done], view, row, done - search_radius)
+    }
+
+    edit stacks = @stacks[slot][wide]
+    for channel in 0..channels {
+      invariant every done in 0..channel {
+        every half in 0..2 {
+          has_stack(stacks[done][half], view, row, wide - search_radius, done, half)
+        }
+      }
+
+      upper = pair(
+        kept_levels<channels>(@colors, row - 3, wide, channel, view),
+        kept_levels<channels>(@colors, row - 2, wide, channel, view),
+      )
+      lower = pair(
+        kept_levels<channels>(@colors, row - 1, wide, channel, view),
+        kept_levels<channels>(@colors, row, wide, channel, view),
+      )
+      prove every k in 0..lanes {
+        x = phases * k + wide - search_radius
+        if view.has(x, 0) {
+          upper[k] == view.level(x, row - 3, channel) + 256 * view.level(x, row - 2, channel)
+            and lower[k] == view.level(x, row - 1, channel) + 256 * view.level(x, row, channel)
+        }
+      }
+
+      for half in 0..2 {
+        four = zip(upper, lower, half)
+        stacks[channel][half] = bytes(k => four[k] -% mid_level)
+        prove every k in 0..2 * lanes {
+          as_signed(stacks[channel][half][k]) == Int(four[k]) - mid_level
+        }
+
+        prove has_stack(stacks[channel][half], view, row, wide - search_radius, channel, half)
+      }
+    }
+  }
+}
+
+inline fn kept_levels<channels>(
+  kept: [[Colors; wide_phases]; kept_rows],
+  row: Size,
+  wide: Size,
+  channel: Size,
+  view: ProofOnly<View>,
+) -> Words {
+  require wide < wide_phases
+  proved require view.fits(channels),
+    channel < channels,
+    has_color_row(kept[row % kept_rows], view, row)
+  claim has_levels(result, view, row, wide - search_radius, channel)
+
+  colors = kept[row % kept_rows][wide]
   if channels == 1 { return words(k => colors.sum[k]) }
   match channel {
     0 => words(k => colors.red_and_green[k] & 255)
