@@ -16,6 +16,17 @@ pub type Line = [Words; phases]
 // One channel of a row. Each word has the samples of two phases, with the even one in its low byte.
 pub type PackedLine = [Words; phases / 2]
 
+// Copies a line, one vector at a time.
+pub inline fn copy_line(from: Line, edit to: Line) {
+  claim identical(to, from)
+
+  for phase in 0..phases {
+    invariant every done in 0..phase { identical(to[done], from[done]) }
+
+    for k in 0..lanes { to[phase][k] = from[phase][k] }
+  }
+}
+
 // Deals out one channel of a row's samples.
 pub inline fn deal<channels>(samples: [u8], channel: Size) -> PackedLine {
   require samples.size == line_width * channels, channel < channels

@@ -143,6 +143,8 @@ pub fn Tile.denoise<channels>(
   for top in 0..end by block_height {
     invariant loaded == if top == 0 { first_row - margin } else { top + margin }
     invariant @is_loaded(view, loaded)
+    invariant carries_shifts(@carried, view, top, 0, shift_count)
+    invariant keeps_distances(@distances, view, top, top, 0, top)
 
     bottom = min(top + block_height, end)
     for row in loaded..bottom + margin {
@@ -153,7 +155,7 @@ pub fn Tile.denoise<channels>(
     }
 
     loaded = bottom + margin
-    @compare(top, bottom)
+    @compare(top, bottom, view)
     for row in max(top, first_row)..bottom {
       start = ((row - first_row) * photo.width + area.left) * channels
       size = area.width * channels
@@ -392,62 +394,158 @@ inline fn kept_levels<channels>(
 
 // Finds the distances for the rows from `top` up to `bottom`. They go two at a time, since two
 // rows' patches share two of their three rows.
-simd fn Tile.compare<channels>(edit self, top: Size, bottom: Size) {
+simd fn Tile.compare<channels>(edit self, top: Size, bottom: Size, view: ProofOnly<View>) {
+  proved require view.fits(channels), top % 2 == 0, top < bottom <= top + block_height
+  proved require first_row <= bottom < 1 << 55, keeps_colors(@colors, view, bottom + margin)
+  proved require carries_shifts(@carried, view, top, 0, shift_count)
+  proved require keeps_distances(@distances, view, top, top, 0, top)
+  claim keeps_distances(@distances, view, top, bottom, shift_count, top)
+  claim if bottom % 2 == 0 { carries_shifts(@carried, view, bottom, 0, shift_count) }
+
   // The compiler would unroll a `for`, and then run out of registers.
   var shift: Size = 0
   while shift < shift_count {
+    invariant shift <= shift_count, keeps_distances(@distances, view, top, bottom, shift, top)
+    invariant carries_shifts(@carried, view, top, shift, shift_count)
+    invariant if bottom % 2 == 0 { carries_shifts(@carried, view, bottom, 0, shift) }
+
     (dx, dy) = shifts[shift]
+    proof is_listed(shift)
     var above: Line = [zeros; phases], middle: Line = [zeros; phases]
-    for phase in 0..phases {
-      above[phase] = words(k => @carried[shift][0][phase][k])
-      middle[phase] = words(k => @carried[shift][1][phase][k])
-    }
+    lines.copy_line(@carried[shift][0], edit above)
+    lines.copy_line(@carried[shift][1], edit middle)
 
     // The tile needs `dy` rows above it. The two rows before those only fill `above` and `middle`.
     for row in max(top, (first_row - dy - 2) / 2 * 2)..bottom by 2 {
-      below = @differences(row + 1, dx, dy)
+      invariant row % 2 == 0, carries(above, middle, view, row, shift)
+      invariant keeps_distances(@distances, view, top, bottom, shift, row)
+
+      below = @differences(row + 1, dx, dy, view)
+      prove if row > 0 { has_differences(below, view, row + 1, dx, dy) }
       var shared: Line = [zeros; phases]
       for phase in 0..phases {
+        invariant keeps_distances(@distances, view, top, bottom, shift, row)
+        invariant if row >= first_row - dy { keeps_phases(@distances, view, row, shift, phase) }
+        invariant every done in 0..phase {
+          identical(shared[done], plus(middle[done], below[done]))
+        }
+
+        spec before = @distances
         shared[phase] = plus(middle[phase], below[phase])
-        @store_distances(slot_of(row, shift, phase), plus(above[phase], shared[phase]))
+        found = plus(above[phase], shared[phase])
+        proof if row >= first_row - dy {
+          adds_three_rows(above, middle, below, found, view, row, shift, phase)
+        }
+
+        @store_distances(row, shift, phase, found, view)
+        proof all_survive_a_store(before, @distances, view, top, bottom, shift, row, phase)
       }
 
-      (above, middle) = (copy below, @differences(row + 2, dx, dy))
+      spec earlier = middle
+      (above, middle) = (copy below, @differences(row + 2, dx, dy, view))
+      prove if row + 1 < bottom { has_differences(middle, view, row + 2, dx, dy) }
+      spec is_needed = first_row - dy <= row + 1 < bottom
       for phase in 0..phases {
-        @store_distances(slot_of(row + 1, shift, phase), plus(shared[phase], middle[phase]))
+        invariant keeps_distances(@distances, view, top, bottom, shift, row + 1)
+        invariant if is_needed { keeps_phases(@distances, view, row + 1, shift, phase) }
+
+        spec before = @distances
+        found = plus(shared[phase], middle[phase])
+        proof if is_needed {
+          adds_three_rows(earlier, below, middle, found, view, row + 1, shift, phase)
+        }
+
+        @store_distances(row + 1, shift, phase, found, view)
+        proof all_survive_a_store(before, @distances, view, top, bottom, shift, row + 1, phase)
       }
+
+      prove keeps_distances(@distances, view, top, bottom, shift, row + 2)
     }
 
-    for phase in 0..phases {
-      for k in 0..lanes { @carried[shift][0][phase][k] = above[phase][k] }
-      for k in 0..lanes { @carried[shift][1][phase][k] = middle[phase][k] }
-    }
-
+    prove keeps_distances(@distances, view, top, bottom, shift + 1, top)
+    prove if bottom % 2 == 0 { carries(above, middle, view, bottom, shift) }
+    lines.copy_line(above, edit @carried[shift][0])
+    lines.copy_line(middle, edit @carried[shift][1])
     shift += 1
   }
 }
 
 // How much each pixel of a row, and the two beside it, differ from those that are (dx, dy) away.
-inline fn Tile.differences<channels>(self, row: Size, dx: Across, dy: Down) -> Line {
+inline fn Tile.differences<channels>(
+  self,
+  row: Size,
+  dx: Across,
+  dy: Down,
+  view: ProofOnly<View>,
+) -> Line {
+  spec is_loaded = has_color_row(@colors[row % kept_rows], view, row)
+    and has_color_row(@colors[(row + dy) % kept_rows], view, row + dy)
+  proved require view.fits(channels)
+  claim if is_loaded { has_differences(result, view, row, dx, dy) }
+
   var found: Line = [zeros; phases]
   for phase in 0..phases {
+    invariant if is_loaded {
+      every done in 0..phase { has_own_differences(found[done], view, row, done, dx, dy) }
+    }
+
     a = @colors[row % kept_rows][search_radius + phase]
     b = @colors[(row + dy) % kept_rows][search_radius + phase + dx]
-    if channels == 1 {
-      found[phase] = words(k => u16.wrap(i16.wrap(a.sum[k] -% b.sum[k]).abs()))
-    } else {
-      (here, there) = (as_bytes(a.red_and_green), as_bytes(b.red_and_green))
-      red_and_green = pair_products(bytes(k => min(here[k], there[k])), [2; 2 * lanes])
-      blue = words(k => min(a.twice_blue[k], b.twice_blue[k]))
-      found[phase] = words(k => a.sum[k] +% b.sum[k] -% red_and_green[k] -% blue[k])
+    prove if is_loaded {
+      has_colors(a, view, row, phase) and has_colors(b, view, row + dy, phase + dx)
     }
+
+    found[phase] = a.difference_from<channels>(b)
+    prove if is_loaded { has_own_differences(found[phase], view, row, phase, dx, dy) }
   }
 
   lines.sum_across(found)
 }
 
-inline fn Tile.store_distances<channels>(edit self, slot: Size, found: Words) {
+inline fn Colors.difference_from<channels>(self, other: Colors) -> Words {
+  claim every k in 0..lanes {
+    (here, there) = (@red_and_green[k], other.red_and_green[k])
+    smaller = 2 * Int(min(here % 256, there % 256) + min(here / 256, there / 256))
+      + min(@twice_blue[k], other.twice_blue[k])
+    exact = if channels == 1 {
+      (Int(@sum[k]) - other.sum[k]).abs()
+    } else {
+      Int(@sum[k]) + other.sum[k] - smaller
+    }
+
+    if 0 <= exact <= 3 * 255 { result[k] == exact }
+  }
+
+  if channels == 1 {
+    return words(k => u16.wrap(i16.wrap(@sum[k] -% other.sum[k]).abs()))
+  }
+
+  (here, there) = (as_bytes(@red_and_green), as_bytes(other.red_and_green))
+  red_and_green = pair_products(bytes(k => min(here[k], there[k])), [2; 2 * lanes])
+  blue = words(k => min(@twice_blue[k], other.twice_blue[k]))
+  words(k => @sum[k] +% other.sum[k] -% red_and_green[k] -% blue[k])
+}
+
+inline fn Tile.store_distances<channels>(
+  edit self,
+  row: Size,
+  shift: Shift,
+  phase: Size,
+  found: Words,
+  view: ProofOnly<View>,
+) {
+  proved require phase < phases
+  claim differ_only_at(old @distances, @distances, start_of(row, shift, phase))
+  spec is_right = keeps_phases(old @distances, view, row, shift, phase)
+    and has_distances(found, 0, view, row, shift, phase)
+  claim if is_right { keeps_phases(@distances, view, row, shift, phase + 1) }
+
+  slot = slot_of(row, shift, phase)
   for k in 0..lanes { @distances[slot + k] = found[k] }
+  proof if is_right {
+    survives_a_store(old @distances, @distances, slot, view, row, shift, phase)
+    prove has_distances(@distances, slot, view, row, shift, phase)
+  }
 }
 
 fn offset_of(shift: Int) -> (Across, Down) {
@@ -460,6 +558,10 @@ inline fn shift_of(dx: Across, dy: Down) -> Shift { dy * search_side + dx - 1 }
 // Where a vector of distances starts. A phase past either end of the line is read one lane along,
 // so `distances` has a spare vector at each end.
 inline fn slot_of(row: Size, shift: Shift, phase: Int) -> Size {
+  claim if 0 <= phase < phases { result == start_of(row, shift, phase) }
+  claim if -phases <= phase < 0 { result == start_of(row, shift, phase + phases) - 1 }
+  claim if phases <= phase < 2 * phases { result == start_of(row, shift, phase - phases) + 1 }
+
   line = row % kept_distance_rows * shift_count + shift
   lanes + line * line_width + (phase & (phases - 1)) * lanes + (phase >> 3)
 }

@@ -198,3 +198,197 @@ inline spec fn Tile.is_loaded<channels>(self, view: View, end: Int) -> Bool {
     and keeps_tolerances(@tolerances, view, end)
     and keeps_stacks(@stacks, view, end)
 }
+
+inline spec fn across(shift: Int) -> Int {
+  (shift + search_radius + 1) % search_side - search_radius
+}
+
+inline spec fn down(shift: Int) -> Int { (shift + search_radius + 1) / search_side }
+
+proof fn is_listed(shift: Int) {
+  require 0 <= shift < shift_count
+  claim shifts[shift].0 == across(shift) and shifts[shift].1 == down(shift)
+}
+
+spec fn has_own_differences(
+  found: Words,
+  view: View,
+  row: Int,
+  phase: Int,
+  dx: Int,
+  dy: Int,
+) -> Bool {
+  every k in 0..lanes {
+    x = phases * k + phase
+    (u, v) = (view.left + x, view.top + row)
+    if view.has(x, 0) and view.has(x + dx, 0) {
+      found[k] == model.pixel_distance(view.photo, u, v, u + dx, v + dy)
+    }
+  }
+}
+
+spec fn has_differences(found: Line, view: View, row: Int, dx: Int, dy: Int) -> Bool {
+  opaque
+
+  every phase in 0..phases {
+    every k in 0..lanes {
+      x = phases * k + phase
+      (u, v) = (view.left + x, view.top + row)
+      if view.has(x, patch_radius) and view.has(x + dx, patch_radius) {
+        found[phase][k] == model.row_distance(view.photo, u, v, u + dx, v + dy)
+      }
+    }
+  }
+}
+
+// The differences of a row and the one above it, if any patch that's needed has them.
+spec fn carries(above: Line, middle: Line, view: View, row: Int, shift: Int) -> Bool {
+  (dx, dy) = (across(shift), down(shift))
+  (if row >= first_row - dy { has_differences(above, view, row - 1, dx, dy) })
+    and if row + 1 >= first_row - dy { has_differences(middle, view, row, dx, dy) }
+}
+
+spec fn carries_shifts(
+  carried: [[Line; 2]; shift_count],
+  view: View,
+  row: Int,
+  from: Int,
+  to: Int,
+) -> Bool {
+  every shift in 0..shift_count {
+    if from <= shift < to {
+      carries(carried[shift][0], carried[shift][1], view, row, shift)
+    }
+  }
+}
+
+spec fn has_distances(
+  found: [u16],
+  start: Int,
+  view: View,
+  row: Int,
+  shift: Int,
+  phase: Int,
+) -> Bool {
+  opaque
+
+  0 <= start <= found.size - lanes and every k in 0..lanes {
+    x = phases * k + phase
+    (u, v) = (view.left + x, view.top + row)
+    if view.has(x, patch_radius) and view.has(x + across(shift), patch_radius) {
+      found[start + k] == model.distance(view.photo, u, v, u + across(shift), v + down(shift))
+    }
+  }
+}
+
+inline spec fn start_of(row: Int, shift: Int, phase: Int) -> Int {
+  lanes * (1 + (row % kept_distance_rows * shift_count + shift) * phases + phase)
+}
+
+// The first few phases of a line of distances.
+spec fn keeps_phases(kept: [u16], view: View, row: Int, shift: Int, count: Int) -> Bool {
+  opaque
+
+  every phase in 0..count {
+    has_distances(kept, start_of(row, shift, phase), view, row, shift, phase)
+  }
+}
+
+// The distances that a block's rows need, as far as `compare` has got when it reaches this shift
+// and this row. Those above the block were found earlier.
+spec fn keeps_distances(
+  kept: [u16],
+  view: View,
+  top: Int,
+  bottom: Int,
+  at_shift: Int,
+  at_row: Int,
+) -> Bool {
+  every shift in 0..shift_count {
+    every row in max(top - search_radius, first_row - down(shift))..bottom {
+      if row < top or shift < at_shift or (shift == at_shift and row < at_row) {
+        keeps_phases(kept, view, row, shift, phases)
+      }
+    }
+  }
+}
+
+spec fn differ_only_at(before: [u16], after: [u16], start: Int) -> Bool {
+  before.size == after.size
+    and every i in 0..after.size { start <= i < start + lanes or after[i] == before[i] }
+}
+
+// Storing one vector of distances leaves the others as they were.
+proof fn survives_a_store(
+  before: [u16],
+  after: [u16],
+  start: Int,
+  view: View,
+  row: Int,
+  shift: Int,
+  count: Int,
+) {
+  require differ_only_at(before, after, start), keeps_phases(before, view, row, shift, count)
+  require start + lanes <= start_of(row, shift, 0) or start >= start_of(row, shift, count)
+  claim keeps_phases(after, view, row, shift, count)
+
+  prove every phase in 0..count {
+    has_distances(after, start_of(row, shift, phase), view, row, shift, phase)
+  } by {
+    prove has_distances(before, start_of(row, shift, phase), view, row, shift, phase)
+  }
+}
+
+proof fn all_survive_a_store(
+  before: [u16],
+  after: [u16],
+  view: View,
+  top: Int,
+  bottom: Int,
+  at_shift: Int,
+  at_row: Int,
+  phase: Int,
+) {
+  start = start_of(at_row, at_shift, phase)
+
+  require 0 <= top <= at_row < top + block_height, bottom <= top + block_height
+  require 0 <= at_shift < shift_count, 0 <= phase < phases, differ_only_at(before, after, start)
+  require keeps_distances(before, view, top, bottom, at_shift, at_row)
+
+  claim keeps_distances(after, view, top, bottom, at_shift, at_row)
+
+  prove every shift in 0..shift_count {
+    every row in max(top - search_radius, 0)..bottom {
+      if (shift != at_shift or row != at_row) and keeps_phases(before, view, row, shift, phases) {
+        keeps_phases(after, view, row, shift, phases)
+      }
+    }
+  } by {
+    prove row == at_row or row % kept_distance_rows != at_row % kept_distance_rows
+    survives_a_store(before, after, start, view, row, shift, phases)
+  }
+}
+
+// A patch's distance is the sum of its three rows' differences, and that sum doesn't wrap.
+proof fn adds_three_rows(
+  above: Line,
+  middle: Line,
+  below: Line,
+  found: Words,
+  view: View,
+  row: Int,
+  shift: Int,
+  phase: Int,
+) {
+  (dx, dy) = (across(shift), down(shift))
+
+  require 0 <= phase < phases
+  require has_differences(above, view, row - 1, dx, dy), has_differences(middle, view, row, dx, dy)
+  require has_differences(below, view, row + 1, dx, dy)
+  require every k in 0..lanes {
+    total = Int(above[phase][k]) + middle[phase][k] + below[phase][k]
+    if total <= 65_535 { found[k] == total }
+  }
+
+  claim has_distances(found, 0, view, row, shift, phase)
+}
