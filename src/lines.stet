@@ -6,7 +6,7 @@
 // What that moves in at either end is wrong, but it stays in the margin that the filter drops.
 import ./vectors {
   Bytes, Words, as_bytes, as_words, bytes, channel_of, from_next_lane, from_previous_lane, lanes,
-  plus, words, zeros,
+  pair, plus, words, zeros,
 }
 
 pub const phases = 8
@@ -112,6 +112,18 @@ pub inline fn gather<channels>(dealt: [PackedLine; channels], edit samples: [u8]
       for k in 0..2 * lanes { samples[2 * lanes * channels * part + first + k] = mixed[k] }
     }
   }
+}
+
+pub inline fn pack(line: Line) -> PackedLine {
+  proved require every levels in line {
+    every level in levels { level < 256 }
+  }
+
+  claim every x in 0..line_width { packed_level(result, x) == line[x % phases][x / phases] }
+
+  var packed: PackedLine = [zeros; phases / 2]
+  for half in 0..phases / 2 { packed[half] = pair(line[2 * half], line[2 * half + 1]) }
+  packed
 }
 
 pub inline fn unpack(packed: PackedLine, phase: Size) -> Words {

@@ -8,14 +8,14 @@
 //
 // Sums in the hot loops are written with `+%`, which has no guard. The claim below the constants
 // shows that the largest of them fit.
-part proofs/tile
+part proofs/averaging, proofs/tile
 
 import ./lines { Line, PackedLine, line_width, phases }
 import ./matching {
   Limit, Tolerances, max_distance, max_weight, patch_radius, search_radius, search_side,
   tolerance_per_level,
 }
-import ./model
+import ./model { Pixel }
 import ./picture { Picture, mirrored }
 import ./plain
 import ./vectors {
@@ -168,7 +168,8 @@ pub fn Tile.denoise<channels>(
         strip.prefetch(start + at)
       }
 
-      @average(row)
+      prove has_stacks_around(@stacks, view, row)
+      @average(row, view)
       strip[start..start + size].copy_from(@samples[margin * channels..][..size])
     }
   }
@@ -567,17 +568,35 @@ inline fn slot_of(row: Size, shift: Shift, phase: Int) -> Size {
 }
 
 // Leaves a row of the result in `samples`.
-simd fn Tile.average<channels>(edit self, row: Size) {
+simd fn Tile.average<channels>(edit self, row: Size, view: ProofOnly<View>) {
   require row >= first_row
+  proved require @can_average(view, row)
+  claim every i, level in @samples {
+    if view.has(i / channels, margin) {
+      level == view.pixel(i / channels, row).cleaned(i % channels)
+    }
+  }
 
   var levels: [Line; channels] = [[zeros; phases]; channels]
-  if row % 2 == 0 { @average_row(row, 0, edit levels) } else { @average_row(row, 1, edit levels) }
+  if row % 2 == 0 {
+    @average_row(row, 0, edit levels, view)
+  } else {
+    @average_row(row, 1, edit levels, view)
+  }
 
   var packed: [PackedLine; channels] = [[zeros; phases / 2]; channels]
   for channel in 0..channels {
-    for half in 0..phases / 2 {
-      packed[channel][half] = pair(levels[channel][2 * half], levels[channel][2 * half + 1])
+    invariant every done in 0..channel {
+      every x in margin..view.width - margin {
+        lines.packed_level(packed[done], x) == view.pixel(x, row).cleaned(done)
+      }
     }
+
+    prove every x in margin..view.width - margin {
+      levels[channel][x % phases][x / phases] == view.pixel(x, row).cleaned(channel)
+    }
+
+    packed[channel] = lines.pack(levels[channel])
   }
 
   lines.gather<channels>(packed, edit @samples)
@@ -585,59 +604,221 @@ simd fn Tile.average<channels>(edit self, row: Size) {
 
 // Three stacks cover a column of the search area and one more row. That row is below the area for
 // an even row, and above it for the odd row that follows, so the two use the same stacks.
-inline fn Tile.average_row<channels>(self, row: Size, parity: Int, edit levels: [Line; channels]) {
+inline fn Tile.average_row<channels>(
+  self,
+  row: Size,
+  parity: Int,
+  edit levels: [Line; channels],
+  view: ProofOnly<View>,
+) {
   require row >= first_row, 0 <= parity <= 1
+  proved require parity == row % 2, @can_average(view, row)
+  claim every channel in 0..channels {
+    every phase in 0..phases {
+      has_cleaned(levels[channel][phase], Group { view, row, phase }, channel)
+    }
+  }
 
   var phase: Size = 0
   while phase < phases {
-    cutoffs = words(k => {
-      var total: u16 = 0
-      for i in 0..3 { total +%= @tolerances[(row - 1 + i) % kept_rows][phase][k] }
-      total / tolerance_per_level + 1
-    })
-
-    scales = words(k => scale_for(cutoffs[k]))
-    var totals: [Sums; 2] = [[0; lanes / 2]; 2]
-    var sums: [[Sums; 2]; channels] = [[[0; lanes / 2]; 2]; channels]
-    for column in 0..search_side {
-      for level in 0..3 {
-        var weights = [zeros; 4]
-        for i in 0..4 {
-          (dx, dy) = (column - search_radius, 4 * level + i - search_radius - parity)
-          if dx == 0 and dy == 0 {
-            weights[i] = [max_weight << weight_shift; lanes]
-          } else if -search_radius <= dy <= search_radius {
-            found = @distances_to(row, phase, dx, dy)
-            weights[i] = words(k => fine_weight(found[k], cutoffs[k], scales[k]))
-          }
-        }
-
-        stacks = @stacks[(row / 2 + 2 * level - 1) % (kept_rows / 2)][phase + column]
-        (upper, lower) =
-          (pair_weights(weights[0], weights[1]), pair_weights(weights[2], weights[3]))
-        for half in 0..2 {
-          four = zip(upper, lower, half)
-          add_products(edit totals[half], four, [1; 2 * lanes])
-          for channel in 0..channels {
-            add_products(edit sums[channel][half], four, stacks[channel][half])
-          }
-        }
+    invariant phase <= phases
+    invariant every channel in 0..channels {
+      every done in 0..phase {
+        has_cleaned(levels[channel][done], Group { view, row, phase: done }, channel)
       }
     }
 
-    for channel in 0..channels {
-      var averages: [Sums; 2] = [[0; lanes / 2]; 2]
-      for half in 0..2 {
-        for k in 0..lanes / 2 {
-          averages[half][k] = rounded_average(sums[channel][half][k], totals[half][k])
-        }
+    group: ProofOnly<Group> = proof_only(Group { view, row, phase })
+    (cutoffs, scales) = @limits(row, phase, view)
+    var totals: [Sums; 2] = [[0; lanes / 2]; 2]
+    var sums: [[Sums; 2]; channels] = [[[0; lanes / 2]; 2]; channels]
+    for column in 0..search_side {
+      invariant every half in 0..2 {
+        has_added(totals, sums, group, half, column - search_radius, -search_radius - parity)
       }
 
-      levels[channel][phase] = unzip(averages)
+      dx = column - search_radius
+      for level in 0..3 {
+        invariant every half in 0..2 {
+          has_added(totals, sums, group, half, dx, 4 * level - search_radius - parity)
+        }
+
+        dy = 4 * level - search_radius - parity
+        var weights = [zeros; 4]
+        for i in 0..4 {
+          invariant every done in 0..i { has_fine_weights(weights[done], group, dx, dy + done) }
+
+          weights[i] = @weights_to(row, phase, dx, dy + i, cutoffs, scales, view)
+        }
+
+        stacks = @stacks[(row / 2 + 2 * level - 1) % (kept_rows / 2)][phase + column]
+        prove has_stacks(stacks, view, row + dy + 3, phase + dx)
+        add_stacks<channels>(edit totals, edit sums, weights, stacks, group, proof_only((dx, dy)))
+      }
+
+      proof ends_a_column(totals, sums, group, 0, dx, 12 - search_radius - parity)
+      proof ends_a_column(totals, sums, group, 1, dx, 12 - search_radius - parity)
+    }
+
+    spec before = levels
+    for channel in 0..channels {
+      invariant every other in 0..channels {
+        every done in 0..phase { identical(levels[other][done], before[other][done]) }
+      }
+
+      invariant every done in 0..channel { has_cleaned(levels[done][phase], group, done) }
+
+      levels[channel][phase] = rounded_averages(sums[channel], totals)
+      proof ends_the_area(
+        levels[channel][phase],
+        totals,
+        sums,
+        group,
+        -search_radius - parity,
+        channel,
+      )
     }
 
     phase += 1
   }
+}
+
+// Returns each pixel's cutoff and its scale.
+inline fn Tile.limits<channels>(
+  self,
+  row: Size,
+  phase: Size,
+  view: ProofOnly<View>,
+) -> (Words, Words) {
+  require row >= first_row, phase < phases
+  proved require has_tolerances_around(@tolerances, view, row)
+  spec group = Group { view, row, phase }
+  claim has_limits(result.0, result.1, group)
+
+  above = @tolerances[(row - 1) % kept_rows][phase]
+  below = @tolerances[(row + 1) % kept_rows][phase]
+  totals = plus(plus(above, @tolerances[row % kept_rows][phase]), below)
+  cutoffs = words(k => totals[k] / tolerance_per_level + 1)
+  prove has_tolerances(@tolerances[(row - 1) % kept_rows], view, row - 1)
+  prove has_tolerances(@tolerances[row % kept_rows], view, row)
+  prove has_tolerances(@tolerances[(row + 1) % kept_rows], view, row + 1)
+  prove every k in 0..lanes {
+    if group.has(k) { cutoffs[k] == group.pixel(k).limit() + 1 }
+  }
+
+  (cutoffs, words(k => scale_for(cutoffs[k])))
+}
+
+inline fn Tile.weights_to<channels>(
+  self,
+  row: Size,
+  phase: Size,
+  dx: Across,
+  dy: Int,
+  cutoffs: Words,
+  scales: Words,
+  view: ProofOnly<View>,
+) -> Words {
+  spec group = Group { view, row, phase }
+  proved require phase < phases, @can_average(view, row), has_limits(cutoffs, scales, group)
+  claim has_fine_weights(result, group, dx, dy)
+
+  if dx == 0 and dy == 0 { return [max_weight << weight_shift; lanes] }
+  if not -search_radius <= dy <= search_radius { return zeros }
+
+  found = @distances_to(row, phase, dx, dy, view)
+  weights = words(k => fine_weight(found[k], cutoffs[k], scales[k]))
+  prove every k in 0..lanes {
+    if group.has(k) {
+      weights[k] >> weight_shift == padded_weight(group.pixel(k), dx, dy)
+    }
+  } by {
+    weighs_as_plain(found[k], group.pixel(k).limit())
+  }
+
+  weights
+}
+
+// Adds four neighbors to each pixel's sums. `first` is the offset of the highest.
+inline fn add_stacks<channels>(
+  edit totals: [Sums; 2],
+  edit sums: [[Sums; 2]; channels],
+  weights: [Words; 4],
+  stacks: [[Bytes; 2]; channels],
+  group: ProofOnly<Group>,
+  first: ProofOnly<(Int, Int)>,
+) {
+  spec dx = first.0
+  spec dy = first.1
+  proved require -search_radius <= dx <= search_radius,
+    has_stacks(stacks, group.view, group.row + dy + 3, group.phase + dx)
+  proved require every i in 0..4 { has_fine_weights(weights[i], group, dx, dy + i) }
+  proved require every half in 0..2 { has_added(totals, sums, group, half, dx, dy) }
+  claim every half in 0..2 { has_added(totals, sums, group, half, dx, dy + 4) }
+
+  (upper, lower) = (pair_weights(weights[0], weights[1]), pair_weights(weights[2], weights[3]))
+  for half in 0..2 {
+    invariant every other in 0..2 {
+      has_added(totals, sums, group, other, dx, if other < half { dy + 4 } else { dy })
+    }
+
+    spec totals_before = totals
+    spec before = sums
+    four = zip(upper, lower, half)
+    prove has_four_weights(four, group, half, dx, dy)
+    add_products(edit totals[half], four, [1; 2 * lanes])
+    proof adds_four_weights(totals_before[half], totals[half], four, group, half, dx, dy)
+    for channel in 0..channels {
+      invariant every other in 0..channels {
+        identical(sums[other][1 - half], before[other][1 - half])
+          and has_sums(
+            sums[other][half],
+            group,
+            half,
+            dx,
+            if other < channel { dy + 4 } else { dy },
+            other,
+          )
+      }
+
+      spec earlier = sums[channel][half]
+      add_products(edit sums[channel][half], four, stacks[channel][half])
+      proof adds_four_levels(
+        earlier,
+        sums[channel][half],
+        four,
+        stacks[channel][half],
+        group,
+        half,
+        dx,
+        dy,
+        channel,
+      )
+    }
+  }
+}
+
+inline fn rounded_averages(sums: [Sums; 2], totals: [Sums; 2]) -> Words {
+  claim are_averages(result, sums, totals)
+
+  var averages: [Sums; 2] = [[0; lanes / 2]; 2]
+  for half in 0..2 {
+    invariant every done in 0..half {
+      every k in 0..lanes / 2 {
+        is_average(averages[done][k], sums[done][k], totals[done][k])
+      }
+    }
+
+    for k in 0..lanes / 2 {
+      invariant every done in 0..k {
+        is_average(averages[half][done], sums[half][done], totals[half][done])
+      }
+
+      averages[half][k] = rounded_average(sums[half][k], totals[half][k])
+    }
+  }
+
+  unzip(averages)
 }
 
 // A distance is kept at the earlier of its two patches.
@@ -647,10 +828,22 @@ inline fn Tile.distances_to<channels>(
   phase: Size,
   dx: Across,
   dy: Across,
+  view: ProofOnly<View>,
 ) -> Words {
+  proved require phase < phases, dx != 0 or dy != 0, @can_average(view, row)
+  spec group = Group { view, row, phase }
+  claim every k in 0..lanes {
+    if group.has(k) { result[k] == group.pixel(k).distance_to(dx, dy) }
+  } by {
+    pixel = group.pixel(k)
+    is_the_same_both_ways(view.photo, pixel.x, pixel.y, pixel.x + dx, pixel.y + dy)
+  }
+
   slot = if dy > 0 or (dy == 0 and dx > 0) {
+    proof is_at_its_slot(@distances, view, row, dx, dy, phase)
     slot_of(row, shift_of(dx, dy), phase)
   } else {
+    proof is_at_its_slot(@distances, view, row + dy, -dx, -dy, phase + dx)
     slot_of(row + dy, shift_of(-dx, -dy), phase + dx)
   }
 
@@ -661,10 +854,15 @@ inline fn Tile.distances_to<channels>(
 // limit.
 inline fn span_of(cutoff: u16) -> u16 { (cutoff +% 1) / 2 }
 
-// What a span is multiplied by to fill 16 bits. Vectors can't divide integers, but below 2^24 an
-// F32's rounding is too small to reach the next whole number.
+// What a span is multiplied by to fill 16 bits. Vectors can't divide integers, and the extra half
+// keeps an F32's rounding from reaching a whole number.
 inline fn scale_for(cutoff: u16) -> u16 {
-  u16((F32(65_535) / F32(span_of(cutoff))).to_int_clamped(0, 65_535))
+  spec is_possible = 1 <= cutoff <= max_distance + 1
+  claim if is_possible { result == 65_535 / ((cutoff + 1) / 2) }
+
+  quotient = F32(65_535.5) / F32(span_of(cutoff))
+  proof if is_possible { floors_exactly(quotient, 65_535, span_of(cutoff), 65_535) }
+  u16(quotient.to_int_clamped(0, 65_535))
 }
 
 // A fine weight has this many bits below the real one.
@@ -679,17 +877,31 @@ inline fn fine_weight(distance: u16, cutoff: u16, scale: u16) -> u16 {
 pub proof fn weighs_as_plain(distance: u16, limit: Limit) {
   claim fine_weight(distance, u16(limit + 1), u16(65_535 / (limit / 2 + 1))) >> weight_shift
     == plain.weight(distance, limit)
+  claim fine_weight(distance, u16(limit + 1), u16(65_535 / (limit / 2 + 1))) >> weight_shift
+    == model.weight(distance, limit)
 }
 
 // Makes each of two fine weights a real one, in a byte of its own.
 inline fn pair_weights(low: Words, high: Words) -> Words {
+  claim every k in 0..lanes {
+    result[k] == (low[k] >> weight_shift) + 256 * (high[k] >> weight_shift)
+  }
+
   words(k => (low[k] >> weight_shift) | ((high[k] >> (weight_shift - 8)) & (max_weight << 8)))
 }
 
 // `sum` is of levels less `mid_level`. The extra half keeps the quotient so far from a whole number
 // that multiplying by a rounded reciprocal, which the channels share, can't change its floor.
 inline fn rounded_average(sum: i32, total: i32) -> i32 {
+  claim is_average(result, sum, total)
+
   reciprocal = F32(1) / F32(total)
   rounding = (F32(total >> 1) + 0.5).mul_add(reciprocal, F32(mid_level))
-  i32(F32(sum).mul_add(reciprocal, rounding).to_int_clamped(0, 255))
+  quotient = F32(sum).mul_add(reciprocal, rounding)
+  proof if are_possible(sum, total) {
+    rounds_little(F32(sum), F32(total), F32(total >> 1))
+    floors_exactly(quotient, sum + mid_level * total + total / 2, total, 255)
+  }
+
+  i32(quotient.to_int_clamped(0, 255))
 }

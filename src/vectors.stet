@@ -95,13 +95,18 @@ pub spec fn four_products(unsigned: Bytes, signed: Bytes, k: Int) -> Int {
     + Int(unsigned[4 * k + 3]) * as_signed(signed[4 * k + 3])
 }
 
-// Multiplies the bytes in the same way, and adds four of the products to each sum.
-pub inline fn add_products(edit sums: Sums, unsigned: Bytes, signed: Bytes) {
-  claim every k in 0..lanes / 2 {
-    if -1 << 30 <= (old sums)[k] <= 1 << 30 {
-      sums[k] == (old sums)[k] + four_products(unsigned, signed, k)
+// A sum that starts this far from the ends of an i32 can't wrap.
+pub spec fn adds_products(before: Sums, after: Sums, unsigned: Bytes, signed: Bytes) -> Bool {
+  every k in 0..lanes / 2 {
+    if -1 << 30 <= before[k] <= 1 << 30 {
+      after[k] == before[k] + four_products(unsigned, signed, k)
     }
   }
+}
+
+// Multiplies the bytes in the same way, and adds four of the products to each sum.
+pub inline fn add_products(edit sums: Sums, unsigned: Bytes, signed: Bytes) {
+  claim adds_products(old sums, sums, unsigned, signed)
 
   var factors = [i8(0); 2 * lanes]
   for k in 0..2 * lanes { factors[k] = i8.wrap(signed[k]) }
