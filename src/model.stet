@@ -167,16 +167,23 @@ pub spec fn Pixel.cleaned(self, channel: Int) -> Int {
   (@total_sum(search_side, channel) + total / 2) / total
 }
 
-// The cleaned level of the photo's sample with this index.
-pub spec fn cleaned(photo: Picture, tolerances: Tolerances, index: Int) -> Int {
+// The cleaned level of a sample, whose index counts from the start of row `top`.
+pub spec fn cleaned_from(photo: Picture, tolerances: Tolerances, top: Int, index: Int) -> Int {
   opaque
 
   claim 0 <= result <= 255
 
-  pixel = index / photo.channels
-  Pixel { photo, tolerances, x: pixel % photo.width, y: pixel / photo.width }.cleaned(
-    index % photo.channels
-  )
+  (x, y) = (index / photo.channels % photo.width, top + index / photo.channels / photo.width)
+  Pixel { photo, tolerances, x, y }.cleaned(index % photo.channels)
+}
+
+pub inline spec fn cleaned(photo: Picture, tolerances: Tolerances, index: Int) -> Int {
+  cleaned_from(photo, tolerances, 0, index)
+}
+
+// Whether these are the cleaned picture's samples from row `top` on.
+pub spec fn are_cleaned(samples: [u8], photo: Picture, tolerances: Tolerances, top: Int) -> Bool {
+  every i, found in samples { found == cleaned_from(photo, tolerances, top, i) }
 }
 
 // Rule 1: a patch that differs by more than the noise limit has no weight in the average.
@@ -222,6 +229,22 @@ pub proof fn stays_in_range(pixel: Pixel, channel: Int, low: Int, high: Int) {
   claim low <= pixel.cleaned(channel) <= high
 
   stays_among_look_alikes(pixel, channel, low, high)
+}
+
+pub proof fn counts_from_a_row(photo: Picture, tolerances: Tolerances, top: Int, index: Int) {
+  require top >= 0, index >= 0
+
+  whole = top * photo.width * photo.channels + index
+  claim cleaned_from(photo, tolerances, top, index) == cleaned(photo, tolerances, whole)
+
+  pixel = index / photo.channels
+  prove whole / photo.channels == top * photo.width + pixel
+      and whole % photo.channels == index % photo.channels by {
+    cases photo.channels == 1
+  }
+
+  prove (top * photo.width + pixel) / photo.width == top + pixel / photo.width
+  prove (top * photo.width + pixel) % photo.width == pixel % photo.width
 }
 
 proof fn average_is_between(sum: Int, total: Int, low: Int, high: Int) {

@@ -61,6 +61,8 @@ pub fn Source.measure(self) -> List<Curve> {
 // A strip to filter, which is `height` rows of `part` from `top` on. The part also has the strip's
 // margins, so the filter only mirrors it where the photo ends too.
 type Job { part: Frozen<Picture>, top: Size, height: Size, tolerances: Tolerances }
+  claim @top + @height <= @part.height
+
 type Filtered { job: Job, samples: List<u8> }
 
 // A job has one stage, and needs nothing from another.

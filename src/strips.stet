@@ -1,8 +1,9 @@
 // Cuts the picture into strips, which are filtered on all cores, a tile at a time.
 import ./matching { Tolerances }
+import ./model
 import ./picture { Picture }
 import ./plain
-import ./tile { Area, Tile, max_width }
+import ./tile { Area, Tile, is_done, max_width }
 
 // Each strip also works through the rows just above it, so a taller one wastes less. But it
 // takes more memory, and keeps the other cores waiting longer at the start and the end.
@@ -14,12 +15,24 @@ pub fn denoise(
   tolerances: Tolerances,
   strip_height: Height = usual_height,
 ) -> Picture {
-  tested claim same as plain.denoise
+  claim same as plain.denoise
+  claim result.width == photo.width,
+    result.height == photo.height,
+    result.channels == photo.channels
+  claim model.are_cleaned(result.samples, photo, tolerances, 0)
 
   row_size = photo.width * photo.channels
   var samples = List.filled(photo.samples.size, u8(0))
-  samples.parallel_chunks(strip_height * row_size, (start, edit strip) => {
+  samples.parallel_chunks(min(strip_height, photo.height) * row_size, (start, edit strip) => {
+    invariant every i in 0..min(start, samples.size) {
+      samples[i] == model.cleaned(photo, tolerances, i)
+    }
+
+    prove start % row_size == 0 and strip.size % row_size == 0
     denoise_strip(photo, tolerances, start / row_size, edit strip)
+    prove every i, level in strip { level == model.cleaned(photo, tolerances, start + i) } by {
+      model.counts_from_a_row(photo, tolerances, start / row_size, i)
+    }
   })
 
   Picture { ..photo, samples }
@@ -27,6 +40,9 @@ pub fn denoise(
 
 // Fills `strip` with the result's rows from `top` on.
 pub fn denoise_strip(photo: Picture, tolerances: Tolerances, top: Size, edit strip: [u8]) {
+  proved require is_whole_rows(photo, top, strip.size)
+  claim model.are_cleaned(strip, photo, tolerances, top)
+
   if photo.channels == 1 {
     denoise_tiles<1>(photo, tolerances, top, edit strip)
   } else {
@@ -34,13 +50,29 @@ pub fn denoise_strip(photo: Picture, tolerances: Tolerances, top: Size, edit str
   }
 }
 
+spec fn is_whole_rows(photo: Picture, top: Int, size: Int) -> Bool {
+  row_size = photo.width * photo.channels
+  size % row_size == 0 and top + size / row_size <= photo.height
+}
+
 fn denoise_tiles<channels>(photo: Picture, tolerances: Tolerances, top: Size, edit strip: [u8]) {
+  proved require photo.channels == channels, is_whole_rows(photo, top, strip.size)
+  claim model.are_cleaned(strip, photo, tolerances, top)
+
   height = strip.size / (photo.width * channels)
+  prove every i in 0..strip.size { 0 <= i / channels / photo.width < height }
   var tile = Tile.new<channels>(tolerances)
   for left in 0..photo.width by max_width {
     invariant tile.is_for(tolerances)
+    invariant every i, level in strip {
+      if i / channels % photo.width < left {
+        level == model.cleaned_from(photo, tolerances, top, i)
+      }
+    }
 
-    width = min(max_width, photo.width - left)
-    tile.denoise(photo, proof_only(tolerances), Area { left, top, width, height }, edit strip)
+    area = Area { left, top, width: min(max_width, photo.width - left), height }
+    proof unfold is_done(strip, photo, tolerances, area, 0)
+    tile.denoise(photo, proof_only(tolerances), area, edit strip)
+    proof unfold is_done(strip, photo, tolerances, area, height)
   }
 }

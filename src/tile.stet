@@ -6,8 +6,9 @@
 // 2. `compare` finds the distance from each patch to its shifted copy, for each shift.
 // 3. `average` turns a row's distances into weights, and adds up its neighbors four at a time.
 //
-// Sums in the hot loops are written with `+%`, which has no guard. The claim below the constants
-// shows that the largest of them fit.
+// Sums in the hot loops are written with `+%`, which has no guard. Each stage claims that its sums
+// equal the model's exact ones, so none that reaches a result wraps. The terms of those claims, and
+// their lemmas, are in the two parts.
 part proofs/averaging, proofs/tile
 
 import ./lines { Line, PackedLine, line_width, phases }
@@ -124,6 +125,29 @@ pub fn Tile.new<channels>(tolerances: Tolerances) -> Box<Tile<channels>> {
   tile
 }
 
+// Whether a strip's pixel is left of the area, or in one of the area's first few rows.
+inline spec fn Area.reaches(self, x: Int, y: Int, rows: Int) -> Bool {
+  x < @left or (x < @left + @width and y < rows)
+}
+
+// Whether all of those pixels have their cleaned levels.
+pub spec fn is_done(
+  strip: [u8],
+  photo: Picture,
+  tolerances: Tolerances,
+  area: Area,
+  rows: Int,
+) -> Bool {
+  opaque
+
+  every i, level in strip {
+    pixel = i / photo.channels
+    if area.reaches(pixel % photo.width, pixel / photo.width, rows) {
+      level == model.cleaned_from(photo, tolerances, area.top, i)
+    }
+  }
+}
+
 // `strip` is for the picture's rows from `area.top` on, and only the area's part of it is written.
 pub fn Tile.denoise<channels>(
   edit self,
@@ -134,6 +158,10 @@ pub fn Tile.denoise<channels>(
 ) {
   require photo.channels == channels
   proved require @is_for(tolerances), area.left + area.width <= photo.width
+  proved require area.top + area.height <= photo.height,
+    strip.size == area.height * photo.width * channels
+  proved require is_done(strip, photo, tolerances, area, 0)
+  claim is_done(strip, photo, tolerances, area, area.height)
 
   view: ProofOnly<View> = proof_only(view_of(photo, tolerances, area))
 
@@ -145,6 +173,7 @@ pub fn Tile.denoise<channels>(
     invariant @is_loaded(view, loaded)
     invariant carries_shifts(@carried, view, top, 0, shift_count)
     invariant keeps_distances(@distances, view, top, top, 0, top)
+    invariant is_done(strip, photo, tolerances, area, max(top - first_row, 0))
 
     bottom = min(top + block_height, end)
     for row in loaded..bottom + margin {
@@ -157,6 +186,8 @@ pub fn Tile.denoise<channels>(
     loaded = bottom + margin
     @compare(top, bottom, view)
     for row in max(top, first_row)..bottom {
+      invariant is_done(strip, photo, tolerances, area, row - first_row)
+
       start = ((row - first_row) * photo.width + area.left) * channels
       size = area.width * channels
 
@@ -170,7 +201,9 @@ pub fn Tile.denoise<channels>(
 
       prove has_stacks_around(@stacks, view, row)
       @average(row, view)
+      spec before = strip
       strip[start..start + size].copy_from(@samples[margin * channels..][..size])
+      proof writes_a_row(before, strip, @samples, photo, tolerances, area, row - first_row)
     }
   }
 }
@@ -571,11 +604,7 @@ inline fn slot_of(row: Size, shift: Shift, phase: Int) -> Size {
 simd fn Tile.average<channels>(edit self, row: Size, view: ProofOnly<View>) {
   require row >= first_row
   proved require @can_average(view, row)
-  claim every i, level in @samples {
-    if view.has(i / channels, margin) {
-      level == view.pixel(i / channels, row).cleaned(i % channels)
-    }
-  }
+  claim has_results(@samples, view, row)
 
   var levels: [Line; channels] = [[zeros; phases]; channels]
   if row % 2 == 0 {

@@ -280,6 +280,15 @@ spec fn has_cleaned(levels: Words, group: Group, channel: Int) -> Bool {
   }
 }
 
+spec fn has_results(samples: [u8], view: View, row: Int) -> Bool {
+  channels = view.photo.channels
+  every i, level in samples {
+    if view.has(i / channels, margin) {
+      level == view.pixel(i / channels, row).cleaned(i % channels)
+    }
+  }
+}
+
 inline spec fn are_possible(sum: Int, total: Int) -> Bool {
   max_weight <= total <= search_side * search_side * max_weight
     and 0 <= sum + mid_level * total <= 255 * total

@@ -392,3 +392,53 @@ proof fn adds_three_rows(
 
   claim has_distances(found, 0, view, row, shift, phase)
 }
+
+proof fn writes_a_row(
+  before: [u8],
+  after: [u8],
+  samples: [u8],
+  photo: Picture,
+  tolerances: Tolerances,
+  area: Area,
+  y: Int,
+) {
+  (view, channels) = (view_of(photo, tolerances, area), photo.channels)
+  start = (y * photo.width + area.left) * channels
+
+  require y >= 0, area.left + area.width <= photo.width, samples.size == line_width * channels
+  require is_done(before, photo, tolerances, area, y), has_results(samples, view, y + first_row)
+  require after.size == before.size
+  require every i, level in after {
+    level
+      == if start <= i < start + area.width * channels {
+        samples[i - start + margin * channels]
+      } else {
+        before[i]
+      }
+  }
+
+  claim is_done(after, photo, tolerances, area, y + 1)
+
+  prove every i, level in after {
+    if area.reaches(i / channels % photo.width, i / channels / photo.width, y + 1) {
+      level == model.cleaned_from(photo, tolerances, area.top, i)
+    }
+  } by {
+    x = i / channels - y * photo.width
+    prove (i / channels / photo.width == y) == (0 <= x < photo.width)
+    prove if 0 <= x < photo.width { i / channels % photo.width == x }
+    prove (start <= i < start + area.width * channels)
+        == (area.left <= x < area.left + area.width) by {
+      cases channels == 1
+    }
+
+    if area.left <= x < area.left + area.width {
+      at = i - start + margin * channels
+      prove at / channels == x - area.left + margin and at % channels == i % channels by {
+        cases channels == 1
+      }
+
+      prove level == view.pixel(at / channels, y + first_row).cleaned(at % channels)
+    }
+  }
+}
