@@ -1,5 +1,7 @@
 // What every level of a cleaned picture should be. This is never run: the filters are proved to
 // give these levels, and the lemmas at the end show that these levels keep the owner's rules.
+part proofs/parts
+
 import ./matching {
   Tolerances, max_distance, max_weight, patch_radius, search_radius, search_side,
   tolerance_per_level,

@@ -16,6 +16,16 @@ pub fn Picture.row(self, y: Size) -> [u8] {
   @samples[y * row_size..(y + 1) * row_size]
 }
 
+// Whether this picture is a copy of another's rows from `first` on.
+pub spec fn Picture.is_part_of(self, whole: Picture, first: Int) -> Bool {
+  start = first * @width * @channels
+  @width == whole.width
+    and @channels == whole.channels
+    and 0 <= first
+    and first + @height <= whole.height
+    and appears_at(whole.samples, @samples, start)
+}
+
 // Returns the position that stands in for `at`, as if each edge of the picture were a mirror.
 // Repeating the edge instead would count its grain many times over. The clamp is for a picture so
 // small that the reflection passes its other edge.

@@ -25,9 +25,11 @@ pub fn between(photo: Picture, take cleaned: Picture) -> Picture {
 }
 
 // No change is hidden or turned around, and one of less than 32 levels can be read back exactly.
-spec fn shows(before: u8, after: u8, level: u8) -> Bool {
+// A larger one is black or white.
+pub spec fn shows(before: u8, after: u8, level: u8) -> Bool {
   change = Int(before) - after
-  (Int(level) - 128).sign() == change.sign() and if change.abs() < 32 { level == 128 + 4 * change }
+  (Int(level) - 128).sign() == change.sign()
+    and if change.abs() < 32 { level == 128 + 4 * change } else { level == 0 or level == 255 }
 }
 
 // Replaces each cleaned level with the one that shows how it differs from `before`.

@@ -6,6 +6,7 @@ import io
 import parallel
 import ./flat { patch_side, reach }
 import ./matching { Tolerances }
+import ./model
 import ./netpbm { Layout }
 import ./noise { Curve }
 import ./picture { Picture }
@@ -32,8 +33,38 @@ pub fn open(path: Path) -> Source? {
   Source { file, stat, layout }
 }
 
+// Whether each read so far found this photo's samples after the header. A proof can't know that a
+// file stays as it is, so this is the condition of the claims about what's read.
+spec fn Source.holds(self, photo: Picture) -> Bool {
+  photo.width == @layout.width
+    and photo.height == @layout.height
+    and photo.channels == @layout.channels
+    and every io.File.read_exact(file, at, _) returned found {
+      if file.name == @file.name and found is some(samples) and @is_in_samples(at, samples.size) {
+        appears_at(photo.samples, samples, at - @layout.header_size)
+      }
+    }
+}
+
+spec fn Source.is_in_samples(self, at: Int, size: Int) -> Bool {
+  at >= @layout.header_size
+    and at + size <= @layout.header_size + @layout.width * @layout.height * @layout.channels
+}
+
 // Reads the rows from `top` up to `bottom`, as a picture of their own.
 fn Source.rows(self, top: Size, bottom: Size) -> Picture {
+  proved require top < bottom <= @layout.height
+  claim never uses files except [files.read]
+  claim if succeeds {
+    result.width == @layout.width
+      and result.height == bottom - top
+      and result.channels == @layout.channels
+  }
+
+  claim every photo: Picture {
+    if succeeds and @holds(photo) { result.is_part_of(photo, top) }
+  }
+
   Layout { width, channels, header_size, .. } = @layout
   row_size = width * channels
   samples = @file.read_exact(header_size + top * row_size, (bottom - top) * row_size)
@@ -58,12 +89,37 @@ pub fn Source.measure(self) -> List<Curve> {
   survey.fit(rows, @layout.channels)
 }
 
-// A strip to filter, which is `height` rows of `part` from `top` on. The part also has the strip's
-// margins, so the filter only mirrors it where the photo ends too.
-type Job { part: Frozen<Picture>, top: Size, height: Size, tolerances: Tolerances }
-  claim @top + @height <= @part.height
+// A strip to filter, which is the photo's rows from `top` up to `bottom`. `part` has its rows from
+// `first` on.
+type Job { part: Frozen<Picture>, first: Size, top: Size, bottom: Size, tolerances: Tolerances }
+  claim @first <= @top < @bottom <= @first + @part.height
 
+inline fn Job.row_size(self) -> Size { @part.width * @part.channels }
+
+spec fn Job.is_from(self, photo: Picture) -> Bool {
+  model.covers(@part, photo, @first, @top, @bottom)
+}
+
+// Reads a strip with its margins, so that the filter only mirrors it where the photo ends too.
+fn Source.job(self, top: Size, bottom: Size, tolerances: Tolerances) -> Job {
+  proved require top < bottom <= @layout.height
+  claim if succeeds {
+    result.top == top and result.bottom == bottom and result.tolerances == tolerances
+  }
+
+  claim every photo: Picture {
+    if succeeds and @holds(photo) { result.is_from(photo) }
+  }
+
+  first = max(top - margin, 0)
+  part = Frozen.of(@rows(first, min(bottom + margin, @layout.height)))
+  Job { part, first, top, bottom, tolerances }
+}
+
+// Whichever thread made it, this has the cleaned samples of its job's strip.
 type Filtered { job: Job, samples: List<u8> }
+  claim @samples.size == (@job.bottom - @job.top) * @job.part.width * @job.part.channels
+  claim model.are_cleaned(@samples, @job.part, @job.tolerances, @job.top - @job.first)
 
 // A job has one stage, and needs nothing from another.
 Job is parallel.Step {
@@ -76,14 +132,15 @@ Job is parallel.Step {
     take _work: ()?,
     take _inputs: List<Filtered?>,
   ) -> (Filtered, ()?) {
-    var samples = List.filled(@height * @part.width * @part.channels, u8(0))
-    strips.denoise_strip(@part, @tolerances, @top, edit samples)
+    var samples = List.filled((@bottom - @top) * @row_size(), u8(0))
+    strips.denoise_strip(@part, @tolerances, @top - @first, edit samples)
     (Filtered { job: self, samples }, none)
   }
 }
 
 // The results are written in pieces that stay in the cache, and end where a file's pages do.
-const piece_size = 256 * 1024
+const usual_piece_size = 256 * 1024
+pub type PieceSize = Size where it >= 1
 
 // Writes the two results. It fails with `changed` if the photo's file has changed since it was
 // opened, and what it wrote is then of no use.
@@ -96,6 +153,7 @@ pub fn Source.clean(
   edit cleaned_file: Writer,
   edit removed_file: Writer,
   strip_height: Height = usual_height,
+  piece_size: PieceSize = usual_piece_size,
 ) {
   Layout { width, height, channels, .. } = @layout
   header = netpbm.header_for(width, height, channels)
@@ -107,30 +165,115 @@ pub fn Source.clean(
     next: (number, _) => {
       top = number * strip_height
       if top >= height { return none }
-      bottom = min(top + strip_height, height)
-      first = max(top - margin, 0)
-      part = Frozen.of(@rows(first, min(bottom + margin, height)))
-      Job { part, top: top - first, height: bottom - top, tolerances }
+      @job(top, min(top + strip_height, height), tolerances)
     },
     planner: (),
     plan: (take _, job) => ((), [job]),
     edit slots,
     parallel.Limits { items: 2 * cores.count() },
     total: (),
-    add: (take _, take strip) => strip.write(edit cleaned_file, edit removed_file),
+    add: (take _, take strip) => strip.write(
+      header.size,
+      piece_size,
+      edit cleaned_file,
+      edit removed_file,
+    ),
   )
+
+  if cleaned_file.position() != header.size + width * height * channels {
+    panic("a strip was lost")
+  }
 
   if @file.stat() != @stat { fail @file.error(:changed) }
 }
 
-fn Filtered.write(take self, edit cleaned_file: Writer, edit removed_file: Writer) {
+fn Filtered.write(
+  take self,
+  header_size: Size,
+  piece_size: PieceSize,
+  edit cleaned_file: Writer,
+  edit removed_file: Writer,
+) {
+  // `run_ahead` passes the strips on in order, which a proof can't see.
+  require cleaned_file.position() == header_size + @job.top * @job.row_size()
+  require removed_file.position() == cleaned_file.position()
+
+  // Each byte is the right one for the place where it lands in its file.
+  claim before add_cleaned(file, piece) {
+    every photo: Picture {
+      if @job.is_from(photo) {
+        is_cleaned_at(piece, file.position() - header_size, photo, @job.tolerances)
+      }
+    }
+  }
+
+  claim before add_removed(file, piece) {
+    every photo: Picture {
+      if @job.is_from(photo) {
+        is_removed_at(piece, file.position() - header_size, photo, @job.tolerances)
+      }
+    }
+  }
+
+  // Each file gets its own picture, and all of the strip.
+  claim before add_cleaned(file, _) { file.name == (old cleaned_file).name }
+  claim before add_removed(file, _) { file.name == (old removed_file).name }
+  claim never uses files except [add_cleaned, add_removed]
+  claim if succeeds {
+    end = header_size + @job.bottom * @job.part.width * @job.part.channels
+    cleaned_file.position() == end and removed_file.position() == end
+  }
+
+  spec cleaned = @samples
+  spec start = @job.top * @job.part.width * @job.part.channels
+  spec job = @job
   var samples = take @samples, at: Size = 0
-  before = @job.part.samples[@job.top * @job.part.width * @job.part.channels..]
+  before = @job.part.samples[(@job.top - @job.first) * @job.row_size()..]
+  prove every photo: Picture {
+    if job.is_from(photo) {
+      is_cleaned_at(cleaned, start, photo, job.tolerances)
+        and appears_at(photo.samples, before, start)
+    }
+  } by {
+    model.cleans_as_the_whole(job.part, photo, job.tolerances, job.first, job.top, job.bottom)
+  }
+
   while at < samples.size {
+    invariant at <= samples.size,
+      samples.size == cleaned.size,
+      every i in at..samples.size { samples[i] == cleaned[i] }
+    invariant cleaned_file.position() == header_size + start + at
+    invariant removed_file.position() == header_size + start + at
+
     edit piece = samples[at..].first_items(piece_size - cleaned_file.position() % piece_size)
-    cleaned_file.add(piece)
+    add_cleaned(edit cleaned_file, piece)
     removed.draw(before[at..][..piece.size], edit piece)
-    removed_file.add(piece)
+    add_removed(edit removed_file, piece)
     at += piece.size
+  }
+}
+
+// These two let a claim tell one file's writes from the other's.
+fn add_cleaned(edit file: Writer, piece: [u8]) {
+  claim before Writer.add(_, added) { added == piece }
+  claim if succeeds { file.position() == (old file).position() + piece.size }
+
+  file.add(piece)
+}
+
+fn add_removed(edit file: Writer, piece: [u8]) {
+  claim before Writer.add(_, added) { added == piece }
+  claim if succeeds { file.position() == (old file).position() + piece.size }
+
+  file.add(piece)
+}
+
+spec fn is_cleaned_at(piece: [u8], start: Int, photo: Picture, tolerances: Tolerances) -> Bool {
+  every i, level in piece { level == model.cleaned(photo, tolerances, start + i) }
+}
+
+spec fn is_removed_at(piece: [u8], start: Int, photo: Picture, tolerances: Tolerances) -> Bool {
+  0 <= start and start + piece.size <= photo.samples.size and every i, level in piece {
+    removed.shows(photo.samples[start + i], u8(model.cleaned(photo, tolerances, start + i)), level)
   }
 }

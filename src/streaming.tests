@@ -16,17 +16,28 @@ fn open_photo(width: Size, height: Size, channels: Channels, seed: Int) -> (Pict
   (photo, open("photo") else panic("a good photo can be streamed"))
 }
 
-fn save_results(source: Source, tolerances: Tolerances, strip_height: Height) {
+fn save_results(
+  source: Source,
+  tolerances: Tolerances,
+  strip_height: Height,
+  piece_size: PieceSize = usual_piece_size,
+) {
   file_changes.save_by_writer("removed", true, (edit removed_file) => {
     file_changes.save_by_writer("cleaned", true, (edit cleaned_file) => {
-      source.clean(tolerances, edit cleaned_file, edit removed_file, strip_height)
+      source.clean(tolerances, edit cleaned_file, edit removed_file, strip_height, piece_size)
     })
   })
 }
 
-fn expect_plain_results(width: Size, height: Size, channels: Channels, strip_height: Height) {
+fn expect_plain_results(
+  width: Size,
+  height: Size,
+  channels: Channels,
+  strip_height: Height,
+  piece_size: PieceSize = usual_piece_size,
+) {
   (photo, source) = open_photo(width, height, channels, width + height)
-  save_results(source, even_tolerances(12), strip_height)
+  save_results(source, even_tolerances(12), strip_height, piece_size)
   cleaned = plain.denoise(photo, even_tolerances(12))
   expect io.read("cleaned") == file_of(cleaned)
   expect io.read("removed") == file_of(removed.between(photo, cleaned))
@@ -46,6 +57,10 @@ test "small photos give the plain filter's files, in strips of any height" (
 test "there's no seam between strips, even if the last is shorter than a margin" {
   height = each(usual_height, usual_height + 1, usual_height + margin, 3 * usual_height + 7)
   expect_plain_results(3, height, each(1, 3), usual_height)
+}
+
+test "a piece may end inside the header, a pixel, a row or a strip" {
+  expect_plain_results(5, 17, 3, 8, each(1, 7, 15, 64, 131))
 }
 
 test "the grain is the plain measure's, however the rows of patches fall into reads" {
