@@ -1,12 +1,30 @@
 // The fast way to measure a picture's grain. flat.stet and noise.stet say what the answer is.
+part proofs/survey
+
 import parallel
 import ./flat { grain_per_level, max_spread_percent, pairs, patch_area, patch_side, reach }
+import ./grain_model { Layer, is_flat_in, of_levels, patches_along }
 import ./noise { Curve, Point, band_count, band_width, min_flat_percent, min_patches }
 import ./picture { Channels, Picture }
 import ./vectors { Sums, add_products, bytes, channel_of, lanes }
 
 // A channel with a grain of 0 has no reading. `is_flat` is about this patch alone.
 pub type Patch { grains: [u16; 3], brightnesses: [u8; 3], is_flat: Bool }
+
+// Whether this is the photo's patch (x, y), as far as its first few channels go.
+spec fn Patch.is_at(self, photo: Picture, x: Int, y: Int, channels: Int) -> Bool {
+  opaque
+
+  @is_flat == is_flat_in(photo, x, y, channels) and every channel in 0..min(channels, 3) {
+    layer = Layer { photo, channel }
+    @grains[channel] == layer.grain(x, y) and @brightnesses[channel] == layer.brightness(x, y)
+  }
+}
+
+pub spec fn is_row(patches: [Patch], photo: Picture, y: Int) -> Bool {
+  patches.size == patches_along(photo.width)
+    and every x, patch in patches { patch.is_at(photo, x, y, photo.channels) }
+}
 
 pub fn measure(picture: Picture) -> List<Curve> {
   tested claim same as noise.measure
@@ -26,73 +44,188 @@ type Plane = [[u8; plane_width]; patch_side + reach]
 
 // Measures a row of patches. They're numbered from 0 at the top.
 pub fn patch_row(picture: Picture, number: Size) -> List<Patch> {
+  claim is_row(result, picture, number)
+
   if picture.channels == 1 {
-    measure_row<1>(picture, number * patch_side)
+    measure_row<1>(picture, number)
   } else {
-    measure_row<3>(picture, number * patch_side)
+    measure_row<3>(picture, number)
   }
 }
 
-simd fn measure_row<channels>(picture: Picture, top: Size) -> List<Patch> {
+simd fn measure_row<channels>(picture: Picture, number: Size) -> List<Patch> {
+  proved require picture.channels == channels
+  claim is_row(result, picture, number)
+
   unmeasured = Patch { grains: [0; 3], brightnesses: [0; 3], is_flat: true }
   var patches = List.filled(flat.patches_along(picture.width), unmeasured)
   var planes: [Plane; channels] = [[[0; plane_width]; patch_side + reach]; channels]
   var padded = [u8(0); plane_width * channels]
   for first in 0..patches.size by group_size {
+    invariant patches.size == patches_along(picture.width)
+    invariant every x, patch in patches {
+      patch.is_at(picture, x, number, if x < first { channels } else { 0 })
+    }
+
     for y in 0..patch_side + reach {
-      rest = picture.row(top + y)[first * patch_side * channels..]
+      invariant every channel, plane in planes {
+        has_rows(plane, crop_of(picture, channel, first, number), y)
+      }
+
+      rest = picture.row(number * patch_side + y)[first * patch_side * channels..]
       if rest.size < padded.size { padded[..rest.size].copy_from(rest) }
       samples = if rest.size < padded.size { padded[..] } else { rest[..padded.size] }
-      for x in 0..plane_width by vector_width {
-        for channel in 0..channels {
-          levels = channel_of<channels>(samples[x * channels..], channel)
-          for k in 0..vector_width { planes[channel][y][x + k] = levels[k] }
-        }
+      separate<channels>(samples, y, edit planes)
+      prove every channel, plane in planes {
+        has_row(plane[y], crop_of(picture, channel, first, number), y, plane_width)
       }
     }
 
     for channel in 0..channels {
-      measure_group(planes[channel], channel, edit patches[first..].first_items(group_size))
+      invariant patches.size == patches_along(picture.width)
+      invariant every x, patch in patches {
+        patch.is_at(
+          picture,
+          x,
+          number,
+          if x < first { channels } else if x < first + group_size { channel } else { 0 },
+        )
+      }
+
+      crop: ProofOnly<Crop> = proof_only(crop_of(picture, channel, first, number))
+      measure_group(planes[channel], channel, edit patches[first..].first_items(group_size), crop)
     }
   }
 
   patches
 }
 
-simd fn measure_group(plane: Plane, channel: Size, edit patches: [Patch]) {
-  require channel < 3, patches.size <= group_size
-
-  // Each patch has four sums, for four columns each: of each pair's differences, and of its levels.
-  var quarters = [[i32(0); 4 * group_size]; pairs.size + 1]
-  for left in 0..group_width by vector_width {
-    found = sum_columns(plane, left)
-    for i in 0..=pairs.size {
-      for k in 0..lanes / 2 { quarters[i][left / 4 + k] = found[i][k] }
+// Copies each channel of the samples to row y of its plane.
+inline fn separate<channels>(samples: [u8], y: Size, edit planes: [Plane; channels]) {
+  require samples.size == plane_width * channels, y < patch_side + reach
+  spec before = old planes
+  claim every channel, plane in planes {
+    every other in 0..plane.size {
+      other == y or identical(plane[other], before[channel][other])
     }
   }
 
+  claim every channel, plane in planes {
+    every x in 0..plane_width { plane[y][x] == samples[x * channels + channel] }
+  }
+
+  for part in 0..plane_width / vector_width {
+    invariant every channel, plane in planes {
+      every x in 0..part * vector_width { plane[y][x] == samples[x * channels + channel] }
+    }
+
+    left = part * vector_width
+    for channel in 0..channels {
+      invariant every other, plane in planes {
+        every x in 0..if other < channel { left + vector_width } else { left } {
+          plane[y][x] == samples[x * channels + other]
+        }
+      }
+
+      levels = channel_of<channels>(samples[left * channels..], channel)
+      for k in 0..vector_width { planes[channel][y][left + k] = levels[k] }
+    }
+  }
+}
+
+simd fn measure_group(plane: Plane, channel: Size, edit patches: [Patch], crop: ProofOnly<Crop>) {
+  require channel < 3, patches.size <= group_size
+  spec layer = crop.layer
+  proved require has_rows(plane, crop, plane.size), layer.channel == channel
+  proved require 0 <= crop.x, crop.x + patches.size <= patches_along(layer.photo.width)
+  proved require every k, patch in patches { patch.is_at(layer.photo, crop.x + k, crop.y, channel) }
+  claim every k, patch in patches { patch.is_at(layer.photo, crop.x + k, crop.y, channel + 1) }
+
+  quarters = sum_quarters(plane)
   var all: Sums = [0; group_size], least: Sums = [i32.max_value(); group_size]
   var most: Sums = [0; group_size]
   for i in 0..pairs.size {
+    invariant every k in 0..patches.size {
+      has_tallies(all[k], least[k], most[k], layer, crop.x + k, crop.y, i)
+    }
+
     totals = join_quarters(quarters[i])
+    prove every k in 0..patches.size { totals[k] == layer.total(i, crop.x + k, crop.y) } by {
+      is_a_total(plane, crop, i, k)
+    }
+
     for k in 0..group_size {
+      invariant every j in 0..patches.size {
+        has_tallies(
+          all[j],
+          least[j],
+          most[j],
+          layer,
+          crop.x + j,
+          crop.y,
+          if j < k { i + 1 } else { i },
+        )
+      }
+
       (all[k], least[k], most[k]) =
         (all[k] +% totals[k], min(least[k], totals[k]), max(most[k], totals[k]))
     }
   }
 
-  levels = join_quarters(quarters[pairs.size])
+  levels = join_quarters(quarters[of_levels])
   for k, edit patch in patches {
+    invariant every j in 0..patches.size {
+      patches[j].is_at(layer.photo, crop.x + j, crop.y, if j < k { channel + 1 } else { channel })
+    }
+
+    proof is_a_total(plane, crop, of_levels, k)
+    proof extremes_decide(layer, crop.x + k, crop.y)
+    prove patch.is_at(layer.photo, crop.x + k, crop.y, channel)
     grain = Int(all[k]) * grain_per_level / (pairs.size * patch_area)
+    prove grain == layer.grain(crop.x + k, crop.y)
     patch.grains[channel] = u16(grain)
     patch.brightnesses[channel] = u8(levels[k] / patch_area)
     are_alike = Int(most[k]) * 100 <= Int(least[k]) * (100 + max_spread_percent)
     patch.is_flat = patch.is_flat & ((grain == 0) | are_alike)
+    prove patch.is_at(layer.photo, crop.x + k, crop.y, channel + 1)
   }
 }
 
-// No sum here can wrap, since a patch has only 256 bytes.
+// Each patch has four sums, for four columns each: of each pair's differences, and of its levels.
+inline fn sum_quarters(plane: Plane) -> [[i32; 4 * group_size]; pairs.size + 1] {
+  claim every kind, sums in result {
+    every n, sum in sums { sum == quarter(plane, kind, n) }
+  }
+
+  var quarters = [[i32(0); 4 * group_size]; pairs.size + 1]
+  for part in 0..group_width / vector_width {
+    invariant every kind, sums in quarters {
+      every n in 0..part * lanes / 2 { sums[n] == quarter(plane, kind, n) }
+    }
+
+    first = part * lanes / 2
+    found = sum_columns(plane, part * vector_width)
+    for i in 0..pairs.size + 1 {
+      invariant every kind, sums in quarters {
+        every n in 0..if kind < i { first + lanes / 2 } else { first } {
+          sums[n] == quarter(plane, kind, n)
+        }
+      }
+
+      prove every k in 0..lanes / 2 { found[i][k] == quarter(plane, i, first + k) }
+      for k in 0..lanes / 2 { quarters[i][first + k] = found[i][k] }
+    }
+  }
+
+  quarters
+}
+
 inline fn join_quarters(quarters: [i32; 4 * group_size]) -> Sums {
+  claim every k in 0..group_size {
+    total = Int(quarters[4 * k]) + quarters[4 * k + 1] + quarters[4 * k + 2] + quarters[4 * k + 3]
+    if 0 <= total <= 255 * patch_area { result[k] == total }
+  }
+
   var totals: Sums = [0; group_size]
   for k in 0..group_size {
     totals[k] = quarters[4 * k] +% quarters[4 * k + 1] +% quarters[4 * k + 2] +% quarters[4 * k + 3]
@@ -105,37 +238,90 @@ inline fn join_quarters(quarters: [i32; 4 * group_size]) -> Sums {
 // their sum less twice the smaller, and the pairs can share those sums.
 inline fn sum_columns(plane: Plane, left: Size) -> [Sums; pairs.size + 1] {
   require left + vector_width <= group_width
+  claim every kind, sums in result { has_quarters(sums, plane, kind, left, patch_side, reach + 1) }
 
   var found: [Sums; pairs.size + 1] = [[0; lanes / 2]; pairs.size + 1]
   for y in 0..patch_side {
+    invariant every kind in 0..pairs.size { has_quarters(found[kind], plane, kind, left, y, 0) }
+
     for i in 0..pairs.size {
-      ((x1, y1), (x2, y2)) = pairs[i]
-      smaller = bytes(k => min(plane[y + y1][left + x1 + k], plane[y + y2][left + x2 + k]))
-      add_products(edit found[i], smaller, [u8.wrap(-2); vector_width])
+      invariant every kind in 0..pairs.size {
+        has_quarters(found[kind], plane, kind, left, if kind < i { y + 1 } else { y }, 0)
+      }
+
+      subtract_smaller(edit found[i], plane, i, left, y)
     }
   }
 
-  for x in 0..=reach {
-    // The sum of the levels above each row, for patches that are moved x to the right.
-    var above: [Sums; patch_side + reach + 1] = [[0; lanes / 2]; patch_side + reach + 1]
-    for y in 0..patch_side + reach {
-      var sums = copy above[y]
-      add_products(edit sums, bytes(k => plane[y][left + x + k]), [1; vector_width])
-      above[y + 1] = sums
+  for x in 0..reach + 1 {
+    invariant every kind in 0..pairs.size {
+      has_quarters(found[kind], plane, kind, left, patch_side, x)
     }
 
+    invariant if x > 0 { has_levels_above(found[of_levels], plane, left, patch_side) }
+
+    above = sum_above(plane, left + x)
     for i in 0..pairs.size {
-      ((x1, y1), (x2, y2)) = pairs[i]
-      for k in 0..lanes / 2 {
-        if x1 == x { found[i][k] +%= above[y1 + patch_side][k] -% above[y1][k] }
-        if x2 == x { found[i][k] +%= above[y2 + patch_side][k] -% above[y2][k] }
+      invariant every kind in 0..pairs.size {
+        has_quarters(found[kind], plane, kind, left, patch_side, if kind < i { x + 1 } else { x })
       }
+
+      invariant if x > 0 { has_levels_above(found[of_levels], plane, left, patch_side) }
+
+      spec before = found[i]
+      add_ends(edit found[i], above, i, x)
+      proof has_ends_added(before, found[i], above, plane, i, left, x)
     }
 
-    if x == 0 { found[pairs.size] = above[patch_side] }
+    if x == 0 { found[of_levels] = above[patch_side] }
   }
 
   found
+}
+
+inline fn subtract_smaller(edit sums: Sums, plane: Plane, kind: Size, left: Size, y: Size) {
+  require kind < pairs.size, left + vector_width <= group_width, y < patch_side
+  proved require has_quarters(sums, plane, kind, left, y, 0)
+  claim has_quarters(sums, plane, kind, left, y + 1, 0)
+
+  ((x1, y1), (x2, y2)) = pairs[kind]
+  smaller = bytes(k => min(plane[y + y1][left + x1 + k], plane[y + y2][left + x2 + k]))
+  prove every k in 0..vector_width { smaller[k] == smaller_at(plane, kind, left + k, y) }
+  prove every k, sum in sums { sum == -2 * smaller_above(plane, kind, left + 4 * k, y) }
+  add_products(edit sums, smaller, [u8.wrap(-2); vector_width])
+  prove every k, sum in sums { sum == -2 * smaller_above(plane, kind, left + 4 * k, y + 1) }
+}
+
+// Returns the sums of the levels above each row.
+inline fn sum_above(plane: Plane, left: Size) -> Above {
+  require left + vector_width <= plane_width
+  claim every y, sums in result { has_levels_above(sums, plane, left, y) }
+
+  var above: Above = [[0; lanes / 2]; patch_side + reach + 1]
+  for y in 0..patch_side + reach {
+    invariant every done in 0..y + 1 { has_levels_above(above[done], plane, left, done) }
+
+    var sums = copy above[y]
+    add_products(edit sums, bytes(k => plane[y][left + k]), [1; vector_width])
+    prove has_levels_above(sums, plane, left, y + 1)
+    above[y + 1] = sums
+  }
+
+  above
+}
+
+type Above = [Sums; patch_side + reach + 1]
+
+// Adds the levels at each end of a pair that's x to the right.
+inline fn add_ends(edit sums: Sums, above: Above, kind: Size, x: Size) {
+  require kind < pairs.size
+  claim adds_ends(old sums, sums, above, kind, x)
+
+  ((x1, y1), (x2, y2)) = pairs[kind]
+  for k in 0..lanes / 2 {
+    if x1 == x { sums[k] +%= above[y1 + patch_side][k] -% above[y1][k] }
+    if x2 == x { sums[k] +%= above[y2 + patch_side][k] -% above[y2][k] }
+  }
 }
 
 // What's known of one band of brightness in one channel. The counts by byte find the flat patches'

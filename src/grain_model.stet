@@ -1,0 +1,94 @@
+// What a photo's grain should be measured as. This is never run: the code that measures grain is
+// proved to give these answers.
+import ./flat { grain_per_level, max_spread_percent, pairs, patch_area, patch_side, reach }
+import ./model
+import ./picture { Picture }
+
+// One channel of a photo.
+pub spec data Layer { photo: Picture, channel: Int }
+
+pub spec fn Layer.level(self, x: Int, y: Int) -> Int {
+  opaque
+
+  claim 0 <= result <= 255
+
+  model.stored(@photo, x, y, @channel)
+}
+
+// A patch has nine kinds of total: how much each kind of pair differs, and last its levels.
+pub const of_levels = pairs.size
+
+// What one pixel adds to a total.
+pub spec fn Layer.term(self, kind: Int, x: Int, y: Int) -> Int {
+  opaque
+
+  claim 0 <= result <= 255
+
+  if not 0 <= kind < pairs.size { return @level(x, y) }
+  ((x1, y1), (x2, y2)) = pairs[kind]
+  (@level(x + x1, y + y1) - @level(x + x2, y + y2)).abs()
+}
+
+pub spec fn Layer.column_total(self, kind: Int, x: Int, top: Int, rows: Int) -> Int {
+  claim 0 <= result <= 255 * max(rows, 0)
+
+  if rows <= 0 { return 0 }
+  @column_total(kind, x, top, rows - 1) + @term(kind, x, top + rows - 1)
+}
+
+pub spec fn Layer.columns_total(self, kind: Int, left: Int, top: Int, columns: Int) -> Int {
+  claim 0 <= result <= 255 * patch_side * max(columns, 0)
+
+  if columns <= 0 { return 0 }
+  @columns_total(kind, left, top, columns - 1)
+    + @column_total(kind, left + columns - 1, top, patch_side)
+}
+
+// From here on, x and y count patches and not pixels.
+pub spec fn Layer.total(self, kind: Int, x: Int, y: Int) -> Int {
+  opaque
+
+  claim 0 <= result <= 255 * patch_area
+
+  @columns_total(kind, x * patch_side, y * patch_side, patch_side)
+}
+
+pub spec fn Layer.pairs_total(self, x: Int, y: Int, kinds: Int) -> Int {
+  claim 0 <= result <= 255 * patch_area * max(kinds, 0)
+
+  if kinds <= 0 { 0 } else { @pairs_total(x, y, kinds - 1) + @total(kinds - 1, x, y) }
+}
+
+pub spec fn Layer.grain(self, x: Int, y: Int) -> Int {
+  opaque
+
+  claim 0 <= result <= 255 * grain_per_level
+
+  @pairs_total(x, y, pairs.size) * grain_per_level / (pairs.size * patch_area)
+}
+
+pub spec fn Layer.brightness(self, x: Int, y: Int) -> Int {
+  claim 0 <= result <= 255
+
+  @total(of_levels, x, y) / patch_area
+}
+
+// Whether a patch's pixels differ by about as much whichever way they lie.
+pub spec fn Layer.is_even(self, x: Int, y: Int) -> Bool {
+  opaque
+
+  every a in 0..pairs.size {
+    every b in 0..pairs.size {
+      @total(a, x, y) * 100 <= @total(b, x, y) * (100 + max_spread_percent)
+    }
+  }
+}
+
+pub spec fn is_flat_in(photo: Picture, x: Int, y: Int, channels: Int) -> Bool {
+  every channel in 0..channels {
+    layer = Layer { photo, channel }
+    layer.grain(x, y) == 0 or layer.is_even(x, y)
+  }
+}
+
+pub inline spec fn patches_along(side: Int) -> Int { max(side - reach, 0) / patch_side }
