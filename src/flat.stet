@@ -4,8 +4,11 @@
 // they lie and however far apart they are. That isn't so of an edge, a slope, hair or a weave. The
 // test compares the patch with itself, so it needs no guess at how strong the grain is.
 //
-// This is the plain form. The command runs survey.stet instead, which is tested against it.
+// This is the plain form. The command runs survey.stet instead, which gives the same answers.
+part proofs/flat
+
 import parallel
+import ./grain_model { Layer, of_levels }
 import ./picture { Channels, Picture }
 
 pub const patch_side = 16
@@ -45,16 +48,32 @@ type Patch = List<Reading>
 // Cuts the picture into square patches, and returns their readings. One only counts as flat if its
 // patch is flat in every channel, and lies in a flat area.
 pub fn readings(picture: Picture) -> List<Reading> {
-  rows = parallel.filled_by(patches_along(picture.height), i => patch_row(picture, i * patch_side))
+  claim every channel in 0..picture.channels {
+    in_channel(result, channel) == Layer { photo: picture, channel }.readings()
+  }
+
+  rows = parallel.filled_by(patches_along(picture.height), i => patch_row(picture, i))
+  prove are_rows(rows, picture)
   var found = List<Reading>()
   for y, row in rows {
+    invariant are_found(found, picture, 0, y)
+
     for x, patch in row {
+      invariant are_found(found, picture, x, y)
+
       is_flat = is_flat_at(rows, x, y) and is_in_flat_area(rows, x, y)
-      for reading in patch { found.push(Reading { ..reading, is_flat }) }
+      proof trusts_as_the_model(rows, picture, x, y)
+      spec before = found
+      found.append(patch.map(reading => Reading { ..reading, is_flat }))
+      proof adds_a_patch(before, found, patch, picture, x, y, is_flat)
     }
   }
 
   found
+}
+
+pub inline spec fn in_channel(found: [Reading], channel: Int) -> [Reading] {
+  found.filter(each => each.channel == channel)
 }
 
 pub fn patches_along(side: Size) -> Size { max(side - reach, 0) / patch_side }
@@ -75,64 +94,115 @@ fn is_flat_at(rows: [List<Patch>], x: Int, y: Int) -> Bool {
 // A column has 16 bytes, so its sum can't wrap, and `+%` saves a guard in the hot loops.
 type ColumnSums { levels: List<u16>, differences: List<List<u16>> }
 
-fn patch_row(picture: Picture, top: Size) -> List<Patch> {
+fn patch_row(picture: Picture, number: Size) -> List<Patch> {
+  claim is_row(result, picture, number)
+
   channels = picture.channels
   patches = patches_along(picture.width)
   if patches == 0 { return [] }
 
-  columns = patches * patch_side * channels
+  (top, columns) = (number * patch_side, patches * patch_side * channels)
   zeros = List.filled(columns, u16(0))
   var sums = ColumnSums { levels: zeros, differences: List.filled(pairs.size, zeros) }
   for y in top..top + patch_side {
+    invariant sums.are_of(picture, top, y - top)
+
+    spec levels = sums.levels
     add_levels(edit sums.levels, picture.row(y)[..columns])
+    proof adds_a_row(levels, sums.levels, picture, of_levels, top, y - top)
     for i, ((x1, y1), (x2, y2)) in pairs {
+      invariant sums.differences.size == pairs.size
+      invariant every kind, found in sums.differences {
+        are_columns(found, picture, kind, top, if kind < i { y - top + 1 } else { y - top })
+      }
+
       first = picture.row(y + y1)[x1 * channels..]
       second = picture.row(y + y2)[x2 * channels..]
+      prove are_levels(first[..columns], picture, x1, y + y1)
+      prove are_levels(second[..columns], picture, x2, y + y2)
+      spec before = sums.differences[i]
       add_differences(edit sums.differences[i], first[..columns], second[..columns])
+      proof adds_a_row(before, sums.differences[i], picture, i, top, y - top)
     }
   }
 
-  List.filled_by(patches, i => sums.patch(i * patch_side, channels))
+  row: ProofOnly<Int> = proof_only(number)
+  List.filled_by(patches, x => sums.patch(picture, x, row))
 }
 
-fn ColumnSums.patch(self, left: Size, channels: Channels) -> Patch {
+fn ColumnSums.patch(self, photo: Picture, x: Size, y: ProofOnly<Int>) -> Patch {
+  proved require x < grain_model.patches_along(photo.width),
+    @are_of(photo, y * patch_side, patch_side)
+  claim result == patch_readings(photo, x, y, photo.channels, none)
+
+  channels = photo.channels
   var found = List<Reading>()
   for channel in 0..channels {
-    first_column = left * channels + channel
+    invariant found == patch_readings(photo, x, y, channel, none)
+
+    spec layer = Layer { photo, channel }
+    first_column = x * patch_side * channels + channel
     var totals = [0; pairs.size]
     for i in 0..pairs.size {
+      invariant every kind in 0..i { totals[kind] == layer.total(kind, x, y) }
+
       totals[i] = patch_total(@differences[i], first_column, channels)
+      proof adds_columns(@differences[i], layer, i, x, y, patch_side)
     }
 
     // A black border or a blown highlight has no grain, and says nothing about the rest.
     grain = totals.sum() * grain_per_level / (pairs.size * patch_area)
+    prove every kinds in 0..pairs.size + 1 {
+      totals[..kinds].sum() == layer.pairs_total(x, y, kinds)
+    }
+
+    prove grain == layer.grain(x, y)
     if grain == 0 { continue }
+    proof adds_columns(@levels, layer, of_levels, x, y, patch_side)
     brightness = u8(patch_total(@levels, first_column, channels) / patch_area)
-    found.push(Reading { channel, brightness, grain, is_flat: are_alike(totals) })
+    prove brightness == layer.brightness(x, y)
+    is_flat = are_alike(totals)
+    prove is_flat == layer.is_even(x, y)
+    found.push(Reading { channel, brightness, grain, is_flat })
   }
 
   found
 }
 
 fn are_alike(totals: [Int]) -> Bool {
+  claim result == every a in totals {
+    every b in totals { a * 100 <= b * (100 + max_spread_percent) }
+  }
+
   least = totals.min() else return true
   totals.all(total => total * 100 <= least * (100 + max_spread_percent))
 }
 
 fn patch_total(columns: [u16], first: Size, step: Size) -> Int {
+  claim result == spaced_total(columns, first, step, patch_side)
+
   var total = 0
-  for x in 0..patch_side { total += columns[first + x * step] }
+  for x in 0..patch_side {
+    invariant total == spaced_total(columns, first, step, x)
+
+    total += columns[first + x * step]
+  }
+
   total
 }
 
 simd fn add_levels(edit sums: [u16], row: [u8]) {
   require row.size == sums.size
+  claim every i, sum in sums { sum == (old sums)[i] +% u16(row[i]) }
 
   for i in 0..sums.size { sums[i] +%= u16(row[i]) }
 }
 
 simd fn add_differences(edit sums: [u16], first: [u8], second: [u8]) {
   require first.size == sums.size, second.size == sums.size
+  claim every i, sum in sums {
+    sum == (old sums)[i] +% u16((Int(first[i]) - second[i]).abs())
+  }
 
   for i in 0..sums.size {
     sums[i] +%= u16(max(first[i], second[i]) - min(first[i], second[i]))

@@ -1,6 +1,6 @@
 // What a photo's grain should be measured as. This is never run: the code that measures grain is
 // proved to give these answers.
-import ./flat { grain_per_level, max_spread_percent, pairs, patch_area, patch_side, reach }
+import ./flat { Reading, grain_per_level, max_spread_percent, pairs, patch_area, patch_side, reach }
 import ./model
 import ./picture { Picture }
 
@@ -92,3 +92,54 @@ pub spec fn is_flat_in(photo: Picture, x: Int, y: Int, channels: Int) -> Bool {
 }
 
 pub inline spec fn patches_along(side: Int) -> Int { max(side - reach, 0) / patch_side }
+
+pub spec fn is_flat(photo: Picture, x: Int, y: Int) -> Bool {
+  opaque
+
+  0 <= x < patches_along(photo.width)
+    and 0 <= y < patches_along(photo.height)
+    and is_flat_in(photo, x, y, photo.channels)
+}
+
+// Whether the square of four patches that ends with this one is flat.
+pub spec fn ends_flat_square(photo: Picture, x: Int, y: Int) -> Bool {
+  is_flat(photo, x - 1, y - 1)
+    and is_flat(photo, x, y - 1)
+    and is_flat(photo, x - 1, y)
+    and is_flat(photo, x, y)
+}
+
+pub spec fn is_trusted(photo: Picture, x: Int, y: Int) -> Bool {
+  opaque
+
+  ends_flat_square(photo, x, y)
+    or ends_flat_square(photo, x + 1, y)
+    or ends_flat_square(photo, x, y + 1)
+    or ends_flat_square(photo, x + 1, y + 1)
+}
+
+// A patch with no grain has no reading.
+pub spec fn Layer.reading(self, x: Int, y: Int, counts_as_flat: Bool) -> [Reading] {
+  if @grain(x, y) == 0 or not 0 <= @channel < 3 { return [] }
+  [
+    Reading {
+      channel: @channel,
+      brightness: u8(@brightness(x, y)),
+      grain: @grain(x, y),
+      is_flat: counts_as_flat,
+    },
+  ]
+}
+
+// The readings of the patches that are above this one's row, or to its left.
+pub spec fn Layer.readings_before(self, x: Int, y: Int) -> [Reading] {
+  decreases (max(y, 0), max(x, 0))
+
+  if x > 0 {
+    return @readings_before(x - 1, y) + @reading(x - 1, y, is_trusted(@photo, x - 1, y))
+  }
+
+  if y > 0 { @readings_before(patches_along(@photo.width), y - 1) } else { [] }
+}
+
+pub spec fn Layer.readings(self) -> [Reading] { @readings_before(0, patches_along(@photo.height)) }
