@@ -1,7 +1,10 @@
 // What a photo's grain should be measured as. This is never run: the code that measures grain is
 // proved to give these answers.
+part proofs/bands
+
 import ./flat { Reading, grain_per_level, max_spread_percent, pairs, patch_area, patch_side, reach }
 import ./model
+import ./noise { Curve, Point, band_count, band_width, min_flat_percent, min_patches }
 import ./picture { Picture }
 
 // One channel of a photo.
@@ -134,6 +137,7 @@ pub spec fn Layer.reading(self, x: Int, y: Int, counts_as_flat: Bool) -> [Readin
 // The readings of the patches that are above this one's row, or to its left.
 pub spec fn Layer.readings_before(self, x: Int, y: Int) -> [Reading] {
   decreases (max(y, 0), max(x, 0))
+  claim result.size <= max(y, 0) * patches_along(@photo.width) + max(x, 0)
 
   if x > 0 {
     return @readings_before(x - 1, y) + @reading(x - 1, y, is_trusted(@photo, x - 1, y))
@@ -143,3 +147,71 @@ pub spec fn Layer.readings_before(self, x: Int, y: Int) -> [Reading] {
 }
 
 pub spec fn Layer.readings(self) -> [Reading] { @readings_before(0, patches_along(@photo.height)) }
+
+pub inline spec fn is_flat_in_band(reading: Reading, band: Int) -> Bool {
+  reading.brightness / band_width == band and reading.is_flat
+}
+
+// How many of a band's flat readings have less than this grain.
+pub spec fn flats_below(readings: [Reading], band: Int, grain: Int) -> Int {
+  claim 0 <= result <= readings.size
+
+  readings.count(each => is_flat_in_band(each, band) and each.grain < grain)
+}
+
+pub spec fn flat_count(readings: [Reading], band: Int) -> Int {
+  claim result == flats_below(readings, band, 256 * grain_per_level)
+
+  readings.count(each => is_flat_in_band(each, band))
+}
+
+pub spec fn patch_count(readings: [Reading], band: Int) -> Int {
+  claim 0 <= result <= readings.size
+
+  readings.count(each => each.brightness / band_width == band)
+}
+
+pub spec fn brightness_sum(readings: [Reading], band: Int) -> Int {
+  claim 0 <= result <= 255 * readings.size
+
+  readings.sum(each => if is_flat_in_band(each, band) { Int(each.brightness) } else { 0 })
+}
+
+// The grain of the flat reading that has this rank in its band, counting from 0.
+pub spec fn ranked(readings: [Reading], band: Int, rank: Int, at_most: Int) -> Int {
+  claim 0 <= result <= max(at_most, 0)
+
+  if at_most <= 0 { return 0 }
+  if flats_below(readings, band, at_most) <= rank {
+    at_most
+  } else {
+    ranked(readings, band, rank, at_most - 1)
+  }
+}
+
+// A band with enough flat readings has one point, with their mean brightness and lower quartile.
+pub spec fn band_point(readings: [Reading], band: Int) -> Point? {
+  opaque
+
+  flats = flat_count(readings, band)
+  if flats < min_patches or flats * 100 < patch_count(readings, band) * min_flat_percent {
+    return none
+  }
+
+  Point {
+    brightness: u8(min(brightness_sum(readings, band) / flats, 255)),
+    grain: ranked(readings, band, flats / 4, 255 * grain_per_level),
+  }
+}
+
+pub spec fn points(readings: [Reading], bands: Int) -> [Point] {
+  if bands <= 0 { return [] }
+  points(readings, bands - 1)
+    + if band_point(readings, bands - 1) is some(point) { [point] } else { [] }
+}
+
+pub spec fn are_curves_of(curves: [Curve], photo: Picture) -> Bool {
+  curves.size == photo.channels and every channel, curve in curves {
+    curve.points == points(Layer { photo, channel }.readings(), band_count)
+  }
+}

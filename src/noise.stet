@@ -1,5 +1,6 @@
 // Learns how strong a picture's grain is at each brightness, channel by channel.
 import ./flat { Grain, Reading, grain_per_level }
+import ./grain_model { flats_below }
 import ./picture { Picture }
 
 pub const band_width = 16
@@ -19,25 +20,53 @@ pub data Curve { points: List<Point> }
 
 // Returns a curve for each channel. This is the plain form of `survey.measure`.
 pub fn measure(picture: Picture) -> List<Curve> {
+  claim grain_model.are_curves_of(result, picture)
+
   readings = flat.readings(picture)
   List.filled_by(picture.channels, channel => fit(readings.filter(each => each.channel == channel)))
 }
 
 fn fit(readings: [Reading]) -> Curve {
+  claim result.points == grain_model.points(readings, band_count)
+
   var points = List<Point>()
   for band in 0..band_count {
+    invariant points == grain_model.points(readings, band)
+
     in_band = readings.filter(reading => reading.brightness / band_width == band)
     var flats = in_band.filter(reading => reading.is_flat)
+    prove flats.size == grain_model.flat_count(readings, band)
     if flats.size < min_patches or flats.size * 100 < in_band.size * min_flat_percent { continue }
 
     // Faint detail that passed as flat can only add to a reading, so this takes the lower quartile.
     flats.sort_by_int(reading => reading.grain)
     brightness = u8(flats.sum(reading => Int(reading.brightness)) / flats.size)
+    prove flats.sum(reading => Int(reading.brightness))
+      == grain_model.brightness_sum(readings, band)
+    proof has_its_rank(readings, band, flats, flats.size / 4)
     points.push(Point { brightness, grain: flats[flats.size / 4].grain })
   }
 
   // allow(slow-guard): it checks the order of at most 16 points.
   Curve { points }
+}
+
+proof fn has_its_rank(readings: [Reading], band: Int, flats: [Reading], rank: Int) {
+  in_band = readings.filter(reading => reading.brightness / band_width == band)
+
+  require is_permutation(flats, in_band.filter(reading => reading.is_flat)), 0 <= rank < flats.size
+  require every j in 0..flats.size {
+    every i in 0..j { flats[i].grain <= flats[j].grain }
+  }
+
+  grain = flats[rank].grain
+  claim grain == grain_model.ranked(readings, band, rank, 255 * grain_per_level)
+
+  prove flats[rank..].count(each => each.grain < grain) == 0
+  prove flats[..rank + 1].count(each => each.grain < grain + 1) == rank + 1
+  prove flats.count(each => each.grain < grain) == flats_below(readings, band, grain)
+  prove flats.count(each => each.grain < grain + 1) == flats_below(readings, band, grain + 1)
+  grain_model.is_ranked(readings, band, rank, grain, 255 * grain_per_level)
 }
 
 // The curve is straight between its points, and level beyond them. With no points there's no sign

@@ -5,6 +5,7 @@ import file_changes { Writer }
 import io
 import parallel
 import ./flat { patch_side, reach }
+import ./grain_model { patches_along }
 import ./matching { Tolerances }
 import ./model
 import ./netpbm { Layout }
@@ -17,6 +18,8 @@ import ./tile { margin }
 
 // An open photo, with what its file was like when the header was read.
 pub type Source { file: io.File, stat: io.Stat, layout: Layout }
+  // Its samples fit in a file.
+  claim @layout.width * @layout.height <= 1 << 56
 
 // Only a header with very long comments doesn't end within this many bytes.
 const header_room = 4096
@@ -78,15 +81,29 @@ const patch_rows_per_read = 3
 pub fn Source.measure(self) -> List<Curve> {
   count = flat.patches_along(@layout.height)
   firsts = List.filled_by(count.ceil_div(patch_rows_per_read), i => i * patch_rows_per_read)
-  found = cores.map(firsts, first => {
-    end = min(first + patch_rows_per_read, count)
-    part = @rows(first * patch_side, end * patch_side + reach)
-    List.filled_by(end - first, i => survey.patch_row(part, i))
-  })
-
+  found = cores.map(firsts, first => @patch_rows(first, min(first + patch_rows_per_read, count)))
   var rows = List<List<survey.Patch>>()
-  for some_rows in take found { rows.append(some_rows) }
+  for i, some_rows in take found {
+    invariant rows.size == min(i * patch_rows_per_read, count)
+    invariant every row in rows { row.size == patches_along(@layout.width) }
+
+    rows.append(some_rows)
+  }
+
+  proof grain_model.has_few_patches(@layout.width, @layout.height)
+  prove rows.size == patches_along(@layout.height)
+  prove rows.size * patches_along(@layout.width) <= 1 << 48
   survey.fit(rows, @layout.channels)
+}
+
+fn Source.patch_rows(self, first: Size, end: Size) -> List<List<survey.Patch>> {
+  proved require first < end <= patches_along(@layout.height)
+  claim if succeeds {
+    result.size == end - first and every row in result { row.size == patches_along(@layout.width) }
+  }
+
+  part = @rows(first * patch_side, end * patch_side + reach)
+  List.filled_by(end - first, i => survey.patch_row(part, i))
 }
 
 // A strip to filter, which is the photo's rows from `top` up to `bottom`. `part` has its rows from

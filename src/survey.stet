@@ -1,15 +1,17 @@
 // The fast way to measure a picture's grain. flat.stet and noise.stet say what the answer is.
-part proofs/survey
+part proofs/counting, proofs/survey
 
 import parallel
-import ./flat { grain_per_level, max_spread_percent, pairs, patch_area, patch_side, reach }
-import ./grain_model { Layer, is_flat_in, of_levels, patches_along }
+import ./flat { Reading, grain_per_level, max_spread_percent, pairs, patch_area, patch_side, reach }
+import ./grain_model { Layer, flats_below, is_flat_in, of_levels, patches_along }
 import ./noise { Curve, Point, band_count, band_width, min_flat_percent, min_patches }
 import ./picture { Channels, Picture }
 import ./vectors { Sums, add_products, bytes, channel_of, lanes }
 
+type ShortGrain = u16 where it <= 255 * grain_per_level
+
 // A channel with a grain of 0 has no reading. `is_flat` is about this patch alone.
-pub type Patch { grains: [u16; 3], brightnesses: [u8; 3], is_flat: Bool }
+pub type Patch { grains: [ShortGrain; 3], brightnesses: [u8; 3], is_flat: Bool }
 
 // Whether this is the photo's patch (x, y), as far as its first few channels go.
 spec fn Patch.is_at(self, photo: Picture, x: Int, y: Int, channels: Int) -> Bool {
@@ -26,10 +28,21 @@ pub spec fn is_row(patches: [Patch], photo: Picture, y: Int) -> Bool {
     and every x, patch in patches { patch.is_at(photo, x, y, photo.channels) }
 }
 
+pub spec fn are_rows(rows: [List<Patch>], photo: Picture) -> Bool {
+  rows.size == patches_along(photo.height) and every y, row in rows { is_row(row, photo, y) }
+}
+
+// The rows are all one size, and have too few patches for a count or a sum to overflow.
+pub spec fn is_grid(rows: [List<Patch>]) -> Bool {
+  every row in rows { row.size == rows[0].size and rows.size * row.size <= 1 << 48 }
+}
+
 pub fn measure(picture: Picture) -> List<Curve> {
-  tested claim same as noise.measure
+  claim same as noise.measure
+  claim grain_model.are_curves_of(result, picture)
 
   rows = parallel.filled_by(flat.patches_along(picture.height), i => patch_row(picture, i))
+  proof grain_model.has_few_patches(picture.width, picture.height)
   fit(rows, picture.channels)
 }
 
@@ -44,6 +57,7 @@ type Plane = [[u8; plane_width]; patch_side + reach]
 
 // Measures a row of patches. They're numbered from 0 at the top.
 pub fn patch_row(picture: Picture, number: Size) -> List<Patch> {
+  proved require number < patches_along(picture.height)
   claim is_row(result, picture, number)
 
   if picture.channels == 1 {
@@ -54,7 +68,7 @@ pub fn patch_row(picture: Picture, number: Size) -> List<Patch> {
 }
 
 simd fn measure_row<channels>(picture: Picture, number: Size) -> List<Patch> {
-  proved require picture.channels == channels
+  proved require picture.channels == channels, number < patches_along(picture.height)
   claim is_row(result, picture, number)
 
   unmeasured = Patch { grains: [0; 3], brightnesses: [0; 3], is_flat: true }
@@ -331,22 +345,62 @@ type Band {
   brightness_sum: Int = 0,
   by_high_byte: [Int; 256] = [0; 256],
   high_byte: Int = 0,
+  rank: Int = 0,  // The quartile's, among the grains with that high byte
   by_low_byte: [Int; 256] = [0; 256],
 }
 
 // Returns a curve for each channel, given all of a picture's rows of patches.
 pub fn fit(rows: [List<Patch>], channels: Channels) -> List<Curve> {
+  proved require is_grid(rows)
+  claim every photo: Picture {
+    if are_rows(rows, photo) and channels == photo.channels {
+      grain_model.are_curves_of(result, photo)
+    }
+  }
+
   are_trusted = in_flat_areas(rows)
+  prove every photo: Picture {
+    every channel in 0..photo.channels {
+      if are_rows(rows, photo) {
+        listed_before(rows, are_trusted, channel, 0, rows.size)
+          == Layer { photo, channel }.readings()
+      }
+    }
+  } by {
+    lists_the_readings(rows, are_trusted, Layer { photo, channel }, 0, rows.size)
+  }
+
   List.filled_by(channels, channel => fit_channel(rows, are_trusted, channel))
 }
 
 // Marks the patches that belong to a square of four flat ones.
 fn in_flat_areas(rows: [List<Patch>]) -> List<List<Bool>> {
+  proved require is_grid(rows)
+  claim has_a_mark_each(result, rows)
+  claim every photo: Picture {
+    if are_rows(rows, photo) { marks_the_trusted(result, photo) }
+  }
+
   var marks = rows.map(row => List.filled(row.size, false))
   for y in 1..rows.size {
+    invariant has_a_mark_each(marks, rows)
+    invariant every photo: Picture {
+      if are_rows(rows, photo) { has_marks(marks, photo, 0, y) }
+    }
+
     (above, below) = (rows[y - 1], rows[y])
     for x in 1..below.size {
-      if above[x - 1].is_flat & above[x].is_flat & below[x - 1].is_flat & below[x].is_flat {
+      invariant has_a_mark_each(marks, rows)
+      invariant every photo: Picture {
+        if are_rows(rows, photo) { has_marks(marks, photo, x, y) }
+      }
+
+      is_flat = above[x - 1].is_flat & above[x].is_flat & below[x - 1].is_flat & below[x].is_flat
+      prove every photo: Picture {
+        if are_rows(rows, photo) { is_flat == grain_model.ends_flat_square(photo, x, y) }
+      }
+
+      if is_flat {
         (marks[y - 1][x - 1], marks[y - 1][x]) = (true, true)
         (marks[y][x - 1], marks[y][x]) = (true, true)
       }
@@ -358,57 +412,159 @@ fn in_flat_areas(rows: [List<Patch>]) -> List<List<Bool>> {
 
 fn fit_channel(rows: [List<Patch>], are_trusted: [List<Bool>], channel: Size) -> Curve {
   require channel < 3
+  proved require is_grid(rows), has_a_mark_each(are_trusted, rows)
+  spec readings = listed_before(rows, are_trusted, channel, 0, rows.size)
+  claim result.points == grain_model.points(readings, band_count)
 
+  proof lists_few(rows, are_trusted, channel, 0, rows.size)
   var bands = List.filled(band_count, Band {})
-  each_reading(rows, are_trusted, channel, (grain, brightness, is_trusted) => {
-    edit band = bands[brightness / band_width]
-    band.patches += 1
-    if is_trusted {
-      band.brightness_sum += brightness
-      band.by_high_byte[grain >> 8] += 1
-    }
-  })
-
-  for edit band in bands {
-    band.high_byte = find_rank(band.by_high_byte, band.by_high_byte.sum() / 4).0
-  }
-
-  each_reading(rows, are_trusted, channel, (grain, brightness, is_trusted) => {
-    edit band = bands[brightness / band_width]
-    band.by_low_byte[grain & 255] += Int(is_trusted & (grain >> 8 == band.high_byte))
-  })
-
-  // allow(slow-guard): it checks the order of at most 16 points.
-  Curve { points: bands.filter_map(band => band.point()) }
-}
-
-inline fn each_reading(
-  rows: [List<Patch>],
-  are_trusted: [List<Bool>],
-  channel: Size,
-  visit: fn(u16, u8, Bool),
-) {
   for y, row in rows {
+    invariant have_counted(bands, listed_before(rows, are_trusted, channel, 0, y))
+
     marks = are_trusted[y]
     for x, patch in row {
-      grain = patch.grains[channel]
-      if grain > 0 { visit(grain, patch.brightnesses[channel], marks[x]) }
+      spec seen = listed_before(rows, are_trusted, channel, x, y)
+
+      invariant have_counted(bands, seen)
+
+      proof lists_few(rows, are_trusted, channel, x, y)
+      if patch.reading(channel, marks[x]) is some(reading) {
+        count_high_byte(edit bands, reading, proof_only(seen))
+      }
     }
+  }
+
+  for number, edit band in bands {
+    invariant bands.size == band_count,
+      every n in 0..band_count { bands[n].by_low_byte == [0; 256] }
+    invariant every n in 0..band_count {
+      if n < number { bands[n].has_chosen(readings, n) } else { bands[n].has_counted(readings, n) }
+    }
+
+    proof counts_add_up(band.by_high_byte, readings, number, 0, 256)
+    prove band.by_high_byte.sum() == grain_model.flat_count(readings, number)
+    (band.high_byte, band.rank) = find_rank(band.by_high_byte, band.by_high_byte.sum() / 4)
+    prove band.has_chosen(readings, number)
+  }
+
+  for y, row in rows {
+    invariant have_refined(bands, readings, listed_before(rows, are_trusted, channel, 0, y))
+
+    marks = are_trusted[y]
+    for x, patch in row {
+      spec seen = listed_before(rows, are_trusted, channel, x, y)
+
+      invariant have_refined(bands, readings, seen)
+
+      proof lists_few(rows, are_trusted, channel, x, y)
+      if patch.reading(channel, marks[x]) is some(reading) {
+        count_low_byte(edit bands, reading, proof_only(readings), proof_only(seen))
+      }
+    }
+  }
+
+  var points = List<Point>()
+  for number, band in bands {
+    invariant points == grain_model.points(readings, number)
+
+    if band.point(proof_only(readings), proof_only(number)) is some(point) { points.push(point) }
+  }
+
+  proof grain_model.points_are_in_order(readings, band_count)
+
+  // allow(slow-guard): it checks the order of at most 16 points.
+  Curve { points }
+}
+
+inline fn Patch.reading(self, channel: Size, is_trusted: Bool) -> Reading? {
+  require channel < 3
+
+  if @grains[channel] == 0 { return none }
+  Reading {
+    channel,
+    brightness: @brightnesses[channel],
+    grain: @grains[channel],
+    is_flat: is_trusted,
   }
 }
 
-fn Band.point(self) -> Point? {
+inline fn count_high_byte(edit bands: [Band], reading: Reading, seen: ProofOnly<List<Reading>>) {
+  proved require have_counted(bands, seen), seen.size <= 1 << 48
+  claim never panics
+  claim have_counted(bands, seen + [reading])
+
+  edit band = bands[reading.brightness / band_width]
+  band.patches += 1
+  if reading.is_flat {
+    band.brightness_sum += reading.brightness
+    band.by_high_byte[reading.grain >> 8] += 1
+  }
+
+  prove every n in 0..band_count { bands[n].has_counted(seen + [reading], n) } by {
+    counts_one_more(seen, reading, n)
+    prove (old bands)[n].has_counted(seen, n)
+  }
+}
+
+inline fn count_low_byte(
+  edit bands: [Band],
+  reading: Reading,
+  readings: ProofOnly<List<Reading>>,
+  seen: ProofOnly<List<Reading>>,
+) {
+  proved require have_refined(bands, readings, seen), seen.size <= 1 << 48
+  claim never panics
+  claim have_refined(bands, readings, seen + [reading])
+
+  edit band = bands[reading.brightness / band_width]
+  band.by_low_byte[reading.grain & 255] += Int(
+    reading.is_flat & (reading.grain >> 8 == band.high_byte)
+  )
+  prove every n in 0..band_count { bands[n].has_chosen(readings, n) } by {
+    prove (old bands)[n].has_chosen(readings, n)
+  }
+
+  prove every n in 0..band_count { bands[n].has_refined(seen + [reading], n) } by {
+    counts_one_more(seen, reading, n)
+    prove (old bands)[n].has_refined(seen, n)
+  }
+}
+
+fn Band.point(self, readings: ProofOnly<List<Reading>>, number: ProofOnly<Int>) -> Point? {
+  proved require 0 <= number < band_count,
+    @has_chosen(readings, number),
+    @has_refined(readings, number)
+  proved require readings.size <= 1 << 48
+  claim result == grain_model.band_point(readings, number)
+
+  proof counts_add_up(@by_high_byte, readings, number, 0, 256)
   flats = @by_high_byte.sum()
+  prove flats == grain_model.flat_count(readings, number)
   if flats < min_patches or flats * 100 < @patches * min_flat_percent { return none }
 
-  (high_byte, rank) = find_rank(@by_high_byte, flats / 4)
-  (low_byte, _) = find_rank(@by_low_byte, rank)
-  Point { brightness: u8(@brightness_sum / flats), grain: high_byte * 256 + low_byte }
+  proof counts_add_up(@by_low_byte, readings, number, 256 * @high_byte, 1)
+  prove @rank < @by_low_byte[..256].sum()
+  grain = @high_byte * 256 + find_rank(@by_low_byte, @rank).0
+  proof {
+    prove flats_below(readings, number, grain)
+      <= flats / 4
+      < flats_below(readings, number, grain + 1)
+    grain_model.was_read(readings, number, grain)
+    grain_model.is_ranked(readings, number, flats / 4, grain, 255 * grain_per_level)
+    grain_model.mean_is_in_band(readings, number)
+  }
+
+  Point { brightness: u8(@brightness_sum / flats), grain }
 }
 
 // Returns the value that has this rank, counting from 0, and its rank among its equals. With too
 // few values, the first is past the last count.
 fn find_rank(counts: [Int], rank: Int) -> (Int, Int) {
+  proved require every count in counts { count >= 0 }
+  claim 0 <= result.0 <= counts.size, result.1 == rank - counts[..result.0].sum()
+  claim if rank >= 0 { result.1 >= 0 }
+  claim result.0 == counts.size or result.1 < counts[result.0]
+
   var left = rank
   for value, count in counts {
     if left < count { return (value, left) }

@@ -1,0 +1,179 @@
+// Why counting grains by their bytes finds the model's quartile.
+part of survey
+
+spec fn has_a_mark_each(marks: [List<Bool>], rows: [List<Patch>]) -> Bool {
+  marks.size == rows.size and every y, row in marks { row.size == rows[y].size }
+}
+
+// Whether the squares of four that end before (end_x, end_y) have marked their patches.
+spec fn has_marks(marks: [List<Bool>], photo: Picture, end_x: Int, end_y: Int) -> Bool {
+  marks.size == patches_along(photo.height) and every y, row in marks {
+    row.size == patches_along(photo.width) and every x, mark in row {
+      mark
+        == (was_seen(photo, x, y, end_x, end_y)
+          or was_seen(photo, x + 1, y, end_x, end_y)
+          or was_seen(photo, x, y + 1, end_x, end_y)
+          or was_seen(photo, x + 1, y + 1, end_x, end_y))
+    }
+  }
+}
+
+inline spec fn was_seen(photo: Picture, x: Int, y: Int, end_x: Int, end_y: Int) -> Bool {
+  (y < end_y or (y == end_y and x < end_x)) and grain_model.ends_flat_square(photo, x, y)
+}
+
+spec fn marks_the_trusted(marks: [List<Bool>], photo: Picture) -> Bool {
+  marks.size == patches_along(photo.height) and every y, row in marks {
+    row.size == patches_along(photo.width)
+      and every x, mark in row { mark == grain_model.is_trusted(photo, x, y) }
+  }
+}
+
+// One channel's readings, from the patches that are above this one's row or to its left.
+spec fn listed_before(
+  rows: [List<Patch>],
+  marks: [List<Bool>],
+  channel: Int,
+  x: Int,
+  y: Int,
+) -> [Reading] {
+  require 0 <= channel < 3
+  decreases (max(y, 0), max(x, 0))
+
+  if x <= 0 {
+    above = rows.get(y - 1) else return []
+    return listed_before(rows, marks, channel, above.size, y - 1)
+  }
+
+  before = listed_before(rows, marks, channel, x - 1, y)
+  is_trusted = marks.get(y) is some(marked) and marked.get(x - 1) == true
+  if rows.get(y) is some(row)
+      and row.get(x - 1) is some(patch)
+      and patch.reading(channel, is_trusted) is some(reading) {
+    before + [reading]
+  } else {
+    before
+  }
+}
+
+proof fn lists_few(rows: [List<Patch>], marks: [List<Bool>], channel: Int, x: Int, y: Int) {
+  width = rows.first()?.size else 0
+
+  require is_grid(rows),
+    0 <= channel < 3,
+    0 <= x <= width,
+    0 <= y <= rows.size,
+    x == 0 or y < rows.size
+  decreases (y, x)
+
+  claim listed_before(rows, marks, channel, x, y).size <= y * width + x <= 1 << 48
+
+  if x > 0 {
+    lists_few(rows, marks, channel, x - 1, y)
+  } else if y > 0 {
+    lists_few(rows, marks, channel, width, y - 1)
+  }
+}
+
+proof fn lists_the_readings(
+  rows: [List<Patch>],
+  marks: [List<Bool>],
+  layer: Layer,
+  x: Int,
+  y: Int,
+) {
+  require are_rows(rows, layer.photo),
+    marks_the_trusted(marks, layer.photo),
+    0 <= layer.channel < layer.photo.channels
+  require 0 <= x <= patches_along(layer.photo.width), 0 <= y <= rows.size, x == 0 or y < rows.size
+  decreases (y, x)
+  claim listed_before(rows, marks, layer.channel, x, y) == layer.readings_before(x, y)
+
+  if x > 0 {
+    lists_the_readings(rows, marks, layer, x - 1, y)
+    prove rows[y][x - 1].is_at(layer.photo, x - 1, y, layer.photo.channels)
+  } else if y > 0 {
+    lists_the_readings(rows, marks, layer, patches_along(layer.photo.width), y - 1)
+  }
+}
+
+// Each count is of `step` grains, and the first is of those from `base` on.
+spec fn are_counts(
+  counts: [Int; 256],
+  readings: [Reading],
+  band: Int,
+  base: Int,
+  step: Int,
+) -> Bool {
+  every i, count in counts {
+    count
+      == flats_below(readings, band, base + step * (i + 1))
+        - flats_below(readings, band, base + step * i)
+  }
+}
+
+spec fn Band.has_counted(self, readings: [Reading], number: Int) -> Bool {
+  opaque
+
+  @patches == grain_model.patch_count(readings, number)
+    and @brightness_sum == grain_model.brightness_sum(readings, number)
+    and are_counts(@by_high_byte, readings, number, 0, 256)
+}
+
+// Whether the quartile has the high byte that was chosen.
+spec fn Band.has_chosen(self, readings: [Reading], number: Int) -> Bool {
+  opaque
+
+  flats = grain_model.flat_count(readings, number)
+  @has_counted(readings, number)
+    and 0 <= @high_byte <= 256
+    and if flats > 0 {
+      flats_below(readings, number, 256 * @high_byte)
+          <= flats / 4
+          < flats_below(readings, number, 256 * (@high_byte + 1))
+        and @rank == flats / 4 - flats_below(readings, number, 256 * @high_byte)
+    }
+}
+
+spec fn Band.has_refined(self, readings: [Reading], number: Int) -> Bool {
+  opaque
+
+  are_counts(@by_low_byte, readings, number, 256 * @high_byte, 1)
+}
+
+spec fn have_counted(bands: [Band], seen: [Reading]) -> Bool {
+  bands.size == band_count and every number, band in bands { band.has_counted(seen, number) }
+}
+
+spec fn have_refined(bands: [Band], readings: [Reading], seen: [Reading]) -> Bool {
+  bands.size == band_count and every number, band in bands {
+    band.has_chosen(readings, number) and band.has_refined(seen, number)
+  }
+}
+
+proof fn counts_add_up(counts: [Int; 256], readings: [Reading], band: Int, base: Int, step: Int) {
+  require are_counts(counts, readings, band, base, step), step == 1 or step == 256
+  claim every i, count in counts { 0 <= count <= readings.size } by {
+    grain_model.counts_rise(readings, band, base + step * i, base + step * (i + 1))
+  }
+
+  claim every n in 0..257 {
+    counts[..n].sum()
+      == flats_below(readings, band, base + step * n) - flats_below(readings, band, base)
+  }
+}
+
+proof fn counts_one_more(readings: [Reading], reading: Reading, band: Int) {
+  more = readings + [reading]
+  is_counted = grain_model.is_flat_in_band(reading, band)
+  claim every grain in 0..1 << 17 {
+    flats_below(more, band, grain)
+      == flats_below(readings, band, grain) + Int(is_counted and reading.grain < grain)
+  }
+
+  claim grain_model.patch_count(more, band)
+    == grain_model.patch_count(readings, band) + Int(reading.brightness / band_width == band)
+  claim grain_model.brightness_sum(more, band)
+    == grain_model.brightness_sum(readings, band)
+      + if is_counted { Int(reading.brightness) } else { 0 }
+}
