@@ -39,14 +39,17 @@ pub fn open(path: Path) -> Source? {
 // Whether each read so far found this photo's samples after the header. A proof can't know that a
 // file stays as it is, so this is the condition of the claims about what's read.
 spec fn Source.holds(self, photo: Picture) -> Bool {
-  photo.width == @layout.width
-    and photo.height == @layout.height
-    and photo.channels == @layout.channels
-    and every io.File.read_exact(file, at, _) returned found {
-      if file.name == @file.name and found is some(samples) and @is_in_samples(at, samples.size) {
-        appears_at(photo.samples, samples, at - @layout.header_size)
-      }
+  has_layout(photo, @layout) and every io.File.read_exact(file, at, _) returned found {
+    if file.name == @file.name and found is some(samples) and @is_in_samples(at, samples.size) {
+      appears_at(photo.samples, samples, at - @layout.header_size)
     }
+  }
+}
+
+spec fn has_layout(photo: Picture, layout: Layout) -> Bool {
+  photo.width == layout.width
+    and photo.height == layout.height
+    and photo.channels == layout.channels
 }
 
 spec fn Source.is_in_samples(self, at: Int, size: Int) -> Bool {
@@ -79,21 +82,59 @@ fn Source.rows(self, top: Size, bottom: Size) -> Picture {
 const patch_rows_per_read = 3
 
 pub fn Source.measure(self) -> List<Curve> {
+  claim never uses files except [files.read]
+  claim every photo: Picture {
+    if succeeds and @holds(photo) { grain_model.are_curves_of(result, photo) }
+  }
+
   count = flat.patches_along(@layout.height)
   firsts = List.filled_by(count.ceil_div(patch_rows_per_read), i => i * patch_rows_per_read)
   found = cores.map(firsts, first => @patch_rows(first, min(first + patch_rows_per_read, count)))
+  prove every photo: Picture {
+    if @holds(photo) { are_reads_of(found, photo) }
+  }
+
+  fit_reads(found, @layout)
+}
+
+spec fn are_reads_of(found: [List<List<survey.Patch>>], photo: Picture) -> Bool {
+  every i, rows in found { are_rows_from(rows, photo, i * patch_rows_per_read) }
+}
+
+fn fit_reads(take found: List<List<List<survey.Patch>>>, layout: Layout) -> List<Curve> {
+  spec count = patches_along(layout.height)
+  proved require layout.width * layout.height <= 1 << 56,
+    found.size == count.ceil_div(patch_rows_per_read)
+  proved require every i, rows in found {
+    rows.size == min(patch_rows_per_read, count - i * patch_rows_per_read)
+      and every row in rows { row.size == patches_along(layout.width) }
+  }
+
+  claim every photo: Picture {
+    if has_layout(photo, layout) and are_reads_of(found, photo) {
+      grain_model.are_curves_of(result, photo)
+    }
+  }
+
   var rows = List<List<survey.Patch>>()
   for i, some_rows in take found {
     invariant rows.size == min(i * patch_rows_per_read, count)
-    invariant every row in rows { row.size == patches_along(@layout.width) }
+    invariant every row in rows { row.size == patches_along(layout.width) }
+    invariant every photo: Picture {
+      if are_reads_of(old found, photo) { are_rows_from(rows, photo, 0) }
+    }
 
     rows.append(some_rows)
   }
 
-  proof grain_model.has_few_patches(@layout.width, @layout.height)
-  prove rows.size == patches_along(@layout.height)
-  prove rows.size * patches_along(@layout.width) <= 1 << 48
-  survey.fit(rows, @layout.channels)
+  proof grain_model.has_few_patches(layout.width, layout.height)
+  prove rows.size == count
+  prove rows.size * patches_along(layout.width) <= 1 << 48
+  survey.fit(rows, layout.channels)
+}
+
+spec fn are_rows_from(rows: [List<survey.Patch>], photo: Picture, first: Int) -> Bool {
+  every i, row in rows { survey.is_row(row, photo, first + i) }
 }
 
 fn Source.patch_rows(self, first: Size, end: Size) -> List<List<survey.Patch>> {
@@ -102,8 +143,21 @@ fn Source.patch_rows(self, first: Size, end: Size) -> List<List<survey.Patch>> {
     result.size == end - first and every row in result { row.size == patches_along(@layout.width) }
   }
 
+  claim every photo: Picture {
+    if succeeds and @holds(photo) { are_rows_from(result, photo, first) }
+  }
+
   part = @rows(first * patch_side, end * patch_side + reach)
-  List.filled_by(end - first, i => survey.patch_row(part, i))
+  rows = List.filled_by(end - first, i => survey.patch_row(part, i))
+  prove every photo: Picture {
+    every i, row in rows {
+      if part.is_part_of(photo, first * patch_side) { survey.is_row(row, photo, first + i) }
+    }
+  } by {
+    survey.is_a_row_of_the_whole(row, part, photo, first, i)
+  }
+
+  rows
 }
 
 // A strip to filter, which is the photo's rows from `top` up to `bottom`. `part` has its rows from

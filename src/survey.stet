@@ -4,6 +4,7 @@ part proofs/counting, proofs/survey
 import parallel
 import ./flat { Reading, grain_per_level, max_spread_percent, pairs, patch_area, patch_side, reach }
 import ./grain_model { Layer, flats_below, is_flat_in, of_levels, patches_along }
+import ./model
 import ./noise { Curve, Point, band_count, band_width, min_flat_percent, min_patches }
 import ./picture { Channels, Picture }
 import ./vectors { Sums, add_products, bytes, channel_of, lanes }

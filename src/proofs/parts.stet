@@ -76,7 +76,14 @@ proof fn has_the_same_surroundings(a: Pixel, b: Pixel, first: Int, top: Int, bot
   }
 }
 
-proof fn stores_the_same(part: Picture, photo: Picture, first: Int, x: Int, y: Int, channel: Int) {
+pub proof fn stores_the_same(
+  part: Picture,
+  photo: Picture,
+  first: Int,
+  x: Int,
+  y: Int,
+  channel: Int,
+) {
   require part.is_part_of(photo, first),
     0 <= x < part.width,
     0 <= y < part.height,

@@ -254,3 +254,90 @@ proof fn extremes_decide(layer: Layer, x: Int, y: Int) {
     == (most_of(layer, x, y, pairs.size) * 100
       <= least_of(layer, x, y, pairs.size) * (100 + max_spread_percent))
 }
+
+// A row of patches is the same in a part of the photo as it is in the whole.
+pub proof fn is_a_row_of_the_whole(
+  patches: [Patch],
+  part: Picture,
+  photo: Picture,
+  first: Int,
+  y: Int,
+) {
+  require part.is_part_of(photo, first * patch_side),
+    0 <= y < patches_along(part.height),
+    is_row(patches, part, y)
+  claim is_row(patches, photo, first + y)
+
+  prove every x, patch in patches { patch.is_at(photo, x, first + y, photo.channels) } by {
+    prove patch.is_at(part, x, y, photo.channels)
+    prove every channel in 0..photo.channels {
+      (a, b) = (Layer { photo: part, channel }, Layer { photo, channel })
+      a.grain(x, y) == b.grain(x, first + y)
+        and a.brightness(x, y) == b.brightness(x, first + y)
+        and a.is_even(x, y) == b.is_even(x, first + y)
+    } by {
+      patches_agree(Layer { photo: part, channel }, Layer { photo, channel }, first, x, y)
+    }
+  }
+}
+
+spec fn is_layer_of_part(a: Layer, b: Layer, first: Int) -> Bool {
+  a.photo.is_part_of(b.photo, first * patch_side)
+    and a.channel == b.channel
+    and 0 <= a.channel < a.photo.channels
+}
+
+proof fn patches_agree(a: Layer, b: Layer, first: Int, x: Int, y: Int) {
+  require is_layer_of_part(a, b, first),
+    0 <= x < patches_along(a.photo.width),
+    0 <= y < patches_along(a.photo.height)
+  claim a.grain(x, y) == b.grain(x, first + y), a.brightness(x, y) == b.brightness(x, first + y)
+  claim a.is_even(x, y) == b.is_even(x, first + y)
+
+  prove every kind in 0..of_levels + 1 { a.total(kind, x, y) == b.total(kind, x, first + y) } by {
+    totals_agree(a, b, first, kind, x * patch_side, y, patch_side)
+  }
+
+  prove every kinds in 0..pairs.size + 1 {
+    a.pairs_total(x, y, kinds) == b.pairs_total(x, first + y, kinds)
+  }
+}
+
+proof fn totals_agree(a: Layer, b: Layer, first: Int, kind: Int, left: Int, y: Int, columns: Int) {
+  require is_layer_of_part(a, b, first), 0 <= y < patches_along(a.photo.height)
+  require 0 <= left, 0 <= columns, left + columns + reach <= a.photo.width
+  claim a.columns_total(kind, left, y * patch_side, columns)
+    == b.columns_total(kind, left, (first + y) * patch_side, columns)
+
+  if columns > 0 {
+    totals_agree(a, b, first, kind, left, y, columns - 1)
+    columns_agree(a, b, first, kind, left + columns - 1, y, patch_side)
+  }
+}
+
+proof fn columns_agree(a: Layer, b: Layer, first: Int, kind: Int, x: Int, y: Int, rows: Int) {
+  require is_layer_of_part(a, b, first), 0 <= y < patches_along(a.photo.height)
+  require 0 <= x < a.photo.width - reach, 0 <= rows <= patch_side
+  claim a.column_total(kind, x, y * patch_side, rows)
+    == b.column_total(kind, x, (first + y) * patch_side, rows)
+
+  if rows > 0 {
+    columns_agree(a, b, first, kind, x, y, rows - 1)
+    v = y * patch_side + rows - 1
+    levels_agree(a, b, first, x, v)
+    if 0 <= kind < pairs.size {
+      ((x1, y1), (x2, y2)) = pairs[kind]
+      levels_agree(a, b, first, x + x1, v + y1)
+      levels_agree(a, b, first, x + x2, v + y2)
+    }
+
+    prove a.term(kind, x, v) == b.term(kind, x, first * patch_side + v)
+  }
+}
+
+proof fn levels_agree(a: Layer, b: Layer, first: Int, x: Int, y: Int) {
+  require is_layer_of_part(a, b, first), 0 <= x < a.photo.width, 0 <= y < a.photo.height
+  claim a.level(x, y) == b.level(x, first * patch_side + y)
+
+  model.stores_the_same(a.photo, b.photo, first * patch_side, x, y, a.channel)
+}
