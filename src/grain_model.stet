@@ -215,3 +215,26 @@ pub spec fn are_curves_of(curves: [Curve], photo: Picture) -> Bool {
     curve.points == points(Layer { photo, channel }.readings(), band_count)
   }
 }
+
+// Rule 4: each point's grain is that of a patch of its own band of brightness, whose pixels differ
+// alike in every direction, and which lies in a square of four flat patches.
+pub proof fn is_measured_on_a_flat_patch(layer: Layer, point: Point) {
+  require 0 <= layer.channel < layer.photo.channels, points(layer.readings(), band_count).has(point)
+  claim layer.has_flat_patch(point.brightness / band_width, point.grain)
+
+  is_from_a_reading(layer.readings(), band_count, point)
+  are_from_flat_patches(layer, 0, patches_along(layer.photo.height))
+}
+
+spec fn Layer.has_flat_patch(self, band: Int, grain: Int) -> Bool {
+  opaque
+
+  any y in 0..patches_along(@photo.height) {
+    any x in 0..patches_along(@photo.width) {
+      is_trusted(@photo, x, y)
+        and @is_even(x, y)
+        and @brightness(x, y) / band_width == band
+        and @grain(x, y) == grain
+    }
+  }
+}

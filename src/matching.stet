@@ -31,9 +31,20 @@ const limit_percent = 175
 pub fn tolerances(curves: [Curve], strength_percent: u16) -> Tolerances {
   require curves.size <= 3
 
+  // Each level tolerates 175% of its own channel's grain at that level, times the strength.
+  claim every channel, curve in curves {
+    are_tolerances_of(result[channel], curve, strength_percent, 256)
+  }
+
   var all: Tolerances = [[0; 256]; 3]
   for channel, curve in curves {
+    invariant every done in 0..channel {
+      are_tolerances_of(all[done], curves[done], strength_percent, 256)
+    }
+
     for level in 0..256 {
+      invariant are_tolerances_of(all[channel], curve, strength_percent, level)
+
       scaled = curve.grain_at(u8(level)) * limit_percent * strength_percent * tolerance_per_level
 
       // No two samples can differ by more than the largest tolerance.
@@ -42,4 +53,18 @@ pub fn tolerances(curves: [Curve], strength_percent: u16) -> Tolerances {
   }
 
   all
+}
+
+// A grain is in 256ths of a level and a tolerance is in eighths, which is 32 times as coarse.
+spec fn are_tolerances_of(
+  found: [Tolerance; 256],
+  curve: Curve,
+  strength_percent: Int,
+  levels: Int,
+) -> Bool {
+  every level, tolerance in found {
+    if level < levels {
+      tolerance == min(curve.grain_at(u8(level)) * 7 * strength_percent / (4 * 100 * 32), 255 * 8)
+    }
+  }
 }

@@ -233,6 +233,20 @@ pub proof fn stays_in_range(pixel: Pixel, channel: Int, low: Int, high: Int) {
   stays_among_look_alikes(pixel, channel, low, high)
 }
 
+// With no grain, or a strength of 0, nothing is tolerated and so nothing changes.
+pub proof fn no_tolerance_changes_nothing(pixel: Pixel, channel: Int) {
+  require 0 <= channel < pixel.photo.channels
+  require every row in pixel.tolerances {
+    every tolerance in row { tolerance == 0 }
+  }
+
+  own = pixel.level_of(0, 0, channel)
+  claim pixel.cleaned(channel) == own
+
+  prove pixel.limit() == 0
+  stays_among_look_alikes(pixel, channel, own, own)
+}
+
 pub proof fn counts_from_a_row(photo: Picture, tolerances: Tolerances, top: Int, index: Int) {
   require top >= 0, index >= 0
 

@@ -75,6 +75,27 @@ pub fn Curve.grain_at(self, level: u8) -> Grain {
   // No brightness is taken to be grainier than something that was measured.
   claim result == 0 or any point in @points { result <= point.grain }
 
+  // Nor smoother, and a brightness that was measured gets just its own grain.
+  claim @points.is_empty() or any point in @points { result >= point.grain }
+  claim every point in @points {
+    if point.brightness == level { result == point.grain }
+  }
+
+  // Any other takes its grain from the nearest points.
+  claim every i in 1..@points.size {
+    (left, right) = (@points[i - 1], @points[i])
+    if left.brightness <= level < right.brightness {
+      min(left.grain, right.grain) <= result <= max(left.grain, right.grain)
+    }
+  }
+
+  claim if @points.first() is some(first) and level <= first.brightness { result == first.grain }
+  claim if @points.last() is some(last) and level >= last.brightness { result == last.grain }
+
+  prove every j in 0..@points.size {
+    every i in 0..j { @points[i].brightness < @points[j].brightness }
+  }
+
   above = @points.find_where(point => point.brightness > level) else {
     return @points.last()?.grain else 0
   }

@@ -60,3 +60,52 @@ pub proof fn points_are_in_order(readings: [Reading], bands: Int) {
     mean_is_in_band(readings, bands - 1)
   }
 }
+
+proof fn has_its_rank(readings: [Reading], band: Int, rank: Int, at_most: Int) {
+  require at_most >= 0, 0 <= rank < flats_below(readings, band, at_most + 1)
+
+  grain = ranked(readings, band, rank, at_most)
+  claim flats_below(readings, band, grain) <= rank < flats_below(readings, band, grain + 1)
+
+  if at_most > 0 and flats_below(readings, band, at_most) > rank {
+    has_its_rank(readings, band, rank, at_most - 1)
+  }
+}
+
+proof fn is_from_a_reading(readings: [Reading], bands: Int, point: Point) {
+  require bands <= band_count, points(readings, bands).has(point)
+  claim any each in readings {
+    is_flat_in_band(each, point.brightness / band_width) and each.grain == point.grain
+  }
+
+  band = bands - 1
+  if points(readings, band).has(point) {
+    is_from_a_reading(readings, band, point)
+  } else {
+    prove band_point(readings, band) == point
+    prove flats_below(readings, band, 255 * grain_per_level + 1) == flat_count(readings, band)
+    has_its_rank(readings, band, flat_count(readings, band) / 4, 255 * grain_per_level)
+    was_read(readings, band, point.grain)
+    mean_is_in_band(readings, band)
+  }
+}
+
+proof fn are_from_flat_patches(layer: Layer, x: Int, y: Int) {
+  require 0 <= layer.channel < layer.photo.channels
+  decreases (max(y, 0), max(x, 0))
+  claim every each in layer.readings_before(x, y) {
+    if each.is_flat {
+      layer.has_flat_patch(each.brightness / band_width, each.grain)
+    }
+  }
+
+  if x > 0 {
+    are_from_flat_patches(layer, x - 1, y)
+    if is_trusted(layer.photo, x - 1, y) and layer.grain(x - 1, y) > 0 {
+      prove is_flat(layer.photo, x - 1, y)
+      prove layer.has_flat_patch(layer.brightness(x - 1, y) / band_width, layer.grain(x - 1, y))
+    }
+  } else if y > 0 {
+    are_from_flat_patches(layer, patches_along(layer.photo.width), y - 1)
+  }
+}
