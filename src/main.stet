@@ -2,7 +2,9 @@
 import cli
 import file_changes { Writer }
 import io
+import ./grain_model
 import ./matching
+import ./model
 import ./netpbm
 import ./noise { Curve }
 import ./picture { Picture }
@@ -22,6 +24,17 @@ data Options {
 Options is cli.Cli {
   photo as "PHOTO", cleaned as "CLEANED", removed as "REMOVED", strength as "-s --strength PERCENT"
 }
+
+// These are the only ways in which the command changes a file. `run` says which files they're
+// given.
+claim never uses files except [
+  files.read,
+  io.save_with,
+  io.open_to_write,
+  file_changes.save_by_writer,
+  file_changes.write_from,
+  Writer.add,
+]
 
 fn save(file: cli.File, picture: Picture) {
   io.save_with(file.path(), add => {
@@ -45,7 +58,26 @@ fn is_same(first: cli.File, second: cli.File) -> Bool {
   io.is_same_file(a, b) or (io.is_within(a, b) and io.is_within(b, a))
 }
 
+// The system has said that these aren't one file, and don't lead to one name.
+spec fn were_apart(a: Path, b: Path) -> Bool {
+  io.is_same_file(a, b) returned false
+    and (io.is_within(a, b) returned false or io.is_within(b, a) returned false)
+}
+
+spec fn may_replace(options: Options, path: Path) -> Bool {
+  were_apart(options.photo.path(), path) and not is_same returned true
+}
+
 fn refuse_overlap(options: Options) {
+  claim if succeeds {
+    were_apart(options.photo.path(), options.cleaned.path())
+      and were_apart(options.photo.path(), options.removed.path())
+      and were_apart(options.cleaned.path(), options.removed.path())
+  }
+
+  // It refuses just when two of the names are one file.
+  claim (fails cli.Error) == (is_same returned true)
+
   if is_same(options.photo, options.cleaned) or is_same(options.photo, options.removed) {
     fail cli.invalid("degrain", "a result would overwrite the photo")
   }
@@ -59,6 +91,16 @@ fn run(options: Options) {
   claim before save(_, _) { refuse_overlap returned _ }
   claim before save_by_writer(_, _) { refuse_overlap returned _ }
 
+  // Rule 6: each path that's written was found not to be the photo, and no check has said
+  // otherwise.
+  claim before io.save_with(path, _, _) { may_replace(options, path) }
+  claim before io.open_to_write(path: path) { may_replace(options, path) }
+  claim before file_changes.save_by_writer(path, _, _) { may_replace(options, path) }
+
+  // And nothing is saved from a file whose header or size is wrong.
+  claim before save(_, _) { netpbm.decode returned _ }
+  claim before save_by_writer(_, _) { netpbm.read_layout returned _ }
+
   refuse_overlap(options)
   curves = clean_streaming(options) else clean_whole(options)
   io.write_stdout(noise.report(curves))
@@ -67,6 +109,14 @@ fn run(options: Options) {
 // Writes both results as the photo is filtered. If that can't be done, or fails before the cleaned
 // picture is saved, this returns none. `clean_whole` then saves what it can, and reports the rest.
 fn clean_streaming(options: Options) -> List<Curve>? {
+  // The photo is filtered by its own grain, at the strength that was asked for.
+  claim before streaming.open(path) { path == options.photo.path() }
+  claim before streaming.Source.clean(tolerances: given) {
+    any streaming.Source.measure returned found {
+      given == matching.tolerances(found, options.strength)
+    }
+  }
+
   var curves = List<Curve>(), is_cleaned_saved = false
   {
     source = try streaming.open(options.photo.path())
@@ -89,6 +139,23 @@ fn clean_streaming(options: Options) -> List<Curve>? {
 }
 
 fn clean_whole(options: Options) -> List<Curve> {
+  claim if succeeds {
+    any netpbm.decode returned photo {
+      tolerances = matching.tolerances(result, options.strength)
+      grain_model.are_curves_of(result, photo)
+        and (any save(file, saved) returned _ {
+          file == options.cleaned
+            and saved.samples.size == photo.samples.size
+            and model.are_cleaned(saved.samples, photo, tolerances, 0)
+        })
+        and any save(file, saved) returned _ {
+          file == options.removed
+            and saved.samples.size == photo.samples.size
+            and removed.is_drawn_at(saved.samples, 0, photo, tolerances)
+        }
+    }
+  }
+
   photo = netpbm.decode(io.read(options.photo.path()))
   curves = survey.measure(photo)
   cleaned = strips.denoise(photo, matching.tolerances(curves, options.strength))

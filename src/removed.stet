@@ -1,4 +1,6 @@
 // The picture of what was removed.
+import ./matching { Tolerances }
+import ./model
 import ./picture { Picture }
 
 const unchanged = 128
@@ -26,10 +28,17 @@ pub fn between(photo: Picture, take cleaned: Picture) -> Picture {
 
 // No change is hidden or turned around, and one of less than 32 levels can be read back exactly.
 // A larger one is black or white.
-pub spec fn shows(before: u8, after: u8, level: u8) -> Bool {
+spec fn shows(before: u8, after: u8, level: u8) -> Bool {
   change = Int(before) - after
   (Int(level) - 128).sign() == change.sign()
     and if change.abs() < 32 { level == 128 + 4 * change } else { level == 0 or level == 255 }
+}
+
+// Whether these levels show what the filter takes out of the photo's samples from `start` on.
+pub spec fn is_drawn_at(levels: [u8], start: Int, photo: Picture, tolerances: Tolerances) -> Bool {
+  0 <= start and start + levels.size <= photo.samples.size and every i, level in levels {
+    shows(photo.samples[start + i], u8(model.cleaned(photo, tolerances, start + i)), level)
+  }
 }
 
 // Replaces each cleaned level with the one that shows how it differs from `before`.

@@ -281,7 +281,7 @@ fn Filtered.write(
   claim before add_removed(file, piece) {
     every photo: Picture {
       if @job.is_from(photo) {
-        is_removed_at(piece, file.position() - header_size, photo, @job.tolerances)
+        removed.is_drawn_at(piece, file.position() - header_size, photo, @job.tolerances)
       }
     }
   }
@@ -341,10 +341,4 @@ fn add_removed(edit file: Writer, piece: [u8]) {
 
 spec fn is_cleaned_at(piece: [u8], start: Int, photo: Picture, tolerances: Tolerances) -> Bool {
   every i, level in piece { level == model.cleaned(photo, tolerances, start + i) }
-}
-
-spec fn is_removed_at(piece: [u8], start: Int, photo: Picture, tolerances: Tolerances) -> Bool {
-  0 <= start and start + piece.size <= photo.samples.size and every i, level in piece {
-    removed.shows(photo.samples[start + i], u8(model.cleaned(photo, tolerances, start + i)), level)
-  }
 }
