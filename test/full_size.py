@@ -3,6 +3,8 @@
 #
 # The photo repeats a small block, so away from the edges the result has to repeat too. The block's
 # sides share no factor with a tile's or a strip's, so a seam anywhere would break the pattern.
+# Every byte of the removed picture is checked against the photo and the cleaned picture.
+import functools
 import os
 import random
 import subprocess
@@ -42,6 +44,11 @@ def error(rows):
     )
 
 
+@functools.cache
+def removed_row(before, after):
+    return bytes(min(max(128 + 4 * (b - a), 0), 255) for b, a in zip(before, after))
+
+
 random.seed(1)
 photo = [grainy_row() for _ in range(BLOCK)]
 with open("photo.ppm", "wb") as file:
@@ -59,3 +66,6 @@ for name in ["cleaned.ppm", "removed.ppm"]:
     assert inner[BLOCK:] == inner[:-BLOCK], f"{name} doesn't repeat downward"
     for row in inner[:BLOCK]:
         assert row[BLOCK * 3 :] == row[: -BLOCK * 3], f"{name} doesn't repeat across"
+
+for y, (cleaned, removed) in enumerate(zip(read_rows("cleaned.ppm"), read_rows("removed.ppm"))):
+    assert removed == removed_row(photo[y % BLOCK], cleaned), f"row {y} of removed.ppm is wrong"
