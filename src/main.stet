@@ -1,6 +1,7 @@
 // The command: it reads the photo and saves the results. Only streaming.stet also reads a file.
 import cli
 import file_changes { Writer }
+import file_trees
 import io
 import ./grain_model
 import ./matching
@@ -25,8 +26,7 @@ Options is cli.Cli {
   photo as "PHOTO", cleaned as "CLEANED", removed as "REMOVED", strength as "-s --strength PERCENT"
 }
 
-// These are the only ways in which the command changes a file. `run` says which files they're
-// given.
+// These are the only ways in which the command changes a file. `run` says which paths they get.
 claim never uses files except [
   files.read,
   io.save_with,
@@ -87,12 +87,25 @@ fn refuse_overlap(options: Options) {
   }
 }
 
-fn run(options: Options) {
-  claim before save(_, _) { refuse_overlap returned _ }
-  claim before save_by_writer(_, _) { refuse_overlap returned _ }
+// A save removes the drafts that a killed run left beside it, so the photo mustn't be one.
+fn refuse_draft(photo: cli.File) {
+  // A pipe has no name to lose, and a missing photo is reported when it's read.
+  path = io.real_path(photo.path()) catch io.Error { reason: :missing, .. } { return }
+  if path.cut_last('/').1 is some(name) and file_trees.is_unfinished(name) {
+    fail cli.invalid("degrain", "the photo is named like an unfinished save, so rename it first")
+  }
+}
 
-  // Rule 6: each path that's written was found not to be the photo, and no check has said
-  // otherwise.
+fn run(options: Options) {
+  claim before save(_, _) {
+    refuse_overlap returned _ and refuse_draft(options.photo) returned _
+  }
+
+  claim before save_by_writer(_, _) {
+    refuse_overlap returned _ and refuse_draft(options.photo) returned _
+  }
+
+  // Rule 6: each path that's written was found not to be the photo, and no check said otherwise.
   claim before io.save_with(path, _, _) { may_replace(options, path) }
   claim before io.open_to_write(path: path) { may_replace(options, path) }
   claim before file_changes.save_by_writer(path, _, _) { may_replace(options, path) }
@@ -102,6 +115,7 @@ fn run(options: Options) {
   claim before save_by_writer(_, _) { netpbm.read_layout returned _ }
 
   refuse_overlap(options)
+  refuse_draft(options.photo)
   curves = clean_streaming(options) else clean_whole(options)
   io.write_stdout(noise.report(curves))
 }

@@ -67,6 +67,14 @@ test "the photo is never overwritten, however it's named" with scenarios {
   })
 }
 
+test "a disk that ignores case doesn't hide the photo, or the other result" with scenarios {
+  with_tool(() => {
+    main_host().edit_disk(disk => { disk.ignores_case = true })
+    expect run_command(each("tiny TINY removed", "tiny out Tiny", "tiny out OUT")).exit_code == 2
+    expect read_file("tiny") == tiny_photo
+  })
+}
+
 test "the two results can't share a file" with scenarios {
   with_tool(() => {
     result = run_command(each("tiny out out", "tiny out ./out"))

@@ -28,6 +28,24 @@ expect_exit 2 photo.pgm cleaned.pgm soft.pgm
 expect_exit 2 photo.pgm hard.pgm removed.pgm
 expect_exit 2 soft.pgm cleaned.pgm photo.pgm
 
+# So is a way to it through another folder, or through a file that's already open.
+mkdir folder
+ln -s . here
+for name in folder/../photo.pgm here/photo.pgm /dev/fd/3; do
+  expect_exit 2 photo.pgm cleaned.pgm "$name" 3<> photo.pgm
+done
+expect_exit 2 /dev/stdin cleaned.pgm photo.pgm < photo.pgm
+cmp photo.pgm cleaned.pgm
+
+# This is the draft that a killed save of c2 leaves, and the next one removes.
+draft=.c2.08a27c07b54a6340.saving~
+cp photo.pgm "$draft"
+ln -s "$draft" recovered.pgm
+expect_exit 2 "$draft" c2 removed.pgm
+expect_exit 2 recovered.pgm c2 removed.pgm
+expect_exit 2 /dev/stdin c2 removed.pgm < "$draft"
+cmp photo.pgm "$draft"
+
 # A link to a result that isn't there yet is that result.
 ln -s new.pgm dangling.pgm
 expect_exit 2 photo.pgm new.pgm dangling.pgm
@@ -36,6 +54,8 @@ cmp photo.pgm new.pgm
 # The photo can come from a pipe, and a result can be thrown away.
 cat photo.pgm | expect_exit 0 /dev/stdin piped.pgm /dev/null
 cmp photo.pgm piped.pgm
+expect_exit 0 /dev/stdin redirected.pgm /dev/null < photo.pgm
+cmp photo.pgm redirected.pgm
 expect_exit 0 photo.pgm kept.pgm /dev/null
 cmp photo.pgm kept.pgm
 expect_exit 0 photo.pgm /dev/null gray.pgm
