@@ -53,7 +53,6 @@ pub fn readings(picture: Picture) -> List<Reading> {
   }
 
   rows = parallel.filled_by(patches_along(picture.height), i => patch_row(picture, i))
-  prove are_rows(rows, picture)
   var found = List<Reading>()
   for y, row in rows {
     invariant are_found(found, picture, 0, y)
@@ -111,7 +110,6 @@ fn patch_row(picture: Picture, number: Size) -> List<Patch> {
     add_levels(edit sums.levels, picture.row(y)[..columns])
     proof adds_a_row(levels, sums.levels, picture, of_levels, top, y - top)
     for i, ((x1, y1), (x2, y2)) in pairs {
-      invariant sums.differences.size == pairs.size
       invariant every kind, found in sums.differences {
         are_columns(found, picture, kind, top, if kind < i { y - top + 1 } else { y - top })
       }
@@ -138,8 +136,6 @@ fn ColumnSums.patch(self, photo: Picture, x: Size, y: ProofOnly<Int>) -> Patch {
   channels = photo.channels
   var found = List<Reading>()
   for channel in 0..channels {
-    invariant found == patch_readings(photo, x, y, channel, none)
-
     spec layer = Layer { photo, channel }
     first_column = x * patch_side * channels + channel
     var totals = [0; pairs.size]
@@ -182,11 +178,7 @@ fn patch_total(columns: [u16], first: Size, step: Size) -> Int {
   claim result == spaced_total(columns, first, step, patch_side)
 
   var total = 0
-  for x in 0..patch_side {
-    invariant total == spaced_total(columns, first, step, x)
-
-    total += columns[first + x * step]
-  }
+  for x in 0..patch_side { total += columns[first + x * step] }
 
   total
 }

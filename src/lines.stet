@@ -21,8 +21,6 @@ pub inline fn copy_line(from: Line, edit to: Line) {
   claim identical(to, from)
 
   for phase in 0..phases {
-    invariant every done in 0..phase { identical(to[done], from[done]) }
-
     for k in 0..lanes { to[phase][k] = from[phase][k] }
   }
 }
@@ -41,14 +39,6 @@ pub inline fn deal<channels>(samples: [u8], channel: Size) -> PackedLine {
   var in_order: PackedLine = [zeros; 4]
   for part in 0..4 {
     in_order[part] = as_words(channel_of<channels>(samples[2 * lanes * channels * part..], channel))
-  }
-
-  prove every part in 0..4 {
-    every k in 0..lanes {
-      x = 2 * (lanes * part + k)
-      in_order[part][k]
-        == samples[x * channels + channel] + 256 * Int(samples[(x + 1) * channels + channel])
-    }
   }
 
   // Sort each vector by phase, and then gather each phase's eight lanes from the four vectors.
@@ -91,14 +81,6 @@ pub inline fn gather<channels>(dealt: [PackedLine; channels], edit samples: [u8]
       prove every k in 0..lanes {
         in_order[channel][2 * k] + 256 * Int(in_order[channel][2 * k + 1])
           == dealt[channel][k % 4][part * 8 + k / 4]
-      }
-
-      prove every k in 0..2 * lanes {
-        in_order[channel][k] == packed_level(dealt[channel], 2 * lanes * part + k)
-      } by {
-        prove in_order[channel][2 * (k / 2)] + 256 * Int(in_order[channel][2 * (k / 2) + 1])
-          == dealt[channel][k / 2 % 4][part * 8 + k / 2 / 4]
-        unfold packed_level(dealt[channel], 2 * lanes * part + k)
       }
     }
 
@@ -178,14 +160,10 @@ pub inline fn sum_across(line: Line) -> Line {
 
   var sums: Line = [zeros; phases]
   for half in 0..phases / 2 {
-    invariant every phase in 0..2 * half { is_sum_across(sums[phase], line, phase) }
-
     even = 2 * half
     both = plus(line[even], line[even + 1])
     sums[even] = plus(phase_at(line, even - 1), both)
     sums[even + 1] = plus(both, phase_at(line, even + 2))
-    prove is_sum_across(sums[even], line, even)
-    prove is_sum_across(sums[even + 1], line, even + 1)
   }
 
   sums

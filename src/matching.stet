@@ -38,13 +38,7 @@ pub fn tolerances(curves: [Curve], strength_percent: u16) -> Tolerances {
 
   var all: Tolerances = [[0; 256]; 3]
   for channel, curve in curves {
-    invariant every done in 0..channel {
-      are_tolerances_of(all[done], curves[done], strength_percent, 256)
-    }
-
     for level in 0..256 {
-      invariant are_tolerances_of(all[channel], curve, strength_percent, level)
-
       scaled = curve.grain_at(u8(level)) * limit_percent * strength_percent * tolerance_per_level
 
       // No two samples can differ by more than the largest tolerance.

@@ -209,12 +209,6 @@ pub proof fn stays_among_look_alikes(pixel: Pixel, channel: Int, low: Int, high:
   claim low <= pixel.cleaned(channel) <= high
 
   total_is_between(pixel, search_side, channel, low, high)
-  average_is_between(
-    pixel.total_sum(search_side, channel),
-    pixel.total_weight(search_side),
-    low,
-    high,
-  )
 }
 
 // Rule 2: a result is within any bounds that the photo's own samples in its search area are within.
@@ -255,17 +249,7 @@ pub proof fn counts_from_a_row(photo: Picture, tolerances: Tolerances, top: Int,
 
   pixel = index / photo.channels
   prove whole / photo.channels == top * photo.width + pixel
-      and whole % photo.channels == index % photo.channels by {
-    cases photo.channels == 1
-  }
-
-  prove (top * photo.width + pixel) / photo.width == top + pixel / photo.width
-  prove (top * photo.width + pixel) % photo.width == pixel % photo.width
-}
-
-proof fn average_is_between(sum: Int, total: Int, low: Int, high: Int) {
-  require sum >= 0, total > 0, low * total <= sum <= high * total
-  claim low <= (sum + total / 2) / total <= high
+    and whole % photo.channels == index % photo.channels
 }
 
 proof fn total_is_between(pixel: Pixel, columns: Int, channel: Int, low: Int, high: Int) {
@@ -291,7 +275,5 @@ proof fn column_is_between(pixel: Pixel, dx: Int, rows: Int, channel: Int, low: 
     dy = rows - 1 - search_radius
     column_is_between(pixel, dx, rows - 1, channel, low, high)
     if pixel.distance_to(dx, dy) > pixel.limit() { unlike_patches_weigh_nothing(pixel, dx, dy) }
-    found = pixel.weight_of(dx, dy)
-    prove low * found <= found * pixel.level_of(dx, dy, channel) <= high * found
   }
 }

@@ -111,8 +111,6 @@ fn weighed_neighbors(photo: Picture, tolerances: Tolerances, x: Size, y: Size) -
   limit = noise_limit(photo, tolerances, x, y)
   var neighbors = List<Neighbor>()
   for dx in -search_radius..search_radius + 1 {
-    invariant are_weighed(neighbors, pixel, dx + search_radius, 0)
-
     for dy in -search_radius..search_radius + 1 {
       invariant are_weighed(neighbors, pixel, dx + search_radius, dy + search_radius)
 
@@ -211,7 +209,6 @@ fn average(photo: Picture, at: Position, neighbors: [Neighbor]) -> u8 {
   for done, neighbor in neighbors {
     invariant total == max_weight + neighbors[..done].sum(each => each.weight)
     invariant sum == own + weighted_sum(neighbors[..done], photo, at.x, at.y, at.channel)
-    invariant total > 0
     invariant is_searched(photo, at, dark.0, dark.1) and is_searched(photo, at, bright.0, bright.1)
     invariant sum >= stored(photo, at, dark.0, dark.1) * total
     invariant sum <= stored(photo, at, bright.0, bright.1) * total

@@ -128,8 +128,6 @@ fn fit_reads(take found: List<List<List<survey.Patch>>>, layout: Layout) -> List
   }
 
   proof grain_model.has_few_patches(layout.width, layout.height)
-  prove rows.size == count
-  prove rows.size * patches_along(layout.width) <= 1 << 48
   survey.fit(rows, layout.channels)
 }
 

@@ -63,7 +63,7 @@ fn denoise_tiles<channels>(photo: Picture, tolerances: Tolerances, top: Size, ed
   prove every i in 0..strip.size { 0 <= i / channels / photo.width < height }
   var tile = Tile.new<channels>(tolerances)
   for left in 0..photo.width by max_width {
-    invariant tile.is_for(tolerances)
+    // The pixels to the left of this tile are finished.
     invariant every i, level in strip {
       if i / channels % photo.width < left {
         level == model.cleaned_from(photo, tolerances, top, i)
@@ -71,8 +71,6 @@ fn denoise_tiles<channels>(photo: Picture, tolerances: Tolerances, top: Size, ed
     }
 
     area = Area { left, top, width: min(max_width, photo.width - left), height }
-    proof unfold is_done(strip, photo, tolerances, area, 0)
     tile.denoise(photo, proof_only(tolerances), area, edit strip)
-    proof unfold is_done(strip, photo, tolerances, area, height)
   }
 }

@@ -77,7 +77,6 @@ simd fn measure_row<channels>(picture: Picture, number: Size) -> List<Patch> {
   var planes: [Plane; channels] = [[[0; plane_width]; patch_side + reach]; channels]
   var padded = [u8(0); plane_width * channels]
   for first in 0..patches.size by group_size {
-    invariant patches.size == patches_along(picture.width)
     invariant every x, patch in patches {
       patch.is_at(picture, x, number, if x < first { channels } else { 0 })
     }
@@ -97,7 +96,6 @@ simd fn measure_row<channels>(picture: Picture, number: Size) -> List<Patch> {
     }
 
     for channel in 0..channels {
-      invariant patches.size == patches_along(picture.width)
       invariant every x, patch in patches {
         patch.is_at(
           picture,
@@ -136,12 +134,6 @@ inline fn separate<channels>(samples: [u8], y: Size, edit planes: [Plane; channe
 
     left = part * vector_width
     for channel in 0..channels {
-      invariant every other, plane in planes {
-        every x in 0..if other < channel { left + vector_width } else { left } {
-          plane[y][x] == samples[x * channels + other]
-        }
-      }
-
       levels = channel_of<channels>(samples[left * channels..], channel)
       for k in 0..vector_width { planes[channel][y][left + k] = levels[k] }
     }
@@ -170,18 +162,6 @@ simd fn measure_group(plane: Plane, channel: Size, edit patches: [Patch], crop: 
     }
 
     for k in 0..group_size {
-      invariant every j in 0..patches.size {
-        has_tallies(
-          all[j],
-          least[j],
-          most[j],
-          layer,
-          crop.x + j,
-          crop.y,
-          if j < k { i + 1 } else { i },
-        )
-      }
-
       (all[k], least[k], most[k]) =
         (all[k] +% totals[k], min(least[k], totals[k]), max(most[k], totals[k]))
     }
@@ -195,7 +175,6 @@ simd fn measure_group(plane: Plane, channel: Size, edit patches: [Patch], crop: 
 
     proof is_a_total(plane, crop, of_levels, k)
     proof extremes_decide(layer, crop.x + k, crop.y)
-    prove patch.is_at(layer.photo, crop.x + k, crop.y, channel)
     grain = Int(all[k]) * grain_per_level / (pairs.size * patch_area)
     prove grain == layer.grain(crop.x + k, crop.y)
     patch.grains[channel] = u16(grain)
@@ -221,12 +200,6 @@ inline fn sum_quarters(plane: Plane) -> [[i32; 4 * group_size]; pairs.size + 1] 
     first = part * lanes / 2
     found = sum_columns(plane, part * vector_width)
     for i in 0..pairs.size + 1 {
-      invariant every kind, sums in quarters {
-        every n in 0..if kind < i { first + lanes / 2 } else { first } {
-          sums[n] == quarter(plane, kind, n)
-        }
-      }
-
       prove every k in 0..lanes / 2 { found[i][k] == quarter(plane, i, first + k) }
       for k in 0..lanes / 2 { quarters[i][first + k] = found[i][k] }
     }
@@ -257,8 +230,6 @@ inline fn sum_columns(plane: Plane, left: Size) -> [Sums; pairs.size + 1] {
 
   var found: [Sums; pairs.size + 1] = [[0; lanes / 2]; pairs.size + 1]
   for y in 0..patch_side {
-    invariant every kind in 0..pairs.size { has_quarters(found[kind], plane, kind, left, y, 0) }
-
     for i in 0..pairs.size {
       invariant every kind in 0..pairs.size {
         has_quarters(found[kind], plane, kind, left, if kind < i { y + 1 } else { y }, 0)
@@ -500,11 +471,6 @@ inline fn count_high_byte(edit bands: [Band], reading: Reading, seen: ProofOnly<
     band.brightness_sum += reading.brightness
     band.by_high_byte[reading.grain >> 8] += 1
   }
-
-  prove every n in 0..band_count { bands[n].has_counted(seen + [reading], n) } by {
-    counts_one_more(seen, reading, n)
-    prove (old bands)[n].has_counted(seen, n)
-  }
 }
 
 inline fn count_low_byte(
@@ -521,13 +487,10 @@ inline fn count_low_byte(
   band.by_low_byte[reading.grain & 255] += Int(
     reading.is_flat & (reading.grain >> 8 == band.high_byte)
   )
-  prove every n in 0..band_count { bands[n].has_chosen(readings, n) } by {
-    prove (old bands)[n].has_chosen(readings, n)
-  }
+  prove every n in 0..band_count { bands[n].has_chosen(readings, n) }
 
   prove every n in 0..band_count { bands[n].has_refined(seen + [reading], n) } by {
     counts_one_more(seen, reading, n)
-    prove (old bands)[n].has_refined(seen, n)
   }
 }
 

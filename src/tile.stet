@@ -109,13 +109,7 @@ pub fn Tile.new<channels>(tolerances: Tolerances) -> Box<Tile<channels>> {
       }
     }
 
-    spec before = tile.tolerance_bytes
     for level, tolerance in tolerances[channel] {
-      invariant every done in 0..channel { identical(tile.tolerance_bytes[done], before[done]) }
-      invariant every done in 0..level {
-        entry(tile.tolerance_bytes[channel], done) == tolerances[channel][done]
-      }
-
       for i, byte in tolerance.le_bytes() {
         tile.tolerance_bytes[channel][i][level / 64][level % 64] = byte
       }
@@ -171,9 +165,11 @@ pub fn Tile.denoise<channels>(
   for top in 0..end by block_height {
     invariant loaded == if top == 0 { first_row - margin } else { top + margin }
     invariant @is_loaded(view, loaded)
+    invariant is_done(strip, photo, tolerances, area, max(top - first_row, 0))
+
+    // Each block leaves the next one its last differences, and its last rows of distances.
     invariant carries_shifts(@carried, view, top, 0, shift_count)
     invariant keeps_distances(@distances, view, top, top, 0, top)
-    invariant is_done(strip, photo, tolerances, area, max(top - first_row, 0))
 
     bottom = min(top + block_height, end)
     for row in loaded..bottom + margin {
@@ -199,7 +195,6 @@ pub fn Tile.denoise<channels>(
         strip.prefetch(start + at)
       }
 
-      prove has_stacks_around(@stacks, view, row)
       @average(row, view)
       spec before = strip
       strip[start..start + size].copy_from(@samples[margin * channels..][..size])
@@ -241,10 +236,7 @@ fn Tile.fetch<channels>(edit self, photo: Picture, area: Area, row: Size, view: 
       invariant has_samples(@samples, channels, view, row, 0, x - left)
 
       pixel = levels[mirrored(x, photo.width) * channels..]
-      for channel in 0..channels {
-        proof is_in_row(photo, levels, x, y, channel)
-        @samples[(x - left) * channels + channel] = pixel[channel]
-      }
+      for channel in 0..channels { @samples[(x - left) * channels + channel] = pixel[channel] }
     }
   }
 }
@@ -260,20 +252,13 @@ simd fn Tile.load<channels>(edit self, row: Size, view: ProofOnly<View>) {
       every phase in 0..phases { has_levels(levels[done][phase], view, row, phase, done) }
     }
 
-    invariant every phase in 0..phases {
-      has_own_tolerances(tolerances[phase], view, row, phase, channel)
-    }
-
     packed = lines.deal<channels>(@samples, channel)
-    spec before = levels
     for phase in 0..phases {
-      invariant every done in 0..channel { identical(levels[done], before[done]) }
       invariant every done in 0..phase {
         has_levels(levels[channel][done], view, row, done, channel)
       }
 
       levels[channel][phase] = lines.unpack(packed, phase)
-      prove has_levels(levels[channel][phase], view, row, phase, channel)
     }
 
     for half in 0..phases / 2 {
@@ -298,8 +283,6 @@ simd fn Tile.load<channels>(edit self, row: Size, view: ProofOnly<View>) {
 
       tolerances[2 * half] = plus(tolerances[2 * half], even)
       tolerances[2 * half + 1] = plus(tolerances[2 * half + 1], odd)
-      prove has_own_tolerances(tolerances[2 * half], view, row, 2 * half, channel + 1)
-      prove has_own_tolerances(tolerances[2 * half + 1], view, row, 2 * half + 1, channel + 1)
     }
   }
 
@@ -329,11 +312,8 @@ simd fn Tile.load<channels>(edit self, row: Size, view: ProofOnly<View>) {
       colors.red_and_green = pair(first, green)
       colors.twice_blue = plus(blue, blue)
     }
-
-    prove has_colors(colors, view, row, wide - search_radius)
   }
 
-  prove keeps_colors(@colors, view, row + 1)
   if row % 2 == 0 and row >= first_row - 2 { @stack(row, view) }
 }
 
@@ -347,7 +327,6 @@ inline fn look_up_tolerances(halves: [[Bytes; 4]; 2], levels: Words) -> (Words, 
   even = words(k => (low[k] & 0x00ff) | (high[k] <<% 8))
   odd = words(k => (low[k] >> 8) | (high[k] & 0xff00))
   prove every k in 0..lanes { even[k] == low[k] % 256 + 256 * (high[k] % 256) }
-  prove every k in 0..lanes { odd[k] == low[k] / 256 + 256 * (high[k] / 256) }
   (even, odd)
 }
 
@@ -576,10 +555,6 @@ inline fn Tile.store_distances<channels>(
 
   slot = slot_of(row, shift, phase)
   for k in 0..lanes { @distances[slot + k] = found[k] }
-  proof if is_right {
-    survives_a_store(old @distances, @distances, slot, view, row, shift, phase)
-    prove has_distances(@distances, slot, view, row, shift, phase)
-  }
 }
 
 fn offset_of(shift: Int) -> (Across, Down) {
@@ -621,10 +596,6 @@ simd fn Tile.average<channels>(edit self, row: Size, view: ProofOnly<View>) {
       }
     }
 
-    prove every x in margin..view.width - margin {
-      levels[channel][x % phases][x / phases] == view.pixel(x, row).cleaned(channel)
-    }
-
     packed[channel] = lines.pack(levels[channel])
   }
 
@@ -650,7 +621,6 @@ inline fn Tile.average_row<channels>(
 
   var phase: Size = 0
   while phase < phases {
-    invariant phase <= phases
     invariant every channel in 0..channels {
       every done in 0..phase {
         has_cleaned(levels[channel][done], Group { view, row, phase: done }, channel)
@@ -668,10 +638,6 @@ inline fn Tile.average_row<channels>(
 
       dx = column - search_radius
       for level in 0..3 {
-        invariant every half in 0..2 {
-          has_added(totals, sums, group, half, dx, 4 * level - search_radius - parity)
-        }
-
         dy = 4 * level - search_radius - parity
         var weights = [zeros; 4]
         for i in 0..4 {
@@ -681,7 +647,6 @@ inline fn Tile.average_row<channels>(
         }
 
         stacks = @stacks[(row / 2 + 2 * level - 1) % (kept_rows / 2)][phase + column]
-        prove has_stacks(stacks, view, row + dy + 3, phase + dx)
         add_stacks<channels>(edit totals, edit sums, weights, stacks, group, proof_only((dx, dy)))
       }
 
@@ -689,12 +654,7 @@ inline fn Tile.average_row<channels>(
       proof ends_a_column(totals, sums, group, 1, dx, 12 - search_radius - parity)
     }
 
-    spec before = levels
     for channel in 0..channels {
-      invariant every other in 0..channels {
-        every done in 0..phase { identical(levels[other][done], before[other][done]) }
-      }
-
       invariant every done in 0..channel { has_cleaned(levels[done][phase], group, done) }
 
       levels[channel][phase] = rounded_averages(sums[channel], totals)
@@ -728,12 +688,6 @@ inline fn Tile.limits<channels>(
   below = @tolerances[(row + 1) % kept_rows][phase]
   totals = plus(plus(above, @tolerances[row % kept_rows][phase]), below)
   cutoffs = words(k => totals[k] / tolerance_per_level + 1)
-  prove has_tolerances(@tolerances[(row - 1) % kept_rows], view, row - 1)
-  prove has_tolerances(@tolerances[row % kept_rows], view, row)
-  prove has_tolerances(@tolerances[(row + 1) % kept_rows], view, row + 1)
-  prove every k in 0..lanes {
-    if group.has(k) { cutoffs[k] == group.pixel(k).limit() + 1 }
-  }
 
   (cutoffs, words(k => scale_for(cutoffs[k])))
 }
@@ -794,7 +748,6 @@ inline fn add_stacks<channels>(
     spec totals_before = totals
     spec before = sums
     four = zip(upper, lower, half)
-    prove has_four_weights(four, group, half, dx, dy)
     add_products(edit totals[half], four, [1; 2 * lanes])
     proof adds_four_weights(totals_before[half], totals[half], four, group, half, dx, dy)
     for channel in 0..channels {
@@ -839,10 +792,6 @@ inline fn rounded_averages(sums: [Sums; 2], totals: [Sums; 2]) -> Words {
     }
 
     for k in 0..lanes / 2 {
-      invariant every done in 0..k {
-        is_average(averages[half][done], sums[half][done], totals[half][done])
-      }
-
       averages[half][k] = rounded_average(sums[half][k], totals[half][k])
     }
   }

@@ -112,19 +112,10 @@ pub inline fn add_products(edit sums: Sums, unsigned: Bytes, signed: Bytes) {
   for k in 0..2 * lanes { factors[k] = i8.wrap(signed[k]) }
   prove every k in 0..2 * lanes { factors[k] == as_signed(signed[k]) }
   for k in 0..lanes / 2 {
-    invariant every done in 0..k {
-      if -1 << 30 <= (old sums)[done] <= 1 << 30 {
-        sums[done] == (old sums)[done] + four_products(unsigned, signed, done)
-      }
-    }
-
     invariant every later in k..lanes / 2 { sums[later] == (old sums)[later] }
 
     var total: i32 = 0
-    for i in 0..4 {
-      prove -32_768 <= Int(unsigned[4 * k + i]) * factors[4 * k + i] <= 32_768
-      total +%= i32(unsigned[4 * k + i]) * i32(factors[4 * k + i])
-    }
+    for i in 0..4 { total +%= i32(unsigned[4 * k + i]) * i32(factors[4 * k + i]) }
 
     prove total == four_products(unsigned, signed, k)
     sums[k] +%= total
@@ -182,10 +173,6 @@ pub inline fn look_up(table: [Bytes; 4], indexes: Bytes) -> Bytes {
 
   var found: Bytes = [0; 2 * lanes]
   for quarter in 0..4 {
-    invariant every k in 0..2 * lanes {
-      if indexes[k] < 64 * quarter { found[k] == table[indexes[k] / 64][indexes[k] % 64] }
-    }
-
     part = bytes(k => table[quarter][k])
     here = bytes(k => part[indexes[k] & 63])
     found = bytes(k => if indexes[k] >= u8(64 * quarter) { here[k] } else { found[k] })

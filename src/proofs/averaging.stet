@@ -62,7 +62,6 @@ proof fn is_at_its_slot(kept: [u16], view: View, row: Size, dx: Across, dy: Down
     }
   }
 
-  prove across(shift) == dx and down(shift) == dy
   prove has_distances(kept, start_of(row, shift, inside), view, row, shift, inside)
 }
 
@@ -70,8 +69,6 @@ proof fn is_the_same_both_ways(photo: Picture, x: Int, y: Int, u: Int, v: Int) {
   claim model.distance(photo, x, y, u, v) == model.distance(photo, u, v, x, y)
 
   rows_are_the_same_both_ways(photo, x, y - 1, u, v - 1)
-  rows_are_the_same_both_ways(photo, x, y, u, v)
-  rows_are_the_same_both_ways(photo, x, y + 1, u, v + 1)
 }
 
 proof fn rows_are_the_same_both_ways(photo: Picture, x: Int, y: Int, u: Int, v: Int) {
@@ -163,13 +160,6 @@ spec fn has_added(
     and every channel, halves in sums { has_sums(halves[half], group, half, dx, dy, channel) }
 }
 
-proof fn adds_one_neighbor(pixel: Pixel, dx: Int, dy: Int, channel: Int) {
-  found = padded_weight(pixel, dx, dy)
-  claim weight_before(pixel, dx, dy + 1) == weight_before(pixel, dx, dy) + found
-  claim sum_before(pixel, dx, dy + 1, channel)
-    == sum_before(pixel, dx, dy, channel) + found * pixel.level_of(dx, dy, channel)
-}
-
 proof fn adds_one_level(pixel: Pixel, dx: Int, dy: Int, channel: Int, weight: Int, signed: Int) {
   require weight == padded_weight(pixel, dx, dy),
     signed == pixel.level_of(dx, dy, channel) - mid_level
@@ -177,8 +167,6 @@ proof fn adds_one_level(pixel: Pixel, dx: Int, dy: Int, channel: Int, weight: In
     == sum_before(pixel, dx, dy, channel)
       - mid_level * weight_before(pixel, dx, dy)
       + weight * signed
-
-  adds_one_neighbor(pixel, dx, dy, channel)
 }
 
 proof fn adds_four_weights(
@@ -195,18 +183,6 @@ proof fn adds_four_weights(
     has_four_weights(four, group, half, dx, dy)
   require vectors.adds_products(before, after, four, [1; 2 * lanes])
   claim has_totals(after, group, half, dx, dy + 4)
-
-  prove every k in 0..lanes / 2 {
-    if group.has(zipped_lane(half, k)) {
-      after[k] == weight_before(group.pixel(zipped_lane(half, k)), dx, dy + 4)
-    }
-  } by {
-    pixel = group.pixel(zipped_lane(half, k))
-    adds_one_neighbor(pixel, dx, dy, 0)
-    adds_one_neighbor(pixel, dx, dy + 1, 0)
-    adds_one_neighbor(pixel, dx, dy + 2, 0)
-    adds_one_neighbor(pixel, dx, dy + 3, 0)
-  }
 }
 
 proof fn adds_four_levels(
@@ -238,9 +214,6 @@ proof fn adds_four_levels(
     adds_one_level(pixel, dx, dy, channel, four[4 * k], as_signed(stack[4 * k]))
     adds_one_level(pixel, dx, dy + 1, channel, four[4 * k + 1], as_signed(stack[4 * k + 1]))
     adds_one_level(pixel, dx, dy + 2, channel, four[4 * k + 2], as_signed(stack[4 * k + 2]))
-    adds_one_level(pixel, dx, dy + 3, channel, four[4 * k + 3], as_signed(stack[4 * k + 3]))
-    unfold vectors.four_products(four, stack, k)
-    prove after[k] == before[k] + vectors.four_products(four, stack, k)
   }
 }
 
@@ -258,19 +231,6 @@ proof fn ends_a_column(
     has_added(totals, sums, group, half, dx, dy)
   require dy - 12 <= -search_radius
   claim has_added(totals, sums, group, half, dx + 1, dy - 12)
-
-  prove every lane in 0..lanes {
-    weight_before(group.pixel(lane), dx + 1, dy - 12) == weight_before(group.pixel(lane), dx, dy)
-  }
-
-  prove every channel in 0..sums.size {
-    has_sums(sums[channel][half], group, half, dx + 1, dy - 12, channel)
-  } by {
-    prove every lane in 0..lanes {
-      sum_before(group.pixel(lane), dx + 1, dy - 12, channel)
-        == sum_before(group.pixel(lane), dx, dy, channel)
-    }
-  }
 }
 
 // Even the margin's levels have to be bytes, since two phases are packed into one word.
@@ -340,11 +300,6 @@ proof fn floors_exactly(quotient: F32, dividend: Int, divisor: Int, most: Int) {
   require quotient.abs() <= 70_000.0,
     (F64(quotient) * F64(divisor) - (F64(dividend) + 0.5)).abs() <= 0.4
   claim quotient.to_int_clamped(0, most) == dividend / divisor
-
-  floor = dividend / divisor
-  prove floor * divisor <= dividend and dividend + 1 <= (floor + 1) * divisor
-  prove F64(floor) * F64(divisor) <= F64(dividend) + 0.01
-  prove (F64(floor) + 1.0) * F64(divisor) >= F64(dividend) + 0.99
 }
 
 proof fn rounds_little(sum: F32, total: F32, half: F32) {

@@ -3,9 +3,6 @@ part of grain_model
 
 pub proof fn has_few_patches(width: Size, height: Size) {
   claim patches_along(height) * patches_along(width) * patch_area <= width * height
-
-  prove patches_along(height) * patch_side * width <= height * width
-  prove patches_along(height) * patches_along(width) * patch_side <= patches_along(height) * width
 }
 
 pub proof fn counts_rise(readings: [Reading], band: Int, low: Int, high: Int) {
@@ -18,10 +15,7 @@ pub proof fn is_ranked(readings: [Reading], band: Int, rank: Int, grain: Int, at
   require flats_below(readings, band, grain) <= rank < flats_below(readings, band, grain + 1)
   claim ranked(readings, band, rank, at_most) == grain
 
-  if at_most > grain {
-    counts_rise(readings, band, grain + 1, at_most)
-    is_ranked(readings, band, rank, grain, at_most - 1)
-  }
+  if at_most > grain { is_ranked(readings, band, rank, grain, at_most - 1) }
 }
 
 pub proof fn was_read(readings: [Reading], band: Int, grain: Int) {
@@ -43,9 +37,6 @@ pub proof fn mean_is_in_band(readings: [Reading], band: Int) {
   claim if flats > 0 { brightness_sum(readings, band) / flats / band_width == band }
 
   sum_is_in_band(readings, band)
-  prove if flats > 0 {
-    band * band_width <= brightness_sum(readings, band) / flats < (band + 1) * band_width
-  }
 }
 
 pub proof fn points_are_in_order(readings: [Reading], bands: Int) {
@@ -82,10 +73,7 @@ proof fn is_from_a_reading(readings: [Reading], bands: Int, point: Point) {
   if points(readings, band).has(point) {
     is_from_a_reading(readings, band, point)
   } else {
-    prove band_point(readings, band) == point
-    prove flats_below(readings, band, 255 * grain_per_level + 1) == flat_count(readings, band)
     has_its_rank(readings, band, flat_count(readings, band) / 4, 255 * grain_per_level)
-    was_read(readings, band, point.grain)
     mean_is_in_band(readings, band)
   }
 }
@@ -103,7 +91,6 @@ proof fn are_from_flat_patches(layer: Layer, x: Int, y: Int) {
     are_from_flat_patches(layer, x - 1, y)
     if is_trusted(layer.photo, x - 1, y) and layer.grain(x - 1, y) > 0 {
       prove is_flat(layer.photo, x - 1, y)
-      prove layer.has_flat_patch(layer.brightness(x - 1, y) / band_width, layer.grain(x - 1, y))
     }
   } else if y > 0 {
     are_from_flat_patches(layer, patches_along(layer.photo.width), y - 1)

@@ -55,7 +55,6 @@ proof fn adds_columns(sums: [u16], layer: Layer, kind: Int, x: Int, y: Int, coun
   claim spaced_total(sums, x * patch_side * channels + layer.channel, channels, count)
     == layer.columns_total(kind, x * patch_side, y * patch_side, count)
 
-  cases channels == 1
   if count > 0 { adds_columns(sums, layer, kind, x, y, count - 1) }
 }
 

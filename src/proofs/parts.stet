@@ -25,12 +25,10 @@ pub proof fn cleans_as_the_whole(
       == cleaned(photo, tolerances, top * part.width * part.channels + i)
   } by {
     (x, y) = (i / photo.channels % photo.width, top + i / photo.channels / photo.width)
-    prove top <= y < bottom
     (here, there) =
       (Pixel { photo: part, tolerances, x, y: y - first }, Pixel { photo, tolerances, x, y })
     has_the_same_surroundings(here, there, first, top, bottom)
     totals_agree(here, there, search_side, i % photo.channels)
-    prove here.cleaned(i % photo.channels) == there.cleaned(i % photo.channels)
     prove cleaned_from(part, tolerances, top - first, i) == cleaned_from(photo, tolerances, top, i)
     counts_from_a_row(photo, tolerances, top, i)
   }
@@ -60,7 +58,6 @@ proof fn has_the_same_surroundings(a: Pixel, b: Pixel, first: Int, top: Int, bot
   prove every dx in -reach..=reach {
     every dy in -reach..=reach { agree_at(a, b, dx, dy) }
   } by {
-    prove reflected(a.y + dy, a.photo.height) + first == reflected(b.y + dy, b.photo.height)
     prove every channel in 0..a.photo.channels {
       a.level_of(dx, dy, channel) == b.level_of(dx, dy, channel)
     } by {
@@ -89,8 +86,6 @@ pub proof fn stores_the_same(
     0 <= y < part.height,
     0 <= channel < part.channels
   claim stored(part, x, y, channel) == stored(photo, x, first + y, channel)
-
-  prove 0 <= (y * part.width + x) * part.channels + channel < part.samples.size
 }
 
 proof fn rows_agree(a: Pixel, b: Pixel, dx: Int, dy: Int, row: Int) {
@@ -126,8 +121,6 @@ proof fn weights_agree(a: Pixel, b: Pixel, dx: Int, dy: Int) {
   rows_agree(a, b, dx, dy, -1)
   rows_agree(a, b, dx, dy, 0)
   rows_agree(a, b, dx, dy, 1)
-  prove a.distance_to(dx, dy) == b.distance_to(dx, dy)
-  prove a.limit() == b.limit()
 }
 
 proof fn columns_agree(a: Pixel, b: Pixel, dx: Int, rows: Int, channel: Int) {

@@ -194,7 +194,6 @@ proof fn adds_a_quarter(plane: Plane, crop: Crop, kind: Int, k: Int, part: Int) 
     == crop.layer.columns_total(kind, left, top, 4 * part) + quarter(plane, kind, 4 * k + part)
 
   is_four_columns(plane, crop, kind, 4 * (4 * k + part), patch_side)
-  unfold crop.layer.columns_total(kind, left, top, 4 * part + 4) 4
 }
 
 proof fn is_a_total(plane: Plane, crop: Crop, kind: Int, k: Int) {
@@ -269,7 +268,6 @@ pub proof fn is_a_row_of_the_whole(
   claim is_row(patches, photo, first + y)
 
   prove every x, patch in patches { patch.is_at(photo, x, first + y, photo.channels) } by {
-    prove patch.is_at(part, x, y, photo.channels)
     prove every channel in 0..photo.channels {
       (a, b) = (Layer { photo: part, channel }, Layer { photo, channel })
       a.grain(x, y) == b.grain(x, first + y)
@@ -297,10 +295,6 @@ proof fn patches_agree(a: Layer, b: Layer, first: Int, x: Int, y: Int) {
   prove every kind in 0..of_levels + 1 { a.total(kind, x, y) == b.total(kind, x, first + y) } by {
     totals_agree(a, b, first, kind, x * patch_side, y, patch_side)
   }
-
-  prove every kinds in 0..pairs.size + 1 {
-    a.pairs_total(x, y, kinds) == b.pairs_total(x, first + y, kinds)
-  }
 }
 
 proof fn totals_agree(a: Layer, b: Layer, first: Int, kind: Int, left: Int, y: Int, columns: Int) {
@@ -325,19 +319,10 @@ proof fn columns_agree(a: Layer, b: Layer, first: Int, kind: Int, x: Int, y: Int
     columns_agree(a, b, first, kind, x, y, rows - 1)
     v = y * patch_side + rows - 1
     levels_agree(a, b, first, x, v)
-    if 0 <= kind < pairs.size {
-      ((x1, y1), (x2, y2)) = pairs[kind]
-      levels_agree(a, b, first, x + x1, v + y1)
-      levels_agree(a, b, first, x + x2, v + y2)
-    }
-
-    prove a.term(kind, x, v) == b.term(kind, x, first * patch_side + v)
   }
 }
 
 proof fn levels_agree(a: Layer, b: Layer, first: Int, x: Int, y: Int) {
   require is_layer_of_part(a, b, first), 0 <= x < a.photo.width, 0 <= y < a.photo.height
   claim a.level(x, y) == b.level(x, first * patch_side + y)
-
-  model.stores_the_same(a.photo, b.photo, first * patch_side, x, y, a.channel)
 }

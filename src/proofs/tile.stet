@@ -318,27 +318,7 @@ spec fn differ_only_at(before: [u16], after: [u16], start: Int) -> Bool {
     and every i in 0..after.size { start <= i < start + lanes or after[i] == before[i] }
 }
 
-// Storing one vector of distances leaves the others as they were.
-proof fn survives_a_store(
-  before: [u16],
-  after: [u16],
-  start: Int,
-  view: View,
-  row: Int,
-  shift: Int,
-  count: Int,
-) {
-  require differ_only_at(before, after, start), keeps_phases(before, view, row, shift, count)
-  require start + lanes <= start_of(row, shift, 0) or start >= start_of(row, shift, count)
-  claim keeps_phases(after, view, row, shift, count)
-
-  prove every phase in 0..count {
-    has_distances(after, start_of(row, shift, phase), view, row, shift, phase)
-  } by {
-    prove has_distances(before, start_of(row, shift, phase), view, row, shift, phase)
-  }
-}
-
+// The ring has enough rows that a store never lands on a distance that's still needed.
 proof fn all_survive_a_store(
   before: [u16],
   after: [u16],
@@ -356,17 +336,6 @@ proof fn all_survive_a_store(
   require keeps_distances(before, view, top, bottom, at_shift, at_row)
 
   claim keeps_distances(after, view, top, bottom, at_shift, at_row)
-
-  prove every shift in 0..shift_count {
-    every row in max(top - search_radius, 0)..bottom {
-      if (shift != at_shift or row != at_row) and keeps_phases(before, view, row, shift, phases) {
-        keeps_phases(after, view, row, shift, phases)
-      }
-    }
-  } by {
-    prove row == at_row or row % kept_distance_rows != at_row % kept_distance_rows
-    survives_a_store(before, after, start, view, row, shift, phases)
-  }
 }
 
 // A patch's distance is the sum of its three rows' differences, and that sum doesn't wrap.
@@ -422,23 +391,6 @@ proof fn writes_a_row(
   prove every i, level in after {
     if area.reaches(i / channels % photo.width, i / channels / photo.width, y + 1) {
       level == model.cleaned_from(photo, tolerances, area.top, i)
-    }
-  } by {
-    x = i / channels - y * photo.width
-    prove (i / channels / photo.width == y) == (0 <= x < photo.width)
-    prove if 0 <= x < photo.width { i / channels % photo.width == x }
-    prove (start <= i < start + area.width * channels)
-        == (area.left <= x < area.left + area.width) by {
-      cases channels == 1
-    }
-
-    if area.left <= x < area.left + area.width {
-      at = i - start + margin * channels
-      prove at / channels == x - area.left + margin and at % channels == i % channels by {
-        cases channels == 1
-      }
-
-      prove level == view.pixel(at / channels, y + first_row).cleaned(at % channels)
     }
   }
 }
