@@ -30,29 +30,46 @@ Texture that's as random as grain, such as sand or a dense tangle of hair, can b
 if nothing flat has the same brightness. That shows as a jump in the table.
 
 ## What's proved
-- In the plain filter (src/plain.stet), every result lies between the darkest and the brightest
-  values in its search area.
-- There, a patch that differs by more than the noise limit gets no weight, one within half of it
-  gets nearly full weight, and a closer patch never gets less. Adding up a patch's differences and
-  its limit is only tested.
-- The fast filter's formula for a weight equals the plain one, given an exact scale. Every scale is
+src/model.stet says what each cleaned level should be, and src/grain_model.stet says what the grain
+should be measured as. Neither is ever run. The fast code and the plain code are each proved to give
+those answers, for every picture. The numbers here are those of the rules in NOTES.md.
+
+1. A patch that differs by more than the noise limit gets no weight, so a result lies between the
+   levels of the neighbors that are within the limit. One within half of the limit gets nearly full
+   weight, and a closer patch never gets less. The limit is 175% of the grain at the levels of the
+   patch's own samples, times the strength, rounded down and capped at the largest difference.
+2. Every result lies between the darkest and the brightest values in its search area.
+3. The fast filter gives exactly the plain filter's bytes, in strips of any height. So no vector sum
+   that reaches a result wraps, and its divisions in floats give the exact whole numbers.
+4. Each grain that's found for a band of brightness is that of a patch in that band, in a square of
+   four flat patches. A patch is flat if its pixels differ about equally in all eight of the ways
+   that are compared. Other brightnesses get a grain between those of the nearest that were found.
+   The fast measure gives exactly the plain one's answer.
+5. Each level of the removed picture shows the difference between the photo's sample and the cleaned
+   one at that same place. No change is hidden, and one of under 32 levels is shown exactly.
+6. The command only writes to a path once the system has said that it isn't the photo, and has no
+   other way to change a file. Nothing is saved until a header has been accepted, and one only is if
+   its samples fill the rest of the file exactly. No file can make the decoder panic.
+
+## Where the proofs stop
+- A photo in a file is read a few rows at a time. It's proved to be measured and filtered as the
+  whole photo would be, provided that the file doesn't change meanwhile. Noticing a change is only
   tested.
-- Drawing the removed picture hides no change, and shows one of under 32 levels exactly. That each
-  strip is drawn from the right rows is only tested.
-- No file can make the decoder (src/netpbm.stet) panic, and a header is only accepted if its samples
-  fill the rest of the file exactly.
-- Nothing is saved until the check for overwriting the photo has passed. That check is only tested.
+- Each strip of such a photo is proved from where it's read to where each piece of it is written,
+  apart from `Source.clean`, which passes it through the library's `parallel.run_ahead`. A proof
+  can't follow that. That the strips arrive in order and that none is lost is checked on every run.
+  That they arrive unchanged, with the right tolerances and the right two files, is only tested.
+- Rule 6 believes what the system says before the saves begin. It can't know that a pipe is fed from
+  a file that you named as a result, or that another program has since moved the photo there.
+  Refusing a photo that's named like an unfinished save is only tested.
+- The proofs are about the source, and assume the standard library's claims. The processor's own
+  vector code is tested, by comparing the built program with the plain versions from black to white,
+  at the largest sums and at strengths from 0 to 65,535 (test/same_bytes.stet).
 
 ## What's only tested
-- The command runs the fast filter (src/strips.stet and src/tile.stet), which works in strips with
-  SIMD. That it gives the plain filter's bytes, and so keeps the first two rules above, is tested on
-  generated pictures, at the seams, at the largest sums and through the built program.
-- It also measures grain the fast way (src/survey.stet). That's tested against the plain way
-  (src/flat.stet and src/noise.stet) in the same kinds of test.
-- A photo in a file is read and saved a strip at a time (src/streaming.stet). That's tested to give
-  the plain versions' files, and to notice a photo that changes meanwhile.
-- Finding flat patches, measuring grain, and how good the result is. The tests use made-up scenes
-  with known grain, and no photos from a camera.
-- Which files are accepted, and that each result is saved whole or not at all.
+- That real hair and fabric fail the test for flatness, and how good the result is. The tests use
+  made-up scenes with known grain, and no photos from a camera.
+- Reading the command line, which files are accepted, the results' headers and the printed table.
+- That each result is saved under its own name, whole or not at all.
 
-Indexes and sums that aren't proved are checked at run time, apart from the sums in the vector loops.
+Indexes and sums that aren't proved are checked at run time.

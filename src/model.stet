@@ -227,7 +227,7 @@ pub proof fn stays_in_range(pixel: Pixel, channel: Int, low: Int, high: Int) {
   stays_among_look_alikes(pixel, channel, low, high)
 }
 
-// With no grain, or a strength of 0, nothing is tolerated and so nothing changes.
+// If nothing is tolerated, nothing changes.
 pub proof fn no_tolerance_changes_nothing(pixel: Pixel, channel: Int) {
   require 0 <= channel < pixel.photo.channels
   require every row in pixel.tolerances {

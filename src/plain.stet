@@ -1,5 +1,5 @@
 // The filter in its plain form, which says what every byte of the result is. It works on the whole
-// picture, a pixel at a time. The command runs strips.stet instead, which is tested against this.
+// picture, a pixel at a time. The command runs strips.stet instead, which gives the same bytes.
 import ./matching {
   Limit, Tolerances, max_weight, patch_radius, search_radius, search_side, tolerance_per_level,
 }
