@@ -62,6 +62,8 @@ those answers, for every picture. The numbers here are those of the rules in NOT
 - Rule 6 believes what the system says before the saves begin. It can't know that a pipe is fed from
   a file that you named as a result, or that another program has since moved the photo there.
   Refusing a photo that's named like an unfinished save is only tested.
+- The models share the code's constants, such as the search area's size and the pairs that are
+  compared. That those are the right ones is only tested.
 - The proofs are about the source, and assume the standard library's claims. The processor's own
   vector code is tested, by comparing the built program with the plain versions from black to white,
   at the largest sums and at strengths from 0 to 65,535 (test/same_bytes.stet).
@@ -70,6 +72,6 @@ those answers, for every picture. The numbers here are those of the rules in NOT
 - That real hair and fabric fail the test for flatness, and how good the result is. The tests use
   made-up scenes with known grain, and no photos from a camera.
 - Reading the command line, which files are accepted, the results' headers and the printed table.
-- That each result is saved under its own name, whole or not at all.
+- That each result's bytes reach the disk under its own name, whole or not at all.
 
 Indexes and sums that aren't proved are checked at run time.
