@@ -156,3 +156,17 @@ test "the grain goes, and hair and fabric stay" with scenarios {
     expect error_in(cleaned, truth, 36, 96) < error_in(photo, truth, 36, 96) / 2.0
   })
 }
+
+test "a plaid isn't taken for grain, even if nothing flat has its brightness" with scenarios {
+  truth = painted(96, 40, 1, (x, y, _) => {
+    if x < 40 { 40 } else { 100 + 20 * Int(x % 6 < 3) + 20 * Int(y % 6 < 3) }
+  })
+
+  photo = with_grain(truth, 3, (_, _) => 4.0)
+  with_tool(() => {
+    write_file("photo", concat([netpbm.header(photo), photo.samples]))
+    result = run_command("photo out removed")
+    expect error_in(read_picture("out"), truth, 40, 96) < error_in(photo, truth, 40, 96) * 0.6
+    expect result.stdout.lines().size == 2 and result.stdout.contains("32-47")
+  })
+}
