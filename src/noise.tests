@@ -1,4 +1,4 @@
-import ./scenes { Texture, painted, with_grain }
+import ./scenes { Cloth, Texture, painted, with_grain }
 
 fn is_near(measured: Grain, levels: F64) -> Bool {
   (F64(measured) / 256.0 / levels - 1.0).abs() < 0.12
@@ -20,6 +20,21 @@ test "a picture that's mostly hair or fabric is measured on the little that's fl
   texture = each(Texture.all)
   clean = painted(180, 52, 1, (x, y, _) => if x < 36 { 100 } else { texture.level(x, y) })
   expect is_near(measure(with_grain(clean, 2, (_, _) => 6.0))[0].grain_at(100), 6.0)
+}
+
+test "cloth isn't taken for grain, whatever its pitch and angle" {
+  cloth = each(Cloth.all)
+  var mistaken = List<(F64, Int)>()
+  for half_pixels in 5..=24 {
+    pitch = F64(half_pixels) / 2.0
+    for degrees in 0..180 by 5 {
+      clean = painted(40, 40, 1, (x, y, _) => cloth.level(pitch, degrees, x, y))
+      curve = measure(with_grain(clean, degrees, (_, _) => 4.0))[0]
+      if not curve.points.is_empty() { mistaken.push((pitch, degrees)) }
+    }
+  }
+
+  expect (mistaken.size, mistaken.first()) == (0, none)
 }
 
 test "a wide black border doesn't hide the grain in the shadows" {

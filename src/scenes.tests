@@ -1,4 +1,5 @@
 // Pictures for the other tests.
+import math { tau }
 import random
 import ./matching { Tolerances }
 import ./picture { Channels, Picture, Side }
@@ -45,6 +46,23 @@ pub fn Texture.level(self, x: Int, y: Int) -> Int {
   }
 
   if is_light { 120 } else { 80 }
+}
+
+// Cloth with threads that run one way, that cross, or that go over and under each other.
+pub type Cloth = ribbed | plaid | basket
+
+// The threads are `pitch` pixels apart, and each is 30 levels deep, around a level of 120.
+pub fn Cloth.level(self, pitch: F64, degrees: Int, x: Int, y: Int) -> Int {
+  angle = F64(degrees).to_radians()
+  warp = (tau * (F64(x) * angle.cos() + F64(y) * angle.sin()) / pitch).sin()
+  weft = (tau * (F64(y) * angle.cos() - F64(x) * angle.sin()) / pitch).sin()
+  depth = match self {
+    :ribbed => warp
+    :plaid => warp + weft
+    :basket => 2.0 * warp * weft
+  }
+
+  (120.0 + 15.0 * depth).round().to_int_clamped(0, 255)
 }
 
 // Tolerates the same difference, in levels, at every brightness.
