@@ -1,4 +1,4 @@
-import ./scenes { Cloth, Texture, painted, with_grain }
+import ./scenes { Cloth, Texture, fine_hair, painted, with_grain }
 
 fn is_near(measured: Grain, levels: F64) -> Bool {
   (F64(measured) / 256.0 / levels - 1.0).abs() < 0.12
@@ -35,6 +35,15 @@ test "cloth isn't taken for grain, whatever its pitch and angle" {
   }
 
   expect (mistaken.size, mistaken.first()) == (0, none)
+}
+
+test "fine hair isn't taken for grain, whatever its angle" {
+  mistaken = List.filled_by(180, degrees => degrees).filter(degrees => {
+    hair = with_grain(fine_hair(72, degrees), degrees, (_, _) => 4.0)
+    not measure(hair)[0].points.is_empty()
+  })
+
+  expect mistaken == []
 }
 
 test "a wide black border doesn't hide the grain in the shadows" {

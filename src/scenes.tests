@@ -65,5 +65,18 @@ pub fn Cloth.level(self, pitch: F64, degrees: Int, x: Int, y: Int) -> Int {
   (120.0 + 15.0 * depth).round().to_int_clamped(0, 255)
 }
 
+// Straight hair whose strands are a pixel wide, and each have a level of their own.
+pub fn fine_hair(side: Side, degrees: Int) -> Picture {
+  var rng = random.new(degrees)
+  strands = List.filled_by(4 * side, _ => F64(rng.between(95, 145)))
+  angle = F64(degrees).to_radians()
+  painted(side, side, 1, (x, y, _) => {
+    across = F64(2 * side) + F64(x) * angle.cos() + F64(y) * angle.sin()
+    strand = across.to_int() else panic("it's within the strands")
+    share = across - F64(strand)
+    (strands[strand] * (1.0 - share) + strands[strand + 1] * share).round().to_int_clamped(0, 255)
+  })
+}
+
 // Tolerates the same difference, in levels, at every brightness.
 pub fn even_tolerances(levels: u8) -> Tolerances { [[u16(levels) * 8; 256]; 3] }
