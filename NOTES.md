@@ -21,7 +21,7 @@
 - A patch's noise limit is 175% of what grain alone would make it differ by, at the brightness of
   its own samples. A strength of 0 changes nothing.
 - Grain is measured on squares of 16 by 16, for each channel and each band of 16 levels. A square
-  only counts as flat within a block of four flat ones, so a photo has to be at least 36 by 36.
+  only counts as flat within a block of four flat ones, so a photo has to be at least 38 by 38.
 - A band is measured if at least three of its squares, and a tenth of them, are flat. Other
   brightnesses take their grain from the nearest bands that were measured.
 - An area that's all one level, such as a black border or a blown highlight, isn't measured.

@@ -42,7 +42,7 @@ those answers, for every picture. The numbers here are those of the rules in NOT
 3. The fast filter gives exactly the plain filter's bytes, in strips of any height. So no vector sum
    that reaches a result wraps, and its divisions in floats give the exact whole numbers.
 4. Each grain that's found for a band of brightness is that of a patch in that band, in a square of
-   four flat patches. A patch is flat if its pixels differ about equally in all eight of the ways
+   four flat patches. A patch is flat if its pixels differ about equally in all ten of the ways
    that are compared. Other brightnesses get a grain between those of the nearest that were found.
    The fast measure gives exactly the plain one's answer.
 5. Each level of the removed picture shows the difference between the photo's sample and the cleaned

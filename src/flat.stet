@@ -23,20 +23,24 @@ pub type Grain = Int where 0 <= it <= 255 * grain_per_level
 pub data Reading { channel: Size, brightness: u8, grain: Grain, is_flat: Bool }
 
 // The pairs of pixels that are compared, as (x, y) from each pixel of a patch. None are within
-// two pixels of each other, since a camera's processing smears grain that far.
+// two pixels of each other, since a camera's processing smears grain that far. They're spread over
+// lengths and directions so that some pair runs along any hair, or nearly repeats with any weave.
+// noise.tests tries that.
 pub const pairs = [
-  ((0, 0), (3, 0)),
+  ((0, 0), (6, 0)),
   ((0, 0), (0, 3)),
   ((0, 0), (3, 1)),
-  ((1, 0), (0, 3)),
+  ((3, 0), (0, 1)),
   ((0, 0), (2, 2)),
   ((2, 0), (0, 2)),
-  ((0, 0), (4, 4)),
-  ((4, 0), (0, 4)),
+  ((0, 0), (5, 3)),
+  ((5, 0), (0, 3)),
+  ((0, 0), (2, 5)),
+  ((2, 0), (0, 5)),
 ]
 
 // How far the pairs reach past a patch's right and bottom edges.
-pub const reach = 4
+pub const reach = 6
 
 // How much more one kind of pair may differ than another. Fine grain seldom comes to 25%, but
 // smeared grain often does.

@@ -7,13 +7,13 @@ fn flat_readings(picture: Picture) -> List<Reading> {
 test "a reading, worked by hand" {
   // One sample is 64 above the rest. It's in 2 pairs of each kind, so the 256 pairs of a kind
   // differ by half a level on average.
-  picture = painted(36, 36, 1, (x, y, _) => if x == 8 and y == 8 { 164 } else { 100 })
+  picture = painted(38, 38, 1, (x, y, _) => if x == 8 and y == 8 { 164 } else { 100 })
   expect readings(picture) == [Reading { channel: 0, brightness: 100, grain: 128, is_flat: true }]
 }
 
 test "pure grain is flat, whatever its strength" {
   grain = each(2.0, 8.0, 30.0)
-  found = flat_readings(with_grain(painted(68, 68, 1, (_, _, _) => 128), 1, (_, _) => grain))
+  found = flat_readings(with_grain(painted(70, 70, 1, (_, _, _) => 128), 1, (_, _) => grain))
   expect found.size == 16
   for reading in found {
     expect (F64(reading.grain) / 256.0 / grain - 1.0).abs() < 0.15
@@ -22,14 +22,14 @@ test "pure grain is flat, whatever its strength" {
 
 test "hair and fabric aren't flat" {
   texture = each(Texture.all)
-  clean = painted(68, 68, 1, (x, y, _) => texture.level(x, y))
+  clean = painted(70, 70, 1, (x, y, _) => texture.level(x, y))
   expect flat_readings(with_grain(clean, 2, (_, _) => 8.0)) == []
 }
 
 test "flat patches only count in a square of four" {
   // Three patches of the square are flat, and the fourth has a weave in its middle.
   (left, top) = each((4, 4), (20, 4), (4, 20), (20, 20))
-  clean = painted(36, 36, 1, (x, y, _) => {
+  clean = painted(38, 38, 1, (x, y, _) => {
     if left <= x < left + 12 and top <= y < top + 12 { Texture.weave.level(x, y) } else { 100 }
   })
 
@@ -37,14 +37,14 @@ test "flat patches only count in a square of four" {
 }
 
 test "an edge or a steep slope isn't flat" {
-  edge = painted(36, 36, 1, (x, _, _) => if x < 9 or x >= 25 { 60 } else { 140 })
-  slope = painted(36, 36, 1, (_, y, _) => 60 + 4 * y)
+  edge = painted(38, 38, 1, (x, _, _) => if x < 9 or x >= 25 { 60 } else { 140 })
+  slope = painted(38, 38, 1, (_, y, _) => 60 + 4 * y)
   expect flat_readings(with_grain(each(edge, slope), 3, (_, _) => 8.0)) == []
 }
 
 test "detail in one channel rules out the whole patch" {
   detailed = each(0..3)
-  clean = painted(36, 36, 3, (x, y, channel) => {
+  clean = painted(38, 38, 3, (x, y, channel) => {
     if channel == detailed { Texture.weave.level(x, y) } else { 100 }
   })
 
@@ -52,13 +52,13 @@ test "detail in one channel rules out the whole patch" {
 }
 
 test "a channel with no grain gives no reading" {
-  clean = painted(36, 36, 3, (_, _, channel) => if channel == 1 { 255 } else { 100 })
+  clean = painted(38, 38, 3, (_, _, channel) => if channel == 1 { 255 } else { 100 })
   found = flat_readings(with_grain(clean, 5, (_, channel) => if channel == 1 { 0.0 } else { 8.0 }))
   expect found.map(reading => reading.channel) == [0, 2, 0, 2, 0, 2, 0, 2]
 }
 
 test "a picture that's too small for four patches gives no reading" {
-  (width, height) = each((1, 1), (19, 40), (40, 19), (35, 40), (40, 35), (1, 40))
+  (width, height) = each((1, 1), (21, 40), (40, 21), (37, 40), (40, 37), (1, 40))
   expect flat_readings(with_grain(painted(width, height, 3, (_, _, _) => 100), 6, (_, _) => 8.0))
     == []
 }

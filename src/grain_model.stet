@@ -18,7 +18,7 @@ pub spec fn Layer.level(self, x: Int, y: Int) -> Int {
   model.stored(@photo, x, y, @channel)
 }
 
-// A patch has nine kinds of total: how much each kind of pair differs, and last its levels.
+// A patch has a total of how much each kind of pair differs, and last one of its levels.
 pub const of_levels = pairs.size
 
 // What one pixel adds to a total.

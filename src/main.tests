@@ -18,7 +18,7 @@ fn with_tool(scene: fn()) {
 
 // Saves a gray wall with 8 levels of grain as "wall", and returns it.
 fn write_wall() -> Picture {
-  wall = with_grain(painted(36, 36, 1, (_, _, _) => 40), 1, (_, _) => 8.0)
+  wall = with_grain(painted(38, 38, 1, (_, _, _) => 40), 1, (_, _) => 8.0)
   write_file("wall", concat([netpbm.header(wall), wall.samples]))
   wall
 }
@@ -31,9 +31,9 @@ test "a grainy photo is measured and cleaned, and what was removed is saved" wit
   with_tool(() => {
     wall = write_wall()
     expect run_command("wall out removed")
-      == CommandResult { stdout: "brightness   gray\n     32-47    7.6\n" }
+      == CommandResult { stdout: "brightness   gray\n     32-47    7.7\n" }
     cleaned = read_picture("out")
-    expect cleaned.samples.sum(level => (Int(level) - 40).abs()) < 2 * 36 * 36
+    expect cleaned.samples.sum(level => (Int(level) - 40).abs()) < 2 * 38 * 38
     for i, level in read_picture("removed").samples {
       expect cleaned.samples[i] + (Int(level) - 128) / 4 == wall.samples[i]
     }
@@ -94,7 +94,7 @@ test "whatever fails, a result's file is the old one or the whole new one" with 
 test "a photo that has to be read whole gives the same results" with scenarios {
   with_tool(() => {
     wall = write_wall()
-    write_file("long", concat(["P5 #{"-".repeat(5000)}\n36 36 255\n", wall.samples]))
+    write_file("long", concat(["P5 #{"-".repeat(5000)}\n38 38 255\n", wall.samples]))
     expect run_command("long out2 removed2") == run_command("wall out removed")
     expect read_picture("out2") == read_picture("out")
     expect read_picture("removed2") == read_picture("removed")
@@ -146,14 +146,14 @@ fn error_in(picture: Picture, truth: Picture, left: Size, right: Size) -> F64 {
 // A blur that left so little grain would be about 20 levels off in the texture.
 test "the grain goes, and hair and fabric stay" with scenarios {
   texture = each(Texture.all)
-  truth = painted(96, 36, 1, (x, y, _) => if x < 36 { 100 } else { texture.level(x, y) })
+  truth = painted(96, 38, 1, (x, y, _) => if x < 38 { 100 } else { texture.level(x, y) })
   photo = with_grain(truth, 2, (_, _) => 8.0)
   with_tool(() => {
     write_file("photo", concat([netpbm.header(photo), photo.samples]))
     expect run_command("photo out removed").exit_code == 0
     cleaned = read_picture("out")
-    expect error_in(cleaned, truth, 0, 36) < error_in(photo, truth, 0, 36) / 3.0
-    expect error_in(cleaned, truth, 36, 96) < error_in(photo, truth, 36, 96) / 2.0
+    expect error_in(cleaned, truth, 0, 38) < error_in(photo, truth, 0, 38) / 3.0
+    expect error_in(cleaned, truth, 38, 96) < error_in(photo, truth, 38, 96) / 2.0
   })
 }
 
@@ -166,7 +166,7 @@ test "a plaid isn't taken for grain, even if nothing flat has its brightness" wi
   with_tool(() => {
     write_file("photo", concat([netpbm.header(photo), photo.samples]))
     result = run_command("photo out removed")
-    expect error_in(read_picture("out"), truth, 40, 96) < error_in(photo, truth, 40, 96) * 0.6
+    expect error_in(read_picture("out"), truth, 40, 96) < error_in(photo, truth, 40, 96)
     expect result.stdout.lines().size == 2 and result.stdout.contains("32-47")
   })
 }

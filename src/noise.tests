@@ -6,7 +6,7 @@ fn is_near(measured: Grain, levels: F64) -> Bool {
 
 test "shadows and highlights each get their own grain, in each channel" {
   true_grain = [[3.0, 9.0], [6.0, 12.0], [10.0, 4.0]]
-  clean = painted(84, 52, 3, (x, _, _) => if x < 42 { 40 } else { 200 })
+  clean = painted(86, 54, 3, (x, _, _) => if x < 42 { 40 } else { 200 })
   curves = measure(with_grain(clean, 1, (level, channel) => true_grain[channel][level / 128]))
   for channel, curve in curves {
     expect is_near(curve.grain_at(40), true_grain[channel][0])
@@ -18,7 +18,7 @@ test "shadows and highlights each get their own grain, in each channel" {
 
 test "a picture that's mostly hair or fabric is measured on the little that's flat" {
   texture = each(Texture.all)
-  clean = painted(180, 52, 1, (x, y, _) => if x < 36 { 100 } else { texture.level(x, y) })
+  clean = painted(182, 54, 1, (x, y, _) => if x < 38 { 100 } else { texture.level(x, y) })
   expect is_near(measure(with_grain(clean, 2, (_, _) => 6.0))[0].grain_at(100), 6.0)
 }
 
@@ -47,7 +47,7 @@ test "fine hair isn't taken for grain, whatever its angle" {
 }
 
 test "a wide black border doesn't hide the grain in the shadows" {
-  clean = painted(52, 132, 1, (_, y, _) => if y < 96 { 0 } else { 12 })
+  clean = painted(54, 134, 1, (_, y, _) => if y < 96 { 0 } else { 12 })
   grainy = with_grain(clean, 3, (level, _) => if level == 0 { 0.0 } else { 4.0 })
   expect is_near(measure(grainy)[0].grain_at(12), 4.0)
 }
@@ -69,8 +69,8 @@ test "a band is left out if under a tenth of its patches are flat" {
 
 test "grain that's smeared over its neighbors is measured too" {
   // This blur keeps 6/16 of the grain.
-  fine = with_grain(painted(102, 102, 3, (_, _, _) => 104), 4, (_, _) => 16.0)
-  smeared = painted(100, 100, 3, (x, y, channel) => {
+  fine = with_grain(painted(104, 104, 3, (_, _, _) => 104), 4, (_, _) => 16.0)
+  smeared = painted(102, 102, 3, (x, y, channel) => {
     var total = 8
     for dy, down in [1, 2, 1] {
       for dx, across in [1, 2, 1] {

@@ -64,9 +64,9 @@ test "a piece may end inside the header, a pixel, a row or a strip" {
 }
 
 test "the grain is the plain measure's, however the rows of patches fall into reads" {
-  (photo, source) = open_photo(52, each(1, 19, 20, 35, 36, 52, 68, 85, 116), each(1, 3), 1)
+  (photo, source) = open_photo(54, each(1, 21, 22, 37, 38, 54, 70, 87, 118), each(1, 3), 1)
   expect source.measure() == noise.measure(photo)
-  expect source.measure()[0].points.is_empty() == (photo.height < 36)
+  expect source.measure()[0].points.is_empty() == (photo.height < 38)
 }
 
 test "a photo that's rewritten or cut after it was opened gives no result" {

@@ -30,8 +30,8 @@ test "small pictures give the plain curves" (
 }
 
 test "every reading is the plain one, on both sides of a group's edge" {
-  width = each(group_width + 3, group_width + 4, plane_width - 1, plane_width, 2 * group_width + 20)
-  picture = patchwork(width, 52, each(1, 3), width)
+  width = each(group_width + 5, group_width + 6, plane_width - 1, plane_width, 2 * group_width + 22)
+  picture = patchwork(width, 54, each(1, 3), width)
   rows = List.filled_by(3, i => patch_row(picture, i))
   marks = in_flat_areas(rows)
   var found = List<flat.Reading>()
@@ -53,9 +53,9 @@ test "every reading is the plain one, on both sides of a group's edge" {
 
 test "the largest sums fit" {
   var rng = random.new(1)
-  white = painted(36, 36, 3, (_, _, _) => 255 - rng.below(2))
-  harsh = painted(36, 36, 3, (_, _, _) => 255 * rng.below(2))
-  checkered = painted(36, 36, 3, (x, y, _) => (x + y) % 2 * 255)
+  white = painted(38, 38, 3, (_, _, _) => 255 - rng.below(2))
+  harsh = painted(38, 38, 3, (_, _, _) => 255 * rng.below(2))
+  checkered = painted(38, 38, 3, (x, y, _) => (x + y) % 2 * 255)
   picture = each(white, harsh, checkered)
   expect measure(picture) == noise.measure(picture)
 }

@@ -14,11 +14,11 @@ import /src/strips
 
 // The ramp is a little over a tile wide and a strip high, and has more than one group of patches.
 table Scene | width: Side | height: Side {
-  ramp      | 277         | 53
-  black     | 40          | 36
-  white     | 40          | 36
-  harsh     | 68          | 52
-  extremes  | 88          | 36
+  ramp      | 279         | 55
+  black     | 40          | 38
+  white     | 40          | 38
+  harsh     | 70          | 54
+  extremes  | 88          | 38
   large     | 523         | 401
 }
 
