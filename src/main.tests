@@ -3,7 +3,7 @@ import server/scenarios {
   CommandResult, check_all_or_nothing, main_host, read_file, read_file_bytes, run_command,
   write_file,
 }
-import ./scenes { Texture, painted, with_grain }
+import ./scenes { Cloth, Texture, painted, with_grain }
 
 const tiny_photo = "P5\n2 1\n255\nab"
 
@@ -168,5 +168,24 @@ test "a plaid isn't taken for grain, even if nothing flat has its brightness" wi
     result = run_command("photo out removed")
     expect error_in(read_picture("out"), truth, 40, 96) < error_in(photo, truth, 40, 96)
     expect result.stdout.lines().size == 2 and result.stdout.contains("32-47")
+  })
+}
+
+test "lights in a black sky aren't taken for the grain of the shadows" with scenarios {
+  // The sky is above a wall, with a dark coat beside it.
+  truth = painted(150, 86, 1, (x, y, _) => {
+    if y < 44 {
+      return if 8 <= x % 48 < 11 and 8 <= y < 11 { 250 } else { 0 }
+    }
+
+    if x < 54 { 120 } else { Cloth.plaid.level(4.5, 20, x, y) / 2 - 36 }
+  })
+
+  photo = with_grain(truth, 4, (level, _) => if level is 0 | 250 { 0.0 } else { 2.0 })
+  with_tool(() => {
+    write_file("photo", concat([netpbm.header(photo), photo.samples]))
+    result = run_command("photo out removed")
+    expect error_in(read_picture("out"), truth, 54, 150) < error_in(photo, truth, 54, 150) * 1.1
+    expect result.stdout.lines().size == 2 and result.stdout.contains("112-127")
   })
 }
