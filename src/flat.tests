@@ -57,6 +57,24 @@ test "a channel with no grain gives no reading" {
   expect found.map(reading => reading.channel) == [0, 2, 0, 2, 0, 2, 0, 2]
 }
 
+type Place = Int where 0 <= it < 54
+type Small = Int where 1 <= it <= 4
+
+test "a small detail on a plain background is never measured, even if other channels have grain" (
+  corner: (Place, Place),
+  size: (Small, Small),
+  background: u8,
+  detail: u8,
+  are_grainy: [Bool; 3],
+) {
+  clean = painted(54, 54, 3, (x, y, _) => {
+    if 0 <= x - corner.0 < size.0 and 0 <= y - corner.1 < size.1 { detail } else { background }
+  })
+
+  photo = with_grain(clean, 8, (_, channel) => if are_grainy[channel] { 8.0 } else { 0.0 })
+  expect flat_readings(photo).filter(reading => not are_grainy[reading.channel]) == []
+}
+
 test "a picture that's too small for four patches gives no reading" {
   (width, height) = each((1, 1), (21, 40), (40, 21), (37, 40), (40, 37), (1, 40))
   expect flat_readings(with_grain(painted(width, height, 3, (_, _, _) => 100), 6, (_, _) => 8.0))
