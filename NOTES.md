@@ -24,7 +24,8 @@
   only counts as flat within a block of four flat ones, so a photo has to be at least 38 by 38.
 - A band is measured if at least three of its squares, and a tenth of them, are flat. Other
   brightnesses take their grain from the nearest bands that were measured.
-- An area that's all one level, such as a black border or a blown highlight, isn't measured.
+- An area that's all one level, such as a black border or a blown highlight, isn't measured. Nor is
+  a star or a speck in it, since a block's four squares have to have grain in the same channels.
 - If no grain is found, the command says so, saves the photo's pixels unchanged and exits with 0.
 - A file with anything after its last pixel is refused. Comments in a header aren't kept.
 - Existing results are replaced, the cleaned picture first. If the second save fails, the first stays.

@@ -85,8 +85,25 @@ pub fn patches_along(side: Size) -> Size { max(side - reach, 0) / patch_side }
 // four patches seldom does.
 fn is_in_flat_area(rows: [List<Patch>], x: Int, y: Int) -> Bool {
   [(-1, -1), (1, -1), (-1, 1), (1, 1)].any(((dx, dy)) => {
-    is_flat_at(rows, x + dx, y) and is_flat_at(rows, x, y + dy) and is_flat_at(rows, x + dx, y + dy)
+    vouches(rows, x + dx, y, x, y)
+      and vouches(rows, x, y + dy, x, y)
+      and vouches(rows, x + dx, y + dy, x, y)
   })
+}
+
+// Whether patch (u, v) is flat, and has grain in the same channels as (x, y). A star passes as flat
+// too, and only the lack of grain in the sky around it shows that it's detail.
+fn vouches(rows: [List<Patch>], u: Int, v: Int, x: Int, y: Int) -> Bool {
+  is_flat_at(rows, u, v)
+    and [0, 1, 2].all(
+      channel => has_grain_at(rows, u, v, channel) == has_grain_at(rows, x, y, channel)
+    )
+}
+
+fn has_grain_at(rows: [List<Patch>], x: Int, y: Int, channel: Int) -> Bool {
+  rows.get(y) is some(row)
+    and row.get(x) is some(patch)
+    and patch.any(reading => reading.channel == channel)
 }
 
 fn is_flat_at(rows: [List<Patch>], x: Int, y: Int) -> Bool {

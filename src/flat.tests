@@ -6,9 +6,9 @@ fn flat_readings(picture: Picture) -> List<Reading> {
 
 test "a reading, worked by hand" {
   // One sample is 64 above the rest. It's in 2 pairs of each kind, so the 256 pairs of a kind
-  // differ by half a level on average.
+  // differ by half a level on average. The patches around it have no grain, so it isn't flat.
   picture = painted(38, 38, 1, (x, y, _) => if x == 8 and y == 8 { 164 } else { 100 })
-  expect readings(picture) == [Reading { channel: 0, brightness: 100, grain: 128, is_flat: true }]
+  expect readings(picture) == [Reading { channel: 0, brightness: 100, grain: 128, is_flat: false }]
 }
 
 test "pure grain is flat, whatever its strength" {

@@ -104,12 +104,24 @@ pub spec fn is_flat(photo: Picture, x: Int, y: Int) -> Bool {
     and is_flat_in(photo, x, y, photo.channels)
 }
 
-// Whether the square of four patches that ends with this one is flat.
+// Whether two patches have grain in the same channels.
+pub spec fn match_in_grain(photo: Picture, x: Int, y: Int, u: Int, v: Int) -> Bool {
+  every channel in 0..photo.channels {
+    layer = Layer { photo, channel }
+    (layer.grain(x, y) == 0) == (layer.grain(u, v) == 0)
+  }
+}
+
+// Whether the square of four patches that ends with this one is flat, with grain in all of it or in
+// none, for each channel.
 pub spec fn ends_flat_square(photo: Picture, x: Int, y: Int) -> Bool {
   is_flat(photo, x - 1, y - 1)
     and is_flat(photo, x, y - 1)
     and is_flat(photo, x - 1, y)
     and is_flat(photo, x, y)
+    and match_in_grain(photo, x, y, x - 1, y - 1)
+    and match_in_grain(photo, x, y, x, y - 1)
+    and match_in_grain(photo, x, y, x - 1, y)
 }
 
 pub spec fn is_trusted(photo: Picture, x: Int, y: Int) -> Bool {

@@ -18,9 +18,13 @@ pub type Patch { grains: [ShortGrain; 3], brightnesses: [u8; 3], is_flat: Bool }
 spec fn Patch.is_at(self, photo: Picture, x: Int, y: Int, channels: Int) -> Bool {
   opaque
 
-  @is_flat == is_flat_in(photo, x, y, channels) and every channel in 0..min(channels, 3) {
+  @is_flat == is_flat_in(photo, x, y, channels) and every channel in 0..3 {
     layer = Layer { photo, channel }
-    @grains[channel] == layer.grain(x, y) and @brightnesses[channel] == layer.brightness(x, y)
+    if channel < channels {
+      @grains[channel] == layer.grain(x, y) and @brightnesses[channel] == layer.brightness(x, y)
+    } else {
+      @grains[channel] == 0
+    }
   }
 }
 
@@ -345,7 +349,7 @@ pub fn fit(rows: [List<Patch>], channels: Channels) -> List<Curve> {
   List.filled_by(channels, channel => fit_channel(rows, are_trusted, channel))
 }
 
-// Marks the patches that belong to a square of four flat ones.
+// Marks the patches that belong to a square of four flat ones with grain in the same channels.
 fn in_flat_areas(rows: [List<Patch>]) -> List<List<Bool>> {
   proved require is_grid(rows)
   claim has_a_mark_each(result, rows)
@@ -367,7 +371,11 @@ fn in_flat_areas(rows: [List<Patch>]) -> List<List<Bool>> {
         if are_rows(rows, photo) { has_marks(marks, photo, x, y) }
       }
 
-      is_flat = above[x - 1].is_flat & above[x].is_flat & below[x - 1].is_flat & below[x].is_flat
+      last = below[x]
+      is_flat = last.is_flat
+        & above[x - 1].vouches_for(last)
+        & above[x].vouches_for(last)
+        & below[x - 1].vouches_for(last)
       prove every photo: Picture {
         if are_rows(rows, photo) { is_flat == grain_model.ends_flat_square(photo, x, y) }
       }
@@ -380,6 +388,13 @@ fn in_flat_areas(rows: [List<Patch>]) -> List<List<Bool>> {
   }
 
   marks
+}
+
+inline fn Patch.vouches_for(self, other: Patch) -> Bool {
+  @is_flat
+    & ((@grains[0] == 0) == (other.grains[0] == 0))
+    & ((@grains[1] == 0) == (other.grains[1] == 0))
+    & ((@grains[2] == 0) == (other.grains[2] == 0))
 }
 
 fn fit_channel(rows: [List<Patch>], are_trusted: [List<Bool>], channel: Size) -> Curve {

@@ -91,15 +91,48 @@ proof fn is_flat_as_the_model(rows: [List<Patch>], photo: Picture, x: Int, y: In
   are_all_even(photo, x, y, photo.channels)
 }
 
+proof fn has_a_reading(photo: Picture, x: Int, y: Int, channels: Int, channel: Int) {
+  require 0 <= channels <= 3
+  claim (any each in patch_readings(photo, x, y, channels, none) { each.channel == channel })
+    == (0 <= channel < channels and Layer { photo, channel }.grain(x, y) != 0)
+
+  if channels > 0 { has_a_reading(photo, x, y, channels - 1, channel) }
+}
+
+proof fn vouches_as_the_model(rows: [List<Patch>], photo: Picture, u: Int, v: Int, x: Int, y: Int) {
+  require are_rows(rows, photo), grain_model.is_flat(photo, x, y)
+  claim vouches(rows, u, v, x, y)
+    == (grain_model.is_flat(photo, u, v) and grain_model.match_in_grain(photo, x, y, u, v))
+
+  is_flat_as_the_model(rows, photo, u, v)
+  if grain_model.is_flat(photo, u, v) {
+    prove every channel in 0..3 {
+      layer = Layer { photo, channel }
+      has_grain_at(rows, x, y, channel) == (channel < photo.channels and layer.grain(x, y) != 0)
+        and has_grain_at(rows, u, v, channel)
+          == (channel < photo.channels and layer.grain(u, v) != 0)
+    } by {
+      has_a_reading(photo, x, y, photo.channels, channel)
+      has_a_reading(photo, u, v, photo.channels, channel)
+    }
+  }
+}
+
 proof fn trusts_as_the_model(rows: [List<Patch>], photo: Picture, x: Size, y: Size) {
   require are_rows(rows, photo)
   claim (is_flat_at(rows, x, y) and is_in_flat_area(rows, x, y))
     == grain_model.is_trusted(photo, x, y)
 
-  prove every u in x - 1..x + 2 {
-    every v in y - 1..y + 2 { is_flat_at(rows, u, v) == grain_model.is_flat(photo, u, v) }
-  } by {
-    is_flat_as_the_model(rows, photo, u, v)
+  is_flat_as_the_model(rows, photo, x, y)
+  if grain_model.is_flat(photo, x, y) {
+    prove every u in x - 1..x + 2 {
+      every v in y - 1..y + 2 {
+        vouches(rows, u, v, x, y)
+          == (grain_model.is_flat(photo, u, v) and grain_model.match_in_grain(photo, x, y, u, v))
+      }
+    } by {
+      vouches_as_the_model(rows, photo, u, v, x, y)
+    }
   }
 }
 
