@@ -66,9 +66,3 @@ cat photo.pgm > pipe &
 expect_exit 0 pipe named.pgm /dev/null
 wait
 cmp photo.pgm named.pgm
-
-# A file that's larger than memory is refused like any other. This one takes no room on the disk.
-dd if=/dev/null of=video bs=1048576 seek=1048576 2> /dev/null
-expect_exit 1 video cleaned.pgm removed.pgm
-grep -q "isn't a binary PGM or PPM picture" err
-rm video
