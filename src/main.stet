@@ -152,6 +152,37 @@ fn clean_streaming(options: Options) -> List<Curve>? {
   curves
 }
 
+// Reads the header first, so that a wrong file is refused however large it is.
+fn read_whole(path: Path) -> List<u8> {
+  var reader = io.reader(path)
+  whole_size = peek_whole_size(edit reader)
+  if reader.size() is some(file_size) {
+    _ = netpbm.read_layout(reader.buffered(), file_size)
+
+    // Unlike the reader, this starts over if the file changes.
+    return io.read(path)
+  }
+
+  reader.read_all(whole_size) catch io.Error { reason: :too_large, .. } {
+    fail netpbm.Problem.trailing_bytes
+  }
+}
+
+// Fills the reader's buffer with the header, and returns the size that it gives for the file.
+fn peek_whole_size(edit reader: io.Reader) -> Size {
+  var wanted = netpbm.header_room
+  loop {
+    has_ended = reader.fill(wanted) < wanted
+    (_, whole_size) = netpbm.read_header(reader.buffered()) catch problem {
+      if has_ended or problem is not :cut_header { fail problem }
+      wanted *= 2
+      continue
+    }
+
+    return whole_size
+  }
+}
+
 fn clean_whole(options: Options) -> List<Curve> {
   claim if succeeds {
     any netpbm.decode returned photo {
@@ -170,7 +201,7 @@ fn clean_whole(options: Options) -> List<Curve> {
     }
   }
 
-  photo = netpbm.decode(io.read(options.photo.path()))
+  photo = netpbm.decode(read_whole(options.photo.path()))
   curves = survey.measure(photo)
   cleaned = strips.denoise(photo, matching.tolerances(curves, options.strength))
   save(options.cleaned, cleaned)

@@ -10,6 +10,7 @@ import ./picture { Channels, Picture, Side }
 pub table Problem | message: LogLine {
   wrong_format    | "it isn't a binary PGM or PPM picture"
   bad_header      | "its header is damaged"
+  cut_header      | "it ends inside its header"
   no_pixels       | "it has no pixels"
   wrong_depth     | "its samples don't run from 0 to 255"
   truncated       | "it ends before its last pixel"
@@ -29,11 +30,28 @@ pub fn decode(file: [u8]) -> Picture fails Problem {
 // What a file's header says, and where its samples begin.
 pub data Layout { width: Side, height: Side, channels: Channels, header_size: Size }
 
+// A header usually ends within this many bytes. Only very long comments take it further.
+pub const header_room = 4096
+
 // Reads the header from the start of a file, and checks it against the size of the whole file.
 pub fn read_layout(start: [u8], file_size: Size) -> Layout fails Problem {
   claim if succeeds {
     result.header_size > 0
       and result.header_size + result.width * result.height * result.channels == file_size
+  }
+
+  (layout, whole_size) = read_header(start)
+  if file_size < whole_size { fail :truncated }
+  if file_size > whole_size { fail :trailing_bytes }
+  layout
+}
+
+// Also returns the size that the whole file should have. If the header goes on past `start`, this
+// fails with `cut_header`.
+pub fn read_header(start: [u8]) -> (Layout, Size) fails Problem {
+  claim if succeeds {
+    Layout { width, height, channels, header_size } = result.0
+    header_size > 0 and header_size + width * height * channels == result.1
   }
 
   channels: Channels = match start {
@@ -52,9 +70,8 @@ pub fn read_layout(start: [u8], file_size: Size) -> Layout fails Problem {
   header_size = start.size - after_header.size + 1
   pixels = width.checked_mul(height) else fail :truncated
   size = pixels.checked_mul(channels) else fail :truncated
-  if file_size - header_size < size { fail :truncated }
-  if file_size - header_size > size { fail :trailing_bytes }
-  Layout { width, height, channels, header_size }
+  whole_size = size.checked_add(header_size) else fail :truncated
+  (Layout { width, height, channels, header_size }, Size.of(whole_size) else fail :truncated)
 }
 
 // Returns what goes before the picture's samples in its file.
@@ -74,9 +91,10 @@ fn read_number(bytes: [u8]) -> (Size, [u8]) fails Problem {
   }
 
   start = separator_size(bytes)
+  end = bytes.skip(start, digits)
+  if end == bytes.size { fail :cut_header }
   if start == 0 { fail :bad_header }
 
-  end = bytes.skip(start, digits)
   number = bytes[start..end].parse_digits(10) else fail :bad_header
   (Size.of(number) else fail :bad_header, bytes[end..])
 }

@@ -16,10 +16,10 @@ test "samples that look like white space or a comment are kept" {
 
 test "a bad file is refused with its reason" {
   expect decode(each("", "P", "P3 1 1 255 1 2 3", "GIF89a")) fails :wrong_format
-  expect decode("P5") fails :bad_header
+  expect decode("P5") fails :cut_header
   expect decode("P51 1 255 a") fails :bad_header
   expect decode("P5 -1 1 255 a") fails :bad_header
-  expect decode("P5 1 1 255") fails :bad_header
+  expect decode("P5 1 1 255") fails :cut_header
   expect decode("P5 1 1 255ab") fails :bad_header
   expect decode("P5 99999999999999999999 1 255 a") fails :bad_header
   expect decode("P5 0 1 255 ") fails :no_pixels
@@ -36,7 +36,13 @@ test "the start of a file gives its layout, if the header ends there" {
     == Layout { width: 4, height: 2, channels: 3, header_size: 11 }
   expect read_layout("P6 4 2 255\na", 34) fails :truncated
   expect read_layout("P6 4 2 255\na", 36) fails :trailing_bytes
-  expect read_layout("P6 4 2 255", 35) fails :bad_header
+  expect read_layout("P6 4 2 255", 35) fails :cut_header
+}
+
+test "a good header that's cut anywhere after its format asks for more" {
+  whole = "P6 # by 9 cameras\n40 2#\n255\n"
+  expect read_header(whole.bytes[..each(2..whole.size)]) fails :cut_header
+  expect read_header(whole).1 == whole.size + 240
 }
 
 type SmallSide = Int where 1 <= it <= 12

@@ -8,7 +8,7 @@ import ./flat { patch_side, reach }
 import ./grain_model { patches_along }
 import ./matching { Tolerances }
 import ./model
-import ./netpbm { Layout }
+import ./netpbm { Layout, header_room }
 import ./noise { Curve }
 import ./picture { Picture }
 import ./removed
@@ -20,9 +20,6 @@ import ./tile { margin }
 pub type Source { file: io.File, stat: io.Stat, layout: Layout }
   // Its samples fit in a file.
   claim @layout.width * @layout.height <= 1 << 56
-
-// Only a header with very long comments doesn't end within this many bytes.
-const header_room = 4096
 
 // Returns none for what has to be read whole: a pipe, or a file whose start isn't a good header.
 pub fn open(path: Path) -> Source? {
