@@ -46,6 +46,11 @@ expect_exit 2 recovered.pgm c2 removed.pgm
 expect_exit 2 /dev/stdin c2 removed.pgm < "$draft"
 cmp photo.pgm "$draft"
 
+# A result with that name would be removed too.
+rm "$draft"
+cat photo.pgm | expect_exit 2 /dev/stdin "$draft" c2
+test ! -e "$draft"
+
 # A link to a result that isn't there yet is that result.
 ln -s new.pgm dangling.pgm
 expect_exit 2 photo.pgm new.pgm dangling.pgm
