@@ -43,7 +43,7 @@ fn save(file: cli.File, picture: Picture) {
   })
 }
 
-// The library's can't save to /dev/null. Under any other name, that's left to `clean_whole`.
+// The library's can't save to /dev/null.
 fn save_by_writer<E>(file: cli.File, fill: fn(edit Writer) fails E | io.Error) {
   if file.text() == "/dev/null" {
     file_changes.write_from(io.open_to_write(file.path(), create: false, durable: false), 0, fill)
@@ -87,23 +87,34 @@ fn refuse_overlap(options: Options) {
   }
 }
 
-// A save removes the drafts that a killed run left beside it, so the photo mustn't be one.
-fn refuse_draft(photo: cli.File) {
-  // A pipe has no name to lose, and a missing photo is reported when it's read.
-  path = io.real_path(photo.path()) catch io.Error { reason: :missing, .. } { return }
-  if path.cut_last('/').1 is some(name) and file_trees.is_unfinished(name) {
-    fail cli.invalid("degrain", "the photo is named like an unfinished save, so rename it first")
+// A save removes the drafts that a killed run left beside it, so no picture may be named like one.
+fn refuse_draft(file: cli.File) {
+  // A pipe or a result that isn't saved yet only has the name that it was given.
+  path = io.real_path(file.path()) catch io.Error { reason: :missing, .. } { Text(file.text()) }
+  (before, after) = path.cut_last('/')
+  if file_trees.is_unfinished(after else before) {
+    fail cli.invalid("degrain", "a picture can't be named like an unfinished save")
   }
 }
 
-fn run(options: Options) {
-  claim before save(_, _) {
-    refuse_overlap returned _ and refuse_draft(options.photo) returned _
-  }
+// Refuses names with which a save would destroy the photo or the other result.
+fn check_names(options: Options) {
+  refuse_overlap(options)
+  refuse_draft(options.photo)
+  refuse_draft(options.cleaned)
+  refuse_draft(options.removed)
+}
 
-  claim before save_by_writer(_, _) {
-    refuse_overlap returned _ and refuse_draft(options.photo) returned _
-  }
+spec fn were_checked(options: Options) -> Bool {
+  refuse_overlap returned _
+    and refuse_draft(options.photo) returned _
+    and refuse_draft(options.cleaned) returned _
+    and refuse_draft(options.removed) returned _
+}
+
+fn run(options: Options) {
+  claim before save(_, _) { were_checked(options) }
+  claim before save_by_writer(_, _) { were_checked(options) }
 
   // Rule 6: each path that's written was found not to be the photo, and no check said otherwise.
   claim before io.save_with(path, _, _) { may_replace(options, path) }
@@ -114,8 +125,7 @@ fn run(options: Options) {
   claim before save(_, _) { netpbm.decode returned _ }
   claim before save_by_writer(_, _) { netpbm.read_layout returned _ }
 
-  refuse_overlap(options)
-  refuse_draft(options.photo)
+  check_names(options)
   curves = clean_streaming(options) else clean_whole(options)
   io.write_stdout(noise.report(curves))
 }
@@ -142,7 +152,7 @@ fn clean_streaming(options: Options) -> List<Curve>? {
       })
 
       is_cleaned_saved = true
-      refuse_overlap(options)  // See `clean_whole` for why.
+      check_names(options)  // See `clean_whole` for why.
     })
   } catch io.Error(failure) {
     if is_cleaned_saved { fail failure }
@@ -206,9 +216,9 @@ fn clean_whole(options: Options) -> List<Curve> {
   cleaned = strips.denoise(photo, matching.tolerances(curves, options.strength))
   save(options.cleaned, cleaned)
 
-  // Some names only turn out to be one file once it exists: a link that led nowhere, or another
+  // Some names only show what they lead to once it exists: a link that led nowhere, or another
   // spelling on a disk that ignores case.
-  refuse_overlap(options)
+  check_names(options)
   save(options.removed, removed.between(photo, cleaned))
   curves
 }
