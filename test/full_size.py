@@ -57,7 +57,7 @@ with open("photo.ppm", "wb") as file:
 
 start = time.monotonic()
 command = [os.environ["PROGRAM"], "photo.ppm", "cleaned.ppm", "removed.ppm"]
-subprocess.run(command, check=True, timeout=60)
+subprocess.run(command, check=True, timeout=300)  # A development build takes about a minute.
 print(f"24 megapixels took {time.monotonic() - start:.2f} s")
 
 assert error(read_rows("cleaned.ppm")) < error(photo) / 4, "too much grain is left"
