@@ -59,6 +59,7 @@ pub fn readings(picture: Picture) -> List<Reading> {
   rows = parallel.filled_by(patches_along(picture.height), i => patch_row(picture, i))
   var found = List<Reading>()
   for y, row in rows {
+    // `found` has the readings of the rows above.
     invariant are_found(found, picture, 0, y)
 
     for x, patch in row {

@@ -60,7 +60,6 @@ fn denoise_tiles<channels>(photo: Picture, tolerances: Tolerances, top: Size, ed
   claim model.are_cleaned(strip, photo, tolerances, top)
 
   height = strip.size / (photo.width * channels)
-  prove every i in 0..strip.size { 0 <= i / channels / photo.width < height }
   var tile = Tile.new<channels>(tolerances)
   for left in 0..photo.width by max_width {
     // The pixels to the left of this tile are finished.

@@ -244,6 +244,7 @@ inline fn sum_columns(plane: Plane, left: Size) -> [Sums; pairs.size + 1] {
   }
 
   for x in 0..reach + 1 {
+    // Each pair has the levels of its ends that are less than x to the right.
     invariant every kind in 0..pairs.size {
       has_quarters(found[kind], plane, kind, left, patch_side, x)
     }
@@ -277,7 +278,6 @@ inline fn subtract_smaller(edit sums: Sums, plane: Plane, kind: Size, left: Size
   ((x1, y1), (x2, y2)) = pairs[kind]
   smaller = bytes(k => min(plane[y + y1][left + x1 + k], plane[y + y2][left + x2 + k]))
   prove every k in 0..vector_width { smaller[k] == smaller_at(plane, kind, left + k, y) }
-  prove every k, sum in sums { sum == -2 * smaller_above(plane, kind, left + 4 * k, y) }
   add_products(edit sums, smaller, [u8.wrap(-2); vector_width])
   prove every k, sum in sums { sum == -2 * smaller_above(plane, kind, left + 4 * k, y + 1) }
 }
@@ -366,7 +366,6 @@ fn in_flat_areas(rows: [List<Patch>]) -> List<List<Bool>> {
 
     (above, below) = (rows[y - 1], rows[y])
     for x in 1..below.size {
-      invariant has_a_mark_each(marks, rows)
       invariant every photo: Picture {
         if are_rows(rows, photo) { has_marks(marks, photo, x, y) }
       }

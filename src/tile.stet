@@ -288,8 +288,8 @@ simd fn Tile.load<channels>(edit self, row: Size, view: ProofOnly<View>) {
 
   @tolerances[row % kept_rows] = lines.sum_across(tolerances)
   proof adds_tolerances_across(tolerances, view, row)
-  prove keeps_tolerances(@tolerances, view, row + 1)
   for wide in 0..wide_phases {
+    // The other rows are left alone.
     invariant every slot in 0..kept_rows {
       slot == row % kept_rows or identical(@colors[slot], (old @colors)[slot])
     }

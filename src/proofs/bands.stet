@@ -89,9 +89,6 @@ proof fn are_from_flat_patches(layer: Layer, x: Int, y: Int) {
 
   if x > 0 {
     are_from_flat_patches(layer, x - 1, y)
-    if is_trusted(layer.photo, x - 1, y) and layer.grain(x - 1, y) > 0 {
-      prove is_flat(layer.photo, x - 1, y)
-    }
   } else if y > 0 {
     are_from_flat_patches(layer, patches_along(layer.photo.width), y - 1)
   }

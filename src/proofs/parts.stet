@@ -29,7 +29,6 @@ pub proof fn cleans_as_the_whole(
       (Pixel { photo: part, tolerances, x, y: y - first }, Pixel { photo, tolerances, x, y })
     has_the_same_surroundings(here, there, first, top, bottom)
     totals_agree(here, there, search_side, i % photo.channels)
-    prove cleaned_from(part, tolerances, top - first, i) == cleaned_from(photo, tolerances, top, i)
     counts_from_a_row(photo, tolerances, top, i)
   }
 }
