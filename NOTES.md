@@ -5,6 +5,12 @@
   sample, and refuses the rest. Are JPEG, PNG or 16-bit pictures wanted too?
 - SPEC.md doesn't give the noise limit or the sizes of a patch and a search area. Those below were
   chosen on made-up scenes. Do they suit the owner's real photos?
+- A large area that's clipped almost to black shows little grain, and that's taken for all of levels
+  0 to 15, so shadows there stay grainy. The same goes for white. Should such areas be left out? The
+  darkest detail would then be smoothed harder, and a photo that's all that dark not cleaned at all.
+- `cat photo | degrain /dev/stdin photo removed` replaces the photo, against rule 6, since the
+  command can't see what feeds a pipe. Should a piped photo be refused when a result exists already?
+  Running the same command twice would then need an option.
 
 ## Rules that must always hold
 1. A patch that differs from mine by more than the noise limit contributes nothing to my pixel.
@@ -27,7 +33,11 @@
 - An area that's all one level, such as a black border or a blown highlight, isn't measured. Nor is
   a star or a speck in it, since a block's four squares have to have grain in the same channels.
 - If no grain is found, the command says so, saves the photo's pixels unchanged and exits with 0.
-- A file with anything after its last pixel is refused. Comments in a header aren't kept.
+- A file with anything after its last pixel is refused. Comments in a header aren't kept, and
+  one that directly follows its last number is refused.
+- A wrong file is refused from its header and size, and a pipe once it goes on past its last pixel.
+- A result is a file, or `/dev/null` by that name. A pipe or another device is refused with exit
+  code 1, and so is a photo that's given as `<(command)`.
 - Existing results are replaced, the cleaned picture first. If the second save fails, the first stays.
 - The two results can't be the same file.
 - Both results are written to hidden files beside them while the photo is filtered. A run that's

@@ -27,7 +27,9 @@ It exits with 1 if a file can't be read or saved, and with 2 for a wrong command
 pipe it has to be held whole, which takes about twice as long, and 145 MB.
 
 Texture that's as random as grain, such as sand or a dense tangle of hair, can be measured as grain
-if nothing flat has the same brightness. That shows as a jump in the table.
+if nothing flat has the same brightness. So can a weave that's little stronger than the grain, hair
+that's finer than a pixel, and, rarely, a stronger weave. That shows as a jump in the table. Grain
+that the camera has smeared over more than a few pixels looks like detail, and isn't found.
 
 ## What's proved
 src/model.stet says what each cleaned level should be, and src/grain_model.stet says what the grain
@@ -42,9 +44,9 @@ those answers, for every picture. The numbers here are those of the rules in NOT
 3. The fast filter gives exactly the plain filter's bytes, in strips of any height. So no vector sum
    that reaches a result wraps, and its divisions in floats give the exact whole numbers.
 4. Each grain that's found for a band of brightness is that of a patch in that band, in a square of
-   four flat patches. A patch is flat if its pixels differ about equally in all ten of the ways
-   that are compared. Other brightnesses get a grain between those of the nearest that were found.
-   The fast measure gives exactly the plain one's answer.
+   four flat patches that all have grain in that channel. A patch is flat if its pixels differ about
+   equally in all ten of the ways that are compared. Other brightnesses get a grain between those of
+   the nearest that were found. The fast measure gives exactly the plain one's answer.
 5. Each level of the removed picture shows the difference between the photo's sample and the cleaned
    one at that same place. No change is hidden, and one of under 32 levels is shown exactly.
 6. The command only writes to a path once the system has said that it isn't the photo, and has no
@@ -54,14 +56,14 @@ those answers, for every picture. The numbers here are those of the rules in NOT
 ## Where the proofs stop
 - A photo in a file is read a few rows at a time. It's proved to be measured and filtered as the
   whole photo would be, provided that the file doesn't change meanwhile. Noticing a change is only
-  tested.
+  tested, and one that keeps the file's size and time isn't noticed.
 - Each strip of such a photo is proved from where it's read to where each piece of it is written,
   apart from `Source.clean`, which passes it through the library's `parallel.run_ahead`. A proof
   can't follow that. That the strips arrive in order and that none is lost is checked on every run.
   That they arrive unchanged, with the right tolerances and the right two files, is only tested.
 - Rule 6 believes what the system says before the saves begin. It can't know that a pipe is fed from
   a file that you named as a result, or that another program has since moved the photo there.
-  Refusing a photo that's named like an unfinished save is only tested.
+  Refusing a photo or a result that's named like an unfinished save is only tested.
 - The models share the code's constants, such as the search area's size and the pairs that are
   compared. That those are the right ones is only tested.
 - The proofs are about the source, and assume the standard library's claims. The processor's own
@@ -69,9 +71,10 @@ those answers, for every picture. The numbers here are those of the rules in NOT
   at the largest sums and at strengths from 0 to 65,535 (test/same_bytes.stet).
 
 ## What's only tested
-- That real hair and fabric fail the test for flatness, and how good the result is. The tests use
-  made-up scenes with known grain, and no photos from a camera.
+- That hair, fabric and small lights aren't taken for grain, and how good the result is. The tests
+  use made-up scenes with known grain, at many sizes and angles, and no photos from a camera.
 - Reading the command line, which files are accepted, the results' headers and the printed table.
+- Reading a photo whole, and refusing a wrong file without reading all of it.
 - That each result's bytes reach the disk under its own name, whole or not at all.
 
 Indexes and sums that aren't proved are checked at run time.
