@@ -42,7 +42,8 @@
 - The two results can't be the same file.
 - Both results are written to hidden files beside them while the photo is filtered. A run that's
   killed leaves those behind, and the next run that saves to the same names removes them.
-- So a photo or a result that's named like one of those hidden files is refused, with exit code 2.
+- So a photo or a result that's named like one of those hidden files is refused, with exit
+  code 2.
 - A photo is held whole, which takes more time and memory, if it comes from a pipe or has a header
   of over 4,096 bytes. If it changes during the run, or a write fails before the cleaned picture is
   saved, the run starts over once in that way.
