@@ -71,3 +71,28 @@ cat photo.pgm > pipe &
 expect_exit 0 pipe named.pgm /dev/null
 wait
 cmp photo.pgm named.pgm
+
+# A piped photo may be coming from either result, so only --replace lets one be replaced.
+wall=$(dirname "$0")/photos/wall.pgm
+wall_table=$(printf 'brightness   gray\n     64-79    6.9')
+mkdir wall
+cd wall
+cp "$wall" wall.pgm
+cat wall.pgm | expect_exit 2 /dev/stdin wall.pgm removed.pgm
+grep -q -e --replace err
+test ! -s out
+test "$(ls -A | tr '\n' ' ')" = "err out wall.pgm "
+
+expect_exit 0 wall.pgm cleaned.pgm removed.pgm
+test "$(cat out)" = "$wall_table"
+cat wall.pgm | expect_exit 0 /dev/stdin cleaned.pgm removed.pgm --replace
+test "$(cat out)" = "$wall_table"
+
+# It lifts no other refusal.
+expect_exit 2 wall.pgm cleaned.pgm wall.pgm --replace
+grep -q overwrite err
+test ! -s out
+expect_exit 2 /dev/stdin cleaned.pgm wall.pgm --replace < wall.pgm
+cat wall.pgm | expect_exit 2 /dev/stdin cleaned.pgm cleaned.pgm --replace
+cat wall.pgm | expect_exit 2 /dev/stdin "$draft" c2 --replace
+cmp "$wall" wall.pgm
