@@ -8,9 +8,6 @@
 - A large area that's clipped almost to black shows little grain, and that's taken for all of levels
   0 to 15, so shadows there stay grainy. The same goes for white. Should such areas be left out? The
   darkest detail would then be smoothed harder, and a photo that's all that dark not cleaned at all.
-- `cat photo | degrain /dev/stdin photo removed` replaces the photo, against rule 6, since the
-  command can't see what feeds a pipe. Should a piped photo be refused when a result exists already?
-  Running the same command twice would then need an option.
 
 ## Rules that must always hold
 1. A patch that differs from mine by more than the noise limit contributes nothing to my pixel.
@@ -18,7 +15,8 @@
 3. Working in strips gives exactly the same bytes as the plain whole-picture version.
 4. Grain is measured on flat patches, at each brightness, so my hair and fabric aren't taken for it.
 5. The picture of what was removed shows the difference between my photo and the result.
-6. My photo is never overwritten, and a damaged file is refused with a reason.
+6. My photo is never overwritten, and a damaged file is refused with a reason. Unless I say
+   `--replace`, a run on a piped photo never replaces a file that was there before it.
 
 ## Other rules
 - A search area is 11 by 11 pixels, and a patch is 3 by 3. The picture is mirrored at its edges.
@@ -38,8 +36,10 @@
 - A wrong file is refused from its header and size, and a pipe once it goes on past its last pixel.
 - A result is a file, or `/dev/null` by that name. A pipe or another device is refused with exit
   code 1, and so is a photo that's given as `<(command)`.
-- Existing results are replaced, the cleaned picture first. If the second save fails, the first stays.
-- The two results can't be the same file.
+- The cleaned picture is saved first. If the second save fails, the first stays.
+- A piped photo's results are looked for before the pipe is read, and again before the first save.
+  A link that leads nowhere doesn't count as a result that exists.
+- The two results can't be the same file, even `/dev/null`.
 - Both results are written to hidden files beside them while the photo is filtered. A run that's
   killed leaves those behind, and the next run that saves to the same names removes them.
 - So a photo or a result that's named like one of those hidden files is refused, with exit

@@ -11,6 +11,10 @@ nearby whose surroundings look alike.
 The pictures are binary PPM (color) or PGM (gray), with 8 bits a sample, so convert a JPEG or a PNG
 first. The photo may be `/dev/stdin`, and one result may be `/dev/null`.
 
+Results that exist already are replaced, unless the photo comes from a pipe, named or not. Nothing
+can tell which file feeds a pipe, so then the command writes nothing and exits with 2. `--replace`
+lifts that refusal and no other. With it, a piped photo's own file is your responsibility.
+
 removed.ppm is mid-gray where nothing changed, and shows each change four times as large. It should
 look like plain grain. If you can make out the subject in it, lower `--strength`, which is the noise
 limit as a percentage of the usual one.

@@ -20,6 +20,7 @@ data Options {
   cleaned: cli.File,    // where to save the result
   removed: cli.File,    // where to save a picture of what was removed
   strength: u16 = 100,  // scale the noise limit: less keeps faint detail, more is smoother
+  replace: Bool,        // replace results that exist, even if the photo comes from a pipe
 }
 
 Options is cli.Cli {
@@ -65,7 +66,9 @@ spec fn were_apart(a: Path, b: Path) -> Bool {
 }
 
 spec fn may_replace(options: Options, path: Path) -> Bool {
-  were_apart(options.photo.path(), path) and not is_same returned true
+  were_apart(options.photo.path(), path)
+    and not is_same returned true
+    and (options.replace or cannot_feed_photo(options, path))
 }
 
 fn refuse_overlap(options: Options) {
@@ -112,6 +115,31 @@ spec fn were_checked(options: Options) -> Bool {
     and refuse_draft(options.removed) returned _
 }
 
+fn is_pipe(file: cli.File) -> Bool { io.stat(file.path())?.kind == :pipe }
+
+fn is_taken(result_file: cli.File) -> Bool {
+  path = result_file.path()
+  io.stat(path) is not none and io.real_path(path) != "/dev/null"
+}
+
+// Nothing can tell what feeds a pipe, so any file that's there already may be the photo.
+fn refuse_old_results(options: Options) {
+  if options.replace or not is_pipe(options.photo) { return }
+  if is_taken(options.cleaned) or is_taken(options.removed) {
+    fail cli.invalid(
+      "degrain",
+      "a result exists already, and may be the piped photo: add --replace to overwrite it",
+    )
+  }
+}
+
+// The system has said that the photo isn't a pipe, or that there's nothing to lose at this path.
+spec fn cannot_feed_photo(options: Options, path: Path) -> Bool {
+  (any io.stat(asked) returned found { asked == options.photo.path() and found?.kind != :pipe })
+    or io.stat(path) returned none
+    or io.real_path(path) returned "/dev/null"
+}
+
 fn run(options: Options) {
   claim before save(_, _) { were_checked(options) }
   claim before save_by_writer(_, _) { were_checked(options) }
@@ -125,6 +153,7 @@ fn run(options: Options) {
   claim before save(_, _) { netpbm.decode returned _ }
   claim before save_by_writer(_, _) { netpbm.read_layout returned _ }
 
+  refuse_old_results(options)
   check_names(options)
   curves = clean_streaming(options) else clean_whole(options)
   io.write_stdout(noise.report(curves))
@@ -214,6 +243,9 @@ fn clean_whole(options: Options) -> List<Curve> {
   photo = netpbm.decode(read_whole(options.photo.path()))
   curves = survey.measure(photo)
   cleaned = strips.denoise(photo, matching.tolerances(curves, options.strength))
+
+  // What feeds a pipe may have saved the photo meanwhile, as `tee` does.
+  refuse_old_results(options)
   save(options.cleaned, cleaned)
 
   // Some names only show what they lead to once it exists: a link that led nowhere, or another

@@ -42,12 +42,14 @@ def files(folder):
 def fault(folder, route, cleaned, removed, option):
     fill(folder)
     expected = files(folder)
+    results = {cleaned, removed}
     if route in NOT_PIPED:
-        refused, reason = THE_PHOTO, b"would overwrite the photo"
+        is_refused, reason = not results.isdisjoint(THE_PHOTO), b"would overwrite the photo"
+    elif option:
+        is_refused, reason = results == set(THE_PHOTO), b"would overwrite the other"
     else:
-        refused, reason = [] if option else OLD, b"--replace"
+        is_refused, reason = not results.isdisjoint(OLD), b"--replace"
 
-    is_refused = cleaned in refused or removed in refused
     for name, data in [(cleaned, CLEANED), (removed, REMOVED)]:
         if not is_refused and name != "/dev/null":
             expected[(folder / name).resolve()] = data

@@ -96,3 +96,10 @@ expect_exit 2 /dev/stdin cleaned.pgm wall.pgm --replace < wall.pgm
 cat wall.pgm | expect_exit 2 /dev/stdin cleaned.pgm cleaned.pgm --replace
 cat wall.pgm | expect_exit 2 /dev/stdin "$draft" c2 --replace
 cmp "$wall" wall.pgm
+
+# Nor is a file replaced that the pipe's writer saves once the run has begun. The comment is more
+# than a pipe holds, so by the time of the copy the program is reading.
+{ printf 'P5 #%02000000d\n' 0 && cp wall.pgm late.pgm && tail -c +4 late.pgm; } |
+  expect_exit 2 /dev/stdin early.pgm late.pgm
+cmp wall.pgm late.pgm
+test ! -e early.pgm
