@@ -189,3 +189,42 @@ test "lights in a black sky aren't taken for the grain of the shadows" with scen
     expect result.stdout.lines().size == 2 and result.stdout.contains("112-127")
   })
 }
+
+const night_pgm: [u8] = embed "../test/photos/night.pgm"
+const sky_pgm: [u8] = embed "../test/photos/sky.pgm"
+
+fn negative(picture: Picture) -> Picture {
+  Picture { ..picture, samples: picture.samples.map(level => 255 - level) }
+}
+
+// The total difference between neighbors in one channel, in 32 by 32 pixels at the left edge.
+fn roughness(picture: Picture, channel: Size, top: Size) -> Int {
+  var total = 0
+  for y in top..top + 32 {
+    for x in 0..32 {
+      at = x * picture.channels + channel
+      total += (Int(picture.row(y)[at]) - picture.row(y)[at + picture.channels]).abs()
+    }
+  }
+
+  total
+}
+
+test "a sky that's clipped to black or white doesn't leave its band grainy" with scenarios {
+  night = netpbm.decode(night_pgm)
+  (photo, band) = each((night, "   0-15"), (negative(night), "240-255"))
+  with_tool(() => {
+    write_file("photo", concat([netpbm.header(photo), photo.samples]))
+    expect run_command("photo out removed")
+      == CommandResult { stdout: "brightness   gray\n   {band}    4.3\n" }
+    expect roughness(read_picture("out"), 0, 70) < roughness(photo, 0, 70) / 4
+  })
+}
+
+test "a photo that's all clipped sky is measured on that" with scenarios {
+  with_tool(() => {
+    write_file("sky", sky_pgm)
+    expect run_command("sky out removed")
+      == CommandResult { stdout: "brightness   gray\n      0-15    1.2\n" }
+  })
+}
