@@ -52,6 +52,29 @@ test "a wide black border doesn't hide the grain in the shadows" {
   expect is_near(measure(grainy)[0].grain_at(12), 4.0)
 }
 
+type SkyPatches = Int where 1 <= it <= 30
+type Overshoot = Int where 2 <= it <= 8
+
+test "a clipped sky of any size changes nothing about the grain below it, in any channel" (
+  sky_patches: SkyPatches,
+  overshoot: Overshoot,
+  are_white: [Bool; 3],
+  seed: u16,
+) {
+  // The sky is past the level at which the camera clips, and the wall is 10 short of it.
+  (clip, horizon) = (100, 16 * sky_patches)
+  sky = with_grain(painted(38, horizon, 3, (_, _, _) => clip - overshoot), seed, (_, _) => 4.0)
+  wall = with_grain(painted(38, 38, 3, (_, _, _) => clip + 10), 1, (_, _) => 4.0)
+  light = sky.samples + wall.samples
+  photo = painted(38, horizon + 38, 3, (x, y, channel) => {
+    level = max(Int(light[(y * 38 + x) * 3 + channel]) - clip, 0)
+    if are_white[channel] { 255 - level } else { level }
+  })
+
+  below = painted(38, 38, 3, (x, y, channel) => photo.row(horizon + y)[x * 3 + channel])
+  expect measure(photo) == measure(below)
+}
+
 test "a band takes its lower quartile, and needs three patches" {
   samples: List<(u8, Grain)> = [(16, 900), (31, 100), (20, 200), (21, 800), (32, 5), (47, 5)]
   readings =
