@@ -5,15 +5,14 @@
   sample, and refuses the rest. Are JPEG, PNG or 16-bit pictures wanted too?
 - SPEC.md doesn't give the noise limit or the sizes of a patch and a search area. Those below were
   chosen on made-up scenes. Do they suit the owner's real photos?
-- A large area that's clipped almost to black shows little grain, and that's taken for all of levels
-  0 to 15, so shadows there stay grainy. The same goes for white. Should such areas be left out? The
-  darkest detail would then be smoothed harder, and a photo that's all that dark not cleaned at all.
 
 ## Rules that must always hold
 1. A patch that differs from mine by more than the noise limit contributes nothing to my pixel.
 2. No pixel comes out darker than the darkest, or brighter than the brightest, in its search area.
 3. Working in strips gives exactly the same bytes as the plain whole-picture version.
 4. Grain is measured on flat patches, at each brightness, so my hair and fabric aren't taken for it.
+   Where a band can be measured without its clipped squares, its grain is that of a square that
+   isn't clipped.
 5. The picture of what was removed shows the difference between my photo and the result.
 6. My photo is never overwritten, and a damaged file is refused with a reason. Unless I say
    `--replace`, a run on a piped photo never replaces a file that was there before it.
@@ -28,6 +27,9 @@
   only counts as flat within a block of four flat ones, so a photo has to be at least 38 by 38.
 - A band is measured if at least three of its squares, and a tenth of them, are flat. Other
   brightnesses take their grain from the nearest bands that were measured.
+- A square is clipped in a channel if its brightness (its average level, rounded down) is less than
+  its grain, or the two add up to more than 254. A band is measured as if its clipped squares
+  weren't in it, or with them if it can't be measured so. They still help to make up a block.
 - An area that's all one level, such as a black border or a blown highlight, isn't measured. Nor is
   a star or a speck in it, since a block's four squares have to have grain in the same channels.
 - If no grain is found, the command says so, saves the photo's pixels unchanged and exits with 0.

@@ -22,6 +22,21 @@ pub type Grain = Int where 0 <= it <= 255 * grain_per_level
 // One channel of a patch. Unless the patch is flat, its `grain` has detail in it too.
 pub data Reading { channel: Size, brightness: u8, grain: Grain, is_flat: Bool }
 
+// Whether a patch is so near to black or white that some of its grain was cut off. Its brightness
+// was rounded down, so 254 treats both ends alike.
+pub inline fn is_clipped(brightness: u8, grain: Grain) -> Bool {
+  min(Int(brightness), 254 - Int(brightness)) * grain_per_level < grain
+}
+
+test is_clipped {
+  0, 1      => true
+  4, 1024   => false
+  4, 1025   => true
+  250, 1024 => false
+  250, 1025 => true
+  254, 1    => true
+}
+
 // The pairs of pixels that are compared, as (x, y) from each pixel of a patch. None are within
 // two pixels of each other, since a camera's processing smears grain that far. They're spread over
 // lengths and directions so that some pair runs along any hair, or nearly repeats with any weave.

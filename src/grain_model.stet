@@ -202,7 +202,7 @@ pub spec fn ranked(readings: [Reading], band: Int, rank: Int, at_most: Int) -> I
 }
 
 // A band with enough flat readings has one point, with their mean brightness and lower quartile.
-pub spec fn band_point(readings: [Reading], band: Int) -> Point? {
+pub spec fn point_among(readings: [Reading], band: Int) -> Point? {
   opaque
 
   flats = flat_count(readings, band)
@@ -214,6 +214,24 @@ pub spec fn band_point(readings: [Reading], band: Int) -> Point? {
     brightness: u8(min(brightness_sum(readings, band) / flats, 255)),
     grain: ranked(readings, band, flats / 4, 255 * grain_per_level),
   }
+}
+
+pub inline spec fn is_clipped(brightness: Int, grain: Int) -> Bool {
+  brightness * grain_per_level < grain
+    or brightness * grain_per_level + grain > 254 * grain_per_level
+}
+
+pub spec fn unclipped(readings: [Reading]) -> [Reading] {
+  claim result.size <= readings.size
+
+  readings.filter(each => not is_clipped(each.brightness, each.grain))
+}
+
+// A band is measured without its clipped readings if it can be, and otherwise with them.
+pub spec fn band_point(readings: [Reading], band: Int) -> Point? {
+  opaque
+
+  point_among(unclipped(readings), band) else point_among(readings, band)
 }
 
 pub spec fn points(readings: [Reading], bands: Int) -> [Point] {
@@ -236,6 +254,22 @@ pub proof fn is_measured_on_a_flat_patch(layer: Layer, point: Point) {
 
   is_from_a_reading(layer.readings(), band_count, point)
   are_from_flat_patches(layer, 0, patches_along(layer.photo.height))
+}
+
+// A band that can be measured without its clipped patches has a point, whose grain is that of a
+// flat patch that isn't clipped.
+pub proof fn is_measured_on_an_unclipped_patch(readings: [Reading], band: Int) {
+  require 0 <= band < band_count, point_among(unclipped(readings), band) is not none
+  claim any point in points(readings, band_count) {
+    point.brightness / band_width == band and any each in readings {
+      is_flat_in_band(each, band)
+        and each.grain == point.grain
+        and not is_clipped(each.brightness, each.grain)
+    }
+  }
+
+  is_among_them(unclipped(readings), band)
+  keeps_a_point(readings, band_count, band)
 }
 
 spec fn Layer.has_flat_patch(self, band: Int, grain: Int) -> Bool {

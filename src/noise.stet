@@ -29,26 +29,35 @@ pub fn measure(picture: Picture) -> List<Curve> {
 fn fit(readings: [Reading]) -> Curve {
   claim result.points == grain_model.points(readings, band_count)
 
+  unclipped = readings.filter(reading => not flat.is_clipped(reading.brightness, reading.grain))
+  prove unclipped == grain_model.unclipped(readings)
   var points = List<Point>()
   for band in 0..band_count {
     invariant points == grain_model.points(readings, band)
 
-    in_band = readings.filter(reading => reading.brightness / band_width == band)
-    var flats = in_band.filter(reading => reading.is_flat)
-    prove flats.size == grain_model.flat_count(readings, band)
-    if flats.size < min_patches or flats.size * 100 < in_band.size * min_flat_percent { continue }
-
-    // Faint detail that passed as flat can only add to a reading, so this takes the lower quartile.
-    flats.sort_by_int(reading => reading.grain)
-    brightness = u8(flats.sum(reading => Int(reading.brightness)) / flats.size)
-    prove flats.sum(reading => Int(reading.brightness))
-      == grain_model.brightness_sum(readings, band)
-    proof has_its_rank(readings, band, flats, flats.size / 4)
-    points.push(Point { brightness, grain: flats[flats.size / 4].grain })
+    // Clipped patches show too little grain, so they're a last resort.
+    found = point_among(unclipped, band) else point_among(readings, band)
+    if found is some(point) { points.push(point) }
   }
 
   // allow(slow-guard): it checks the order of at most 16 points.
   Curve { points }
+}
+
+fn point_among(readings: [Reading], band: Int) -> Point? {
+  claim result == grain_model.point_among(readings, band)
+
+  in_band = readings.filter(reading => reading.brightness / band_width == band)
+  var flats = in_band.filter(reading => reading.is_flat)
+  prove flats.size == grain_model.flat_count(readings, band)
+  if flats.size < min_patches or flats.size * 100 < in_band.size * min_flat_percent { return none }
+
+  // Faint detail that passed as flat can only add to a reading, so this takes the lower quartile.
+  flats.sort_by_int(reading => reading.grain)
+  brightness = u8(flats.sum(reading => Int(reading.brightness)) / flats.size)
+  prove flats.sum(reading => Int(reading.brightness)) == grain_model.brightness_sum(readings, band)
+  proof has_its_rank(readings, band, flats, flats.size / 4)
+  Point { brightness, grain: flats[flats.size / 4].grain }
 }
 
 proof fn has_its_rank(readings: [Reading], band: Int, flats: [Reading], rank: Int) {

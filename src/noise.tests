@@ -90,6 +90,17 @@ test "a band is left out if under a tenth of its patches are flat" {
   expect fit(readings).points == []
 }
 
+test "clipped patches only count if a band can't be measured without them" {
+  // These are how many unclipped patches are flat and how many aren't, and the grain that's found.
+  (flats, others, grain) = each((3, 0, 900), (3, 27, 900), (2, 0, 300), (3, 28, 300))
+  sky = List.filled(100, Reading { channel: 0, brightness: 1, grain: 300, is_flat: true })
+  shadow = List.filled_by(flats + others, i => {
+    Reading { channel: 0, brightness: 10, grain: 900, is_flat: i < flats }
+  })
+
+  expect fit(sky + shadow).points.map(point => point.grain) == [grain]
+}
+
 test "grain that's smeared over its neighbors is measured too" {
   // This blur keeps 6/16 of the grain.
   fine = with_grain(painted(104, 104, 3, (_, _, _) => 104), 4, (_, _) => 16.0)

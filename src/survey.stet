@@ -338,7 +338,7 @@ pub fn fit(rows: [List<Patch>], channels: Channels) -> List<Curve> {
   prove every photo: Picture {
     every channel in 0..photo.channels {
       if are_rows(rows, photo) {
-        listed_before(rows, are_trusted, channel, 0, rows.size)
+        listed_before(rows, are_trusted, channel, true, 0, rows.size)
           == Layer { photo, channel }.readings()
       }
     }
@@ -399,22 +399,72 @@ inline fn Patch.vouches_for(self, other: Patch) -> Bool {
 fn fit_channel(rows: [List<Patch>], are_trusted: [List<Bool>], channel: Size) -> Curve {
   require channel < 3
   proved require is_grid(rows), has_a_mark_each(are_trusted, rows)
-  spec readings = listed_before(rows, are_trusted, channel, 0, rows.size)
+  spec readings = listed_before(rows, are_trusted, channel, true, 0, rows.size)
+  claim never panics
   claim result.points == grain_model.points(readings, band_count)
 
-  proof lists_few(rows, are_trusted, channel, 0, rows.size)
+  proof lists_the_unclipped(rows, are_trusted, channel, 0, rows.size)
+  spec unclipped_readings = grain_model.unclipped(readings)
+  all = band_points(rows, are_trusted, channel, counts_clipped: true)
+  unclipped = if has_clipped(rows, channel) {
+    band_points(rows, are_trusted, channel, counts_clipped: false)
+  } else {
+    copy all
+  }
+
+  var points = List<Point>()
+  for band in 0..band_count {
+    invariant points == grain_model.points(readings, band)
+
+    prove unclipped[band] == grain_model.point_among(unclipped_readings, band)
+    if (unclipped[band] else all[band]) is some(point) { points.push(point) }
+  }
+
+  proof grain_model.points_are_in_order(readings, band_count)
+
+  // allow(slow-guard): it checks the order of at most 16 points.
+  Curve { points }
+}
+
+fn has_clipped(rows: [List<Patch>], channel: Size) -> Bool {
+  require channel < 3
+  claim result == any row in rows {
+    any patch in row { patch.is_clipped(channel) }
+  }
+
+  for row in rows {
+    if row.any(patch => patch.is_clipped(channel)) { return true }
+  }
+
+  false
+}
+
+// Returns each band's point, if it has one.
+fn band_points(
+  rows: [List<Patch>],
+  are_trusted: [List<Bool>],
+  channel: Size,
+  counts_clipped: Bool,
+) -> List<Point?> {
+  require channel < 3
+  proved require is_grid(rows), has_a_mark_each(are_trusted, rows)
+  spec readings = listed_before(rows, are_trusted, channel, counts_clipped, 0, rows.size)
+  claim result.size == band_count
+  claim every band, point in result { point == grain_model.point_among(readings, band) }
+
+  proof lists_few(rows, are_trusted, channel, counts_clipped, 0, rows.size)
   var bands = List.filled(band_count, Band {})
   for y, row in rows {
-    invariant have_counted(bands, listed_before(rows, are_trusted, channel, 0, y))
+    invariant have_counted(bands, listed_before(rows, are_trusted, channel, counts_clipped, 0, y))
 
     marks = are_trusted[y]
     for x, patch in row {
-      spec seen = listed_before(rows, are_trusted, channel, x, y)
+      spec seen = listed_before(rows, are_trusted, channel, counts_clipped, x, y)
 
       invariant have_counted(bands, seen)
 
-      proof lists_few(rows, are_trusted, channel, x, y)
-      if patch.reading(channel, marks[x]) is some(reading) {
+      proof lists_few(rows, are_trusted, channel, counts_clipped, x, y)
+      if patch.reading(channel, marks[x], counts_clipped) is some(reading) {
         count_high_byte(edit bands, reading, proof_only(seen))
       }
     }
@@ -434,44 +484,51 @@ fn fit_channel(rows: [List<Patch>], are_trusted: [List<Bool>], channel: Size) ->
   }
 
   for y, row in rows {
-    invariant have_refined(bands, readings, listed_before(rows, are_trusted, channel, 0, y))
+    invariant have_refined(
+      bands,
+      readings,
+      listed_before(rows, are_trusted, channel, counts_clipped, 0, y),
+    )
 
     marks = are_trusted[y]
     for x, patch in row {
-      spec seen = listed_before(rows, are_trusted, channel, x, y)
+      spec seen = listed_before(rows, are_trusted, channel, counts_clipped, x, y)
 
       invariant have_refined(bands, readings, seen)
 
-      proof lists_few(rows, are_trusted, channel, x, y)
-      if patch.reading(channel, marks[x]) is some(reading) {
+      proof lists_few(rows, are_trusted, channel, counts_clipped, x, y)
+      if patch.reading(channel, marks[x], counts_clipped) is some(reading) {
         count_low_byte(edit bands, reading, proof_only(readings), proof_only(seen))
       }
     }
   }
 
-  var points = List<Point>()
+  var points = List<Point?>()
   for number, band in bands {
-    invariant points == grain_model.points(readings, number)
+    invariant every n, point in points { point == grain_model.point_among(readings, n) }
 
-    if band.point(proof_only(readings), proof_only(number)) is some(point) { points.push(point) }
+    points.push(band.point(proof_only(readings), proof_only(number)))
   }
 
-  proof grain_model.points_are_in_order(readings, band_count)
-
-  // allow(slow-guard): it checks the order of at most 16 points.
-  Curve { points }
+  points
 }
 
-inline fn Patch.reading(self, channel: Size, is_trusted: Bool) -> Reading? {
+inline fn Patch.reading(self, channel: Size, is_trusted: Bool, counts_clipped: Bool) -> Reading? {
   require channel < 3
 
-  if @grains[channel] == 0 { return none }
+  if @grains[channel] == 0 or (not counts_clipped and @is_clipped(channel)) { return none }
   Reading {
     channel,
     brightness: @brightnesses[channel],
     grain: @grains[channel],
     is_flat: is_trusted,
   }
+}
+
+inline fn Patch.is_clipped(self, channel: Size) -> Bool {
+  require channel < 3
+
+  flat.is_clipped(@brightnesses[channel], @grains[channel])
 }
 
 inline fn count_high_byte(edit bands: [Band], reading: Reading, seen: ProofOnly<List<Reading>>) {
@@ -513,7 +570,7 @@ fn Band.point(self, readings: ProofOnly<List<Reading>>, number: ProofOnly<Int>) 
     @has_chosen(readings, number),
     @has_refined(readings, number)
   proved require readings.size <= 1 << 48
-  claim result == grain_model.band_point(readings, number)
+  claim result == grain_model.point_among(readings, number)
 
   proof counts_add_up(@by_high_byte, readings, number, 0, 256)
   flats = @by_high_byte.sum()

@@ -75,3 +75,11 @@ test "a band is left out if under a tenth of its patches are flat" {
   row = List.filled_by(per_row, x => gray_patch(900, x < 2))
   expect fit([row, row], 1)[0].points.size == points
 }
+
+test "a clipped patch helps to make up a square of four, but is only measured as a last resort" {
+  shadow = Patch { ..gray_patch(900, true), brightnesses: [10, 0, 0] }
+  sky = Patch { ..gray_patch(300, true), brightnesses: [1, 0, 0] }
+  expect fit([[sky, shadow], [shadow, shadow]], 1)[0].points
+    == [Point { brightness: 10, grain: 900 }]
+  expect fit([[sky, sky], [shadow, shadow]], 1)[0].points == [Point { brightness: 5, grain: 300 }]
+}

@@ -49,6 +49,7 @@ pub proof fn points_are_in_order(readings: [Reading], bands: Int) {
   if bands > 0 {
     points_are_in_order(readings, bands - 1)
     mean_is_in_band(readings, bands - 1)
+    mean_is_in_band(unclipped(readings), bands - 1)
   }
 }
 
@@ -63,6 +64,26 @@ proof fn has_its_rank(readings: [Reading], band: Int, rank: Int, at_most: Int) {
   }
 }
 
+proof fn is_among_them(readings: [Reading], band: Int) {
+  claim if point_among(readings, band) is some(point) {
+    point.brightness / band_width == band
+      and any each in readings { is_flat_in_band(each, band) and each.grain == point.grain }
+  }
+
+  if point_among(readings, band) is some(point) {
+    has_its_rank(readings, band, flat_count(readings, band) / 4, 255 * grain_per_level)
+    was_read(readings, band, point.grain)
+    mean_is_in_band(readings, band)
+  }
+}
+
+proof fn keeps_a_point(readings: [Reading], bands: Int, band: Int) {
+  require 0 <= band < bands
+  claim if band_point(readings, band) is some(point) { points(readings, bands).has(point) }
+
+  if band < bands - 1 { keeps_a_point(readings, bands - 1, band) }
+}
+
 proof fn is_from_a_reading(readings: [Reading], bands: Int, point: Point) {
   require bands <= band_count, points(readings, bands).has(point)
   claim any each in readings {
@@ -73,8 +94,8 @@ proof fn is_from_a_reading(readings: [Reading], bands: Int, point: Point) {
   if points(readings, band).has(point) {
     is_from_a_reading(readings, band, point)
   } else {
-    has_its_rank(readings, band, flat_count(readings, band) / 4, 255 * grain_per_level)
-    mean_is_in_band(readings, band)
+    is_among_them(readings, band)
+    is_among_them(unclipped(readings), band)
   }
 }
 

@@ -34,6 +34,7 @@ spec fn listed_before(
   rows: [List<Patch>],
   marks: [List<Bool>],
   channel: Int,
+  counts_clipped: Bool,
   x: Int,
   y: Int,
 ) -> [Reading] {
@@ -42,21 +43,28 @@ spec fn listed_before(
 
   if x <= 0 {
     above = rows.get(y - 1) else return []
-    return listed_before(rows, marks, channel, above.size, y - 1)
+    return listed_before(rows, marks, channel, counts_clipped, above.size, y - 1)
   }
 
-  before = listed_before(rows, marks, channel, x - 1, y)
+  before = listed_before(rows, marks, channel, counts_clipped, x - 1, y)
   is_trusted = marks.get(y) is some(marked) and marked.get(x - 1) == true
   if rows.get(y) is some(row)
       and row.get(x - 1) is some(patch)
-      and patch.reading(channel, is_trusted) is some(reading) {
+      and patch.reading(channel, is_trusted, counts_clipped) is some(reading) {
     before + [reading]
   } else {
     before
   }
 }
 
-proof fn lists_few(rows: [List<Patch>], marks: [List<Bool>], channel: Int, x: Int, y: Int) {
+proof fn lists_few(
+  rows: [List<Patch>],
+  marks: [List<Bool>],
+  channel: Int,
+  counts_clipped: Bool,
+  x: Int,
+  y: Int,
+) {
   width = rows.first()?.size else 0
 
   require is_grid(rows),
@@ -66,12 +74,12 @@ proof fn lists_few(rows: [List<Patch>], marks: [List<Bool>], channel: Int, x: In
     x == 0 or y < rows.size
   decreases (y, x)
 
-  claim listed_before(rows, marks, channel, x, y).size <= y * width + x <= 1 << 48
+  claim listed_before(rows, marks, channel, counts_clipped, x, y).size <= y * width + x <= 1 << 48
 
   if x > 0 {
-    lists_few(rows, marks, channel, x - 1, y)
+    lists_few(rows, marks, channel, counts_clipped, x - 1, y)
   } else if y > 0 {
-    lists_few(rows, marks, channel, width, y - 1)
+    lists_few(rows, marks, channel, counts_clipped, width, y - 1)
   }
 }
 
@@ -87,13 +95,37 @@ proof fn lists_the_readings(
     0 <= layer.channel < layer.photo.channels
   require 0 <= x <= patches_along(layer.photo.width), 0 <= y <= rows.size, x == 0 or y < rows.size
   decreases (y, x)
-  claim listed_before(rows, marks, layer.channel, x, y) == layer.readings_before(x, y)
+  claim listed_before(rows, marks, layer.channel, true, x, y) == layer.readings_before(x, y)
 
   if x > 0 {
     lists_the_readings(rows, marks, layer, x - 1, y)
     prove rows[y][x - 1].is_at(layer.photo, x - 1, y, layer.photo.channels)
   } else if y > 0 {
     lists_the_readings(rows, marks, layer, patches_along(layer.photo.width), y - 1)
+  }
+}
+
+proof fn lists_the_unclipped(
+  rows: [List<Patch>],
+  marks: [List<Bool>],
+  channel: Int,
+  x: Int,
+  y: Int,
+) {
+  require 0 <= channel < 3
+  decreases (max(y, 0), max(x, 0))
+
+  readings = listed_before(rows, marks, channel, true, x, y)
+  unclipped = listed_before(rows, marks, channel, false, x, y)
+  claim unclipped == grain_model.unclipped(readings)
+  claim unclipped == readings or any row in rows {
+    any patch in row { patch.is_clipped(channel) }
+  }
+
+  if x > 0 {
+    lists_the_unclipped(rows, marks, channel, x - 1, y)
+  } else if rows.get(y - 1) is some(above) {
+    lists_the_unclipped(rows, marks, channel, above.size, y - 1)
   }
 }
 
