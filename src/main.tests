@@ -228,3 +228,32 @@ test "a photo that's all clipped sky is measured on that" with scenarios {
       == CommandResult { stdout: "brightness   gray\n      0-15    1.2\n" }
   })
 }
+
+const cloth_ppm: [u8] = embed "../test/photos/cloth.ppm"
+const cloth_pgm: [u8] = embed "../test/photos/cloth.pgm"
+
+test "a little wall that only stands out from the cloth in blue is cleaned" with scenarios {
+  with_tool(() => {
+    write_file("cloth", cloth_ppm)
+    result = run_command("cloth out removed")
+    expect result.exit_code == 0
+    expect result.stdout.lines() == [
+      "brightness    red  green   blue",
+      "     32-47    4.6    4.5      -",
+      "    96-111      -      -    4.7",
+    ]
+
+    (photo, cleaned) = (read_picture("cloth"), read_picture("out"))
+    for channel in 0..3 {
+      expect roughness(cleaned, channel, 0) < roughness(photo, channel, 0) / 4
+    }
+  })
+}
+
+test "a little wall that stands out in no channel isn't measured" with scenarios {
+  with_tool(() => {
+    write_file("cloth", cloth_pgm)
+    expect run_command("cloth out removed") == CommandResult { stdout: "No grain was found.\n" }
+    expect read_picture("out") == read_picture("cloth")
+  })
+}
