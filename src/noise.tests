@@ -75,6 +75,38 @@ test "a clipped sky of any size changes nothing about the grain below it, in any
   expect measure(photo) == measure(below)
 }
 
+type ClothPatches = Int where 19 <= it <= 40
+type WallBand = Int where 2 <= it <= 9
+
+test "a little wall that stands out from the cloth in any channel is measured in all of them" (
+  cloth_patches: ClothPatches,
+  texture: Texture,
+  bands: [WallBand; 3],
+  seed: u16,
+) {
+  // The wall is under a tenth of the photo, and as bright as the cloth unless it stands out.
+  stands_out = [each(false, true), each(false, true), each(false, true)]
+  middle = bands.map(band => band * band_width + band_width / 2)
+  wall = with_grain(painted(38, 38, 3, (_, _, channel) => middle[channel]), 1, (_, _) => 4.0)
+  threads = painted(38, 16 * cloth_patches, 3, (x, y, channel) => {
+    middle[channel] + texture.level(x, y) - 100 + 64 * Int(stands_out[channel])
+  })
+
+  cloth = with_grain(threads, seed, (_, _) => 4.0)
+  photo = Picture {
+    ..wall,
+    height: wall.height + cloth.height,
+    samples: wall.samples + cloth.samples,
+  }
+
+  expect measure(wall).all(curve => curve.points.size == 1)
+  if stands_out.has(true) {
+    expect measure(photo) == measure(wall)
+  } else {
+    expect report(measure(photo)) == "No grain was found.\n"
+  }
+}
+
 test "a band takes its lower quartile, and needs three patches" {
   samples: List<(u8, Grain)> = [(16, 900), (31, 100), (20, 200), (21, 800), (32, 5), (47, 5)]
   readings =
