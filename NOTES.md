@@ -30,6 +30,8 @@
 - A square is clipped in a channel if its brightness (its average level, rounded down) is less than
   its grain, or the two add up to more than 254. A band is measured as if its clipped squares
   weren't in it, or with them if it can't be measured so. They still help to make up a block.
+- If some channel has a measured band, each channel that has none is measured again without the rule
+  of a tenth. One that still has no band has no grain.
 - An area that's all one level, such as a black border or a blown highlight, isn't measured. Nor is
   a star or a speck in it, since a block's four squares have to have grain in the same channels.
 - If no grain is found, the command says so, saves the photo's pixels unchanged and exits with 0.

@@ -51,6 +51,9 @@ those answers, for every picture. The numbers here are those of the rules in NOT
    four flat patches that all have grain in that channel. A patch is flat if its pixels differ about
    equally in all ten of the ways that are compared. Other brightnesses get a grain between those of
    the nearest that were found. The fast measure gives exactly the plain one's answer.
+   - Where a band can be measured without the patches that are clipped to black or white, its grain
+     is that of a patch that isn't clipped.
+   - If any channel is measured, so is each one that has three patches of one band in such squares.
 5. Each level of the removed picture shows the difference between the photo's sample and the cleaned
    one at that same place. No change is hidden, and one of under 32 levels is shown exactly.
 6. The command only writes to a path once the system has said that it isn't the photo, and has no

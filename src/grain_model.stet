@@ -202,13 +202,11 @@ pub spec fn ranked(readings: [Reading], band: Int, rank: Int, at_most: Int) -> I
 }
 
 // A band with enough flat readings has one point, with their mean brightness and lower quartile.
-pub spec fn point_among(readings: [Reading], band: Int) -> Point? {
+pub spec fn point_among(readings: [Reading], band: Int, min_percent: Int) -> Point? {
   opaque
 
   flats = flat_count(readings, band)
-  if flats < min_patches or flats * 100 < patch_count(readings, band) * min_flat_percent {
-    return none
-  }
+  if flats < min_patches or flats * 100 < patch_count(readings, band) * min_percent { return none }
 
   Point {
     brightness: u8(min(brightness_sum(readings, band) / flats, 255)),
@@ -228,39 +226,50 @@ pub spec fn unclipped(readings: [Reading]) -> [Reading] {
 }
 
 // A band is measured without its clipped readings if it can be, and otherwise with them.
-pub spec fn band_point(readings: [Reading], band: Int) -> Point? {
+pub spec fn band_point(readings: [Reading], band: Int, min_percent: Int) -> Point? {
   opaque
 
-  point_among(unclipped(readings), band) else point_among(readings, band)
+  point_among(unclipped(readings), band, min_percent) else point_among(readings, band, min_percent)
 }
 
-pub spec fn points(readings: [Reading], bands: Int) -> [Point] {
+pub spec fn points(readings: [Reading], bands: Int, min_percent: Int) -> [Point] {
   if bands <= 0 { return [] }
-  points(readings, bands - 1)
-    + if band_point(readings, bands - 1) is some(point) { [point] } else { [] }
+  points(readings, bands - 1, min_percent)
+    + if band_point(readings, bands - 1, min_percent) is some(point) { [point] } else { [] }
 }
+
+spec fn has_a_band(photo: Picture, channel: Int) -> Bool {
+  points(Layer { photo, channel }.readings(), band_count, min_flat_percent).size > 0
+}
+
+// A channel that has no band, when another has one, needs no share of its patches to be flat.
+spec fn Layer.min_percent(self) -> Int {
+  if has_a_band(@photo, @channel) { return min_flat_percent }
+  if (any other in 0..@photo.channels { has_a_band(@photo, other) }) { 0 } else { min_flat_percent }
+}
+
+spec fn Layer.points(self) -> [Point] { points(@readings(), band_count, @min_percent()) }
 
 pub spec fn are_curves_of(curves: [Curve], photo: Picture) -> Bool {
-  curves.size == photo.channels and every channel, curve in curves {
-    curve.points == points(Layer { photo, channel }.readings(), band_count)
-  }
+  curves.size == photo.channels
+    and every channel, curve in curves { curve.points == Layer { photo, channel }.points() }
 }
 
 // Rule 4: each point's grain is that of a patch of its own band of brightness, whose pixels differ
 // alike in every direction, and which lies in a square of four flat patches.
 pub proof fn is_measured_on_a_flat_patch(layer: Layer, point: Point) {
-  require 0 <= layer.channel < layer.photo.channels, points(layer.readings(), band_count).has(point)
+  require 0 <= layer.channel < layer.photo.channels, layer.points().has(point)
   claim layer.has_flat_patch(point.brightness / band_width, point.grain)
 
-  is_from_a_reading(layer.readings(), band_count, point)
+  is_from_a_reading(layer.readings(), band_count, layer.min_percent(), point)
   are_from_flat_patches(layer, 0, patches_along(layer.photo.height))
 }
 
 // A band that can be measured without its clipped patches has a point, whose grain is that of a
 // flat patch that isn't clipped.
-pub proof fn is_measured_on_an_unclipped_patch(readings: [Reading], band: Int) {
-  require 0 <= band < band_count, point_among(unclipped(readings), band) is not none
-  claim any point in points(readings, band_count) {
+pub proof fn is_measured_on_an_unclipped_patch(readings: [Reading], band: Int, min_percent: Int) {
+  require 0 <= band < band_count, point_among(unclipped(readings), band, min_percent) is not none
+  claim any point in points(readings, band_count, min_percent) {
     point.brightness / band_width == band and any each in readings {
       is_flat_in_band(each, band)
         and each.grain == point.grain
@@ -268,8 +277,20 @@ pub proof fn is_measured_on_an_unclipped_patch(readings: [Reading], band: Int) {
     }
   }
 
-  is_among_them(unclipped(readings), band)
-  keeps_a_point(readings, band_count, band)
+  is_among_them(unclipped(readings), band, min_percent)
+  keeps_a_point(readings, band_count, band, min_percent)
+}
+
+// If any grain is reported, so is that of each channel that has three flat patches in one band.
+pub proof fn leaves_no_channel_out(curves: [Curve], photo: Picture, channel: Int, band: Int) {
+  readings = Layer { photo, channel }.readings()
+
+  require are_curves_of(curves, photo), any curve in curves { curve.points.size > 0 }
+  require 0 <= channel < photo.channels, 0 <= band < band_count, flat_count(readings, band) >= 3
+
+  claim curves[channel].points.size > 0
+
+  keeps_a_point(readings, band_count, band, 0)
 }
 
 spec fn Layer.has_flat_patch(self, band: Int, grain: Int) -> Bool {

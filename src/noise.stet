@@ -11,6 +11,8 @@ pub const band_count = 256 / band_width
 pub const min_patches = 3
 pub const min_flat_percent = 10
 
+pub type Percent = Int where 0 <= it <= 100
+
 // The grain at one brightness.
 pub data Point { brightness: u8, grain: Grain }
 
@@ -23,20 +25,29 @@ pub fn measure(picture: Picture) -> List<Curve> {
   claim grain_model.are_curves_of(result, picture)
 
   readings = flat.readings(picture)
-  List.filled_by(picture.channels, channel => fit(readings.filter(each => each.channel == channel)))
+  by_channel =
+    List.filled_by(picture.channels, channel => readings.filter(each => each.channel == channel))
+  curves = by_channel.map(own => fit(own, min_flat_percent))
+  if curves.all(curve => curve.points.is_empty()) { return curves }
+
+  // A patch's noise limit adds up its channels' grain, so one with none would keep the rest grainy.
+  List.filled_by(picture.channels, channel => {
+    if curves[channel].points.is_empty() { fit(by_channel[channel], 0) } else { curves[channel] }
+  })
 }
 
-fn fit(readings: [Reading]) -> Curve {
-  claim result.points == grain_model.points(readings, band_count)
+// `min_percent` is the share of a band's patches that have to be flat.
+fn fit(readings: [Reading], min_percent: Percent) -> Curve {
+  claim result.points == grain_model.points(readings, band_count, min_percent)
 
   unclipped = readings.filter(reading => not flat.is_clipped(reading.brightness, reading.grain))
   prove unclipped == grain_model.unclipped(readings)
   var points = List<Point>()
   for band in 0..band_count {
-    invariant points == grain_model.points(readings, band)
+    invariant points == grain_model.points(readings, band, min_percent)
 
     // Clipped patches show too little grain, so they're a last resort.
-    found = point_among(unclipped, band) else point_among(readings, band)
+    found = point_among(unclipped, band, min_percent) else point_among(readings, band, min_percent)
     if found is some(point) { points.push(point) }
   }
 
@@ -44,13 +55,13 @@ fn fit(readings: [Reading]) -> Curve {
   Curve { points }
 }
 
-fn point_among(readings: [Reading], band: Int) -> Point? {
-  claim result == grain_model.point_among(readings, band)
+fn point_among(readings: [Reading], band: Int, min_percent: Percent) -> Point? {
+  claim result == grain_model.point_among(readings, band, min_percent)
 
   in_band = readings.filter(reading => reading.brightness / band_width == band)
   var flats = in_band.filter(reading => reading.is_flat)
   prove flats.size == grain_model.flat_count(readings, band)
-  if flats.size < min_patches or flats.size * 100 < in_band.size * min_flat_percent { return none }
+  if flats.size < min_patches or flats.size * 100 < in_band.size * min_percent { return none }
 
   // Faint detail that passed as flat can only add to a reading, so this takes the lower quartile.
   flats.sort_by_int(reading => reading.grain)

@@ -111,15 +111,15 @@ test "a band takes its lower quartile, and needs three patches" {
   samples: List<(u8, Grain)> = [(16, 900), (31, 100), (20, 200), (21, 800), (32, 5), (47, 5)]
   readings =
     samples.map(((brightness, grain)) => Reading { channel: 0, brightness, grain, is_flat: true })
-  expect fit(readings).points == [Point { brightness: 22, grain: 200 }]
-  expect fit(readings[..3]).points == [Point { brightness: 22, grain: 100 }]
+  expect fit(readings, min_flat_percent).points == [Point { brightness: 22, grain: 200 }]
+  expect fit(readings[..3], min_flat_percent).points == [Point { brightness: 22, grain: 100 }]
 }
 
 test "a band is left out if under a tenth of its patches are flat" {
   readings =
     List.filled_by(31, i => Reading { channel: 0, brightness: 80, grain: 900, is_flat: i < 3 })
-  expect fit(readings[..30]).points == [Point { brightness: 80, grain: 900 }]
-  expect fit(readings).points == []
+  expect fit(readings[..30], min_flat_percent).points == [Point { brightness: 80, grain: 900 }]
+  expect fit(readings, min_flat_percent).points == []
 }
 
 test "clipped patches only count if a band can't be measured without them" {
@@ -130,7 +130,19 @@ test "clipped patches only count if a band can't be measured without them" {
     Reading { channel: 0, brightness: 10, grain: 900, is_flat: i < flats }
   })
 
-  expect fit(sky + shadow).points.map(point => point.grain) == [grain]
+  expect fit(sky + shadow, min_flat_percent).points.map(point => point.grain) == [grain]
+}
+
+test "with no share asked for, three flat patches are still needed, and unclipped ones come first" {
+  // These are how many clipped and unclipped patches are flat, and the grain that's found.
+  (clipped, unclipped, grains) =
+    each<(Int, Int, List<Int>)>((9, 3, [900]), (1, 2, [300]), (0, 2, []))
+  sky = List.filled(clipped, Reading { channel: 0, brightness: 1, grain: 300, is_flat: true })
+  shadow = List.filled_by(200, i => {
+    Reading { channel: 0, brightness: 10, grain: 900, is_flat: i < unclipped }
+  })
+
+  expect fit(sky + shadow, 0).points.map(point => point.grain) == grains
 }
 
 test "grain that's smeared over its neighbors is measured too" {

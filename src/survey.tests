@@ -83,3 +83,19 @@ test "a clipped patch helps to make up a square of four, but is only measured as
     == [Point { brightness: 10, grain: 900 }]
   expect fit([[sky, sky], [shadow, shadow]], 1)[0].points == [Point { brightness: 5, grain: 300 }]
 }
+
+test "only a channel that has no band is measured again, in every band that has flat patches" {
+  // Two little walls are beside cloth. Only the first stands out, and only in red.
+  first = Patch { grains: [900, 800, 0], brightnesses: [200, 40, 0], is_flat: true }
+  second = Patch { grains: [700, 600, 0], brightnesses: [80, 80, 0], is_flat: true }
+  cloth = List.filled_by(80, x => {
+    Patch { grains: [5000, 5000, 0], brightnesses: [80, u8(40 + x % 2 * 40), 0], is_flat: false }
+  })
+
+  row = cloth + [first, first, second, second]
+  expect fit([row, row], 3).map(curve => curve.points) == [
+    [Point { brightness: 200, grain: 900 }],
+    [Point { brightness: 40, grain: 800 }, Point { brightness: 80, grain: 600 }],
+    [],
+  ]
+}
