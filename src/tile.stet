@@ -167,8 +167,10 @@ pub fn Tile.denoise<channels>(
     invariant @is_loaded(view, loaded)
     invariant is_done(strip, photo, tolerances, area, max(top - first_row, 0))
 
-    // Each block leaves the next one its last differences, and its last rows of distances.
+    // Each block leaves the next one its last differences.
     invariant carries_shifts(@carried, view, top, 0, shift_count)
+
+    // It leaves its last rows of distances too.
     invariant keeps_distances(@distances, view, top, top, 0, top)
 
     bottom = min(top + block_height, end)

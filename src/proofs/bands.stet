@@ -72,7 +72,6 @@ proof fn is_among_them(readings: [Reading], band: Int, min_percent: Int) {
 
   if point_among(readings, band, min_percent) is some(point) {
     has_its_rank(readings, band, flat_count(readings, band) / 4, 255 * grain_per_level)
-    was_read(readings, band, point.grain)
     mean_is_in_band(readings, band)
   }
 }
