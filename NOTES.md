@@ -1,10 +1,7 @@
 # Notes
 
 ## Open questions
-- SPEC.md names no file format. The command reads and writes binary PGM and PPM with 8 bits a
-  sample, and refuses the rest. Are JPEG, PNG or 16-bit pictures wanted too?
-- SPEC.md doesn't give the noise limit or the sizes of a patch and a search area. Those below were
-  chosen on made-up scenes. Do they suit the owner's real photos?
+None.
 
 ## Rules that must always hold
 1. A patch that differs from mine by more than the noise limit contributes nothing to my pixel.

@@ -7,6 +7,7 @@ nearby whose surroundings look alike.
     stet build -o degrain
     ./degrain photo.ppm cleaned.ppm removed.ppm
     ./degrain photo.ppm cleaned.ppm removed.ppm --strength 80
+    djpeg -pnm photo.jpg | ./degrain /dev/stdin cleaned.ppm removed.ppm
 
 The pictures are binary PPM (color) or PGM (gray), with 8 bits a sample, so convert a JPEG or a PNG
 first. The photo may be `/dev/stdin`, and one result may be `/dev/null`.
