@@ -1,7 +1,13 @@
 # Notes
 
 ## Open questions
-None.
+- The rule of a tenth also keeps out hair that passes as flat here and there. A channel that's
+  measured again without it can take such hair for grain, which rule 4 is meant to prevent. On a
+  made-up photo, wavy hair read 14.4 in red where the grain was 3.9, and was blurred. Should the
+  second measure only use squares that lie in another channel's measured band?
+- A save removes the hidden file that a killed run left for that result, even if that file is what
+  feeds the pipe. Should a piped photo be refused then too? The command would have to be allowed to
+  list the results' folders.
 
 ## Rules that must always hold
 1. A patch that differs from mine by more than the noise limit contributes nothing to my pixel.

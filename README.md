@@ -33,8 +33,9 @@ pipe it has to be held whole, which takes about twice as long, and 145 MB.
 
 Texture that's as random as grain, such as sand or a dense tangle of hair, can be measured as grain
 if nothing flat has the same brightness. So can a weave that's little stronger than the grain, hair
-that's finer than a pixel, and, rarely, a stronger weave. That shows as a jump in the table. Grain
-that the camera has smeared over more than a few pixels looks like detail, and isn't found.
+that's finer than a pixel, and, rarely, a stronger weave. So can wavy hair, in a channel that has
+too little that's flat and is measured again. That shows as a jump in the table. Grain that the
+camera has smeared over more than a few pixels looks like detail, and isn't found.
 
 ## What's proved
 src/model.stet says what each cleaned level should be, and src/grain_model.stet says what the grain
@@ -60,6 +61,8 @@ those answers, for every picture. The numbers here are those of the rules in NOT
 6. The command only writes to a path once the system has said that it isn't the photo, and has no
    other way to change a file. Nothing is saved until a header has been accepted, and one only is if
    its samples fill the rest of the file exactly. No file can make the decoder panic.
+   - Without `--replace`, the system also has to have said that the photo isn't a pipe, or that the
+     path leads to nothing or to `/dev/null`.
 
 ## Where the proofs stop
 - A photo in a file is read a few rows at a time. It's proved to be measured and filtered as the
@@ -69,9 +72,10 @@ those answers, for every picture. The numbers here are those of the rules in NOT
   apart from `Source.clean`, which passes it through the library's `parallel.run_ahead`. A proof
   can't follow that. That the strips arrive in order and that none is lost is checked on every run.
   That they arrive unchanged, with the right tolerances and the right two files, is only tested.
-- Rule 6 believes what the system says before the saves begin. It can't know that a pipe is fed from
-  a file that you named as a result, or that another program has since moved the photo there.
-  Refusing a photo or a result that's named like an unfinished save is only tested.
+- Rule 6 believes what the system says before the saves begin. It can't know that another program
+  has since moved the photo to a result's name, or that a pipe is fed from a killed run's unfinished
+  save, which the next save removes. Refusing a photo or a result that's named like an unfinished
+  save is only tested.
 - The models share the code's constants, such as the search area's size and the pairs that are
   compared. That those are the right ones is only tested.
 - The proofs are about the source, and assume the standard library's claims. The processor's own
@@ -82,6 +86,7 @@ those answers, for every picture. The numbers here are those of the rules in NOT
 - That hair, fabric and small lights aren't taken for grain, and how good the result is. The tests
   use made-up scenes with known grain, at many sizes and angles, and no photos from a camera.
 - Reading the command line, which files are accepted, the results' headers and the printed table.
+- That a piped photo's refusal comes before either save, and that `--replace` lifts it.
 - Reading a photo whole, and refusing a wrong file without reading all of it.
 - That each result's bytes reach the disk under its own name, whole or not at all.
 
