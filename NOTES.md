@@ -1,13 +1,9 @@
 # Notes
 
 ## Open questions
-- The rule of a tenth also keeps out hair that passes as flat here and there. A channel that's
-  measured again without it can take such hair for grain, which rule 4 is meant to prevent. On a
-  made-up photo, wavy hair read 14.4 in red where the grain was 3.9, and was blurred. Should the
-  second measure only use squares that lie in another channel's measured band?
-- A save removes the hidden file that a killed run left for that result, even if that file is what
-  feeds the pipe. Should a piped photo be refused then too? The command would have to be allowed to
-  list the results' folders.
+- Is a table that has a heading and no rows meant to be accepted? It's taken as a table with no
+  numbers, like one whose cells are all `-`. So a copy that was cut short there cleans nothing, and
+  says "No grain was found."
 
 ## Rules that must always hold
 1. A patch that differs from mine by more than the noise limit contributes nothing to my pixel.
@@ -15,10 +11,14 @@
 3. Working in strips gives exactly the same bytes as the plain whole-picture version.
 4. Grain is measured on flat patches, at each brightness, so my hair and fabric aren't taken for it.
    Where a band can be measured without its clipped squares, its grain is that of a square that
-   isn't clipped.
+   isn't clipped. With `--flat` it's my word that makes a square flat, and with `--grain` nothing is
+   measured.
 5. The picture of what was removed shows the difference between my photo and the result.
 6. My photo is never overwritten, and a damaged file is refused with a reason. Unless I say
    `--replace`, a run on a piped photo never replaces a file that was there before it.
+7. With `--flat`, no pixel outside my rectangles affects the grain that's found.
+8. `--grain` accepts any table that was printed for a photo with the same channels, prints it back
+   unchanged, and never overwrites it.
 
 ## Other rules
 - A search area is 11 by 11 pixels, and a patch is 3 by 3. The picture is mirrored at its edges.
@@ -34,9 +34,23 @@
   its grain, or the two add up to more than 254. A band is measured as if its clipped squares
   weren't in it, or with them if it can't be measured so. They still help to make up a block.
 - If some channel has a measured band, each channel that has none is measured again without the rule
-  of a tenth. One that still has no band has no grain.
+  of a tenth. That only uses the flat squares that also have grain in another channel, in a band
+  that the first measure found there. A channel that still has no band has no grain.
 - An area that's all one level, such as a black border or a blown highlight, isn't measured. Nor is
   a star or a speck in it, since a block's four squares have to have grain in the same channels.
+- With `--flat`, a square is measured, once, if it lies within a single rectangle along with the 6
+  pixels to its right and below. The test for flatness, the block of four and the tenth don't apply,
+  and one square is enough for a band. Clipped squares and those of one level are treated as usual.
+- A rectangle that's malformed, reaches outside the photo or holds no square is quoted and refused
+  with exit code 2. So is `--flat` together with `--grain`. Neither writes a file.
+- A table has the heading that's printed for the photo's channels, and then rows in rising order of
+  band. A cell is `-`, or a number from 0 to 255 with at most one decimal. "No grain was found."
+  alone is a table too. Spaces and tabs separate cells. Blank lines are ignored, and so is a
+  carriage return at a line's end.
+- A table's number is the grain at its band's first level plus 8, to the nearest 256th of a level.
+- Any other table is refused with exit code 1, its name and its first wrong line, and no file is
+  written. So is one that's unreadable, a pipe or a device, though with no line.
+- A result that would overwrite the table is refused with exit code 2, even with `--replace`.
 - If no grain is found, the command says so, saves the photo's pixels unchanged and exits with 0.
 - A file with anything after its last pixel is refused. Comments in a header aren't kept, and
   one that directly follows its last number is refused.
@@ -49,7 +63,7 @@
 - The two results can't be the same file, even `/dev/null`.
 - Both results are written to hidden files beside them while the photo is filtered. A run that's
   killed leaves those behind, and the next run that saves to the same names removes them.
-- So a photo or a result that's named like one of those hidden files is refused, with exit
+- So a photo, a table or a result that's named like one of those hidden files is refused, with exit
   code 2.
 - A photo is held whole, which takes more time and memory, if it comes from a pipe or has a header
   of over 4,096 bytes. If it changes during the run, or a write fails before the cleaned picture is
