@@ -9,6 +9,7 @@ part proofs/flat
 
 import parallel
 import ./grain_model { Layer, of_levels }
+import ./noise { Curve }
 import ./picture { Channels, Picture }
 
 pub const patch_side = 16
@@ -85,6 +86,43 @@ pub fn readings(picture: Picture) -> List<Reading> {
       spec before = found
       found.append(patch.map(reading => Reading { ..reading, is_flat }))
       proof adds_a_patch(before, found, patch, picture, x, y, is_flat)
+    }
+  }
+
+  found
+}
+
+// Marks the flat patches that have grain in a band that the first measure found. Hair passes as
+// flat here and there, but too seldom to make a band in any channel.
+pub fn confirmed(picture: Picture, curves: [Curve]) -> List<List<Bool>> {
+  proved require grain_model.are_first_curves_of(curves, picture)
+  claim grain_model.marks_the_chosen(result, picture)
+
+  rows = parallel.filled_by(patches_along(picture.height), i => patch_row(picture, i))
+  List.filled_by(rows.size, y => List.filled_by(rows[y].size, x => {
+    is_flat_at(rows, x, y)
+      and is_in_flat_area(rows, x, y)
+      and rows[y][x].any(reading => curves[reading.channel].has_band_of(reading.brightness))
+  }))
+}
+
+// Returns one channel's readings of the chosen patches, which all count as flat.
+pub fn chosen(picture: Picture, are_chosen: [List<Bool>], channel: Size) -> List<Reading> {
+  proved require grain_model.marks_the_chosen(are_chosen, picture), channel < picture.channels
+  spec layer = Layer { photo: picture, channel }
+  claim result == layer.chosen()
+
+  var found = List<Reading>()
+  for y, marks in are_chosen {
+    invariant found == layer.chosen_before(0, y)
+
+    for x, patch in patch_row(picture, y) {
+      invariant found == layer.chosen_before(x, y)
+
+      all = patch.map(reading => Reading { ..reading, is_flat: true })
+      if marks[x] {
+        found.append(all.filter(reading => reading.channel == channel))
+      }
     }
   }
 

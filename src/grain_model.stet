@@ -238,17 +238,65 @@ pub spec fn points(readings: [Reading], bands: Int, min_percent: Int) -> [Point]
     + if band_point(readings, bands - 1, min_percent) is some(point) { [point] } else { [] }
 }
 
-spec fn has_a_band(photo: Picture, channel: Int) -> Bool {
-  points(Layer { photo, channel }.readings(), band_count, min_flat_percent).size > 0
+// What the first measure finds.
+pub spec fn Layer.first_points(self) -> [Point] {
+  points(@readings(), band_count, min_flat_percent)
 }
 
-// A channel that has no band, when another has one, needs no share of its patches to be flat.
-spec fn Layer.min_percent(self) -> Int {
-  if has_a_band(@photo, @channel) { return min_flat_percent }
-  if (any other in 0..@photo.channels { has_a_band(@photo, other) }) { 0 } else { min_flat_percent }
+// Whether a patch has grain in some channel, in a band that the first measure found there.
+pub spec fn is_confirmed(photo: Picture, x: Int, y: Int) -> Bool {
+  opaque
+
+  any channel in 0..photo.channels {
+    layer = Layer { photo, channel }
+    layer.grain(x, y) != 0 and any point in layer.first_points() {
+      point.brightness / band_width == layer.brightness(x, y) / band_width
+    }
+  }
 }
 
-spec fn Layer.points(self) -> [Point] { points(@readings(), band_count, @min_percent()) }
+// The patches that a second measure uses.
+pub spec fn is_chosen(photo: Picture, x: Int, y: Int) -> Bool {
+  is_trusted(photo, x, y) and is_confirmed(photo, x, y)
+}
+
+// Whether there's a mark for each patch, which says if it's chosen.
+pub spec fn marks_the_chosen(marks: [List<Bool>], photo: Picture) -> Bool {
+  marks.size == patches_along(photo.height) and every y, row in marks {
+    row.size == patches_along(photo.width)
+      and every x, mark in row { mark == is_chosen(photo, x, y) }
+  }
+}
+
+// Like `readings_before`, but of the chosen patches alone, which all count as flat.
+pub spec fn Layer.chosen_before(self, x: Int, y: Int) -> [Reading] {
+  decreases (max(y, 0), max(x, 0))
+
+  if x > 0 {
+    return @chosen_before(x - 1, y)
+      + if is_chosen(@photo, x - 1, y) { @reading(x - 1, y, true) } else { [] }
+  }
+
+  if y > 0 { @chosen_before(patches_along(@photo.width), y - 1) } else { [] }
+}
+
+pub spec fn Layer.chosen(self) -> [Reading] { @chosen_before(0, patches_along(@photo.height)) }
+
+// A channel that has no band is measured again, if another has one.
+spec fn Layer.is_measured_again(self) -> Bool {
+  @first_points().size == 0 and any channel in 0..@photo.channels {
+    Layer { photo: @photo, channel }.first_points().size > 0
+  }
+}
+
+spec fn Layer.points(self) -> [Point] {
+  if @is_measured_again() { points(@chosen(), band_count, 0) } else { @first_points() }
+}
+
+pub spec fn are_first_curves_of(curves: [Curve], photo: Picture) -> Bool {
+  curves.size == photo.channels
+    and every channel, curve in curves { curve.points == Layer { photo, channel }.first_points() }
+}
 
 pub spec fn are_curves_of(curves: [Curve], photo: Picture) -> Bool {
   curves.size == photo.channels
@@ -261,8 +309,13 @@ pub proof fn is_measured_on_a_flat_patch(layer: Layer, point: Point) {
   require 0 <= layer.channel < layer.photo.channels, layer.points().has(point)
   claim layer.has_flat_patch(point.brightness / band_width, point.grain)
 
-  is_from_a_reading(layer.readings(), band_count, layer.min_percent(), point)
-  are_from_flat_patches(layer, 0, patches_along(layer.photo.height))
+  if layer.is_measured_again() {
+    is_from_a_reading(layer.chosen(), band_count, 0, point)
+    are_from_chosen_patches(layer, 0, patches_along(layer.photo.height))
+  } else {
+    is_from_a_reading(layer.readings(), band_count, min_flat_percent, point)
+    are_from_flat_patches(layer, 0, patches_along(layer.photo.height))
+  }
 }
 
 // A band that can be measured without its clipped patches has a point, whose grain is that of a
@@ -281,9 +334,9 @@ pub proof fn is_measured_on_an_unclipped_patch(readings: [Reading], band: Int, m
   keeps_a_point(readings, band_count, band, min_percent)
 }
 
-// If any grain is reported, so is that of each channel that has three flat patches in one band.
+// A channel gets a grain if three of its flat patches in one band are confirmed by any channel.
 pub proof fn leaves_no_channel_out(curves: [Curve], photo: Picture, channel: Int, band: Int) {
-  readings = Layer { photo, channel }.readings()
+  readings = Layer { photo, channel }.chosen()
 
   require are_curves_of(curves, photo), any curve in curves { curve.points.size > 0 }
   require 0 <= channel < photo.channels, 0 <= band < band_count, flat_count(readings, band) >= 3

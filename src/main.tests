@@ -257,3 +257,20 @@ test "a little wall that stands out in no channel isn't measured" with scenarios
     expect read_picture("out") == read_picture("cloth")
   })
 }
+
+const tangle_ppm: [u8] = embed "../test/photos/tangle.ppm"
+
+test "a channel that's measured again doesn't take a tangle of hair for grain" with scenarios {
+  with_tool(() => {
+    write_file("tangle", tangle_ppm)
+    result = run_command("tangle out removed")
+    expect result.exit_code == 0
+    expect result.stdout.lines() == [
+      "brightness    red  green   blue",
+      "     80-95    3.9    3.8      -",
+      "    96-111      -      -    3.8",
+    ]
+
+    expect result.stdout == noise.report(noise.measure(read_picture("tangle")))
+  })
+}

@@ -28,16 +28,22 @@ pub fn measure(picture: Picture) -> List<Curve> {
   by_channel =
     List.filled_by(picture.channels, channel => readings.filter(each => each.channel == channel))
   curves = by_channel.map(own => fit(own, min_flat_percent))
-  if curves.all(curve => curve.points.is_empty()) { return curves }
+  if not needs_second_measure(curves) { return curves }
 
-  // A patch's noise limit adds up its channels' grain, so one with none would keep the rest grainy.
+  are_chosen = flat.confirmed(picture, curves)
   List.filled_by(picture.channels, channel => {
-    if curves[channel].points.is_empty() { fit(by_channel[channel], 0) } else { curves[channel] }
+    curve = curves[channel]
+    if curve.points.is_empty() { fit(flat.chosen(picture, are_chosen, channel), 0) } else { curve }
   })
 }
 
+// A patch's noise limit adds up its channels' grain, so one with none would keep the rest grainy.
+pub fn needs_second_measure(curves: [Curve]) -> Bool {
+  curves.any(curve => curve.points.is_empty()) and curves.any(curve => not curve.points.is_empty())
+}
+
 // `min_percent` is the share of a band's patches that have to be flat.
-fn fit(readings: [Reading], min_percent: Percent) -> Curve {
+pub fn fit(readings: [Reading], min_percent: Percent) -> Curve {
   claim result.points == grain_model.points(readings, band_count, min_percent)
 
   unclipped = readings.filter(reading => not flat.is_clipped(reading.brightness, reading.grain))
@@ -153,6 +159,11 @@ pub fn report(curves: [Curve]) -> Text {
   }
 
   text
+}
+
+// Whether this brightness is in a band that was measured.
+pub fn Curve.has_band_of(self, brightness: u8) -> Bool {
+  @points.any(point => point.brightness / band_width == brightness / band_width)
 }
 
 fn Curve.grain_in(self, band: Int) -> Grain? {

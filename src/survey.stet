@@ -5,7 +5,7 @@ import parallel
 import ./flat { Reading, grain_per_level, max_spread_percent, pairs, patch_area, patch_side, reach }
 import ./grain_model { Layer, flats_below, is_flat_in, of_levels, patches_along }
 import ./model
-import ./noise { Curve, Percent, Point, band_count, band_width, min_flat_percent, min_patches }
+import ./noise { Curve, Point, band_count, band_width, min_flat_percent, min_patches }
 import ./picture { Channels, Picture }
 import ./vectors { Sums, add_products, bytes, channel_of, lanes }
 
@@ -346,14 +346,84 @@ pub fn fit(rows: [List<Patch>], channels: Channels) -> List<Curve> {
     lists_the_readings(rows, are_trusted, Layer { photo, channel }, 0, rows.size)
   }
 
-  curves =
-    List.filled_by(channels, channel => fit_channel(rows, are_trusted, channel, min_flat_percent))
-  if curves.all(curve => curve.points.is_empty()) { return curves }
+  curves = List.filled_by(channels, channel => fit_channel(rows, are_trusted, channel))
+  if not noise.needs_second_measure(curves) { return curves }
 
+  are_chosen = confirmed(rows, are_trusted, curves)
   List.filled_by(channels, channel => {
     curve = curves[channel]
-    if curve.points.is_empty() { fit_channel(rows, are_trusted, channel, 0) } else { curve }
+    if curve.points.is_empty() { noise.fit(chosen(rows, are_chosen, channel), 0) } else { curve }
   })
+}
+
+// Marks the trusted patches that have grain in a band that the first measure found.
+fn confirmed(rows: [List<Patch>], are_trusted: [List<Bool>], curves: [Curve]) -> List<List<Bool>> {
+  require curves.size <= 3
+  proved require has_a_mark_each(are_trusted, rows)
+  claim has_a_mark_each(result, rows)
+  claim every photo: Picture {
+    if are_rows(rows, photo)
+        and marks_the_trusted(are_trusted, photo)
+        and grain_model.are_first_curves_of(curves, photo) {
+      grain_model.marks_the_chosen(result, photo)
+    }
+  }
+
+  List.filled_by(rows.size, y => List.filled_by(rows[y].size, x => {
+    are_trusted[y][x] and rows[y][x].is_confirmed(curves)
+  }))
+}
+
+fn Patch.is_confirmed(self, curves: [Curve]) -> Bool {
+  require curves.size <= 3
+
+  for channel, curve in curves {
+    if @grains[channel] != 0 and curve.has_band_of(@brightnesses[channel]) { return true }
+  }
+
+  false
+}
+
+// Returns one channel's readings of the chosen patches, which all count as flat.
+fn chosen(rows: [List<Patch>], are_chosen: [List<Bool>], channel: Size) -> List<Reading> {
+  require channel < 3
+  claim every photo: Picture {
+    if are_chosen_in(rows, are_chosen, channel, photo) {
+      result == Layer { photo, channel }.chosen()
+    }
+  }
+
+  var found = List<Reading>()
+  for y, row in rows {
+    invariant every photo: Picture {
+      if are_chosen_in(rows, are_chosen, channel, photo) {
+        found == Layer { photo, channel }.chosen_before(0, y)
+      }
+    }
+
+    for x, patch in row {
+      invariant every photo: Picture {
+        if are_chosen_in(rows, are_chosen, channel, photo) {
+          found == Layer { photo, channel }.chosen_before(x, y)
+        }
+      }
+
+      if are_chosen[y][x] and patch.reading(channel, true, true) is some(reading) {
+        found.push(reading)
+      }
+    }
+  }
+
+  found
+}
+
+spec fn are_chosen_in(
+  rows: [List<Patch>],
+  marks: [List<Bool>],
+  channel: Int,
+  photo: Picture,
+) -> Bool {
+  are_rows(rows, photo) and grain_model.marks_the_chosen(marks, photo) and channel < photo.channels
 }
 
 // Marks the patches that belong to a square of four flat ones with grain in the same channels.
@@ -403,36 +473,31 @@ inline fn Patch.vouches_for(self, other: Patch) -> Bool {
     & ((@grains[2] == 0) == (other.grains[2] == 0))
 }
 
-fn fit_channel(
-  rows: [List<Patch>],
-  are_trusted: [List<Bool>],
-  channel: Size,
-  min_percent: Percent,
-) -> Curve {
+fn fit_channel(rows: [List<Patch>], are_trusted: [List<Bool>], channel: Size) -> Curve {
   require channel < 3
   proved require is_grid(rows), has_a_mark_each(are_trusted, rows)
   spec readings = listed_before(rows, are_trusted, channel, true, 0, rows.size)
   claim never panics
-  claim result.points == grain_model.points(readings, band_count, min_percent)
+  claim result.points == grain_model.points(readings, band_count, min_flat_percent)
 
   proof lists_the_unclipped(rows, are_trusted, channel, 0, rows.size)
   spec unclipped_readings = grain_model.unclipped(readings)
-  all = band_points(rows, are_trusted, channel, min_percent, counts_clipped: true)
+  all = band_points(rows, are_trusted, channel, counts_clipped: true)
   unclipped = if has_clipped(rows, channel) {
-    band_points(rows, are_trusted, channel, min_percent, counts_clipped: false)
+    band_points(rows, are_trusted, channel, counts_clipped: false)
   } else {
     copy all
   }
 
   var points = List<Point>()
   for band in 0..band_count {
-    invariant points == grain_model.points(readings, band, min_percent)
+    invariant points == grain_model.points(readings, band, min_flat_percent)
 
-    prove unclipped[band] == grain_model.point_among(unclipped_readings, band, min_percent)
+    prove unclipped[band] == grain_model.point_among(unclipped_readings, band, min_flat_percent)
     if (unclipped[band] else all[band]) is some(point) { points.push(point) }
   }
 
-  proof grain_model.points_are_in_order(readings, band_count, min_percent)
+  proof grain_model.points_are_in_order(readings, band_count, min_flat_percent)
 
   // allow(slow-guard): it checks the order of at most 16 points.
   Curve { points }
@@ -456,7 +521,6 @@ fn band_points(
   rows: [List<Patch>],
   are_trusted: [List<Bool>],
   channel: Size,
-  min_percent: Percent,
   counts_clipped: Bool,
 ) -> List<Point?> {
   require channel < 3
@@ -464,7 +528,7 @@ fn band_points(
   spec readings = listed_before(rows, are_trusted, channel, counts_clipped, 0, rows.size)
   claim result.size == band_count
   claim every band, point in result {
-    point == grain_model.point_among(readings, band, min_percent)
+    point == grain_model.point_among(readings, band, min_flat_percent)
   }
 
   proof lists_few(rows, are_trusted, channel, counts_clipped, 0, rows.size)
@@ -521,10 +585,10 @@ fn band_points(
   var points = List<Point?>()
   for number, band in bands {
     invariant every n, point in points {
-      point == grain_model.point_among(readings, n, min_percent)
+      point == grain_model.point_among(readings, n, min_flat_percent)
     }
 
-    points.push(band.point(min_percent, proof_only(readings), proof_only(number)))
+    points.push(band.point(proof_only(readings), proof_only(number)))
   }
 
   points
@@ -582,22 +646,17 @@ inline fn count_low_byte(
   }
 }
 
-fn Band.point(
-  self,
-  min_percent: Percent,
-  readings: ProofOnly<List<Reading>>,
-  number: ProofOnly<Int>,
-) -> Point? {
+fn Band.point(self, readings: ProofOnly<List<Reading>>, number: ProofOnly<Int>) -> Point? {
   proved require 0 <= number < band_count,
     @has_chosen(readings, number),
     @has_refined(readings, number)
   proved require readings.size <= 1 << 48
-  claim result == grain_model.point_among(readings, number, min_percent)
+  claim result == grain_model.point_among(readings, number, min_flat_percent)
 
   proof counts_add_up(@by_high_byte, readings, number, 0, 256)
   flats = @by_high_byte.sum()
   prove flats == grain_model.flat_count(readings, number)
-  if flats < min_patches or flats * 100 < @patches * min_percent { return none }
+  if flats < min_patches or flats * 100 < @patches * min_flat_percent { return none }
 
   proof counts_add_up(@by_low_byte, readings, number, 256 * @high_byte, 1)
   prove @rank < @by_low_byte[..256].sum()

@@ -84,18 +84,21 @@ test "a clipped patch helps to make up a square of four, but is only measured as
   expect fit([[sky, sky], [shadow, shadow]], 1)[0].points == [Point { brightness: 5, grain: 300 }]
 }
 
-test "only a channel that has no band is measured again, in every band that has flat patches" {
+test "only a channel that has no band is measured again, on patches in another's measured band" {
   // Two little walls are beside cloth. Only the first stands out, and only in red.
   first = Patch { grains: [900, 800, 0], brightnesses: [200, 40, 0], is_flat: true }
-  second = Patch { grains: [700, 600, 0], brightnesses: [80, 80, 0], is_flat: true }
   cloth = List.filled_by(80, x => {
     Patch { grains: [5000, 5000, 0], brightnesses: [80, u8(40 + x % 2 * 40), 0], is_flat: false }
   })
 
+  // These are the second wall's brightness and grain in red, and whether green is measured on it.
+  (red, red_grain, is_used) =
+    each<(u8, u16, Bool)>((80, 700, false), (200, 0, false), (200, 900, true))
+  second = Patch { grains: [red_grain, 600, 0], brightnesses: [red, 80, 0], is_flat: true }
+  var green: List<Point> = [Point { brightness: 40, grain: 800 }]
+  if is_used { green.push(Point { brightness: 80, grain: 600 }) }
+
   row = cloth + [first, first, second, second]
-  expect fit([row, row], 3).map(curve => curve.points) == [
-    [Point { brightness: 200, grain: 900 }],
-    [Point { brightness: 40, grain: 800 }, Point { brightness: 80, grain: 600 }],
-    [],
-  ]
+  expect fit([row, row], 3).map(curve => curve.points)
+    == [[Point { brightness: 200, grain: 900 }], green, []]
 }

@@ -115,3 +115,17 @@ proof fn are_from_flat_patches(layer: Layer, x: Int, y: Int) {
     are_from_flat_patches(layer, patches_along(layer.photo.width), y - 1)
   }
 }
+
+proof fn are_from_chosen_patches(layer: Layer, x: Int, y: Int) {
+  require 0 <= layer.channel < layer.photo.channels
+  decreases (max(y, 0), max(x, 0))
+  claim every each in layer.chosen_before(x, y) {
+    layer.has_flat_patch(each.brightness / band_width, each.grain)
+  }
+
+  if x > 0 {
+    are_from_chosen_patches(layer, x - 1, y)
+  } else if y > 0 {
+    are_from_chosen_patches(layer, patches_along(layer.photo.width), y - 1)
+  }
+}
