@@ -8,9 +8,10 @@
 part proofs/flat
 
 import parallel
-import ./grain_model { Layer, of_levels }
+import ./grain_model { Layer, marks_the_chosen, of_levels }
 import ./noise { Curve }
 import ./picture { Channels, Picture }
+import ./rectangles { Rectangle }
 
 pub const patch_side = 16
 pub const patch_area = patch_side * patch_side
@@ -96,7 +97,7 @@ pub fn readings(picture: Picture) -> List<Reading> {
 // flat here and there, but too seldom to make a band in any channel.
 pub fn confirmed(picture: Picture, curves: [Curve]) -> List<List<Bool>> {
   proved require grain_model.are_first_curves_of(curves, picture)
-  claim grain_model.marks_the_chosen(result, picture)
+  claim marks_the_chosen(result, picture, [])
 
   rows = parallel.filled_by(patches_along(picture.height), i => patch_row(picture, i))
   List.filled_by(rows.size, y => List.filled_by(rows[y].size, x => {
@@ -107,17 +108,22 @@ pub fn confirmed(picture: Picture, curves: [Curve]) -> List<List<Bool>> {
 }
 
 // Returns one channel's readings of the chosen patches, which all count as flat.
-pub fn chosen(picture: Picture, are_chosen: [List<Bool>], channel: Size) -> List<Reading> {
-  proved require grain_model.marks_the_chosen(are_chosen, picture), channel < picture.channels
+pub fn chosen(
+  picture: Picture,
+  are_chosen: [List<Bool>],
+  channel: Size,
+  marked: ProofOnly<List<Rectangle>>,
+) -> List<Reading> {
+  proved require marks_the_chosen(are_chosen, picture, marked), channel < picture.channels
   spec layer = Layer { photo: picture, channel }
-  claim result == layer.chosen()
+  claim result == layer.chosen(marked)
 
   var found = List<Reading>()
   for y, marks in are_chosen {
-    invariant found == layer.chosen_before(0, y)
+    invariant found == layer.chosen_before(marked, 0, y)
 
     for x, patch in patch_row(picture, y) {
-      invariant found == layer.chosen_before(x, y)
+      invariant found == layer.chosen_before(marked, x, y)
 
       all = patch.map(reading => Reading { ..reading, is_flat: true })
       if marks[x] {

@@ -4,8 +4,9 @@ part proofs/bands
 
 import ./flat { Reading, grain_per_level, max_spread_percent, pairs, patch_area, patch_side, reach }
 import ./model
-import ./noise { Curve, Point, band_count, band_width, min_flat_percent, min_patches }
+import ./noise { Curve, Point, Quorum, band_count, band_width }
 import ./picture { Picture }
+import ./rectangles { Rectangle }
 
 // One channel of a photo.
 pub spec data Layer { photo: Picture, channel: Int }
@@ -202,11 +203,13 @@ pub spec fn ranked(readings: [Reading], band: Int, rank: Int, at_most: Int) -> I
 }
 
 // A band with enough flat readings has one point, with their mean brightness and lower quartile.
-pub spec fn point_among(readings: [Reading], band: Int, min_percent: Int) -> Point? {
+pub spec fn point_among(readings: [Reading], band: Int, quorum: Quorum) -> Point? {
   opaque
 
   flats = flat_count(readings, band)
-  if flats < min_patches or flats * 100 < patch_count(readings, band) * min_percent { return none }
+  if flats < quorum.patches or flats * 100 < patch_count(readings, band) * quorum.percent {
+    return none
+  }
 
   Point {
     brightness: u8(min(brightness_sum(readings, band) / flats, 255)),
@@ -226,22 +229,20 @@ pub spec fn unclipped(readings: [Reading]) -> [Reading] {
 }
 
 // A band is measured without its clipped readings if it can be, and otherwise with them.
-pub spec fn band_point(readings: [Reading], band: Int, min_percent: Int) -> Point? {
+pub spec fn band_point(readings: [Reading], band: Int, quorum: Quorum) -> Point? {
   opaque
 
-  point_among(unclipped(readings), band, min_percent) else point_among(readings, band, min_percent)
+  point_among(unclipped(readings), band, quorum) else point_among(readings, band, quorum)
 }
 
-pub spec fn points(readings: [Reading], bands: Int, min_percent: Int) -> [Point] {
+pub spec fn points(readings: [Reading], bands: Int, quorum: Quorum) -> [Point] {
   if bands <= 0 { return [] }
-  points(readings, bands - 1, min_percent)
-    + if band_point(readings, bands - 1, min_percent) is some(point) { [point] } else { [] }
+  points(readings, bands - 1, quorum)
+    + if band_point(readings, bands - 1, quorum) is some(point) { [point] } else { [] }
 }
 
 // What the first measure finds.
-pub spec fn Layer.first_points(self) -> [Point] {
-  points(@readings(), band_count, min_flat_percent)
-}
+pub spec fn Layer.first_points(self) -> [Point] { points(@readings(), band_count, :first) }
 
 // Whether a patch has grain in some channel, in a band that the first measure found there.
 pub spec fn is_confirmed(photo: Picture, x: Int, y: Int) -> Bool {
@@ -255,32 +256,45 @@ pub spec fn is_confirmed(photo: Picture, x: Int, y: Int) -> Bool {
   }
 }
 
-// The patches that a second measure uses.
-pub spec fn is_chosen(photo: Picture, x: Int, y: Int) -> Bool {
+// Whether a patch's 22 by 22 pixels lie within a single rectangle.
+pub spec fn is_marked(marked: [Rectangle], x: Int, y: Int) -> Bool {
+  any each in marked {
+    each.left <= 16 * x
+      and 16 * x + 22 <= each.left + each.width
+      and each.top <= 16 * y
+      and 16 * y + 22 <= each.top + each.height
+  }
+}
+
+// The patches that are measured in the rectangles, or else those that a second measure uses.
+pub spec fn is_chosen(photo: Picture, marked: [Rectangle], x: Int, y: Int) -> Bool {
+  if marked.size > 0 { return is_marked(marked, x, y) }
   is_trusted(photo, x, y) and is_confirmed(photo, x, y)
 }
 
 // Whether there's a mark for each patch, which says if it's chosen.
-pub spec fn marks_the_chosen(marks: [List<Bool>], photo: Picture) -> Bool {
+pub spec fn marks_the_chosen(marks: [List<Bool>], photo: Picture, marked: [Rectangle]) -> Bool {
   marks.size == patches_along(photo.height) and every y, row in marks {
     row.size == patches_along(photo.width)
-      and every x, mark in row { mark == is_chosen(photo, x, y) }
+      and every x, mark in row { mark == is_chosen(photo, marked, x, y) }
   }
 }
 
 // Like `readings_before`, but of the chosen patches alone, which all count as flat.
-pub spec fn Layer.chosen_before(self, x: Int, y: Int) -> [Reading] {
+pub spec fn Layer.chosen_before(self, marked: [Rectangle], x: Int, y: Int) -> [Reading] {
   decreases (max(y, 0), max(x, 0))
 
   if x > 0 {
-    return @chosen_before(x - 1, y)
-      + if is_chosen(@photo, x - 1, y) { @reading(x - 1, y, true) } else { [] }
+    return @chosen_before(marked, x - 1, y)
+      + if is_chosen(@photo, marked, x - 1, y) { @reading(x - 1, y, true) } else { [] }
   }
 
-  if y > 0 { @chosen_before(patches_along(@photo.width), y - 1) } else { [] }
+  if y > 0 { @chosen_before(marked, patches_along(@photo.width), y - 1) } else { [] }
 }
 
-pub spec fn Layer.chosen(self) -> [Reading] { @chosen_before(0, patches_along(@photo.height)) }
+pub spec fn Layer.chosen(self, marked: [Rectangle]) -> [Reading] {
+  @chosen_before(marked, 0, patches_along(@photo.height))
+}
 
 // A channel that has no band is measured again, if another has one.
 spec fn Layer.is_measured_again(self) -> Bool {
@@ -289,8 +303,9 @@ spec fn Layer.is_measured_again(self) -> Bool {
   }
 }
 
-spec fn Layer.points(self) -> [Point] {
-  if @is_measured_again() { points(@chosen(), band_count, 0) } else { @first_points() }
+spec fn Layer.points(self, marked: [Rectangle]) -> [Point] {
+  if marked.size > 0 { return points(@chosen(marked), band_count, :marked) }
+  if @is_measured_again() { points(@chosen([]), band_count, :second) } else { @first_points() }
 }
 
 pub spec fn are_first_curves_of(curves: [Curve], photo: Picture) -> Bool {
@@ -298,31 +313,32 @@ pub spec fn are_first_curves_of(curves: [Curve], photo: Picture) -> Bool {
     and every channel, curve in curves { curve.points == Layer { photo, channel }.first_points() }
 }
 
-pub spec fn are_curves_of(curves: [Curve], photo: Picture) -> Bool {
+// With no rectangles, the flat patches have to be found.
+pub spec fn are_curves_of(curves: [Curve], photo: Picture, marked: [Rectangle]) -> Bool {
   curves.size == photo.channels
-    and every channel, curve in curves { curve.points == Layer { photo, channel }.points() }
+    and every channel, curve in curves { curve.points == Layer { photo, channel }.points(marked) }
 }
 
-// Rule 4: each point's grain is that of a patch of its own band of brightness, whose pixels differ
-// alike in every direction, and which lies in a square of four flat patches.
+// Rule 4: with no rectangles, each point's grain is that of a patch of its own band of brightness,
+// whose pixels differ alike in every direction, and which lies in a square of four flat patches.
 pub proof fn is_measured_on_a_flat_patch(layer: Layer, point: Point) {
-  require 0 <= layer.channel < layer.photo.channels, layer.points().has(point)
+  require 0 <= layer.channel < layer.photo.channels, layer.points([]).has(point)
   claim layer.has_flat_patch(point.brightness / band_width, point.grain)
 
   if layer.is_measured_again() {
-    is_from_a_reading(layer.chosen(), band_count, 0, point)
+    is_from_a_reading(layer.chosen([]), band_count, :second, point)
     are_from_chosen_patches(layer, 0, patches_along(layer.photo.height))
   } else {
-    is_from_a_reading(layer.readings(), band_count, min_flat_percent, point)
+    is_from_a_reading(layer.readings(), band_count, :first, point)
     are_from_flat_patches(layer, 0, patches_along(layer.photo.height))
   }
 }
 
 // A band that can be measured without its clipped patches has a point, whose grain is that of a
 // flat patch that isn't clipped.
-pub proof fn is_measured_on_an_unclipped_patch(readings: [Reading], band: Int, min_percent: Int) {
-  require 0 <= band < band_count, point_among(unclipped(readings), band, min_percent) is not none
-  claim any point in points(readings, band_count, min_percent) {
+pub proof fn is_measured_on_an_unclipped_patch(readings: [Reading], band: Int, quorum: Quorum) {
+  require 0 <= band < band_count, point_among(unclipped(readings), band, quorum) is not none
+  claim any point in points(readings, band_count, quorum) {
     point.brightness / band_width == band and any each in readings {
       is_flat_in_band(each, band)
         and each.grain == point.grain
@@ -330,20 +346,20 @@ pub proof fn is_measured_on_an_unclipped_patch(readings: [Reading], band: Int, m
     }
   }
 
-  is_among_them(unclipped(readings), band, min_percent)
-  keeps_a_point(readings, band_count, band, min_percent)
+  is_among_them(unclipped(readings), band, quorum)
+  keeps_a_point(readings, band_count, band, quorum)
 }
 
 // A channel gets a grain if three of its flat patches in one band are confirmed by any channel.
 pub proof fn leaves_no_channel_out(curves: [Curve], photo: Picture, channel: Int, band: Int) {
-  readings = Layer { photo, channel }.chosen()
+  readings = Layer { photo, channel }.chosen([])
 
-  require are_curves_of(curves, photo), any curve in curves { curve.points.size > 0 }
+  require are_curves_of(curves, photo, []), any curve in curves { curve.points.size > 0 }
   require 0 <= channel < photo.channels, 0 <= band < band_count, flat_count(readings, band) >= 3
 
   claim curves[channel].points.size > 0
 
-  keeps_a_point(readings, band_count, band, 0)
+  keeps_a_point(readings, band_count, band, :second)
 }
 
 spec fn Layer.has_flat_patch(self, band: Int, grain: Int) -> Bool {

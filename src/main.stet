@@ -226,7 +226,7 @@ fn clean_whole(options: Options) -> List<Curve> {
   claim if succeeds {
     any netpbm.decode returned photo {
       tolerances = matching.tolerances(result, options.strength)
-      grain_model.are_curves_of(result, photo)
+      grain_model.are_curves_of(result, photo, [])
         and (any save(file, saved) returned _ {
           file == options.cleaned
             and saved.samples.size == photo.samples.size
@@ -241,7 +241,7 @@ fn clean_whole(options: Options) -> List<Curve> {
   }
 
   photo = netpbm.decode(read_whole(options.photo.path()))
-  curves = survey.measure(photo)
+  curves = survey.measure(photo, [])
   cleaned = strips.denoise(photo, matching.tolerances(curves, options.strength))
 
   // What feeds a pipe may have saved the photo meanwhile, as `tee` does.

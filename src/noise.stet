@@ -2,16 +2,18 @@
 import ./flat { Grain, Reading, grain_per_level }
 import ./grain_model { flats_below }
 import ./picture { Picture }
+import ./rectangles { Rectangle }
 
 pub const band_width = 16
 pub const band_count = 256 / band_width
 
-// Where there's only hair, a few patches still pass as flat by chance. So a band needs this many
-// flat patches, and this share of all its patches.
-pub const min_patches = 3
-pub const min_flat_percent = 10
-
-pub type Percent = Int where 0 <= it <= 100
+// How many of a band's patches have to be flat, and what share of them. Where there's only hair, a
+// few still pass as flat by chance.
+pub table Quorum | patches: Int | percent: Int {
+  first          | 3            | 10
+  second         | 3            | 0
+  marked         | 1            | 0
+}
 
 // The grain at one brightness.
 pub data Point { brightness: u8, grain: Grain }
@@ -20,20 +22,37 @@ pub data Point { brightness: u8, grain: Grain }
 pub data Curve { points: List<Point> }
   where every i in 1..points.size { points[i - 1].brightness < points[i].brightness }
 
-// Returns a curve for each channel. This is the plain form of `survey.measure`.
-pub fn measure(picture: Picture) -> List<Curve> {
-  claim grain_model.are_curves_of(result, picture)
+// Returns a curve for each channel. If there are rectangles, only they are measured. This is the
+// plain form of `survey.measure`.
+pub fn measure(picture: Picture, marked: [Rectangle] = []) -> List<Curve> {
+  claim grain_model.are_curves_of(result, picture, marked)
+
+  choice: ProofOnly<List<Rectangle>> = proof_only(marked)
+  if not marked.is_empty() {
+    are_marked = rectangles.marks(
+      marked,
+      flat.patches_along(picture.width),
+      flat.patches_along(picture.height),
+    )
+    return List.filled_by(picture.channels, channel => {
+      fit(flat.chosen(picture, are_marked, channel, choice), :marked)
+    })
+  }
 
   readings = flat.readings(picture)
   by_channel =
     List.filled_by(picture.channels, channel => readings.filter(each => each.channel == channel))
-  curves = by_channel.map(own => fit(own, min_flat_percent))
+  curves = by_channel.map(own => fit(own, :first))
   if not needs_second_measure(curves) { return curves }
 
   are_chosen = flat.confirmed(picture, curves)
   List.filled_by(picture.channels, channel => {
     curve = curves[channel]
-    if curve.points.is_empty() { fit(flat.chosen(picture, are_chosen, channel), 0) } else { curve }
+    if curve.points.is_empty() {
+      fit(flat.chosen(picture, are_chosen, channel, choice), :second)
+    } else {
+      curve
+    }
   })
 }
 
@@ -42,18 +61,17 @@ pub fn needs_second_measure(curves: [Curve]) -> Bool {
   curves.any(curve => curve.points.is_empty()) and curves.any(curve => not curve.points.is_empty())
 }
 
-// `min_percent` is the share of a band's patches that have to be flat.
-pub fn fit(readings: [Reading], min_percent: Percent) -> Curve {
-  claim result.points == grain_model.points(readings, band_count, min_percent)
+pub fn fit(readings: [Reading], quorum: Quorum) -> Curve {
+  claim result.points == grain_model.points(readings, band_count, quorum)
 
   unclipped = readings.filter(reading => not flat.is_clipped(reading.brightness, reading.grain))
   prove unclipped == grain_model.unclipped(readings)
   var points = List<Point>()
   for band in 0..band_count {
-    invariant points == grain_model.points(readings, band, min_percent)
+    invariant points == grain_model.points(readings, band, quorum)
 
     // Clipped patches show too little grain, so they're a last resort.
-    found = point_among(unclipped, band, min_percent) else point_among(readings, band, min_percent)
+    found = point_among(unclipped, band, quorum) else point_among(readings, band, quorum)
     if found is some(point) { points.push(point) }
   }
 
@@ -61,13 +79,13 @@ pub fn fit(readings: [Reading], min_percent: Percent) -> Curve {
   Curve { points }
 }
 
-fn point_among(readings: [Reading], band: Int, min_percent: Percent) -> Point? {
-  claim result == grain_model.point_among(readings, band, min_percent)
+fn point_among(readings: [Reading], band: Int, quorum: Quorum) -> Point? {
+  claim result == grain_model.point_among(readings, band, quorum)
 
   in_band = readings.filter(reading => reading.brightness / band_width == band)
   var flats = in_band.filter(reading => reading.is_flat)
   prove flats.size == grain_model.flat_count(readings, band)
-  if flats.size < min_patches or flats.size * 100 < in_band.size * min_percent { return none }
+  if flats.size < quorum.patches or flats.size * 100 < in_band.size * quorum.percent { return none }
 
   // Faint detail that passed as flat can only add to a reading, so this takes the lower quartile.
   flats.sort_by_int(reading => reading.grain)

@@ -111,15 +111,15 @@ test "a band takes its lower quartile, and needs three patches" {
   samples: List<(u8, Grain)> = [(16, 900), (31, 100), (20, 200), (21, 800), (32, 5), (47, 5)]
   readings =
     samples.map(((brightness, grain)) => Reading { channel: 0, brightness, grain, is_flat: true })
-  expect fit(readings, min_flat_percent).points == [Point { brightness: 22, grain: 200 }]
-  expect fit(readings[..3], min_flat_percent).points == [Point { brightness: 22, grain: 100 }]
+  expect fit(readings, :first).points == [Point { brightness: 22, grain: 200 }]
+  expect fit(readings[..3], :first).points == [Point { brightness: 22, grain: 100 }]
 }
 
 test "a band is left out if under a tenth of its patches are flat" {
   readings =
     List.filled_by(31, i => Reading { channel: 0, brightness: 80, grain: 900, is_flat: i < 3 })
-  expect fit(readings[..30], min_flat_percent).points == [Point { brightness: 80, grain: 900 }]
-  expect fit(readings, min_flat_percent).points == []
+  expect fit(readings[..30], :first).points == [Point { brightness: 80, grain: 900 }]
+  expect fit(readings, :first).points == []
 }
 
 test "clipped patches only count if a band can't be measured without them" {
@@ -130,7 +130,7 @@ test "clipped patches only count if a band can't be measured without them" {
     Reading { channel: 0, brightness: 10, grain: 900, is_flat: i < flats }
   })
 
-  expect fit(sky + shadow, min_flat_percent).points.map(point => point.grain) == [grain]
+  expect fit(sky + shadow, :first).points.map(point => point.grain) == [grain]
 }
 
 test "with no share asked for, three flat patches are still needed, and unclipped ones come first" {
@@ -142,7 +142,7 @@ test "with no share asked for, three flat patches are still needed, and unclippe
     Reading { channel: 0, brightness: 10, grain: 900, is_flat: i < unclipped }
   })
 
-  expect fit(sky + shadow, 0).points.map(point => point.grain) == grains
+  expect fit(sky + shadow, :second).points.map(point => point.grain) == grains
 }
 
 test "grain that's smeared over its neighbors is measured too" {
@@ -182,4 +182,32 @@ test "the report has a row for each band that was measured" {
     "     16-31    4.0      -    1.5",
     "   112-127   10.3      -      -",
   ]
+}
+
+fn square_at(x: Size, y: Size) -> Rectangle {
+  Rectangle { left: 16 * x, top: 16 * y, width: 22, height: 22 }
+}
+
+test "one marked square is enough, even if it isn't flat and the rest of its band isn't marked" {
+  cloth = painted(102, 102, 1, (x, y, _) => 4 + Texture.weave.level(x, y))
+  expect measure(cloth)[0].points == []
+  expect measure(cloth, [square_at(2, 3)])[0].points
+    == [Point { brightness: 104, grain: flat.readings(cloth)[0].grain }]
+}
+
+test "a square that's marked many times counts once" {
+  clean = painted(38, 22, 1, (x, _, _) => if x < 16 { 98 } else { 108 })
+  photo = with_grain(clean, 1, (_, _) => 4.0)
+  (left, right) = (square_at(0, 0), square_at(1, 0))
+  expect measure(photo, [left, right, right, right, right]) == measure(photo, [left, right])
+  expect measure(photo, [left, right]) != measure(photo, [right])
+}
+
+test "a marked square that's clipped is a last resort, and one of one level isn't measured" {
+  clean = painted(86, 22, 1, (x, _, _) => [0, 1, 10][x / 32])
+  photo = with_grain(clean, 1, (level, _) => if level == 0 { 0.0 } else { 4.0 })
+  (border, sky, wall) = (square_at(0, 0), square_at(2, 0), square_at(4, 0))
+  expect measure(photo, [border])[0].points == []
+  expect measure(photo, [border, sky])[0].points.size == 1
+  expect measure(photo, [border, sky, wall]) == measure(photo, [wall])
 }

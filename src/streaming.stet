@@ -11,6 +11,7 @@ import ./model
 import ./netpbm { Layout, header_room }
 import ./noise { Curve }
 import ./picture { Picture }
+import ./rectangles { Rectangle }
 import ./removed
 import ./strips { Height, usual_height }
 import ./survey
@@ -78,10 +79,10 @@ fn Source.rows(self, top: Size, bottom: Size) -> Picture {
 // A read has this many rows of patches, so that it stays in a core's cache.
 const patch_rows_per_read = 3
 
-pub fn Source.measure(self) -> List<Curve> {
+pub fn Source.measure(self, marked: [Rectangle] = []) -> List<Curve> {
   claim never uses files except [files.read]
   claim every photo: Picture {
-    if succeeds and @holds(photo) { grain_model.are_curves_of(result, photo) }
+    if succeeds and @holds(photo) { grain_model.are_curves_of(result, photo, marked) }
   }
 
   count = flat.patches_along(@layout.height)
@@ -91,14 +92,18 @@ pub fn Source.measure(self) -> List<Curve> {
     if @holds(photo) { are_reads_of(found, photo) }
   }
 
-  fit_reads(found, @layout)
+  fit_reads(found, @layout, marked)
 }
 
 spec fn are_reads_of(found: [List<List<survey.Patch>>], photo: Picture) -> Bool {
   every i, rows in found { are_rows_from(rows, photo, i * patch_rows_per_read) }
 }
 
-fn fit_reads(take found: List<List<List<survey.Patch>>>, layout: Layout) -> List<Curve> {
+fn fit_reads(
+  take found: List<List<List<survey.Patch>>>,
+  layout: Layout,
+  marked: [Rectangle],
+) -> List<Curve> {
   spec count = patches_along(layout.height)
   proved require layout.width * layout.height <= 1 << 56,
     found.size == count.ceil_div(patch_rows_per_read)
@@ -109,7 +114,7 @@ fn fit_reads(take found: List<List<List<survey.Patch>>>, layout: Layout) -> List
 
   claim every photo: Picture {
     if has_layout(photo, layout) and are_reads_of(found, photo) {
-      grain_model.are_curves_of(result, photo)
+      grain_model.are_curves_of(result, photo, marked)
     }
   }
 
@@ -125,7 +130,7 @@ fn fit_reads(take found: List<List<List<survey.Patch>>>, layout: Layout) -> List
   }
 
   proof grain_model.has_few_patches(layout.width, layout.height)
-  survey.fit(rows, layout.channels)
+  survey.fit(rows, layout.channels, marked)
 }
 
 spec fn are_rows_from(rows: [List<survey.Patch>], photo: Picture, first: Int) -> Bool {

@@ -83,3 +83,10 @@ test "a damaged file, or a very long header, is left to the reader of whole file
   io.save("photo", each("", "P5 2 1 255 a", "P5 2 1 255 abc", "P5 2 1 25 ab", long_header))
   expect open("photo") is none
 }
+
+test "rectangles give the plain measure's grain, in whichever read they lie" {
+  (photo, source) = open_photo(54, 118, each(1, 3), 1)
+  marked = [Rectangle { left: 16, top: each(0, 32, 48, 80), width: 22, height: 38 }]
+  expect source.measure(marked) == noise.measure(photo, marked)
+  expect source.measure(marked) != source.measure()
+}

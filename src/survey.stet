@@ -5,8 +5,9 @@ import parallel
 import ./flat { Reading, grain_per_level, max_spread_percent, pairs, patch_area, patch_side, reach }
 import ./grain_model { Layer, flats_below, is_flat_in, of_levels, patches_along }
 import ./model
-import ./noise { Curve, Point, band_count, band_width, min_flat_percent, min_patches }
+import ./noise { Curve, Point, Quorum, band_count, band_width }
 import ./picture { Channels, Picture }
+import ./rectangles { Rectangle }
 import ./vectors { Sums, add_products, bytes, channel_of, lanes }
 
 type ShortGrain = u16 where it <= 255 * grain_per_level
@@ -42,13 +43,13 @@ pub spec fn is_grid(rows: [List<Patch>]) -> Bool {
   every row in rows { row.size == rows[0].size and rows.size * row.size <= 1 << 48 }
 }
 
-pub fn measure(picture: Picture) -> List<Curve> {
+pub fn measure(picture: Picture, marked: [Rectangle]) -> List<Curve> {
   claim same as noise.measure
-  claim grain_model.are_curves_of(result, picture)
+  claim grain_model.are_curves_of(result, picture, marked)
 
   rows = parallel.filled_by(flat.patches_along(picture.height), i => patch_row(picture, i))
   proof grain_model.has_few_patches(picture.width, picture.height)
-  fit(rows, picture.channels)
+  fit(rows, picture.channels, marked)
 }
 
 // A vector of bytes is four patches wide, and a group of patches is four vectors wide.
@@ -326,12 +327,20 @@ type Band {
 }
 
 // Returns a curve for each channel, given all of a picture's rows of patches.
-pub fn fit(rows: [List<Patch>], channels: Channels) -> List<Curve> {
+pub fn fit(rows: [List<Patch>], channels: Channels, marked: [Rectangle] = []) -> List<Curve> {
   proved require is_grid(rows)
   claim every photo: Picture {
     if are_rows(rows, photo) and channels == photo.channels {
-      grain_model.are_curves_of(result, photo)
+      grain_model.are_curves_of(result, photo, marked)
     }
+  }
+
+  choice: ProofOnly<List<Rectangle>> = proof_only(marked)
+  if not marked.is_empty() {
+    are_marked = rectangles.marks(marked, rows.first()?.size else 0, rows.size)
+    return List.filled_by(channels, channel => {
+      noise.fit(chosen(rows, are_marked, channel, choice), :marked)
+    })
   }
 
   are_trusted = in_flat_areas(rows)
@@ -352,7 +361,11 @@ pub fn fit(rows: [List<Patch>], channels: Channels) -> List<Curve> {
   are_chosen = confirmed(rows, are_trusted, curves)
   List.filled_by(channels, channel => {
     curve = curves[channel]
-    if curve.points.is_empty() { noise.fit(chosen(rows, are_chosen, channel), 0) } else { curve }
+    if curve.points.is_empty() {
+      noise.fit(chosen(rows, are_chosen, channel, choice), :second)
+    } else {
+      curve
+    }
   })
 }
 
@@ -365,7 +378,7 @@ fn confirmed(rows: [List<Patch>], are_trusted: [List<Bool>], curves: [Curve]) ->
     if are_rows(rows, photo)
         and marks_the_trusted(are_trusted, photo)
         and grain_model.are_first_curves_of(curves, photo) {
-      grain_model.marks_the_chosen(result, photo)
+      grain_model.marks_the_chosen(result, photo, [])
     }
   }
 
@@ -385,26 +398,31 @@ fn Patch.is_confirmed(self, curves: [Curve]) -> Bool {
 }
 
 // Returns one channel's readings of the chosen patches, which all count as flat.
-fn chosen(rows: [List<Patch>], are_chosen: [List<Bool>], channel: Size) -> List<Reading> {
+fn chosen(
+  rows: [List<Patch>],
+  are_chosen: [List<Bool>],
+  channel: Size,
+  marked: ProofOnly<List<Rectangle>>,
+) -> List<Reading> {
   require channel < 3
   claim every photo: Picture {
-    if are_chosen_in(rows, are_chosen, channel, photo) {
-      result == Layer { photo, channel }.chosen()
+    if are_chosen_in(rows, are_chosen, channel, photo, marked) {
+      result == Layer { photo, channel }.chosen(marked)
     }
   }
 
   var found = List<Reading>()
   for y, row in rows {
     invariant every photo: Picture {
-      if are_chosen_in(rows, are_chosen, channel, photo) {
-        found == Layer { photo, channel }.chosen_before(0, y)
+      if are_chosen_in(rows, are_chosen, channel, photo, marked) {
+        found == Layer { photo, channel }.chosen_before(marked, 0, y)
       }
     }
 
     for x, patch in row {
       invariant every photo: Picture {
-        if are_chosen_in(rows, are_chosen, channel, photo) {
-          found == Layer { photo, channel }.chosen_before(x, y)
+        if are_chosen_in(rows, are_chosen, channel, photo, marked) {
+          found == Layer { photo, channel }.chosen_before(marked, x, y)
         }
       }
 
@@ -422,8 +440,11 @@ spec fn are_chosen_in(
   marks: [List<Bool>],
   channel: Int,
   photo: Picture,
+  marked: [Rectangle],
 ) -> Bool {
-  are_rows(rows, photo) and grain_model.marks_the_chosen(marks, photo) and channel < photo.channels
+  are_rows(rows, photo)
+    and grain_model.marks_the_chosen(marks, photo, marked)
+    and channel < photo.channels
 }
 
 // Marks the patches that belong to a square of four flat ones with grain in the same channels.
@@ -478,7 +499,7 @@ fn fit_channel(rows: [List<Patch>], are_trusted: [List<Bool>], channel: Size) ->
   proved require is_grid(rows), has_a_mark_each(are_trusted, rows)
   spec readings = listed_before(rows, are_trusted, channel, true, 0, rows.size)
   claim never panics
-  claim result.points == grain_model.points(readings, band_count, min_flat_percent)
+  claim result.points == grain_model.points(readings, band_count, :first)
 
   proof lists_the_unclipped(rows, are_trusted, channel, 0, rows.size)
   spec unclipped_readings = grain_model.unclipped(readings)
@@ -491,13 +512,13 @@ fn fit_channel(rows: [List<Patch>], are_trusted: [List<Bool>], channel: Size) ->
 
   var points = List<Point>()
   for band in 0..band_count {
-    invariant points == grain_model.points(readings, band, min_flat_percent)
+    invariant points == grain_model.points(readings, band, :first)
 
-    prove unclipped[band] == grain_model.point_among(unclipped_readings, band, min_flat_percent)
+    prove unclipped[band] == grain_model.point_among(unclipped_readings, band, :first)
     if (unclipped[band] else all[band]) is some(point) { points.push(point) }
   }
 
-  proof grain_model.points_are_in_order(readings, band_count, min_flat_percent)
+  proof grain_model.points_are_in_order(readings, band_count, :first)
 
   // allow(slow-guard): it checks the order of at most 16 points.
   Curve { points }
@@ -527,9 +548,7 @@ fn band_points(
   proved require is_grid(rows), has_a_mark_each(are_trusted, rows)
   spec readings = listed_before(rows, are_trusted, channel, counts_clipped, 0, rows.size)
   claim result.size == band_count
-  claim every band, point in result {
-    point == grain_model.point_among(readings, band, min_flat_percent)
-  }
+  claim every band, point in result { point == grain_model.point_among(readings, band, :first) }
 
   proof lists_few(rows, are_trusted, channel, counts_clipped, 0, rows.size)
   var bands = List.filled(band_count, Band {})
@@ -584,9 +603,7 @@ fn band_points(
 
   var points = List<Point?>()
   for number, band in bands {
-    invariant every n, point in points {
-      point == grain_model.point_among(readings, n, min_flat_percent)
-    }
+    invariant every n, point in points { point == grain_model.point_among(readings, n, :first) }
 
     points.push(band.point(proof_only(readings), proof_only(number)))
   }
@@ -651,12 +668,12 @@ fn Band.point(self, readings: ProofOnly<List<Reading>>, number: ProofOnly<Int>) 
     @has_chosen(readings, number),
     @has_refined(readings, number)
   proved require readings.size <= 1 << 48
-  claim result == grain_model.point_among(readings, number, min_flat_percent)
+  claim result == grain_model.point_among(readings, number, :first)
 
   proof counts_add_up(@by_high_byte, readings, number, 0, 256)
   flats = @by_high_byte.sum()
   prove flats == grain_model.flat_count(readings, number)
-  if flats < min_patches or flats * 100 < @patches * min_flat_percent { return none }
+  if flats < Quorum.first.patches or flats * 100 < @patches * Quorum.first.percent { return none }
 
   proof counts_add_up(@by_low_byte, readings, number, 256 * @high_byte, 1)
   prove @rank < @by_low_byte[..256].sum()

@@ -26,7 +26,7 @@ test "small pictures give the plain curves" (
   seed: u16,
 ) {
   picture = patchwork(width, height, channels, seed)
-  expect measure(picture) == noise.measure(picture)
+  expect measure(picture, []) == noise.measure(picture)
 }
 
 test "every reading is the plain one, on both sides of a group's edge" {
@@ -48,7 +48,7 @@ test "every reading is the plain one, on both sides of a group's edge" {
 
   expect found == flat.readings(picture)
   expect found.any(reading => reading.is_flat)
-  expect measure(picture) == noise.measure(picture)
+  expect measure(picture, []) == noise.measure(picture)
 }
 
 test "the largest sums fit" {
@@ -57,7 +57,7 @@ test "the largest sums fit" {
   harsh = painted(38, 38, 3, (_, _, _) => 255 * rng.below(2))
   checkered = painted(38, 38, 3, (x, y, _) => (x + y) % 2 * 255)
   picture = each(white, harsh, checkered)
-  expect measure(picture) == noise.measure(picture)
+  expect measure(picture, []) == noise.measure(picture)
 }
 
 fn gray_patch(grain: u16, is_flat: Bool) -> Patch {
@@ -101,4 +101,26 @@ test "only a channel that has no band is measured again, on patches in another's
   row = cloth + [first, first, second, second]
   expect fit([row, row], 3).map(curve => curve.points)
     == [[Point { brightness: 200, grain: 900 }], green, []]
+}
+
+type Corner = Int where 0 <= it <= 40
+type Length = Int where 22 <= it <= 60
+
+test "rectangles give the plain curves, whatever is outside them" (
+  first: (Corner, Corner, Length, Length),
+  second: (Corner, Corner, Length, Length),
+  channels: Channels,
+  seed: u16,
+) {
+  marked =
+    [first, second].map(((left, top, width, height)) => Rectangle { left, top, width, height })
+  picture = patchwork(100, 100, channels, seed)
+  repainted = painted(100, 100, channels, (x, y, channel) => {
+    is_inside =
+      marked.any(each => 0 <= x - each.left < each.width and 0 <= y - each.top < each.height)
+    if is_inside { picture.row(y)[x * channels + channel] } else { (x * y + seed) % 256 }
+  })
+
+  expect measure(picture, marked) == noise.measure(picture, marked)
+  expect measure(repainted, marked) == measure(picture, marked)
 }

@@ -39,15 +39,15 @@ pub proof fn mean_is_in_band(readings: [Reading], band: Int) {
   sum_is_in_band(readings, band)
 }
 
-pub proof fn points_are_in_order(readings: [Reading], bands: Int, min_percent: Int) {
+pub proof fn points_are_in_order(readings: [Reading], bands: Int, quorum: Quorum) {
   require 0 <= bands <= band_count
 
-  found = points(readings, bands, min_percent)
+  found = points(readings, bands, quorum)
   claim found.size <= bands, every point in found { point.brightness < bands * band_width }
   claim every i in 1..found.size { found[i - 1].brightness < found[i].brightness }
 
   if bands > 0 {
-    points_are_in_order(readings, bands - 1, min_percent)
+    points_are_in_order(readings, bands - 1, quorum)
     mean_is_in_band(readings, bands - 1)
     mean_is_in_band(unclipped(readings), bands - 1)
   }
@@ -64,39 +64,39 @@ proof fn has_its_rank(readings: [Reading], band: Int, rank: Int, at_most: Int) {
   }
 }
 
-proof fn is_among_them(readings: [Reading], band: Int, min_percent: Int) {
-  claim if point_among(readings, band, min_percent) is some(point) {
+proof fn is_among_them(readings: [Reading], band: Int, quorum: Quorum) {
+  claim if point_among(readings, band, quorum) is some(point) {
     point.brightness / band_width == band
       and any each in readings { is_flat_in_band(each, band) and each.grain == point.grain }
   }
 
-  if point_among(readings, band, min_percent) is some(point) {
+  if point_among(readings, band, quorum) is some(point) {
     has_its_rank(readings, band, flat_count(readings, band) / 4, 255 * grain_per_level)
     mean_is_in_band(readings, band)
   }
 }
 
-proof fn keeps_a_point(readings: [Reading], bands: Int, band: Int, min_percent: Int) {
+proof fn keeps_a_point(readings: [Reading], bands: Int, band: Int, quorum: Quorum) {
   require 0 <= band < bands
-  claim if band_point(readings, band, min_percent) is some(point) {
-    points(readings, bands, min_percent).has(point)
+  claim if band_point(readings, band, quorum) is some(point) {
+    points(readings, bands, quorum).has(point)
   }
 
-  if band < bands - 1 { keeps_a_point(readings, bands - 1, band, min_percent) }
+  if band < bands - 1 { keeps_a_point(readings, bands - 1, band, quorum) }
 }
 
-proof fn is_from_a_reading(readings: [Reading], bands: Int, min_percent: Int, point: Point) {
-  require bands <= band_count, points(readings, bands, min_percent).has(point)
+proof fn is_from_a_reading(readings: [Reading], bands: Int, quorum: Quorum, point: Point) {
+  require bands <= band_count, points(readings, bands, quorum).has(point)
   claim any each in readings {
     is_flat_in_band(each, point.brightness / band_width) and each.grain == point.grain
   }
 
   band = bands - 1
-  if points(readings, band, min_percent).has(point) {
-    is_from_a_reading(readings, band, min_percent, point)
+  if points(readings, band, quorum).has(point) {
+    is_from_a_reading(readings, band, quorum, point)
   } else {
-    is_among_them(readings, band, min_percent)
-    is_among_them(unclipped(readings), band, min_percent)
+    is_among_them(readings, band, quorum)
+    is_among_them(unclipped(readings), band, quorum)
   }
 }
 
@@ -119,7 +119,7 @@ proof fn are_from_flat_patches(layer: Layer, x: Int, y: Int) {
 proof fn are_from_chosen_patches(layer: Layer, x: Int, y: Int) {
   require 0 <= layer.channel < layer.photo.channels
   decreases (max(y, 0), max(x, 0))
-  claim every each in layer.chosen_before(x, y) {
+  claim every each in layer.chosen_before([], x, y) {
     layer.has_flat_patch(each.brightness / band_width, each.grain)
   }
 

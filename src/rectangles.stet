@@ -1,0 +1,27 @@
+// The parts of a photo that its owner says hold nothing but grain.
+import ./flat { patch_side, reach }
+import ./grain_model
+
+// In pixels, from the photo's top left.
+pub data Rectangle { left: Size, top: Size, width: Size, height: Size }
+
+// Whether patch (x, y) lies within it, along with all that the patch's pairs reach.
+fn Rectangle.holds(self, x: Size, y: Size) -> Bool {
+  spans(@left, @width, x) and spans(@top, @height, y)
+}
+
+fn spans(start: Size, length: Size, patch: Size) -> Bool {
+  start <= patch * patch_side and (patch + 1) * patch_side + reach <= start + length
+}
+
+// Marks the patches that lie within a single rectangle. `across` and `down` count patches.
+pub fn marks(marked: [Rectangle], across: Size, down: Size) -> List<List<Bool>> {
+  claim result.size == down
+  claim every y, row in result {
+    row.size == across and every x, mark in row { mark == grain_model.is_marked(marked, x, y) }
+  }
+
+  List.filled_by(down, y => {
+    List.filled_by(across, x => marked.any(each => each.holds(x, y)))
+  })
+}
