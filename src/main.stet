@@ -9,6 +9,7 @@ import ./model
 import ./netpbm
 import ./noise { Curve }
 import ./picture { Picture }
+import ./rectangles { Rectangle }
 import ./removed
 import ./streaming
 import ./strips
@@ -16,15 +17,20 @@ import ./survey
 
 // Removes the grain from a photo, which is a binary PGM or PPM file.
 data Options {
-  photo: cli.File,      // the grainy photo
-  cleaned: cli.File,    // where to save the result
-  removed: cli.File,    // where to save a picture of what was removed
-  strength: u16 = 100,  // scale the noise limit: less keeps faint detail, more is smoother
-  replace: Bool,        // replace results that exist, even if the photo comes from a pipe
+  photo: cli.File,          // the grainy photo
+  cleaned: cli.File,        // where to save the result
+  removed: cli.File,        // where to save a picture of what was removed
+  strength: u16 = 100,      // scale the noise limit: less keeps faint detail, more is smoother
+  flat: List<cli.AnyText>,  // measure only this rectangle, which holds nothing but grain
+  replace: Bool,            // replace results that exist, even if the photo comes from a pipe
 }
 
 Options is cli.Cli {
-  photo as "PHOTO", cleaned as "CLEANED", removed as "REMOVED", strength as "-s --strength PERCENT"
+  photo as "PHOTO",
+  cleaned as "CLEANED",
+  removed as "REMOVED",
+  strength as "-s --strength PERCENT",
+  flat as "--flat X,Y,WIDTH,HEIGHT"
 }
 
 // These are the only ways in which the command changes a file. `run` says which paths they get.
@@ -140,6 +146,32 @@ spec fn cannot_feed_photo(options: Options, path: Path) -> Bool {
     or io.real_path(path) returned "/dev/null"
 }
 
+fn read_rectangle(typed: cli.AnyText) -> Rectangle {
+  rectangle = rectangles.parse(typed.text())
+    else fail wrong_rectangle(typed, "it has to be X,Y,WIDTH,HEIGHT, in whole pixels")
+  if not rectangle.has_a_patch() {
+    fail wrong_rectangle(typed, "it holds no square of 22 by 22 that starts at multiples of 16")
+  }
+
+  rectangle
+}
+
+// `marked` has the rectangle that was read from each `--flat`.
+fn refuse_outside(options: Options, marked: [Rectangle], width: Size, height: Size) {
+  claim succeeds == every each in marked { each.is_within(width, height) }
+
+  if marked.find_where(each => not each.is_within(width, height)) is some(i) {
+    fail wrong_rectangle(
+      options.flat[i],
+      "it reaches outside the photo, which is {width} by {height}",
+    )
+  }
+}
+
+fn wrong_rectangle(typed: cli.AnyText, reason: LogLine) -> cli.Error {
+  cli.invalid("degrain", "--flat {typed.text()}: {reason}")
+}
+
 fn run(options: Options) {
   claim before save(_, _) { were_checked(options) }
   claim before save_by_writer(_, _) { were_checked(options) }
@@ -153,17 +185,23 @@ fn run(options: Options) {
   claim before save(_, _) { netpbm.decode returned _ }
   claim before save_by_writer(_, _) { netpbm.read_layout returned _ }
 
+  // Or for a rectangle that reaches outside the photo.
+  claim before save(_, _) { refuse_outside returned _ }
+  claim before save_by_writer(_, _) { refuse_outside returned _ }
+
+  marked = options.flat.map(typed => read_rectangle(typed))
   refuse_old_results(options)
   check_names(options)
-  curves = clean_streaming(options) else clean_whole(options)
+  curves = clean_streaming(options, marked) else clean_whole(options, marked)
   io.write_stdout(noise.report(curves))
 }
 
 // Writes both results as the photo is filtered. If that can't be done, or fails before the cleaned
 // picture is saved, this returns none. `clean_whole` then saves what it can, and reports the rest.
-fn clean_streaming(options: Options) -> List<Curve>? {
+fn clean_streaming(options: Options, marked: [Rectangle]) -> List<Curve>? {
   // The photo is filtered by its own grain, at the strength that was asked for.
   claim before streaming.open(path) { path == options.photo.path() }
+  claim before streaming.Source.measure(_, given) { given == marked }
   claim before streaming.Source.clean(tolerances: given) {
     any streaming.Source.measure returned found {
       given == matching.tolerances(found, options.strength)
@@ -173,9 +211,10 @@ fn clean_streaming(options: Options) -> List<Curve>? {
   var curves = List<Curve>(), is_cleaned_saved = false
   {
     source = try streaming.open(options.photo.path())
+    refuse_outside(options, marked, source.layout.width, source.layout.height)
     save_by_writer(options.removed, (edit removed_file) => {
       save_by_writer(options.cleaned, (edit cleaned_file) => {
-        curves = source.measure()
+        curves = source.measure(marked)
         tolerances = matching.tolerances(curves, options.strength)
         source.clean(tolerances, edit cleaned_file, edit removed_file)
       })
@@ -222,11 +261,11 @@ fn peek_whole_size(edit reader: io.Reader) -> Size {
   }
 }
 
-fn clean_whole(options: Options) -> List<Curve> {
+fn clean_whole(options: Options, marked: [Rectangle]) -> List<Curve> {
   claim if succeeds {
     any netpbm.decode returned photo {
       tolerances = matching.tolerances(result, options.strength)
-      grain_model.are_curves_of(result, photo, [])
+      grain_model.are_curves_of(result, photo, marked)
         and (any save(file, saved) returned _ {
           file == options.cleaned
             and saved.samples.size == photo.samples.size
@@ -241,7 +280,8 @@ fn clean_whole(options: Options) -> List<Curve> {
   }
 
   photo = netpbm.decode(read_whole(options.photo.path()))
-  curves = survey.measure(photo, [])
+  refuse_outside(options, marked, photo.width, photo.height)
+  curves = survey.measure(photo, marked)
   cleaned = strips.denoise(photo, matching.tolerances(curves, options.strength))
 
   // What feeds a pipe may have saved the photo meanwhile, as `tee` does.

@@ -274,3 +274,48 @@ test "a channel that's measured again doesn't take a tangle of hair for grain" w
     expect result.stdout == noise.report(noise.measure(read_picture("tangle")))
   })
 }
+
+const dusk_pgm: [u8] = embed "../test/photos/dusk.pgm"
+
+// Saves the photo as "photo". With a long header, it has to be read whole.
+fn write_photo(file: [u8], has_long_header: Bool) {
+  comment = if has_long_header { " #{"-".repeat(5000)}" } else { "" }
+  write_file("photo", concat([file[..2], comment, file[2..]]))
+}
+
+test "smeared grain is measured in the rectangles that I point at" with scenarios {
+  with_tool(() => {
+    write_photo(dusk_pgm, has_long_header: each(false, true))
+    expect run_command("photo out removed --flat 0,0,38,54 --flat 80,0,38,38 --flat 0,0,38,22")
+      == CommandResult { stdout: "brightness   gray\n     32-47    5.6\n    96-111    3.6\n" }
+    expect read_picture("out").samples.sum(level => Int(level)) == 455_648
+  })
+}
+
+test "one square in the photo's corner is enough, and the strength still applies" with scenarios {
+  with_tool(() => {
+    write_photo(dusk_pgm, has_long_header: each(false, true))
+    strength = each(0, 100)
+    expect run_command("--flat 96,32,22,22 photo out removed --strength {strength}")
+      == CommandResult { stdout: "brightness   gray\n    96-111    3.6\n" }
+    expect (read_picture("out") == read_picture("photo")) == (strength == 0)
+  })
+}
+
+test "a wrong rectangle is quoted, and nothing is saved" with scenarios {
+  (rectangle, reason) = each(
+    ("1,0,36,54", "holds no square"),
+    ("80,0,39,38", "reaches outside the photo, which is 118 by 54"),
+    ("00,17,38,38", "reaches outside"),
+    ("0,0,38", "has to be X,Y,WIDTH,HEIGHT"),
+    ("-x,0,38,38", "has to be X,Y,WIDTH,HEIGHT"),
+  )
+
+  with_tool(() => {
+    write_photo(dusk_pgm, has_long_header: each(false, true))
+    result = run_command("photo out removed --flat 80,0,38,38 --flat {rectangle}")
+    expect result.exit_code == 2 and result.stdout == ""
+    expect result.stderr.contains(rectangle) and result.stderr.contains(reason)
+    expect read_file("out") is none and read_file("removed") is none
+  })
+}

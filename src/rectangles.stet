@@ -5,6 +5,27 @@ import ./grain_model
 // In pixels, from the photo's top left.
 pub data Rectangle { left: Size, top: Size, width: Size, height: Size }
 
+// Reads "X,Y,WIDTH,HEIGHT".
+pub fn parse(text: Str) -> Rectangle? {
+  [left, top, width, height] = text.split(',').list() else return none
+  Rectangle {
+    left: try pixels(left),
+    top: try pixels(top),
+    width: try pixels(width),
+    height: try pixels(height),
+  }
+}
+
+fn pixels(digits: Str) -> Size? { Size.of(try digits.parse_digits(10)) }
+
+pub fn Rectangle.is_within(self, width: Size, height: Size) -> Bool {
+  @left + @width <= width and @top + @height <= height
+}
+
+pub fn Rectangle.has_a_patch(self) -> Bool {
+  @holds(@left.ceil_div(patch_side), @top.ceil_div(patch_side))
+}
+
 // Whether patch (x, y) lies within it, along with all that the patch's pairs reach.
 fn Rectangle.holds(self, x: Size, y: Size) -> Bool {
   spans(@left, @width, x) and spans(@top, @height, y)

@@ -17,3 +17,27 @@ test "two rectangles that only cover a patch together don't mark it" {
   left = Rectangle { left: 0, top: 0, width: 30, height: 22 }
   expect marks([left, Rectangle { ..left, left: 24 }], 3, 1) == [[true, false, true]]
 }
+
+test parse {
+  "1,2,30,40"                   => Rectangle { left: 1, top: 2, width: 30, height: 40 }
+  ""                            => none
+  "1,2,30"                      => none
+  "1,2,30,40,"                  => none
+  "1,,30,40"                    => none
+  "-1,2,30,40"                  => none
+  "+1,2,30,40"                  => none
+  "1, 2,30,40"                  => none
+  "1,2,30.0,40"                 => none
+  "1,2,30,9223372036854775807"  => none
+  "1,2,30,99999999999999999999" => none
+}
+
+test "a rectangle has a patch just if it marks one" {
+  (start, length) = (each(0..18), each(0, 21, 22, 23, 36, 37))
+  rectangle = each(
+    Rectangle { left: start, top: 16, width: length, height: 22 },
+    Rectangle { left: 16, top: start, width: 22, height: length },
+  )
+
+  expect rectangle.has_a_patch() == marks([rectangle], 4, 4).any(row => row.has(true))
+}

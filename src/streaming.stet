@@ -18,7 +18,7 @@ import ./survey
 import ./tile { margin }
 
 // An open photo, with what its file was like when the header was read.
-pub type Source { file: io.File, stat: io.Stat, layout: Layout }
+pub type Source { file: io.File, stat: io.Stat, pub readonly layout: Layout }
   // Its samples fit in a file.
   claim @layout.width * @layout.height <= 1 << 56
 

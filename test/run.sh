@@ -103,3 +103,19 @@ cmp "$wall" wall.pgm
   expect_exit 2 /dev/stdin early.pgm late.pgm
 cmp wall.pgm late.pgm
 test ! -e early.pgm
+
+# Rectangles work with a piped photo, and a wrong one leaves the folder as it was.
+photos=$(dirname "$wall")
+mkdir ../dusk
+cd ../dusk
+cp "$photos/dusk.pgm" .
+cat dusk.pgm | expect_exit 2 /dev/stdin a.pgm b.pgm --flat 80,0,39,38
+grep -q 80,0,39,38 err
+expect_exit 2 dusk.pgm a.pgm b.pgm --flat 80,0,39,38
+expect_exit 2 dusk.pgm a.pgm b.pgm --flat 80,0,38,38 --flat 1,0,36,54
+test "$(ls -A | tr '\n' ' ')" = "dusk.pgm err out "
+
+cat dusk.pgm | expect_exit 0 /dev/stdin piped.pgm /dev/null --flat 96,32,22,22
+test "$(cat out)" = "$(printf 'brightness   gray\n    96-111    3.6')"
+expect_exit 0 --flat 96,32,22,22 dusk.pgm cleaned.pgm /dev/null
+cmp cleaned.pgm piped.pgm
