@@ -153,21 +153,30 @@ pub fn Curve.grain_at(self, level: u8) -> Grain {
   (low.grain * to_high + high.grain * from_low) / (from_low + to_high)
 }
 
+// The table's words, which grain_table.stet reads back.
+pub const no_grain = "No grain was found."
+pub const band_heading = "brightness"
+
+pub fn channel_names(channels: Size) -> List<Text> {
+  if channels == 1 { ["gray"] } else { ["red", "green", "blue"] }
+}
+
+pub fn band_name(band: Int) -> Text { "{band * band_width}-{(band + 1) * band_width - 1}" }
+
 // Returns a table with a row for each band in which any channel was measured.
 pub fn report(curves: [Curve]) -> Text {
-  if curves.all(curve => curve.points.is_empty()) { return "No grain was found.\n" }
+  if curves.all(curve => curve.points.is_empty()) { return "{no_grain}\n" }
 
   column_width = 7
-  var text = "brightness"
-  names: List<Str> = if curves.size == 1 { ["gray"] } else { ["red", "green", "blue"] }
-  for name in names { text.add(name.pad_start(column_width)) }
+  var text = Text(band_heading)
+  for name in channel_names(curves.size) { text.add(name.pad_start(column_width)) }
   text.push('\n')
 
   for band in 0..band_count {
     grains = curves.map(curve => curve.grain_in(band))
     if grains.all(grain => grain is none) { continue }
 
-    text.add("{band * band_width}-{(band + 1) * band_width - 1}".pad_start("brightness".size))
+    text.add(band_name(band).pad_start(band_heading.size))
     for grain in grains {
       cell = if grain is some(n) { (F64(n) / F64(grain_per_level)).to_fixed(1) } else { "-" }
       text.add(cell.pad_start(column_width))
