@@ -5,6 +5,15 @@ import ./picture { Channels }
 
 pub type Problem = empty | wrong_line(Size, Mistake)
 
+pub Problem is Shown {
+  fn text(self) -> LogLine {
+    match self {
+      :empty => "it has no table in it"
+      :wrong_line(number, mistake) => "line {number}: {mistake.message}"
+    }
+  }
+}
+
 pub table Mistake | message: LogLine {
   stray_byte      | "it has a character that doesn't belong in a table"
   too_many_words  | "it has more words than a line of a table can"

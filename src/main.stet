@@ -4,11 +4,12 @@ import file_changes { Writer }
 import file_trees
 import io
 import ./grain_model
+import ./grain_table
 import ./matching
 import ./model
 import ./netpbm
 import ./noise { Curve }
-import ./picture { Picture }
+import ./picture { Channels, Picture }
 import ./rectangles { Rectangle }
 import ./removed
 import ./streaming
@@ -22,15 +23,17 @@ data Options {
   removed: cli.File,        // where to save a picture of what was removed
   strength: u16 = 100,      // scale the noise limit: less keeps faint detail, more is smoother
   flat: List<cli.AnyText>,  // measure only this rectangle, which holds nothing but grain
+  grain: cli.File?,         // take the grain from a saved copy of the printed table
   replace: Bool,            // replace results that exist, even if the photo comes from a pipe
-}
+} where flat.is_empty() or grain is none, "--flat and --grain can't be used together"
 
 Options is cli.Cli {
   photo as "PHOTO",
   cleaned as "CLEANED",
   removed as "REMOVED",
   strength as "-s --strength PERCENT",
-  flat as "--flat X,Y,WIDTH,HEIGHT"
+  flat as "--flat X,Y,WIDTH,HEIGHT",
+  grain as "--grain TABLE"
 }
 
 // These are the only ways in which the command changes a file. `run` says which paths they get.
@@ -71,8 +74,13 @@ spec fn were_apart(a: Path, b: Path) -> Bool {
     and (io.is_within(a, b) returned false or io.is_within(b, a) returned false)
 }
 
+spec fn was_apart_from_table(options: Options, path: Path) -> Bool {
+  if options.grain is some(table) { were_apart(table.path(), path) } else { true }
+}
+
 spec fn may_replace(options: Options, path: Path) -> Bool {
   were_apart(options.photo.path(), path)
+    and was_apart_from_table(options, path)
     and not is_same returned true
     and (options.replace or cannot_feed_photo(options, path))
 }
@@ -82,6 +90,8 @@ fn refuse_overlap(options: Options) {
     were_apart(options.photo.path(), options.cleaned.path())
       and were_apart(options.photo.path(), options.removed.path())
       and were_apart(options.cleaned.path(), options.removed.path())
+      and was_apart_from_table(options, options.cleaned.path())
+      and was_apart_from_table(options, options.removed.path())
   }
 
   // It refuses just when two of the names are one file.
@@ -91,34 +101,41 @@ fn refuse_overlap(options: Options) {
     fail cli.invalid("degrain", "a result would overwrite the photo")
   }
 
+  if options.grain is some(table)
+      and (is_same(table, options.cleaned) or is_same(table, options.removed)) {
+    fail cli.invalid("degrain", "a result would overwrite the table")
+  }
+
   if is_same(options.cleaned, options.removed) {
     fail cli.invalid("degrain", "one result would overwrite the other")
   }
 }
 
-// A save removes the drafts that a killed run left beside it, so no picture may be named like one.
-fn refuse_draft(file: cli.File) {
+// A save removes the drafts that a killed run left beside it, so no file may be named like one.
+fn refuse_draft(file: cli.File, kind: LogLine) {
   // A pipe or a result that isn't saved yet only has the name that it was given.
   path = io.real_path(file.path()) catch io.Error { reason: :missing, .. } { Text(file.text()) }
   (before, after) = path.cut_last('/')
   if file_trees.is_unfinished(after else before) {
-    fail cli.invalid("degrain", "a picture can't be named like an unfinished save")
+    fail cli.invalid("degrain", "a {kind} can't be named like an unfinished save")
   }
 }
 
-// Refuses names with which a save would destroy the photo or the other result.
+// Refuses names with which a save would destroy the photo, the table or the other result.
 fn check_names(options: Options) {
   refuse_overlap(options)
-  refuse_draft(options.photo)
-  refuse_draft(options.cleaned)
-  refuse_draft(options.removed)
+  refuse_draft(options.photo, "picture")
+  refuse_draft(options.cleaned, "picture")
+  refuse_draft(options.removed, "picture")
+  if options.grain is some(table) { refuse_draft(table, "table") }
 }
 
 spec fn were_checked(options: Options) -> Bool {
   refuse_overlap returned _
-    and refuse_draft(options.photo) returned _
-    and refuse_draft(options.cleaned) returned _
-    and refuse_draft(options.removed) returned _
+    and refuse_draft(file: options.photo) returned _
+    and refuse_draft(file: options.cleaned) returned _
+    and refuse_draft(file: options.removed) returned _
+    and if options.grain is some(table) { refuse_draft(file: table) returned _ } else { true }
 }
 
 fn is_pipe(file: cli.File) -> Bool { io.stat(file.path())?.kind == :pipe }
@@ -172,11 +189,28 @@ fn wrong_rectangle(typed: cli.AnyText, reason: LogLine) -> cli.Error {
   cli.invalid("degrain", "--flat {typed.text()}: {reason}")
 }
 
+// This doesn't open it, since that would take a named pipe's writer away.
+fn refuse_unless_file(table: cli.File) {
+  found = io.stat(table.path()) else fail io.error(table.path(), :missing)
+  if found.kind is not :file { fail io.error(table.path(), :not_file) }
+}
+
+// Returns none if there's no table, so that the photo has to be measured.
+fn read_table(options: Options, channels: Channels) -> List<Curve>? {
+  claim if succeeds { (result is none) == (options.grain is none) }
+
+  table = try options.grain
+  var parser = grain_table.Parser.new(channels)
+  io.open(table.path()).read_with(piece => parser.add(piece))
+  parser.finish()
+}
+
 fn run(options: Options) {
   claim before save(_, _) { were_checked(options) }
   claim before save_by_writer(_, _) { were_checked(options) }
 
-  // Rule 6: each path that's written was found not to be the photo, and no check said otherwise.
+  // Rules 6 and 8: each path that's written was found not to be the photo or the table, and no
+  // check said otherwise.
   claim before io.save_with(path, _, _) { may_replace(options, path) }
   claim before io.open_to_write(path: path) { may_replace(options, path) }
   claim before file_changes.save_by_writer(path, _, _) { may_replace(options, path) }
@@ -185,11 +219,12 @@ fn run(options: Options) {
   claim before save(_, _) { netpbm.decode returned _ }
   claim before save_by_writer(_, _) { netpbm.read_layout returned _ }
 
-  // Or for a rectangle that reaches outside the photo.
-  claim before save(_, _) { refuse_outside returned _ }
-  claim before save_by_writer(_, _) { refuse_outside returned _ }
+  // Or with a rectangle that reaches outside the photo, or a table that's wrong.
+  claim before save(_, _) { refuse_outside returned _ and read_table returned _ }
+  claim before save_by_writer(_, _) { refuse_outside returned _ and read_table returned _ }
 
   marked = options.flat.map(typed => read_rectangle(typed))
+  if options.grain is some(table) { refuse_unless_file(table) }
   refuse_old_results(options)
   check_names(options)
   curves = clean_streaming(options, marked) else clean_whole(options, marked)
@@ -199,22 +234,31 @@ fn run(options: Options) {
 // Writes both results as the photo is filtered. If that can't be done, or fails before the cleaned
 // picture is saved, this returns none. `clean_whole` then saves what it can, and reports the rest.
 fn clean_streaming(options: Options, marked: [Rectangle]) -> List<Curve>? {
-  // The photo is filtered by its own grain, at the strength that was asked for.
+  // The photo is filtered by the table's grain or else by its own, at the strength that was asked
+  // for.
   claim before streaming.open(path) { path == options.photo.path() }
   claim before streaming.Source.measure(_, given) { given == marked }
   claim before streaming.Source.clean(tolerances: given) {
-    any streaming.Source.measure returned found {
-      given == matching.tolerances(found, options.strength)
+    if options.grain is none {
+      any streaming.Source.measure returned found {
+        given == matching.tolerances(found, options.strength)
+      }
+    } else {
+      any read_table returned found {
+        found is some(curves) and given == matching.tolerances(curves, options.strength)
+      }
     }
   }
 
+  source = try (streaming.open(options.photo.path()) catch io.Error(_) { none })
+  refuse_outside(options, marked, source.layout.width, source.layout.height)
+  from_table = read_table(options, source.layout.channels)
+
   var curves = List<Curve>(), is_cleaned_saved = false
   {
-    source = try streaming.open(options.photo.path())
-    refuse_outside(options, marked, source.layout.width, source.layout.height)
     save_by_writer(options.removed, (edit removed_file) => {
       save_by_writer(options.cleaned, (edit cleaned_file) => {
-        curves = source.measure(marked)
+        curves = from_table else source.measure(marked)
         tolerances = matching.tolerances(curves, options.strength)
         source.clean(tolerances, edit cleaned_file, edit removed_file)
       })
@@ -265,7 +309,13 @@ fn clean_whole(options: Options, marked: [Rectangle]) -> List<Curve> {
   claim if succeeds {
     any netpbm.decode returned photo {
       tolerances = matching.tolerances(result, options.strength)
-      grain_model.are_curves_of(result, photo, marked)
+      is_the_grain = if options.grain is none {
+        grain_model.are_curves_of(result, photo, marked)
+      } else {
+        any read_table returned found { found == result }
+      }
+
+      is_the_grain
         and (any save(file, saved) returned _ {
           file == options.cleaned
             and saved.samples.size == photo.samples.size
@@ -281,7 +331,7 @@ fn clean_whole(options: Options, marked: [Rectangle]) -> List<Curve> {
 
   photo = netpbm.decode(read_whole(options.photo.path()))
   refuse_outside(options, marked, photo.width, photo.height)
-  curves = survey.measure(photo, marked)
+  curves = read_table(options, photo.channels) else survey.measure(photo, marked)
   cleaned = strips.denoise(photo, matching.tolerances(curves, options.strength))
 
   // What feeds a pipe may have saved the photo meanwhile, as `tee` does.
@@ -301,6 +351,10 @@ fn main() -> u8 {
     return match e {
       cli.Error(mistake) => cli.report(mistake)
       netpbm.Problem(problem) => io.report(1, "degrain: {options.photo}: {problem.message}")
+      grain_table.Problem(problem) => {
+        table = options.grain else panic("only a table that was given is read")
+        io.report(1, "degrain: {table}: {problem}")
+      }
       io.Error(failure) => io.report(1, "degrain: {failure}")
     }
   }

@@ -119,3 +119,40 @@ cat dusk.pgm | expect_exit 0 /dev/stdin piped.pgm /dev/null --flat 96,32,22,22
 test "$(cat out)" = "$(printf 'brightness   gray\n    96-111    3.6')"
 expect_exit 0 --flat 96,32,22,22 dusk.pgm cleaned.pgm /dev/null
 cmp cleaned.pgm piped.pgm
+
+# A table works with a piped photo too.
+mkdir ../table
+cd ../table
+cp "$wall" wall.pgm
+printf '%s\n' "$wall_table" > table.txt
+cat "$photos/dusk.pgm" | expect_exit 0 /dev/stdin piped.pgm /dev/null --grain table.txt
+cmp out table.txt
+expect_exit 0 --grain /dev/stdin "$photos/dusk.pgm" cleaned.pgm /dev/null < table.txt
+cmp cleaned.pgm piped.pgm
+rm cleaned.pgm piped.pgm
+
+# It can't be a pipe, a device or a folder, and a named pipe with no writer isn't waited for.
+mkfifo pipe
+for name in pipe /dev/null /dev/zero .; do
+  expect_exit 1 wall.pgm a.pgm b.pgm --grain "$name"
+done
+cat table.txt | expect_exit 1 wall.pgm a.pgm b.pgm --grain /dev/stdin
+expect_exit 1 wall.pgm a.pgm /dev/null --grain /dev/null
+
+# No other name for it can be a result, and no save may take it for a leftover draft.
+ln -s table.txt soft.txt
+ln table.txt "$draft"
+expect_exit 2 wall.pgm a.pgm soft.txt --grain table.txt --replace
+expect_exit 2 wall.pgm table.txt b.pgm --grain soft.txt
+expect_exit 2 wall.pgm table.txt b.pgm --grain /dev/stdin < table.txt
+cat wall.pgm | expect_exit 2 /dev/stdin a.pgm table.txt --grain table.txt --replace
+expect_exit 2 wall.pgm c2 b.pgm --grain "$draft"
+test "$(cat table.txt)" = "$wall_table"
+rm "$draft"
+test "$(ls -A | tr '\n' ' ')" = "err out pipe soft.txt table.txt wall.pgm "
+
+# A wrong table is refused without reading the rest, which here is a terabyte of zeros.
+dd if=/dev/null of=table.txt bs=1048576 seek=1048576 2> /dev/null
+expect_exit 1 wall.pgm a.pgm b.pgm --grain table.txt
+grep -q "table.txt: line 3" err
+rm table.txt
