@@ -101,10 +101,20 @@ pub fn confirmed(picture: Picture, curves: [Curve]) -> List<List<Bool>> {
 
   rows = parallel.filled_by(patches_along(picture.height), i => patch_row(picture, i))
   List.filled_by(rows.size, y => List.filled_by(rows[y].size, x => {
-    is_flat_at(rows, x, y)
-      and is_in_flat_area(rows, x, y)
-      and rows[y][x].any(reading => curves[reading.channel].has_band_of(reading.brightness))
+    is_confirmed(rows, x, y, picture, curves)
   }))
+}
+
+fn is_confirmed(rows: [List<Patch>], x: Size, y: Size, photo: Picture, curves: [Curve]) -> Bool {
+  proved require are_rows(rows, photo), grain_model.are_first_curves_of(curves, photo)
+  proved require y < rows.size, x < rows[y].size
+  claim result == grain_model.is_chosen(photo, [], x, y)
+
+  proof trusts_as_the_model(rows, photo, x, y)
+  proof confirms_as_the_model(photo, curves, x, y, photo.channels)
+  is_flat_at(rows, x, y)
+    and is_in_flat_area(rows, x, y)
+    and rows[y][x].any(reading => curves[reading.channel].has_band_of(reading.brightness))
 }
 
 // Returns one channel's readings of the chosen patches, which all count as flat.
@@ -126,6 +136,8 @@ pub fn chosen(
       invariant found == layer.chosen_before(marked, x, y)
 
       all = patch.map(reading => Reading { ..reading, is_flat: true })
+      proof takes_a_verdict(picture, x, y, picture.channels, true)
+      proof has_one_reading(layer, x, y, picture.channels, true)
       if marks[x] {
         found.append(all.filter(reading => reading.channel == channel))
       }

@@ -1,6 +1,6 @@
 // What a photo's grain should be measured as. This is never run: the code that measures grain is
 // proved to give these answers.
-part proofs/bands
+part proofs/bands, proofs/marked
 
 import ./flat { Reading, grain_per_level, max_spread_percent, pairs, patch_area, patch_side, reach }
 import ./model
@@ -244,15 +244,12 @@ pub spec fn points(readings: [Reading], bands: Int, quorum: Quorum) -> [Point] {
 // What the first measure finds.
 pub spec fn Layer.first_points(self) -> [Point] { points(@readings(), band_count, :first) }
 
-// Whether a patch has grain in some channel, in a band that the first measure found there.
-pub spec fn is_confirmed(photo: Picture, x: Int, y: Int) -> Bool {
+// Whether a patch has grain in this channel, in a band that the first measure found there.
+pub spec fn Layer.confirms(self, x: Int, y: Int) -> Bool {
   opaque
 
-  any channel in 0..photo.channels {
-    layer = Layer { photo, channel }
-    layer.grain(x, y) != 0 and any point in layer.first_points() {
-      point.brightness / band_width == layer.brightness(x, y) / band_width
-    }
+  @grain(x, y) != 0 and any point in @first_points() {
+    point.brightness / band_width == @brightness(x, y) / band_width
   }
 }
 
@@ -268,8 +265,11 @@ pub spec fn is_marked(marked: [Rectangle], x: Int, y: Int) -> Bool {
 
 // The patches that are measured in the rectangles, or else those that a second measure uses.
 pub spec fn is_chosen(photo: Picture, marked: [Rectangle], x: Int, y: Int) -> Bool {
+  opaque
+
   if marked.size > 0 { return is_marked(marked, x, y) }
-  is_trusted(photo, x, y) and is_confirmed(photo, x, y)
+  is_trusted(photo, x, y)
+    and any channel in 0..photo.channels { Layer { photo, channel }.confirms(x, y) }
 }
 
 // Whether there's a mark for each patch, which says if it's chosen.
@@ -360,6 +360,76 @@ pub proof fn leaves_no_channel_out(curves: [Curve], photo: Picture, channel: Int
   claim curves[channel].points.size > 0
 
   keeps_a_point(readings, band_count, band, :second)
+}
+
+// With rectangles, each point's grain is that of a patch of its own band that's within one of them.
+pub proof fn is_measured_on_a_marked_patch(layer: Layer, marked: [Rectangle], point: Point) {
+  require marked.size > 0, layer.points(marked).has(point)
+  claim layer.has_marked_patch(marked, point.brightness / band_width, point.grain)
+
+  is_from_a_reading(layer.chosen(marked), band_count, :marked, point)
+  are_from_marked_patches(layer, marked, 0, patches_along(layer.photo.height))
+}
+
+// One such patch is enough for its band, flat or not, so long as it has any grain.
+pub proof fn one_marked_patch_is_enough(layer: Layer, marked: [Rectangle], x: Int, y: Int) {
+  require 0 <= layer.channel < layer.photo.channels, is_marked(marked, x, y), layer.grain(x, y) > 0
+  require 0 <= x < patches_along(layer.photo.width), 0 <= y < patches_along(layer.photo.height)
+
+  band = layer.brightness(x, y) / band_width
+  claim any point in layer.points(marked) { point.brightness / band_width == band }
+
+  readings = layer.chosen(marked)
+  counts_a_marked_patch(layer, marked, x, y, 0, patches_along(layer.photo.height))
+  keeps_a_point(readings, band_count, band, :marked)
+  is_among_them(readings, band, :marked)
+  is_among_them(unclipped(readings), band, :marked)
+}
+
+// Rule 7: two photos that only differ outside the rectangles are measured alike.
+pub proof fn ignores_what_is_outside(
+  first: Picture,
+  second: Picture,
+  marked: [Rectangle],
+  curves: [Curve],
+) {
+  require marked.size > 0, agree_within(first, second, marked), are_curves_of(curves, first, marked)
+  claim are_curves_of(curves, second, marked)
+
+  prove every channel in 0..first.channels {
+    Layer { photo: first, channel }.chosen(marked)
+      == Layer { photo: second, channel }.chosen(marked)
+  } by {
+    chosen_agree(first, second, marked, channel, 0, patches_along(first.height))
+  }
+}
+
+// Whether two photos have one size, and the same levels at each pixel that's in a rectangle.
+spec fn agree_within(first: Picture, second: Picture, marked: [Rectangle]) -> Bool {
+  (first.width, first.height, first.channels) == (second.width, second.height, second.channels)
+    and every each in marked {
+      every y in each.top..each.top + each.height {
+        every x in each.left..each.left + each.width { agree_at(first, second, x, y) }
+      }
+    }
+}
+
+spec fn agree_at(first: Picture, second: Picture, x: Int, y: Int) -> Bool {
+  opaque
+
+  every channel in 0..first.channels {
+    Layer { photo: first, channel }.level(x, y) == Layer { photo: second, channel }.level(x, y)
+  }
+}
+
+spec fn Layer.has_marked_patch(self, marked: [Rectangle], band: Int, grain: Int) -> Bool {
+  opaque
+
+  any y in 0..patches_along(@photo.height) {
+    any x in 0..patches_along(@photo.width) {
+      is_marked(marked, x, y) and @brightness(x, y) / band_width == band and @grain(x, y) == grain
+    }
+  }
 }
 
 spec fn Layer.has_flat_patch(self, band: Int, grain: Int) -> Bool {

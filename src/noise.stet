@@ -62,6 +62,7 @@ pub fn needs_second_measure(curves: [Curve]) -> Bool {
 }
 
 pub fn fit(readings: [Reading], quorum: Quorum) -> Curve {
+  claim never panics
   claim result.points == grain_model.points(readings, band_count, quorum)
 
   unclipped = readings.filter(reading => not flat.is_clipped(reading.brightness, reading.grain))
@@ -74,6 +75,8 @@ pub fn fit(readings: [Reading], quorum: Quorum) -> Curve {
     found = point_among(unclipped, band, quorum) else point_among(readings, band, quorum)
     if found is some(point) { points.push(point) }
   }
+
+  proof grain_model.points_are_in_order(readings, band_count, quorum)
 
   // allow(slow-guard): it checks the order of at most 16 points.
   Curve { points }

@@ -23,6 +23,12 @@ pub fn Rectangle.is_within(self, width: Size, height: Size) -> Bool {
 }
 
 pub fn Rectangle.has_a_patch(self) -> Bool {
+  claim result == any x: Size {
+    any y: Size { grain_model.is_marked([self], x, y) }
+  }
+
+  prove @holds(@left.ceil_div(patch_side), @top.ceil_div(patch_side))
+    == grain_model.is_marked([self], @left.ceil_div(patch_side), @top.ceil_div(patch_side))
   @holds(@left.ceil_div(patch_side), @top.ceil_div(patch_side))
 }
 

@@ -382,13 +382,32 @@ fn confirmed(rows: [List<Patch>], are_trusted: [List<Bool>], curves: [Curve]) ->
     }
   }
 
-  List.filled_by(rows.size, y => List.filled_by(rows[y].size, x => {
+  marks = List.filled_by(rows.size, y => List.filled_by(rows[y].size, x => {
     are_trusted[y][x] and rows[y][x].is_confirmed(curves)
   }))
+
+  prove every photo: Picture {
+    every y, row in marks {
+      every x, mark in row {
+        if are_rows(rows, photo)
+            and marks_the_trusted(are_trusted, photo)
+            and grain_model.are_first_curves_of(curves, photo) {
+          mark == grain_model.is_chosen(photo, [], x, y)
+        }
+      }
+    }
+  } by {
+    confirms_as_the_model(rows[y][x], photo, curves, x, y)
+  }
+
+  marks
 }
 
 fn Patch.is_confirmed(self, curves: [Curve]) -> Bool {
   require curves.size <= 3
+  claim result == any channel, curve in curves {
+    @grains[channel] != 0 and curve.has_band_of(@brightnesses[channel])
+  }
 
   for channel, curve in curves {
     if @grains[channel] != 0 and curve.has_band_of(@brightnesses[channel]) { return true }

@@ -209,3 +209,14 @@ proof fn counts_one_more(readings: [Reading], reading: Reading, band: Int) {
     == grain_model.brightness_sum(readings, band)
       + if is_counted { Int(reading.brightness) } else { 0 }
 }
+
+proof fn confirms_as_the_model(patch: Patch, photo: Picture, curves: [Curve], x: Int, y: Int) {
+  require patch.is_at(photo, x, y, photo.channels), grain_model.are_first_curves_of(curves, photo)
+  claim patch.is_confirmed(curves)
+    == any channel in 0..photo.channels { Layer { photo, channel }.confirms(x, y) }
+
+  prove every channel, curve in curves {
+    Layer { photo, channel }.confirms(x, y)
+      == (patch.grains[channel] != 0 and curve.has_band_of(patch.brightnesses[channel]))
+  }
+}

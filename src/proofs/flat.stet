@@ -178,3 +178,14 @@ proof fn adds_a_patch(
     has_one_reading(Layer { photo, channel }, x, y, photo.channels, is_flat)
   }
 }
+
+proof fn confirms_as_the_model(photo: Picture, curves: [Curve], x: Int, y: Int, channels: Int) {
+  require grain_model.are_first_curves_of(curves, photo), 0 <= channels <= photo.channels
+
+  patch = patch_readings(photo, x, y, channels, none)
+  claim every each in patch { each.channel < channels }
+  claim (any each in patch { curves[each.channel].has_band_of(each.brightness) })
+    == any channel in 0..channels { Layer { photo, channel }.confirms(x, y) }
+
+  if channels > 0 { confirms_as_the_model(photo, curves, x, y, channels - 1) }
+}
