@@ -69,3 +69,11 @@ for name in ["cleaned.ppm", "removed.ppm"]:
 
 for y, (cleaned, removed) in enumerate(zip(read_rows("cleaned.ppm"), read_rows("removed.ppm"))):
     assert removed == removed_row(photo[y % BLOCK], cleaned), f"row {y} of removed.ppm is wrong"
+
+# The whole photo can be one rectangle, and the table that it gives can be given back.
+table = subprocess.check_output(command + ["--flat", f"0,0,{WIDTH},{HEIGHT}"], timeout=300)
+assert b"16-31" in table and b"176-191" in table, "a band wasn't measured"
+with open("table.txt", "wb") as file:
+    file.write(table)
+assert subprocess.check_output(command + ["--grain", "table.txt"], timeout=300) == table
+assert error(read_rows("cleaned.ppm")) < error(photo) / 4, "the table left too much grain"
