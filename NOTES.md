@@ -27,7 +27,8 @@
 - A patch's noise limit is 175% of what grain alone would make it differ by, at the brightness of
   its own samples. A strength of 0 changes nothing.
 - Grain is measured on squares of 16 by 16, for each channel and each band of 16 levels. A square
-  only counts as flat within a block of four flat ones, so a photo has to be at least 38 by 38.
+  only counts as flat within a block of four flat ones, so a photo has to be at least 38 by 38 for
+  its grain to be found without help.
 - A band is measured if at least three of its squares, and a tenth of them, are flat. Other
   brightnesses take their grain from the nearest bands that were measured.
 - A square is clipped in a channel if its brightness (its average level, rounded down) is less than
@@ -50,6 +51,7 @@
 - A table's number is the grain at its band's first level plus 8, to the nearest 256th of a level.
 - Any other table is refused with exit code 1, its name and its first wrong line, and no file is
   written. So is one that's unreadable, a pipe or a device, though with no line.
+- If `--grain` is repeated, only the last one counts, as with `--strength`.
 - A result that would overwrite the table is refused with exit code 2, even with `--replace`.
 - If no grain is found, the command says so, saves the photo's pixels unchanged and exits with 0.
 - A file with anything after its last pixel is refused. Comments in a header aren't kept, and

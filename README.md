@@ -33,9 +33,50 @@ pipe it has to be held whole, which takes about twice as long, and 145 MB.
 
 Texture that's as random as grain, such as sand or a dense tangle of hair, can be measured as grain
 if nothing flat has the same brightness. So can a weave that's little stronger than the grain, hair
-that's finer than a pixel, and, rarely, a stronger weave. So can wavy hair, in a channel that has
-too little that's flat and is measured again. That shows as a jump in the table. Grain that the
-camera has smeared over more than a few pixels looks like detail, and isn't found.
+that's finer than a pixel, and, rarely, a stronger weave. So can wavy hair in a channel that's
+measured again, if in another channel it's as bright as something flat. That shows as a jump in the
+table. Grain that the camera has smeared over more than a few pixels looks like detail, and isn't
+found. For such photos, use either of the next two options. Both work with `--strength` and with a
+piped photo.
+
+## Pointing at the grain
+`--flat X,Y,WIDTH,HEIGHT` says that a rectangle holds nothing but grain, as a plain sky does. The
+numbers are whole pixels, and 0,0 is the top left. Repeat it to cover more brightnesses:
+
+    $ ./degrain test/photos/dusk.pgm cleaned.pgm removed.pgm --flat 0,0,38,54 --flat 80,0,38,38
+    brightness   gray
+         32-47    5.6
+        96-111    3.6
+
+Only the rectangles are measured, and any detail in them is taken for grain. Each has to lie within
+the photo, and hold a square of 22 by 22 whose corner is at multiples of 16. One that's 37 by 37
+always does. A wrong rectangle is refused with exit code 2.
+
+## Giving the grain in a table
+`--grain TABLE` takes the grain from a saved copy of the printed table, which you may edit. The
+photo isn't measured, so it may be any size:
+
+    $ printf 'brightness red green blue\n64-79 4 6.1 -\n96-111 7.5 - 4.2\n' > grain.txt
+    $ ./degrain test/photos/scarf.ppm cleaned.ppm removed.ppm --grain grain.txt
+    brightness    red  green   blue
+         64-79    4.0    6.1      -
+        96-111    7.5      -    4.2
+
+The heading has to name the photo's channels, and the bands have to rise. A cell is `-`, or a number
+from 0 to 255 with at most one decimal, which is the grain in the middle of its band. A wrong table
+is refused with exit code 1 and its first wrong line. The table has to be a file and not a pipe, and
+a result that would overwrite it is refused with exit code 2.
+
+To clean a series with one frame's table, save the table of a frame that measured well:
+
+    ./degrain frames/01.ppm /dev/null removed.ppm > grain.txt
+    mkdir cleaned
+    for frame in frames/*.ppm; do
+      ./degrain "$frame" "cleaned/${frame##*/}" /dev/null --grain grain.txt
+    done
+
+A table is rounded, so a frame that's cleaned by its own table can differ a little from one that's
+measured.
 
 ## What's proved
 src/model.stet says what each cleaned level should be, and src/grain_model.stet says what the grain
@@ -49,13 +90,17 @@ those answers, for every picture. The numbers here are those of the rules in NOT
 2. Every result lies between the darkest and the brightest values in its search area.
 3. The fast filter gives exactly the plain filter's bytes, in strips of any height. So no vector sum
    that reaches a result wraps, and its divisions in floats give the exact whole numbers.
-4. Each grain that's found for a band of brightness is that of a patch in that band, in a square of
-   four flat patches that all have grain in that channel. A patch is flat if its pixels differ about
-   equally in all ten of the ways that are compared. Other brightnesses get a grain between those of
-   the nearest that were found. The fast measure gives exactly the plain one's answer.
+4. Without `--flat` or `--grain`, each grain that's found for a band of brightness is that of a
+   patch in that band, in a square of four flat patches that all have grain in that channel. A patch
+   is flat if its pixels differ about equally in all ten of the ways that are compared. Other
+   brightnesses get a grain between those of the nearest that were found. The fast measure gives
+   exactly the plain one's answer.
    - Where a band can be measured without the patches that are clipped to black or white, its grain
      is that of a patch that isn't clipped.
-   - If any channel is measured, so is each one that has three patches of one band in such squares.
+   - A channel that's measured again only uses such patches that also have grain in a band that was
+     found for another channel. Three of them in one band are enough.
+   - With `--flat`, each grain is that of a patch in that band that's within one rectangle, and one
+     such patch is enough unless it has no grain.
 5. Each level of the removed picture shows the difference between the photo's sample and the cleaned
    one at that same place. No change is hidden, and one of under 32 levels is shown exactly.
 6. The command only writes to a path once the system has said that it isn't the photo, and has no
@@ -63,6 +108,10 @@ those answers, for every picture. The numbers here are those of the rules in NOT
    its samples fill the rest of the file exactly. No file can make the decoder panic.
    - Without `--replace`, the system also has to have said that the photo isn't a pipe, or that the
      path leads to nothing or to `/dev/null`.
+7. With `--flat`, two photos that only differ outside the rectangles get the same grain.
+8. The command only writes to a path once the system has said that it isn't the table, and nothing
+   is saved until the table has been accepted. That a printed table is accepted and printed back
+   unchanged is only tested, though with every grain that there is.
 
 ## Where the proofs stop
 - A photo in a file is read a few rows at a time. It's proved to be measured and filtered as the
@@ -72,10 +121,10 @@ those answers, for every picture. The numbers here are those of the rules in NOT
   apart from `Source.clean`, which passes it through the library's `parallel.run_ahead`. A proof
   can't follow that. That the strips arrive in order and that none is lost is checked on every run.
   That they arrive unchanged, with the right tolerances and the right two files, is only tested.
-- Rule 6 believes what the system says before the saves begin. It can't know that another program
-  has since moved the photo to a result's name, or that a pipe is fed from a killed run's unfinished
-  save, which the next save removes. Refusing a photo or a result that's named like an unfinished
-  save is only tested.
+- Rules 6 and 8 believe what the system says before the saves begin. They can't know that another
+  program has since moved the photo or the table to a result's name, or that a pipe is fed from a
+  killed run's unfinished save, which the next save removes. Refusing a file that's named like an
+  unfinished save is only tested.
 - The models share the code's constants, such as the search area's size and the pairs that are
   compared. That those are the right ones is only tested.
 - The proofs are about the source, and assume the standard library's claims. The processor's own
@@ -86,6 +135,7 @@ those answers, for every picture. The numbers here are those of the rules in NOT
 - That hair, fabric and small lights aren't taken for grain, and how good the result is. The tests
   use made-up scenes with known grain, at many sizes and angles, and no photos from a camera.
 - Reading the command line, which files are accepted, the results' headers and the printed table.
+- Reading a rectangle or a table, and which of them are refused.
 - That a piped photo's refusal comes before either save, and that `--replace` lifts it.
 - Reading a photo whole, and refusing a wrong file without reading all of it.
 - That each result's bytes reach the disk under its own name, whole or not at all.
