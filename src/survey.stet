@@ -698,6 +698,7 @@ fn Band.point(self, readings: ProofOnly<List<Reading>>, number: ProofOnly<Int>) 
   prove @rank < @by_low_byte[..256].sum()
   grain = @high_byte * 256 + find_rank(@by_low_byte, @rank).0
   proof {
+    // The two bytes together are the lower quartile.
     prove flats_below(readings, number, grain)
       <= flats / 4
       < flats_below(readings, number, grain + 1)

@@ -214,9 +214,4 @@ proof fn confirms_as_the_model(patch: Patch, photo: Picture, curves: [Curve], x:
   require patch.is_at(photo, x, y, photo.channels), grain_model.are_first_curves_of(curves, photo)
   claim patch.is_confirmed(curves)
     == any channel in 0..photo.channels { Layer { photo, channel }.confirms(x, y) }
-
-  prove every channel, curve in curves {
-    Layer { photo, channel }.confirms(x, y)
-      == (patch.grains[channel] != 0 and curve.has_band_of(patch.brightnesses[channel]))
-  }
 }

@@ -52,10 +52,7 @@ proof fn chosen_agree(
 
   if x > 0 {
     chosen_agree(first, second, marked, channel, x - 1, y)
-    if is_marked(marked, x - 1, y) {
-      prove agree_from(a, b, (x - 1) * patch_side, y * patch_side)
-      readings_agree(a, b, x - 1, y)
-    }
+    if is_marked(marked, x - 1, y) { readings_agree(a, b, x - 1, y) }
   } else if y > 0 {
     chosen_agree(first, second, marked, channel, patches_along(first.width), y - 1)
   }
@@ -77,8 +74,6 @@ proof fn readings_agree(a: Layer, b: Layer, x: Int, y: Int) {
   prove every kind in 0..of_levels + 1 { a.total(kind, x, y) == b.total(kind, x, y) } by {
     totals_agree(a, b, kind, x * patch_side, y * patch_side, patch_side)
   }
-
-  prove a.grain(x, y) == b.grain(x, y)
 }
 
 proof fn totals_agree(a: Layer, b: Layer, kind: Int, left: Int, top: Int, columns: Int) {
@@ -104,7 +99,6 @@ proof fn columns_agree(a: Layer, b: Layer, kind: Int, left: Int, top: Int, x: In
       prove agree_at(a.photo, b.photo, x + x2, y + y2)
     }
 
-    prove agree_at(a.photo, b.photo, x, y)
     prove a.term(kind, x, y) == b.term(kind, x, y)
   }
 }
