@@ -1,9 +1,12 @@
 # Notes
 
 ## Open questions
-- Is a table that has a heading and no rows meant to be accepted? It's taken as a table with no
-  numbers, like one whose cells are all `-`. So a copy that was cut short there cleans nothing, and
-  says "No grain was found."
+- May an `--amount` above 100 break rule 2? The ticket only stops a sample at 0 and 255, which would
+  let it pass the darkest or the brightest level in its search area. It doesn't lift rule 2, so such
+  a sample stops at that level instead. Every other sample is as the ticket says.
+- Is that stop fair to rule 1? It goes by the whole search area, so a patch that's over the noise
+  limit can set it, though that patch still has no weight. Stopping at the levels of the similar
+  patches alone would also hold back samples that break neither rule.
 
 ## Rules that must always hold
 1. A patch that differs from mine by more than the noise limit contributes nothing to my pixel.
@@ -19,6 +22,10 @@
 7. With `--flat`, no pixel outside my rectangles affects the grain that's found.
 8. `--grain` accepts any table that was printed for a photo with the same channels, prints it back
    unchanged, and never overwrites it.
+9. At an amount of 100, or without `--amount`, both results are the filter's own bytes, and take no
+   longer. At 0, the cleaned picture has my photo's pixels. Up to 100, each sample lies between the
+   photo's and the filter's.
+10. The amount never changes the printed table.
 
 ## Other rules
 - A search area is 11 by 11 pixels, and a patch is 3 by 3. The picture is mirrored at its edges.
@@ -26,6 +33,11 @@
   neighbor has one weight for all of them. Rule 2 holds for each channel.
 - A patch's noise limit is 175% of what grain alone would make it differ by, at the brightness of
   its own samples. A strength of 0 changes nothing.
+- `--amount` multiplies the filter's change to each sample by the amount over 100. That's rounded to
+  the nearest level, with a half going away from zero, and added to the photo's sample, as far as
+  rule 2 allows. The removed picture goes by the result that's saved.
+- An amount is a whole number from 0 to 200. Any other is refused with exit code 2 and the option's
+  name, and no file is written.
 - Grain is measured on squares of 16 by 16, for each channel and each band of 16 levels. A square
   only counts as flat within a block of four flat ones, so a photo has to be at least 38 by 38 for
   its grain to be found without help.
@@ -44,13 +56,13 @@
   and one square is enough for a band. Clipped squares and those of one level are treated as usual.
 - A rectangle that's malformed, reaches outside the photo or holds no square is quoted and refused
   with exit code 2. So is `--flat` together with `--grain`. Neither writes a file.
-- A table has the heading that's printed for the photo's channels, and then rows in rising order of
-  band. A cell is `-`, or a number from 0 to 255 with at most one decimal. "No grain was found."
-  alone is a table too. Spaces and tabs separate cells. Blank lines are ignored, and so is a
-  carriage return at a line's end.
+- A table has the heading that's printed for the photo's channels, and then one or more rows in
+  rising order of band. A cell is `-`, or a number from 0 to 255 with at most one decimal, and all
+  of them may be `-`. "No grain was found." alone is a table too. Spaces and tabs separate cells.
+  Blank lines are ignored, and so is a carriage return at a line's end.
 - A table's number is the grain at its band's first level plus 8, to the nearest 256th of a level.
 - Any other table is refused with exit code 1, its name and its first wrong line, and no file is
-  written. So is one that's unreadable, a pipe or a device, though with no line.
+  written. So is one that has no rows, or is unreadable, a pipe or a device, though with no line.
 - If `--grain` is repeated, only the last one counts, as with `--strength`.
 - A result that would overwrite the table is refused with exit code 2, even with `--replace`.
 - If no grain is found, the command says so, saves the photo's pixels unchanged and exits with 0.
