@@ -64,8 +64,9 @@ photo isn't measured, so it may be any size:
 
 The heading has to name the photo's channels, and the bands have to rise. A cell is `-`, or a number
 from 0 to 255 with at most one decimal, which is the grain in the middle of its band. A wrong table
-is refused with exit code 1 and its first wrong line. The table has to be a file and not a pipe, and
-a result that would overwrite it is refused with exit code 2.
+is refused with exit code 1 and its first wrong line, and a heading with no rows is refused too. The
+table has to be a file and not a pipe, and a result that would overwrite it is refused with exit
+code 2.
 
 To clean a series with one frame's table, save the table of a frame that measured well:
 

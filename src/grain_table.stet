@@ -3,12 +3,13 @@ import ./flat { Grain, grain_per_level }
 import ./noise { Curve, Point, band_count, band_width }
 import ./picture { Channels }
 
-pub type Problem = empty | wrong_line(Size, Mistake)
+pub type Problem = empty | no_rows | wrong_line(Size, Mistake)
 
 pub Problem is Shown {
   fn text(self) -> LogLine {
     match self {
       :empty => "it has no table in it"
+      :no_rows => "it has a heading and no rows"
       :wrong_line(number, mistake) => "line {number}: {mistake.message}"
     }
   }
@@ -56,6 +57,7 @@ pub fn Parser.add(edit self, piece: [u8]) {
 pub fn Parser.finish(edit self) -> List<Curve> {
   @end_line()
   if @expected is :heading { fail Problem.empty }
+  if @expected is :row(0) { fail Problem.no_rows }  // Any row would have ruled out band 0.
 
   // allow(slow-guard): it checks the order of at most 16 points.
   @columns.map(points => Curve { points })

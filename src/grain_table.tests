@@ -35,13 +35,13 @@ test "an edited table gives a point in the middle of each band, wherever its pie
 }
 
 test "a table may have no numbers" {
-  file = each(
-    "No grain was found.",
-    "\nNo grain was found.\r\n\n",
-    "brightness gray\n0-15 -",
-    "brightness gray",
-  )
+  file = each("No grain was found.", "\nNo grain was found.\r\n\n", "brightness gray\n0-15 -")
   expect read(file, 1) == [Curve { points: [] }]
+}
+
+test "a heading with no rows isn't a table" {
+  (heading, channels) = each(("brightness gray", 1), ("brightness red green blue", 3))
+  expect read(heading + each("", "\n", "\r\n \t\n"), channels) fails Problem.no_rows
 }
 
 test "a file with no line in it isn't a table" {

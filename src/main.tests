@@ -362,6 +362,7 @@ test "a wrong table is named with its first wrong line, and nothing is saved" wi
     ),
     ("brightness gray\nx", "line 1: it isn't the heading that's printed for this photo's channels"),
     ("", "it has no table in it"),
+    ("brightness red green blue\n", "it has a heading and no rows"),
   )
 
   with_tool(() => {
