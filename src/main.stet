@@ -3,6 +3,7 @@ import cli
 import file_changes { Writer }
 import file_trees
 import io
+import ./blend { full_amount }
 import ./grain_model
 import ./grain_table
 import ./matching
@@ -332,7 +333,7 @@ fn clean_whole(options: Options, marked: [Rectangle]) -> List<Curve> {
   photo = netpbm.decode(read_whole(options.photo.path()))
   refuse_outside(options, marked, photo.width, photo.height)
   curves = read_table(options, photo.channels) else survey.measure(photo, marked)
-  cleaned = strips.denoise(photo, matching.tolerances(curves, options.strength))
+  cleaned = strips.denoise(photo, matching.tolerances(curves, options.strength), full_amount)
 
   // What feeds a pipe may have saved the photo meanwhile, as `tee` does.
   refuse_old_results(options)

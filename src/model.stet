@@ -188,6 +188,82 @@ pub spec fn are_cleaned(samples: [u8], photo: Picture, tolerances: Tolerances, t
   every i, found in samples { found == cleaned_from(photo, tolerances, top, i) }
 }
 
+// Adds `amount` percent of the filter's change to a level, with a half going away from zero.
+pub spec fn scaled(own: Int, filtered: Int, amount: Int) -> Int {
+  size = ((filtered - own).abs() * amount + 50) / 100
+  if filtered < own { own - size } else { own + size }
+}
+
+// The range of no levels at all goes from white to black.
+pub spec data Range { darkest: Int = 255, brightest: Int = 0 }
+
+pub spec fn Range.joined(self, other: Range) -> Range {
+  Range { darkest: min(@darkest, other.darkest), brightest: max(@brightest, other.brightest) }
+}
+
+pub spec fn Range.nearest(self, wanted: Int) -> Int { min(max(wanted, @darkest), @brightest) }
+
+// The range of the photo's own levels in the first `rows` of one column of a search area.
+pub spec fn column_range(photo: Picture, x: Int, y: Int, channel: Int, rows: Int) -> Range {
+  claim 0 <= result.darkest <= 255, 0 <= result.brightest <= 255
+
+  if rows <= 0 { return Range {} }
+  (above, v) = (column_range(photo, x, y, channel, rows - 1), y + rows - 1 - search_radius)
+  if not (0 <= x < photo.width and 0 <= v < photo.height) { return above }
+  found = stored(photo, x, v, channel)
+  above.joined(Range { darkest: found, brightest: found })
+}
+
+// The same for the first `columns` of the search area around (x, y).
+pub spec fn area_range(photo: Picture, x: Int, y: Int, channel: Int, columns: Int) -> Range {
+  claim 0 <= result.darkest <= 255, 0 <= result.brightest <= 255
+
+  if columns <= 0 { return Range {} }
+  last = column_range(photo, x + columns - 1 - search_radius, y, channel, search_side)
+  area_range(photo, x, y, channel, columns - 1).joined(last)
+}
+
+// The level that's saved. It stops at the ends of its search area's range, and so at 0 and 255.
+pub spec fn Pixel.blended(self, amount: Int, channel: Int) -> Int {
+  opaque
+
+  claim 0 <= result <= 255
+
+  wanted = scaled(@level_of(0, 0, channel), @cleaned(channel), amount)
+  area_range(@photo, @x, @y, channel, search_side).nearest(wanted)
+}
+
+// The saved level of a sample, whose index counts from the start of row `top`.
+pub spec fn blended_from(
+  photo: Picture,
+  tolerances: Tolerances,
+  amount: Int,
+  top: Int,
+  index: Int,
+) -> Int {
+  opaque
+
+  claim 0 <= result <= 255
+
+  (x, y) = (index / photo.channels % photo.width, top + index / photo.channels / photo.width)
+  Pixel { photo, tolerances, x, y }.blended(amount, index % photo.channels)
+}
+
+pub inline spec fn blended(photo: Picture, tolerances: Tolerances, amount: Int, index: Int) -> Int {
+  blended_from(photo, tolerances, amount, 0, index)
+}
+
+// Whether these are the saved picture's samples from row `top` on.
+pub spec fn are_blended(
+  samples: [u8],
+  photo: Picture,
+  tolerances: Tolerances,
+  amount: Int,
+  top: Int,
+) -> Bool {
+  every i, found in samples { found == blended_from(photo, tolerances, amount, top, i) }
+}
+
 // Rule 1: a patch that differs by more than the noise limit has no weight in the average.
 pub proof fn unlike_patches_weigh_nothing(pixel: Pixel, dx: Int, dy: Int) {
   require pixel.distance_to(dx, dy) > pixel.limit()

@@ -1,16 +1,17 @@
 // The filter in its plain form, which says what every byte of the result is. It works on the whole
 // picture, a pixel at a time. The command runs strips.stet instead, which gives the same bytes.
+import ./blend { Amount, full_amount }
 import ./matching {
   Limit, Tolerances, max_weight, patch_radius, search_radius, search_side, tolerance_per_level,
 }
 import ./model { Pixel }
 import ./picture { Picture, mirrored }
 
-pub fn denoise(photo: Picture, tolerances: Tolerances) -> Picture {
+pub fn denoise(photo: Picture, tolerances: Tolerances, amount: Amount = full_amount) -> Picture {
   claim result.width == photo.width and result.height == photo.height
   claim result.channels == photo.channels
   claim every i, level in result.samples { is_in_range(photo, position(photo, i), level) }
-  claim every i, level in result.samples { level == model.cleaned(photo, tolerances, i) }
+  claim every i, level in result.samples { level == model.blended(photo, tolerances, amount, i) }
 
   var samples = List<u8>(), neighbors = List<Neighbor>()
   for i in 0..photo.samples.size {
@@ -25,9 +26,12 @@ pub fn denoise(photo: Picture, tolerances: Tolerances) -> Picture {
 
     at = position(photo, i)
     if at.channel == 0 { neighbors = weighed_neighbors(photo, tolerances, at.x, at.y) }
-    samples.push(average(photo, at, neighbors))
-    prove samples[i] == pixel.cleaned(at.channel)
-    prove samples[i] == model.cleaned(photo, tolerances, i)
+    filtered = average(photo, at, neighbors)
+    prove filtered == pixel.cleaned(at.channel)
+    wanted = scaled(photo.samples[i], filtered, amount)
+    samples.push(nearest_in_range(photo, at, wanted))
+    prove samples[i] == pixel.blended(amount, at.channel)
+    prove samples[i] == model.blended(photo, tolerances, amount, i)
   }
 
   Picture { ..photo, samples }
@@ -224,4 +228,31 @@ fn average(photo: Picture, at: Position, neighbors: [Neighbor]) -> u8 {
   }
 
   u8((sum + total / 2) / total)
+}
+
+// Adds `amount` percent of the filter's change to a level, with a half going away from zero.
+fn scaled(own: u8, filtered: u8, amount: Amount) -> Int {
+  claim result == model.scaled(own, filtered, amount)
+
+  hundredths = (Int(filtered) - own) * amount
+  own + (hundredths + 50 * hundredths.sign()) / 100
+}
+
+// Stops a level at the darkest or the brightest in a sample's search area.
+fn nearest_in_range(photo: Picture, at: Position, wanted: Int) -> u8 {
+  require at.x < photo.width, at.y < photo.height, at.channel < photo.channels
+  claim is_in_range(photo, at, result)
+  claim result == model.area_range(photo, at.x, at.y, at.channel, search_side).nearest(wanted)
+
+  var darkest: u8 = 255, brightest: u8 = 0
+  for x in at.x - search_radius..at.x + search_radius + 1 {
+    for y in at.y - search_radius..at.y + search_radius + 1 {
+      if not (0 <= x < photo.width and 0 <= y < photo.height) { continue }
+      level = sample(photo, x, y, at.channel)
+      darkest = min(darkest, level)
+      brightest = max(brightest, level)
+    }
+  }
+
+  u8(wanted.clamp(darkest, brightest))
 }

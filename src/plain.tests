@@ -39,3 +39,29 @@ test "an edge in one channel keeps the others from being mixed across it" {
   edge = painted(8, 3, 3, (x, _, channel) => if x < 4 { 100 } else { [104, 104, 250][channel] })
   expect denoise(edge, even_tolerances(5)) == edge
 }
+
+test scaled {
+  40, 45, 70  => 44
+  40, 45, 130 => 47
+  45, 40, 70  => 41
+  45, 40, 130 => 38
+  40, 45, 0   => 40
+  40, 45, 100 => 45
+  40, 41, 49  => 40
+  40, 41, 50  => 41
+  41, 40, 49  => 41
+  41, 40, 50  => 40
+}
+
+test "an amount scales the change, but not past the levels in the search area" {
+  // The filter takes 118 from the speck, and nothing near it is darker than 100.
+  (amount, level) = each((0, 220), (25, 190), (101, 101), (102, 100), (103, 100), (200, 100))
+  expect denoise(speck(220), even_tolerances(20), amount).samples[7 * 15 + 7] == level
+}
+
+test "one dark pixel lets the change go further, if it's in the search area" {
+  (x, level) = each((1, 100), (2, 60), (12, 60), (13, 100))
+  var photo = speck(220)
+  photo.samples[2 * 15 + x] = 60
+  expect denoise(photo, even_tolerances(20), 200).samples[7 * 15 + 7] == level
+}

@@ -4,6 +4,7 @@ import cores
 import file_changes { Writer }
 import io
 import parallel
+import ./blend { full_amount }
 import ./flat { patch_side, reach }
 import ./grain_model { patches_along }
 import ./matching { Tolerances }
@@ -204,7 +205,7 @@ Job is parallel.Step {
     take _inputs: List<Filtered?>,
   ) -> (Filtered, ()?) {
     var samples = List.filled((@bottom - @top) * @row_size(), u8(0))
-    strips.denoise_strip(@part, @tolerances, @top - @first, edit samples)
+    strips.denoise_strip(@part, @tolerances, full_amount, @top - @first, edit samples)
     (Filtered { job: self, samples }, none)
   }
 }

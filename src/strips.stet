@@ -1,4 +1,5 @@
 // Cuts the picture into strips, which are filtered on all cores, a tile at a time.
+import ./blend { Amount, full_amount }
 import ./matching { Tolerances }
 import ./model
 import ./picture { Picture }
@@ -13,24 +14,27 @@ pub type Height = Size where it >= 1
 pub fn denoise(
   photo: Picture,
   tolerances: Tolerances,
+  amount: Amount,
   strip_height: Height = usual_height,
 ) -> Picture {
   claim same as plain.denoise
   claim result.width == photo.width,
     result.height == photo.height,
     result.channels == photo.channels
-  claim model.are_cleaned(result.samples, photo, tolerances, 0)
+  claim model.are_blended(result.samples, photo, tolerances, amount, 0)
 
   row_size = photo.width * photo.channels
   var samples = List.filled(photo.samples.size, u8(0))
   samples.parallel_chunks(min(strip_height, photo.height) * row_size, (start, edit strip) => {
     invariant every i in 0..min(start, samples.size) {
-      samples[i] == model.cleaned(photo, tolerances, i)
+      samples[i] == model.blended(photo, tolerances, amount, i)
     }
 
     prove start % row_size == 0 and strip.size % row_size == 0
-    denoise_strip(photo, tolerances, start / row_size, edit strip)
-    prove every i, level in strip { level == model.cleaned(photo, tolerances, start + i) } by {
+    denoise_strip(photo, tolerances, amount, start / row_size, edit strip)
+    prove every i, level in strip {
+      level == model.blended(photo, tolerances, amount, start + i)
+    } by {
       model.counts_from_a_row(photo, tolerances, start / row_size, i)
     }
   })
@@ -39,15 +43,27 @@ pub fn denoise(
 }
 
 // Fills `strip` with the result's rows from `top` on.
-pub fn denoise_strip(photo: Picture, tolerances: Tolerances, top: Size, edit strip: [u8]) {
+pub fn denoise_strip(
+  photo: Picture,
+  tolerances: Tolerances,
+  amount: Amount,
+  top: Size,
+  edit strip: [u8],
+) {
   proved require is_whole_rows(photo, top, strip.size)
-  claim model.are_cleaned(strip, photo, tolerances, top)
+  claim model.are_blended(strip, photo, tolerances, amount, top)
 
   if photo.channels == 1 {
     denoise_tiles<1>(photo, tolerances, top, edit strip)
   } else {
     denoise_tiles<3>(photo, tolerances, top, edit strip)
   }
+
+  before = photo.samples[top * photo.width * photo.channels..][..strip.size]
+  if amount != full_amount { blend.scale(before, amount, edit strip) }
+
+  // A smaller amount stays between two levels that are both in range.
+  if amount > full_amount { blend.keep_in_range(photo, top, edit strip) }
 }
 
 spec fn is_whole_rows(photo: Picture, top: Int, size: Int) -> Bool {

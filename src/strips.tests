@@ -35,7 +35,30 @@ test "small pictures give the plain filter's bytes, in strips of any height" (
   seed: u16,
 ) {
   (photo, tolerances) = speckled(width, height, channels, depth, seed)
-  expect denoise(photo, tolerances, strip_height) == plain.denoise(photo, tolerances)
+  expect denoise(photo, tolerances, full_amount, strip_height) == plain.denoise(photo, tolerances)
+}
+
+test "so do they at any amount" (
+  width: SmallSide,
+  height: SmallSide,
+  channels: Channels,
+  amount: Amount,
+  strip_height: SmallSide,
+  depth: u8,
+  seed: u16,
+) {
+  (photo, tolerances) = speckled(width, height, channels, depth, seed)
+  expect denoise(photo, tolerances, amount, strip_height)
+    == plain.denoise(photo, tolerances, amount)
+}
+
+test "up to 100, a result lies between the photo's level and the filter's" (seed: u16) {
+  (photo, tolerances) = speckled(9, 7, 3, 60, seed)
+  full = denoise(photo, tolerances, full_amount)
+  expect denoise(photo, tolerances, 0) == photo
+  for i, level in denoise(photo, tolerances, seed % 101).samples {
+    expect min(photo.samples[i], full.samples[i]) <= level <= max(photo.samples[i], full.samples[i])
+  }
 }
 
 test "there's no seam between tiles or strips" {
@@ -50,19 +73,19 @@ test "there's no seam between tiles or strips" {
   )
 
   (photo, tolerances) = speckled(width, height, each(1, 3), 40, 1)
-  expect denoise(photo, tolerances) == plain.denoise(photo, tolerances)
+  expect denoise(photo, tolerances, full_amount) == plain.denoise(photo, tolerances)
 }
 
 test "a full tile, and the corner where four meet" {
   (photo, tolerances) = speckled(max_width + 2, usual_height + 2, 1, 40, 2)
-  expect denoise(photo, tolerances) == plain.denoise(photo, tolerances)
+  expect denoise(photo, tolerances, full_amount) == plain.denoise(photo, tolerances)
 }
 
 test "the largest sums and distances fit" {
   white = painted(12, 12, 3, (_, _, _) => 255)
   checkered = painted(12, 12, 3, (x, y, _) => (x + y) % 2 * 255)
   (photo, tolerances) = (each(white, checkered), even_tolerances(each(0, 200, 255)))
-  expect denoise(photo, tolerances) == plain.denoise(photo, tolerances)
+  expect denoise(photo, tolerances, full_amount) == plain.denoise(photo, tolerances)
 }
 
 test "every result lies between the darkest and the brightest in its search area" (
@@ -77,7 +100,8 @@ test "every result lies between the darkest and the brightest in its search area
     8 * (x + y) + speckles.row(y)[x * channels + channel] / 8
   })
 
-  for i, level in denoise(photo, even_tolerances(tolerance)).samples {
+  amount = each(full_amount, 101 + seed % 100)
+  for i, level in denoise(photo, even_tolerances(tolerance), amount).samples {
     (x, y) = (i / channels % width, i / channels / width)
     var area = List<u8>()
     for v in max(y - search_radius, 0)..min(y + search_radius + 1, height) {
@@ -96,7 +120,7 @@ test "nothing crosses an edge that's stronger than the noise limit" (seed: u16) 
   (dark, _) = speckled(16, 6, 1, 255, seed)
   results = [200, 255].map(bright => {
     photo = painted(16, 6, 1, (x, y, _) => if x < 8 { Int(dark.row(y)[x]) / 16 } else { bright })
-    denoise(photo, even_tolerances(10))
+    denoise(photo, even_tolerances(10), full_amount)
   })
 
   for y in 0..6 { expect results[0].row(y)[..8] == results[1].row(y)[..8] }

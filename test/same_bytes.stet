@@ -5,6 +5,7 @@ import error
 import exec
 import io
 import random
+import /src/blend { full_amount }
 import /src/matching
 import /src/netpbm
 import /src/noise
@@ -64,7 +65,7 @@ fn compare(scene: Scene, channels: Channels, strength: u16) {
 
   // The large scene is for files of several pieces, and would take the plain filter too long.
   cleaned = if scene is :large {
-    strips.denoise(photo, tolerances)
+    strips.denoise(photo, tolerances, full_amount)
   } else {
     plain.denoise(photo, tolerances)
   }
