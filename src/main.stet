@@ -3,7 +3,7 @@ import cli
 import file_changes { Writer }
 import file_trees
 import io
-import ./blend { full_amount }
+import ./blend { Amount, full_amount }
 import ./grain_model
 import ./grain_table
 import ./matching
@@ -19,13 +19,14 @@ import ./survey
 
 // Removes the grain from a photo, which is a binary PGM or PPM file.
 data Options {
-  photo: cli.File,          // the grainy photo
-  cleaned: cli.File,        // where to save the result
-  removed: cli.File,        // where to save a picture of what was removed
-  strength: u16 = 100,      // scale the noise limit: less keeps faint detail, more is smoother
-  flat: List<cli.AnyText>,  // measure only this rectangle, which holds nothing but grain
-  grain: cli.File?,         // take the grain from a saved copy of the printed table
-  replace: Bool,            // replace results that exist, even if the photo comes from a pipe
+  photo: cli.File,               // the grainy photo
+  cleaned: cli.File,             // where to save the result
+  removed: cli.File,             // where to save a picture of what was removed
+  strength: u16 = 100,           // scale the noise limit: less keeps faint detail, more is smoother
+  amount: Amount = full_amount,  // scale the change to each pixel: less keeps a share of the grain
+  flat: List<cli.AnyText>,       // measure only this rectangle, which holds nothing but grain
+  grain: cli.File?,              // take the grain from a saved copy of the printed table
+  replace: Bool,                 // replace results that exist, even if the photo comes from a pipe
 } where flat.is_empty() or grain is none, "--flat and --grain can't be used together"
 
 Options is cli.Cli {
@@ -33,6 +34,7 @@ Options is cli.Cli {
   cleaned as "CLEANED",
   removed as "REMOVED",
   strength as "-s --strength PERCENT",
+  amount as "--amount PERCENT",
   flat as "--flat X,Y,WIDTH,HEIGHT",
   grain as "--grain TABLE"
 }
@@ -235,10 +237,11 @@ fn run(options: Options) {
 // Writes both results as the photo is filtered. If that can't be done, or fails before the cleaned
 // picture is saved, this returns none. `clean_whole` then saves what it can, and reports the rest.
 fn clean_streaming(options: Options, marked: [Rectangle]) -> List<Curve>? {
-  // The photo is filtered by the table's grain or else by its own, at the strength that was asked
-  // for.
+  // The photo is filtered by the table's grain or else by its own, at the strength and the amount
+  // that were asked for.
   claim before streaming.open(path) { path == options.photo.path() }
   claim before streaming.Source.measure(_, given) { given == marked }
+  claim before streaming.Source.clean(amount: given) { given == options.amount }
   claim before streaming.Source.clean(tolerances: given) {
     if options.grain is none {
       any streaming.Source.measure returned found {
@@ -261,7 +264,7 @@ fn clean_streaming(options: Options, marked: [Rectangle]) -> List<Curve>? {
       save_by_writer(options.cleaned, (edit cleaned_file) => {
         curves = from_table else source.measure(marked)
         tolerances = matching.tolerances(curves, options.strength)
-        source.clean(tolerances, edit cleaned_file, edit removed_file)
+        source.clean(tolerances, options.amount, edit cleaned_file, edit removed_file)
       })
 
       is_cleaned_saved = true
@@ -320,12 +323,12 @@ fn clean_whole(options: Options, marked: [Rectangle]) -> List<Curve> {
         and (any save(file, saved) returned _ {
           file == options.cleaned
             and saved.samples.size == photo.samples.size
-            and model.are_cleaned(saved.samples, photo, tolerances, 0)
+            and model.are_blended(saved.samples, photo, tolerances, options.amount, 0)
         })
         and any save(file, saved) returned _ {
           file == options.removed
             and saved.samples.size == photo.samples.size
-            and removed.is_drawn_at(saved.samples, 0, photo, tolerances)
+            and removed.is_drawn_at(saved.samples, 0, photo, tolerances, options.amount)
         }
     }
   }
@@ -333,7 +336,7 @@ fn clean_whole(options: Options, marked: [Rectangle]) -> List<Curve> {
   photo = netpbm.decode(read_whole(options.photo.path()))
   refuse_outside(options, marked, photo.width, photo.height)
   curves = read_table(options, photo.channels) else survey.measure(photo, marked)
-  cleaned = strips.denoise(photo, matching.tolerances(curves, options.strength), full_amount)
+  cleaned = strips.denoise(photo, matching.tolerances(curves, options.strength), options.amount)
 
   // What feeds a pipe may have saved the photo meanwhile, as `tee` does.
   refuse_old_results(options)

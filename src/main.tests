@@ -403,3 +403,81 @@ test "--flat and --grain can't be given together" with scenarios {
     expect read_file("out") is none and read_file("removed") is none
   })
 }
+
+const plaster_pgm: [u8] = embed "../test/photos/plaster.pgm"
+const smeared_pgm: [u8] = embed "../test/photos/smeared.pgm"
+const swatch_ppm: [u8] = embed "../test/photos/swatch.ppm"
+
+fn total_of(name: Str) -> Int { read_picture(name).samples.sum(level => Int(level)) }
+
+test "an amount below 100 keeps a share of the grain" with scenarios {
+  with_tool(() => {
+    write_photo(plaster_pgm, has_long_header: each(false, true))
+    expect run_command("photo out removed --amount 70")
+      == CommandResult { stdout: "brightness   gray\n     64-79    7.6\n" }
+    expect total_of("out") == 115_374 and total_of("removed") == 204_872
+
+    expect run_command("out again removed --flat 0,0,40,40 --amount 0")
+      == CommandResult { stdout: "brightness   gray\n     64-79    2.8\n" }
+    expect read_file_bytes("again") == read_file_bytes("out")
+    expect read_picture("removed").samples.all(level => level == 128)
+  })
+}
+
+test "an amount above 100 takes out more of a smeared grain" with scenarios {
+  with_tool(() => {
+    write_photo(smeared_pgm, has_long_header: each(false, true))
+    expect run_command("photo out removed --flat 0,0,24,24 --amount 130")
+      == CommandResult { stdout: "brightness   gray\n     48-63    6.6\n" }
+    expect total_of("out") == 32_323 and total_of("removed") == 73_540
+    expect run_command("out again removed --flat 0,0,24,24 --amount 100")
+      == CommandResult { stdout: "brightness   gray\n     48-63    2.0\n" }
+  })
+}
+
+test "no amount makes a pixel darker or brighter than all of its search area" with scenarios {
+  with_tool(() => {
+    write_photo(plaster_pgm, has_long_header: each(false, true))
+    expect run_command("photo out removed --amount 200").exit_code == 0
+
+    // The filter takes a 97 to 75 and a 48 to 70, so twice its change would give 53 and 92.
+    cleaned = read_picture("out")
+    expect cleaned.samples[413] == 56 and cleaned.samples[1526] == 85
+    expect total_of("out") == 115_384 and total_of("removed") == 204_704
+  })
+}
+
+test "an amount works with a table and a strength" with scenarios {
+  with_tool(() => {
+    write_photo(swatch_ppm, has_long_header: each(false, true))
+    write_file("table", "brightness red green blue\n48-63 - 5.5 5\n80-95 6 - -\n")
+    result = run_command("photo out removed --grain table --strength 120 --amount 50")
+    expect result.exit_code == 0
+    expect result.stdout.lines() == [
+      "brightness    red  green   blue",
+      "     48-63      -    5.5    5.0",
+      "     80-95    6.0      -      -",
+    ]
+
+    expect total_of("out") == 22_057 and total_of("removed") == 36_844
+  })
+}
+
+test "no amount changes the table, and 100 changes nothing at all" with scenarios {
+  with_tool(() => {
+    write_photo(plaster_pgm, has_long_header: each(false, true))
+    amount = each(0, 100, 200)
+    expect run_command("photo out2 removed2 --amount {amount}") == run_command("photo out removed")
+    expect (read_file_bytes("out2") == read_file_bytes("out")) == (amount == 100)
+    expect (read_file_bytes("removed2") == read_file_bytes("removed")) == (amount == 100)
+  })
+}
+
+test "an amount that isn't a whole number from 0 to 200 is refused" with scenarios {
+  with_tool(() => {
+    amount = each("201", "70.5", "-1", "70%", "1e2", "half", "99999999999999999999", "")
+    result = run_command("tiny out removed --amount {amount}")
+    expect result.exit_code == 2 and result.stdout == "" and result.stderr.contains("--amount")
+    expect read_file("out") is none and read_file("removed") is none
+  })
+}

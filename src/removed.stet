@@ -34,10 +34,16 @@ spec fn shows(before: u8, after: u8, level: u8) -> Bool {
     and if change.abs() < 32 { level == 128 + 4 * change } else { level == 0 or level == 255 }
 }
 
-// Whether these levels show what the filter takes out of the photo's samples from `start` on.
-pub spec fn is_drawn_at(levels: [u8], start: Int, photo: Picture, tolerances: Tolerances) -> Bool {
+// Whether these levels show what is taken out of the photo's samples from `start` on.
+pub spec fn is_drawn_at(
+  levels: [u8],
+  start: Int,
+  photo: Picture,
+  tolerances: Tolerances,
+  amount: Int,
+) -> Bool {
   0 <= start and start + levels.size <= photo.samples.size and every i, level in levels {
-    shows(photo.samples[start + i], u8(model.cleaned(photo, tolerances, start + i)), level)
+    shows(photo.samples[start + i], u8(model.blended(photo, tolerances, amount, start + i)), level)
   }
 }
 

@@ -4,7 +4,7 @@ import cores
 import file_changes { Writer }
 import io
 import parallel
-import ./blend { full_amount }
+import ./blend { Amount }
 import ./flat { patch_side, reach }
 import ./grain_model { patches_along }
 import ./matching { Tolerances }
@@ -163,7 +163,14 @@ fn Source.patch_rows(self, first: Size, end: Size) -> List<List<survey.Patch>> {
 
 // A strip to filter, which is the photo's rows from `top` up to `bottom`. `part` has its rows from
 // `first` on.
-type Job { part: Frozen<Picture>, first: Size, top: Size, bottom: Size, tolerances: Tolerances }
+type Job {
+  part: Frozen<Picture>,
+  first: Size,
+  top: Size,
+  bottom: Size,
+  tolerances: Tolerances,
+  amount: Amount,
+}
   claim @first <= @top < @bottom <= @first + @part.height
 
 inline fn Job.row_size(self) -> Size { @part.width * @part.channels }
@@ -173,10 +180,13 @@ spec fn Job.is_from(self, photo: Picture) -> Bool {
 }
 
 // Reads a strip with its margins, so that the filter only mirrors it where the photo ends too.
-fn Source.job(self, top: Size, bottom: Size, tolerances: Tolerances) -> Job {
+fn Source.job(self, top: Size, bottom: Size, tolerances: Tolerances, amount: Amount) -> Job {
   proved require top < bottom <= @layout.height
   claim if succeeds {
-    result.top == top and result.bottom == bottom and result.tolerances == tolerances
+    result.top == top
+      and result.bottom == bottom
+      and result.tolerances == tolerances
+      and result.amount == amount
   }
 
   claim every photo: Picture {
@@ -185,13 +195,13 @@ fn Source.job(self, top: Size, bottom: Size, tolerances: Tolerances) -> Job {
 
   first = max(top - margin, 0)
   part = Frozen.of(@rows(first, min(bottom + margin, @layout.height)))
-  Job { part, first, top, bottom, tolerances }
+  Job { part, first, top, bottom, tolerances, amount }
 }
 
 // Whichever thread made it, this has the cleaned samples of its job's strip.
 type Filtered { job: Job, samples: List<u8> }
   claim @samples.size == (@job.bottom - @job.top) * @job.part.width * @job.part.channels
-  claim model.are_cleaned(@samples, @job.part, @job.tolerances, @job.top - @job.first)
+  claim model.are_blended(@samples, @job.part, @job.tolerances, @job.amount, @job.top - @job.first)
 
 // A job has one stage, and needs nothing from another.
 Job is parallel.Step {
@@ -205,7 +215,7 @@ Job is parallel.Step {
     take _inputs: List<Filtered?>,
   ) -> (Filtered, ()?) {
     var samples = List.filled((@bottom - @top) * @row_size(), u8(0))
-    strips.denoise_strip(@part, @tolerances, full_amount, @top - @first, edit samples)
+    strips.denoise_strip(@part, @tolerances, @amount, @top - @first, edit samples)
     (Filtered { job: self, samples }, none)
   }
 }
@@ -222,6 +232,7 @@ pub type PieceSize = Size where it >= 1
 pub fn Source.clean(
   self,
   tolerances: Tolerances,
+  amount: Amount,
   edit cleaned_file: Writer,
   edit removed_file: Writer,
   strip_height: Height = usual_height,
@@ -237,7 +248,7 @@ pub fn Source.clean(
     next: (number, _) => {
       top = number * strip_height
       if top >= height { return none }
-      @job(top, min(top + strip_height, height), tolerances)
+      @job(top, min(top + strip_height, height), tolerances, amount)
     },
     planner: (),
     plan: (take _, job) => ((), [job]),
@@ -274,7 +285,7 @@ fn Filtered.write(
   claim before add_cleaned(file, piece) {
     every photo: Picture {
       if @job.is_from(photo) {
-        is_cleaned_at(piece, file.position() - header_size, photo, @job.tolerances)
+        is_blended_at(piece, file.position() - header_size, photo, @job.tolerances, @job.amount)
       }
     }
   }
@@ -282,7 +293,13 @@ fn Filtered.write(
   claim before add_removed(file, piece) {
     every photo: Picture {
       if @job.is_from(photo) {
-        removed.is_drawn_at(piece, file.position() - header_size, photo, @job.tolerances)
+        removed.is_drawn_at(
+          piece,
+          file.position() - header_size,
+          photo,
+          @job.tolerances,
+          @job.amount,
+        )
       }
     }
   }
@@ -303,7 +320,7 @@ fn Filtered.write(
   before = @job.part.samples[(@job.top - @job.first) * @job.row_size()..]
   prove every photo: Picture {
     if job.is_from(photo) {
-      is_cleaned_at(cleaned, start, photo, job.tolerances)
+      is_blended_at(cleaned, start, photo, job.tolerances, job.amount)
         and appears_at(photo.samples, before, start)
     }
   } by {
@@ -340,6 +357,12 @@ fn add_removed(edit file: Writer, piece: [u8]) {
   file.add(piece)
 }
 
-spec fn is_cleaned_at(piece: [u8], start: Int, photo: Picture, tolerances: Tolerances) -> Bool {
-  every i, level in piece { level == model.cleaned(photo, tolerances, start + i) }
+spec fn is_blended_at(
+  piece: [u8],
+  start: Int,
+  photo: Picture,
+  tolerances: Tolerances,
+  amount: Int,
+) -> Bool {
+  every i, level in piece { level == model.blended(photo, tolerances, amount, start + i) }
 }

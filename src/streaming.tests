@@ -1,5 +1,6 @@
 import random
 import system { FakeDisk }
+import ./blend { full_amount }
 import ./picture { Channels }
 import ./plain
 import ./scenes { even_tolerances, painted }
@@ -21,10 +22,18 @@ fn save_results(
   tolerances: Tolerances,
   strip_height: Height,
   piece_size: PieceSize = usual_piece_size,
+  amount: Amount = full_amount,
 ) {
   file_changes.save_by_writer("removed", true, (edit removed_file) => {
     file_changes.save_by_writer("cleaned", true, (edit cleaned_file) => {
-      source.clean(tolerances, edit cleaned_file, edit removed_file, strip_height, piece_size)
+      source.clean(
+        tolerances,
+        amount,
+        edit cleaned_file,
+        edit removed_file,
+        strip_height,
+        piece_size,
+      )
     })
   })
 }
@@ -35,10 +44,11 @@ fn expect_plain_results(
   channels: Channels,
   strip_height: Height,
   piece_size: PieceSize = usual_piece_size,
+  amount: Amount = full_amount,
 ) {
   (photo, source) = open_photo(width, height, channels, width + height)
-  save_results(source, even_tolerances(12), strip_height, piece_size)
-  cleaned = plain.denoise(photo, even_tolerances(12))
+  save_results(source, even_tolerances(12), strip_height, piece_size, amount)
+  cleaned = plain.denoise(photo, even_tolerances(12), amount)
   expect io.read("cleaned") == file_of(cleaned)
   expect io.read("removed") == file_of(removed.between(photo, cleaned))
 }
@@ -57,6 +67,10 @@ test "small photos give the plain filter's files, in strips of any height" (
 test "there's no seam between strips, even if the last is shorter than a margin" {
   height = each(usual_height, usual_height + 1, usual_height + margin, 3 * usual_height + 7)
   expect_plain_results(3, height, each(1, 3), usual_height)
+}
+
+test "nor is there one at another amount, where a level's range reaches into the next strips" {
+  expect_plain_results(4, 30, each(1, 3), each(1, 7), amount: each(70, 200))
 }
 
 test "a piece may end inside the header, a pixel, a row or a strip" {
