@@ -12,6 +12,7 @@ import time
 
 WIDTH, HEIGHT = 6000, 4000
 BLOCK = 101
+RADIUS = 5
 MARGIN = 6
 HEADER = b"P6\n%d %d\n255\n" % (WIDTH, HEIGHT)
 ROW_SIZE = WIDTH * 3
@@ -49,6 +50,12 @@ def removed_row(before, after):
     return bytes(min(max(128 + 4 * (b - a), 0), 255) for b, a in zip(before, after))
 
 
+def search_area(block, y, i):
+    left = max(i - RADIUS * 3, i % 3)
+    rows = range(max(y - RADIUS, 0), y + RADIUS + 1)
+    return b"".join(block[v % BLOCK][left : i + RADIUS * 3 + 1 : 3] for v in rows)
+
+
 random.seed(1)
 photo = [grainy_row() for _ in range(BLOCK)]
 with open("photo.ppm", "wb") as file:
@@ -69,6 +76,17 @@ for name in ["cleaned.ppm", "removed.ppm"]:
 
 for y, (cleaned, removed) in enumerate(zip(read_rows("cleaned.ppm"), read_rows("removed.ppm"))):
     assert removed == removed_row(photo[y % BLOCK], cleaned), f"row {y} of removed.ppm is wrong"
+
+# At the largest amount, each change is doubled as far as its search area's range allows.
+filtered = read_rows("cleaned.ppm")[:BLOCK]
+subprocess.run(command + ["--amount", "200"], check=True, timeout=300)
+pushed = read_rows("cleaned.ppm")
+assert pushed[MARGIN + BLOCK : -MARGIN] == pushed[MARGIN : -MARGIN - BLOCK], "there's a seam"
+for y in range(BLOCK):
+    for i in [*range(BLOCK * 3), *range(ROW_SIZE - MARGIN * 3, ROW_SIZE)]:
+        area = search_area(photo, y, i)
+        wanted = 2 * filtered[y][i] - photo[y][i]
+        assert pushed[y][i] == min(max(wanted, min(area)), max(area)), f"row {y} is wrong at 200"
 
 # The whole photo can be one rectangle, and the table that it gives can be given back.
 table = subprocess.check_output(command + ["--flat", f"0,0,{WIDTH},{HEIGHT}"], timeout=300)

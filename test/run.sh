@@ -156,3 +156,25 @@ dd if=/dev/null of=table.txt bs=1048576 seek=1048576 2> /dev/null
 expect_exit 1 wall.pgm a.pgm b.pgm --grain table.txt
 grep -q "table.txt: line 3" err
 rm table.txt
+
+# An amount works with a piped photo, and a wrong one leaves the folder as it was.
+mkdir ../amount
+cd ../amount
+printf 'brightness red green blue\n48-63 - 5.5 5\n80-95 6 - -\n' > table.txt
+printf 'brightness   gray\n\n' > short.txt
+expect_exit 2 "$photos/plaster.pgm" a.pgm b.pgm --amount 201
+grep -q -e --amount err
+cat "$photos/plaster.pgm" | expect_exit 2 /dev/stdin a.pgm b.pgm --amount 70.5
+grep -q -e --amount err
+
+# So does a table that was cut short after its heading.
+expect_exit 1 "$photos/smeared.pgm" a.pgm b.pgm --grain short.txt
+grep -q short.txt err
+test ! -s out
+test "$(ls -A | tr '\n' ' ')" = "err out short.txt table.txt "
+
+set -- --grain table.txt --strength 120 --amount 50
+cat "$photos/swatch.ppm" | expect_exit 0 /dev/stdin piped.ppm piped_removed.ppm "$@"
+expect_exit 0 "$photos/swatch.ppm" cleaned.ppm removed.ppm "$@"
+cmp cleaned.ppm piped.ppm
+cmp removed.ppm piped_removed.ppm

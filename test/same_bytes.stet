@@ -5,7 +5,7 @@ import error
 import exec
 import io
 import random
-import /src/blend { full_amount }
+import /src/blend { Amount, full_amount }
 import /src/matching
 import /src/netpbm
 import /src/noise
@@ -56,21 +56,24 @@ fn Scene.paint(self, channels: Channels) -> Picture {
   Picture { width: @width, height: @height, channels, samples }
 }
 
-fn compare(scene: Scene, channels: Channels, strength: u16) {
+fn compare(scene: Scene, channels: Channels, strength: u16, amount: Amount = full_amount) {
   program = Env.get("PROGRAM") else fail error.other("PROGRAM isn't set")
-  name = "{scene.name} with {channels} channels at strength {strength}"
+  name = "{scene.name} with {channels} channels at strength {strength} and amount {amount}"
   photo = scene.paint(channels)
   curves = noise.measure(photo)
   tolerances = matching.tolerances(curves, strength)
 
   // The large scene is for files of several pieces, and would take the plain filter too long.
   cleaned = if scene is :large {
-    strips.denoise(photo, tolerances, full_amount)
+    strips.denoise(photo, tolerances, amount)
   } else {
-    plain.denoise(photo, tolerances)
+    plain.denoise(photo, tolerances, amount)
   }
 
-  if (cleaned == photo) != (strength == 0) { fail error.other("{name} doesn't try the filter") }
+  if (cleaned == photo) != (strength == 0 or amount == 0) {
+    fail error.other("{name} doesn't try the filter")
+  }
+
   changes = List.filled_by(photo.samples.size, i => Int(photo.samples[i]) - cleaned.samples[i])
   removed = Picture {
     ..photo,
@@ -81,7 +84,10 @@ fn compare(scene: Scene, channels: Channels, strength: u16) {
   header = netpbm.header(photo)
   for comment in ["", " #{"-".repeat(5000)}"] {
     io.save("photo", concat([header.bytes[..2], comment, header.bytes[2..], photo.samples]))
-    report = exec.output("{program} photo cleaned removed --strength {strength}", timeout: 60s)
+    report = exec.output(
+      "{program} photo cleaned removed --strength {strength} --amount {amount}",
+      timeout: 60s,
+    )
     if report != noise.report(curves) { fail error.other("the grain differs for {name}") }
     if netpbm.decode(io.read("cleaned")) != cleaned {
       fail error.other("the cleaned picture differs for {name}")
@@ -102,10 +108,23 @@ const cases: List<(Scene, List<u16>)> = [
   (:large, [100]),
 ]
 
+// These are at the largest strength, which makes the largest changes.
+const amount_cases: List<(Scene, List<Amount>)> = [
+  (:ramp, [200]),
+  (:harsh, [0, 50, 199]),
+  (:extremes, [99, 101, 200]),
+]
+
 fn main() {
   for (scene, strengths) in cases {
     for strength in strengths {
       for channels in [1, 3] { compare(scene, channels, strength) }
+    }
+  }
+
+  for (scene, amounts) in amount_cases {
+    for amount in amounts {
+      for channels in [1, 3] { compare(scene, channels, 65_535, amount) }
     }
   }
 }
