@@ -1,6 +1,6 @@
 // What every level of a cleaned picture should be. This is never run: the filters are proved to
 // give these levels, and the lemmas at the end show that these levels keep the owner's rules.
-part proofs/parts
+part proofs/parts, proofs/ranges
 
 import ./matching {
   Tolerances, max_distance, max_weight, patch_radius, search_radius, search_side,
@@ -179,10 +179,6 @@ pub spec fn cleaned_from(photo: Picture, tolerances: Tolerances, top: Int, index
   Pixel { photo, tolerances, x, y }.cleaned(index % photo.channels)
 }
 
-pub inline spec fn cleaned(photo: Picture, tolerances: Tolerances, index: Int) -> Int {
-  cleaned_from(photo, tolerances, 0, index)
-}
-
 // Whether these are the cleaned picture's samples from row `top` on.
 pub spec fn are_cleaned(samples: [u8], photo: Picture, tolerances: Tolerances, top: Int) -> Bool {
   every i, found in samples { found == cleaned_from(photo, tolerances, top, i) }
@@ -317,11 +313,18 @@ pub proof fn no_tolerance_changes_nothing(pixel: Pixel, channel: Int) {
   stays_among_look_alikes(pixel, channel, own, own)
 }
 
-pub proof fn counts_from_a_row(photo: Picture, tolerances: Tolerances, top: Int, index: Int) {
+pub proof fn counts_from_a_row(
+  photo: Picture,
+  tolerances: Tolerances,
+  amount: Int,
+  top: Int,
+  index: Int,
+) {
   require top >= 0, index >= 0
 
   whole = top * photo.width * photo.channels + index
-  claim cleaned_from(photo, tolerances, top, index) == cleaned(photo, tolerances, whole)
+  claim blended_from(photo, tolerances, amount, top, index)
+    == blended(photo, tolerances, amount, whole)
 
   pixel = index / photo.channels
   prove whole / photo.channels == top * photo.width + pixel

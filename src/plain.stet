@@ -244,15 +244,39 @@ fn nearest_in_range(photo: Picture, at: Position, wanted: Int) -> u8 {
   claim is_in_range(photo, at, result)
   claim result == model.area_range(photo, at.x, at.y, at.channel, search_side).nearest(wanted)
 
-  var darkest: u8 = 255, brightest: u8 = 0
-  for x in at.x - search_radius..at.x + search_radius + 1 {
-    for y in at.y - search_radius..at.y + search_radius + 1 {
+  own = sample(photo, at.x, at.y, at.channel)
+  var darkest = own, brightest = own
+
+  // Where those two are.
+  spec var dark = (at.x, at.y)
+  spec var bright = (at.x, at.y)
+  for columns in 0..search_side {
+    spec area = model.area_range(photo, at.x, at.y, at.channel, columns)
+
+    invariant darkest == min(own, area.darkest), brightest == max(own, area.brightest)
+    invariant is_found_at(photo, at, dark, darkest), is_found_at(photo, at, bright, brightest)
+
+    x = at.x + columns - search_radius
+    for rows in 0..search_side {
+      spec so_far = area.joined(model.column_range(photo, x, at.y, at.channel, rows))
+
+      invariant darkest == min(own, so_far.darkest), brightest == max(own, so_far.brightest)
+      invariant is_found_at(photo, at, dark, darkest), is_found_at(photo, at, bright, brightest)
+
+      y = at.y + rows - search_radius
       if not (0 <= x < photo.width and 0 <= y < photo.height) { continue }
       level = sample(photo, x, y, at.channel)
+      spec dark = if level < darkest { (x, y) } else { dark }
+      spec bright = if level > brightest { (x, y) } else { bright }
       darkest = min(darkest, level)
       brightest = max(brightest, level)
     }
   }
 
+  proof model.area_has(photo, at.x, at.y, at.channel, search_side, at.x, at.y)
   u8(wanted.clamp(darkest, brightest))
+}
+
+spec fn is_found_at(photo: Picture, at: Position, place: (Int, Int), level: Int) -> Bool {
+  is_searched(photo, at, place.0, place.1) and stored(photo, at, place.0, place.1) == level
 }

@@ -324,7 +324,9 @@ fn Filtered.write(
         and appears_at(photo.samples, before, start)
     }
   } by {
-    model.cleans_as_the_whole(job.part, photo, job.tolerances, job.first, job.top, job.bottom)
+    model.cleans_as_the_whole(
+      job.part, photo, job.tolerances, job.amount, job.first, job.top, job.bottom,
+    )
   }
 
   while at < samples.size {

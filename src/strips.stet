@@ -35,7 +35,7 @@ pub fn denoise(
     prove every i, level in strip {
       level == model.blended(photo, tolerances, amount, start + i)
     } by {
-      model.counts_from_a_row(photo, tolerances, start / row_size, i)
+      model.counts_from_a_row(photo, tolerances, amount, start / row_size, i)
     }
   })
 
@@ -64,6 +64,11 @@ pub fn denoise_strip(
 
   // A smaller amount stays between two levels that are both in range.
   if amount > full_amount { blend.keep_in_range(photo, top, edit strip) }
+  prove every i, level in strip {
+    level == model.blended_from(photo, tolerances, amount, top, i)
+  } by {
+    model.blends_in_steps(photo, tolerances, amount, top, i)
+  }
 }
 
 spec fn is_whole_rows(photo: Picture, top: Int, size: Int) -> Bool {

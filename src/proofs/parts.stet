@@ -15,21 +15,25 @@ pub proof fn cleans_as_the_whole(
   part: Picture,
   photo: Picture,
   tolerances: Tolerances,
+  amount: Int,
   first: Int,
   top: Int,
   bottom: Int,
 ) {
   require covers(part, photo, first, top, bottom)
   claim every i in 0..(bottom - top) * part.width * part.channels {
-    cleaned_from(part, tolerances, top - first, i)
-      == cleaned(photo, tolerances, top * part.width * part.channels + i)
+    blended_from(part, tolerances, amount, top - first, i)
+      == blended(photo, tolerances, amount, top * part.width * part.channels + i)
   } by {
     (x, y) = (i / photo.channels % photo.width, top + i / photo.channels / photo.width)
     (here, there) =
       (Pixel { photo: part, tolerances, x, y: y - first }, Pixel { photo, tolerances, x, y })
     has_the_same_surroundings(here, there, first, top, bottom)
     totals_agree(here, there, search_side, i % photo.channels)
-    counts_from_a_row(photo, tolerances, top, i)
+    areas_agree(part, photo, first, x, y, i % photo.channels, search_side)
+    prove agree_at(here, there, 0, 0)
+    prove here.blended(amount, i % photo.channels) == there.blended(amount, i % photo.channels)
+    counts_from_a_row(photo, tolerances, amount, top, i)
   }
 }
 
@@ -145,5 +149,60 @@ proof fn totals_agree(a: Pixel, b: Pixel, columns: Int, channel: Int) {
   if columns > 0 {
     totals_agree(a, b, columns - 1, channel)
     columns_agree(a, b, columns - 1 - search_radius, search_side, channel)
+  }
+}
+
+// Whether a part of the photo has all of the rows of row `y`'s search areas.
+spec fn has_areas_of(part: Picture, photo: Picture, first: Int, y: Int) -> Bool {
+  part.is_part_of(photo, first)
+    and first <= max(y - search_radius, 0)
+    and first + part.height >= min(y + search_radius + 1, photo.height)
+}
+
+proof fn areas_agree(
+  part: Picture,
+  photo: Picture,
+  first: Int,
+  x: Int,
+  y: Int,
+  channel: Int,
+  columns: Int,
+) {
+  require has_areas_of(part, photo, first, y), 0 <= channel < part.channels
+  claim area_range(part, x, y - first, channel, columns)
+    == area_range(photo, x, y, channel, columns)
+
+  if columns > 0 {
+    areas_agree(part, photo, first, x, y, channel, columns - 1)
+    column_ranges_agree(
+      part,
+      photo,
+      first,
+      x + columns - 1 - search_radius,
+      y,
+      channel,
+      search_side,
+    )
+  }
+}
+
+proof fn column_ranges_agree(
+  part: Picture,
+  photo: Picture,
+  first: Int,
+  x: Int,
+  y: Int,
+  channel: Int,
+  rows: Int,
+) {
+  require has_areas_of(part, photo, first, y), 0 <= channel < part.channels, rows <= search_side
+  claim column_range(part, x, y - first, channel, rows) == column_range(photo, x, y, channel, rows)
+
+  if rows > 0 {
+    column_ranges_agree(part, photo, first, x, y, channel, rows - 1)
+    v = y + rows - 1 - search_radius
+    if 0 <= x < photo.width and 0 <= v < photo.height {
+      stores_the_same(part, photo, first, x, v - first, channel)
+    }
   }
 }
