@@ -105,6 +105,7 @@ fn column_ranges(photo: Picture, y: Size) -> Ranges {
 
   var columns = Ranges.empty((photo.width + 2 * search_radius) * photo.channels)
   for rows in 0..search_side {
+    // Each column has taken in its first `rows`.
     invariant columns.darkest.size == (photo.width + 2 * search_radius) * photo.channels
     invariant are_columns(columns, photo, y, rows)
 

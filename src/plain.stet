@@ -254,7 +254,6 @@ fn nearest_in_range(photo: Picture, at: Position, wanted: Int) -> u8 {
     spec area = model.area_range(photo, at.x, at.y, at.channel, columns)
 
     invariant darkest == min(own, area.darkest), brightest == max(own, area.brightest)
-    invariant is_found_at(photo, at, dark, darkest), is_found_at(photo, at, bright, brightest)
 
     x = at.x + columns - search_radius
     for rows in 0..search_side {

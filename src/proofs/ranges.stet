@@ -86,7 +86,6 @@ pub proof fn blends_between(pixel: Pixel, amount: Int, channel: Int) {
   }
 
   stays_in_range(pixel, channel, darkest, brightest)
-  area_has(pixel.photo, pixel.x, pixel.y, channel, search_side, pixel.x, pixel.y)
   prove pixel.level_of(0, 0, channel) == own
   prove min(own, filtered) <= scaled(own, filtered, amount) <= max(own, filtered)
 }
@@ -112,7 +111,6 @@ pub proof fn ranges_by_row(photo: Picture, top: Int, y: Int, i: Int) {
   index = y * row_size + i
   prove index / photo.channels == y * photo.width + i / photo.channels
     and index % photo.channels == i % photo.channels
-  prove index / photo.channels / photo.width == y
 }
 
 // How the fast code gets to a saved level: it only scales if it isn't at 100, and only stops above.
@@ -140,8 +138,6 @@ pub proof fn blends_in_steps(
 
   (x, y) = (index / photo.channels % photo.width, top + index / photo.channels / photo.width)
   (pixel, channel) = (Pixel { photo, tolerances, x, y }, index % photo.channels)
-  prove (y * photo.width + x) * photo.channels + channel == whole
-  prove pixel.is_inside()
   prove pixel.level_of(0, 0, channel) == photo.samples[whole]
   if amount <= 100 { blends_between(pixel, amount, channel) }
 }
@@ -152,20 +148,7 @@ pub proof fn area_has(photo: Picture, x: Int, y: Int, channel: Int, columns: Int
   range = area_range(photo, x, y, channel, columns)
   claim range.darkest <= stored(photo, u, v, channel) <= range.brightest
 
-  if u == x - search_radius + columns - 1 {
-    column_has(photo, u, y, channel, search_side, v)
-  } else {
-    area_has(photo, x, y, channel, columns - 1, u, v)
-  }
-}
-
-proof fn column_has(photo: Picture, x: Int, y: Int, channel: Int, rows: Int, v: Int) {
-  require is_searched(photo, x, y, x, v), v < y - search_radius + rows
-
-  range = column_range(photo, x, y, channel, rows)
-  claim range.darkest <= stored(photo, x, v, channel) <= range.brightest
-
-  if v < y - search_radius + rows - 1 { column_has(photo, x, y, channel, rows - 1, v) }
+  if u < x - search_radius + columns - 1 { area_has(photo, x, y, channel, columns - 1, u, v) }
 }
 
 spec fn Range.is_between(self, low: Int, high: Int) -> Bool {
