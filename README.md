@@ -7,6 +7,7 @@ nearby whose surroundings look alike.
     stet build -o degrain
     ./degrain photo.ppm cleaned.ppm removed.ppm
     ./degrain photo.ppm cleaned.ppm removed.ppm --strength 80
+    ./degrain photo.ppm cleaned.ppm removed.ppm --amount 70
     djpeg -pnm photo.jpg | ./degrain /dev/stdin cleaned.ppm removed.ppm
 
 The pictures are binary PPM (color) or PGM (gray), with 8 bits a sample, so convert a JPEG or a PNG
@@ -79,18 +80,45 @@ To clean a series with one frame's table, save the table of a frame that measure
 A table is rounded, so a frame that's cleaned by its own table can differ a little from one that's
 measured.
 
+## Choosing how much of the grain goes
+`--amount PERCENT` scales the change that the filter makes to each sample. It's a whole number from
+0 to 200, and 100 by default. A 40 that the filter takes to 45 becomes 44 at 70, and 47 at 130. Use
+less than 100 to keep a sky from looking like plastic, and more where only part of a smeared grain
+goes. Measuring the result again shows how much is left:
+
+    $ ./degrain test/photos/plaster.pgm cleaned.pgm removed.pgm --amount 70
+    brightness   gray
+         64-79    7.6
+    $ ./degrain cleaned.pgm again.pgm /dev/null --flat 0,0,40,40
+    brightness   gray
+         64-79    2.8
+
+The smeared grain of test/photos/smeared.pgm, with `--flat 0,0,24,24`, goes from 6.6 to 2.7 at 100,
+and to 2.0 at 130.
+
+`--strength` decides which neighbors look alike enough to be averaged, so lowering it works
+unevenly: detail and the strongest specks are left alone first, while the calmest parts are still
+smoothed. `--amount` doesn't change who's averaged. It keeps the same share of whatever was taken
+out, grain and weave alike.
+
+Above 100, a sample stops at the darkest or the brightest level within 5 pixels of it, across and
+down, so it never gets darker or brighter than everything around it. The removed picture goes by the
+result that's saved, and the table is the same at any amount. It works with every other option and
+with a piped photo. A wrong amount is refused with exit code 2.
+
 ## What's proved
 src/model.stet says what each cleaned level should be, and src/grain_model.stet says what the grain
 should be measured as. Neither is ever run. The fast code and the plain code are each proved to give
 those answers, for every picture. The numbers here are those of the rules in NOTES.md.
 
-1. A patch that differs by more than the noise limit gets no weight, so a result lies between the
+1. A patch that differs by more than the noise limit gets no weight, so the average lies between the
    levels of the neighbors that are within the limit. One within half of the limit gets nearly full
    weight, and a closer patch never gets less. The limit is 175% of the grain at the levels of the
    patch's own samples, times the strength, rounded down and capped at the largest difference.
-2. Every result lies between the darkest and the brightest values in its search area.
-3. The fast filter gives exactly the plain filter's bytes, in strips of any height. So no vector sum
-   that reaches a result wraps, and its divisions in floats give the exact whole numbers.
+2. Every result lies between the darkest and the brightest values in its search area, at any amount.
+3. The fast filter gives exactly the plain filter's bytes, in strips of any height and at any
+   amount. So no vector sum that reaches a result wraps, and its divisions in floats give the exact
+   whole numbers.
 4. Without `--flat` or `--grain`, each grain that's found for a band of brightness is that of a
    patch in that band, in a square of four flat patches that all have grain in that channel. A patch
    is flat if its pixels differ about equally in all ten of the ways that are compared. Other
@@ -113,6 +141,9 @@ those answers, for every picture. The numbers here are those of the rules in NOT
 8. The command only writes to a path once the system has said that it isn't the table, and nothing
    is saved until the table has been accepted. That a printed table is accepted and printed back
    unchanged is only tested, though with every grain that there is.
+9. At an amount of 100 a result is the filter's average, at 0 it's the photo's sample, and in
+   between it lies between the two. At any amount, the change is scaled to the nearest level, with a
+   half going away from zero, and is only cut short where it would break rule 2.
 
 ## Where the proofs stop
 - A photo in a file is read a few rows at a time. It's proved to be measured and filtered as the
@@ -121,7 +152,7 @@ those answers, for every picture. The numbers here are those of the rules in NOT
 - Each strip of such a photo is proved from where it's read to where each piece of it is written,
   apart from `Source.clean`, which passes it through the library's `parallel.run_ahead`. A proof
   can't follow that. That the strips arrive in order and that none is lost is checked on every run.
-  That they arrive unchanged, with the right tolerances and the right two files, is only tested.
+  That they arrive unchanged, with the right tolerances, amount and two files, is only tested.
 - Rules 6 and 8 believe what the system says before the saves begin. They can't know that another
   program has since moved the photo or the table to a result's name, or that a pipe is fed from a
   killed run's unfinished save, which the next save removes. Refusing a file that's named like an
@@ -130,13 +161,15 @@ those answers, for every picture. The numbers here are those of the rules in NOT
   compared. That those are the right ones is only tested.
 - The proofs are about the source, and assume the standard library's claims. The processor's own
   vector code is tested, by comparing the built program with the plain versions from black to white,
-  at the largest sums and at strengths from 0 to 65,535 (test/same_bytes.stet).
+  at the largest sums, at strengths from 0 to 65,535 and at amounts from 0 to 200
+  (test/same_bytes.stet).
 
 ## What's only tested
 - That hair, fabric and small lights aren't taken for grain, and how good the result is. The tests
   use made-up scenes with known grain, at many sizes and angles, and no photos from a camera.
 - Reading the command line, which files are accepted, the results' headers and the printed table.
-- Reading a rectangle or a table, and which of them are refused.
+- Reading a rectangle, a table or an amount, and which of them are refused.
+- That the amount never changes the printed table (rule 10).
 - That a piped photo's refusal comes before either save, and that `--replace` lifts it.
 - Reading a photo whole, and refusing a wrong file without reading all of it.
 - That each result's bytes reach the disk under its own name, whole or not at all.
