@@ -111,32 +111,39 @@ src/model.stet says what each cleaned level should be, and src/grain_model.stet 
 should be measured as. Neither is ever run. The fast code and the plain code are each proved to give
 those answers, for every picture. The numbers here are those of the rules in NOTES.md.
 
-1. A patch that differs by more than the noise limit gets no weight, so the average lies between the
-   levels of the neighbors that are within the limit. One within half of the limit gets nearly full
-   weight, and a closer patch never gets less. The limit is 175% of the grain at the levels of the
-   patch's own samples, times the strength, rounded down and capped at the largest difference.
+A pixel's *patch* is the 3 by 3 pixels around it, and its *search area* is the 11 by 11. Grain is
+measured on *squares* of 16 by 16, for each *band* of 16 levels of brightness.
+
+1. A neighbor whose patch differs by more than the noise limit has no weight in a pixel's average,
+   so the average lies between the levels of the other neighbors. Above an amount of 100, the result
+   can go past those levels, and such a neighbor can decide where it stops.
+   - A patch within half of the limit gets nearly full weight, and a closer one never gets less.
+   - The limit is 175% of the grain at the levels of the pixel's own patch, times the strength. It's
+     rounded down, and capped at the largest difference that there can be.
 2. Every result lies between the darkest and the brightest values in its search area, at any amount.
 3. The fast filter gives exactly the plain filter's bytes, in strips of any height and at any
-   amount. So no vector sum that reaches a result wraps, and its divisions in floats give the exact
-   whole numbers.
-4. Without `--flat` or `--grain`, each grain that's found for a band of brightness is that of a
-   patch in that band, in a square of four flat patches that all have grain in that channel. A patch
-   is flat if its pixels differ about equally in all ten of the ways that are compared. Other
-   brightnesses get a grain between those of the nearest that were found. The fast measure gives
-   exactly the plain one's answer.
-   - Where a band can be measured without the patches that are clipped to black or white, its grain
-     is that of a patch that isn't clipped.
-   - A channel that's measured again only uses such patches that also have grain in a band that was
-     found for another channel. Three of them in one band are enough.
-   - With `--flat`, each grain is that of a patch in that band that's within one rectangle, and one
-     such patch is enough unless it has no grain.
+   amount.
+4. Without `--flat` or `--grain`, a band's grain is that of a square in that band, in a block of
+   four flat squares that all have grain in that channel. A square counts as flat if, in every
+   channel, its pixels differ about equally in all ten of the ways that are compared. That doesn't
+   prove that every plain area counts as flat, or that no detail does. REVIEWS.md has a photo that
+   goes wrong in each way.
+   - A brightness that wasn't measured gets a grain between those of the nearest that were.
+   - Where a band can be measured without the squares that are clipped to black or white, its grain
+     is that of a square that isn't clipped.
+   - If one channel has no measured band and another has, the first is measured again. That only
+     uses flat squares that have grain in a band that was found for another channel, and three of
+     them in one band are enough.
+   - With `--flat`, a band's grain is that of a square in that band that's within one rectangle. One
+     such square is enough, unless it has no grain.
 5. Each level of the removed picture shows the difference between the photo's sample and the cleaned
    one at that same place. No change is hidden, and one of under 32 levels is shown exactly.
-6. The command only writes to a path once the system has said that it isn't the photo, and has no
-   other way to change a file. Nothing is saved until a header has been accepted, and one only is if
-   its samples fill the rest of the file exactly. No file can make the decoder panic.
-   - Without `--replace`, the system also has to have said that the photo isn't a pipe, or that the
-     path leads to nothing or to `/dev/null`.
+6. The command only writes to a path once the system has said that it isn't the photo. The system
+   can't say which file feeds a pipe, so with `--replace` that file isn't protected.
+   - Without `--replace`, a piped photo's results only go to `/dev/null`, or to paths at which the
+     system found nothing.
+   - Nothing is saved until the photo's header has been accepted, and it only is if its samples fill
+     the rest of the file exactly. No file can make the decoder panic.
 7. With `--flat`, two photos that only differ outside the rectangles get the same grain.
 8. The command only writes to a path once the system has said that it isn't the table, and nothing
    is saved until the table has been accepted. That a printed table is accepted and printed back
@@ -146,17 +153,17 @@ those answers, for every picture. The numbers here are those of the rules in NOT
    half going away from zero, and is only cut short where it would break rule 2.
 
 ## Where the proofs stop
-- A photo in a file is read a few rows at a time. It's proved to be measured and filtered as the
-  whole photo would be, provided that the file doesn't change meanwhile. Noticing a change is only
-  tested, and one that keeps the file's size and time isn't noticed.
-- Each strip of such a photo is proved from where it's read to where each piece of it is written,
-  apart from `Source.clean`, which passes it through the library's `parallel.run_ahead`. A proof
-  can't follow that. That the strips arrive in order and that none is lost is checked on every run.
-  That they arrive unchanged, with the right tolerances, amount and two files, is only tested.
+- A photo in a file is read a few rows at a time, and the proofs assume that the file doesn't change
+  meanwhile. Noticing a change is only tested, and one that keeps the file's size and time isn't
+  noticed.
+- For such a photo, rules 1, 2, 3, 5 and 9 are proved of each strip as it's read, filtered and
+  written, but not of `Source.clean`, which hands the strips from one step to the next. That they
+  arrive in order and that none is lost is checked on every run. That they arrive unchanged, are
+  given the right noise limits and amount, and go to the right two files is only tested.
 - Rules 6 and 8 believe what the system says before the saves begin. They can't know that another
-  program has since moved the photo or the table to a result's name, or that a pipe is fed from a
-  killed run's unfinished save, which the next save removes. Refusing a file that's named like an
-  unfinished save is only tested.
+  program has since moved the photo or the table to a result's name.
+- A save also removes the hidden file that a killed run left beside that result, even if it's
+  feeding the pipe. Refusing a photo, a table or a result that's named like one is only tested.
 - The models share the code's constants, such as the search area's size and the pairs that are
   compared. That those are the right ones is only tested.
 - The proofs are about the source, and assume the standard library's claims. The processor's own
@@ -165,8 +172,9 @@ those answers, for every picture. The numbers here are those of the rules in NOT
   (test/same_bytes.stet).
 
 ## What's only tested
-- That hair, fabric and small lights aren't taken for grain, and how good the result is. The tests
-  use made-up scenes with known grain, at many sizes and angles, and no photos from a camera.
+- That a plain area's grain is found, that hair, fabric and small lights aren't taken for grain, and
+  how good the result is. The tests use made-up scenes with known grain, at many sizes and angles,
+  and no photos from a camera.
 - Reading the command line, which files are accepted, the results' headers and the printed table.
 - Reading a rectangle, a table or an amount, and which of them are refused.
 - That the amount never changes the printed table (rule 10).
