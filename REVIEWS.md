@@ -79,3 +79,92 @@ These follow your tickets, or README.md or NOTES.md names them, but each could h
   24 megapixels. Each took under 3 s.
 - Shadows beside clipped skies, and JPEGs of grainy walls. Faint grain at qualities of 75 and 85
   wasn't always found, and the rest was.
+
+## 2027-01-07, a second review, of 47d3b17
+The code is the same as above, so I looked elsewhere. I found two more bugs, which both take detail
+for grain, and none in the handling of files. This writes the photos that are named below. Each has
+a grain of 4.4, which is a deviation of 4.
+
+    from math import cos, pi, radians, sin
+    from random import gauss, seed
+
+    def save(name, magic, levels_at):
+        seed(1)
+        levels = [n + gauss(0, 4) for y in range(480) for x in range(640) for n in levels_at(x, y)]
+        samples = bytes(min(255, max(0, round(n))) for n in levels)
+        open(name, "wb").write(magic + b" 640 480 255\n" + samples)
+
+    def knit(x, y, pitch=7, angle=radians(10)):
+        u = (x * cos(angle) + y * sin(angle)) / pitch
+        v = (y * cos(angle) - x * sin(angle)) / pitch
+        return 80 + 60 * abs(sin(pi * u)) * sin(pi * (1.3 * v + 2 * abs(u % 1 - 0.5))) ** 2
+
+    def street(x, y, sky):
+        if y < 96: return [sky] * 3
+        return [104, 104, 40] if x < 96 and y >= 384 else [104 + 20 * sin(1.1 * x)] * 3
+
+    save("knit.pgm", b"P5", lambda x, y: [200 if y < 96 else knit(x, y)])
+    save("same.pgm", b"P5", lambda x, y: [100 if y < 96 else knit(x, y)])
+    save("beach.pgm", b"P5", lambda x, y: [104 if y < 96 else gauss(104, 15)])
+    save("night.ppm", b"P6", lambda x, y: street(x, y, -5))
+    save("black.ppm", b"P6", lambda x, y: street(x, y, -50))
+
+### Bug 3: a knitted sweater is taken for grain, and its stitches are wiped out
+- **Input:** `degrain knit.pgm cleaned.pgm removed.pgm`. It's a plain wall above regular V-shaped
+  stitches, which are 7 pixels wide and 60 levels deep.
+- **Right answer:** only `192-207 4.4`, and the stitches kept. SPEC.md is about keeping fabric, and
+  NOTES.md's rule 4 says that it isn't taken for grain. This knit isn't random or faint, and
+  README.md says that a stronger weave is only mistaken "rarely". With `--flat 0,0,640,96`, the
+  stitches keep 99% of their contrast.
+- **What it did:** it also printed `96-111 20.7`, left 23% of the contrast, and exited with 0. The
+  knit's error (root mean square, against the scene without grain) rose from 4.0 to 14.0.
+- **How likely it is:** 70 of 324 knits were mistaken (3 to 20 pixels wide, at every 10 degrees),
+  and 34 of those lost over half of their contrast. Folds vary the size and the angle, and with
+  them it was 20 of 24 (6 to 12 pixels wide). Softened as by a lens, it was 33 of 324, and 8 of 24.
+- **Other detail that was mistaken:** a honeycomb mesh with a pitch of 7 to 8.5 pixels, at all 18
+  angles, and small polka dots that are 8 or 10 apart. So did a page of 12 or 14 pixel print, at 8
+  of 22 sizes and tilts, which faded its letters. Upright print didn't. Checks, gingham, twill,
+  satin, herringbone and square net came to no harm, and houndstooth did in 2 of 81 tries.
+
+### Bug 4: texture is taken for grain even beside a wide flat area of the same brightness
+- **Input:** `degrain beach.pgm cleaned.pgm removed.pgm`. The top fifth is a plain sky, and the rest
+  is sand. Both are at level 104.
+- **Right answer:** `96-111 4.4`, and the sand kept. README.md says that sand can be measured as
+  grain "if nothing flat has the same brightness", and that this "shows as a jump in the table".
+  Here 640 by 96 flat pixels have that brightness. With `--flat 0,0,640,96` it does print 4.4.
+- **What it did:** it printed `96-111 16.6`, smoothed the sand from a deviation of 15.5 to 2.9, and
+  exited with 0. That's the table's only row, so there's no jump to warn of it. The knit in same.pgm
+  went the same way, with `96-111 20.4` alone, and kept 16% of its contrast.
+- **How likely it is:** a sky of 64, 96, 112 or 128 of the 480 rows did that. One of 160 didn't.
+
+### For the owner to decide
+These follow your tickets or NOTES.md, but each leaves a photo grainy.
+
+6. **A nearly black sky brings back "grain is reported, and none is removed".** night.ppm is your
+   striped cloth with a little blue wall, under a clipped sky. The table has 0.3 for `0-15`, and 4.4
+   for the wall's blue alone, and the wall's deviation stays at 4.0. In black.ppm the sky is wholly
+   black, and the wall falls to 0.5. You asked that clipped squares be a last resort for a band, and
+   that a channel with a band get no more. Should a band of clipped squares count for that?
+7. **Such a sky also sets the grain of the cloth that's nearest to it in brightness.** Take a sky
+   at -6, ribbed cloth at 40 and a plain wall at 180, all with a deviation of 5. The cloth's error
+   stays at 5.0, and under a wholly black sky it falls to 2.3. A nearly blown sky does the same to
+   bright cloth. Should unmeasured brightnesses take their grain from clipped squares?
+8. **A calm area hides the grain of its whole band.** If black is lifted to 16, as in video or a
+   faded edit, a clipped sky doesn't count as clipped. The table said `16-31 0.5`, and a shadow at
+   27 kept all of its deviation of 5. A mat around a photo, as bright as it and with a deviation of
+   0.6, did the same.
+9. **Banding or a slope can stop grain from being found.** It printed "No grain was found." for a
+   plain wall whose rows vary as much as its pixels do, as a sensor's can in low light. At 80% of
+   that it was found. It also did for a ramp of 0.45 levels a pixel with a deviation of 2, but not
+   of 4. README.md only names smeared grain as not being found.
+
+### What else I tried, and found right
+- One real picture, enlarged, with added grain of three strengths, and through a simulated color
+  sensor at two. Each came out closer to the original. So did gray in a color file, a vignette, hot
+  pixels, and deviations from 0.3 to 50. I had no grainy photo from a camera.
+- The same bytes on 1, 2, 3 and 4 cores, under valgrind (which has no AVX-512), and from a run that
+  was suspended for over two minutes. The hidden files that Ctrl-C left went with the next run.
+- Pipes that start late or stall for 200 s, come a byte at a time, don't block, are empty, or
+  promise 300 terabytes. A closed standard input, and a photo or a table that's open but deleted.
+- Results that are hard links, links to each other or private files, or are in a folder of 200,000
+  files. Links and folders that are named like a hidden file. Repeated and oddly spelled options.
