@@ -481,3 +481,14 @@ test "an amount that isn't a whole number from 0 to 200 is refused" with scenari
     expect read_file("out") is none and read_file("removed") is none
   })
 }
+
+const knit_pgm: [u8] = embed "../test/photos/knit.pgm"
+
+test "a sweater keeps its stitches, and only the wall above it is measured" with scenarios {
+  with_tool(() => {
+    write_file("knit", knit_pgm)
+    expect run_command("knit out removed")
+      == CommandResult { stdout: "brightness   gray\n     16-31    4.4\n" }
+    expect roughness(read_picture("out"), 0, 80) > roughness(read_picture("knit"), 0, 80) * 9 / 10
+  })
+}
