@@ -1,4 +1,4 @@
-import ./scenes { Cloth, Texture, fine_hair, painted, with_grain }
+import ./scenes { Cloth, Texture, fine_hair, knit, painted, smeared, with_grain }
 
 fn is_near(measured: Grain, levels: F64) -> Bool {
   (F64(measured) / 256.0 / levels - 1.0).abs() < 0.12
@@ -35,6 +35,29 @@ test "cloth isn't taken for grain, whatever its pitch and angle" {
   }
 
   expect (mistaken.size, mistaken.first()) == (0, none)
+}
+
+test "at most one knit in thirty is taken for grain, over all pitches and angles" {
+  var mistaken = 0
+  for pitch in 3..=20 {
+    for degrees in 0..180 by 10 {
+      photo = with_grain(knit(54, pitch, degrees), degrees, (_, _) => 4.4)
+      mistaken += Int(not measure(photo)[0].points.is_empty())
+    }
+  }
+
+  expect mistaken <= 324 / 30
+}
+
+test "a plain wall's grain is found, whether it's fine or smeared, faint or strong" {
+  (is_smeared, grain) = (each(false, true), each(2.0, 5.0, 12.0))
+  for seed in 0..10 {
+    fine = with_grain(painted(88, 88, 1, (_, _, _) => 104), seed, (_, _) => {
+      if is_smeared { grain * 16.0 / 6.0 } else { grain }
+    })
+
+    expect is_near(measure(if is_smeared { smeared(fine) } else { fine })[0].grain_at(104), grain)
+  }
 }
 
 test "fine hair isn't taken for grain, whatever its angle" {
@@ -146,20 +169,8 @@ test "with no share asked for, three flat patches are still needed, and unclippe
 }
 
 test "grain that's smeared over its neighbors is measured too" {
-  // This blur keeps 6/16 of the grain.
   fine = with_grain(painted(104, 104, 3, (_, _, _) => 104), 4, (_, _) => 16.0)
-  smeared = painted(102, 102, 3, (x, y, channel) => {
-    var total = 8
-    for dy, down in [1, 2, 1] {
-      for dx, across in [1, 2, 1] {
-        total += down * across * Int(fine.row(y + dy)[(x + dx) * 3 + channel])
-      }
-    }
-
-    total / 16
-  })
-
-  for curve in measure(smeared) { expect is_near(curve.grain_at(104), 6.0) }
+  for curve in measure(smeared(fine)) { expect is_near(curve.grain_at(104), 6.0) }
 }
 
 fn two_points() -> Curve {

@@ -1,5 +1,5 @@
 // Pictures for the other tests.
-import math { tau }
+import math { pi, tau }
 import random
 import ./matching { Tolerances }
 import ./picture { Channels, Picture, Side }
@@ -35,6 +35,21 @@ pub fn with_grain(picture: Picture, seed: Int, grain: fn(Int, Int) -> F64) -> Pi
   grainy
 }
 
+// Smears each sample over its neighbors, which keeps 6/16 of the grain and takes a pixel off each
+// edge.
+pub fn smeared(fine: Picture) -> Picture {
+  painted(fine.width - 2, fine.height - 2, fine.channels, (x, y, channel) => {
+    var total = 8
+    for dy, down in [1, 2, 1] {
+      for dx, across in [1, 2, 1] {
+        total += down * across * Int(fine.row(y + dy)[(x + dx) * fine.channels + channel])
+      }
+    }
+
+    total / 16
+  })
+}
+
 // These have fine detail that's 40 levels deep, around a level of 100.
 pub type Texture = upright_hair | slanted_hair | weave
 
@@ -63,6 +78,17 @@ pub fn Cloth.level(self, pitch: F64, degrees: Int, x: Int, y: Int) -> Int {
   }
 
   (120.0 + 15.0 * depth).round().to_int_clamped(0, 255)
+}
+
+// V-shaped stitches that are `pitch` pixels wide, and 60 levels deep above a level of 80.
+pub fn knit(side: Side, pitch: Int, degrees: Int) -> Picture {
+  angle = F64(degrees).to_radians()
+  painted(side, side, 1, (x, y, _) => {
+    across = (F64(x) * angle.cos() + F64(y) * angle.sin()) / F64(pitch)
+    down = (F64(y) * angle.cos() - F64(x) * angle.sin()) / F64(pitch)
+    loops = (pi * (1.3 * down + 2.0 * (across - across.floor() - 0.5).abs())).sin()
+    (80.0 + 60.0 * (pi * across).sin().abs() * loops * loops).round().to_int_clamped(0, 255)
+  })
 }
 
 // Straight hair whose strands are a pixel wide, and each have a level of their own.
