@@ -41,6 +41,9 @@
 - Grain is measured on squares of 16 by 16, for each channel and each band of 16 levels. A square
   only counts as flat within a block of four flat ones, so a photo has to be at least 38 by 38 for
   its grain to be found without help.
+- A square's grain is the average of ten ways to pair its pixels. To be flat, none of those may
+  differ by over 35% more than another. Nor may any pairs that are 6 pixels apart, across or down,
+  differ by less than 75% of the grain, since that shows a pattern that repeats.
 - A band is measured if at least three of its squares, and a tenth of them, are flat. Other
   brightnesses take their grain from the nearest bands that were measured.
 - A square is clipped in a channel if its brightness (its average level, rounded down) is less than

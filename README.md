@@ -34,9 +34,10 @@ pipe it has to be held whole, which takes about twice as long, and 145 MB.
 
 Texture that's as random as grain, such as sand or a dense tangle of hair, can be measured as grain
 if nothing flat has the same brightness. So can a weave that's little stronger than the grain, hair
-that's finer than a pixel, and, rarely, a stronger weave. So can wavy hair in a channel that's
-measured again, if in another channel it's as bright as something flat. That shows as a jump in the
-table. Grain that the camera has smeared over more than a few pixels looks like detail, and isn't
+that's finer than a pixel, and some stronger patterns. Of 324 made-up knits, with stitches 3 to 20
+pixels wide and at every 10 degrees, 23 are mistaken, and 20 of those are 11 to 17 wide. Small polka
+dots often are too. So can wavy hair in a channel that's measured again, if in another channel it's
+as bright as something flat. That shows as a jump in the table. Grain that the camera has smeared over more than a few pixels looks like detail, and isn't
 found. For such photos, use either of the next two options. Both work with `--strength` and with a
 piped photo.
 

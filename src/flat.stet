@@ -54,14 +54,46 @@ pub const pairs = [
   ((5, 0), (0, 3)),
   ((0, 0), (2, 5)),
   ((2, 0), (0, 5)),
+
+  // These are all the other ways to lie `reach` pixels apart, across or down.
+  ((0, 0), (6, 1)),
+  ((0, 0), (6, 2)),
+  ((0, 0), (6, 3)),
+  ((0, 0), (6, 4)),
+  ((0, 0), (6, 5)),
+  ((0, 0), (6, 6)),
+  ((0, 0), (5, 6)),
+  ((0, 0), (4, 6)),
+  ((0, 0), (3, 6)),
+  ((0, 0), (2, 6)),
+  ((0, 0), (1, 6)),
+  ((0, 0), (0, 6)),
+  ((1, 0), (0, 6)),
+  ((2, 0), (0, 6)),
+  ((3, 0), (0, 6)),
+  ((4, 0), (0, 6)),
+  ((5, 0), (0, 6)),
+  ((6, 0), (0, 6)),
+  ((6, 0), (0, 5)),
+  ((6, 0), (0, 4)),
+  ((6, 0), (0, 3)),
+  ((6, 0), (0, 2)),
+  ((6, 0), (0, 1)),
 ]
+
+// The grain is measured on this many of the pairs. The rest only look for a pattern that repeats.
+pub const measured_pairs = 10
 
 // How far the pairs reach past a patch's right and bottom edges.
 pub const reach = 6
 
-// How much more one kind of pair may differ than another. Fine grain seldom comes to 25%, but
+// How much more one measured pair may differ than another. Fine grain seldom comes to 25%, but
 // smeared grain often does.
 pub const max_spread_percent = 35
+
+// The least that any pair may differ, as a percentage of the grain. A knit can make the measured
+// pairs differ alike, but then another usually joins one stitch to the next.
+pub const min_difference_percent = 75
 
 // A reading for each channel that isn't all one level.
 type Patch = List<Reading>
@@ -240,8 +272,9 @@ fn ColumnSums.patch(self, photo: Picture, x: Size, y: ProofOnly<Int>) -> Patch {
     }
 
     // A black border or a blown highlight has no grain, and says nothing about the rest.
-    grain = totals.sum() * grain_per_level / (pairs.size * patch_area)
-    prove every kinds in 0..pairs.size + 1 {
+    measured = totals[..measured_pairs]
+    grain = measured.sum() * grain_per_level / (measured_pairs * patch_area)
+    prove every kinds in 0..measured_pairs + 1 {
       totals[..kinds].sum() == layer.pairs_total(x, y, kinds)
     }
 
@@ -250,7 +283,7 @@ fn ColumnSums.patch(self, photo: Picture, x: Size, y: ProofOnly<Int>) -> Patch {
     proof adds_columns(@levels, layer, of_levels, x, y, patch_side)
     brightness = u8(patch_total(@levels, first_column, channels) / patch_area)
     prove brightness == layer.brightness(x, y)
-    is_flat = are_alike(totals)
+    is_flat = are_alike(measured) and totals.all(total => not is_repeat(total, measured.sum()))
     prove is_flat == layer.is_even(x, y)
     found.push(Reading { channel, brightness, grain, is_flat })
   }
@@ -265,6 +298,11 @@ fn are_alike(totals: [Int]) -> Bool {
 
   least = totals.min() else return true
   totals.all(total => total * 100 <= least * (100 + max_spread_percent))
+}
+
+// Whether one pair differs by much less than the measured ones, which add up to `measured`.
+pub inline fn is_repeat(total: Int, measured: Int) -> Bool {
+  total * measured_pairs * 100 < measured * min_difference_percent
 }
 
 fn patch_total(columns: [u16], first: Size, step: Size) -> Int {

@@ -2,7 +2,10 @@
 // proved to give these answers.
 part proofs/bands, proofs/marked
 
-import ./flat { Reading, grain_per_level, max_spread_percent, pairs, patch_area, patch_side, reach }
+import ./flat {
+  Reading, grain_per_level, max_spread_percent, measured_pairs, min_difference_percent, pairs,
+  patch_area, patch_side, reach,
+}
 import ./model
 import ./noise { Curve, Point, Quorum, band_count, band_width }
 import ./picture { Picture }
@@ -68,7 +71,7 @@ pub spec fn Layer.grain(self, x: Int, y: Int) -> Int {
 
   claim 0 <= result <= 255 * grain_per_level
 
-  @pairs_total(x, y, pairs.size) * grain_per_level / (pairs.size * patch_area)
+  @pairs_total(x, y, measured_pairs) * grain_per_level / (measured_pairs * patch_area)
 }
 
 pub spec fn Layer.brightness(self, x: Int, y: Int) -> Int {
@@ -77,14 +80,19 @@ pub spec fn Layer.brightness(self, x: Int, y: Int) -> Int {
   @total(of_levels, x, y) / patch_area
 }
 
-// Whether a patch's pixels differ by about as much whichever way they lie.
+// Whether a patch's pixels differ by about as much whichever way they lie, and don't repeat.
 pub spec fn Layer.is_even(self, x: Int, y: Int) -> Bool {
   opaque
 
-  every a in 0..pairs.size {
-    every b in 0..pairs.size {
+  are_alike = every a in 0..measured_pairs {
+    every b in 0..measured_pairs {
       @total(a, x, y) * 100 <= @total(b, x, y) * (100 + max_spread_percent)
     }
+  }
+
+  are_alike and every kind in 0..pairs.size {
+    @total(kind, x, y) * measured_pairs * 100
+      >= @pairs_total(x, y, measured_pairs) * min_difference_percent
   }
 }
 

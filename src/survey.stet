@@ -2,7 +2,10 @@
 part proofs/counting, proofs/survey
 
 import parallel
-import ./flat { Reading, grain_per_level, max_spread_percent, pairs, patch_area, patch_side, reach }
+import ./flat {
+  Reading, grain_per_level, max_spread_percent, measured_pairs, pairs, patch_area, patch_side,
+  reach,
+}
 import ./grain_model { Layer, flats_below, is_flat_in, of_levels, patches_along }
 import ./model
 import ./noise { Curve, Point, Quorum, band_count, band_width }
@@ -155,10 +158,11 @@ simd fn measure_group(plane: Plane, channel: Size, edit patches: [Patch], crop: 
 
   quarters = sum_quarters(plane)
   var all: Sums = [0; group_size], least: Sums = [i32.max_value(); group_size]
-  var most: Sums = [0; group_size]
+  var most: Sums = [0; group_size], least_of_all: Sums = [i32.max_value(); group_size]
   for i in 0..pairs.size {
     invariant every k in 0..patches.size {
-      has_tallies(all[k], least[k], most[k], layer, crop.x + k, crop.y, i)
+      has_tallies(all[k], least[k], most[k], layer, crop.x + k, crop.y, min(i, measured_pairs))
+        and least_of_all[k] == least_of(layer, crop.x + k, crop.y, i)
     }
 
     totals = join_quarters(quarters[i])
@@ -166,6 +170,8 @@ simd fn measure_group(plane: Plane, channel: Size, edit patches: [Patch], crop: 
       is_a_total(plane, crop, i, k)
     }
 
+    for k in 0..group_size { least_of_all[k] = min(least_of_all[k], totals[k]) }
+    if i >= measured_pairs { continue }
     for k in 0..group_size {
       (all[k], least[k], most[k]) =
         (all[k] +% totals[k], min(least[k], totals[k]), max(most[k], totals[k]))
@@ -180,12 +186,13 @@ simd fn measure_group(plane: Plane, channel: Size, edit patches: [Patch], crop: 
 
     proof is_a_total(plane, crop, of_levels, k)
     proof extremes_decide(layer, crop.x + k, crop.y)
-    grain = Int(all[k]) * grain_per_level / (pairs.size * patch_area)
+    grain = Int(all[k]) * grain_per_level / (measured_pairs * patch_area)
     prove grain == layer.grain(crop.x + k, crop.y)
     patch.grains[channel] = u16(grain)
     patch.brightnesses[channel] = u8(levels[k] / patch_area)
     are_alike = Int(most[k]) * 100 <= Int(least[k]) * (100 + max_spread_percent)
-    patch.is_flat = patch.is_flat & ((grain == 0) | are_alike)
+    is_even = are_alike and not flat.is_repeat(least_of_all[k], all[k])
+    patch.is_flat = patch.is_flat & ((grain == 0) | is_even)
     prove patch.is_at(layer.photo, crop.x + k, crop.y, channel + 1)
   }
 }

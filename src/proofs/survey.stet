@@ -250,8 +250,12 @@ inline spec fn has_tallies(
 
 proof fn extremes_decide(layer: Layer, x: Int, y: Int) {
   claim layer.is_even(x, y)
-    == (most_of(layer, x, y, pairs.size) * 100
-      <= least_of(layer, x, y, pairs.size) * (100 + max_spread_percent))
+    == (most_of(layer, x, y, measured_pairs) * 100
+        <= least_of(layer, x, y, measured_pairs) * (100 + max_spread_percent)
+      and not flat.is_repeat(
+        least_of(layer, x, y, pairs.size),
+        layer.pairs_total(x, y, measured_pairs),
+      ))
 }
 
 // A row of patches is the same in a part of the photo as it is in the whole.
