@@ -492,3 +492,24 @@ test "a sweater keeps its stitches, and only the wall above it is measured" with
     expect roughness(read_picture("out"), 0, 80) > roughness(read_picture("knit"), 0, 80) * 9 / 10
   })
 }
+
+const beach_pgm: [u8] = embed "../test/photos/beach.pgm"
+const uneven_pgm: [u8] = embed "../test/photos/uneven.pgm"
+
+test "sand stays rough below a plain sky that's as bright" with scenarios {
+  with_tool(() => {
+    write_file("beach", beach_pgm)
+    expect run_command("beach out removed")
+      == CommandResult { stdout: "brightness   gray\n     64-79    4.4\n" }
+    expect roughness(read_picture("out"), 0, 160)
+      > roughness(read_picture("beach"), 0, 160) * 9 / 10
+  })
+}
+
+test "a part of a wall that's only a little calmer doesn't set its grain" with scenarios {
+  with_tool(() => {
+    write_file("wall", uneven_pgm)
+    expect run_command("wall out removed")
+      == CommandResult { stdout: "brightness   gray\n     64-79    6.3\n" }
+  })
+}
