@@ -98,6 +98,26 @@ test "a clipped sky of any size changes nothing about the grain below it, in any
   expect measure(photo) == measure(below)
 }
 
+type SkyRows = Int where 3 <= it <= 5
+type SandRows = Int where 1 <= it <= 24
+type SandGrain = Int where 14 <= it <= 24
+type MiddleBand = Int where 5 <= it <= 10
+
+test "a plain sky that's a tenth of its band gives the grain, however much sand is as bright" (
+  sky_rows: SkyRows,
+  sand_rows: SandRows,
+  sand_grain: SandGrain,
+  band: MiddleBand,
+  seed: u16,
+) {
+  level = band * band_width + band_width / 2
+  sky = with_grain(painted(38, 16 * sky_rows + 6, 1, (_, _, _) => level), seed, (_, _) => 4.0)
+  sand =
+    with_grain(painted(38, 16 * sand_rows, 1, (_, _, _) => level), 1, (_, _) => F64(sand_grain))
+  beach = Picture { ..sky, height: sky.height + sand.height, samples: sky.samples + sand.samples }
+  expect is_near(measure(beach)[0].grain_at(u8(level)), 4.0)
+}
+
 type ClothPatches = Int where 19 <= it <= 40
 type WallBand = Int where 2 <= it <= 9
 
