@@ -49,6 +49,9 @@
 - A square is clipped in a channel if its brightness (its average level, rounded down) is less than
   its grain, or the two add up to more than 254. A band is measured as if its clipped squares
   weren't in it, or with them if it can't be measured so. They still help to make up a block.
+- Once a band's grain is found, its flat squares that have less than half of it are calm. If they're
+  at least three, and a tenth of its squares, the band is measured on them alone, once. Clipped
+  squares that were left out are in neither count. `--flat` and a second measure don't do this.
 - If some channel has a measured band, each channel that has none is measured again without the rule
   of a tenth. That only uses the flat squares that also have grain in another channel, in a band
   that the first measure found there. A channel that still has no band has no grain.

@@ -225,6 +225,22 @@ pub spec fn point_among(readings: [Reading], band: Int, quorum: Quorum) -> Point
   }
 }
 
+// The same readings, of which only those with less than half of this grain still count as flat.
+pub spec fn calmer_than(readings: [Reading], grain: Int) -> [Reading] {
+  claim result.size == readings.size
+
+  readings.map(each => Reading { ..each, is_flat: each.is_flat and 2 * each.grain < grain })
+}
+
+// The first measure goes by a band's calm readings alone, if there are enough of them.
+pub spec fn calmest_point(readings: [Reading], band: Int, quorum: Quorum) -> Point? {
+  opaque
+
+  point = point_among(readings, band, quorum) else return none
+  if quorum is not :first { return point }
+  point_among(calmer_than(readings, point.grain), band, quorum) else point
+}
+
 pub inline spec fn is_clipped(brightness: Int, grain: Int) -> Bool {
   brightness * grain_per_level < grain
     or brightness * grain_per_level + grain > 254 * grain_per_level
@@ -240,7 +256,7 @@ pub spec fn unclipped(readings: [Reading]) -> [Reading] {
 pub spec fn band_point(readings: [Reading], band: Int, quorum: Quorum) -> Point? {
   opaque
 
-  point_among(unclipped(readings), band, quorum) else point_among(readings, band, quorum)
+  calmest_point(unclipped(readings), band, quorum) else calmest_point(readings, band, quorum)
 }
 
 pub spec fn points(readings: [Reading], bands: Int, quorum: Quorum) -> [Point] {

@@ -8,11 +8,12 @@ pub const band_width = 16
 pub const band_count = 256 / band_width
 
 // How many of a band's patches have to be flat, and what share of them. Where there's only hair, a
-// few still pass as flat by chance.
-pub table Quorum | patches: Int | percent: Int {
-  first          | 3            | 10
-  second         | 3            | 0
-  marked         | 1            | 0
+// few still pass as flat by chance. Sand always does, so the first measure prefers the patches that
+// are much calmer than the rest, if there are that many of them.
+pub table Quorum | patches: Int | percent: Int | prefers_calm: Bool {
+  first          | 3            | 10           | true
+  second         | 3            | 0            | false
+  marked         | 1            | 0            | false
 }
 
 // The grain at one brightness.
@@ -72,7 +73,7 @@ pub fn fit(readings: [Reading], quorum: Quorum) -> Curve {
     invariant points == grain_model.points(readings, band, quorum)
 
     // Clipped patches show too little grain, so they're a last resort.
-    found = point_among(unclipped, band, quorum) else point_among(readings, band, quorum)
+    found = calmest_point(unclipped, band, quorum) else calmest_point(readings, band, quorum)
     if found is some(point) { points.push(point) }
   }
 
@@ -81,6 +82,22 @@ pub fn fit(readings: [Reading], quorum: Quorum) -> Curve {
   // allow(slow-guard): it checks the order of at most 16 points.
   Curve { points }
 }
+
+fn calmest_point(readings: [Reading], band: Int, quorum: Quorum) -> Point? {
+  claim result == grain_model.calmest_point(readings, band, quorum)
+
+  point = try point_among(readings, band, quorum)
+  if not quorum.prefers_calm { return point }
+
+  calm = readings.map(reading => {
+    Reading { ..reading, is_flat: reading.is_flat and is_calm(reading.grain, point) }
+  })
+
+  point_among(calm, band, quorum) else point
+}
+
+// Whether a patch has so much less grain than its band that the rest of the band is texture.
+pub inline fn is_calm(grain: Grain, band: Point) -> Bool { 2 * grain < band.grain }
 
 fn point_among(readings: [Reading], band: Int, quorum: Quorum) -> Point? {
   claim result == grain_model.point_among(readings, band, quorum)

@@ -98,6 +98,14 @@ test "a clipped sky of any size changes nothing about the grain below it, in any
   expect measure(photo) == measure(below)
 }
 
+// A sky with a grain of 4, above sand. The rows are of patches.
+fn beach(sky_rows: Size, sand_rows: Size, sand_grain: Int, level: Int, seed: Int) -> Picture {
+  sky = with_grain(painted(38, 16 * sky_rows + 6, 1, (_, _, _) => level), seed, (_, _) => 4.0)
+  sand =
+    with_grain(painted(38, 16 * sand_rows, 1, (_, _, _) => level), 1, (_, _) => F64(sand_grain))
+  Picture { ..sky, height: sky.height + sand.height, samples: sky.samples + sand.samples }
+}
+
 type SkyRows = Int where 3 <= it <= 5
 type SandRows = Int where 1 <= it <= 24
 type SandGrain = Int where 14 <= it <= 24
@@ -111,11 +119,14 @@ test "a plain sky that's a tenth of its band gives the grain, however much sand 
   seed: u16,
 ) {
   level = band * band_width + band_width / 2
-  sky = with_grain(painted(38, 16 * sky_rows + 6, 1, (_, _, _) => level), seed, (_, _) => 4.0)
-  sand =
-    with_grain(painted(38, 16 * sand_rows, 1, (_, _, _) => level), 1, (_, _) => F64(sand_grain))
-  beach = Picture { ..sky, height: sky.height + sand.height, samples: sky.samples + sand.samples }
-  expect is_near(measure(beach)[0].grain_at(u8(level)), 4.0)
+  curve = measure(beach(sky_rows, sand_rows, sand_grain, level, seed))[0]
+  expect is_near(curve.grain_at(u8(level)), 4.0)
+}
+
+test "a sky isn't calm if its band's grain is that of a square on the edge of faint sand" {
+  photo = beach(3, 9, 10, 88, 0)
+  on_the_edge = flat.readings(photo)[6..8].map(reading => reading.grain)
+  expect on_the_edge.has(measure(photo)[0].grain_at(88))
 }
 
 type ClothPatches = Int where 19 <= it <= 40
@@ -163,6 +174,40 @@ test "a band is left out if under a tenth of its patches are flat" {
     List.filled_by(31, i => Reading { channel: 0, brightness: 80, grain: 900, is_flat: i < 3 })
   expect fit(readings[..30], :first).points == [Point { brightness: 80, grain: 900 }]
   expect fit(readings, :first).points == []
+}
+
+fn alike(count: Size, brightness: u8, grain: Grain, is_flat: Bool = true) -> List<Reading> {
+  List.filled(count, Reading { channel: 0, brightness, grain, is_flat })
+}
+
+test "a band goes by its patches of under half its grain, if they're three and a tenth" {
+  // These are the calm patches' count and grain, and how many patches aren't flat.
+  (count, grain, others, is_used) = each(
+    (3, 499, 0, true),
+    (3, 500, 0, false),
+    (2, 499, 0, false),
+    (3, 499, 15, true),
+    (3, 499, 16, false),
+  )
+
+  readings = alike(12, 80, 1000) + alike(count, 90, grain) + alike(others, 80, 100, is_flat: false)
+  [point] = fit(readings, :first).points else panic("the band is measured")
+  expect if is_used { point == Point { brightness: 90, grain } } else { point.grain == 1000 }
+}
+
+test "it only does so once, and not in a second measure or in rectangles" {
+  readings = alike(60, 80, 4000) + alike(12, 80, 1000) + alike(3, 80, 100)
+  (quorum, grain) = each<(Quorum, Int)>((:first, 1000), (:second, 4000), (:marked, 4000))
+  expect fit(readings, quorum).points == [Point { brightness: 80, grain }]
+}
+
+test "clipped patches that were left out aren't calm, and don't count toward the tenth" {
+  (sky, sand) = (alike(100, 1, 300), alike(12, 10, 2000))
+  expect fit(sky + sand, :first).points.map(point => point.grain) == [2000]
+  expect fit(sky + sand + alike(3, 10, 900), :first).points.map(point => point.grain) == [900]
+
+  // With nothing else to go by, they count like any others.
+  expect fit(sky[..3] + alike(12, 1, 2000), :first).points.map(point => point.grain) == [300]
 }
 
 test "clipped patches only count if a band can't be measured without them" {

@@ -529,9 +529,9 @@ fn fit_channel(rows: [List<Patch>], are_trusted: [List<Bool>], channel: Size) ->
 
   proof lists_the_unclipped(rows, are_trusted, channel, 0, rows.size)
   spec unclipped_readings = grain_model.unclipped(readings)
-  all = band_points(rows, are_trusted, channel, counts_clipped: true)
+  all = calmest_points(rows, are_trusted, channel, counts_clipped: true)
   unclipped = if has_clipped(rows, channel) {
-    band_points(rows, are_trusted, channel, counts_clipped: false)
+    calmest_points(rows, are_trusted, channel, counts_clipped: false)
   } else {
     copy all
   }
@@ -540,7 +540,7 @@ fn fit_channel(rows: [List<Patch>], are_trusted: [List<Bool>], channel: Size) ->
   for band in 0..band_count {
     invariant points == grain_model.points(readings, band, :first)
 
-    prove unclipped[band] == grain_model.point_among(unclipped_readings, band, :first)
+    prove unclipped[band] == grain_model.calmest_point(unclipped_readings, band, :first)
     if (unclipped[band] else all[band]) is some(point) { points.push(point) }
   }
 
@@ -561,6 +561,35 @@ fn has_clipped(rows: [List<Patch>], channel: Size) -> Bool {
   }
 
   false
+}
+
+// Returns each band's point, which is that of its calm patches if there are enough of them.
+fn calmest_points(
+  rows: [List<Patch>],
+  are_trusted: [List<Bool>],
+  channel: Size,
+  counts_clipped: Bool,
+) -> List<Point?> {
+  require channel < 3
+  proved require is_grid(rows), has_a_mark_each(are_trusted, rows)
+  spec readings = listed_before(rows, are_trusted, channel, counts_clipped, 0, rows.size)
+  claim result.size == band_count
+  claim every band, point in result { point == grain_model.calmest_point(readings, band, :first) }
+
+  points = band_points(rows, are_trusted, channel, counts_clipped)
+  are_calm = List.filled_by(rows.size, y => List.filled_by(rows[y].size, x => {
+    are_trusted[y][x] and rows[y][x].is_calm(channel, points)
+  }))
+
+  calm_points = band_points(rows, are_calm, channel, counts_clipped)
+  List.filled_by(band_count, band => calm_points[band] else points[band])
+}
+
+inline fn Patch.is_calm(self, channel: Size, points: [Point?]) -> Bool {
+  require channel < 3, points.size == band_count
+
+  points[@brightnesses[channel] / band_width] is some(point)
+    and noise.is_calm(@grains[channel], point)
 }
 
 // Returns each band's point, if it has one.

@@ -76,6 +76,21 @@ test "a band is left out if under a tenth of its patches are flat" {
   expect fit([row, row], 1)[0].points.size == points
 }
 
+test "calm patches are preferred as the plain fit prefers them, clipped or not" (seed: u16) {
+  var rng = random.new(seed)
+  share = rng.between(2, 12)
+  row = List.filled_by(40, _ => {
+    grain = if rng.below(share) == 0 { rng.between(200, 1100) } else { rng.between(2000, 2100) }
+    Patch { ..gray_patch(u16(grain), true), brightnesses: [u8(rng.below(32)), 0, 0] }
+  })
+
+  readings = (row + row).map(patch => {
+    Reading { channel: 0, brightness: patch.brightnesses[0], grain: patch.grains[0], is_flat: true }
+  })
+
+  expect fit([row, row], 1) == [noise.fit(readings, :first)]
+}
+
 test "a clipped patch helps to make up a square of four, but is only measured as a last resort" {
   shadow = Patch { ..gray_patch(900, true), brightnesses: [10, 0, 0] }
   sky = Patch { ..gray_patch(300, true), brightnesses: [1, 0, 0] }
