@@ -513,3 +513,23 @@ test "a part of a wall that's only a little calmer doesn't set its grain" with s
       == CommandResult { stdout: "brightness   gray\n     64-79    6.3\n" }
   })
 }
+
+const lamp_ppm: [u8] = embed "../test/photos/lamp.ppm"
+
+test "a wall under a street lamp is cleaned, though its blue is nearly all black" with scenarios {
+  with_tool(() => {
+    write_file("lamp", lamp_ppm)
+    result = run_command("lamp out removed")
+    expect result.exit_code == 0
+    expect result.stdout.lines() == [
+      "brightness    red  green   blue",
+      "     48-63      -    5.8      -",
+      "    96-111    5.4      -      -",
+    ]
+
+    (photo, cleaned) = (read_picture("lamp"), read_picture("out"))
+    for channel in 0..2 {
+      expect roughness(cleaned, channel, 0) < roughness(photo, channel, 0) / 4
+    }
+  })
+}
