@@ -98,6 +98,32 @@ test "a clipped sky of any size changes nothing about the grain below it, in any
   expect measure(photo) == measure(below)
 }
 
+test "however much of one channel is clipped, the others are measured as if all of it were" {
+  (clipped, is_white, is_smeared) = (each(0..3), each(false, true), each(false, true))
+  var missed = List<Int>()
+  for overshoot in 0..=16 {
+    // The camera clips at 100, in one channel.
+    clean = painted(56, 56, 3, (_, _, _) => 100 - overshoot)
+    fine = with_grain(clean, overshoot, (_, _) => if is_smeared { 15.0 } else { 5.6 })
+    light = if is_smeared { smeared(fine) } else { fine }
+    [partly, wholly] = [100, 255].map(clip => {
+      var curves = measure(painted(54, 54, 3, (x, y, channel) => {
+        level = Int(light.row(y)[x * 3 + channel])
+        if channel != clipped { return level }
+        if is_white { 255 - max(level - clip, 0) } else { max(level - clip, 0) }
+      }))
+
+      _ = curves.remove(clipped)
+      curves
+    }) else panic("there are two")
+
+    expect is_smeared or wholly.all(curve => not curve.points.is_empty())
+    if partly != wholly { missed.push(overshoot) }
+  }
+
+  expect missed == []
+}
+
 // A sky with a grain of 4, above sand. The rows are of patches.
 fn beach(sky_rows: Size, sand_rows: Size, sand_grain: Int, level: Int, seed: Int) -> Picture {
   sky = with_grain(painted(38, 16 * sky_rows + 6, 1, (_, _, _) => level), seed, (_, _) => 4.0)
