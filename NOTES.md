@@ -53,10 +53,11 @@
   at least three, and a tenth of its squares, the band is measured on them alone, once. Clipped
   squares that were left out are in neither count. `--flat` and a second measure don't do this.
 - If some channel has a measured band, each channel that has none is measured again without the rule
-  of a tenth. That only uses the flat squares that also have grain in another channel, in a band
-  that the first measure found there. A channel that still has no band has no grain.
-- An area that's all one level, such as a black border or a blown highlight, isn't measured. Nor is
-  a star or a speck in it, since a block's four squares have to have grain in the same channels.
+  of a tenth. That only uses the squares that are also flat, with grain, in another channel, in a
+  band that the first measure found there. A channel that still has no band has no grain.
+- A channel is measured on a block whose four squares all have grain in it, and are flat in it.
+  Detail in another channel rules a square out too, unless it's clipped in that channel.
+- An area that's all one level, such as a black border or a blown highlight, isn't measured.
 - With `--flat`, a square is measured, once, if it lies within a single rectangle along with the 6
   pixels to its right and below. The test for flatness, the block of four and the tenth don't apply,
   and one square is enough for a band. Clipped squares and those of one level are treated as usual.

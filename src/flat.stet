@@ -7,6 +7,7 @@
 // This is the plain form. The command runs survey.stet instead, which gives the same answers.
 part proofs/flat
 
+import arrays
 import parallel
 import ./grain_model { Layer, marks_the_chosen, of_levels }
 import ./noise { Curve }
@@ -99,7 +100,7 @@ pub const min_difference_percent = 75
 type Patch = List<Reading>
 
 // Cuts the picture into square patches, and returns their readings. One only counts as flat if its
-// patch is flat in every channel, and lies in a flat area.
+// patch lies in an area that's flat for its channel.
 pub fn readings(picture: Picture) -> List<Reading> {
   claim every channel in 0..picture.channels {
     in_channel(result, channel) == Layer { photo: picture, channel }.readings()
@@ -114,39 +115,51 @@ pub fn readings(picture: Picture) -> List<Reading> {
     for x, patch in row {
       invariant are_found(found, picture, x, y)
 
-      is_flat = is_flat_at(rows, x, y) and is_in_flat_area(rows, x, y)
-      proof trusts_as_the_model(rows, picture, x, y)
+      are_flat = arrays.map([0, 1, 2], channel => is_in_flat_area(rows, x, y, channel))
+      prove every channel in 0..picture.channels {
+        are_flat[channel] == Layer { photo: picture, channel }.is_trusted(x, y)
+      } by {
+        trusts_as_the_model(rows, Layer { photo: picture, channel }, x, y)
+      }
+
       spec before = found
-      found.append(patch.map(reading => Reading { ..reading, is_flat }))
-      proof adds_a_patch(before, found, patch, picture, x, y, is_flat)
+      found.append(patch.map(reading => Reading { ..reading, is_flat: are_flat[reading.channel] }))
+      proof takes_verdicts(picture, x, y, picture.channels, are_flat)
+      proof adds_a_patch(before, found, picture, x, y, are_flat)
     }
   }
 
   found
 }
 
-// Marks the flat patches that have grain in a band that the first measure found. Hair passes as
-// flat here and there, but too seldom to make a band in any channel.
-pub fn confirmed(picture: Picture, curves: [Curve]) -> List<List<Bool>> {
-  proved require grain_model.are_first_curves_of(curves, picture)
-  claim marks_the_chosen(result, picture, [])
+// Marks a channel's flat patches that have even grain in a band that the first measure found. Hair
+// passes as flat here and there, but too seldom to make a band in any channel.
+pub fn confirmed(picture: Picture, curves: [Curve], channel: Size) -> List<List<Bool>> {
+  proved require grain_model.are_first_curves_of(curves, picture), channel < picture.channels
+  claim marks_the_chosen(result, Layer { photo: picture, channel }, [])
 
   rows = parallel.filled_by(patches_along(picture.height), i => patch_row(picture, i))
   List.filled_by(rows.size, y => List.filled_by(rows[y].size, x => {
-    is_confirmed(rows, x, y, picture, curves)
+    is_confirmed(rows, x, y, channel, picture, curves)
   }))
 }
 
-fn is_confirmed(rows: [List<Patch>], x: Size, y: Size, photo: Picture, curves: [Curve]) -> Bool {
+fn is_confirmed(
+  rows: [List<Patch>],
+  x: Size,
+  y: Size,
+  channel: Size,
+  photo: Picture,
+  curves: [Curve],
+) -> Bool {
   proved require are_rows(rows, photo), grain_model.are_first_curves_of(curves, photo)
-  proved require y < rows.size, x < rows[y].size
-  claim result == grain_model.is_chosen(photo, [], x, y)
+  proved require y < rows.size, x < rows[y].size, channel < photo.channels
+  claim result == Layer { photo, channel }.is_chosen([], x, y)
 
-  proof trusts_as_the_model(rows, photo, x, y)
+  proof trusts_as_the_model(rows, Layer { photo, channel }, x, y)
   proof confirms_as_the_model(photo, curves, x, y, photo.channels)
-  is_flat_at(rows, x, y)
-    and is_in_flat_area(rows, x, y)
-    and rows[y][x].any(reading => curves[reading.channel].has_band_of(reading.brightness))
+  is_in_flat_area(rows, x, y, channel)
+    and rows[y][x].any(each => each.is_flat and curves[each.channel].has_band_of(each.brightness))
 }
 
 // Returns one channel's readings of the chosen patches, which all count as flat.
@@ -156,8 +169,8 @@ pub fn chosen(
   channel: Size,
   marked: ProofOnly<List<Rectangle>>,
 ) -> List<Reading> {
-  proved require marks_the_chosen(are_chosen, picture, marked), channel < picture.channels
   spec layer = Layer { photo: picture, channel }
+  proved require marks_the_chosen(are_chosen, layer, marked), channel < picture.channels
   claim result == layer.chosen(marked)
 
   var found = List<Reading>()
@@ -168,8 +181,8 @@ pub fn chosen(
       invariant found == layer.chosen_before(marked, x, y)
 
       all = patch.map(reading => Reading { ..reading, is_flat: true })
-      proof takes_a_verdict(picture, x, y, picture.channels, true)
-      proof has_one_reading(layer, x, y, picture.channels, true)
+      proof takes_verdicts(picture, x, y, picture.channels, [true; 3])
+      proof has_one_reading(layer, x, y, picture.channels, [true; 3])
       if marks[x] {
         found.append(all.filter(reading => reading.channel == channel))
       }
@@ -187,31 +200,21 @@ pub fn patches_along(side: Size) -> Size { max(side - reach, 0) / patch_side }
 
 // Tangled hair runs every way, so here and there a patch of it passes as flat. A whole square of
 // four patches seldom does.
-fn is_in_flat_area(rows: [List<Patch>], x: Int, y: Int) -> Bool {
-  [(-1, -1), (1, -1), (-1, 1), (1, 1)].any(((dx, dy)) => {
-    vouches(rows, x + dx, y, x, y)
-      and vouches(rows, x, y + dy, x, y)
-      and vouches(rows, x + dx, y + dy, x, y)
+fn is_in_flat_area(rows: [List<Patch>], x: Int, y: Int, channel: Int) -> Bool {
+  is_flat_at(rows, x, y, channel) and [(-1, -1), (1, -1), (-1, 1), (1, 1)].any(((dx, dy)) => {
+    is_flat_at(rows, x + dx, y, channel)
+      and is_flat_at(rows, x, y + dy, channel)
+      and is_flat_at(rows, x + dx, y + dy, channel)
   })
 }
 
-// Whether patch (u, v) is flat, and has grain in the same channels as (x, y). A star passes as flat
-// too, and only the lack of grain in the sky around it shows that it's detail.
-fn vouches(rows: [List<Patch>], u: Int, v: Int, x: Int, y: Int) -> Bool {
-  is_flat_at(rows, u, v)
-    and [0, 1, 2].all(
-      channel => has_grain_at(rows, u, v, channel) == has_grain_at(rows, x, y, channel)
-    )
-}
-
-fn has_grain_at(rows: [List<Patch>], x: Int, y: Int, channel: Int) -> Bool {
+// Whether a patch has even grain in this channel, and no detail in another. A clipped channel has
+// too little of its grain left to be even, so it has no say about the others.
+fn is_flat_at(rows: [List<Patch>], x: Int, y: Int, channel: Int) -> Bool {
   rows.get(y) is some(row)
     and row.get(x) is some(patch)
-    and patch.any(reading => reading.channel == channel)
-}
-
-fn is_flat_at(rows: [List<Patch>], x: Int, y: Int) -> Bool {
-  rows.get(y) is some(row) and row.get(x) is some(patch) and patch.all(reading => reading.is_flat)
+    and patch.any(each => each.channel == channel and each.is_flat)
+    and patch.all(each => each.is_flat or is_clipped(each.brightness, each.grain))
 }
 
 // Sums down each column of samples in a row of patches. `differences` has a list for each pair.

@@ -51,6 +51,12 @@ test "detail in one channel rules out the whole patch" {
   expect flat_readings(with_grain(clean, 4, (_, _) => 8.0)) == []
 }
 
+test "detail in a clipped channel only rules out that channel" {
+  clean = painted(38, 38, 3, (x, _, channel) => if channel < 2 { 100 } else { 9 * Int(x % 4 == 0) })
+  found = flat_readings(with_grain(clean, 4, (_, channel) => if channel < 2 { 8.0 } else { 0.0 }))
+  expect found.map(reading => reading.channel) == [0, 1, 0, 1, 0, 1, 0, 1]
+}
+
 test "a channel with no grain gives no reading" {
   clean = painted(38, 38, 3, (_, _, channel) => if channel == 1 { 255 } else { 100 })
   found = flat_readings(with_grain(clean, 5, (_, channel) => if channel == 1 { 0.0 } else { 8.0 }))

@@ -96,50 +96,43 @@ pub spec fn Layer.is_even(self, x: Int, y: Int) -> Bool {
   }
 }
 
+// A channel that's clipped has too little of its grain left to be even, so it shows no detail.
 pub spec fn is_flat_in(photo: Picture, x: Int, y: Int, channels: Int) -> Bool {
   every channel in 0..channels {
     layer = Layer { photo, channel }
-    layer.grain(x, y) == 0 or layer.is_even(x, y)
+    grain = layer.grain(x, y)
+    grain == 0 or layer.is_even(x, y) or is_clipped(layer.brightness(x, y), grain)
   }
 }
 
 pub inline spec fn patches_along(side: Int) -> Int { max(side - reach, 0) / patch_side }
 
-pub spec fn is_flat(photo: Picture, x: Int, y: Int) -> Bool {
+pub inline spec fn Layer.has_even_grain(self, x: Int, y: Int) -> Bool {
+  @grain(x, y) != 0 and @is_even(x, y)
+}
+
+// Whether a patch is flat, and has even grain in this channel.
+pub spec fn Layer.is_flat(self, x: Int, y: Int) -> Bool {
   opaque
 
-  0 <= x < patches_along(photo.width)
-    and 0 <= y < patches_along(photo.height)
-    and is_flat_in(photo, x, y, photo.channels)
+  0 <= x < patches_along(@photo.width)
+    and 0 <= y < patches_along(@photo.height)
+    and is_flat_in(@photo, x, y, @photo.channels)
+    and @has_even_grain(x, y)
 }
 
-// Whether two patches have grain in the same channels.
-pub spec fn match_in_grain(photo: Picture, x: Int, y: Int, u: Int, v: Int) -> Bool {
-  every channel in 0..photo.channels {
-    layer = Layer { photo, channel }
-    (layer.grain(x, y) == 0) == (layer.grain(u, v) == 0)
-  }
+// Whether all of the square of four patches that ends with this one is flat.
+pub spec fn Layer.ends_flat_square(self, x: Int, y: Int) -> Bool {
+  @is_flat(x - 1, y - 1) and @is_flat(x, y - 1) and @is_flat(x - 1, y) and @is_flat(x, y)
 }
 
-// Whether the square of four patches that ends with this one is flat, with grain in all of it or in
-// none, for each channel.
-pub spec fn ends_flat_square(photo: Picture, x: Int, y: Int) -> Bool {
-  is_flat(photo, x - 1, y - 1)
-    and is_flat(photo, x, y - 1)
-    and is_flat(photo, x - 1, y)
-    and is_flat(photo, x, y)
-    and match_in_grain(photo, x, y, x - 1, y - 1)
-    and match_in_grain(photo, x, y, x, y - 1)
-    and match_in_grain(photo, x, y, x - 1, y)
-}
-
-pub spec fn is_trusted(photo: Picture, x: Int, y: Int) -> Bool {
+pub spec fn Layer.is_trusted(self, x: Int, y: Int) -> Bool {
   opaque
 
-  ends_flat_square(photo, x, y)
-    or ends_flat_square(photo, x + 1, y)
-    or ends_flat_square(photo, x, y + 1)
-    or ends_flat_square(photo, x + 1, y + 1)
+  @ends_flat_square(x, y)
+    or @ends_flat_square(x + 1, y)
+    or @ends_flat_square(x, y + 1)
+    or @ends_flat_square(x + 1, y + 1)
 }
 
 // A patch with no grain has no reading.
@@ -161,7 +154,7 @@ pub spec fn Layer.readings_before(self, x: Int, y: Int) -> [Reading] {
   claim result.size <= max(y, 0) * patches_along(@photo.width) + max(x, 0)
 
   if x > 0 {
-    return @readings_before(x - 1, y) + @reading(x - 1, y, is_trusted(@photo, x - 1, y))
+    return @readings_before(x - 1, y) + @reading(x - 1, y, @is_trusted(x - 1, y))
   }
 
   if y > 0 { @readings_before(patches_along(@photo.width), y - 1) } else { [] }
@@ -268,11 +261,11 @@ pub spec fn points(readings: [Reading], bands: Int, quorum: Quorum) -> [Point] {
 // What the first measure finds.
 pub spec fn Layer.first_points(self) -> [Point] { points(@readings(), band_count, :first) }
 
-// Whether a patch has grain in this channel, in a band that the first measure found there.
+// Whether a patch has even grain in this channel, in a band that the first measure found there.
 pub spec fn Layer.confirms(self, x: Int, y: Int) -> Bool {
   opaque
 
-  @grain(x, y) != 0 and any point in @first_points() {
+  @has_even_grain(x, y) and any point in @first_points() {
     point.brightness / band_width == @brightness(x, y) / band_width
   }
 }
@@ -288,19 +281,19 @@ pub spec fn is_marked(marked: [Rectangle], x: Int, y: Int) -> Bool {
 }
 
 // The patches that are measured in the rectangles, or else those that a second measure uses.
-pub spec fn is_chosen(photo: Picture, marked: [Rectangle], x: Int, y: Int) -> Bool {
+pub spec fn Layer.is_chosen(self, marked: [Rectangle], x: Int, y: Int) -> Bool {
   opaque
 
   if marked.size > 0 { return is_marked(marked, x, y) }
-  is_trusted(photo, x, y)
-    and any channel in 0..photo.channels { Layer { photo, channel }.confirms(x, y) }
+  @is_trusted(x, y)
+    and any channel in 0..@photo.channels { Layer { photo: @photo, channel }.confirms(x, y) }
 }
 
 // Whether there's a mark for each patch, which says if it's chosen.
-pub spec fn marks_the_chosen(marks: [List<Bool>], photo: Picture, marked: [Rectangle]) -> Bool {
-  marks.size == patches_along(photo.height) and every y, row in marks {
-    row.size == patches_along(photo.width)
-      and every x, mark in row { mark == is_chosen(photo, marked, x, y) }
+pub spec fn marks_the_chosen(marks: [List<Bool>], layer: Layer, marked: [Rectangle]) -> Bool {
+  marks.size == patches_along(layer.photo.height) and every y, row in marks {
+    row.size == patches_along(layer.photo.width)
+      and every x, mark in row { mark == layer.is_chosen(marked, x, y) }
   }
 }
 
@@ -310,7 +303,7 @@ pub spec fn Layer.chosen_before(self, marked: [Rectangle], x: Int, y: Int) -> [R
 
   if x > 0 {
     return @chosen_before(marked, x - 1, y)
-      + if is_chosen(@photo, marked, x - 1, y) { @reading(x - 1, y, true) } else { [] }
+      + if @is_chosen(marked, x - 1, y) { @reading(x - 1, y, true) } else { [] }
   }
 
   if y > 0 { @chosen_before(marked, patches_along(@photo.width), y - 1) } else { [] }
@@ -461,7 +454,7 @@ spec fn Layer.has_flat_patch(self, band: Int, grain: Int) -> Bool {
 
   any y in 0..patches_along(@photo.height) {
     any x in 0..patches_along(@photo.width) {
-      is_trusted(@photo, x, y)
+      @is_trusted(x, y)
         and @is_even(x, y)
         and @brightness(x, y) / band_width == band
         and @grain(x, y) == grain

@@ -46,10 +46,10 @@ pub fn measure(picture: Picture, marked: [Rectangle] = []) -> List<Curve> {
   curves = by_channel.map(own => fit(own, :first))
   if not needs_second_measure(curves) { return curves }
 
-  are_chosen = flat.confirmed(picture, curves)
   List.filled_by(picture.channels, channel => {
     curve = curves[channel]
     if curve.points.is_empty() {
+      are_chosen = flat.confirmed(picture, curves, channel)
       fit(flat.chosen(picture, are_chosen, channel, choice), :second)
     } else {
       curve

@@ -15,8 +15,14 @@ import ./vectors { Sums, add_products, bytes, channel_of, lanes }
 
 type ShortGrain = u16 where it <= 255 * grain_per_level
 
-// A channel with a grain of 0 has no reading. `is_flat` is about this patch alone.
-pub type Patch { grains: [ShortGrain; 3], brightnesses: [u8; 3], is_flat: Bool }
+// A channel with a grain of 0 has no reading, and isn't even. `is_flat` is about this patch alone:
+// each of its channels is even, is clipped or has no grain.
+pub type Patch {
+  grains: [ShortGrain; 3],
+  brightnesses: [u8; 3],
+  are_even: [Bool; 3],
+  is_flat: Bool,
+}
 
 // Whether this is the photo's patch (x, y), as far as its first few channels go.
 spec fn Patch.is_at(self, photo: Picture, x: Int, y: Int, channels: Int) -> Bool {
@@ -25,7 +31,9 @@ spec fn Patch.is_at(self, photo: Picture, x: Int, y: Int, channels: Int) -> Bool
   @is_flat == is_flat_in(photo, x, y, channels) and every channel in 0..3 {
     layer = Layer { photo, channel }
     if channel < channels {
-      @grains[channel] == layer.grain(x, y) and @brightnesses[channel] == layer.brightness(x, y)
+      @grains[channel] == layer.grain(x, y)
+        and @brightnesses[channel] == layer.brightness(x, y)
+        and @are_even[channel] == layer.has_even_grain(x, y)
     } else {
       @grains[channel] == 0
     }
@@ -80,7 +88,7 @@ simd fn measure_row<channels>(picture: Picture, number: Size) -> List<Patch> {
   proved require picture.channels == channels, number < patches_along(picture.height)
   claim is_row(result, picture, number)
 
-  unmeasured = Patch { grains: [0; 3], brightnesses: [0; 3], is_flat: true }
+  unmeasured = Patch { grains: [0; 3], brightnesses: [0; 3], are_even: [false; 3], is_flat: true }
   var patches = List.filled(flat.patches_along(picture.width), unmeasured)
   var planes: [Plane; channels] = [[[0; plane_width]; patch_side + reach]; channels]
   var padded = [u8(0); plane_width * channels]
@@ -192,7 +200,8 @@ simd fn measure_group(plane: Plane, channel: Size, edit patches: [Patch], crop: 
     patch.brightnesses[channel] = u8(levels[k] / patch_area)
     are_alike = Int(most[k]) * 100 <= Int(least[k]) * (100 + max_spread_percent)
     is_even = are_alike and not flat.is_repeat(least_of_all[k], all[k])
-    patch.is_flat = patch.is_flat & ((grain == 0) | is_even)
+    patch.are_even[channel] = (grain != 0) & is_even
+    patch.is_flat = patch.is_flat & ((grain == 0) | is_even | patch.is_clipped(channel))
     prove patch.is_at(layer.photo, crop.x + k, crop.y, channel + 1)
   }
 }
@@ -350,45 +359,53 @@ pub fn fit(rows: [List<Patch>], channels: Channels, marked: [Rectangle] = []) ->
     })
   }
 
-  are_trusted = in_flat_areas(rows)
-  prove every photo: Picture {
-    every channel in 0..photo.channels {
-      if are_rows(rows, photo) {
-        listed_before(rows, are_trusted, channel, true, 0, rows.size)
-          == Layer { photo, channel }.readings()
-      }
-    }
-  } by {
-    lists_the_readings(rows, are_trusted, Layer { photo, channel }, 0, rows.size)
-  }
-
-  curves = List.filled_by(channels, channel => fit_channel(rows, are_trusted, channel))
+  curves = parallel.filled_by(channels, channel => first_curve(rows, channel))
   if not noise.needs_second_measure(curves) { return curves }
 
-  are_chosen = confirmed(rows, are_trusted, curves)
   List.filled_by(channels, channel => {
     curve = curves[channel]
     if curve.points.is_empty() {
-      noise.fit(chosen(rows, are_chosen, channel, choice), :second)
+      noise.fit(chosen(rows, confirmed(rows, channel, curves), channel, choice), :second)
     } else {
       curve
     }
   })
 }
 
-// Marks the trusted patches that have grain in a band that the first measure found.
-fn confirmed(rows: [List<Patch>], are_trusted: [List<Bool>], curves: [Curve]) -> List<List<Bool>> {
-  require curves.size <= 3
-  proved require has_a_mark_each(are_trusted, rows)
-  claim has_a_mark_each(result, rows)
+fn first_curve(rows: [List<Patch>], channel: Size) -> Curve {
+  require channel < 3
+  proved require is_grid(rows)
   claim every photo: Picture {
-    if are_rows(rows, photo)
-        and marks_the_trusted(are_trusted, photo)
-        and grain_model.are_first_curves_of(curves, photo) {
-      grain_model.marks_the_chosen(result, photo, [])
+    if are_rows(rows, photo) and channel < photo.channels {
+      result.points == Layer { photo, channel }.first_points()
     }
   }
 
+  are_trusted = in_flat_areas(rows, channel)
+  prove every photo: Picture {
+    if are_rows(rows, photo) and channel < photo.channels {
+      listed_before(rows, are_trusted, channel, true, 0, rows.size)
+        == Layer { photo, channel }.readings()
+    }
+  } by {
+    lists_the_readings(rows, are_trusted, Layer { photo, channel }, 0, rows.size)
+  }
+
+  fit_channel(rows, are_trusted, channel)
+}
+
+// Marks a channel's trusted patches that have even grain in a band that the first measure found.
+fn confirmed(rows: [List<Patch>], channel: Size, curves: [Curve]) -> List<List<Bool>> {
+  require channel < curves.size <= 3
+  proved require is_grid(rows)
+  claim has_a_mark_each(result, rows)
+  claim every photo: Picture {
+    if are_rows(rows, photo) and grain_model.are_first_curves_of(curves, photo) {
+      grain_model.marks_the_chosen(result, Layer { photo, channel }, [])
+    }
+  }
+
+  are_trusted = in_flat_areas(rows, channel)
   marks = List.filled_by(rows.size, y => List.filled_by(rows[y].size, x => {
     are_trusted[y][x] and rows[y][x].is_confirmed(curves)
   }))
@@ -396,10 +413,8 @@ fn confirmed(rows: [List<Patch>], are_trusted: [List<Bool>], curves: [Curve]) ->
   prove every photo: Picture {
     every y, row in marks {
       every x, mark in row {
-        if are_rows(rows, photo)
-            and marks_the_trusted(are_trusted, photo)
-            and grain_model.are_first_curves_of(curves, photo) {
-          mark == grain_model.is_chosen(photo, [], x, y)
+        if are_rows(rows, photo) and grain_model.are_first_curves_of(curves, photo) {
+          mark == Layer { photo, channel }.is_chosen([], x, y)
         }
       }
     }
@@ -413,11 +428,11 @@ fn confirmed(rows: [List<Patch>], are_trusted: [List<Bool>], curves: [Curve]) ->
 fn Patch.is_confirmed(self, curves: [Curve]) -> Bool {
   require curves.size <= 3
   claim result == any channel, curve in curves {
-    @grains[channel] != 0 and curve.has_band_of(@brightnesses[channel])
+    @are_even[channel] and curve.has_band_of(@brightnesses[channel])
   }
 
   for channel, curve in curves {
-    if @grains[channel] != 0 and curve.has_band_of(@brightnesses[channel]) { return true }
+    if @are_even[channel] and curve.has_band_of(@brightnesses[channel]) { return true }
   }
 
   false
@@ -469,38 +484,46 @@ spec fn are_chosen_in(
   marked: [Rectangle],
 ) -> Bool {
   are_rows(rows, photo)
-    and grain_model.marks_the_chosen(marks, photo, marked)
+    and grain_model.marks_the_chosen(marks, Layer { photo, channel }, marked)
     and channel < photo.channels
 }
 
-// Marks the patches that belong to a square of four flat ones with grain in the same channels.
-fn in_flat_areas(rows: [List<Patch>]) -> List<List<Bool>> {
+// Marks the patches that belong to a square of four flat ones with even grain in this channel.
+fn in_flat_areas(rows: [List<Patch>], channel: Size) -> List<List<Bool>> {
+  require channel < 3
   proved require is_grid(rows)
   claim has_a_mark_each(result, rows)
   claim every photo: Picture {
-    if are_rows(rows, photo) { marks_the_trusted(result, photo) }
+    if are_rows(rows, photo) and channel < photo.channels {
+      marks_the_trusted(result, Layer { photo, channel })
+    }
   }
 
   var marks = rows.map(row => List.filled(row.size, false))
   for y in 1..rows.size {
     invariant has_a_mark_each(marks, rows)
     invariant every photo: Picture {
-      if are_rows(rows, photo) { has_marks(marks, photo, 0, y) }
+      if are_rows(rows, photo) and channel < photo.channels {
+        has_marks(marks, Layer { photo, channel }, 0, y)
+      }
     }
 
     (above, below) = (rows[y - 1], rows[y])
     for x in 1..below.size {
       invariant every photo: Picture {
-        if are_rows(rows, photo) { has_marks(marks, photo, x, y) }
+        if are_rows(rows, photo) and channel < photo.channels {
+          has_marks(marks, Layer { photo, channel }, x, y)
+        }
       }
 
-      last = below[x]
-      is_flat = last.is_flat
-        & above[x - 1].vouches_for(last)
-        & above[x].vouches_for(last)
-        & below[x - 1].vouches_for(last)
+      is_flat = above[x - 1].is_flat_for(channel)
+        & above[x].is_flat_for(channel)
+        & below[x - 1].is_flat_for(channel)
+        & below[x].is_flat_for(channel)
       prove every photo: Picture {
-        if are_rows(rows, photo) { is_flat == grain_model.ends_flat_square(photo, x, y) }
+        if are_rows(rows, photo) and channel < photo.channels {
+          is_flat == Layer { photo, channel }.ends_flat_square(x, y)
+        }
       }
 
       if is_flat {
@@ -513,11 +536,10 @@ fn in_flat_areas(rows: [List<Patch>]) -> List<List<Bool>> {
   marks
 }
 
-inline fn Patch.vouches_for(self, other: Patch) -> Bool {
-  @is_flat
-    & ((@grains[0] == 0) == (other.grains[0] == 0))
-    & ((@grains[1] == 0) == (other.grains[1] == 0))
-    & ((@grains[2] == 0) == (other.grains[2] == 0))
+inline fn Patch.is_flat_for(self, channel: Size) -> Bool {
+  require channel < 3
+
+  @is_flat & @are_even[channel]
 }
 
 fn fit_channel(rows: [List<Patch>], are_trusted: [List<Bool>], channel: Size) -> Curve {

@@ -2,7 +2,8 @@ import random
 import ./scenes { painted }
 
 // Squares of 40 by 40 that each have their own brightness and grain. Some are a weave, some have a
-// channel that's all one level, and some have one speck, which is too little to count as grain.
+// channel that's all one level, some have one speck, which is too little to count as grain, and
+// some have a channel that's mostly black.
 fn patchwork(width: Size, height: Size, channels: Channels, seed: Int) -> Picture {
   var rng = random.new(seed)
   squares = List.filled_by(16, _ => (rng.below(8), rng.below(3) * 50, rng.between(1, 150)))
@@ -12,6 +13,7 @@ fn patchwork(width: Size, height: Size, channels: Channels, seed: Int) -> Pictur
       0 => darkest + (x / 2 + y / 2) % 2 * depth
       1 if channel == 0 => darkest
       2 if channel == 0 => darkest + Int(x % 40 == 20 and y % 40 == 16)
+      3 if channel == 0 => max(rng.below(depth + 4) - depth, 0)
       else => darkest + rng.below(depth)
     }
   })
@@ -33,12 +35,12 @@ test "every reading is the plain one, on both sides of a group's edge" {
   width = each(group_width + 5, group_width + 6, plane_width - 1, plane_width, 2 * group_width + 22)
   picture = patchwork(width, 54, each(1, 3), width)
   rows = List.filled_by(3, i => patch_row(picture, i))
-  marks = in_flat_areas(rows)
+  marks = List.filled_by(3, channel => in_flat_areas(rows, channel))
   var found = List<flat.Reading>()
   for y, row in rows {
     for x, patch in row {
       for channel, grain in patch.grains {
-        (brightness, is_flat) = (patch.brightnesses[channel], marks[y][x])
+        (brightness, is_flat) = (patch.brightnesses[channel], marks[channel][y][x])
         if grain > 0 {
           found.push(flat.Reading { channel, brightness, grain, is_flat })
         }
@@ -60,9 +62,13 @@ test "the largest sums fit" {
   expect measure(picture, []) == noise.measure(picture)
 }
 
-fn gray_patch(grain: u16, is_flat: Bool) -> Patch {
-  Patch { grains: [grain, 0, 0], brightnesses: [80, 0, 0], is_flat }
+// It's even in all of its channels that have grain, or in none.
+fn patch_of(grains: [ShortGrain; 3], brightnesses: [u8; 3], is_flat: Bool) -> Patch {
+  are_even = [is_flat and grains[0] > 0, is_flat and grains[1] > 0, is_flat and grains[2] > 0]
+  Patch { grains, brightnesses, are_even, is_flat }
 }
+
+fn gray_patch(grain: u16, is_flat: Bool) -> Patch { patch_of([grain, 0, 0], [80, 0, 0], is_flat) }
 
 test "a band takes its lower quartile, wherever that falls in a byte" (offset: u8, step: u8) {
   grains = List.filled_by(12, i => u16(1 + Int(offset) + i * 5 % 12 * step))
@@ -101,15 +107,15 @@ test "a clipped patch helps to make up a square of four, but is only measured as
 
 test "only a channel that has no band is measured again, on patches in another's measured band" {
   // Two little walls are beside cloth. Only the first stands out, and only in red.
-  first = Patch { grains: [900, 800, 0], brightnesses: [200, 40, 0], is_flat: true }
+  first = patch_of([900, 800, 0], [200, 40, 0], is_flat: true)
   cloth = List.filled_by(80, x => {
-    Patch { grains: [5000, 5000, 0], brightnesses: [80, u8(40 + x % 2 * 40), 0], is_flat: false }
+    patch_of([5000, 5000, 0], [80, u8(40 + x % 2 * 40), 0], is_flat: false)
   })
 
   // These are the second wall's brightness and grain in red, and whether green is measured on it.
   (red, red_grain, is_used) =
     each<(u8, u16, Bool)>((80, 700, false), (200, 0, false), (200, 900, true))
-  second = Patch { grains: [red_grain, 600, 0], brightnesses: [red, 80, 0], is_flat: true }
+  second = patch_of([red_grain, 600, 0], [red, 80, 0], is_flat: true)
   var green: List<Point> = [Point { brightness: 40, grain: 800 }]
   if is_used { green.push(Point { brightness: 80, grain: 600 }) }
 

@@ -6,26 +6,26 @@ spec fn has_a_mark_each(marks: [List<Bool>], rows: [List<Patch>]) -> Bool {
 }
 
 // Whether the squares of four that end before (end_x, end_y) have marked their patches.
-spec fn has_marks(marks: [List<Bool>], photo: Picture, end_x: Int, end_y: Int) -> Bool {
-  marks.size == patches_along(photo.height) and every y, row in marks {
-    row.size == patches_along(photo.width) and every x, mark in row {
+spec fn has_marks(marks: [List<Bool>], layer: Layer, end_x: Int, end_y: Int) -> Bool {
+  marks.size == patches_along(layer.photo.height) and every y, row in marks {
+    row.size == patches_along(layer.photo.width) and every x, mark in row {
       mark
-        == (was_seen(photo, x, y, end_x, end_y)
-          or was_seen(photo, x + 1, y, end_x, end_y)
-          or was_seen(photo, x, y + 1, end_x, end_y)
-          or was_seen(photo, x + 1, y + 1, end_x, end_y))
+        == (was_seen(layer, x, y, end_x, end_y)
+          or was_seen(layer, x + 1, y, end_x, end_y)
+          or was_seen(layer, x, y + 1, end_x, end_y)
+          or was_seen(layer, x + 1, y + 1, end_x, end_y))
     }
   }
 }
 
-inline spec fn was_seen(photo: Picture, x: Int, y: Int, end_x: Int, end_y: Int) -> Bool {
-  (y < end_y or (y == end_y and x < end_x)) and grain_model.ends_flat_square(photo, x, y)
+inline spec fn was_seen(layer: Layer, x: Int, y: Int, end_x: Int, end_y: Int) -> Bool {
+  (y < end_y or (y == end_y and x < end_x)) and layer.ends_flat_square(x, y)
 }
 
-spec fn marks_the_trusted(marks: [List<Bool>], photo: Picture) -> Bool {
-  marks.size == patches_along(photo.height) and every y, row in marks {
-    row.size == patches_along(photo.width)
-      and every x, mark in row { mark == grain_model.is_trusted(photo, x, y) }
+spec fn marks_the_trusted(marks: [List<Bool>], layer: Layer) -> Bool {
+  marks.size == patches_along(layer.photo.height) and every y, row in marks {
+    row.size == patches_along(layer.photo.width)
+      and every x, mark in row { mark == layer.is_trusted(x, y) }
   }
 }
 
@@ -91,7 +91,7 @@ proof fn lists_the_readings(
   y: Int,
 ) {
   require are_rows(rows, layer.photo),
-    marks_the_trusted(marks, layer.photo),
+    marks_the_trusted(marks, layer),
     0 <= layer.channel < layer.photo.channels
   require 0 <= x <= patches_along(layer.photo.width), 0 <= y <= rows.size, x == 0 or y < rows.size
   decreases (y, x)

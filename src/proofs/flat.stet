@@ -58,12 +58,18 @@ proof fn adds_columns(sums: [u16], layer: Layer, kind: Int, x: Int, y: Int, coun
   if count > 0 { adds_columns(sums, layer, kind, x, y, count - 1) }
 }
 
-// The readings of a patch's first few channels. With no verdict, each says whether it's even.
-spec fn patch_readings(photo: Picture, x: Int, y: Int, channels: Int, verdict: Bool?) -> [Reading] {
-  if channels <= 0 { return [] }
+// The readings of a patch's first few channels. With no verdicts, each says whether it's even.
+spec fn patch_readings(
+  photo: Picture,
+  x: Int,
+  y: Int,
+  channels: Int,
+  verdicts: [Bool; 3]?,
+) -> [Reading] {
+  if not 1 <= channels <= 3 { return [] }
   layer = Layer { photo, channel: channels - 1 }
-  patch_readings(photo, x, y, channels - 1, verdict)
-    + layer.reading(x, y, verdict else layer.is_even(x, y))
+  verdict = if verdicts is some(all) { all[channels - 1] } else { layer.is_even(x, y) }
+  patch_readings(photo, x, y, channels - 1, verdicts) + layer.reading(x, y, verdict)
 }
 
 spec fn is_row(row: [Patch], photo: Picture, y: Int) -> Bool {
@@ -78,61 +84,40 @@ spec fn are_rows(rows: [List<Patch>], photo: Picture) -> Bool {
 
 proof fn are_all_even(photo: Picture, x: Int, y: Int, channels: Int) {
   require 0 <= channels <= 3
-  claim (every each in patch_readings(photo, x, y, channels, none) { each.is_flat })
-    == grain_model.is_flat_in(photo, x, y, channels)
+  claim grain_model.is_flat_in(photo, x, y, channels)
+    == every each in patch_readings(photo, x, y, channels, none) {
+      each.is_flat or is_clipped(each.brightness, each.grain)
+    }
 
   if channels > 0 { are_all_even(photo, x, y, channels - 1) }
 }
 
-proof fn is_flat_as_the_model(rows: [List<Patch>], photo: Picture, x: Int, y: Int) {
-  require are_rows(rows, photo)
-  claim is_flat_at(rows, x, y) == grain_model.is_flat(photo, x, y)
-
-  are_all_even(photo, x, y, photo.channels)
-}
-
-proof fn has_a_reading(photo: Picture, x: Int, y: Int, channels: Int, channel: Int) {
+proof fn has_an_even_reading(layer: Layer, x: Int, y: Int, channels: Int) {
   require 0 <= channels <= 3
-  claim (any each in patch_readings(photo, x, y, channels, none) { each.channel == channel })
-    == (0 <= channel < channels and Layer { photo, channel }.grain(x, y) != 0)
+  claim (0 <= layer.channel < channels and layer.has_even_grain(x, y))
+    == any each in patch_readings(layer.photo, x, y, channels, none) {
+      each.channel == layer.channel and each.is_flat
+    }
 
-  if channels > 0 { has_a_reading(photo, x, y, channels - 1, channel) }
+  if channels > 0 { has_an_even_reading(layer, x, y, channels - 1) }
 }
 
-proof fn vouches_as_the_model(rows: [List<Patch>], photo: Picture, u: Int, v: Int, x: Int, y: Int) {
-  require are_rows(rows, photo), grain_model.is_flat(photo, x, y)
-  claim vouches(rows, u, v, x, y)
-    == (grain_model.is_flat(photo, u, v) and grain_model.match_in_grain(photo, x, y, u, v))
+proof fn is_flat_as_the_model(rows: [List<Patch>], layer: Layer, x: Int, y: Int) {
+  require are_rows(rows, layer.photo), 0 <= layer.channel < layer.photo.channels
+  claim is_flat_at(rows, x, y, layer.channel) == layer.is_flat(x, y)
 
-  is_flat_as_the_model(rows, photo, u, v)
-  if grain_model.is_flat(photo, u, v) {
-    prove every channel in 0..3 {
-      layer = Layer { photo, channel }
-      has_grain_at(rows, x, y, channel) == (channel < photo.channels and layer.grain(x, y) != 0)
-        and has_grain_at(rows, u, v, channel)
-          == (channel < photo.channels and layer.grain(u, v) != 0)
-    } by {
-      has_a_reading(photo, x, y, photo.channels, channel)
-      has_a_reading(photo, u, v, photo.channels, channel)
-    }
-  }
+  are_all_even(layer.photo, x, y, layer.photo.channels)
+  has_an_even_reading(layer, x, y, layer.photo.channels)
 }
 
-proof fn trusts_as_the_model(rows: [List<Patch>], photo: Picture, x: Size, y: Size) {
-  require are_rows(rows, photo)
-  claim (is_flat_at(rows, x, y) and is_in_flat_area(rows, x, y))
-    == grain_model.is_trusted(photo, x, y)
+proof fn trusts_as_the_model(rows: [List<Patch>], layer: Layer, x: Size, y: Size) {
+  require are_rows(rows, layer.photo), 0 <= layer.channel < layer.photo.channels
+  claim is_in_flat_area(rows, x, y, layer.channel) == layer.is_trusted(x, y)
 
-  is_flat_as_the_model(rows, photo, x, y)
-  if grain_model.is_flat(photo, x, y) {
-    prove every u in x - 1..x + 2 {
-      every v in y - 1..y + 2 {
-        vouches(rows, u, v, x, y)
-          == (grain_model.is_flat(photo, u, v) and grain_model.match_in_grain(photo, x, y, u, v))
-      }
-    } by {
-      vouches_as_the_model(rows, photo, u, v, x, y)
-    }
+  prove every u in x - 1..x + 2 {
+    every v in y - 1..y + 2 { is_flat_at(rows, u, v, layer.channel) == layer.is_flat(u, v) }
+  } by {
+    is_flat_as_the_model(rows, layer, u, v)
   }
 }
 
@@ -142,40 +127,45 @@ spec fn are_found(found: [Reading], photo: Picture, x: Int, y: Int) -> Bool {
   }
 }
 
-proof fn takes_a_verdict(photo: Picture, x: Int, y: Int, channels: Int, is_flat: Bool) {
-  claim patch_readings(photo, x, y, channels, none).map(reading => Reading { ..reading, is_flat })
-    == patch_readings(photo, x, y, channels, is_flat)
+proof fn takes_verdicts(photo: Picture, x: Int, y: Int, channels: Int, are_flat: [Bool; 3]) {
+  require 0 <= channels <= 3
 
-  if channels > 0 { takes_a_verdict(photo, x, y, channels - 1, is_flat) }
+  patch = patch_readings(photo, x, y, channels, none)
+  claim every each in patch { each.channel < channels }
+  claim patch.map(reading => Reading { ..reading, is_flat: are_flat[reading.channel] })
+    == patch_readings(photo, x, y, channels, are_flat)
+
+  if channels > 0 { takes_verdicts(photo, x, y, channels - 1, are_flat) }
 }
 
-proof fn has_one_reading(layer: Layer, x: Int, y: Int, channels: Int, is_flat: Bool) {
-  require layer.channel >= 0
-  claim in_channel(patch_readings(layer.photo, x, y, channels, is_flat), layer.channel)
-    == if layer.channel < channels { layer.reading(x, y, is_flat) } else { [] }
+proof fn has_one_reading(layer: Layer, x: Int, y: Int, channels: Int, are_flat: [Bool; 3]) {
+  require 0 <= layer.channel < 3, channels <= 3
+  claim in_channel(patch_readings(layer.photo, x, y, channels, are_flat), layer.channel)
+    == if layer.channel < channels { layer.reading(x, y, are_flat[layer.channel]) } else { [] }
 
-  if channels > 0 { has_one_reading(layer, x, y, channels - 1, is_flat) }
+  if channels > 0 { has_one_reading(layer, x, y, channels - 1, are_flat) }
 }
 
 proof fn adds_a_patch(
   before: [Reading],
   after: [Reading],
-  patch: [Reading],
   photo: Picture,
   x: Size,
   y: Size,
-  is_flat: Bool,
+  are_flat: [Bool; 3],
 ) {
-  require are_found(before, photo, x, y), is_flat == grain_model.is_trusted(photo, x, y)
-  require patch == patch_readings(photo, x, y, photo.channels, none)
-  require after == before + patch.map(reading => Reading { ..reading, is_flat })
+  require are_found(before, photo, x, y)
+  require every channel in 0..photo.channels {
+    are_flat[channel] == Layer { photo, channel }.is_trusted(x, y)
+  }
+
+  require after == before + patch_readings(photo, x, y, photo.channels, are_flat)
   claim are_found(after, photo, x + 1, y)
 
-  takes_a_verdict(photo, x, y, photo.channels, is_flat)
   prove every channel in 0..photo.channels {
     in_channel(after, channel) == Layer { photo, channel }.readings_before(x + 1, y)
   } by {
-    has_one_reading(Layer { photo, channel }, x, y, photo.channels, is_flat)
+    has_one_reading(Layer { photo, channel }, x, y, photo.channels, are_flat)
   }
 }
 
@@ -184,8 +174,9 @@ proof fn confirms_as_the_model(photo: Picture, curves: [Curve], x: Int, y: Int, 
 
   patch = patch_readings(photo, x, y, channels, none)
   claim every each in patch { each.channel < channels }
-  claim (any each in patch { curves[each.channel].has_band_of(each.brightness) })
-    == any channel in 0..channels { Layer { photo, channel }.confirms(x, y) }
+  claim (any each in patch {
+    each.is_flat and curves[each.channel].has_band_of(each.brightness)
+  }) == any channel in 0..channels { Layer { photo, channel }.confirms(x, y) }
 
   if channels > 0 { confirms_as_the_model(photo, curves, x, y, channels - 1) }
 }
