@@ -533,3 +533,23 @@ test "a wall under a street lamp is cleaned, though its blue is nearly all black
     }
   })
 }
+
+const stars_pgm: [u8] = embed "../test/photos/stars.pgm"
+const frame_pgm: [u8] = embed "../test/photos/frame.pgm"
+
+test "stars in a black sky aren't grain, even if I point at them" with scenarios {
+  with_tool(() => {
+    write_file("stars", stars_pgm)
+    expect run_command("stars out removed {each("", "--flat 0,0,86,54")}")
+      == CommandResult { stdout: "No grain was found.\n" }
+    expect read_picture("out") == read_picture("stars")
+  })
+}
+
+test "a sky that's nearly all black gets no row" with scenarios {
+  with_tool(() => {
+    write_file("frame", frame_pgm)
+    expect run_command("frame out removed")
+      == CommandResult { stdout: "brightness   gray\n     16-31    5.5\n" }
+  })
+}
