@@ -1,3 +1,4 @@
+import random
 import ./scenes { Cloth, Texture, fine_hair, knit, painted, smeared, with_grain }
 
 fn is_near(measured: Grain, levels: F64) -> Bool {
@@ -67,6 +68,23 @@ test "fine hair isn't taken for grain, whatever its angle" {
   })
 
   expect mistaken == []
+}
+
+type Percent = Int where 1 <= it <= 8
+
+test "lights on a plain sky have no grain, however they're scattered, and nor do dark specks" (
+  cover: Percent,
+  sky: u8,
+  seed: u16,
+) {
+  var rng = random.new(seed)
+  furthest = each(0, 255)
+  photo = painted(54, 54, each(1, 3), (_, _, _) => {
+    if rng.below(100) < cover { rng.between(min(sky, furthest), max(sky, furthest)) } else { sky }
+  })
+
+  whole = Rectangle { left: 0, top: 0, width: 54, height: 54 }
+  expect report(measure(photo) + measure(photo, [whole])) == "No grain was found.\n"
 }
 
 test "a wide black border doesn't hide the grain in the shadows" {
