@@ -57,10 +57,12 @@
   band that the first measure found there. A channel that still has no band has no grain.
 - A channel is measured on a block whose four squares all have grain in it, and are flat in it.
   Detail in another channel rules a square out too, unless it's clipped in that channel.
-- An area that's all one level, such as a black border or a blown highlight, isn't measured.
+- A square has no grain in a channel if more than four fifths of its 256 samples are at its darkest
+  level, or more than four fifths at its brightest. So a black border, a blown highlight or a sky
+  with stars isn't measured, and doesn't count among its band's squares.
 - With `--flat`, a square is measured, once, if it lies within a single rectangle along with the 6
   pixels to its right and below. The test for flatness, the block of four and the tenth don't apply,
-  and one square is enough for a band. Clipped squares and those of one level are treated as usual.
+  and one square is enough for a band. Clipped squares and those with no grain are treated as usual.
 - A rectangle that's malformed, reaches outside the photo or holds no square is quoted and refused
   with exit code 2. So is `--flat` together with `--grain`. Neither writes a file.
 - A table has the heading that's printed for the photo's channels, and then one or more rows in

@@ -96,7 +96,7 @@ pub const max_spread_percent = 35
 // pairs differ alike, but then another usually joins one stitch to the next.
 pub const min_difference_percent = 75
 
-// A reading for each channel that isn't all one level.
+// A reading for each channel that has grain.
 type Patch = List<Reading>
 
 // Cuts the picture into square patches, and returns their readings. One only counts as flat if its
@@ -252,11 +252,10 @@ fn patch_row(picture: Picture, number: Size) -> List<Patch> {
     }
   }
 
-  row: ProofOnly<Int> = proof_only(number)
-  List.filled_by(patches, x => sums.patch(picture, x, row))
+  List.filled_by(patches, x => sums.patch(picture, x, number))
 }
 
-fn ColumnSums.patch(self, photo: Picture, x: Size, y: ProofOnly<Int>) -> Patch {
+fn ColumnSums.patch(self, photo: Picture, x: Size, y: Size) -> Patch {
   proved require x < grain_model.patches_along(photo.width),
     @are_of(photo, y * patch_side, patch_side)
   claim result == patch_readings(photo, x, y, photo.channels, none)
@@ -266,6 +265,8 @@ fn ColumnSums.patch(self, photo: Picture, x: Size, y: ProofOnly<Int>) -> Patch {
   for channel in 0..channels {
     spec layer = Layer { photo, channel }
     first_column = x * patch_side * channels + channel
+    if is_bare(patch_samples(photo, x, y, channel)) { continue }
+
     var totals = [0; pairs.size]
     for i in 0..pairs.size {
       invariant every kind in 0..i { totals[kind] == layer.total(kind, x, y) }
@@ -274,7 +275,6 @@ fn ColumnSums.patch(self, photo: Picture, x: Size, y: ProofOnly<Int>) -> Patch {
       proof adds_columns(@differences[i], layer, i, x, y, patch_side)
     }
 
-    // A black border or a blown highlight has no grain, and says nothing about the rest.
     measured = totals[..measured_pairs]
     grain = measured.sum() * grain_per_level / (measured_pairs * patch_area)
     prove every kinds in 0..measured_pairs + 1 {
@@ -292,6 +292,37 @@ fn ColumnSums.patch(self, photo: Picture, x: Size, y: ProofOnly<Int>) -> Patch {
   }
 
   found
+}
+
+// One channel of a patch's own pixels, row by row.
+pub type Samples = [u8; patch_area]
+
+fn patch_samples(photo: Picture, x: Size, y: Size, channel: Size) -> Samples {
+  require x < patches_along(photo.width), channel < photo.channels
+  claim result[..] == Layer { photo, channel }.samples(x, y)
+
+  var samples: Samples = [0; patch_area]
+  for i in 0..patch_area {
+    row = photo.row(y * patch_side + i / patch_side)
+    samples[i] = row[(x * patch_side + i % patch_side) * photo.channels + channel]
+  }
+
+  samples
+}
+
+// Whether more than four fifths of the samples are at their darkest level, or at their brightest.
+// A black border, a blown highlight or a sky with stars has no grain, and says nothing about the
+// rest.
+pub inline fn is_bare(samples: Samples) -> Bool {
+  claim result == grain_model.is_bare(samples)
+
+  var darkest: u8 = 255, brightest: u8 = 0
+  for level in samples {
+    (darkest, brightest) = (min(darkest, level), max(brightest, level))
+  }
+
+  most = max(samples.count(level => level == darkest), samples.count(level => level == brightest))
+  5 * most > 4 * patch_area
 }
 
 fn are_alike(totals: [Int]) -> Bool {

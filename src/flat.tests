@@ -5,10 +5,25 @@ fn flat_readings(picture: Picture) -> List<Reading> {
 }
 
 test "a reading, worked by hand" {
-  // One sample is 64 above the rest. It's in 2 pairs of each kind, so the 256 pairs of a kind
-  // differ by half a level on average. The patches around it have no grain, so it isn't flat.
-  picture = painted(38, 38, 1, (x, y, _) => if x == 8 and y == 8 { 164 } else { 100 })
+  // One sample is 32 above the rest, and one is 32 below. Each is in 2 pairs of each kind, so the
+  // 256 pairs of a kind differ by half a level on average. The patches around them have no grain,
+  // so theirs isn't flat.
+  picture =
+    painted(38, 38, 1, (x, y, _) => 100 + 32 * (Int((x, y) == (8, 8)) - Int((x, y) == (9, 8))))
   expect readings(picture) == [Reading { channel: 0, brightness: 100, grain: 128, is_flat: false }]
+}
+
+test "a patch has no grain if over four fifths of its own samples are its darkest or its brightest" {
+  // The other samples are all on one side of the plain ones, unless there's a stray.
+  (plain_count, has_stray, has_grain) =
+    each((204, false, true), (205, false, false), (250, true, true))
+  (plain, step) = each((1, 1), (100, 1), (100, -1), (254, -1))
+  picture = painted(22, 22, 1, (x, y, _) => {
+    if has_stray and (x, y) == (15, 15) { return plain - step }
+    if x < 16 and y < 16 and 16 * y + x < plain_count { plain } else { plain + step * (1 + x) }
+  })
+
+  expect readings(picture).size == Int(has_grain)
 }
 
 test "pure grain is flat, whatever its strength" {

@@ -66,11 +66,33 @@ pub spec fn Layer.pairs_total(self, x: Int, y: Int, kinds: Int) -> Int {
   if kinds <= 0 { 0 } else { @pairs_total(x, y, kinds - 1) + @total(kinds - 1, x, y) }
 }
 
+// A patch's own samples, row by row.
+pub spec fn Layer.samples(self, x: Int, y: Int) -> [u8] {
+  opaque
+
+  claim result.size == patch_area
+
+  range_list(0, patch_area).map(i => {
+    u8(@level(x * patch_side + i % patch_side, y * patch_side + i / patch_side))
+  })
+}
+
+// Whether more than four fifths of the samples are at their darkest level, or at their brightest.
+pub spec fn is_bare(samples: [u8]) -> Bool {
+  opaque
+
+  any level in samples {
+    5 * samples.count(each => each == level) > 4 * samples.size
+      and ((every each in samples { each >= level }) or every each in samples { each <= level })
+  }
+}
+
 pub spec fn Layer.grain(self, x: Int, y: Int) -> Int {
   opaque
 
   claim 0 <= result <= 255 * grain_per_level
 
+  if is_bare(@samples(x, y)) { return 0 }
   @pairs_total(x, y, measured_pairs) * grain_per_level / (measured_pairs * patch_area)
 }
 

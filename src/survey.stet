@@ -194,7 +194,13 @@ simd fn measure_group(plane: Plane, channel: Size, edit patches: [Patch], crop: 
 
     proof is_a_total(plane, crop, of_levels, k)
     proof extremes_decide(layer, crop.x + k, crop.y)
-    grain = Int(all[k]) * grain_per_level / (measured_pairs * patch_area)
+    is_bare = flat.is_bare(patch_samples(plane, k, crop))
+    grain = if is_bare {
+      0
+    } else {
+      Int(all[k]) * grain_per_level / (measured_pairs * patch_area)
+    }
+
     prove grain == layer.grain(crop.x + k, crop.y)
     patch.grains[channel] = u16(grain)
     patch.brightnesses[channel] = u8(levels[k] / patch_area)
@@ -204,6 +210,20 @@ simd fn measure_group(plane: Plane, channel: Size, edit patches: [Patch], crop: 
     patch.is_flat = patch.is_flat & ((grain == 0) | is_even | patch.is_clipped(channel))
     prove patch.is_at(layer.photo, crop.x + k, crop.y, channel + 1)
   }
+}
+
+inline fn patch_samples(plane: Plane, k: Size, crop: ProofOnly<Crop>) -> flat.Samples {
+  require k < group_size
+  proved require has_rows(plane, crop, plane.size),
+    crop.x + k < patches_along(crop.layer.photo.width)
+  claim result[..] == crop.layer.samples(crop.x + k, crop.y)
+
+  var samples: flat.Samples = [0; patch_area]
+  for y in 0..patch_side {
+    for x in 0..patch_side { samples[y * patch_side + x] = plane[y][k * patch_side + x] }
+  }
+
+  samples
 }
 
 // Each patch has four sums, for four columns each: of each pair's differences, and of its levels.
