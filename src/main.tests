@@ -553,3 +553,24 @@ test "a sky that's nearly all black gets no row" with scenarios {
       == CommandResult { stdout: "brightness   gray\n     16-31    5.5\n" }
   })
 }
+
+// It's all 100, but for a speck at 15,15 and one more pixel at 10,10.
+fn specks(speck: Int, other: Int) -> Picture {
+  painted(21, 21, 1, (x, y, _) => {
+    if (x, y) == (15, 15) { speck } else if (x, y) == (10, 10) { other } else { 100 }
+  })
+}
+
+test "a speck that's over the noise limit doesn't change my pixel at an amount of 200"
+    with scenarios {
+  speck = each(0, 100)
+  photo = specks(speck, 110)
+  with_tool(() => {
+    write_photo(concat([netpbm.header(photo), photo.samples]), has_long_header: each(false, true))
+    write_file("table", "brightness gray\n96-111 4\n")
+    expect run_command("photo out removed --grain table --amount 200")
+      == CommandResult { stdout: "brightness   gray\n    96-111    4.0\n" }
+    expect read_picture("out").row(10)[10] == 100
+    expect read_picture("out") == specks(speck, 100)
+  })
+}
