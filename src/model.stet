@@ -283,6 +283,30 @@ pub proof fn stays_among_look_alikes(pixel: Pixel, channel: Int, low: Int, high:
   total_is_between(pixel, search_side, channel, low, high)
 }
 
+// The same goes for the level that's saved, at any amount.
+pub proof fn blends_among_look_alikes(pixel: Pixel, amount: Int, channel: Int, low: Int, high: Int) {
+  require pixel.has_look_alikes_between(channel, low, high)
+  claim low <= pixel.blended(amount, channel) <= high
+}
+
+// Whether each neighbor is over the noise limit of both pixels, or is just the same for both.
+spec fn have_the_same_look_alikes(a: Pixel, b: Pixel, channel: Int) -> Bool {
+  a.limit() == b.limit() and every dx in -search_radius..=search_radius {
+    every dy in -search_radius..=search_radius {
+      if a.distance_to(dx, dy) <= a.limit() or b.distance_to(dx, dy) <= b.limit() {
+        a.distance_to(dx, dy) == b.distance_to(dx, dy)
+          and a.level_of(dx, dy, channel) == b.level_of(dx, dy, channel)
+      }
+    }
+  }
+}
+
+// Rule 1: at any amount, it makes no difference what's in the patches that are over the limit.
+pub proof fn unlike_patches_change_nothing(a: Pixel, b: Pixel, amount: Int, channel: Int) {
+  require have_the_same_look_alikes(a, b, channel)
+  claim a.blended(amount, channel) == b.blended(amount, channel)
+}
+
 // Rule 2: a result is within any bounds that the photo's own samples in its search area are within.
 pub proof fn stays_in_range(pixel: Pixel, channel: Int, low: Int, high: Int) {
   require 0 <= pixel.x < pixel.photo.width, 0 <= pixel.y < pixel.photo.height

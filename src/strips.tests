@@ -125,3 +125,26 @@ test "nothing crosses an edge that's stronger than the noise limit" (seed: u16) 
 
   for y in 0..6 { expect results[0].row(y)[..8] == results[1].row(y)[..8] }
 }
+
+test "at any amount, it makes no difference whether an unlike speck is black or white" (
+  amount: Amount,
+  channels: Channels,
+  seed: u16,
+) {
+  // The grain is 16 levels deep, and the speck alone puts a patch over the limit of 9 * 8 a
+  // channel.
+  var rng = random.new(seed)
+  wall = painted(13, 13, channels, (_, _, _) => 120 + rng.below(16))
+  results = [0, 255].map(speck => {
+    photo = painted(13, 13, channels, (x, y, channel) => {
+      if (x, y) == (6, 6) { speck } else { wall.row(y)[x * channels + channel] }
+    })
+
+    denoise(photo, even_tolerances(8), amount)
+  })
+
+  for i, level in results[0].samples {
+    (x, y) = (i / channels % 13, i / channels / 13)
+    expect level == results[1].samples[i] or max((x - 6).abs(), (y - 6).abs()) <= 1
+  }
+}
