@@ -1,15 +1,8 @@
 # Notes
 
-## Open questions
-- May an `--amount` above 100 break rule 2? The ticket only stops a sample at 0 and 255, which would
-  let it pass the darkest or the brightest level in its search area. It doesn't lift rule 2, so such
-  a sample stops at that level instead. Every other sample is as the ticket says.
-- Is that stop fair to rule 1? It goes by the whole search area, so a patch that's over the noise
-  limit can set it, though that patch still has no weight. Stopping at the levels of the similar
-  patches alone would also hold back samples that break neither rule.
-
 ## Rules that must always hold
-1. A patch that differs from mine by more than the noise limit contributes nothing to my pixel.
+1. A patch that differs from mine by more than the noise limit contributes nothing to my pixel,
+   at any amount.
 2. No pixel comes out darker than the darkest, or brighter than the brightest, in its search area.
 3. Working in strips gives exactly the same bytes as the plain whole-picture version.
 4. Grain is measured on flat patches, at each brightness, so my hair and fabric aren't taken for it.
@@ -34,8 +27,9 @@
 - A patch's noise limit is 175% of what grain alone would make it differ by, at the brightness of
   its own samples. A strength of 0 changes nothing.
 - `--amount` multiplies the filter's change to each sample by the amount over 100. That's rounded to
-  the nearest level, with a half going away from zero, and added to the photo's sample, as far as
-  rule 2 allows. The removed picture goes by the result that's saved.
+  the nearest level, with a half going away from zero, and added to the photo's sample. It stops
+  at the darkest or the brightest level, in its channel, among itself and the neighbors whose patches
+  are within the noise limit, even those that are too near the limit to have weight. The removed picture goes by the result that's saved.
 - An amount is a whole number from 0 to 200. Any other is refused with exit code 2 and the option's
   name, and no file is written.
 - Grain is measured on squares of 16 by 16, for each channel and each band of 16 levels. A square

@@ -102,10 +102,11 @@ unevenly: detail and the strongest specks are left alone first, while the calmes
 smoothed. `--amount` doesn't change who's averaged. It keeps the same share of whatever was taken
 out, grain and weave alike.
 
-Above 100, a sample stops at the darkest or the brightest level within 5 pixels of it, across and
-down, so it never gets darker or brighter than everything around it. The removed picture goes by the
-result that's saved, and the table is the same at any amount. It works with every other option and
-with a piped photo. A wrong amount is refused with exit code 2.
+A sample stops at the darkest or the brightest level among itself and the neighbors that look like
+it, which only holds it back above 100. So it never gets darker or brighter than everything around
+it, and an unlike speck nearby makes no difference. The removed picture goes by the result that's
+saved, and the table is the same at any amount. It works with every other option and with a piped
+photo. A wrong amount is refused with exit code 2.
 
 ## What's proved
 src/model.stet says what each cleaned level should be, and src/grain_model.stet says what the grain

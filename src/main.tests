@@ -443,7 +443,7 @@ test "no amount makes a pixel darker or brighter than all of its search area" wi
     // The filter takes a 97 to 75 and a 48 to 70, so twice its change would give 53 and 92.
     cleaned = read_picture("out")
     expect cleaned.samples[413] == 56 and cleaned.samples[1526] == 85
-    expect total_of("out") == 115_384 and total_of("removed") == 204_704
+    expect total_of("out") == 115_383 and total_of("removed") == 204_704
   })
 }
 

@@ -6,6 +6,7 @@ import ./noise { Curve }
 // hair and fabric.
 pub const search_radius = 5
 pub const search_side = 2 * search_radius + 1
+pub const search_area = search_side * search_side
 pub const patch_radius = 1
 
 // The distance between two patches is the sum of their samples' differences.

@@ -3,7 +3,7 @@
 part proofs/parts, proofs/ranges
 
 import ./matching {
-  Tolerances, max_distance, max_weight, patch_radius, search_radius, search_side,
+  Tolerances, max_distance, max_weight, patch_radius, search_area, search_radius, search_side,
   tolerance_per_level,
 }
 import ./picture { Picture }
@@ -169,64 +169,37 @@ pub spec fn Pixel.cleaned(self, channel: Int) -> Int {
   (@total_sum(search_side, channel) + total / 2) / total
 }
 
-// The cleaned level of a sample, whose index counts from the start of row `top`.
-pub spec fn cleaned_from(photo: Picture, tolerances: Tolerances, top: Int, index: Int) -> Int {
-  opaque
-
-  claim 0 <= result <= 255
-
-  (x, y) = (index / photo.channels % photo.width, top + index / photo.channels / photo.width)
-  Pixel { photo, tolerances, x, y }.cleaned(index % photo.channels)
-}
-
-// Whether these are the cleaned picture's samples from row `top` on.
-pub spec fn are_cleaned(samples: [u8], photo: Picture, tolerances: Tolerances, top: Int) -> Bool {
-  every i, found in samples { found == cleaned_from(photo, tolerances, top, i) }
-}
-
 // Adds `amount` percent of the filter's change to a level, with a half going away from zero.
 pub spec fn scaled(own: Int, filtered: Int, amount: Int) -> Int {
   size = ((filtered - own).abs() * amount + 50) / 100
   if filtered < own { own - size } else { own + size }
 }
 
-// The range of no levels at all goes from white to black.
-pub spec data Range { darkest: Int = 255, brightest: Int = 0 }
+pub spec data Range { darkest: Int, brightest: Int }
 
-pub spec fn Range.joined(self, other: Range) -> Range {
-  Range { darkest: min(@darkest, other.darkest), brightest: max(@brightest, other.brightest) }
+// The range of a pixel's own level, and those of its first `count` neighbors that are within the
+// noise limit. The neighbors go column by column.
+pub spec fn Pixel.range(self, channel: Int, count: Int) -> Range {
+  claim 0 <= result.darkest <= @level_of(0, 0, channel) <= result.brightest <= 255
+
+  own = @level_of(0, 0, channel)
+  if count <= 0 { return Range { darkest: own, brightest: own } }
+  so_far = @range(channel, count - 1)
+  (dx, dy) = ((count - 1) / search_side - search_radius, (count - 1) % search_side - search_radius)
+  if @distance_to(dx, dy) > @limit() { return so_far }
+  found = @level_of(dx, dy, channel)
+  Range { darkest: min(so_far.darkest, found), brightest: max(so_far.brightest, found) }
 }
 
-pub spec fn Range.nearest(self, wanted: Int) -> Int { min(max(wanted, @darkest), @brightest) }
-
-// The range of the photo's own levels in the first `rows` of one column of a search area.
-pub spec fn column_range(photo: Picture, x: Int, y: Int, channel: Int, rows: Int) -> Range {
-  claim 0 <= result.darkest <= 255, 0 <= result.brightest <= 255
-
-  if rows <= 0 { return Range {} }
-  (above, v) = (column_range(photo, x, y, channel, rows - 1), y + rows - 1 - search_radius)
-  if not (0 <= x < photo.width and 0 <= v < photo.height) { return above }
-  found = stored(photo, x, v, channel)
-  above.joined(Range { darkest: found, brightest: found })
-}
-
-// The same for the first `columns` of the search area around (x, y).
-pub spec fn area_range(photo: Picture, x: Int, y: Int, channel: Int, columns: Int) -> Range {
-  claim 0 <= result.darkest <= 255, 0 <= result.brightest <= 255
-
-  if columns <= 0 { return Range {} }
-  last = column_range(photo, x + columns - 1 - search_radius, y, channel, search_side)
-  area_range(photo, x, y, channel, columns - 1).joined(last)
-}
-
-// The level that's saved. It stops at the ends of its search area's range, and so at 0 and 255.
+// The level that's saved. It stops at the ends of its look-alikes' range, and so at 0 and 255.
 pub spec fn Pixel.blended(self, amount: Int, channel: Int) -> Int {
   opaque
 
   claim 0 <= result <= 255
 
   wanted = scaled(@level_of(0, 0, channel), @cleaned(channel), amount)
-  area_range(@photo, @x, @y, channel, search_side).nearest(wanted)
+  Range { darkest, brightest } = @range(channel, search_area)
+  min(max(wanted, darkest), brightest)
 }
 
 // The saved level of a sample, whose index counts from the start of row `top`.
@@ -284,9 +257,17 @@ pub proof fn stays_among_look_alikes(pixel: Pixel, channel: Int, low: Int, high:
 }
 
 // The same goes for the level that's saved, at any amount.
-pub proof fn blends_among_look_alikes(pixel: Pixel, amount: Int, channel: Int, low: Int, high: Int) {
+pub proof fn blends_among_look_alikes(
+  pixel: Pixel,
+  amount: Int,
+  channel: Int,
+  low: Int,
+  high: Int,
+) {
   require pixel.has_look_alikes_between(channel, low, high)
   claim low <= pixel.blended(amount, channel) <= high
+
+  range_is_between(pixel, channel, search_area, low, high)
 }
 
 // Whether each neighbor is over the noise limit of both pixels, or is just the same for both.
@@ -305,6 +286,9 @@ spec fn have_the_same_look_alikes(a: Pixel, b: Pixel, channel: Int) -> Bool {
 pub proof fn unlike_patches_change_nothing(a: Pixel, b: Pixel, amount: Int, channel: Int) {
   require have_the_same_look_alikes(a, b, channel)
   claim a.blended(amount, channel) == b.blended(amount, channel)
+
+  totals_agree(a, b, search_side, channel)
+  ranges_agree(a, b, channel, search_area)
 }
 
 // Rule 2: a result is within any bounds that the photo's own samples in its search area are within.

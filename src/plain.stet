@@ -2,9 +2,10 @@
 // picture, a pixel at a time. The command runs strips.stet instead, which gives the same bytes.
 import ./blend { Amount, full_amount }
 import ./matching {
-  Limit, Tolerances, max_weight, patch_radius, search_radius, search_side, tolerance_per_level,
+  Limit, Tolerances, max_weight, patch_radius, search_area, search_radius, search_side,
+  tolerance_per_level,
 }
-import ./model { Pixel }
+import ./model { Pixel, Range }
 import ./picture { Picture, mirrored }
 
 pub fn denoise(photo: Picture, tolerances: Tolerances, amount: Amount = full_amount) -> Picture {
@@ -25,11 +26,11 @@ pub fn denoise(photo: Picture, tolerances: Tolerances, amount: Amount = full_amo
     invariant if i % photo.channels != 0 { are_weighed(neighbors, pixel, search_side, 0) }
 
     at = position(photo, i)
-    if at.channel == 0 { neighbors = weighed_neighbors(photo, tolerances, at.x, at.y) }
+    if at.channel == 0 { neighbors = look_alikes(photo, tolerances, at.x, at.y) }
     filtered = average(photo, at, neighbors)
     prove filtered == pixel.cleaned(at.channel)
     wanted = scaled(photo.samples[i], filtered, amount)
-    samples.push(nearest_in_range(photo, at, wanted))
+    samples.push(nearest_in_range(photo, at, neighbors, wanted))
     prove samples[i] == pixel.blended(amount, at.channel)
     prove samples[i] == model.blended(photo, tolerances, amount, i)
   }
@@ -90,13 +91,25 @@ spec fn weighted_sum(neighbors: [Neighbor], photo: Picture, x: Int, y: Int, chan
   neighbors.sum(each => each.weight * model.level(photo, x + each.dx, y + each.dy, channel))
 }
 
-// The neighbors make up the model's sums for some columns of the search area and some rows of the
-// next, apart from the pixel's own share.
+spec fn range_of(neighbors: [Neighbor], photo: Picture, x: Int, y: Int, channel: Int) -> Range {
+  own = model.level(photo, x, y, channel)
+  last = neighbors.last() else return Range { darkest: own, brightest: own }
+  so_far = range_of(neighbors[..neighbors.size - 1], photo, x, y, channel)
+  found = model.level(photo, x + last.dx, y + last.dy, channel)
+  Range { darkest: min(so_far.darkest, found), brightest: max(so_far.brightest, found) }
+}
+
+// The neighbors make up the model's ranges and sums for some columns of the search area and some
+// rows of the next, apart from the pixel's own share.
 spec fn are_weighed(neighbors: [Neighbor], pixel: Pixel, columns: Int, rows: Int) -> Bool {
   dx = columns - search_radius
   own = if dx > 0 or (dx == 0 and rows > search_radius) { max_weight } else { 0 }
   own + neighbors.sum(each => each.weight)
       == pixel.total_weight(columns) + pixel.column_weight(dx, rows)
+    and every channel in 0..3 {
+      range_of(neighbors, pixel.photo, pixel.x, pixel.y, channel)
+        == pixel.range(channel, columns * search_side + rows)
+    }
     and every channel in 0..3 {
       own * pixel.level_of(0, 0, channel)
           + weighted_sum(neighbors, pixel.photo, pixel.x, pixel.y, channel)
@@ -104,8 +117,9 @@ spec fn are_weighed(neighbors: [Neighbor], pixel: Pixel, columns: Int, rows: Int
     }
 }
 
-// Returns the other pixels of the search area that have any weight.
-fn weighed_neighbors(photo: Picture, tolerances: Tolerances, x: Size, y: Size) -> List<Neighbor> {
+// Returns the other pixels of the search area whose patches are within the noise limit. Those that
+// are only just within it have no weight.
+fn look_alikes(photo: Picture, tolerances: Tolerances, x: Size, y: Size) -> List<Neighbor> {
   spec pixel = Pixel { photo, tolerances, x, y }
   claim are_weighed(result, pixel, search_side, 0)
   claim every neighbor in result {
@@ -119,9 +133,10 @@ fn weighed_neighbors(photo: Picture, tolerances: Tolerances, x: Size, y: Size) -
       invariant are_weighed(neighbors, pixel, dx + search_radius, dy + search_radius)
 
       if dx == 0 and dy == 0 { continue }
-      found = weight(distance(photo, x, y, dx, dy), limit)
+      difference = distance(photo, x, y, dx, dy)
+      found = weight(difference, limit)
       prove found == pixel.weight_of(dx, dy)
-      if found > 0 { neighbors.push(Neighbor { dx, dy, weight: found }) }
+      if difference <= limit { neighbors.push(Neighbor { dx, dy, weight: found }) }
     }
   }
 
@@ -238,11 +253,12 @@ fn scaled(own: u8, filtered: u8, amount: Amount) -> Int {
   own + (hundredths + 50 * hundredths.sign()) / 100
 }
 
-// Stops a level at the darkest or the brightest in a sample's search area.
-fn nearest_in_range(photo: Picture, at: Position, wanted: Int) -> u8 {
+// Stops a level at the darkest or the brightest among a sample and its neighbors.
+fn nearest_in_range(photo: Picture, at: Position, neighbors: [Neighbor], wanted: Int) -> u8 {
   require at.x < photo.width, at.y < photo.height, at.channel < photo.channels
   claim is_in_range(photo, at, result)
-  claim result == model.area_range(photo, at.x, at.y, at.channel, search_side).nearest(wanted)
+  spec range = range_of(neighbors, photo, at.x, at.y, at.channel)
+  claim result == min(max(wanted, range.darkest), range.brightest)
 
   own = sample(photo, at.x, at.y, at.channel)
   var darkest = own, brightest = own
@@ -250,29 +266,20 @@ fn nearest_in_range(photo: Picture, at: Position, wanted: Int) -> u8 {
   // Where those two are.
   spec var dark = (at.x, at.y)
   spec var bright = (at.x, at.y)
-  for columns in 0..search_side {
-    spec area = model.area_range(photo, at.x, at.y, at.channel, columns)
+  for done, neighbor in neighbors {
+    invariant Range { darkest, brightest }
+      == range_of(neighbors[..done], photo, at.x, at.y, at.channel)
+    invariant is_found_at(photo, at, dark, darkest), is_found_at(photo, at, bright, brightest)
 
-    invariant darkest == min(own, area.darkest), brightest == max(own, area.brightest)
-
-    x = at.x + columns - search_radius
-    for rows in 0..search_side {
-      spec so_far = area.joined(model.column_range(photo, x, at.y, at.channel, rows))
-
-      invariant darkest == min(own, so_far.darkest), brightest == max(own, so_far.brightest)
-      invariant is_found_at(photo, at, dark, darkest), is_found_at(photo, at, bright, brightest)
-
-      y = at.y + rows - search_radius
-      if not (0 <= x < photo.width and 0 <= y < photo.height) { continue }
-      level = sample(photo, x, y, at.channel)
-      spec dark = if level < darkest { (x, y) } else { dark }
-      spec bright = if level > brightest { (x, y) } else { bright }
-      darkest = min(darkest, level)
-      brightest = max(brightest, level)
-    }
+    (x, y) = (at.x + neighbor.dx, at.y + neighbor.dy)
+    level = sample(photo, x, y, at.channel)
+    spec here = (mirrored(x, photo.width), mirrored(y, photo.height))
+    spec dark = if level < darkest { here } else { dark }
+    spec bright = if level > brightest { here } else { bright }
+    darkest = min(darkest, level)
+    brightest = max(brightest, level)
   }
 
-  proof model.area_has(photo, at.x, at.y, at.channel, search_side, at.x, at.y)
   u8(wanted.clamp(darkest, brightest))
 }
 

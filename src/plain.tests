@@ -53,7 +53,7 @@ test scaled {
   41, 40, 50  => 40
 }
 
-test "an amount scales the change, but not past the levels in the search area" {
+test "an amount scales the change, but not past the levels of the look-alikes" {
   // The filter takes 118 from the speck, and nothing near it is darker than 100.
   (amount, level) = each((0, 220), (25, 190), (101, 101), (102, 100), (103, 100), (200, 100))
   expect denoise(speck(220), even_tolerances(20), amount).samples[7 * 15 + 7] == level
@@ -63,5 +63,13 @@ test "one dark pixel lets the change go further, if it's in the search area" {
   (x, level) = each((1, 100), (2, 60), (12, 60), (13, 100))
   var photo = speck(220)
   photo.samples[2 * 15 + x] = 60
+  expect denoise(photo, even_tolerances(20), 200).samples[7 * 15 + 7] == level
+}
+
+test "it does if its patch is at the noise limit, where it has no weight, and not if it's over" {
+  // The limit is 180, and the two patches only differ in their middles.
+  (dark, level) = each((40, 40), (39, 100))
+  var photo = speck(220)
+  photo.samples[2 * 15 + 2] = u8(dark)
   expect denoise(photo, even_tolerances(20), 200).samples[7 * 15 + 7] == level
 }

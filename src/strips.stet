@@ -1,5 +1,5 @@
 // Cuts the picture into strips, which are filtered on all cores, a tile at a time.
-import ./blend { Amount, full_amount }
+import ./blend { Amount }
 import ./matching { Tolerances }
 import ./model
 import ./picture { Picture }
@@ -54,20 +54,9 @@ pub fn denoise_strip(
   claim model.are_blended(strip, photo, tolerances, amount, top)
 
   if photo.channels == 1 {
-    denoise_tiles<1>(photo, tolerances, top, edit strip)
+    denoise_tiles<1>(photo, tolerances, amount, top, edit strip)
   } else {
-    denoise_tiles<3>(photo, tolerances, top, edit strip)
-  }
-
-  before = photo.samples[top * photo.width * photo.channels..][..strip.size]
-  if amount != full_amount { blend.scale(before, amount, edit strip) }
-
-  // A smaller amount stays between two levels that are both in range.
-  if amount > full_amount { blend.keep_in_range(photo, top, edit strip) }
-  prove every i, level in strip {
-    level == model.blended_from(photo, tolerances, amount, top, i)
-  } by {
-    model.blends_in_steps(photo, tolerances, amount, top, i)
+    denoise_tiles<3>(photo, tolerances, amount, top, edit strip)
   }
 }
 
@@ -76,9 +65,15 @@ spec fn is_whole_rows(photo: Picture, top: Int, size: Int) -> Bool {
   size % row_size == 0 and top + size / row_size <= photo.height
 }
 
-fn denoise_tiles<channels>(photo: Picture, tolerances: Tolerances, top: Size, edit strip: [u8]) {
+fn denoise_tiles<channels>(
+  photo: Picture,
+  tolerances: Tolerances,
+  amount: Amount,
+  top: Size,
+  edit strip: [u8],
+) {
   proved require photo.channels == channels, is_whole_rows(photo, top, strip.size)
-  claim model.are_cleaned(strip, photo, tolerances, top)
+  claim model.are_blended(strip, photo, tolerances, amount, top)
 
   height = strip.size / (photo.width * channels)
   var tile = Tile.new<channels>(tolerances)
@@ -86,11 +81,11 @@ fn denoise_tiles<channels>(photo: Picture, tolerances: Tolerances, top: Size, ed
     // The pixels to the left of this tile are finished.
     invariant every i, level in strip {
       if i / channels % photo.width < left {
-        level == model.cleaned_from(photo, tolerances, top, i)
+        level == model.blended_from(photo, tolerances, amount, top, i)
       }
     }
 
     area = Area { left, top, width: min(max_width, photo.width - left), height }
-    tile.denoise(photo, proof_only(tolerances), area, edit strip)
+    tile.denoise(photo, proof_only(tolerances), amount, area, edit strip)
   }
 }

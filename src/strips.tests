@@ -1,4 +1,5 @@
 import random
+import ./blend { full_amount }
 import ./matching { search_radius }
 import ./picture { Channels }
 import ./scenes { even_tolerances, painted }
@@ -74,6 +75,12 @@ test "there's no seam between tiles or strips" {
 
   (photo, tolerances) = speckled(width, height, each(1, 3), 40, 1)
   expect denoise(photo, tolerances, full_amount) == plain.denoise(photo, tolerances)
+}
+
+test "nor is there one above an amount of 100, where a range reaches across them" {
+  (width, height) = each((max_width + 7, 2), (3, usual_height + 7))
+  (photo, tolerances) = speckled(width, height, each(1, 3), 40, 1)
+  expect denoise(photo, tolerances, 200) == plain.denoise(photo, tolerances, 200)
 }
 
 test "a full tile, and the corner where four meet" {

@@ -5,16 +5,18 @@
 // 1. `load` lays out a row of the photo in the forms that the other two stages read.
 // 2. `compare` finds the distance from each patch to its shifted copy, for each shift.
 // 3. `average` turns a row's distances into weights, and adds up its neighbors four at a time.
+//    At any amount but the full one, `blend` then scales each change.
 //
 // Sums in the hot loops are written with `+%`, which has no guard. Each stage claims that its sums
 // equal the model's exact ones, so none that reaches a result wraps. The terms of those claims, and
 // their lemmas, are in the two parts.
 part proofs/averaging, proofs/tile
 
+import ./blend { Amount, full_amount }
 import ./lines { Line, PackedLine, line_width, phases }
 import ./matching {
-  Limit, Tolerances, max_distance, max_weight, patch_radius, search_radius, search_side,
-  tolerance_per_level,
+  Limit, Tolerances, max_distance, max_weight, patch_radius, search_area, search_radius,
+  search_side, tolerance_per_level,
 }
 import ./model { Pixel }
 import ./picture { Picture, mirrored }
@@ -45,7 +47,7 @@ const first_row = 8
 
 // How many rows are compared at a time, and how many of the latest rows each stage keeps.
 const block_height = 8
-const kept_rows = 16
+const kept_rows = 32  // `blend` needs 19, and a power of two is quicker to divide by.
 const kept_distance_rows = block_height + search_radius
 
 const cache_line_size = 64
@@ -124,11 +126,12 @@ inline spec fn Area.reaches(self, x: Int, y: Int, rows: Int) -> Bool {
   x < @left or (x < @left + @width and y < rows)
 }
 
-// Whether all of those pixels have their cleaned levels.
+// Whether all of those pixels have the levels that are to be saved.
 pub spec fn is_done(
   strip: [u8],
   photo: Picture,
   tolerances: Tolerances,
+  amount: Int,
   area: Area,
   rows: Int,
 ) -> Bool {
@@ -137,7 +140,7 @@ pub spec fn is_done(
   every i, level in strip {
     pixel = i / photo.channels
     if area.reaches(pixel % photo.width, pixel / photo.width, rows) {
-      level == model.cleaned_from(photo, tolerances, area.top, i)
+      level == model.blended_from(photo, tolerances, amount, area.top, i)
     }
   }
 }
@@ -147,6 +150,7 @@ pub fn Tile.denoise<channels>(
   edit self,
   photo: Picture,
   tolerances: ProofOnly<Tolerances>,
+  amount: Amount,
   area: Area,
   edit strip: [u8],
 ) {
@@ -154,8 +158,8 @@ pub fn Tile.denoise<channels>(
   proved require @is_for(tolerances), area.left + area.width <= photo.width
   proved require area.top + area.height <= photo.height,
     strip.size == area.height * photo.width * channels
-  proved require is_done(strip, photo, tolerances, area, 0)
-  claim is_done(strip, photo, tolerances, area, area.height)
+  proved require is_done(strip, photo, tolerances, amount, area, 0)
+  claim is_done(strip, photo, tolerances, amount, area, area.height)
 
   view: ProofOnly<View> = proof_only(view_of(photo, tolerances, area))
 
@@ -165,7 +169,7 @@ pub fn Tile.denoise<channels>(
   for top in 0..end by block_height {
     invariant loaded == if top == 0 { first_row - margin } else { top + margin }
     invariant @is_loaded(view, loaded)
-    invariant is_done(strip, photo, tolerances, area, max(top - first_row, 0))
+    invariant is_done(strip, photo, tolerances, amount, area, max(top - first_row, 0))
 
     // Each block leaves the next one its last differences.
     invariant carries_shifts(@carried, view, top, 0, shift_count)
@@ -184,7 +188,7 @@ pub fn Tile.denoise<channels>(
     loaded = bottom + margin
     @compare(top, bottom, view)
     for row in max(top, first_row)..bottom {
-      invariant is_done(strip, photo, tolerances, area, row - first_row)
+      invariant is_done(strip, photo, tolerances, amount, area, row - first_row)
 
       start = ((row - first_row) * photo.width + area.left) * channels
       size = area.width * channels
@@ -197,10 +201,10 @@ pub fn Tile.denoise<channels>(
         strip.prefetch(start + at)
       }
 
-      @average(row, view)
+      @average(row, amount, view)
       spec before = strip
       strip[start..start + size].copy_from(@samples[margin * channels..][..size])
-      proof writes_a_row(before, strip, @samples, photo, tolerances, area, row - first_row)
+      proof writes_a_row(before, strip, @samples, photo, tolerances, amount, area, row - first_row)
     }
   }
 }
@@ -398,12 +402,17 @@ inline fn kept_levels<channels>(
     has_color_row(kept[row % kept_rows], view, row)
   claim has_levels(result, view, row, wide - search_radius, channel)
 
-  colors = kept[row % kept_rows][wide]
-  if channels == 1 { return words(k => colors.sum[k]) }
+  kept[row % kept_rows][wide].levels<channels>(channel)
+}
+
+inline fn Colors.levels<channels>(self, channel: Size) -> Words {
+  claim every k in 0..lanes { result[k] == @level(channels, channel, k) }
+
+  if channels == 1 { return words(k => @sum[k]) }
   match channel {
-    0 => words(k => colors.red_and_green[k] & 255)
-    1 => words(k => colors.red_and_green[k] >> 8)
-    else => words(k => colors.twice_blue[k] >> 1)
+    0 => words(k => @red_and_green[k] & 255)
+    1 => words(k => @red_and_green[k] >> 8)
+    else => words(k => @twice_blue[k] >> 1)
   }
 }
 
@@ -578,10 +587,10 @@ inline fn slot_of(row: Size, shift: Shift, phase: Int) -> Size {
 }
 
 // Leaves a row of the result in `samples`.
-simd fn Tile.average<channels>(edit self, row: Size, view: ProofOnly<View>) {
+simd fn Tile.average<channels>(edit self, row: Size, amount: Amount, view: ProofOnly<View>) {
   require row >= first_row
-  proved require @can_average(view, row)
-  claim has_results(@samples, view, row)
+  proved require @can_average(view, row), has_colors_around(@colors, view, row)
+  claim has_results(@samples, view, row, amount)
 
   var levels: [Line; channels] = [[zeros; phases]; channels]
   if row % 2 == 0 {
@@ -590,11 +599,13 @@ simd fn Tile.average<channels>(edit self, row: Size, view: ProofOnly<View>) {
     @average_row(row, 1, edit levels, view)
   }
 
+  if amount != full_amount { @blend(row, amount, edit levels, view) }
+
   var packed: [PackedLine; channels] = [[zeros; phases / 2]; channels]
   for channel in 0..channels {
     invariant every done in 0..channel {
       every x in margin..view.width - margin {
-        lines.packed_level(packed[done], x) == view.pixel(x, row).cleaned(done)
+        lines.packed_level(packed[done], x) == view.pixel(x, row).blended(amount, done)
       }
     }
 
@@ -671,6 +682,98 @@ inline fn Tile.average_row<channels>(
     }
 
     phase += 1
+  }
+}
+
+// Scales each cleaned level's change by the amount.
+simd fn Tile.blend<channels>(
+  self,
+  row: Size,
+  amount: Amount,
+  edit levels: [Line; channels],
+  view: ProofOnly<View>,
+) {
+  require row >= first_row
+
+  var phase: Size = 0
+  while phase < phases {
+    own = @colors[row % kept_rows][phase + search_radius]
+    for channel in 0..channels {
+      before = own.levels<channels>(channel)
+      levels[channel][phase] =
+        words(k => blend.scaled(before[k], levels[channel][phase][k], amount))
+    }
+
+    // A smaller amount stays between two levels that are both in range.
+    if amount > full_amount {
+      (darkest, brightest) = @ranges(row, phase, view)
+      for channel in 0..channels {
+        (low, high) = (darkest.levels<channels>(channel), brightest.levels<channels>(channel))
+        levels[channel][phase] = words(k => min(max(levels[channel][phase][k], low[k]), high[k]))
+      }
+    }
+
+    phase += 1
+  }
+}
+
+// Returns the darkest and the brightest levels among each pixel and its look-alikes.
+inline fn Tile.ranges<channels>(
+  self,
+  row: Size,
+  phase: Size,
+  view: ProofOnly<View>,
+) -> (Colors, Colors) {
+  require row >= first_row, phase < phases
+
+  (cutoffs, _) = @limits(row, phase, view)
+  own = @colors[row % kept_rows][phase + search_radius]
+  var darkest = copy own, brightest = copy own
+  for column in 0..search_side {
+    for down in 0..search_side {
+      (dx, dy) = (column - search_radius, down - search_radius)
+      if dx == 0 and dy == 0 { continue }
+
+      // A pixel stands in for its unlike neighbors.
+      found = @distances_to(row, phase, dx, dy, view)
+      other = @colors[(row + dy) % kept_rows][phase + column]
+      like = Colors {
+        sum: words(k => if found[k] < cutoffs[k] { other.sum[k] } else { own.sum[k] }),
+        red_and_green: words(k => if found[k] < cutoffs[k] {
+          other.red_and_green[k]
+        } else {
+          own.red_and_green[k]
+        }),
+        twice_blue: words(k => if found[k] < cutoffs[k] {
+          other.twice_blue[k]
+        } else {
+          own.twice_blue[k]
+        }),
+      }
+
+      (darkest, brightest) = (darkest.darker(like), brightest.brighter(like))
+    }
+  }
+
+  (darkest, brightest)
+}
+
+// These two go channel by channel, so a color pixel's `sum` is no longer that of its levels.
+inline fn Colors.darker(self, other: Colors) -> Colors {
+  (here, there) = (as_bytes(@red_and_green), as_bytes(other.red_and_green))
+  Colors {
+    sum: words(k => min(@sum[k], other.sum[k])),
+    red_and_green: as_words(bytes(k => min(here[k], there[k]))),
+    twice_blue: words(k => min(@twice_blue[k], other.twice_blue[k])),
+  }
+}
+
+inline fn Colors.brighter(self, other: Colors) -> Colors {
+  (here, there) = (as_bytes(@red_and_green), as_bytes(other.red_and_green))
+  Colors {
+    sum: words(k => max(@sum[k], other.sum[k])),
+    red_and_green: as_words(bytes(k => max(here[k], there[k]))),
+    twice_blue: words(k => max(@twice_blue[k], other.twice_blue[k])),
   }
 }
 

@@ -50,10 +50,25 @@ def removed_row(before, after):
     return bytes(min(max(128 + 4 * (b - a), 0), 255) for b, a in zip(before, after))
 
 
-def search_area(block, y, i):
-    left = max(i - RADIUS * 3, i % 3)
-    rows = range(max(y - RADIUS, 0), y + RADIUS + 1)
-    return b"".join(block[v % BLOCK][left : i + RADIUS * 3 + 1 : 3] for v in rows)
+def mirrored(at, side):
+    return min(abs(at), 2 * (side - 1) - at)
+
+
+@functools.cache
+def patch(x, y):
+    return b"".join(
+        photo[mirrored(v, HEIGHT) % BLOCK][3 * mirrored(u, WIDTH) :][:3]
+        for v in range(y - 1, y + 2)
+        for u in range(x - 1, x + 2)
+    )
+
+
+# Returns the pixels in a search area whose patches are within the limit.
+def look_alikes(x, y, limit):
+    span = range(-RADIUS, RADIUS + 1)
+    others = [patch(x + dx, y + dy) for dx in span for dy in span]
+    own = patch(x, y)
+    return [each[12:15] for each in others if sum(abs(a - b) for a, b in zip(own, each)) <= limit]
 
 
 random.seed(1)
@@ -77,16 +92,20 @@ for name in ["cleaned.ppm", "removed.ppm"]:
 for y, (cleaned, removed) in enumerate(zip(read_rows("cleaned.ppm"), read_rows("removed.ppm"))):
     assert removed == removed_row(photo[y % BLOCK], cleaned), f"row {y} of removed.ppm is wrong"
 
-# At the largest amount, each change is doubled as far as its search area's range allows.
+# At the largest amount, each change is doubled as far as its look-alikes' range allows. A grain of
+# 8 makes the noise limit 14 for each of a patch's 27 samples.
+with open("even.txt", "w") as file:
+    file.write("brightness red green blue\n0-15 8 8 8\n")
+subprocess.run(command + ["--grain", "even.txt"], check=True, timeout=300)
 filtered = read_rows("cleaned.ppm")[:BLOCK]
-subprocess.run(command + ["--amount", "200"], check=True, timeout=300)
+subprocess.run(command + ["--grain", "even.txt", "--amount", "200"], check=True, timeout=300)
 pushed = read_rows("cleaned.ppm")
 assert pushed[MARGIN + BLOCK : -MARGIN] == pushed[MARGIN : -MARGIN - BLOCK], "there's a seam"
 for y in range(BLOCK):
-    for i in [*range(BLOCK * 3), *range(ROW_SIZE - MARGIN * 3, ROW_SIZE)]:
-        area = search_area(photo, y, i)
-        wanted = 2 * filtered[y][i] - photo[y][i]
-        assert pushed[y][i] == min(max(wanted, min(area)), max(area)), f"row {y} is wrong at 200"
+    for x in [*range(BLOCK), *range(WIDTH - MARGIN, WIDTH)]:
+        for i, levels in enumerate(zip(*look_alikes(x, y, 27 * 14)), 3 * x):
+            wanted = 2 * filtered[y][i] - photo[y][i]
+            assert pushed[y][i] == min(max(wanted, min(levels)), max(levels)), f"row {y} is wrong"
 
 # The whole photo can be one rectangle, and the table that it gives can be given back.
 table = subprocess.check_output(command + ["--flat", f"0,0,{WIDTH},{HEIGHT}"], timeout=300)

@@ -115,7 +115,14 @@ const amount_cases: List<(Scene, List<Amount>)> = [
   (:extremes, [99, 101, 200]),
 ]
 
+// At these strengths some neighbors are over the noise limit, and can't set where a level stops.
+const unlike_cases: List<(Scene, u16)> = [(:ramp, 70), (:harsh, 40), (:extremes, 100)]
+
 fn main() {
+  for (scene, strength) in unlike_cases {
+    for channels in [1, 3] { compare(scene, channels, strength, 200) }
+  }
+
   for (scene, strengths) in cases {
     for strength in strengths {
       for channels in [1, 3] { compare(scene, channels, strength) }

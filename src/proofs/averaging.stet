@@ -26,6 +26,16 @@ spec fn has_tolerances_around(sums: [Line; kept_rows], view: View, row: Int) -> 
   every near in max(row - 1, 0)..row + 2 { has_tolerances(sums[near % kept_rows], view, near) }
 }
 
+spec fn has_colors_around(
+  colors: [[Colors; wide_phases]; kept_rows],
+  view: View,
+  row: Int,
+) -> Bool {
+  every near in max(row - search_radius, 0)..row + search_radius + 1 {
+    has_color_row(colors[near % kept_rows], view, near)
+  }
+}
+
 spec fn has_stacks_around<channels>(
   stacks: [[[[Bytes; 2]; channels]; wide_phases]; kept_rows / 2],
   view: View,
@@ -240,11 +250,11 @@ spec fn has_cleaned(levels: Words, group: Group, channel: Int) -> Bool {
   }
 }
 
-spec fn has_results(samples: [u8], view: View, row: Int) -> Bool {
+spec fn has_results(samples: [u8], view: View, row: Int, amount: Int) -> Bool {
   channels = view.photo.channels
   every i, level in samples {
     if view.has(i / channels, margin) {
-      level == view.pixel(i / channels, row).cleaned(i % channels)
+      level == view.pixel(i / channels, row).blended(amount, i % channels)
     }
   }
 }

@@ -29,10 +29,8 @@ pub proof fn cleans_as_the_whole(
     (here, there) =
       (Pixel { photo: part, tolerances, x, y: y - first }, Pixel { photo, tolerances, x, y })
     has_the_same_surroundings(here, there, first, top, bottom)
-    totals_agree(here, there, search_side, i % photo.channels)
-    areas_agree(part, photo, first, x, y, i % photo.channels, search_side)
-    prove agree_at(here, there, 0, 0)
-    prove here.blended(amount, i % photo.channels) == there.blended(amount, i % photo.channels)
+    look_alikes_agree(here, there, i % photo.channels)
+    unlike_patches_change_nothing(here, there, amount, i % photo.channels)
     counts_from_a_row(photo, tolerances, amount, top, i)
   }
 }
@@ -117,92 +115,27 @@ proof fn pixels_agree(a: Pixel, b: Pixel, x: Int, y: Int, u: Int, v: Int) {
     == pixel_tolerance(b.photo, b.tolerances, b.x + x, b.y + y)
 }
 
-proof fn weights_agree(a: Pixel, b: Pixel, dx: Int, dy: Int) {
+proof fn distances_agree(a: Pixel, b: Pixel, dx: Int, dy: Int) {
   require look_the_same(a, b), dx.abs() <= search_radius, dy.abs() <= search_radius
-  claim a.weight_of(dx, dy) == b.weight_of(dx, dy)
+  claim a.distance_to(dx, dy) == b.distance_to(dx, dy), a.limit() == b.limit()
 
   rows_agree(a, b, dx, dy, -1)
   rows_agree(a, b, dx, dy, 0)
   rows_agree(a, b, dx, dy, 1)
 }
 
-proof fn columns_agree(a: Pixel, b: Pixel, dx: Int, rows: Int, channel: Int) {
-  require look_the_same(a, b),
-    dx.abs() <= search_radius,
-    0 <= rows <= search_side,
-    0 <= channel < a.photo.channels
-  claim a.column_weight(dx, rows) == b.column_weight(dx, rows)
-  claim a.column_sum(dx, rows, channel) == b.column_sum(dx, rows, channel)
+proof fn look_alikes_agree(a: Pixel, b: Pixel, channel: Int) {
+  require look_the_same(a, b), 0 <= channel < a.photo.channels
+  claim have_the_same_look_alikes(a, b, channel)
 
-  if rows > 0 {
-    columns_agree(a, b, dx, rows - 1, channel)
-    weights_agree(a, b, dx, rows - 1 - search_radius)
-    prove agree_at(a, b, dx, rows - 1 - search_radius)
-  }
-}
-
-proof fn totals_agree(a: Pixel, b: Pixel, columns: Int, channel: Int) {
-  require look_the_same(a, b), 0 <= columns <= search_side, 0 <= channel < a.photo.channels
-  claim a.total_weight(columns) == b.total_weight(columns)
-  claim a.total_sum(columns, channel) == b.total_sum(columns, channel)
-
-  if columns > 0 {
-    totals_agree(a, b, columns - 1, channel)
-    columns_agree(a, b, columns - 1 - search_radius, search_side, channel)
-  }
-}
-
-// Whether a part of the photo has all of the rows of row `y`'s search areas.
-spec fn has_areas_of(part: Picture, photo: Picture, first: Int, y: Int) -> Bool {
-  part.is_part_of(photo, first)
-    and first <= max(y - search_radius, 0)
-    and first + part.height >= min(y + search_radius + 1, photo.height)
-}
-
-proof fn areas_agree(
-  part: Picture,
-  photo: Picture,
-  first: Int,
-  x: Int,
-  y: Int,
-  channel: Int,
-  columns: Int,
-) {
-  require has_areas_of(part, photo, first, y), 0 <= channel < part.channels
-  claim area_range(part, x, y - first, channel, columns)
-    == area_range(photo, x, y, channel, columns)
-
-  if columns > 0 {
-    areas_agree(part, photo, first, x, y, channel, columns - 1)
-    column_ranges_agree(
-      part,
-      photo,
-      first,
-      x + columns - 1 - search_radius,
-      y,
-      channel,
-      search_side,
-    )
-  }
-}
-
-proof fn column_ranges_agree(
-  part: Picture,
-  photo: Picture,
-  first: Int,
-  x: Int,
-  y: Int,
-  channel: Int,
-  rows: Int,
-) {
-  require has_areas_of(part, photo, first, y), 0 <= channel < part.channels, rows <= search_side
-  claim column_range(part, x, y - first, channel, rows) == column_range(photo, x, y, channel, rows)
-
-  if rows > 0 {
-    column_ranges_agree(part, photo, first, x, y, channel, rows - 1)
-    v = y + rows - 1 - search_radius
-    if 0 <= x < photo.width and 0 <= v < photo.height {
-      stores_the_same(part, photo, first, x, v - first, channel)
+  distances_agree(a, b, 0, 0)
+  prove every dx in -search_radius..=search_radius {
+    every dy in -search_radius..=search_radius {
+      a.distance_to(dx, dy) == b.distance_to(dx, dy)
+        and a.level_of(dx, dy, channel) == b.level_of(dx, dy, channel)
     }
+  } by {
+    distances_agree(a, b, dx, dy)
+    prove agree_at(a, b, dx, dy)
   }
 }

@@ -1,4 +1,4 @@
-// Why an amount keeps rule 2, and is otherwise just what was asked for.
+// Why an amount keeps rules 1 and 2, and is otherwise just what was asked for.
 part of model
 
 spec fn is_searched(photo: Picture, x: Int, y: Int, u: Int, v: Int) -> Bool {
@@ -7,10 +7,6 @@ spec fn is_searched(photo: Picture, x: Int, y: Int, u: Int, v: Int) -> Bool {
 }
 
 spec fn Pixel.is_inside(self) -> Bool { 0 <= @x < @photo.width and 0 <= @y < @photo.height }
-
-spec fn Pixel.range(self, channel: Int) -> Range {
-  area_range(@photo, @x, @y, channel, search_side)
-}
 
 spec fn Pixel.has_area_between(self, channel: Int, low: Int, high: Int) -> Bool {
   every u in 0..@photo.width {
@@ -34,12 +30,15 @@ pub proof fn blends_in_range(pixel: Pixel, amount: Int, channel: Int, low: Int, 
   require pixel.is_inside(), pixel.has_area_between(channel, low, high)
   claim low <= pixel.blended(amount, channel) <= high
 
-  area_is_between(pixel, channel, search_side, low, high)
-  area_has(pixel.photo, pixel.x, pixel.y, channel, search_side, pixel.x, pixel.y)
+  blends_among_look_alikes(pixel, amount, channel, low, high)
 }
 
-// And that holds nothing else back. A scaled level is saved as it is if it's between any two
-// levels of its search area.
+spec fn Pixel.is_like(self, dx: Int, dy: Int) -> Bool {
+  dx.abs() <= search_radius and dy.abs() <= search_radius and @distance_to(dx, dy) <= @limit()
+}
+
+// Nothing else is held back. A scaled level is saved as it is if it's between the levels of any two
+// look-alikes, and otherwise goes as far as the nearer of them.
 pub proof fn only_stops_out_of_range(
   pixel: Pixel,
   amount: Int,
@@ -47,18 +46,14 @@ pub proof fn only_stops_out_of_range(
   dark: (Int, Int),
   bright: (Int, Int),
 ) {
-  (photo, x, y) = (pixel.photo, pixel.x, pixel.y)
+  require pixel.is_like(dark.0, dark.1), pixel.is_like(bright.0, bright.1)
+
   wanted = scaled(pixel.level_of(0, 0, channel), pixel.cleaned(channel), amount)
+  claim pixel.blended(amount, channel) <= max(wanted, pixel.level_of(dark.0, dark.1, channel))
+  claim pixel.blended(amount, channel) >= min(wanted, pixel.level_of(bright.0, bright.1, channel))
 
-  require is_searched(photo, x, y, dark.0, dark.1), is_searched(photo, x, y, bright.0, bright.1)
-  require stored(photo, dark.0, dark.1, channel)
-    <= wanted
-    <= stored(photo, bright.0, bright.1, channel)
-
-  claim pixel.blended(amount, channel) == wanted
-
-  area_has(photo, x, y, channel, search_side, dark.0, dark.1)
-  area_has(photo, x, y, channel, search_side, bright.0, bright.1)
+  range_has(pixel, channel, search_area, dark.0, dark.1)
+  range_has(pixel, channel, search_area, bright.0, bright.1)
 }
 
 // Rule 9: up to 100, a result goes from the photo's level to the filter's, and is never stopped.
@@ -72,119 +67,81 @@ pub proof fn blends_between(pixel: Pixel, amount: Int, channel: Int) {
   claim if amount == 0 { found == own }
   claim if amount == 100 { found == filtered }
 
-  Range { darkest, brightest } = pixel.range(channel)
-  prove pixel.has_area_between(channel, darkest, brightest) by {
-    prove every u in 0..pixel.photo.width {
-      every v in 0..pixel.photo.height {
-        if is_searched(pixel.photo, pixel.x, pixel.y, u, v) {
-          darkest <= stored(pixel.photo, u, v, channel) <= brightest
-        }
-      }
-    } by {
-      area_has(pixel.photo, pixel.x, pixel.y, channel, search_side, u, v)
+  is_never_stopped(pixel, amount, channel)
+  prove pixel.level_of(0, 0, channel) == own
+}
+
+pub proof fn is_never_stopped(pixel: Pixel, amount: Int, channel: Int) {
+  require 0 <= amount <= 100
+
+  (own, filtered) = (pixel.level_of(0, 0, channel), pixel.cleaned(channel))
+  claim pixel.blended(amount, channel) == scaled(own, filtered, amount)
+  claim min(own, filtered) <= scaled(own, filtered, amount) <= max(own, filtered)
+
+  Range { darkest, brightest } = pixel.range(channel, search_area)
+  prove every dx in -search_radius..=search_radius {
+    every dy in -search_radius..=search_radius {
+      if pixel.is_like(dx, dy) { darkest <= pixel.level_of(dx, dy, channel) <= brightest }
     }
+  } by {
+    range_has(pixel, channel, search_area, dx, dy)
   }
 
-  stays_in_range(pixel, channel, darkest, brightest)
-  prove pixel.level_of(0, 0, channel) == own
-  prove min(own, filtered) <= scaled(own, filtered, amount) <= max(own, filtered)
+  stays_among_look_alikes(pixel, channel, darkest, brightest)
 }
 
-// The range of a sample's search area, by an index that counts from the start of row `top`.
-pub spec fn range_from(photo: Picture, top: Int, index: Int) -> Range {
-  opaque
+proof fn range_has(pixel: Pixel, channel: Int, count: Int, dx: Int, dy: Int) {
+  number = (dx + search_radius) * search_side + dy + search_radius
 
-  claim 0 <= result.darkest <= 255, 0 <= result.brightest <= 255
+  require pixel.is_like(dx, dy), number < count
 
-  (x, y) = (index / photo.channels % photo.width, top + index / photo.channels / photo.width)
-  area_range(photo, x, y, index % photo.channels, search_side)
+  range = pixel.range(channel, count)
+  claim range.darkest <= pixel.level_of(dx, dy, channel) <= range.brightest
+
+  if number < count - 1 { range_has(pixel, channel, count - 1, dx, dy) }
 }
 
-pub proof fn ranges_by_row(photo: Picture, top: Int, y: Int, i: Int) {
-  row_size = photo.width * photo.channels
+proof fn range_is_between(pixel: Pixel, channel: Int, count: Int, low: Int, high: Int) {
+  require 0 <= count <= search_area, pixel.has_look_alikes_between(channel, low, high)
 
-  require y >= 0, 0 <= i < row_size
+  range = pixel.range(channel, count)
+  claim low <= range.darkest, range.brightest <= high
 
-  claim range_from(photo, top, y * row_size + i)
-    == area_range(photo, i / photo.channels, top + y, i % photo.channels, search_side)
-
-  index = y * row_size + i
-  prove index / photo.channels == y * photo.width + i / photo.channels
-    and index % photo.channels == i % photo.channels
+  prove pixel.is_like(0, 0)
+  if count > 0 { range_is_between(pixel, channel, count - 1, low, high) }
 }
 
-// How the fast code gets to a saved level: it only scales if it isn't at 100, and only stops above.
-pub proof fn blends_in_steps(
-  photo: Picture,
-  tolerances: Tolerances,
-  amount: Int,
-  top: Int,
-  index: Int,
-) {
-  whole = top * photo.width * photo.channels + index
+proof fn ranges_agree(a: Pixel, b: Pixel, channel: Int, count: Int) {
+  require have_the_same_look_alikes(a, b, channel), 0 <= count <= search_area
+  claim a.range(channel, count) == b.range(channel, count)
 
-  require amount >= 0, top >= 0, index >= 0, whole < photo.samples.size
+  prove a.is_like(0, 0)
 
-  filtered = cleaned_from(photo, tolerances, top, index)
-  wanted = scaled(photo.samples[whole], filtered, amount).clamp(0, 255)
-  claim blended_from(photo, tolerances, amount, top, index)
-    == if amount == 100 {
-      filtered
-    } else if amount < 100 {
-      wanted
-    } else {
-      range_from(photo, top, index).nearest(wanted)
-    }
-
-  (x, y) = (index / photo.channels % photo.width, top + index / photo.channels / photo.width)
-  (pixel, channel) = (Pixel { photo, tolerances, x, y }, index % photo.channels)
-  prove pixel.level_of(0, 0, channel) == photo.samples[whole]
-  if amount <= 100 { blends_between(pixel, amount, channel) }
+  if count > 0 { ranges_agree(a, b, channel, count - 1) }
 }
 
-pub proof fn area_has(photo: Picture, x: Int, y: Int, channel: Int, columns: Int, u: Int, v: Int) {
-  require is_searched(photo, x, y, u, v), u < x - search_radius + columns
-
-  range = area_range(photo, x, y, channel, columns)
-  claim range.darkest <= stored(photo, u, v, channel) <= range.brightest
-
-  if u < x - search_radius + columns - 1 { area_has(photo, x, y, channel, columns - 1, u, v) }
-}
-
-spec fn Range.is_between(self, low: Int, high: Int) -> Bool {
-  min(low, 255) <= @darkest and @brightest <= max(high, 0)
-}
-
-proof fn area_is_between(pixel: Pixel, channel: Int, columns: Int, low: Int, high: Int) {
-  require 0 <= columns <= search_side, pixel.has_area_between(channel, low, high)
-  claim area_range(pixel.photo, pixel.x, pixel.y, channel, columns).is_between(low, high)
+proof fn totals_agree(a: Pixel, b: Pixel, columns: Int, channel: Int) {
+  require have_the_same_look_alikes(a, b, channel), 0 <= columns <= search_side
+  claim a.total_weight(columns) == b.total_weight(columns)
+  claim a.total_sum(columns, channel) == b.total_sum(columns, channel)
 
   if columns > 0 {
-    area_is_between(pixel, channel, columns - 1, low, high)
-    column_range_is_between(
-      pixel,
-      pixel.x + columns - 1 - search_radius,
-      channel,
-      search_side,
-      low,
-      high,
-    )
+    totals_agree(a, b, columns - 1, channel)
+    columns_agree(a, b, columns - 1 - search_radius, search_side, channel)
   }
 }
 
-proof fn column_range_is_between(
-  pixel: Pixel,
-  u: Int,
-  channel: Int,
-  rows: Int,
-  low: Int,
-  high: Int,
-) {
-  require (u - pixel.x).abs() <= search_radius, 0 <= rows <= search_side
-  require pixel.has_area_between(channel, low, high)
-  claim column_range(pixel.photo, u, pixel.y, channel, rows).is_between(low, high)
+proof fn columns_agree(a: Pixel, b: Pixel, dx: Int, rows: Int, channel: Int) {
+  require have_the_same_look_alikes(a, b, channel),
+    dx.abs() <= search_radius,
+    0 <= rows <= search_side
+  claim a.column_weight(dx, rows) == b.column_weight(dx, rows)
+  claim a.column_sum(dx, rows, channel) == b.column_sum(dx, rows, channel)
 
   if rows > 0 {
-    column_range_is_between(pixel, u, channel, rows - 1, low, high)
+    dy = rows - 1 - search_radius
+    columns_agree(a, b, dx, rows - 1, channel)
+    prove a.weight_of(dx, dy) == b.weight_of(dx, dy)
+    prove a.weight_of(dx, dy) == 0 or a.level_of(dx, dy, channel) == b.level_of(dx, dy, channel)
   }
 }

@@ -90,6 +90,17 @@ spec fn has_colors(colors: Colors, view: View, row: Int, phase: Int) -> Bool {
   }
 }
 
+spec fn Colors.level(self, channels: Int, channel: Int, k: Int) -> Int {
+  require 0 <= k < lanes
+
+  if channels == 1 { return @sum[k] }
+  match channel {
+    0 => @red_and_green[k] % 256
+    1 => @red_and_green[k] / 256
+    else => @twice_blue[k] / 2
+  }
+}
+
 spec fn has_color_row(colors: [Colors; wide_phases], view: View, row: Int) -> Bool {
   every wide in 0..wide_phases { has_colors(colors[wide], view, row, wide - search_radius) }
 }
@@ -368,6 +379,7 @@ proof fn writes_a_row(
   samples: [u8],
   photo: Picture,
   tolerances: Tolerances,
+  amount: Int,
   area: Area,
   y: Int,
 ) {
@@ -375,7 +387,8 @@ proof fn writes_a_row(
   start = (y * photo.width + area.left) * channels
 
   require y >= 0, area.left + area.width <= photo.width, samples.size == line_width * channels
-  require is_done(before, photo, tolerances, area, y), has_results(samples, view, y + first_row)
+  require is_done(before, photo, tolerances, amount, area, y),
+    has_results(samples, view, y + first_row, amount)
   require after.size == before.size
   require every i, level in after {
     level
@@ -386,11 +399,11 @@ proof fn writes_a_row(
       }
   }
 
-  claim is_done(after, photo, tolerances, area, y + 1)
+  claim is_done(after, photo, tolerances, amount, area, y + 1)
 
   prove every i, level in after {
     if area.reaches(i / channels % photo.width, i / channels / photo.width, y + 1) {
-      level == model.cleaned_from(photo, tolerances, area.top, i)
+      level == model.blended_from(photo, tolerances, amount, area.top, i)
     }
   }
 }
