@@ -382,6 +382,15 @@ test "a table that's missing is reported, and nothing is saved" with scenarios {
   })
 }
 
+test "a folder that's given as the table is called a folder" with scenarios {
+  with_tool(() => {
+    write_file("tables/gray.txt", "brightness gray\n96-111 4\n")
+    expect run_command("tiny out removed --grain tables")
+      == CommandResult { exit_code: 1, stderr: "degrain: \"tables\": it's a folder\n" }
+    expect read_file("out") is none and read_file("removed") is none
+  })
+}
+
 test "the table is never overwritten, however it's named" with scenarios {
   with_tool(() => {
     main_host().edit_disk(disk => { disk.ignores_case = true })
