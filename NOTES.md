@@ -65,7 +65,8 @@
   Blank lines are ignored, and so is a carriage return at a line's end.
 - A table's number is the grain at its band's first level plus 8, to the nearest 256th of a level.
 - Any other table is refused with exit code 1, its name and its first wrong line, and no file is
-  written. So is one that has no rows, or is unreadable, a pipe or a device, though with no line.
+  written. So is one that has no rows, or is unreadable, a folder, a pipe or a device, though with
+  no line.
 - If `--grain` or `--amount` is repeated, only the last one counts, as with `--strength`.
 - A result that would overwrite the table is refused with exit code 2, even with `--replace`.
 - If no grain is found, the command says so, saves the photo's pixels unchanged and exits with 0.

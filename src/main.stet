@@ -195,6 +195,7 @@ fn wrong_rectangle(typed: cli.AnyText, reason: LogLine) -> cli.Error {
 // This doesn't open it, since that would take a named pipe's writer away.
 fn refuse_unless_file(table: cli.File) {
   found = io.stat(table.path()) else fail io.error(table.path(), :missing)
+  if found.kind is :folder { fail io.error(table.path(), :is_folder) }
   if found.kind is not :file { fail io.error(table.path(), :not_file) }
 }
 
