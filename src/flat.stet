@@ -317,10 +317,18 @@ pub inline fn is_bare(samples: Samples) -> Bool {
   claim result == grain_model.is_bare(samples)
 
   var darkest: u8 = 255, brightest: u8 = 0
-  for level in samples {
+  for done, level in samples {
+    invariant every i in 0..done { darkest <= samples[i] <= brightest }
+    invariant if done == 0 {
+      darkest == 255 and brightest == 0
+    } else {
+      samples[..done].has(darkest) and samples[..done].has(brightest)
+    }
+
     (darkest, brightest) = (min(darkest, level), max(brightest, level))
   }
 
+  proof grain_model.extremes_decide(samples, darkest, brightest)
   most = max(samples.count(level => level == darkest), samples.count(level => level == brightest))
   5 * most > 4 * patch_area
 }

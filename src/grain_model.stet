@@ -385,7 +385,7 @@ pub proof fn is_measured_on_an_unclipped_patch(readings: [Reading], band: Int, q
     }
   }
 
-  is_among_them(unclipped(readings), band, quorum)
+  calmest_is_among_them(unclipped(readings), band, quorum)
   keeps_a_point(readings, band_count, band, quorum)
 }
 
@@ -421,8 +421,8 @@ pub proof fn one_marked_patch_is_enough(layer: Layer, marked: [Rectangle], x: In
   readings = layer.chosen(marked)
   counts_a_marked_patch(layer, marked, x, y, 0, patches_along(layer.photo.height))
   keeps_a_point(readings, band_count, band, :marked)
-  is_among_them(readings, band, :marked)
-  is_among_them(unclipped(readings), band, :marked)
+  calmest_is_among_them(readings, band, :marked)
+  calmest_is_among_them(unclipped(readings), band, :marked)
 }
 
 // Rule 7: two photos that only differ outside the rectangles are measured alike.

@@ -624,6 +624,26 @@ fn calmest_points(
   }))
 
   calm_points = band_points(rows, are_calm, channel, counts_clipped)
+  prove every band, point in points {
+    if point is some(found) {
+      calm_points[band]
+        == grain_model.point_among(grain_model.calmer_than(readings, found.grain), band, :first)
+    } else {
+      calm_points[band] is none
+    }
+  } by {
+    grain = point?.grain else 0
+    lists_the_calm(rows, are_trusted, are_calm, channel, counts_clipped, band, grain, 0, rows.size)
+    calm = grain_model.calmer_than(readings, grain)
+    grain_model.points_agree(
+      listed_before(rows, are_calm, channel, counts_clipped, 0, rows.size),
+      calm,
+      band,
+      :first,
+    )
+    prove grain > 0 or grain_model.flat_count(calm, band) == 0
+  }
+
   List.filled_by(band_count, band => calm_points[band] else points[band])
 }
 

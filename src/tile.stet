@@ -9,8 +9,8 @@
 //
 // Sums in the hot loops are written with `+%`, which has no guard. Each stage claims that its sums
 // equal the model's exact ones, so none that reaches a result wraps. The terms of those claims, and
-// their lemmas, are in the two parts.
-part proofs/averaging, proofs/tile
+// their lemmas, are in the parts.
+part proofs/averaging, proofs/blending, proofs/tile
 
 import ./blend { Amount, full_amount }
 import ./lines { Line, PackedLine, line_width, phases }
@@ -22,8 +22,8 @@ import ./model { Pixel }
 import ./picture { Picture, mirrored }
 import ./plain
 import ./vectors {
-  Bytes, Sums, Words, add_products, as_bytes, as_signed, as_words, bytes, lanes, look_up, pair,
-  pair_products, plus, unzip, words, zeros, zip, zipped_lane,
+  Bytes, Sums, Words, add_products, as_bytes, as_signed, as_words, bytes, if_less, lanes, look_up,
+  pair, pair_products, plus, unzip, words, zeros, zip, zipped_lane,
 }
 
 // How far from a pixel the samples that decide its result can be.
@@ -63,6 +63,9 @@ claim max_distance * tolerance_per_level <= 65_535
 // pixel than three differences do. These are the parts of that. A gray pixel only has its `sum`.
 type Colors { sum: Words, red_and_green: Words, twice_blue: Words }
 
+const black = Colors { sum: zeros, red_and_green: zeros, twice_blue: zeros }
+const white = Colors { sum: [255; lanes], red_and_green: [65_535; lanes], twice_blue: [510; lanes] }
+
 // A dot product takes the levels as signed bytes, so they're kept less this.
 const mid_level = 128
 
@@ -93,10 +96,9 @@ pub inline spec fn Tile.is_for<channels>(self, tolerances: Tolerances) -> Bool {
 pub fn Tile.new<channels>(tolerances: Tolerances) -> Box<Tile<channels>> {
   claim result.is_for(tolerances)
 
-  blank = Colors { sum: zeros, red_and_green: zeros, twice_blue: zeros }
   var tile = Box.of(Tile<channels> {
     tolerance_bytes: [[[[0; 2 * lanes]; 4]; 2]; channels],
-    colors: [[blank; wide_phases]; kept_rows],
+    colors: [[black; wide_phases]; kept_rows],
     stacks: [[[[[0; 2 * lanes]; 2]; channels]; wide_phases]; kept_rows / 2],
     tolerances: [[zeros; phases]; kept_rows],
     carried: [[[zeros; phases]; 2]; shift_count],
@@ -599,7 +601,13 @@ simd fn Tile.average<channels>(edit self, row: Size, amount: Amount, view: Proof
     @average_row(row, 1, edit levels, view)
   }
 
-  if amount != full_amount { @blend(row, amount, edit levels, view) }
+  if amount != full_amount {
+    @blend(row, amount, edit levels, view)
+  } else {
+    proof keeps_the_averages(levels, view, row)
+  }
+
+  prove are_blended(levels, view, row, amount)
 
   var packed: [PackedLine; channels] = [[zeros; phases / 2]; channels]
   for channel in 0..channels {
@@ -694,23 +702,61 @@ simd fn Tile.blend<channels>(
   view: ProofOnly<View>,
 ) {
   require row >= first_row
+  proved require @can_average(view, row), has_colors_around(@colors, view, row)
+  proved require every channel in 0..channels {
+    every phase in 0..phases {
+      has_cleaned(levels[channel][phase], Group { view, row, phase }, channel)
+    }
+  }
+
+  claim are_blended(levels, view, row, amount)
 
   var phase: Size = 0
   while phase < phases {
-    own = @colors[row % kept_rows][phase + search_radius]
-    for channel in 0..channels {
-      before = own.levels<channels>(channel)
-      levels[channel][phase] =
-        words(k => blend.scaled(before[k], levels[channel][phase][k], amount))
+    invariant every channel in 0..channels {
+      every other in 0..phases {
+        has_blended_or_cleaned(
+          levels[channel][other],
+          Group { view, row, phase: other },
+          amount,
+          channel,
+          other < phase,
+        )
+      }
     }
 
+    spec group = Group { view, row, phase }
+    own = @colors[row % kept_rows][phase + search_radius]
+    proof has_its_levels(own, view, row, phase)
+
     // A smaller amount stays between two levels that are both in range.
-    if amount > full_amount {
-      (darkest, brightest) = @ranges(row, phase, view)
-      for channel in 0..channels {
-        (low, high) = (darkest.levels<channels>(channel), brightest.levels<channels>(channel))
-        levels[channel][phase] = words(k => min(max(levels[channel][phase][k], low[k]), high[k]))
+    (darkest, brightest) = if amount > full_amount {
+      @ranges(row, phase, view)
+    } else {
+      (black, white)
+    }
+
+    for channel in 0..channels {
+      invariant every each in 0..channels {
+        every other in 0..phases {
+          has_blended_or_cleaned(
+            levels[each][other],
+            Group { view, row, phase: other },
+            amount,
+            each,
+            other < phase or (other == phase and each < channel),
+          )
+        }
       }
+
+      (before, filtered) = (own.levels<channels>(channel), levels[channel][phase])
+      (low, high) = (darkest.levels<channels>(channel), brightest.levels<channels>(channel))
+      found = words(k => blend.blended(before[k], filtered[k], amount, low[k], high[k]))
+      prove has_blended(found, group, amount, channel) by {
+        blends_a_group(found, before, filtered, low, high, group, amount, channel)
+      }
+
+      levels[channel][phase] = found
     }
 
     phase += 1
@@ -725,41 +771,66 @@ inline fn Tile.ranges<channels>(
   view: ProofOnly<View>,
 ) -> (Colors, Colors) {
   require row >= first_row, phase < phases
+  proved require @can_average(view, row), has_colors_around(@colors, view, row)
+  claim has_ranges(result.0, result.1, Group { view, row, phase }, search_area)
 
+  spec group = Group { view, row, phase }
   (cutoffs, _) = @limits(row, phase, view)
   own = @colors[row % kept_rows][phase + search_radius]
+  proof has_its_levels(own, view, row, phase)
   var darkest = copy own, brightest = copy own
   for column in 0..search_side {
+    invariant has_ranges(darkest, brightest, group, column * search_side)
+
     for down in 0..search_side {
+      invariant has_ranges(darkest, brightest, group, column * search_side + down)
+
       (dx, dy) = (column - search_radius, down - search_radius)
       if dx == 0 and dy == 0 { continue }
 
       // A pixel stands in for its unlike neighbors.
-      found = @distances_to(row, phase, dx, dy, view)
       other = @colors[(row + dy) % kept_rows][phase + column]
-      like = Colors {
-        sum: words(k => if found[k] < cutoffs[k] { other.sum[k] } else { own.sum[k] }),
-        red_and_green: words(k => if found[k] < cutoffs[k] {
-          other.red_and_green[k]
-        } else {
-          own.red_and_green[k]
-        }),
-        twice_blue: words(k => if found[k] < cutoffs[k] {
-          other.twice_blue[k]
-        } else {
-          own.twice_blue[k]
-        }),
-      }
-
-      (darkest, brightest) = (darkest.darker(like), brightest.brighter(like))
+      proof has_its_levels(other, view, row + dy, phase + dx)
+      like = other.if_within<channels>(@distances_to(row, phase, dx, dy, view), cutoffs, own)
+      prove has_look_alikes(like, group, dx, dy)
+      spec before = (darkest, brightest)
+      (darkest, brightest) = (darkest.darker<channels>(like), brightest.brighter<channels>(like))
+      proof widens_the_ranges(before.0, before.1, like, darkest, brightest, group, column, down)
     }
   }
 
   (darkest, brightest)
 }
 
+// Keeps the pixels whose distances are below their cutoffs, and takes the others from `rest`.
+inline fn Colors.if_within<channels>(
+  self,
+  distances: Words,
+  cutoffs: Words,
+  rest: Colors,
+) -> Colors {
+  claim every channel in 0..channels {
+    every k in 0..lanes {
+      result.level(channels, channel, k)
+        == if distances[k] < cutoffs[k] {
+          @level(channels, channel, k)
+        } else {
+          rest.level(channels, channel, k)
+        }
+    }
+  }
+
+  Colors {
+    sum: if_less(distances, cutoffs, @sum, rest.sum),
+    red_and_green: if_less(distances, cutoffs, @red_and_green, rest.red_and_green),
+    twice_blue: if_less(distances, cutoffs, @twice_blue, rest.twice_blue),
+  }
+}
+
 // These two go channel by channel, so a color pixel's `sum` is no longer that of its levels.
-inline fn Colors.darker(self, other: Colors) -> Colors {
+inline fn Colors.darker<channels>(self, other: Colors) -> Colors {
+  claim are_darker(result, self, other, channels)
+
   (here, there) = (as_bytes(@red_and_green), as_bytes(other.red_and_green))
   Colors {
     sum: words(k => min(@sum[k], other.sum[k])),
@@ -768,7 +839,9 @@ inline fn Colors.darker(self, other: Colors) -> Colors {
   }
 }
 
-inline fn Colors.brighter(self, other: Colors) -> Colors {
+inline fn Colors.brighter<channels>(self, other: Colors) -> Colors {
+  claim are_brighter(result, self, other, channels)
+
   (here, there) = (as_bytes(@red_and_green), as_bytes(other.red_and_green))
   Colors {
     sum: words(k => max(@sum[k], other.sum[k])),

@@ -48,6 +48,14 @@ pub inline fn plus(a: Words, b: Words) -> Words {
   words(k => a[k] +% b[k])
 }
 
+pub inline fn if_less(a: Words, b: Words, then: Words, otherwise: Words) -> Words {
+  claim every k in 0..lanes {
+    result[k] == if a[k] < b[k] { then[k] } else { otherwise[k] }
+  }
+
+  words(k => if a[k] < b[k] { then[k] } else { otherwise[k] })
+}
+
 // Joins two numbers below 256 into one word.
 pub inline fn pair(low: Words, high: Words) -> Words {
   claim every k in 0..lanes {

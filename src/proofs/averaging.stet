@@ -26,16 +26,6 @@ spec fn has_tolerances_around(sums: [Line; kept_rows], view: View, row: Int) -> 
   every near in max(row - 1, 0)..row + 2 { has_tolerances(sums[near % kept_rows], view, near) }
 }
 
-spec fn has_colors_around(
-  colors: [[Colors; wide_phases]; kept_rows],
-  view: View,
-  row: Int,
-) -> Bool {
-  every near in max(row - search_radius, 0)..row + search_radius + 1 {
-    has_color_row(colors[near % kept_rows], view, near)
-  }
-}
-
 spec fn has_stacks_around<channels>(
   stacks: [[[[Bytes; 2]; channels]; wide_phases]; kept_rows / 2],
   view: View,

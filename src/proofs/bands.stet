@@ -48,8 +48,8 @@ pub proof fn points_are_in_order(readings: [Reading], bands: Int, quorum: Quorum
 
   if bands > 0 {
     points_are_in_order(readings, bands - 1, quorum)
-    mean_is_in_band(readings, bands - 1)
-    mean_is_in_band(unclipped(readings), bands - 1)
+    calmest_is_among_them(readings, bands - 1, quorum)
+    calmest_is_among_them(unclipped(readings), bands - 1, quorum)
   }
 }
 
@@ -76,6 +76,41 @@ proof fn is_among_them(readings: [Reading], band: Int, quorum: Quorum) {
   }
 }
 
+proof fn calmest_is_among_them(readings: [Reading], band: Int, quorum: Quorum) {
+  claim (calmest_point(readings, band, quorum) is none)
+    == (point_among(readings, band, quorum) is none)
+  claim if calmest_point(readings, band, quorum) is some(point) {
+    point.brightness / band_width == band
+      and any each in readings { is_flat_in_band(each, band) and each.grain == point.grain }
+  }
+
+  is_among_them(readings, band, quorum)
+  if point_among(readings, band, quorum) is some(point) {
+    is_among_them(calmer_than(readings, point.grain), band, quorum)
+  }
+}
+
+// Whether two lists of readings have the same tallies in one band.
+pub spec fn agree_in_band(a: [Reading], b: [Reading], band: Int) -> Bool {
+  patch_count(a, band) == patch_count(b, band)
+    and brightness_sum(a, band) == brightness_sum(b, band)
+    and every grain: Int { flats_below(a, band, grain) == flats_below(b, band, grain) }
+}
+
+pub proof fn points_agree(a: [Reading], b: [Reading], band: Int, quorum: Quorum) {
+  require agree_in_band(a, b, band)
+  claim point_among(a, band, quorum) == point_among(b, band, quorum)
+
+  ranks_agree(a, b, band, flat_count(a, band) / 4, 255 * grain_per_level)
+}
+
+proof fn ranks_agree(a: [Reading], b: [Reading], band: Int, rank: Int, at_most: Int) {
+  require agree_in_band(a, b, band)
+  claim ranked(a, band, rank, at_most) == ranked(b, band, rank, at_most)
+
+  if at_most > 0 { ranks_agree(a, b, band, rank, at_most - 1) }
+}
+
 proof fn keeps_a_point(readings: [Reading], bands: Int, band: Int, quorum: Quorum) {
   require 0 <= band < bands
   claim if band_point(readings, band, quorum) is some(point) {
@@ -95,8 +130,8 @@ proof fn is_from_a_reading(readings: [Reading], bands: Int, quorum: Quorum, poin
   if points(readings, band, quorum).has(point) {
     is_from_a_reading(readings, band, quorum, point)
   } else {
-    is_among_them(readings, band, quorum)
-    is_among_them(unclipped(readings), band, quorum)
+    calmest_is_among_them(readings, band, quorum)
+    calmest_is_among_them(unclipped(readings), band, quorum)
   }
 }
 
@@ -128,4 +163,12 @@ proof fn are_from_chosen_patches(layer: Layer, x: Int, y: Int) {
   } else if y > 0 {
     are_from_chosen_patches(layer, patches_along(layer.photo.width), y - 1)
   }
+}
+
+pub proof fn extremes_decide(samples: [u8], darkest: u8, brightest: u8) {
+  require samples.has(darkest), samples.has(brightest)
+  require every each in samples { darkest <= each <= brightest }
+
+  most = max(samples.count(each => each == darkest), samples.count(each => each == brightest))
+  claim is_bare(samples) == (5 * most > 4 * samples.size)
 }

@@ -129,6 +129,41 @@ proof fn lists_the_unclipped(
   }
 }
 
+// In one band, the calm marks list the readings that are calmer than its grain.
+proof fn lists_the_calm(
+  rows: [List<Patch>],
+  marks: [List<Bool>],
+  calm_marks: [List<Bool>],
+  channel: Int,
+  counts_clipped: Bool,
+  band: Int,
+  grain: Int,
+  x: Int,
+  y: Int,
+) {
+  require 0 <= channel < 3, has_a_mark_each(marks, rows), has_a_mark_each(calm_marks, rows)
+  require every v, row in rows {
+    every u, patch in row {
+      if patch.brightnesses[channel] / band_width == band {
+        calm_marks[v][u] == (marks[v][u] and 2 * patch.grains[channel] < grain)
+      }
+    }
+  }
+
+  decreases (max(y, 0), max(x, 0))
+  claim grain_model.agree_in_band(
+    listed_before(rows, calm_marks, channel, counts_clipped, x, y),
+    grain_model.calmer_than(listed_before(rows, marks, channel, counts_clipped, x, y), grain),
+    band,
+  )
+
+  if x > 0 {
+    lists_the_calm(rows, marks, calm_marks, channel, counts_clipped, band, grain, x - 1, y)
+  } else if rows.get(y - 1) is some(above) {
+    lists_the_calm(rows, marks, calm_marks, channel, counts_clipped, band, grain, above.size, y - 1)
+  }
+}
+
 // Each count is of `step` grains, and the first is of those from `base` on.
 spec fn are_counts(
   counts: [Int; 256],

@@ -1,0 +1,185 @@
+// Why the fast filter's ranges and saved levels are the model's.
+part of tile
+
+spec fn has_colors_around(
+  colors: [[Colors; wide_phases]; kept_rows],
+  view: View,
+  row: Int,
+) -> Bool {
+  every near in max(row - search_radius, 0)..row + search_radius + 1 {
+    has_color_row(colors[near % kept_rows], view, near)
+  }
+}
+
+proof fn has_its_levels(colors: Colors, view: View, row: Int, phase: Int) {
+  require has_colors(colors, view, row, phase)
+  claim every channel in 0..view.photo.channels {
+    every k in 0..lanes {
+      x = phases * k + phase
+      if view.has(x, 0) {
+        colors.level(view.photo.channels, channel, k) == view.level(x, row, channel)
+      }
+    }
+  }
+}
+
+spec fn are_darker(found: Colors, a: Colors, b: Colors, channels: Int) -> Bool {
+  every channel in 0..channels {
+    every k in 0..lanes {
+      found.level(channels, channel, k)
+        == min(a.level(channels, channel, k), b.level(channels, channel, k))
+    }
+  }
+}
+
+spec fn are_brighter(found: Colors, a: Colors, b: Colors, channels: Int) -> Bool {
+  every channel in 0..channels {
+    every k in 0..lanes {
+      found.level(channels, channel, k)
+        == max(a.level(channels, channel, k), b.level(channels, channel, k))
+    }
+  }
+}
+
+// Each pixel's neighbor at (dx, dy) if it's within the noise limit, and otherwise the pixel itself.
+spec fn has_look_alikes(found: Colors, group: Group, dx: Int, dy: Int) -> Bool {
+  opaque
+
+  channels = group.view.photo.channels
+  every channel in 0..channels {
+    every k in 0..lanes {
+      pixel = group.pixel(k)
+      if group.has(k) {
+        found.level(channels, channel, k)
+          == if pixel.distance_to(dx, dy) <= pixel.limit() {
+            pixel.level_of(dx, dy, channel)
+          } else {
+            pixel.level_of(0, 0, channel)
+          }
+      }
+    }
+  }
+}
+
+// The ranges that take in each pixel's first `count` neighbors.
+spec fn has_ranges(darkest: Colors, brightest: Colors, group: Group, count: Int) -> Bool {
+  opaque
+
+  channels = group.view.photo.channels
+  every channel in 0..channels {
+    every k in 0..lanes {
+      range = group.pixel(k).range(channel, count)
+      if group.has(k) {
+        darkest.level(channels, channel, k) == range.darkest
+          and brightest.level(channels, channel, k) == range.brightest
+      }
+    }
+  }
+}
+
+proof fn widens_the_ranges(
+  low: Colors,
+  high: Colors,
+  like: Colors,
+  darkest: Colors,
+  brightest: Colors,
+  group: Group,
+  column: Int,
+  down: Int,
+) {
+  (channels, count) = (group.view.photo.channels, column * search_side + down)
+
+  require 0 <= column < search_side, 0 <= down < search_side, has_ranges(low, high, group, count)
+  require has_look_alikes(like, group, column - search_radius, down - search_radius)
+  require are_darker(darkest, low, like, channels), are_brighter(brightest, high, like, channels)
+
+  claim has_ranges(darkest, brightest, group, count + 1)
+
+  prove count / search_side == column and count % search_side == down
+}
+
+spec fn has_blended(levels: Words, group: Group, amount: Int, channel: Int) -> Bool {
+  opaque
+
+  every k in 0..lanes {
+    levels[k] < 256 and if group.has(k) { levels[k] == group.pixel(k).blended(amount, channel) }
+  }
+}
+
+spec fn has_blended_or_cleaned(
+  levels: Words,
+  group: Group,
+  amount: Int,
+  channel: Int,
+  is_blended: Bool,
+) -> Bool {
+  opaque
+
+  if is_blended {
+    has_blended(levels, group, amount, channel)
+  } else {
+    has_cleaned(levels, group, channel)
+  }
+}
+
+spec fn are_blended(levels: [Line], view: View, row: Int, amount: Int) -> Bool {
+  every channel, line in levels {
+    every phase in 0..phases {
+      has_blended(line[phase], Group { view, row, phase }, amount, channel)
+    }
+  }
+}
+
+proof fn blends_a_group(
+  found: Words,
+  own: Words,
+  filtered: Words,
+  low: Words,
+  high: Words,
+  group: Group,
+  amount: Amount,
+  channel: Int,
+) {
+  require has_levels(own, group.view, group.row, group.phase, channel),
+    has_cleaned(filtered, group, channel)
+  require every k in 0..lanes {
+    found[k] == blend.blended(own[k], filtered[k], amount, low[k], high[k])
+  }
+
+  require every k in 0..lanes {
+    range = group.pixel(k).range(channel, search_area)
+    if group.has(k) {
+      if amount > full_amount {
+        low[k] == range.darkest and high[k] == range.brightest
+      } else {
+        low[k] == 0 and high[k] == 255
+      }
+    }
+  }
+
+  claim has_blended(found, group, amount, channel)
+
+  prove every k in 0..lanes {
+    if group.has(k) { found[k] == group.pixel(k).blended(amount, channel) }
+  } by {
+    if amount <= full_amount { model.is_never_stopped(group.pixel(k), amount, channel) }
+  }
+}
+
+proof fn keeps_the_averages(levels: [Line], view: View, row: Int) {
+  require every channel, line in levels {
+    every phase in 0..phases {
+      has_cleaned(line[phase], Group { view, row, phase }, channel)
+    }
+  }
+
+  claim are_blended(levels, view, row, full_amount)
+
+  prove every channel in 0..levels.size {
+    every x in 0..line_width {
+      view.pixel(x, row).blended(full_amount, channel) == view.pixel(x, row).cleaned(channel)
+    }
+  } by {
+    model.is_never_stopped(view.pixel(x, row), full_amount, channel)
+  }
+}
