@@ -1,5 +1,12 @@
 # Notes
 
+## Open questions
+- Should sand that's little over twice as strong as the grain be kept too? If a band's grain is
+  first that of a square on the edge between sky and sand, the sky may not have less than half of
+  it. The band then keeps that grain, since the rule for calm squares is only used once.
+- May a plain wall lose its row if its grain is so faint that over four fifths of it is at one
+  level, and the rest is all to one side? It does, by the rule for stars. Its grain is under 0.4.
+
 ## Rules that must always hold
 1. A patch that differs from mine by more than the noise limit contributes nothing to my pixel,
    at any amount.
@@ -27,9 +34,10 @@
 - A patch's noise limit is 175% of what grain alone would make it differ by, at the brightness of
   its own samples. A strength of 0 changes nothing.
 - `--amount` multiplies the filter's change to each sample by the amount over 100. That's rounded to
-  the nearest level, with a half going away from zero, and added to the photo's sample. It stops
-  at the darkest or the brightest level, in its channel, among itself and the neighbors whose patches
-  are within the noise limit, even those that are too near the limit to have weight. The removed picture goes by the result that's saved.
+  the nearest level, with a half going away from zero, and added to the photo's sample. It stops at
+  the darkest or the brightest level, in its channel, among itself and the neighbors whose patches
+  are within the noise limit, even those that are too near the limit to have weight. The removed
+  picture goes by the result that's saved.
 - An amount is a whole number from 0 to 200. Any other is refused with exit code 2 and the option's
   name, and no file is written.
 - Grain is measured on squares of 16 by 16, for each channel and each band of 16 levels. A square

@@ -32,14 +32,20 @@ It exits with 1 if a file can't be read or saved, and with 2 for a wrong command
 24-megapixel color photo takes about 0.2 s on four cores with AVX-512, and 27 MB of memory. From a
 pipe it has to be held whole, which takes about twice as long, and 145 MB.
 
-Texture that's as random as grain, such as sand or a dense tangle of hair, can be measured as grain
-if nothing flat has the same brightness. So can a weave that's little stronger than the grain, hair
-that's finer than a pixel, and some stronger patterns. Of 324 made-up knits, with stitches 3 to 20
-pixels wide and at every 10 degrees, 23 are mistaken, and 20 of those are 11 to 17 wide. Small polka
-dots often are too. So can wavy hair in a channel that's measured again, if in another channel it's
-as bright as something flat. That shows as a jump in the table. Grain that the camera has smeared over more than a few pixels looks like detail, and isn't
-found. For such photos, use either of the next two options. Both work with `--strength` and with a
-piped photo.
+Some photos are measured wrongly. For those, use either of the next two options. Both work with
+`--strength` and with a piped photo.
+- **Detail can be taken for grain,** and is then smoothed away. That often shows as a jump in the
+  table, but not always.
+  - Texture that's as random as grain, such as sand or a dense tangle of hair, can be. It's safe if
+    a plain area with well under half of its grain is a tenth of what has that brightness.
+  - Of 324 made-up knits, with stitches 3 to 20 pixels wide and at every 10 degrees, 23 are
+    mistaken, and 20 of those are 11 to 17 wide. Small polka dots often are too.
+  - So can a weave that's little stronger than the grain, and hair that's finer than a pixel. So can
+    wavy hair in a channel that's measured again, if in another it's as bright as something flat.
+- **A calm area, such as a mat around the photo, can hide its band's grain.** It only has to be a
+  tenth of what has that brightness, and the rest then stays grainy.
+- **Grain may not be found.** Banding or a steep slope can stop that, and so can a camera that has
+  smeared the grain over more than a few pixels, since all of those look like detail.
 
 ## Pointing at the grain
 `--flat X,Y,WIDTH,HEIGHT` says that a rectangle holds nothing but grain, as a plain sky does. The
@@ -106,7 +112,7 @@ A sample stops at the darkest or the brightest level among itself and the neighb
 it, which only holds it back above 100. So it never gets darker or brighter than everything around
 it, and an unlike speck nearby makes no difference. The removed picture goes by the result that's
 saved, and the table is the same at any amount. It works with every other option and with a piped
-photo. A wrong amount is refused with exit code 2.
+photo. Above 100 a run takes about a third longer. A wrong amount is refused with exit code 2.
 
 ## What's proved
 src/model.stet says what each cleaned level should be, and src/grain_model.stet says what the grain
@@ -116,9 +122,9 @@ those answers, for every picture. The numbers here are those of the rules in NOT
 A pixel's *patch* is the 3 by 3 pixels around it, and its *search area* is the 11 by 11. Grain is
 measured on *squares* of 16 by 16, for each *band* of 16 levels of brightness.
 
-1. A neighbor whose patch differs by more than the noise limit has no weight in a pixel's average,
-   so the average lies between the levels of the other neighbors. Above an amount of 100, the result
-   can go past those levels, and such a neighbor can decide where it stops.
+1. At any amount, a neighbor whose patch differs by more than the noise limit contributes nothing to
+   a pixel's result. Two pixels with the same limit and the same other neighbors get the same
+   result, which lies between the levels of the pixel and those neighbors.
    - A patch within half of the limit gets nearly full weight, and a closer one never gets less.
    - The limit is 175% of the grain at the levels of the pixel's own patch, times the strength. It's
      rounded down, and capped at the largest difference that there can be.
@@ -126,16 +132,21 @@ measured on *squares* of 16 by 16, for each *band* of 16 levels of brightness.
 3. The fast filter gives exactly the plain filter's bytes, in strips of any height and at any
    amount.
 4. Without `--flat` or `--grain`, a band's grain is that of a square in that band, in a block of
-   four flat squares that all have grain in that channel. A square counts as flat if, in every
-   channel, its pixels differ about equally in all ten of the ways that are compared. That doesn't
-   prove that every plain area counts as flat, or that no detail does. REVIEWS.md has a photo that
-   goes wrong in each way.
+   four flat squares that all have grain in that channel. A square counts as flat if its pixels
+   differ about equally in the ten ways that are measured, and not much less in any way that's 6
+   apart. That has to hold in its own channel, and in each other that has grain and isn't clipped.
+   That doesn't prove that every plain area counts as flat, or that no detail does, and neither is
+   so.
+   - A square has no grain in a channel if more than four fifths of it is at its darkest level, or
+     at its brightest. That holds with `--flat` too.
+   - If at least three of a band's flat squares, and a tenth of its squares, have less than half of
+     its grain, the first measure goes by them alone.
    - A brightness that wasn't measured gets a grain between those of the nearest that were.
    - Where a band can be measured without the squares that are clipped to black or white, its grain
      is that of a square that isn't clipped.
    - If one channel has no measured band and another has, the first is measured again. That only
-     uses flat squares that have grain in a band that was found for another channel, and three of
-     them in one band are enough.
+     uses squares that are also flat in another channel, in a band that was found there, and three
+     of them in one band are enough.
    - With `--flat`, a band's grain is that of a square in that band that's within one rectangle. One
      such square is enough, unless it has no grain.
 5. Each level of the removed picture shows the difference between the photo's sample and the cleaned
@@ -152,7 +163,8 @@ measured on *squares* of 16 by 16, for each *band* of 16 levels of brightness.
    unchanged is only tested, though with every grain that there is.
 9. At an amount of 100 a result is the filter's average, at 0 it's the photo's sample, and in
    between it lies between the two. At any amount, the change is scaled to the nearest level, with a
-   half going away from zero, and is only cut short where it would break rule 2.
+   half going away from zero, and is only cut short where it would leave the levels that rule 1
+   allows.
 
 ## Where the proofs stop
 - A photo in a file is read a few rows at a time, and the proofs assume that the file doesn't change
@@ -174,9 +186,9 @@ measured on *squares* of 16 by 16, for each *band* of 16 levels of brightness.
   (test/same_bytes.stet).
 
 ## What's only tested
-- That a plain area's grain is found, that hair, fabric and small lights aren't taken for grain, and
-  how good the result is. The tests use made-up scenes with known grain, at many sizes and angles,
-  and no photos from a camera.
+- That a plain area's grain is found, even if another channel is clipped, that hair, fabric and
+  small lights aren't taken for grain, and how good the result is. The tests use made-up scenes with
+  known grain, at many sizes and angles, and no photos from a camera.
 - Reading the command line, which files are accepted, the results' headers and the printed table.
 - Reading a rectangle, a table or an amount, and which of them are refused.
 - That the amount never changes the printed table (rule 10).
