@@ -328,7 +328,6 @@ pub inline fn is_bare(samples: Samples) -> Bool {
     (darkest, brightest) = (min(darkest, level), max(brightest, level))
   }
 
-  proof grain_model.extremes_decide(samples, darkest, brightest)
   most = max(samples.count(level => level == darkest), samples.count(level => level == brightest))
   5 * most > 4 * patch_area
 }

@@ -290,7 +290,6 @@ pub proof fn unlike_patches_change_nothing(a: Pixel, b: Pixel, amount: Int, chan
   totals_agree(a, b, search_side, channel)
   ranges_agree(a, b, channel, search_area)
   prove a.is_like(0, 0)
-  prove a.level_of(0, 0, channel) == b.level_of(0, 0, channel)
   prove a.cleaned(channel) == b.cleaned(channel)
 }
 

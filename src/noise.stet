@@ -67,7 +67,6 @@ pub fn fit(readings: [Reading], quorum: Quorum) -> Curve {
   claim result.points == grain_model.points(readings, band_count, quorum)
 
   unclipped = readings.filter(reading => not flat.is_clipped(reading.brightness, reading.grain))
-  prove unclipped == grain_model.unclipped(readings)
   var points = List<Point>()
   for band in 0..band_count {
     invariant points == grain_model.points(readings, band, quorum)

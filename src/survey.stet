@@ -294,8 +294,6 @@ inline fn sum_columns(plane: Plane, left: Size) -> [Sums; pairs.size + 1] {
         has_quarters(found[kind], plane, kind, left, patch_side, if kind < i { x + 1 } else { x })
       }
 
-      invariant if x > 0 { has_levels_above(found[of_levels], plane, left, patch_side) }
-
       spec before = found[i]
       add_ends(edit found[i], above, i, x)
       proof has_ends_added(before, found[i], above, plane, i, left, x)
@@ -316,7 +314,6 @@ inline fn subtract_smaller(edit sums: Sums, plane: Plane, kind: Size, left: Size
   smaller = bytes(k => min(plane[y + y1][left + x1 + k], plane[y + y2][left + x2 + k]))
   prove every k in 0..vector_width { smaller[k] == smaller_at(plane, kind, left + k, y) }
   add_products(edit sums, smaller, [u8.wrap(-2); vector_width])
-  prove every k, sum in sums { sum == -2 * smaller_above(plane, kind, left + 4 * k, y + 1) }
 }
 
 // Returns the sums of the levels above each row.

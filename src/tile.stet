@@ -381,9 +381,6 @@ inline fn Tile.stack<channels>(edit self, row: Size, view: ProofOnly<View>) {
       for half in 0..2 {
         four = zip(upper, lower, half)
         stacks[channel][half] = bytes(k => four[k] -% mid_level)
-        prove every k in 0..2 * lanes {
-          as_signed(stacks[channel][half][k]) == Int(four[k]) - mid_level
-        }
 
         prove has_stack(stacks[channel][half], view, row, wide - search_radius, channel, half)
       }
@@ -792,10 +789,7 @@ inline fn Tile.ranges<channels>(
       other = @colors[(row + dy) % kept_rows][phase + column]
       proof has_its_levels(other, view, row + dy, phase + dx)
       like = other.if_within<channels>(@distances_to(row, phase, dx, dy, view), cutoffs, own)
-      prove has_look_alikes(like, group, dx, dy)
-      spec before = (darkest, brightest)
       (darkest, brightest) = (darkest.darker<channels>(like), brightest.brighter<channels>(like))
-      proof widens_the_ranges(before.0, before.1, like, darkest, brightest, group, column, down)
     }
   }
 

@@ -48,6 +48,8 @@ pub proof fn points_are_in_order(readings: [Reading], bands: Int, quorum: Quorum
 
   if bands > 0 {
     points_are_in_order(readings, bands - 1, quorum)
+
+    // The last band's point lies in that band, with or without the clipped readings.
     calmest_is_among_them(readings, bands - 1, quorum)
     calmest_is_among_them(unclipped(readings), bands - 1, quorum)
   }
@@ -85,6 +87,8 @@ proof fn calmest_is_among_them(readings: [Reading], band: Int, quorum: Quorum) {
   }
 
   is_among_them(readings, band, quorum)
+
+  // A reading that still counts as flat among the calm ones was flat to begin with.
   if point_among(readings, band, quorum) is some(point) {
     is_among_them(calmer_than(readings, point.grain), band, quorum)
   }
@@ -163,12 +167,4 @@ proof fn are_from_chosen_patches(layer: Layer, x: Int, y: Int) {
   } else if y > 0 {
     are_from_chosen_patches(layer, patches_along(layer.photo.width), y - 1)
   }
-}
-
-pub proof fn extremes_decide(samples: [u8], darkest: u8, brightest: u8) {
-  require samples.has(darkest), samples.has(brightest)
-  require every each in samples { darkest <= each <= brightest }
-
-  most = max(samples.count(each => each == darkest), samples.count(each => each == brightest))
-  claim is_bare(samples) == (5 * most > 4 * samples.size)
 }

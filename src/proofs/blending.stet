@@ -41,26 +41,6 @@ spec fn are_brighter(found: Colors, a: Colors, b: Colors, channels: Int) -> Bool
   }
 }
 
-// Each pixel's neighbor at (dx, dy) if it's within the noise limit, and otherwise the pixel itself.
-spec fn has_look_alikes(found: Colors, group: Group, dx: Int, dy: Int) -> Bool {
-  opaque
-
-  channels = group.view.photo.channels
-  every channel in 0..channels {
-    every k in 0..lanes {
-      pixel = group.pixel(k)
-      if group.has(k) {
-        found.level(channels, channel, k)
-          == if pixel.distance_to(dx, dy) <= pixel.limit() {
-            pixel.level_of(dx, dy, channel)
-          } else {
-            pixel.level_of(0, 0, channel)
-          }
-      }
-    }
-  }
-}
-
 // The ranges that take in each pixel's first `count` neighbors.
 spec fn has_ranges(darkest: Colors, brightest: Colors, group: Group, count: Int) -> Bool {
   opaque
@@ -75,27 +55,6 @@ spec fn has_ranges(darkest: Colors, brightest: Colors, group: Group, count: Int)
       }
     }
   }
-}
-
-proof fn widens_the_ranges(
-  low: Colors,
-  high: Colors,
-  like: Colors,
-  darkest: Colors,
-  brightest: Colors,
-  group: Group,
-  column: Int,
-  down: Int,
-) {
-  (channels, count) = (group.view.photo.channels, column * search_side + down)
-
-  require 0 <= column < search_side, 0 <= down < search_side, has_ranges(low, high, group, count)
-  require has_look_alikes(like, group, column - search_radius, down - search_radius)
-  require are_darker(darkest, low, like, channels), are_brighter(brightest, high, like, channels)
-
-  claim has_ranges(darkest, brightest, group, count + 1)
-
-  prove count / search_side == column and count % search_side == down
 }
 
 spec fn has_blended(levels: Words, group: Group, amount: Int, channel: Int) -> Bool {

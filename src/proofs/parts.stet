@@ -129,6 +129,8 @@ proof fn look_alikes_agree(a: Pixel, b: Pixel, channel: Int) {
   claim have_the_same_look_alikes(a, b, channel)
 
   distances_agree(a, b, 0, 0)
+
+  // All of their neighbors agree, like or unlike.
   prove every dx in -search_radius..=search_radius {
     every dy in -search_radius..=search_radius {
       a.distance_to(dx, dy) == b.distance_to(dx, dy)

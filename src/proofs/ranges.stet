@@ -52,6 +52,7 @@ pub proof fn only_stops_out_of_range(
   claim pixel.blended(amount, channel) <= max(wanted, pixel.level_of(dark.0, dark.1, channel))
   claim pixel.blended(amount, channel) >= min(wanted, pixel.level_of(bright.0, bright.1, channel))
 
+  // The range takes in both of them.
   range_has(pixel, channel, search_area, dark.0, dark.1)
   range_has(pixel, channel, search_area, bright.0, bright.1)
 }
@@ -68,7 +69,6 @@ pub proof fn blends_between(pixel: Pixel, amount: Int, channel: Int) {
   claim if amount == 100 { found == filtered }
 
   is_never_stopped(pixel, amount, channel)
-  prove pixel.level_of(0, 0, channel) == own
 }
 
 pub proof fn is_never_stopped(pixel: Pixel, amount: Int, channel: Int) {
@@ -107,7 +107,6 @@ proof fn range_is_between(pixel: Pixel, channel: Int, count: Int, low: Int, high
   range = pixel.range(channel, count)
   claim low <= range.darkest, range.brightest <= high
 
-  prove pixel.is_like(0, 0)
   if count > 0 { range_is_between(pixel, channel, count - 1, low, high) }
 }
 
