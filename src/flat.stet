@@ -7,7 +7,6 @@
 // This is the plain form. The command runs survey.stet instead, which gives the same answers.
 part proofs/flat
 
-import arrays
 import parallel
 import ./grain_model { Layer, marks_the_chosen, of_levels }
 import ./noise { Curve }
@@ -115,7 +114,8 @@ pub fn readings(picture: Picture) -> List<Reading> {
     for x, patch in row {
       invariant are_found(found, picture, x, y)
 
-      are_flat = arrays.map([0, 1, 2], channel => is_in_flat_area(rows, x, y, channel))
+      var are_flat = [false; 3]
+      for channel in 0..3 { are_flat[channel] = is_in_flat_area(rows, x, y, channel) }
       prove every channel in 0..picture.channels {
         are_flat[channel] == Layer { photo: picture, channel }.is_trusted(x, y)
       } by {
