@@ -37,7 +37,8 @@ Some photos are measured wrongly. For those, use either of the next two options.
 - **Detail can be taken for grain,** and is then smoothed away. That often shows as a jump in the
   table, but not always.
   - Texture that's as random as grain, such as sand or a dense tangle of hair, can be. It's safe if
-    a plain area with well under half of its grain is a tenth of what has that brightness.
+    a plain area with well under half of its grain is a tenth of what has that brightness. Sand
+    that's little over twice as strong as the grain may be smoothed even beside a plain sky.
   - Of 324 made-up knits, with stitches 3 to 20 pixels wide and at every 10 degrees, 23 are
     mistaken, and 20 of those are 11 to 17 wide. Small polka dots often are too.
   - So can a weave that's little stronger than the grain, and hair that's finer than a pixel. So can
@@ -46,6 +47,8 @@ Some photos are measured wrongly. For those, use either of the next two options.
   tenth of what has that brightness, and the rest then stays grainy.
 - **Grain may not be found.** Banding or a steep slope can stop that, and so can a camera that has
   smeared the grain over more than a few pixels, since all of those look like detail.
+- **A very faint wall may lose its row,** even with `--flat`. If over four fifths of it is at one
+  level, and the rest is all to one side, it looks like a sky with stars. Its grain is under 0.4.
 
 ## Pointing at the grain
 `--flat X,Y,WIDTH,HEIGHT` says that a rectangle holds nothing but grain, as a plain sky does. The
