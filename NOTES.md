@@ -29,7 +29,7 @@ README.md says what a patch, a search area, a square, a block and a band are.
   the noise limit counts toward those levels, even if it's too near the limit to have weight.
 
 ### Measuring
-- A photo has to be at least 38 by 38 to hold a block, and so for its grain to be found without help.
+- A photo has to be at least 38 by 38 for its grain to be found without help.
 - A square's grain is the average of ten ways to pair its pixels. To be even, none of those may
   differ by over 35% more than another, and no pairs that are 6 pixels apart, across or down, may
   differ by less than 75% of the grain.

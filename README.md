@@ -1,7 +1,7 @@
 # degrain
 
 Removes the grain from a low-light photo, and keeps its hair and fabric. It finds the photo's flat
-patches, and learns from them how grainy each brightness is. Then it averages each pixel with those
+squares, and learns from them how grainy each brightness is. Then it averages each pixel with those
 nearby whose surroundings look alike.
 
     stet build -o degrain

@@ -1,8 +1,8 @@
-// Finds the flat patches of a picture, and measures the grain in each.
+// Finds the flat squares of a picture, and measures the grain in each.
 //
-// In a flat patch two pixels differ only by grain, so they differ by about as much whichever way
+// In a flat square two pixels differ only by grain, so they differ by about as much whichever way
 // they lie and however far apart they are. That isn't so of an edge, a slope, hair or a weave. The
-// test compares the patch with itself, so it needs no guess at how strong the grain is.
+// test compares the square with itself, so it needs no guess at how strong the grain is.
 //
 // This is the plain form. The command runs survey.stet instead, which gives the same answers.
 part proofs/flat
@@ -13,18 +13,18 @@ import ./noise { Curve }
 import ./picture { Channels, Picture }
 import ./rectangles { Rectangle }
 
-pub const patch_side = 16
-pub const patch_area = patch_side * patch_side
+pub const square_side = 16
+pub const square_area = square_side * square_side
 
 // Grain is the average difference between two samples that would be equal without it, in 256ths of
 // a level.
 pub const grain_per_level = 256
 pub type Grain = Int where 0 <= it <= 255 * grain_per_level
 
-// One channel of a patch. Unless the patch is flat, its `grain` has detail in it too.
+// One channel of a square. Unless the square is flat, its `grain` has detail in it too.
 pub data Reading { channel: Size, brightness: u8, grain: Grain, is_flat: Bool }
 
-// Whether a patch is so near to black or white that some of its grain was cut off. Its brightness
+// Whether a square is so near to black or white that some of its grain was cut off. Its brightness
 // was rounded down, so 254 treats both ends alike.
 pub inline fn is_clipped(brightness: u8, grain: Grain) -> Bool {
   min(Int(brightness), 254 - Int(brightness)) * grain_per_level < grain
@@ -39,7 +39,7 @@ test is_clipped {
   254, 1    => true
 }
 
-// The pairs of pixels that are compared, as (x, y) from each pixel of a patch. None are within
+// The pairs of pixels that are compared, as (x, y) from each pixel of a square. None are within
 // two pixels of each other, since a camera's processing smears grain that far. They're spread over
 // lengths and directions so that some pair runs along any hair, or nearly repeats with any weave.
 // noise.tests tries that.
@@ -84,7 +84,7 @@ pub const pairs = [
 // The grain is measured on this many of the pairs. The rest only look for a pattern that repeats.
 pub const measured_pairs = 10
 
-// How far the pairs reach past a patch's right and bottom edges.
+// How far the pairs reach past a square's right and bottom edges.
 pub const reach = 6
 
 // How much more one measured pair may differ than another. Fine grain seldom comes to 25%, but
@@ -96,26 +96,26 @@ pub const max_spread_percent = 35
 pub const min_difference_percent = 75
 
 // A reading for each channel that has grain.
-type Patch = List<Reading>
+type Square = List<Reading>
 
-// Cuts the picture into square patches, and returns their readings. One only counts as flat if its
-// patch lies in an area that's flat for its channel.
+// Cuts the picture into squares, and returns their readings. One only counts as flat if its
+// square lies in a block that's flat for its channel.
 pub fn readings(picture: Picture) -> List<Reading> {
   claim every channel in 0..picture.channels {
     in_channel(result, channel) == Layer { photo: picture, channel }.readings()
   }
 
-  rows = parallel.filled_by(patches_along(picture.height), i => patch_row(picture, i))
+  rows = parallel.filled_by(squares_along(picture.height), i => square_row(picture, i))
   var found = List<Reading>()
   for y, row in rows {
     // `found` has the readings of the rows above.
     invariant are_found(found, picture, 0, y)
 
-    for x, patch in row {
+    for x, square in row {
       invariant are_found(found, picture, x, y)
 
       var are_flat = [false; 3]
-      for channel in 0..3 { are_flat[channel] = is_in_flat_area(rows, x, y, channel) }
+      for channel in 0..3 { are_flat[channel] = is_in_flat_block(rows, x, y, channel) }
       prove every channel in 0..picture.channels {
         are_flat[channel] == Layer { photo: picture, channel }.is_trusted(x, y)
       } by {
@@ -123,29 +123,29 @@ pub fn readings(picture: Picture) -> List<Reading> {
       }
 
       spec before = found
-      found.append(patch.map(reading => Reading { ..reading, is_flat: are_flat[reading.channel] }))
+      found.append(square.map(reading => Reading { ..reading, is_flat: are_flat[reading.channel] }))
       proof takes_verdicts(picture, x, y, picture.channels, are_flat)
-      proof adds_a_patch(before, found, picture, x, y, are_flat)
+      proof adds_a_square(before, found, picture, x, y, are_flat)
     }
   }
 
   found
 }
 
-// Marks a channel's flat patches that have even grain in a band that the first measure found. Hair
+// Marks a channel's flat squares that have even grain in a band that the first measure found. Hair
 // passes as flat here and there, but too seldom to make a band in any channel.
 pub fn confirmed(picture: Picture, curves: [Curve], channel: Size) -> List<List<Bool>> {
   proved require grain_model.are_first_curves_of(curves, picture), channel < picture.channels
   claim marks_the_chosen(result, Layer { photo: picture, channel }, [])
 
-  rows = parallel.filled_by(patches_along(picture.height), i => patch_row(picture, i))
+  rows = parallel.filled_by(squares_along(picture.height), i => square_row(picture, i))
   List.filled_by(rows.size, y => List.filled_by(rows[y].size, x => {
     is_confirmed(rows, x, y, channel, picture, curves)
   }))
 }
 
 fn is_confirmed(
-  rows: [List<Patch>],
+  rows: [List<Square>],
   x: Size,
   y: Size,
   channel: Size,
@@ -158,11 +158,11 @@ fn is_confirmed(
 
   proof trusts_as_the_model(rows, Layer { photo, channel }, x, y)
   proof confirms_as_the_model(photo, curves, x, y, photo.channels)
-  is_in_flat_area(rows, x, y, channel)
+  is_in_flat_block(rows, x, y, channel)
     and rows[y][x].any(each => each.is_flat and curves[each.channel].has_band_of(each.brightness))
 }
 
-// Returns one channel's readings of the chosen patches, which all count as flat.
+// Returns one channel's readings of the chosen squares, which all count as flat.
 pub fn chosen(
   picture: Picture,
   are_chosen: [List<Bool>],
@@ -177,10 +177,10 @@ pub fn chosen(
   for y, marks in are_chosen {
     invariant found == layer.chosen_before(marked, 0, y)
 
-    for x, patch in patch_row(picture, y) {
+    for x, square in square_row(picture, y) {
       invariant found == layer.chosen_before(marked, x, y)
 
-      all = patch.map(reading => Reading { ..reading, is_flat: true })
+      all = square.map(reading => Reading { ..reading, is_flat: true })
       proof takes_verdicts(picture, x, y, picture.channels, [true; 3])
       proof has_one_reading(layer, x, y, picture.channels, [true; 3])
       if marks[x] {
@@ -196,11 +196,11 @@ pub inline spec fn in_channel(found: [Reading], channel: Int) -> [Reading] {
   found.filter(each => each.channel == channel)
 }
 
-pub fn patches_along(side: Size) -> Size { max(side - reach, 0) / patch_side }
+pub fn squares_along(side: Size) -> Size { max(side - reach, 0) / square_side }
 
-// Tangled hair runs every way, so here and there a patch of it passes as flat. A whole square of
-// four patches seldom does.
-fn is_in_flat_area(rows: [List<Patch>], x: Int, y: Int, channel: Int) -> Bool {
+// Tangled hair runs every way, so here and there a square of it passes as flat. A whole block of
+// four seldom does.
+fn is_in_flat_block(rows: [List<Square>], x: Int, y: Int, channel: Int) -> Bool {
   is_flat_at(rows, x, y, channel) and [(-1, -1), (1, -1), (-1, 1), (1, 1)].any(((dx, dy)) => {
     is_flat_at(rows, x + dx, y, channel)
       and is_flat_at(rows, x, y + dy, channel)
@@ -208,30 +208,30 @@ fn is_in_flat_area(rows: [List<Patch>], x: Int, y: Int, channel: Int) -> Bool {
   })
 }
 
-// Whether a patch has even grain in this channel, and no detail in another. A clipped channel has
+// Whether a square has even grain in this channel, and no detail in another. A clipped channel has
 // too little of its grain left to be even, so it has no say about the others.
-fn is_flat_at(rows: [List<Patch>], x: Int, y: Int, channel: Int) -> Bool {
+fn is_flat_at(rows: [List<Square>], x: Int, y: Int, channel: Int) -> Bool {
   rows.get(y) is some(row)
-    and row.get(x) is some(patch)
-    and patch.any(each => each.channel == channel and each.is_flat)
-    and patch.all(each => each.is_flat or is_clipped(each.brightness, each.grain))
+    and row.get(x) is some(square)
+    and square.any(each => each.channel == channel and each.is_flat)
+    and square.all(each => each.is_flat or is_clipped(each.brightness, each.grain))
 }
 
-// Sums down each column of samples in a row of patches. `differences` has a list for each pair.
+// Sums down each column of samples in a row of squares. `differences` has a list for each pair.
 // A column has 16 bytes, so its sum can't wrap, and `+%` saves a guard in the hot loops.
 type ColumnSums { levels: List<u16>, differences: List<List<u16>> }
 
-fn patch_row(picture: Picture, number: Size) -> List<Patch> {
+fn square_row(picture: Picture, number: Size) -> List<Square> {
   claim is_row(result, picture, number)
 
   channels = picture.channels
-  patches = patches_along(picture.width)
-  if patches == 0 { return [] }
+  squares = squares_along(picture.width)
+  if squares == 0 { return [] }
 
-  (top, columns) = (number * patch_side, patches * patch_side * channels)
+  (top, columns) = (number * square_side, squares * square_side * channels)
   zeros = List.filled(columns, u16(0))
   var sums = ColumnSums { levels: zeros, differences: List.filled(pairs.size, zeros) }
-  for y in top..top + patch_side {
+  for y in top..top + square_side {
     invariant sums.are_of(picture, top, y - top)
 
     spec levels = sums.levels
@@ -252,39 +252,39 @@ fn patch_row(picture: Picture, number: Size) -> List<Patch> {
     }
   }
 
-  List.filled_by(patches, x => sums.patch(picture, x, number))
+  List.filled_by(squares, x => sums.square(picture, x, number))
 }
 
-fn ColumnSums.patch(self, photo: Picture, x: Size, y: Size) -> Patch {
-  proved require x < grain_model.patches_along(photo.width),
-    @are_of(photo, y * patch_side, patch_side)
-  claim result == patch_readings(photo, x, y, photo.channels, none)
+fn ColumnSums.square(self, photo: Picture, x: Size, y: Size) -> Square {
+  proved require x < grain_model.squares_along(photo.width),
+    @are_of(photo, y * square_side, square_side)
+  claim result == square_readings(photo, x, y, photo.channels, none)
 
   channels = photo.channels
   var found = List<Reading>()
   for channel in 0..channels {
     spec layer = Layer { photo, channel }
-    first_column = x * patch_side * channels + channel
-    if is_bare(patch_samples(photo, x, y, channel)) { continue }
+    first_column = x * square_side * channels + channel
+    if is_bare(square_samples(photo, x, y, channel)) { continue }
 
     var totals = [0; pairs.size]
     for i in 0..pairs.size {
       invariant every kind in 0..i { totals[kind] == layer.total(kind, x, y) }
 
-      totals[i] = patch_total(@differences[i], first_column, channels)
-      proof adds_columns(@differences[i], layer, i, x, y, patch_side)
+      totals[i] = square_total(@differences[i], first_column, channels)
+      proof adds_columns(@differences[i], layer, i, x, y, square_side)
     }
 
     measured = totals[..measured_pairs]
-    grain = measured.sum() * grain_per_level / (measured_pairs * patch_area)
+    grain = measured.sum() * grain_per_level / (measured_pairs * square_area)
     prove every kinds in 0..measured_pairs + 1 {
       totals[..kinds].sum() == layer.pairs_total(x, y, kinds)
     }
 
     prove grain == layer.grain(x, y)
     if grain == 0 { continue }
-    proof adds_columns(@levels, layer, of_levels, x, y, patch_side)
-    brightness = u8(patch_total(@levels, first_column, channels) / patch_area)
+    proof adds_columns(@levels, layer, of_levels, x, y, square_side)
+    brightness = u8(square_total(@levels, first_column, channels) / square_area)
     prove brightness == layer.brightness(x, y)
     is_flat = are_alike(measured) and totals.all(total => not is_repeat(total, measured.sum()))
     prove is_flat == layer.is_even(x, y)
@@ -294,17 +294,17 @@ fn ColumnSums.patch(self, photo: Picture, x: Size, y: Size) -> Patch {
   found
 }
 
-// One channel of a patch's own pixels, row by row.
-pub type Samples = [u8; patch_area]
+// One channel of a square's own pixels, row by row.
+pub type Samples = [u8; square_area]
 
-fn patch_samples(photo: Picture, x: Size, y: Size, channel: Size) -> Samples {
-  require x < patches_along(photo.width), channel < photo.channels
+fn square_samples(photo: Picture, x: Size, y: Size, channel: Size) -> Samples {
+  require x < squares_along(photo.width), channel < photo.channels
   claim result[..] == Layer { photo, channel }.samples(x, y)
 
-  var samples: Samples = [0; patch_area]
-  for i in 0..patch_area {
-    row = photo.row(y * patch_side + i / patch_side)
-    samples[i] = row[(x * patch_side + i % patch_side) * photo.channels + channel]
+  var samples: Samples = [0; square_area]
+  for i in 0..square_area {
+    row = photo.row(y * square_side + i / square_side)
+    samples[i] = row[(x * square_side + i % square_side) * photo.channels + channel]
   }
 
   samples
@@ -329,7 +329,7 @@ pub inline fn is_bare(samples: Samples) -> Bool {
   }
 
   most = max(samples.count(level => level == darkest), samples.count(level => level == brightest))
-  5 * most > 4 * patch_area
+  5 * most > 4 * square_area
 }
 
 fn are_alike(totals: [Int]) -> Bool {
@@ -346,11 +346,11 @@ pub inline fn is_repeat(total: Int, measured: Int) -> Bool {
   total * measured_pairs * 100 < measured * min_difference_percent
 }
 
-fn patch_total(columns: [u16], first: Size, step: Size) -> Int {
-  claim result == spaced_total(columns, first, step, patch_side)
+fn square_total(columns: [u16], first: Size, step: Size) -> Int {
+  claim result == spaced_total(columns, first, step, square_side)
 
   var total = 0
-  for x in 0..patch_side { total += columns[first + x * step] }
+  for x in 0..square_side { total += columns[first + x * step] }
 
   total
 }

@@ -6,14 +6,14 @@ fn flat_readings(picture: Picture) -> List<Reading> {
 
 test "a reading, worked by hand" {
   // One sample is 32 above the rest, and one is 32 below. Each is in 2 pairs of each kind, so the
-  // 256 pairs of a kind differ by half a level on average. The patches around them have no grain,
+  // 256 pairs of a kind differ by half a level on average. The squares around them have no grain,
   // so theirs isn't flat.
   picture =
     painted(38, 38, 1, (x, y, _) => 100 + 32 * (Int((x, y) == (8, 8)) - Int((x, y) == (9, 8))))
   expect readings(picture) == [Reading { channel: 0, brightness: 100, grain: 128, is_flat: false }]
 }
 
-test "a patch has no grain if over four fifths of its own samples are its darkest or its brightest" {
+test "a square has no grain if over four fifths of its samples are its darkest or its brightest" {
   // The other samples are all on one side of the plain ones, unless there's a stray.
   (plain_count, has_stray, has_grain) =
     each((204, false, true), (205, false, false), (250, true, true))
@@ -41,8 +41,8 @@ test "hair and fabric aren't flat" {
   expect flat_readings(with_grain(clean, 2, (_, _) => 8.0)) == []
 }
 
-test "flat patches only count in a square of four" {
-  // Three patches of the square are flat, and the fourth has a weave in its middle.
+test "flat squares only count in a block of four" {
+  // Three squares of the block are flat, and the fourth has a weave in its middle.
   (left, top) = each((4, 4), (20, 4), (4, 20), (20, 20))
   clean = painted(38, 38, 1, (x, y, _) => {
     if left <= x < left + 12 and top <= y < top + 12 { Texture.weave.level(x, y) } else { 100 }
@@ -57,7 +57,7 @@ test "an edge or a steep slope isn't flat" {
   expect flat_readings(with_grain(each(edge, slope), 3, (_, _) => 8.0)) == []
 }
 
-test "detail in one channel rules out the whole patch" {
+test "detail in one channel rules out the whole square" {
   detailed = each(0..3)
   clean = painted(38, 38, 3, (x, y, channel) => {
     if channel == detailed { Texture.weave.level(x, y) } else { 100 }
@@ -96,7 +96,7 @@ test "a small detail on a plain background is never measured, even if other chan
   expect flat_readings(photo).filter(reading => not are_grainy[reading.channel]) == []
 }
 
-test "a picture that's too small for four patches gives no reading" {
+test "a picture that's too small for four squares gives no reading" {
   (width, height) = each((1, 1), (21, 40), (40, 21), (37, 40), (40, 37), (1, 40))
   expect flat_readings(with_grain(painted(width, height, 3, (_, _, _) => 100), 6, (_, _) => 8.0))
     == []

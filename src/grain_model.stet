@@ -4,7 +4,7 @@ part proofs/bands, proofs/marked
 
 import ./flat {
   Reading, grain_per_level, max_spread_percent, measured_pairs, min_difference_percent, pairs,
-  patch_area, patch_side, reach,
+  square_area, square_side, reach,
 }
 import ./model
 import ./noise { Curve, Point, Quorum, band_count, band_width }
@@ -22,7 +22,7 @@ pub spec fn Layer.level(self, x: Int, y: Int) -> Int {
   model.stored(@photo, x, y, @channel)
 }
 
-// A patch has a total of how much each kind of pair differs, and last one of its levels.
+// A square has a total of how much each kind of pair differs, and last one of its levels.
 pub const of_levels = pairs.size
 
 // What one pixel adds to a total.
@@ -44,36 +44,36 @@ pub spec fn Layer.column_total(self, kind: Int, x: Int, top: Int, rows: Int) -> 
 }
 
 pub spec fn Layer.columns_total(self, kind: Int, left: Int, top: Int, columns: Int) -> Int {
-  claim 0 <= result <= 255 * patch_side * max(columns, 0)
+  claim 0 <= result <= 255 * square_side * max(columns, 0)
 
   if columns <= 0 { return 0 }
   @columns_total(kind, left, top, columns - 1)
-    + @column_total(kind, left + columns - 1, top, patch_side)
+    + @column_total(kind, left + columns - 1, top, square_side)
 }
 
-// From here on, x and y count patches and not pixels.
+// From here on, x and y count squares and not pixels.
 pub spec fn Layer.total(self, kind: Int, x: Int, y: Int) -> Int {
   opaque
 
-  claim 0 <= result <= 255 * patch_area
+  claim 0 <= result <= 255 * square_area
 
-  @columns_total(kind, x * patch_side, y * patch_side, patch_side)
+  @columns_total(kind, x * square_side, y * square_side, square_side)
 }
 
 pub spec fn Layer.pairs_total(self, x: Int, y: Int, kinds: Int) -> Int {
-  claim 0 <= result <= 255 * patch_area * max(kinds, 0)
+  claim 0 <= result <= 255 * square_area * max(kinds, 0)
 
   if kinds <= 0 { 0 } else { @pairs_total(x, y, kinds - 1) + @total(kinds - 1, x, y) }
 }
 
-// A patch's own samples, row by row.
+// A square's own samples, row by row.
 pub spec fn Layer.samples(self, x: Int, y: Int) -> [u8] {
   opaque
 
-  claim result.size == patch_area
+  claim result.size == square_area
 
-  range_list(0, patch_area).map(i => {
-    u8(@level(x * patch_side + i % patch_side, y * patch_side + i / patch_side))
+  range_list(0, square_area).map(i => {
+    u8(@level(x * square_side + i % square_side, y * square_side + i / square_side))
   })
 }
 
@@ -93,16 +93,16 @@ pub spec fn Layer.grain(self, x: Int, y: Int) -> Int {
   claim 0 <= result <= 255 * grain_per_level
 
   if is_bare(@samples(x, y)) { return 0 }
-  @pairs_total(x, y, measured_pairs) * grain_per_level / (measured_pairs * patch_area)
+  @pairs_total(x, y, measured_pairs) * grain_per_level / (measured_pairs * square_area)
 }
 
 pub spec fn Layer.brightness(self, x: Int, y: Int) -> Int {
   claim 0 <= result <= 255
 
-  @total(of_levels, x, y) / patch_area
+  @total(of_levels, x, y) / square_area
 }
 
-// Whether a patch's pixels differ by about as much whichever way they lie, and don't repeat.
+// Whether a square's pixels differ by about as much whichever way they lie, and don't repeat.
 pub spec fn Layer.is_even(self, x: Int, y: Int) -> Bool {
   opaque
 
@@ -127,37 +127,37 @@ pub spec fn is_flat_in(photo: Picture, x: Int, y: Int, channels: Int) -> Bool {
   }
 }
 
-pub inline spec fn patches_along(side: Int) -> Int { max(side - reach, 0) / patch_side }
+pub inline spec fn squares_along(side: Int) -> Int { max(side - reach, 0) / square_side }
 
 pub inline spec fn Layer.has_even_grain(self, x: Int, y: Int) -> Bool {
   @grain(x, y) != 0 and @is_even(x, y)
 }
 
-// Whether a patch is flat, and has even grain in this channel.
+// Whether a square is flat, and has even grain in this channel.
 pub spec fn Layer.is_flat(self, x: Int, y: Int) -> Bool {
   opaque
 
-  0 <= x < patches_along(@photo.width)
-    and 0 <= y < patches_along(@photo.height)
+  0 <= x < squares_along(@photo.width)
+    and 0 <= y < squares_along(@photo.height)
     and is_flat_in(@photo, x, y, @photo.channels)
     and @has_even_grain(x, y)
 }
 
-// Whether all of the square of four patches that ends with this one is flat.
-pub spec fn Layer.ends_flat_square(self, x: Int, y: Int) -> Bool {
+// Whether all of the block of four squares that ends with this one is flat.
+pub spec fn Layer.ends_flat_block(self, x: Int, y: Int) -> Bool {
   @is_flat(x - 1, y - 1) and @is_flat(x, y - 1) and @is_flat(x - 1, y) and @is_flat(x, y)
 }
 
 pub spec fn Layer.is_trusted(self, x: Int, y: Int) -> Bool {
   opaque
 
-  @ends_flat_square(x, y)
-    or @ends_flat_square(x + 1, y)
-    or @ends_flat_square(x, y + 1)
-    or @ends_flat_square(x + 1, y + 1)
+  @ends_flat_block(x, y)
+    or @ends_flat_block(x + 1, y)
+    or @ends_flat_block(x, y + 1)
+    or @ends_flat_block(x + 1, y + 1)
 }
 
-// A patch with no grain has no reading.
+// A square with no grain has no reading.
 pub spec fn Layer.reading(self, x: Int, y: Int, counts_as_flat: Bool) -> [Reading] {
   if @grain(x, y) == 0 or not 0 <= @channel < 3 { return [] }
   [
@@ -170,19 +170,19 @@ pub spec fn Layer.reading(self, x: Int, y: Int, counts_as_flat: Bool) -> [Readin
   ]
 }
 
-// The readings of the patches that are above this one's row, or to its left.
+// The readings of the squares that are above this one's row, or to its left.
 pub spec fn Layer.readings_before(self, x: Int, y: Int) -> [Reading] {
   decreases (max(y, 0), max(x, 0))
-  claim result.size <= max(y, 0) * patches_along(@photo.width) + max(x, 0)
+  claim result.size <= max(y, 0) * squares_along(@photo.width) + max(x, 0)
 
   if x > 0 {
     return @readings_before(x - 1, y) + @reading(x - 1, y, @is_trusted(x - 1, y))
   }
 
-  if y > 0 { @readings_before(patches_along(@photo.width), y - 1) } else { [] }
+  if y > 0 { @readings_before(squares_along(@photo.width), y - 1) } else { [] }
 }
 
-pub spec fn Layer.readings(self) -> [Reading] { @readings_before(0, patches_along(@photo.height)) }
+pub spec fn Layer.readings(self) -> [Reading] { @readings_before(0, squares_along(@photo.height)) }
 
 pub inline spec fn is_flat_in_band(reading: Reading, band: Int) -> Bool {
   reading.brightness / band_width == band and reading.is_flat
@@ -201,7 +201,7 @@ pub spec fn flat_count(readings: [Reading], band: Int) -> Int {
   readings.count(each => is_flat_in_band(each, band))
 }
 
-pub spec fn patch_count(readings: [Reading], band: Int) -> Int {
+pub spec fn square_count(readings: [Reading], band: Int) -> Int {
   claim 0 <= result <= readings.size
 
   readings.count(each => each.brightness / band_width == band)
@@ -230,7 +230,7 @@ pub spec fn point_among(readings: [Reading], band: Int, quorum: Quorum) -> Point
   opaque
 
   flats = flat_count(readings, band)
-  if flats < quorum.patches or flats * 100 < patch_count(readings, band) * quorum.percent {
+  if flats < quorum.squares or flats * 100 < square_count(readings, band) * quorum.percent {
     return none
   }
 
@@ -283,7 +283,7 @@ pub spec fn points(readings: [Reading], bands: Int, quorum: Quorum) -> [Point] {
 // What the first measure finds.
 pub spec fn Layer.first_points(self) -> [Point] { points(@readings(), band_count, :first) }
 
-// Whether a patch has even grain in this channel, in a band that the first measure found there.
+// Whether a square has even grain in this channel, in a band that the first measure found there.
 pub spec fn Layer.confirms(self, x: Int, y: Int) -> Bool {
   opaque
 
@@ -292,7 +292,7 @@ pub spec fn Layer.confirms(self, x: Int, y: Int) -> Bool {
   }
 }
 
-// Whether a patch's 22 by 22 pixels lie within a single rectangle.
+// Whether a square's 22 by 22 pixels lie within a single rectangle.
 pub spec fn is_marked(marked: [Rectangle], x: Int, y: Int) -> Bool {
   any each in marked {
     each.left <= 16 * x
@@ -302,7 +302,7 @@ pub spec fn is_marked(marked: [Rectangle], x: Int, y: Int) -> Bool {
   }
 }
 
-// The patches that are measured in the rectangles, or else those that a second measure uses.
+// The squares that are measured in the rectangles, or else those that a second measure uses.
 pub spec fn Layer.is_chosen(self, marked: [Rectangle], x: Int, y: Int) -> Bool {
   opaque
 
@@ -311,15 +311,15 @@ pub spec fn Layer.is_chosen(self, marked: [Rectangle], x: Int, y: Int) -> Bool {
     and any channel in 0..@photo.channels { Layer { photo: @photo, channel }.confirms(x, y) }
 }
 
-// Whether there's a mark for each patch, which says if it's chosen.
+// Whether there's a mark for each square, which says if it's chosen.
 pub spec fn marks_the_chosen(marks: [List<Bool>], layer: Layer, marked: [Rectangle]) -> Bool {
-  marks.size == patches_along(layer.photo.height) and every y, row in marks {
-    row.size == patches_along(layer.photo.width)
+  marks.size == squares_along(layer.photo.height) and every y, row in marks {
+    row.size == squares_along(layer.photo.width)
       and every x, mark in row { mark == layer.is_chosen(marked, x, y) }
   }
 }
 
-// Like `readings_before`, but of the chosen patches alone, which all count as flat.
+// Like `readings_before`, but of the chosen squares alone, which all count as flat.
 pub spec fn Layer.chosen_before(self, marked: [Rectangle], x: Int, y: Int) -> [Reading] {
   decreases (max(y, 0), max(x, 0))
 
@@ -328,11 +328,11 @@ pub spec fn Layer.chosen_before(self, marked: [Rectangle], x: Int, y: Int) -> [R
       + if @is_chosen(marked, x - 1, y) { @reading(x - 1, y, true) } else { [] }
   }
 
-  if y > 0 { @chosen_before(marked, patches_along(@photo.width), y - 1) } else { [] }
+  if y > 0 { @chosen_before(marked, squares_along(@photo.width), y - 1) } else { [] }
 }
 
 pub spec fn Layer.chosen(self, marked: [Rectangle]) -> [Reading] {
-  @chosen_before(marked, 0, patches_along(@photo.height))
+  @chosen_before(marked, 0, squares_along(@photo.height))
 }
 
 // A channel that has no band is measured again, if another has one.
@@ -352,30 +352,30 @@ pub spec fn are_first_curves_of(curves: [Curve], photo: Picture) -> Bool {
     and every channel, curve in curves { curve.points == Layer { photo, channel }.first_points() }
 }
 
-// With no rectangles, the flat patches have to be found.
+// With no rectangles, the flat squares have to be found.
 pub spec fn are_curves_of(curves: [Curve], photo: Picture, marked: [Rectangle]) -> Bool {
   curves.size == photo.channels
     and every channel, curve in curves { curve.points == Layer { photo, channel }.points(marked) }
 }
 
-// Rule 4: with no rectangles, each point's grain is that of a patch of its own band of brightness,
-// whose pixels differ alike in every direction, and which lies in a square of four flat patches.
-pub proof fn is_measured_on_a_flat_patch(layer: Layer, point: Point) {
+// Rule 4: with no rectangles, each point's grain is that of a square of its own band of brightness,
+// whose pixels differ alike in every direction, and which lies in a block of four flat squares.
+pub proof fn is_measured_on_a_flat_square(layer: Layer, point: Point) {
   require 0 <= layer.channel < layer.photo.channels, layer.points([]).has(point)
-  claim layer.has_flat_patch(point.brightness / band_width, point.grain)
+  claim layer.has_flat_square(point.brightness / band_width, point.grain)
 
   if layer.is_measured_again() {
     is_from_a_reading(layer.chosen([]), band_count, :second, point)
-    are_from_chosen_patches(layer, 0, patches_along(layer.photo.height))
+    are_from_chosen_squares(layer, 0, squares_along(layer.photo.height))
   } else {
     is_from_a_reading(layer.readings(), band_count, :first, point)
-    are_from_flat_patches(layer, 0, patches_along(layer.photo.height))
+    are_from_flat_squares(layer, 0, squares_along(layer.photo.height))
   }
 }
 
-// A band that can be measured without its clipped patches has a point, whose grain is that of a
-// flat patch that isn't clipped.
-pub proof fn is_measured_on_an_unclipped_patch(readings: [Reading], band: Int, quorum: Quorum) {
+// A band that can be measured without its clipped squares has a point, whose grain is that of a
+// flat square that isn't clipped.
+pub proof fn is_measured_on_an_unclipped_square(readings: [Reading], band: Int, quorum: Quorum) {
   require 0 <= band < band_count, point_among(unclipped(readings), band, quorum) is not none
   claim any point in points(readings, band_count, quorum) {
     point.brightness / band_width == band and any each in readings {
@@ -389,7 +389,7 @@ pub proof fn is_measured_on_an_unclipped_patch(readings: [Reading], band: Int, q
   keeps_a_point(readings, band_count, band, quorum)
 }
 
-// A channel gets a grain if three of its flat patches in one band are confirmed by any channel.
+// A channel gets a grain if three of its flat squares in one band are confirmed by any channel.
 pub proof fn leaves_no_channel_out(curves: [Curve], photo: Picture, channel: Int, band: Int) {
   readings = Layer { photo, channel }.chosen([])
 
@@ -401,25 +401,26 @@ pub proof fn leaves_no_channel_out(curves: [Curve], photo: Picture, channel: Int
   keeps_a_point(readings, band_count, band, :second)
 }
 
-// With rectangles, each point's grain is that of a patch of its own band that's within one of them.
-pub proof fn is_measured_on_a_marked_patch(layer: Layer, marked: [Rectangle], point: Point) {
+// With rectangles, each point's grain is that of a square of its own band that's within one of
+// them.
+pub proof fn is_measured_on_a_marked_square(layer: Layer, marked: [Rectangle], point: Point) {
   require marked.size > 0, layer.points(marked).has(point)
-  claim layer.has_marked_patch(marked, point.brightness / band_width, point.grain)
+  claim layer.has_marked_square(marked, point.brightness / band_width, point.grain)
 
   is_from_a_reading(layer.chosen(marked), band_count, :marked, point)
-  are_from_marked_patches(layer, marked, 0, patches_along(layer.photo.height))
+  are_from_marked_squares(layer, marked, 0, squares_along(layer.photo.height))
 }
 
-// One such patch is enough for its band, flat or not, so long as it has any grain.
-pub proof fn one_marked_patch_is_enough(layer: Layer, marked: [Rectangle], x: Int, y: Int) {
+// One such square is enough for its band, flat or not, so long as it has any grain.
+pub proof fn one_marked_square_is_enough(layer: Layer, marked: [Rectangle], x: Int, y: Int) {
   require 0 <= layer.channel < layer.photo.channels, is_marked(marked, x, y), layer.grain(x, y) > 0
-  require 0 <= x < patches_along(layer.photo.width), 0 <= y < patches_along(layer.photo.height)
+  require 0 <= x < squares_along(layer.photo.width), 0 <= y < squares_along(layer.photo.height)
 
   band = layer.brightness(x, y) / band_width
   claim any point in layer.points(marked) { point.brightness / band_width == band }
 
   readings = layer.chosen(marked)
-  counts_a_marked_patch(layer, marked, x, y, 0, patches_along(layer.photo.height))
+  counts_a_marked_square(layer, marked, x, y, 0, squares_along(layer.photo.height))
   keeps_a_point(readings, band_count, band, :marked)
   calmest_is_among_them(readings, band, :marked)
   calmest_is_among_them(unclipped(readings), band, :marked)
@@ -439,7 +440,7 @@ pub proof fn ignores_what_is_outside(
     Layer { photo: first, channel }.chosen(marked)
       == Layer { photo: second, channel }.chosen(marked)
   } by {
-    chosen_agree(first, second, marked, channel, 0, patches_along(first.height))
+    chosen_agree(first, second, marked, channel, 0, squares_along(first.height))
   }
 }
 
@@ -461,21 +462,21 @@ spec fn agree_at(first: Picture, second: Picture, x: Int, y: Int) -> Bool {
   }
 }
 
-spec fn Layer.has_marked_patch(self, marked: [Rectangle], band: Int, grain: Int) -> Bool {
+spec fn Layer.has_marked_square(self, marked: [Rectangle], band: Int, grain: Int) -> Bool {
   opaque
 
-  any y in 0..patches_along(@photo.height) {
-    any x in 0..patches_along(@photo.width) {
+  any y in 0..squares_along(@photo.height) {
+    any x in 0..squares_along(@photo.width) {
       is_marked(marked, x, y) and @brightness(x, y) / band_width == band and @grain(x, y) == grain
     }
   }
 }
 
-spec fn Layer.has_flat_patch(self, band: Int, grain: Int) -> Bool {
+spec fn Layer.has_flat_square(self, band: Int, grain: Int) -> Bool {
   opaque
 
-  any y in 0..patches_along(@photo.height) {
-    any x in 0..patches_along(@photo.width) {
+  any y in 0..squares_along(@photo.height) {
+    any x in 0..squares_along(@photo.width) {
       @is_trusted(x, y)
         and @is_even(x, y)
         and @brightness(x, y) / band_width == band

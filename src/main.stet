@@ -169,7 +169,7 @@ spec fn cannot_feed_photo(options: Options, path: Path) -> Bool {
 fn read_rectangle(typed: cli.AnyText) -> Rectangle {
   rectangle = rectangles.parse(typed.text())
     else fail wrong_rectangle(typed, "it has to be X,Y,WIDTH,HEIGHT, in whole pixels")
-  if not rectangle.has_a_patch() {
+  if not rectangle.has_a_square() {
     fail wrong_rectangle(typed, "it holds no square of 22 by 22 that starts at multiples of 16")
   }
 

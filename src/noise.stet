@@ -7,10 +7,10 @@ import ./rectangles { Rectangle }
 pub const band_width = 16
 pub const band_count = 256 / band_width
 
-// How many of a band's patches have to be flat, and what share of them. Where there's only hair, a
-// few still pass as flat by chance. Sand always does, so the first measure prefers the patches that
+// How many of a band's squares have to be flat, and what share of them. Where there's only hair, a
+// few still pass as flat by chance. Sand always does, so the first measure prefers the squares that
 // are much calmer than the rest, if there are that many of them.
-pub table Quorum | patches: Int | percent: Int | prefers_calm: Bool {
+pub table Quorum | squares: Int | percent: Int | prefers_calm: Bool {
   first          | 3            | 10           | true
   second         | 3            | 0            | false
   marked         | 1            | 0            | false
@@ -19,7 +19,7 @@ pub table Quorum | patches: Int | percent: Int | prefers_calm: Bool {
 // The grain at one brightness.
 pub data Point { brightness: u8, grain: Grain }
 
-// A channel's grain, with a point for each band of brightness that had enough flat patches.
+// A channel's grain, with a point for each band of brightness that had enough flat squares.
 pub data Curve { points: List<Point> }
   where every i in 1..points.size { points[i - 1].brightness < points[i].brightness }
 
@@ -32,8 +32,8 @@ pub fn measure(picture: Picture, marked: [Rectangle] = []) -> List<Curve> {
   if not marked.is_empty() {
     are_marked = rectangles.marks(
       marked,
-      flat.patches_along(picture.width),
-      flat.patches_along(picture.height),
+      flat.squares_along(picture.width),
+      flat.squares_along(picture.height),
     )
     return List.filled_by(picture.channels, channel => {
       fit(flat.chosen(picture, are_marked, channel, choice), :marked)
@@ -71,7 +71,7 @@ pub fn fit(readings: [Reading], quorum: Quorum) -> Curve {
   for band in 0..band_count {
     invariant points == grain_model.points(readings, band, quorum)
 
-    // Clipped patches show too little grain, so they're a last resort.
+    // Clipped squares show too little grain, so they're a last resort.
     found = calmest_point(unclipped, band, quorum) else calmest_point(readings, band, quorum)
     if found is some(point) { points.push(point) }
   }
@@ -95,7 +95,7 @@ fn calmest_point(readings: [Reading], band: Int, quorum: Quorum) -> Point? {
   point_among(calm, band, quorum) else point
 }
 
-// Whether a patch has so much less grain than its band that the rest of the band is texture.
+// Whether a square has so much less grain than its band that the rest of the band is texture.
 pub inline fn is_calm(grain: Grain, band: Point) -> Bool { 2 * grain < band.grain }
 
 fn point_among(readings: [Reading], band: Int, quorum: Quorum) -> Point? {
@@ -104,7 +104,7 @@ fn point_among(readings: [Reading], band: Int, quorum: Quorum) -> Point? {
   in_band = readings.filter(reading => reading.brightness / band_width == band)
   var flats = in_band.filter(reading => reading.is_flat)
   prove flats.size == grain_model.flat_count(readings, band)
-  if flats.size < quorum.patches or flats.size * 100 < in_band.size * quorum.percent { return none }
+  if flats.size < quorum.squares or flats.size * 100 < in_band.size * quorum.percent { return none }
 
   // Faint detail that passed as flat can only add to a reading, so this takes the lower quartile.
   flats.sort_by_int(reading => reading.grain)

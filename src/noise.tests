@@ -93,17 +93,17 @@ test "a wide black border doesn't hide the grain in the shadows" {
   expect is_near(measure(grainy)[0].grain_at(12), 4.0)
 }
 
-type SkyPatches = Int where 1 <= it <= 30
+type SkySquares = Int where 1 <= it <= 30
 type Overshoot = Int where 2 <= it <= 8
 
 test "a clipped sky of any size changes nothing about the grain below it, in any channel" (
-  sky_patches: SkyPatches,
+  sky_squares: SkySquares,
   overshoot: Overshoot,
   are_white: [Bool; 3],
   seed: u16,
 ) {
   // The sky is past the level at which the camera clips, and the wall is 10 short of it.
-  (clip, horizon) = (100, 16 * sky_patches)
+  (clip, horizon) = (100, 16 * sky_squares)
   sky = with_grain(painted(38, horizon, 3, (_, _, _) => clip - overshoot), seed, (_, _) => 4.0)
   wall = with_grain(painted(38, 38, 3, (_, _, _) => clip + 10), 1, (_, _) => 4.0)
   light = sky.samples + wall.samples
@@ -142,7 +142,7 @@ test "however much of one channel is clipped, the others are measured as if all 
   expect missed == []
 }
 
-// A sky with a grain of 4, above sand. The rows are of patches.
+// A sky with a grain of 4, above sand. The rows are of squares.
 fn beach(sky_rows: Size, sand_rows: Size, sand_grain: Int, level: Int, seed: Int) -> Picture {
   sky = with_grain(painted(38, 16 * sky_rows + 6, 1, (_, _, _) => level), seed, (_, _) => 4.0)
   sand =
@@ -173,11 +173,11 @@ test "a sky isn't calm if its band's grain is that of a square on the edge of fa
   expect on_the_edge.has(measure(photo)[0].grain_at(88))
 }
 
-type ClothPatches = Int where 19 <= it <= 40
+type ClothSquares = Int where 19 <= it <= 40
 type WallBand = Int where 2 <= it <= 9
 
 test "a little wall that stands out from the cloth in any channel is measured in all of them" (
-  cloth_patches: ClothPatches,
+  cloth_squares: ClothSquares,
   texture: Texture,
   bands: [WallBand; 3],
   seed: u16,
@@ -186,7 +186,7 @@ test "a little wall that stands out from the cloth in any channel is measured in
   stands_out = [each(false, true), each(false, true), each(false, true)]
   middle = bands.map(band => band * band_width + band_width / 2)
   wall = with_grain(painted(38, 38, 3, (_, _, channel) => middle[channel]), 1, (_, _) => 4.0)
-  threads = painted(38, 16 * cloth_patches, 3, (x, y, channel) => {
+  threads = painted(38, 16 * cloth_squares, 3, (x, y, channel) => {
     middle[channel] + texture.level(x, y) - 100 + 64 * Int(stands_out[channel])
   })
 
@@ -205,7 +205,7 @@ test "a little wall that stands out from the cloth in any channel is measured in
   }
 }
 
-test "a band takes its lower quartile, and needs three patches" {
+test "a band takes its lower quartile, and needs three squares" {
   samples: List<(u8, Grain)> = [(16, 900), (31, 100), (20, 200), (21, 800), (32, 5), (47, 5)]
   readings =
     samples.map(((brightness, grain)) => Reading { channel: 0, brightness, grain, is_flat: true })
@@ -213,7 +213,7 @@ test "a band takes its lower quartile, and needs three patches" {
   expect fit(readings[..3], :first).points == [Point { brightness: 22, grain: 100 }]
 }
 
-test "a band is left out if under a tenth of its patches are flat" {
+test "a band is left out if under a tenth of its squares are flat" {
   readings =
     List.filled_by(31, i => Reading { channel: 0, brightness: 80, grain: 900, is_flat: i < 3 })
   expect fit(readings[..30], :first).points == [Point { brightness: 80, grain: 900 }]
@@ -224,8 +224,8 @@ fn alike(count: Size, brightness: u8, grain: Grain, is_flat: Bool = true) -> Lis
   List.filled(count, Reading { channel: 0, brightness, grain, is_flat })
 }
 
-test "a band goes by its patches of under half its grain, if they're three and a tenth" {
-  // These are the calm patches' count and grain, and how many patches aren't flat.
+test "a band goes by its squares of under half its grain, if they're three and a tenth" {
+  // These are the calm squares' count and grain, and how many squares aren't flat.
   (count, grain, others, is_used) = each(
     (3, 499, 0, true),
     (3, 500, 0, false),
@@ -245,7 +245,7 @@ test "it only does so once, and not in a second measure or in rectangles" {
   expect fit(readings, quorum).points == [Point { brightness: 80, grain }]
 }
 
-test "clipped patches that were left out aren't calm, and don't count toward the tenth" {
+test "clipped squares that were left out aren't calm, and don't count toward the tenth" {
   (sky, sand) = (alike(100, 1, 300), alike(12, 10, 2000))
   expect fit(sky + sand, :first).points.map(point => point.grain) == [2000]
   expect fit(sky + sand + alike(3, 10, 900), :first).points.map(point => point.grain) == [900]
@@ -254,8 +254,8 @@ test "clipped patches that were left out aren't calm, and don't count toward the
   expect fit(sky[..3] + alike(12, 1, 2000), :first).points.map(point => point.grain) == [300]
 }
 
-test "clipped patches only count if a band can't be measured without them" {
-  // These are how many unclipped patches are flat and how many aren't, and the grain that's found.
+test "clipped squares only count if a band can't be measured without them" {
+  // These are how many unclipped squares are flat and how many aren't, and the grain that's found.
   (flats, others, grain) = each((3, 0, 900), (3, 27, 900), (2, 0, 300), (3, 28, 300))
   sky = List.filled(100, Reading { channel: 0, brightness: 1, grain: 300, is_flat: true })
   shadow = List.filled_by(flats + others, i => {
@@ -265,8 +265,8 @@ test "clipped patches only count if a band can't be measured without them" {
   expect fit(sky + shadow, :first).points.map(point => point.grain) == [grain]
 }
 
-test "with no share asked for, three flat patches are still needed, and unclipped ones come first" {
-  // These are how many clipped and unclipped patches are flat, and the grain that's found.
+test "with no share asked for, three flat squares are still needed, and unclipped ones come first" {
+  // These are how many clipped and unclipped squares are flat, and the grain that's found.
   (clipped, unclipped, grains) =
     each<(Int, Int, List<Int>)>((9, 3, [900]), (1, 2, [300]), (0, 2, []))
   sky = List.filled(clipped, Reading { channel: 0, brightness: 1, grain: 300, is_flat: true })

@@ -1,5 +1,5 @@
 // The parts of a photo that its owner says hold nothing but grain.
-import ./flat { patch_side, reach }
+import ./flat { square_side, reach }
 import ./grain_model
 
 // In pixels, from the photo's top left.
@@ -22,26 +22,26 @@ pub fn Rectangle.is_within(self, width: Size, height: Size) -> Bool {
   @left + @width <= width and @top + @height <= height
 }
 
-pub fn Rectangle.has_a_patch(self) -> Bool {
+pub fn Rectangle.has_a_square(self) -> Bool {
   claim result == any x: Size {
     any y: Size { grain_model.is_marked([self], x, y) }
   }
 
-  prove @holds(@left.ceil_div(patch_side), @top.ceil_div(patch_side))
-    == grain_model.is_marked([self], @left.ceil_div(patch_side), @top.ceil_div(patch_side))
-  @holds(@left.ceil_div(patch_side), @top.ceil_div(patch_side))
+  prove @holds(@left.ceil_div(square_side), @top.ceil_div(square_side))
+    == grain_model.is_marked([self], @left.ceil_div(square_side), @top.ceil_div(square_side))
+  @holds(@left.ceil_div(square_side), @top.ceil_div(square_side))
 }
 
-// Whether patch (x, y) lies within it, along with all that the patch's pairs reach.
+// Whether square (x, y) lies within it, along with all that the square's pairs reach.
 fn Rectangle.holds(self, x: Size, y: Size) -> Bool {
   spans(@left, @width, x) and spans(@top, @height, y)
 }
 
-fn spans(start: Size, length: Size, patch: Size) -> Bool {
-  start <= patch * patch_side and (patch + 1) * patch_side + reach <= start + length
+fn spans(start: Size, length: Size, square: Size) -> Bool {
+  start <= square * square_side and (square + 1) * square_side + reach <= start + length
 }
 
-// Marks the patches that lie within a single rectangle. `across` and `down` count patches.
+// Marks the squares that lie within a single rectangle. `across` and `down` count squares.
 pub fn marks(marked: [Rectangle], across: Size, down: Size) -> List<List<Bool>> {
   claim result.size == down
   claim every y, row in result {

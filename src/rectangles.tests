@@ -1,4 +1,4 @@
-test "a patch is marked if one rectangle holds it, with 6 more pixels to the right and below" {
+test "a square is marked if one rectangle holds it, with 6 more pixels to the right and below" {
   exact = Rectangle { left: 16, top: 0, width: 22, height: 22 }
   expect marks([exact], 3, 2) == [[false, true, false], [false, false, false]]
 
@@ -13,7 +13,7 @@ test "a patch is marked if one rectangle holds it, with 6 more pixels to the rig
   expect marks([short], 3, 1) == [[false, false, false]]
 }
 
-test "two rectangles that only cover a patch together don't mark it" {
+test "two rectangles that only cover a square together don't mark it" {
   left = Rectangle { left: 0, top: 0, width: 30, height: 22 }
   expect marks([left, Rectangle { ..left, left: 24 }], 3, 1) == [[true, false, true]]
 }
@@ -32,12 +32,12 @@ test parse {
   "1,2,30,99999999999999999999" => none
 }
 
-test "a rectangle has a patch just if it marks one" {
+test "a rectangle has a square just if it marks one" {
   (start, length) = (each(0..18), each(0, 21, 22, 23, 36, 37))
   rectangle = each(
     Rectangle { left: start, top: 16, width: length, height: 22 },
     Rectangle { left: 16, top: start, width: 22, height: length },
   )
 
-  expect rectangle.has_a_patch() == marks([rectangle], 4, 4).any(row => row.has(true))
+  expect rectangle.has_a_square() == marks([rectangle], 4, 4).any(row => row.has(true))
 }

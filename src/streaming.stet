@@ -5,8 +5,8 @@ import file_changes { Writer }
 import io
 import parallel
 import ./blend { Amount }
-import ./flat { patch_side, reach }
-import ./grain_model { patches_along }
+import ./flat { square_side, reach }
+import ./grain_model { squares_along }
 import ./matching { Tolerances }
 import ./model
 import ./netpbm { Layout, header_room }
@@ -77,8 +77,8 @@ fn Source.rows(self, top: Size, bottom: Size) -> Picture {
   Picture { width, height: bottom - top, channels, samples }
 }
 
-// A read has this many rows of patches, so that it stays in a core's cache.
-const patch_rows_per_read = 3
+// A read has this many rows of squares, so that it stays in a core's cache.
+const square_rows_per_read = 3
 
 pub fn Source.measure(self, marked: [Rectangle] = []) -> List<Curve> {
   claim never uses files except [files.read]
@@ -86,9 +86,9 @@ pub fn Source.measure(self, marked: [Rectangle] = []) -> List<Curve> {
     if succeeds and @holds(photo) { grain_model.are_curves_of(result, photo, marked) }
   }
 
-  count = flat.patches_along(@layout.height)
-  firsts = List.filled_by(count.ceil_div(patch_rows_per_read), i => i * patch_rows_per_read)
-  found = cores.map(firsts, first => @patch_rows(first, min(first + patch_rows_per_read, count)))
+  count = flat.squares_along(@layout.height)
+  firsts = List.filled_by(count.ceil_div(square_rows_per_read), i => i * square_rows_per_read)
+  found = cores.map(firsts, first => @square_rows(first, min(first + square_rows_per_read, count)))
   prove every photo: Picture {
     if @holds(photo) { are_reads_of(found, photo) }
   }
@@ -96,21 +96,21 @@ pub fn Source.measure(self, marked: [Rectangle] = []) -> List<Curve> {
   fit_reads(found, @layout, marked)
 }
 
-spec fn are_reads_of(found: [List<List<survey.Patch>>], photo: Picture) -> Bool {
-  every i, rows in found { are_rows_from(rows, photo, i * patch_rows_per_read) }
+spec fn are_reads_of(found: [List<List<survey.Square>>], photo: Picture) -> Bool {
+  every i, rows in found { are_rows_from(rows, photo, i * square_rows_per_read) }
 }
 
 fn fit_reads(
-  take found: List<List<List<survey.Patch>>>,
+  take found: List<List<List<survey.Square>>>,
   layout: Layout,
   marked: [Rectangle],
 ) -> List<Curve> {
-  spec count = patches_along(layout.height)
+  spec count = squares_along(layout.height)
   proved require layout.width * layout.height <= 1 << 56,
-    found.size == count.ceil_div(patch_rows_per_read)
+    found.size == count.ceil_div(square_rows_per_read)
   proved require every i, rows in found {
-    rows.size == min(patch_rows_per_read, count - i * patch_rows_per_read)
-      and every row in rows { row.size == patches_along(layout.width) }
+    rows.size == min(square_rows_per_read, count - i * square_rows_per_read)
+      and every row in rows { row.size == squares_along(layout.width) }
   }
 
   claim every photo: Picture {
@@ -119,10 +119,10 @@ fn fit_reads(
     }
   }
 
-  var rows = List<List<survey.Patch>>()
+  var rows = List<List<survey.Square>>()
   for i, some_rows in take found {
-    invariant rows.size == min(i * patch_rows_per_read, count)
-    invariant every row in rows { row.size == patches_along(layout.width) }
+    invariant rows.size == min(i * square_rows_per_read, count)
+    invariant every row in rows { row.size == squares_along(layout.width) }
     invariant every photo: Picture {
       if are_reads_of(old found, photo) { are_rows_from(rows, photo, 0) }
     }
@@ -130,29 +130,29 @@ fn fit_reads(
     rows.append(some_rows)
   }
 
-  proof grain_model.has_few_patches(layout.width, layout.height)
+  proof grain_model.has_few_squares(layout.width, layout.height)
   survey.fit(rows, layout.channels, marked)
 }
 
-spec fn are_rows_from(rows: [List<survey.Patch>], photo: Picture, first: Int) -> Bool {
+spec fn are_rows_from(rows: [List<survey.Square>], photo: Picture, first: Int) -> Bool {
   every i, row in rows { survey.is_row(row, photo, first + i) }
 }
 
-fn Source.patch_rows(self, first: Size, end: Size) -> List<List<survey.Patch>> {
-  proved require first < end <= patches_along(@layout.height)
+fn Source.square_rows(self, first: Size, end: Size) -> List<List<survey.Square>> {
+  proved require first < end <= squares_along(@layout.height)
   claim if succeeds {
-    result.size == end - first and every row in result { row.size == patches_along(@layout.width) }
+    result.size == end - first and every row in result { row.size == squares_along(@layout.width) }
   }
 
   claim every photo: Picture {
     if succeeds and @holds(photo) { are_rows_from(result, photo, first) }
   }
 
-  part = @rows(first * patch_side, end * patch_side + reach)
-  rows = List.filled_by(end - first, i => survey.patch_row(part, i))
+  part = @rows(first * square_side, end * square_side + reach)
+  rows = List.filled_by(end - first, i => survey.square_row(part, i))
   prove every photo: Picture {
     every i, row in rows {
-      if part.is_part_of(photo, first * patch_side) { survey.is_row(row, photo, first + i) }
+      if part.is_part_of(photo, first * square_side) { survey.is_row(row, photo, first + i) }
     }
   } by {
     survey.is_a_row_of_the_whole(row, part, photo, first, i)

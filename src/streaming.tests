@@ -77,7 +77,7 @@ test "a piece may end inside the header, a pixel, a row or a strip" {
   expect_plain_results(5, 17, 3, 8, each(1, 7, 15, 64, 131))
 }
 
-test "the grain is the plain measure's, however the rows of patches fall into reads" {
+test "the grain is the plain measure's, however the rows of squares fall into reads" {
   (photo, source) = open_photo(54, each(1, 21, 22, 37, 38, 54, 70, 87, 118), each(1, 3), 1)
   expect source.measure() == noise.measure(photo)
   expect source.measure()[0].points.is_empty() == (photo.height < 38)

@@ -3,10 +3,10 @@ part proofs/counting, proofs/survey
 
 import parallel
 import ./flat {
-  Reading, grain_per_level, max_spread_percent, measured_pairs, pairs, patch_area, patch_side,
+  Reading, grain_per_level, max_spread_percent, measured_pairs, pairs, square_area, square_side,
   reach,
 }
-import ./grain_model { Layer, flats_below, is_flat_in, of_levels, patches_along }
+import ./grain_model { Layer, flats_below, is_flat_in, of_levels, squares_along }
 import ./model
 import ./noise { Curve, Point, Quorum, band_count, band_width }
 import ./picture { Channels, Picture }
@@ -15,17 +15,17 @@ import ./vectors { Sums, add_products, bytes, channel_of, lanes }
 
 type ShortGrain = u16 where it <= 255 * grain_per_level
 
-// A channel with a grain of 0 has no reading, and isn't even. `is_flat` is about this patch alone:
+// A channel with a grain of 0 has no reading, and isn't even. `is_flat` is about this square alone:
 // each of its channels is even, is clipped or has no grain.
-pub type Patch {
+pub type Square {
   grains: [ShortGrain; 3],
   brightnesses: [u8; 3],
   are_even: [Bool; 3],
   is_flat: Bool,
 }
 
-// Whether this is the photo's patch (x, y), as far as its first few channels go.
-spec fn Patch.is_at(self, photo: Picture, x: Int, y: Int, channels: Int) -> Bool {
+// Whether this is the photo's square (x, y), as far as its first few channels go.
+spec fn Square.is_at(self, photo: Picture, x: Int, y: Int, channels: Int) -> Bool {
   opaque
 
   @is_flat == is_flat_in(photo, x, y, channels) and every channel in 0..3 {
@@ -40,17 +40,17 @@ spec fn Patch.is_at(self, photo: Picture, x: Int, y: Int, channels: Int) -> Bool
   }
 }
 
-pub spec fn is_row(patches: [Patch], photo: Picture, y: Int) -> Bool {
-  patches.size == patches_along(photo.width)
-    and every x, patch in patches { patch.is_at(photo, x, y, photo.channels) }
+pub spec fn is_row(squares: [Square], photo: Picture, y: Int) -> Bool {
+  squares.size == squares_along(photo.width)
+    and every x, square in squares { square.is_at(photo, x, y, photo.channels) }
 }
 
-pub spec fn are_rows(rows: [List<Patch>], photo: Picture) -> Bool {
-  rows.size == patches_along(photo.height) and every y, row in rows { is_row(row, photo, y) }
+pub spec fn are_rows(rows: [List<Square>], photo: Picture) -> Bool {
+  rows.size == squares_along(photo.height) and every y, row in rows { is_row(row, photo, y) }
 }
 
-// The rows are all one size, and have too few patches for a count or a sum to overflow.
-pub spec fn is_grid(rows: [List<Patch>]) -> Bool {
+// The rows are all one size, and have too few squares for a count or a sum to overflow.
+pub spec fn is_grid(rows: [List<Square>]) -> Bool {
   every row in rows { row.size == rows[0].size and rows.size * row.size <= 1 << 48 }
 }
 
@@ -58,23 +58,23 @@ pub fn measure(picture: Picture, marked: [Rectangle]) -> List<Curve> {
   claim same as noise.measure
   claim grain_model.are_curves_of(result, picture, marked)
 
-  rows = parallel.filled_by(flat.patches_along(picture.height), i => patch_row(picture, i))
-  proof grain_model.has_few_patches(picture.width, picture.height)
+  rows = parallel.filled_by(flat.squares_along(picture.height), i => square_row(picture, i))
+  proof grain_model.has_few_squares(picture.width, picture.height)
   fit(rows, picture.channels, marked)
 }
 
-// A vector of bytes is four patches wide, and a group of patches is four vectors wide.
+// A vector of bytes is four squares wide, and a group of squares is four vectors wide.
 const vector_width = 2 * lanes
 const group_size = 16
-const group_width = group_size * patch_side
+const group_width = group_size * square_side
 
 // One channel of the pixels that a group's pairs reach, in whole vectors.
 const plane_width = group_width + vector_width
-type Plane = [[u8; plane_width]; patch_side + reach]
+type Plane = [[u8; plane_width]; square_side + reach]
 
-// Measures a row of patches. They're numbered from 0 at the top.
-pub fn patch_row(picture: Picture, number: Size) -> List<Patch> {
-  proved require number < patches_along(picture.height)
+// Measures a row of squares. They're numbered from 0 at the top.
+pub fn square_row(picture: Picture, number: Size) -> List<Square> {
+  proved require number < squares_along(picture.height)
   claim is_row(result, picture, number)
 
   if picture.channels == 1 {
@@ -84,25 +84,25 @@ pub fn patch_row(picture: Picture, number: Size) -> List<Patch> {
   }
 }
 
-simd fn measure_row<channels>(picture: Picture, number: Size) -> List<Patch> {
-  proved require picture.channels == channels, number < patches_along(picture.height)
+simd fn measure_row<channels>(picture: Picture, number: Size) -> List<Square> {
+  proved require picture.channels == channels, number < squares_along(picture.height)
   claim is_row(result, picture, number)
 
-  unmeasured = Patch { grains: [0; 3], brightnesses: [0; 3], are_even: [false; 3], is_flat: true }
-  var patches = List.filled(flat.patches_along(picture.width), unmeasured)
-  var planes: [Plane; channels] = [[[0; plane_width]; patch_side + reach]; channels]
+  unmeasured = Square { grains: [0; 3], brightnesses: [0; 3], are_even: [false; 3], is_flat: true }
+  var squares = List.filled(flat.squares_along(picture.width), unmeasured)
+  var planes: [Plane; channels] = [[[0; plane_width]; square_side + reach]; channels]
   var padded = [u8(0); plane_width * channels]
-  for first in 0..patches.size by group_size {
-    invariant every x, patch in patches {
-      patch.is_at(picture, x, number, if x < first { channels } else { 0 })
+  for first in 0..squares.size by group_size {
+    invariant every x, square in squares {
+      square.is_at(picture, x, number, if x < first { channels } else { 0 })
     }
 
-    for y in 0..patch_side + reach {
+    for y in 0..square_side + reach {
       invariant every channel, plane in planes {
         has_rows(plane, crop_of(picture, channel, first, number), y)
       }
 
-      rest = picture.row(number * patch_side + y)[first * patch_side * channels..]
+      rest = picture.row(number * square_side + y)[first * square_side * channels..]
       if rest.size < padded.size { padded[..rest.size].copy_from(rest) }
       samples = if rest.size < padded.size { padded[..] } else { rest[..padded.size] }
       separate<channels>(samples, y, edit planes)
@@ -112,8 +112,8 @@ simd fn measure_row<channels>(picture: Picture, number: Size) -> List<Patch> {
     }
 
     for channel in 0..channels {
-      invariant every x, patch in patches {
-        patch.is_at(
+      invariant every x, square in squares {
+        square.is_at(
           picture,
           x,
           number,
@@ -122,16 +122,16 @@ simd fn measure_row<channels>(picture: Picture, number: Size) -> List<Patch> {
       }
 
       crop: ProofOnly<Crop> = proof_only(crop_of(picture, channel, first, number))
-      measure_group(planes[channel], channel, edit patches[first..].first_items(group_size), crop)
+      measure_group(planes[channel], channel, edit squares[first..].first_items(group_size), crop)
     }
   }
 
-  patches
+  squares
 }
 
 // Copies each channel of the samples to row y of its plane.
 inline fn separate<channels>(samples: [u8], y: Size, edit planes: [Plane; channels]) {
-  require samples.size == plane_width * channels, y < patch_side + reach
+  require samples.size == plane_width * channels, y < square_side + reach
   spec before = old planes
   claim every channel, plane in planes {
     every other in 0..plane.size {
@@ -156,25 +156,28 @@ inline fn separate<channels>(samples: [u8], y: Size, edit planes: [Plane; channe
   }
 }
 
-simd fn measure_group(plane: Plane, channel: Size, edit patches: [Patch], crop: ProofOnly<Crop>) {
-  require channel < 3, patches.size <= group_size
+simd fn measure_group(plane: Plane, channel: Size, edit squares: [Square], crop: ProofOnly<Crop>) {
+  require channel < 3, squares.size <= group_size
   spec layer = crop.layer
   proved require has_rows(plane, crop, plane.size), layer.channel == channel
-  proved require 0 <= crop.x, crop.x + patches.size <= patches_along(layer.photo.width)
-  proved require every k, patch in patches { patch.is_at(layer.photo, crop.x + k, crop.y, channel) }
-  claim every k, patch in patches { patch.is_at(layer.photo, crop.x + k, crop.y, channel + 1) }
+  proved require 0 <= crop.x, crop.x + squares.size <= squares_along(layer.photo.width)
+  proved require every k, square in squares {
+    square.is_at(layer.photo, crop.x + k, crop.y, channel)
+  }
+
+  claim every k, square in squares { square.is_at(layer.photo, crop.x + k, crop.y, channel + 1) }
 
   quarters = sum_quarters(plane)
   var all: Sums = [0; group_size], least: Sums = [i32.max_value(); group_size]
   var most: Sums = [0; group_size], least_of_all: Sums = [i32.max_value(); group_size]
   for i in 0..pairs.size {
-    invariant every k in 0..patches.size {
+    invariant every k in 0..squares.size {
       has_tallies(all[k], least[k], most[k], layer, crop.x + k, crop.y, min(i, measured_pairs))
         and least_of_all[k] == least_of(layer, crop.x + k, crop.y, i)
     }
 
     totals = join_quarters(quarters[i])
-    prove every k in 0..patches.size { totals[k] == layer.total(i, crop.x + k, crop.y) } by {
+    prove every k in 0..squares.size { totals[k] == layer.total(i, crop.x + k, crop.y) } by {
       is_a_total(plane, crop, i, k)
     }
 
@@ -187,46 +190,46 @@ simd fn measure_group(plane: Plane, channel: Size, edit patches: [Patch], crop: 
   }
 
   levels = join_quarters(quarters[of_levels])
-  for k, edit patch in patches {
-    invariant every j in 0..patches.size {
-      patches[j].is_at(layer.photo, crop.x + j, crop.y, if j < k { channel + 1 } else { channel })
+  for k, edit square in squares {
+    invariant every j in 0..squares.size {
+      squares[j].is_at(layer.photo, crop.x + j, crop.y, if j < k { channel + 1 } else { channel })
     }
 
     proof is_a_total(plane, crop, of_levels, k)
     proof extremes_decide(layer, crop.x + k, crop.y)
-    is_bare = flat.is_bare(patch_samples(plane, k, crop))
+    is_bare = flat.is_bare(square_samples(plane, k, crop))
     grain = if is_bare {
       0
     } else {
-      Int(all[k]) * grain_per_level / (measured_pairs * patch_area)
+      Int(all[k]) * grain_per_level / (measured_pairs * square_area)
     }
 
     prove grain == layer.grain(crop.x + k, crop.y)
-    patch.grains[channel] = u16(grain)
-    patch.brightnesses[channel] = u8(levels[k] / patch_area)
+    square.grains[channel] = u16(grain)
+    square.brightnesses[channel] = u8(levels[k] / square_area)
     are_alike = Int(most[k]) * 100 <= Int(least[k]) * (100 + max_spread_percent)
     is_even = are_alike and not flat.is_repeat(least_of_all[k], all[k])
-    patch.are_even[channel] = (grain != 0) & is_even
-    patch.is_flat = patch.is_flat & ((grain == 0) | is_even | patch.is_clipped(channel))
-    prove patch.is_at(layer.photo, crop.x + k, crop.y, channel + 1)
+    square.are_even[channel] = (grain != 0) & is_even
+    square.is_flat = square.is_flat & ((grain == 0) | is_even | square.is_clipped(channel))
+    prove square.is_at(layer.photo, crop.x + k, crop.y, channel + 1)
   }
 }
 
-inline fn patch_samples(plane: Plane, k: Size, crop: ProofOnly<Crop>) -> flat.Samples {
+inline fn square_samples(plane: Plane, k: Size, crop: ProofOnly<Crop>) -> flat.Samples {
   require k < group_size
   proved require has_rows(plane, crop, plane.size),
-    crop.x + k < patches_along(crop.layer.photo.width)
+    crop.x + k < squares_along(crop.layer.photo.width)
   claim result[..] == crop.layer.samples(crop.x + k, crop.y)
 
-  var samples: flat.Samples = [0; patch_area]
-  for y in 0..patch_side {
-    for x in 0..patch_side { samples[y * patch_side + x] = plane[y][k * patch_side + x] }
+  var samples: flat.Samples = [0; square_area]
+  for y in 0..square_side {
+    for x in 0..square_side { samples[y * square_side + x] = plane[y][k * square_side + x] }
   }
 
   samples
 }
 
-// Each patch has four sums, for four columns each: of each pair's differences, and of its levels.
+// Each square has four sums, for four columns each: of each pair's differences, and of its levels.
 inline fn sum_quarters(plane: Plane) -> [[i32; 4 * group_size]; pairs.size + 1] {
   claim every kind, sums in result {
     every n, sum in sums { sum == quarter(plane, kind, n) }
@@ -252,7 +255,7 @@ inline fn sum_quarters(plane: Plane) -> [[i32; 4 * group_size]; pairs.size + 1] 
 inline fn join_quarters(quarters: [i32; 4 * group_size]) -> Sums {
   claim every k in 0..group_size {
     total = Int(quarters[4 * k]) + quarters[4 * k + 1] + quarters[4 * k + 2] + quarters[4 * k + 3]
-    if 0 <= total <= 255 * patch_area { result[k] == total }
+    if 0 <= total <= 255 * square_area { result[k] == total }
   }
 
   var totals: Sums = [0; group_size]
@@ -263,14 +266,16 @@ inline fn join_quarters(quarters: [i32; 4 * group_size]) -> Sums {
   totals
 }
 
-// Adds up each pair's differences in four patches, and then their levels. Two levels differ by
+// Adds up each pair's differences in four squares, and then their levels. Two levels differ by
 // their sum less twice the smaller, and the pairs can share those sums.
 inline fn sum_columns(plane: Plane, left: Size) -> [Sums; pairs.size + 1] {
   require left + vector_width <= group_width
-  claim every kind, sums in result { has_quarters(sums, plane, kind, left, patch_side, reach + 1) }
+  claim every kind, sums in result {
+    has_quarters(sums, plane, kind, left, square_side, reach + 1)
+  }
 
   var found: [Sums; pairs.size + 1] = [[0; lanes / 2]; pairs.size + 1]
-  for y in 0..patch_side {
+  for y in 0..square_side {
     for i in 0..pairs.size {
       invariant every kind in 0..pairs.size {
         has_quarters(found[kind], plane, kind, left, if kind < i { y + 1 } else { y }, 0)
@@ -283,15 +288,15 @@ inline fn sum_columns(plane: Plane, left: Size) -> [Sums; pairs.size + 1] {
   for x in 0..reach + 1 {
     // Each pair has the levels of its ends that are less than x to the right.
     invariant every kind in 0..pairs.size {
-      has_quarters(found[kind], plane, kind, left, patch_side, x)
+      has_quarters(found[kind], plane, kind, left, square_side, x)
     }
 
-    invariant if x > 0 { has_levels_above(found[of_levels], plane, left, patch_side) }
+    invariant if x > 0 { has_levels_above(found[of_levels], plane, left, square_side) }
 
     above = sum_above(plane, left + x)
     for i in 0..pairs.size {
       invariant every kind in 0..pairs.size {
-        has_quarters(found[kind], plane, kind, left, patch_side, if kind < i { x + 1 } else { x })
+        has_quarters(found[kind], plane, kind, left, square_side, if kind < i { x + 1 } else { x })
       }
 
       spec before = found[i]
@@ -299,14 +304,14 @@ inline fn sum_columns(plane: Plane, left: Size) -> [Sums; pairs.size + 1] {
       proof has_ends_added(before, found[i], above, plane, i, left, x)
     }
 
-    if x == 0 { found[of_levels] = above[patch_side] }
+    if x == 0 { found[of_levels] = above[square_side] }
   }
 
   found
 }
 
 inline fn subtract_smaller(edit sums: Sums, plane: Plane, kind: Size, left: Size, y: Size) {
-  require kind < pairs.size, left + vector_width <= group_width, y < patch_side
+  require kind < pairs.size, left + vector_width <= group_width, y < square_side
   proved require has_quarters(sums, plane, kind, left, y, 0)
   claim has_quarters(sums, plane, kind, left, y + 1, 0)
 
@@ -321,8 +326,8 @@ inline fn sum_above(plane: Plane, left: Size) -> Above {
   require left + vector_width <= plane_width
   claim every y, sums in result { has_levels_above(sums, plane, left, y) }
 
-  var above: Above = [[0; lanes / 2]; patch_side + reach + 1]
-  for y in 0..patch_side + reach {
+  var above: Above = [[0; lanes / 2]; square_side + reach + 1]
+  for y in 0..square_side + reach {
     invariant every done in 0..y + 1 { has_levels_above(above[done], plane, left, done) }
 
     var sums = copy above[y]
@@ -334,7 +339,7 @@ inline fn sum_above(plane: Plane, left: Size) -> Above {
   above
 }
 
-type Above = [Sums; patch_side + reach + 1]
+type Above = [Sums; square_side + reach + 1]
 
 // Adds the levels at each end of a pair that's x to the right.
 inline fn add_ends(edit sums: Sums, above: Above, kind: Size, x: Size) {
@@ -343,15 +348,15 @@ inline fn add_ends(edit sums: Sums, above: Above, kind: Size, x: Size) {
 
   ((x1, y1), (x2, y2)) = pairs[kind]
   for k in 0..lanes / 2 {
-    if x1 == x { sums[k] +%= above[y1 + patch_side][k] -% above[y1][k] }
-    if x2 == x { sums[k] +%= above[y2 + patch_side][k] -% above[y2][k] }
+    if x1 == x { sums[k] +%= above[y1 + square_side][k] -% above[y1][k] }
+    if x2 == x { sums[k] +%= above[y2 + square_side][k] -% above[y2][k] }
   }
 }
 
-// What's known of one band of brightness in one channel. The counts by byte find the flat patches'
+// What's known of one band of brightness in one channel. The counts by byte find the flat squares'
 // lower quartile without sorting them: first its high byte, and then its low one.
 type Band {
-  patches: Int = 0,
+  squares: Int = 0,
   brightness_sum: Int = 0,
   by_high_byte: [Int; 256] = [0; 256],
   high_byte: Int = 0,
@@ -359,8 +364,8 @@ type Band {
   by_low_byte: [Int; 256] = [0; 256],
 }
 
-// Returns a curve for each channel, given all of a picture's rows of patches.
-pub fn fit(rows: [List<Patch>], channels: Channels, marked: [Rectangle] = []) -> List<Curve> {
+// Returns a curve for each channel, given all of a picture's rows of squares.
+pub fn fit(rows: [List<Square>], channels: Channels, marked: [Rectangle] = []) -> List<Curve> {
   proved require is_grid(rows)
   claim every photo: Picture {
     if are_rows(rows, photo) and channels == photo.channels {
@@ -389,7 +394,7 @@ pub fn fit(rows: [List<Patch>], channels: Channels, marked: [Rectangle] = []) ->
   })
 }
 
-fn first_curve(rows: [List<Patch>], channel: Size) -> Curve {
+fn first_curve(rows: [List<Square>], channel: Size) -> Curve {
   require channel < 3
   proved require is_grid(rows)
   claim every photo: Picture {
@@ -398,7 +403,7 @@ fn first_curve(rows: [List<Patch>], channel: Size) -> Curve {
     }
   }
 
-  are_trusted = in_flat_areas(rows, channel)
+  are_trusted = in_flat_blocks(rows, channel)
   prove every photo: Picture {
     if are_rows(rows, photo) and channel < photo.channels {
       listed_before(rows, are_trusted, channel, true, 0, rows.size)
@@ -411,8 +416,8 @@ fn first_curve(rows: [List<Patch>], channel: Size) -> Curve {
   fit_channel(rows, are_trusted, channel)
 }
 
-// Marks a channel's trusted patches that have even grain in a band that the first measure found.
-fn confirmed(rows: [List<Patch>], channel: Size, curves: [Curve]) -> List<List<Bool>> {
+// Marks a channel's trusted squares that have even grain in a band that the first measure found.
+fn confirmed(rows: [List<Square>], channel: Size, curves: [Curve]) -> List<List<Bool>> {
   require channel < curves.size <= 3
   proved require is_grid(rows)
   claim has_a_mark_each(result, rows)
@@ -422,7 +427,7 @@ fn confirmed(rows: [List<Patch>], channel: Size, curves: [Curve]) -> List<List<B
     }
   }
 
-  are_trusted = in_flat_areas(rows, channel)
+  are_trusted = in_flat_blocks(rows, channel)
   marks = List.filled_by(rows.size, y => List.filled_by(rows[y].size, x => {
     are_trusted[y][x] and rows[y][x].is_confirmed(curves)
   }))
@@ -442,7 +447,7 @@ fn confirmed(rows: [List<Patch>], channel: Size, curves: [Curve]) -> List<List<B
   marks
 }
 
-fn Patch.is_confirmed(self, curves: [Curve]) -> Bool {
+fn Square.is_confirmed(self, curves: [Curve]) -> Bool {
   require curves.size <= 3
   claim result == any channel, curve in curves {
     @are_even[channel] and curve.has_band_of(@brightnesses[channel])
@@ -455,9 +460,9 @@ fn Patch.is_confirmed(self, curves: [Curve]) -> Bool {
   false
 }
 
-// Returns one channel's readings of the chosen patches, which all count as flat.
+// Returns one channel's readings of the chosen squares, which all count as flat.
 fn chosen(
-  rows: [List<Patch>],
+  rows: [List<Square>],
   are_chosen: [List<Bool>],
   channel: Size,
   marked: ProofOnly<List<Rectangle>>,
@@ -477,14 +482,14 @@ fn chosen(
       }
     }
 
-    for x, patch in row {
+    for x, square in row {
       invariant every photo: Picture {
         if are_chosen_in(rows, are_chosen, channel, photo, marked) {
           found == Layer { photo, channel }.chosen_before(marked, x, y)
         }
       }
 
-      if are_chosen[y][x] and patch.reading(channel, true, true) is some(reading) {
+      if are_chosen[y][x] and square.reading(channel, true, true) is some(reading) {
         found.push(reading)
       }
     }
@@ -494,7 +499,7 @@ fn chosen(
 }
 
 spec fn are_chosen_in(
-  rows: [List<Patch>],
+  rows: [List<Square>],
   marks: [List<Bool>],
   channel: Int,
   photo: Picture,
@@ -505,8 +510,8 @@ spec fn are_chosen_in(
     and channel < photo.channels
 }
 
-// Marks the patches that belong to a square of four flat ones with even grain in this channel.
-fn in_flat_areas(rows: [List<Patch>], channel: Size) -> List<List<Bool>> {
+// Marks the squares that belong to a block of four flat ones with even grain in this channel.
+fn in_flat_blocks(rows: [List<Square>], channel: Size) -> List<List<Bool>> {
   require channel < 3
   proved require is_grid(rows)
   claim has_a_mark_each(result, rows)
@@ -539,7 +544,7 @@ fn in_flat_areas(rows: [List<Patch>], channel: Size) -> List<List<Bool>> {
         & below[x].is_flat_for(channel)
       prove every photo: Picture {
         if are_rows(rows, photo) and channel < photo.channels {
-          is_flat == Layer { photo, channel }.ends_flat_square(x, y)
+          is_flat == Layer { photo, channel }.ends_flat_block(x, y)
         }
       }
 
@@ -553,13 +558,13 @@ fn in_flat_areas(rows: [List<Patch>], channel: Size) -> List<List<Bool>> {
   marks
 }
 
-inline fn Patch.is_flat_for(self, channel: Size) -> Bool {
+inline fn Square.is_flat_for(self, channel: Size) -> Bool {
   require channel < 3
 
   @is_flat & @are_even[channel]
 }
 
-fn fit_channel(rows: [List<Patch>], are_trusted: [List<Bool>], channel: Size) -> Curve {
+fn fit_channel(rows: [List<Square>], are_trusted: [List<Bool>], channel: Size) -> Curve {
   require channel < 3
   proved require is_grid(rows), has_a_mark_each(are_trusted, rows)
   spec readings = listed_before(rows, are_trusted, channel, true, 0, rows.size)
@@ -589,22 +594,22 @@ fn fit_channel(rows: [List<Patch>], are_trusted: [List<Bool>], channel: Size) ->
   Curve { points }
 }
 
-fn has_clipped(rows: [List<Patch>], channel: Size) -> Bool {
+fn has_clipped(rows: [List<Square>], channel: Size) -> Bool {
   require channel < 3
   claim result == any row in rows {
-    any patch in row { patch.is_clipped(channel) }
+    any square in row { square.is_clipped(channel) }
   }
 
   for row in rows {
-    if row.any(patch => patch.is_clipped(channel)) { return true }
+    if row.any(square => square.is_clipped(channel)) { return true }
   }
 
   false
 }
 
-// Returns each band's point, which is that of its calm patches if there are enough of them.
+// Returns each band's point, which is that of its calm squares if there are enough of them.
 fn calmest_points(
-  rows: [List<Patch>],
+  rows: [List<Square>],
   are_trusted: [List<Bool>],
   channel: Size,
   counts_clipped: Bool,
@@ -644,7 +649,7 @@ fn calmest_points(
   List.filled_by(band_count, band => calm_points[band] else points[band])
 }
 
-inline fn Patch.is_calm(self, channel: Size, points: [Point?]) -> Bool {
+inline fn Square.is_calm(self, channel: Size, points: [Point?]) -> Bool {
   require channel < 3, points.size == band_count
 
   points[@brightnesses[channel] / band_width] is some(point)
@@ -653,7 +658,7 @@ inline fn Patch.is_calm(self, channel: Size, points: [Point?]) -> Bool {
 
 // Returns each band's point, if it has one.
 fn band_points(
-  rows: [List<Patch>],
+  rows: [List<Square>],
   are_trusted: [List<Bool>],
   channel: Size,
   counts_clipped: Bool,
@@ -670,13 +675,13 @@ fn band_points(
     invariant have_counted(bands, listed_before(rows, are_trusted, channel, counts_clipped, 0, y))
 
     marks = are_trusted[y]
-    for x, patch in row {
+    for x, square in row {
       spec seen = listed_before(rows, are_trusted, channel, counts_clipped, x, y)
 
       invariant have_counted(bands, seen)
 
       proof lists_few(rows, are_trusted, channel, counts_clipped, x, y)
-      if patch.reading(channel, marks[x], counts_clipped) is some(reading) {
+      if square.reading(channel, marks[x], counts_clipped) is some(reading) {
         count_high_byte(edit bands, reading, proof_only(seen))
       }
     }
@@ -703,13 +708,13 @@ fn band_points(
     )
 
     marks = are_trusted[y]
-    for x, patch in row {
+    for x, square in row {
       spec seen = listed_before(rows, are_trusted, channel, counts_clipped, x, y)
 
       invariant have_refined(bands, readings, seen)
 
       proof lists_few(rows, are_trusted, channel, counts_clipped, x, y)
-      if patch.reading(channel, marks[x], counts_clipped) is some(reading) {
+      if square.reading(channel, marks[x], counts_clipped) is some(reading) {
         count_low_byte(edit bands, reading, proof_only(readings), proof_only(seen))
       }
     }
@@ -725,7 +730,7 @@ fn band_points(
   points
 }
 
-inline fn Patch.reading(self, channel: Size, is_trusted: Bool, counts_clipped: Bool) -> Reading? {
+inline fn Square.reading(self, channel: Size, is_trusted: Bool, counts_clipped: Bool) -> Reading? {
   require channel < 3
 
   if @grains[channel] == 0 or (not counts_clipped and @is_clipped(channel)) { return none }
@@ -737,7 +742,7 @@ inline fn Patch.reading(self, channel: Size, is_trusted: Bool, counts_clipped: B
   }
 }
 
-inline fn Patch.is_clipped(self, channel: Size) -> Bool {
+inline fn Square.is_clipped(self, channel: Size) -> Bool {
   require channel < 3
 
   flat.is_clipped(@brightnesses[channel], @grains[channel])
@@ -749,7 +754,7 @@ inline fn count_high_byte(edit bands: [Band], reading: Reading, seen: ProofOnly<
   claim have_counted(bands, seen + [reading])
 
   edit band = bands[reading.brightness / band_width]
-  band.patches += 1
+  band.squares += 1
   if reading.is_flat {
     band.brightness_sum += reading.brightness
     band.by_high_byte[reading.grain >> 8] += 1
@@ -787,7 +792,7 @@ fn Band.point(self, readings: ProofOnly<List<Reading>>, number: ProofOnly<Int>) 
   proof counts_add_up(@by_high_byte, readings, number, 0, 256)
   flats = @by_high_byte.sum()
   prove flats == grain_model.flat_count(readings, number)
-  if flats < Quorum.first.patches or flats * 100 < @patches * Quorum.first.percent { return none }
+  if flats < Quorum.first.squares or flats * 100 < @squares * Quorum.first.percent { return none }
 
   proof counts_add_up(@by_low_byte, readings, number, 256 * @high_byte, 1)
   prove @rank < @by_low_byte[..256].sum()

@@ -46,9 +46,9 @@ const shifts: List<(Across, Down)> = List.filled_by(shift_count, offset_of)
 const first_row = 8
 
 // How many rows are compared at a time, and how many of the latest rows each stage keeps.
-const block_height = 8
+const batch_height = 8
 const kept_rows = 32  // `blend` needs 19, and a power of two is quicker to divide by.
-const kept_distance_rows = block_height + search_radius
+const kept_distance_rows = batch_height + search_radius
 
 const cache_line_size = 64
 
@@ -81,7 +81,7 @@ pub type Tile<channels> {
   // The tolerances of each pixel and the two beside it
   tolerances: [Line; kept_rows],
 
-  // For each shift, the last two rows of `differences`, which the next block needs too
+  // For each shift, the last two rows of `differences`, which the next batch needs too
   carried: [[Line; 2]; shift_count],
   distances: [u16; kept_distance_rows * shift_count * line_width + 2 * lanes],  // See `slot_of`
 
@@ -165,21 +165,21 @@ pub fn Tile.denoise<channels>(
 
   view: ProofOnly<View> = proof_only(view_of(photo, tolerances, area))
 
-  // The first block is above the area, and only gives the distances to the neighbors up there.
+  // The first batch is above the area, and only gives the distances to the neighbors up there.
   end = first_row + area.height
   var loaded: Size = first_row - margin
-  for top in 0..end by block_height {
+  for top in 0..end by batch_height {
     invariant loaded == if top == 0 { first_row - margin } else { top + margin }
     invariant @is_loaded(view, loaded)
     invariant is_done(strip, photo, tolerances, amount, area, max(top - first_row, 0))
 
-    // Each block leaves the next one its last differences.
+    // Each batch leaves the next one its last differences.
     invariant carries_shifts(@carried, view, top, 0, shift_count)
 
     // It leaves its last rows of distances too.
     invariant keeps_distances(@distances, view, top, top, 0, top)
 
-    bottom = min(top + block_height, end)
+    bottom = min(top + batch_height, end)
     for row in loaded..bottom + margin {
       invariant @is_loaded(view, row)
 
@@ -197,7 +197,7 @@ pub fn Tile.denoise<channels>(
 
       // The processor can't guess at these, since a tile's rows are far apart.
       ahead =
-        (area.top + row - first_row + block_height + margin) * photo.width + area.left - margin
+        (area.top + row - first_row + batch_height + margin) * photo.width + area.left - margin
       for at in 0..=line_width * channels by cache_line_size {
         photo.samples.prefetch(ahead * channels + at)
         strip.prefetch(start + at)
@@ -418,7 +418,7 @@ inline fn Colors.levels<channels>(self, channel: Size) -> Words {
 // Finds the distances for the rows from `top` up to `bottom`. They go two at a time, since two
 // rows' patches share two of their three rows.
 simd fn Tile.compare<channels>(edit self, top: Size, bottom: Size, view: ProofOnly<View>) {
-  proved require view.fits(channels), top % 2 == 0, top < bottom <= top + block_height
+  proved require view.fits(channels), top % 2 == 0, top < bottom <= top + batch_height
   proved require first_row <= bottom < 1 << 55, keeps_colors(@colors, view, bottom + margin)
   proved require carries_shifts(@carried, view, top, 0, shift_count)
   proved require keeps_distances(@distances, view, top, top, 0, top)

@@ -1,7 +1,7 @@
 #!/usr/bin/env python3
 # Runs a 24-megapixel color photo through the built program, $PROGRAM.
 #
-# The photo repeats a small block, so away from the edges the result has to repeat too. The block's
+# The photo repeats a small motif, so away from the edges the result has to repeat too. The motif's
 # sides share no factor with a tile's or a strip's, so a seam anywhere would break the pattern.
 # Every byte of the removed picture is checked against the photo and the cleaned picture.
 import functools
@@ -11,7 +11,7 @@ import subprocess
 import time
 
 WIDTH, HEIGHT = 6000, 4000
-BLOCK = 101
+MOTIF = 101
 RADIUS = 5
 MARGIN = 6
 HEADER = b"P6\n%d %d\n255\n" % (WIDTH, HEIGHT)
@@ -19,16 +19,16 @@ ROW_SIZE = WIDTH * 3
 
 
 def true_level(x):
-    return 30 if x < BLOCK // 2 else 180
+    return 30 if x < MOTIF // 2 else 180
 
 
 def grainy_row():
-    block_row = bytes(
+    motif_row = bytes(
         round(random.gauss(true_level(x), 4 + true_level(x) / 30))
-        for x in range(BLOCK)
+        for x in range(MOTIF)
         for _ in range(3)
     )
-    return (block_row * (WIDTH // BLOCK + 1))[:ROW_SIZE]
+    return (motif_row * (WIDTH // MOTIF + 1))[:ROW_SIZE]
 
 
 def read_rows(name):
@@ -41,7 +41,7 @@ def read_rows(name):
 
 def error(rows):
     return sum(
-        abs(row[i] - true_level(i // 3)) for row in rows[:BLOCK] for i in range(BLOCK * 3)
+        abs(row[i] - true_level(i // 3)) for row in rows[:MOTIF] for i in range(MOTIF * 3)
     )
 
 
@@ -57,7 +57,7 @@ def mirrored(at, side):
 @functools.cache
 def patch(x, y):
     return b"".join(
-        photo[mirrored(v, HEIGHT) % BLOCK][3 * mirrored(u, WIDTH) :][:3]
+        photo[mirrored(v, HEIGHT) % MOTIF][3 * mirrored(u, WIDTH) :][:3]
         for v in range(y - 1, y + 2)
         for u in range(x - 1, x + 2)
     )
@@ -72,10 +72,10 @@ def look_alikes(x, y, limit):
 
 
 random.seed(1)
-photo = [grainy_row() for _ in range(BLOCK)]
+photo = [grainy_row() for _ in range(MOTIF)]
 with open("photo.ppm", "wb") as file:
     file.write(HEADER)
-    file.writelines(photo[y % BLOCK] for y in range(HEIGHT))
+    file.writelines(photo[y % MOTIF] for y in range(HEIGHT))
 
 start = time.monotonic()
 command = [os.environ["PROGRAM"], "photo.ppm", "cleaned.ppm", "removed.ppm"]
@@ -85,24 +85,24 @@ print(f"24 megapixels took {time.monotonic() - start:.2f} s")
 assert error(read_rows("cleaned.ppm")) < error(photo) / 4, "too much grain is left"
 for name in ["cleaned.ppm", "removed.ppm"]:
     inner = [row[MARGIN * 3 : -MARGIN * 3] for row in read_rows(name)[MARGIN:-MARGIN]]
-    assert inner[BLOCK:] == inner[:-BLOCK], f"{name} doesn't repeat downward"
-    for row in inner[:BLOCK]:
-        assert row[BLOCK * 3 :] == row[: -BLOCK * 3], f"{name} doesn't repeat across"
+    assert inner[MOTIF:] == inner[:-MOTIF], f"{name} doesn't repeat downward"
+    for row in inner[:MOTIF]:
+        assert row[MOTIF * 3 :] == row[: -MOTIF * 3], f"{name} doesn't repeat across"
 
 for y, (cleaned, removed) in enumerate(zip(read_rows("cleaned.ppm"), read_rows("removed.ppm"))):
-    assert removed == removed_row(photo[y % BLOCK], cleaned), f"row {y} of removed.ppm is wrong"
+    assert removed == removed_row(photo[y % MOTIF], cleaned), f"row {y} of removed.ppm is wrong"
 
 # At the largest amount, each change is doubled as far as its look-alikes' range allows. A grain of
 # 8 makes the noise limit 14 for each of a patch's 27 samples.
 with open("even.txt", "w") as file:
     file.write("brightness red green blue\n0-15 8 8 8\n")
 subprocess.run(command + ["--grain", "even.txt"], check=True, timeout=300)
-filtered = read_rows("cleaned.ppm")[:BLOCK]
+filtered = read_rows("cleaned.ppm")[:MOTIF]
 subprocess.run(command + ["--grain", "even.txt", "--amount", "200"], check=True, timeout=300)
 pushed = read_rows("cleaned.ppm")
-assert pushed[MARGIN + BLOCK : -MARGIN] == pushed[MARGIN : -MARGIN - BLOCK], "there's a seam"
-for y in range(BLOCK):
-    for x in [*range(BLOCK), *range(WIDTH - MARGIN, WIDTH)]:
+assert pushed[MARGIN + MOTIF : -MARGIN] == pushed[MARGIN : -MARGIN - MOTIF], "there's a seam"
+for y in range(MOTIF):
+    for x in [*range(MOTIF), *range(WIDTH - MARGIN, WIDTH)]:
         for i, levels in enumerate(zip(*look_alikes(x, y, 27 * 14)), 3 * x):
             wanted = 2 * filtered[y][i] - photo[y][i]
             assert pushed[y][i] == min(max(wanted, min(levels)), max(levels)), f"row {y} is wrong"

@@ -13,7 +13,7 @@ import /src/picture { Channels, Picture, Side }
 import /src/plain
 import /src/strips
 
-// The ramp is a little over a tile wide and a strip high, and has more than one group of patches.
+// The ramp is a little over a tile wide and a strip high, and has more than one group of squares.
 table Scene | width: Side | height: Side {
   ramp      | 279         | 55
   black     | 40          | 38

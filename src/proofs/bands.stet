@@ -1,8 +1,8 @@
 // Facts about a band's readings, which both ways of fitting a curve rely on.
 part of grain_model
 
-pub proof fn has_few_patches(width: Size, height: Size) {
-  claim patches_along(height) * patches_along(width) * patch_area <= width * height
+pub proof fn has_few_squares(width: Size, height: Size) {
+  claim squares_along(height) * squares_along(width) * square_area <= width * height
 }
 
 pub proof fn counts_rise(readings: [Reading], band: Int, low: Int, high: Int) {
@@ -96,7 +96,7 @@ proof fn calmest_is_among_them(readings: [Reading], band: Int, quorum: Quorum) {
 
 // Whether two lists of readings have the same tallies in one band.
 pub spec fn agree_in_band(a: [Reading], b: [Reading], band: Int) -> Bool {
-  patch_count(a, band) == patch_count(b, band)
+  square_count(a, band) == square_count(b, band)
     and brightness_sum(a, band) == brightness_sum(b, band)
     and every grain: Int { flats_below(a, band, grain) == flats_below(b, band, grain) }
 }
@@ -139,32 +139,32 @@ proof fn is_from_a_reading(readings: [Reading], bands: Int, quorum: Quorum, poin
   }
 }
 
-proof fn are_from_flat_patches(layer: Layer, x: Int, y: Int) {
+proof fn are_from_flat_squares(layer: Layer, x: Int, y: Int) {
   require 0 <= layer.channel < layer.photo.channels
   decreases (max(y, 0), max(x, 0))
   claim every each in layer.readings_before(x, y) {
     if each.is_flat {
-      layer.has_flat_patch(each.brightness / band_width, each.grain)
+      layer.has_flat_square(each.brightness / band_width, each.grain)
     }
   }
 
   if x > 0 {
-    are_from_flat_patches(layer, x - 1, y)
+    are_from_flat_squares(layer, x - 1, y)
   } else if y > 0 {
-    are_from_flat_patches(layer, patches_along(layer.photo.width), y - 1)
+    are_from_flat_squares(layer, squares_along(layer.photo.width), y - 1)
   }
 }
 
-proof fn are_from_chosen_patches(layer: Layer, x: Int, y: Int) {
+proof fn are_from_chosen_squares(layer: Layer, x: Int, y: Int) {
   require 0 <= layer.channel < layer.photo.channels
   decreases (max(y, 0), max(x, 0))
   claim every each in layer.chosen_before([], x, y) {
-    layer.has_flat_patch(each.brightness / band_width, each.grain)
+    layer.has_flat_square(each.brightness / band_width, each.grain)
   }
 
   if x > 0 {
-    are_from_chosen_patches(layer, x - 1, y)
+    are_from_chosen_squares(layer, x - 1, y)
   } else if y > 0 {
-    are_from_chosen_patches(layer, patches_along(layer.photo.width), y - 1)
+    are_from_chosen_squares(layer, squares_along(layer.photo.width), y - 1)
   }
 }

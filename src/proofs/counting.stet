@@ -1,14 +1,14 @@
 // Why counting grains by their bytes finds the model's quartile.
 part of survey
 
-spec fn has_a_mark_each(marks: [List<Bool>], rows: [List<Patch>]) -> Bool {
+spec fn has_a_mark_each(marks: [List<Bool>], rows: [List<Square>]) -> Bool {
   marks.size == rows.size and every y, row in marks { row.size == rows[y].size }
 }
 
-// Whether the squares of four that end before (end_x, end_y) have marked their patches.
+// Whether the blocks of four that end before (end_x, end_y) have marked their squares.
 spec fn has_marks(marks: [List<Bool>], layer: Layer, end_x: Int, end_y: Int) -> Bool {
-  marks.size == patches_along(layer.photo.height) and every y, row in marks {
-    row.size == patches_along(layer.photo.width) and every x, mark in row {
+  marks.size == squares_along(layer.photo.height) and every y, row in marks {
+    row.size == squares_along(layer.photo.width) and every x, mark in row {
       mark
         == (was_seen(layer, x, y, end_x, end_y)
           or was_seen(layer, x + 1, y, end_x, end_y)
@@ -19,19 +19,19 @@ spec fn has_marks(marks: [List<Bool>], layer: Layer, end_x: Int, end_y: Int) -> 
 }
 
 inline spec fn was_seen(layer: Layer, x: Int, y: Int, end_x: Int, end_y: Int) -> Bool {
-  (y < end_y or (y == end_y and x < end_x)) and layer.ends_flat_square(x, y)
+  (y < end_y or (y == end_y and x < end_x)) and layer.ends_flat_block(x, y)
 }
 
 spec fn marks_the_trusted(marks: [List<Bool>], layer: Layer) -> Bool {
-  marks.size == patches_along(layer.photo.height) and every y, row in marks {
-    row.size == patches_along(layer.photo.width)
+  marks.size == squares_along(layer.photo.height) and every y, row in marks {
+    row.size == squares_along(layer.photo.width)
       and every x, mark in row { mark == layer.is_trusted(x, y) }
   }
 }
 
-// One channel's readings, from the patches that are above this one's row or to its left.
+// One channel's readings, from the squares that are above this one's row or to its left.
 spec fn listed_before(
-  rows: [List<Patch>],
+  rows: [List<Square>],
   marks: [List<Bool>],
   channel: Int,
   counts_clipped: Bool,
@@ -49,8 +49,8 @@ spec fn listed_before(
   before = listed_before(rows, marks, channel, counts_clipped, x - 1, y)
   is_trusted = marks.get(y) is some(marked) and marked.get(x - 1) == true
   if rows.get(y) is some(row)
-      and row.get(x - 1) is some(patch)
-      and patch.reading(channel, is_trusted, counts_clipped) is some(reading) {
+      and row.get(x - 1) is some(square)
+      and square.reading(channel, is_trusted, counts_clipped) is some(reading) {
     before + [reading]
   } else {
     before
@@ -58,7 +58,7 @@ spec fn listed_before(
 }
 
 proof fn lists_few(
-  rows: [List<Patch>],
+  rows: [List<Square>],
   marks: [List<Bool>],
   channel: Int,
   counts_clipped: Bool,
@@ -84,7 +84,7 @@ proof fn lists_few(
 }
 
 proof fn lists_the_readings(
-  rows: [List<Patch>],
+  rows: [List<Square>],
   marks: [List<Bool>],
   layer: Layer,
   x: Int,
@@ -93,7 +93,7 @@ proof fn lists_the_readings(
   require are_rows(rows, layer.photo),
     marks_the_trusted(marks, layer),
     0 <= layer.channel < layer.photo.channels
-  require 0 <= x <= patches_along(layer.photo.width), 0 <= y <= rows.size, x == 0 or y < rows.size
+  require 0 <= x <= squares_along(layer.photo.width), 0 <= y <= rows.size, x == 0 or y < rows.size
   decreases (y, x)
   claim listed_before(rows, marks, layer.channel, true, x, y) == layer.readings_before(x, y)
 
@@ -101,12 +101,12 @@ proof fn lists_the_readings(
     lists_the_readings(rows, marks, layer, x - 1, y)
     prove rows[y][x - 1].is_at(layer.photo, x - 1, y, layer.photo.channels)
   } else if y > 0 {
-    lists_the_readings(rows, marks, layer, patches_along(layer.photo.width), y - 1)
+    lists_the_readings(rows, marks, layer, squares_along(layer.photo.width), y - 1)
   }
 }
 
 proof fn lists_the_unclipped(
-  rows: [List<Patch>],
+  rows: [List<Square>],
   marks: [List<Bool>],
   channel: Int,
   x: Int,
@@ -119,7 +119,7 @@ proof fn lists_the_unclipped(
   unclipped = listed_before(rows, marks, channel, false, x, y)
   claim unclipped == grain_model.unclipped(readings)
   claim unclipped == readings or any row in rows {
-    any patch in row { patch.is_clipped(channel) }
+    any square in row { square.is_clipped(channel) }
   }
 
   if x > 0 {
@@ -131,7 +131,7 @@ proof fn lists_the_unclipped(
 
 // In one band, the calm marks list the readings that are calmer than its grain.
 proof fn lists_the_calm(
-  rows: [List<Patch>],
+  rows: [List<Square>],
   marks: [List<Bool>],
   calm_marks: [List<Bool>],
   channel: Int,
@@ -143,9 +143,9 @@ proof fn lists_the_calm(
 ) {
   require 0 <= channel < 3, has_a_mark_each(marks, rows), has_a_mark_each(calm_marks, rows)
   require every v, row in rows {
-    every u, patch in row {
-      if patch.brightnesses[channel] / band_width == band {
-        calm_marks[v][u] == (marks[v][u] and 2 * patch.grains[channel] < grain)
+    every u, square in row {
+      if square.brightnesses[channel] / band_width == band {
+        calm_marks[v][u] == (marks[v][u] and 2 * square.grains[channel] < grain)
       }
     }
   }
@@ -182,7 +182,7 @@ spec fn are_counts(
 spec fn Band.has_counted(self, readings: [Reading], number: Int) -> Bool {
   opaque
 
-  @patches == grain_model.patch_count(readings, number)
+  @squares == grain_model.square_count(readings, number)
     and @brightness_sum == grain_model.brightness_sum(readings, number)
     and are_counts(@by_high_byte, readings, number, 0, 256)
 }
@@ -238,15 +238,15 @@ proof fn counts_one_more(readings: [Reading], reading: Reading, band: Int) {
       == flats_below(readings, band, grain) + Int(is_counted and reading.grain < grain)
   }
 
-  claim grain_model.patch_count(more, band)
-    == grain_model.patch_count(readings, band) + Int(reading.brightness / band_width == band)
+  claim grain_model.square_count(more, band)
+    == grain_model.square_count(readings, band) + Int(reading.brightness / band_width == band)
   claim grain_model.brightness_sum(more, band)
     == grain_model.brightness_sum(readings, band)
       + if is_counted { Int(reading.brightness) } else { 0 }
 }
 
-proof fn confirms_as_the_model(patch: Patch, photo: Picture, curves: [Curve], x: Int, y: Int) {
-  require patch.is_at(photo, x, y, photo.channels), grain_model.are_first_curves_of(curves, photo)
-  claim patch.is_confirmed(curves)
+proof fn confirms_as_the_model(square: Square, photo: Picture, curves: [Curve], x: Int, y: Int) {
+  require square.is_at(photo, x, y, photo.channels), grain_model.are_first_curves_of(curves, photo)
+  claim square.is_confirmed(curves)
     == any channel in 0..photo.channels { Layer { photo, channel }.confirms(x, y) }
 }

@@ -9,7 +9,7 @@ spec fn are_levels(samples: [u8], photo: Picture, x: Int, y: Int) -> Bool {
 }
 
 spec fn are_columns(sums: [u16], photo: Picture, kind: Int, top: Int, rows: Int) -> Bool {
-  sums.size == grain_model.patches_along(photo.width) * patch_side * photo.channels
+  sums.size == grain_model.squares_along(photo.width) * square_side * photo.channels
     and every i, sum in sums {
       sum == Layer { photo, channel: i % photo.channels }.column_total(
         kind,
@@ -27,7 +27,7 @@ spec fn ColumnSums.are_of(self, photo: Picture, top: Int, rows: Int) -> Bool {
 }
 
 proof fn adds_a_row(before: [u16], after: [u16], photo: Picture, kind: Int, top: Int, rows: Int) {
-  require 0 <= rows < patch_side,
+  require 0 <= rows < square_side,
     are_columns(before, photo, kind, top, rows),
     after.size == before.size
   require every i, sum in after {
@@ -48,18 +48,18 @@ spec fn spaced_total(columns: [u16], first: Int, step: Int, count: Int) -> Int {
 proof fn adds_columns(sums: [u16], layer: Layer, kind: Int, x: Int, y: Int, count: Int) {
   channels = layer.photo.channels
 
-  require are_columns(sums, layer.photo, kind, y * patch_side, patch_side),
+  require are_columns(sums, layer.photo, kind, y * square_side, square_side),
     0 <= layer.channel < channels
-  require 0 <= x < grain_model.patches_along(layer.photo.width), 0 <= count <= patch_side
+  require 0 <= x < grain_model.squares_along(layer.photo.width), 0 <= count <= square_side
 
-  claim spaced_total(sums, x * patch_side * channels + layer.channel, channels, count)
-    == layer.columns_total(kind, x * patch_side, y * patch_side, count)
+  claim spaced_total(sums, x * square_side * channels + layer.channel, channels, count)
+    == layer.columns_total(kind, x * square_side, y * square_side, count)
 
   if count > 0 { adds_columns(sums, layer, kind, x, y, count - 1) }
 }
 
-// The readings of a patch's first few channels. With no verdicts, each says whether it's even.
-spec fn patch_readings(
+// The readings of a square's first few channels. With no verdicts, each says whether it's even.
+spec fn square_readings(
   photo: Picture,
   x: Int,
   y: Int,
@@ -69,23 +69,23 @@ spec fn patch_readings(
   if not 1 <= channels <= 3 { return [] }
   layer = Layer { photo, channel: channels - 1 }
   verdict = if verdicts is some(all) { all[channels - 1] } else { layer.is_even(x, y) }
-  patch_readings(photo, x, y, channels - 1, verdicts) + layer.reading(x, y, verdict)
+  square_readings(photo, x, y, channels - 1, verdicts) + layer.reading(x, y, verdict)
 }
 
-spec fn is_row(row: [Patch], photo: Picture, y: Int) -> Bool {
-  row.size == grain_model.patches_along(photo.width)
-    and every x, patch in row { patch == patch_readings(photo, x, y, photo.channels, none) }
+spec fn is_row(row: [Square], photo: Picture, y: Int) -> Bool {
+  row.size == grain_model.squares_along(photo.width)
+    and every x, square in row { square == square_readings(photo, x, y, photo.channels, none) }
 }
 
-spec fn are_rows(rows: [List<Patch>], photo: Picture) -> Bool {
-  rows.size == grain_model.patches_along(photo.height)
+spec fn are_rows(rows: [List<Square>], photo: Picture) -> Bool {
+  rows.size == grain_model.squares_along(photo.height)
     and every y, row in rows { is_row(row, photo, y) }
 }
 
 proof fn are_all_even(photo: Picture, x: Int, y: Int, channels: Int) {
   require 0 <= channels <= 3
   claim grain_model.is_flat_in(photo, x, y, channels)
-    == every each in patch_readings(photo, x, y, channels, none) {
+    == every each in square_readings(photo, x, y, channels, none) {
       each.is_flat or is_clipped(each.brightness, each.grain)
     }
 
@@ -95,14 +95,14 @@ proof fn are_all_even(photo: Picture, x: Int, y: Int, channels: Int) {
 proof fn has_an_even_reading(layer: Layer, x: Int, y: Int, channels: Int) {
   require 0 <= channels <= 3
   claim (0 <= layer.channel < channels and layer.has_even_grain(x, y))
-    == any each in patch_readings(layer.photo, x, y, channels, none) {
+    == any each in square_readings(layer.photo, x, y, channels, none) {
       each.channel == layer.channel and each.is_flat
     }
 
   if channels > 0 { has_an_even_reading(layer, x, y, channels - 1) }
 }
 
-proof fn is_flat_as_the_model(rows: [List<Patch>], layer: Layer, x: Int, y: Int) {
+proof fn is_flat_as_the_model(rows: [List<Square>], layer: Layer, x: Int, y: Int) {
   require are_rows(rows, layer.photo), 0 <= layer.channel < layer.photo.channels
   claim is_flat_at(rows, x, y, layer.channel) == layer.is_flat(x, y)
 
@@ -110,9 +110,9 @@ proof fn is_flat_as_the_model(rows: [List<Patch>], layer: Layer, x: Int, y: Int)
   has_an_even_reading(layer, x, y, layer.photo.channels)
 }
 
-proof fn trusts_as_the_model(rows: [List<Patch>], layer: Layer, x: Size, y: Size) {
+proof fn trusts_as_the_model(rows: [List<Square>], layer: Layer, x: Size, y: Size) {
   require are_rows(rows, layer.photo), 0 <= layer.channel < layer.photo.channels
-  claim is_in_flat_area(rows, x, y, layer.channel) == layer.is_trusted(x, y)
+  claim is_in_flat_block(rows, x, y, layer.channel) == layer.is_trusted(x, y)
 
   prove every u in x - 1..x + 2 {
     every v in y - 1..y + 2 { is_flat_at(rows, u, v, layer.channel) == layer.is_flat(u, v) }
@@ -130,23 +130,23 @@ spec fn are_found(found: [Reading], photo: Picture, x: Int, y: Int) -> Bool {
 proof fn takes_verdicts(photo: Picture, x: Int, y: Int, channels: Int, are_flat: [Bool; 3]) {
   require 0 <= channels <= 3
 
-  patch = patch_readings(photo, x, y, channels, none)
-  claim every each in patch { each.channel < channels }
-  claim patch.map(reading => Reading { ..reading, is_flat: are_flat[reading.channel] })
-    == patch_readings(photo, x, y, channels, are_flat)
+  square = square_readings(photo, x, y, channels, none)
+  claim every each in square { each.channel < channels }
+  claim square.map(reading => Reading { ..reading, is_flat: are_flat[reading.channel] })
+    == square_readings(photo, x, y, channels, are_flat)
 
   if channels > 0 { takes_verdicts(photo, x, y, channels - 1, are_flat) }
 }
 
 proof fn has_one_reading(layer: Layer, x: Int, y: Int, channels: Int, are_flat: [Bool; 3]) {
   require 0 <= layer.channel < 3, channels <= 3
-  claim in_channel(patch_readings(layer.photo, x, y, channels, are_flat), layer.channel)
+  claim in_channel(square_readings(layer.photo, x, y, channels, are_flat), layer.channel)
     == if layer.channel < channels { layer.reading(x, y, are_flat[layer.channel]) } else { [] }
 
   if channels > 0 { has_one_reading(layer, x, y, channels - 1, are_flat) }
 }
 
-proof fn adds_a_patch(
+proof fn adds_a_square(
   before: [Reading],
   after: [Reading],
   photo: Picture,
@@ -159,7 +159,7 @@ proof fn adds_a_patch(
     are_flat[channel] == Layer { photo, channel }.is_trusted(x, y)
   }
 
-  require after == before + patch_readings(photo, x, y, photo.channels, are_flat)
+  require after == before + square_readings(photo, x, y, photo.channels, are_flat)
   claim are_found(after, photo, x + 1, y)
 
   prove every channel in 0..photo.channels {
@@ -172,9 +172,9 @@ proof fn adds_a_patch(
 proof fn confirms_as_the_model(photo: Picture, curves: [Curve], x: Int, y: Int, channels: Int) {
   require grain_model.are_first_curves_of(curves, photo), 0 <= channels <= photo.channels
 
-  patch = patch_readings(photo, x, y, channels, none)
-  claim every each in patch { each.channel < channels }
-  claim (any each in patch {
+  square = square_readings(photo, x, y, channels, none)
+  claim every each in square { each.channel < channels }
+  claim (any each in square {
     each.is_flat and curves[each.channel].has_band_of(each.brightness)
   }) == any channel in 0..channels { Layer { photo, channel }.confirms(x, y) }
 

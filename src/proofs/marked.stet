@@ -1,38 +1,38 @@
-// Why only the pixels in the rectangles are measured, and all of their patches.
+// Why only the pixels in the rectangles are measured, and all of their squares.
 part of grain_model
 
-proof fn are_from_marked_patches(layer: Layer, marked: [Rectangle], x: Int, y: Int) {
+proof fn are_from_marked_squares(layer: Layer, marked: [Rectangle], x: Int, y: Int) {
   require marked.size > 0, is_place(layer.photo, x, y)
   decreases (y, x)
   claim every each in layer.chosen_before(marked, x, y) {
-    layer.has_marked_patch(marked, each.brightness / band_width, each.grain)
+    layer.has_marked_square(marked, each.brightness / band_width, each.grain)
   }
 
   if x > 0 {
-    are_from_marked_patches(layer, marked, x - 1, y)
+    are_from_marked_squares(layer, marked, x - 1, y)
   } else if y > 0 {
-    are_from_marked_patches(layer, marked, patches_along(layer.photo.width), y - 1)
+    are_from_marked_squares(layer, marked, squares_along(layer.photo.width), y - 1)
   }
 }
 
-// Whether (x, y) is a patch, the end of a row of them or the end of the last row.
+// Whether (x, y) is a square, the end of a row of them or the end of the last row.
 spec fn is_place(photo: Picture, x: Int, y: Int) -> Bool {
-  rows = patches_along(photo.height)
-  0 <= x <= patches_along(photo.width) and 0 <= y <= rows and (x == 0 or y < rows)
+  rows = squares_along(photo.height)
+  0 <= x <= squares_along(photo.width) and 0 <= y <= rows and (x == 0 or y < rows)
 }
 
-// Patch (u, v) is counted once (x, y) is past it.
-proof fn counts_a_marked_patch(layer: Layer, marked: [Rectangle], u: Int, v: Int, x: Int, y: Int) {
+// Square (u, v) is counted once (x, y) is past it.
+proof fn counts_a_marked_square(layer: Layer, marked: [Rectangle], u: Int, v: Int, x: Int, y: Int) {
   require 0 <= layer.channel < 3, is_marked(marked, u, v), layer.grain(u, v) > 0
-  require 0 <= u < patches_along(layer.photo.width), 0 <= v, is_place(layer.photo, x, y)
+  require 0 <= u < squares_along(layer.photo.width), 0 <= v, is_place(layer.photo, x, y)
   require v < y or (v == y and u < x)
   decreases (y, x)
   claim flat_count(layer.chosen_before(marked, x, y), layer.brightness(u, v) / band_width) > 0
 
   if x > 0 {
-    if (u, v) != (x - 1, y) { counts_a_marked_patch(layer, marked, u, v, x - 1, y) }
+    if (u, v) != (x - 1, y) { counts_a_marked_square(layer, marked, u, v, x - 1, y) }
   } else {
-    counts_a_marked_patch(layer, marked, u, v, patches_along(layer.photo.width), y - 1)
+    counts_a_marked_square(layer, marked, u, v, squares_along(layer.photo.width), y - 1)
   }
 }
 
@@ -54,40 +54,40 @@ proof fn chosen_agree(
     chosen_agree(first, second, marked, channel, x - 1, y)
     if is_marked(marked, x - 1, y) { readings_agree(a, b, x - 1, y) }
   } else if y > 0 {
-    chosen_agree(first, second, marked, channel, patches_along(first.width), y - 1)
+    chosen_agree(first, second, marked, channel, squares_along(first.width), y - 1)
   }
 }
 
-// Whether two layers have the same levels in a patch and all that its pairs reach.
+// Whether two layers have the same levels in a square and all that its pairs reach.
 spec fn agree_from(a: Layer, b: Layer, left: Int, top: Int) -> Bool {
   a.channel == b.channel
     and 0 <= a.channel < a.photo.channels
-    and every y in top..top + patch_side + reach {
-      every x in left..left + patch_side + reach { agree_at(a.photo, b.photo, x, y) }
+    and every y in top..top + square_side + reach {
+      every x in left..left + square_side + reach { agree_at(a.photo, b.photo, x, y) }
     }
 }
 
 proof fn readings_agree(a: Layer, b: Layer, x: Int, y: Int) {
-  require agree_from(a, b, x * patch_side, y * patch_side)
+  require agree_from(a, b, x * square_side, y * square_side)
   claim a.reading(x, y, true) == b.reading(x, y, true)
 
   prove every kind in 0..of_levels + 1 { a.total(kind, x, y) == b.total(kind, x, y) } by {
-    totals_agree(a, b, kind, x * patch_side, y * patch_side, patch_side)
+    totals_agree(a, b, kind, x * square_side, y * square_side, square_side)
   }
 }
 
 proof fn totals_agree(a: Layer, b: Layer, kind: Int, left: Int, top: Int, columns: Int) {
-  require agree_from(a, b, left, top), 0 <= columns <= patch_side
+  require agree_from(a, b, left, top), 0 <= columns <= square_side
   claim a.columns_total(kind, left, top, columns) == b.columns_total(kind, left, top, columns)
 
   if columns > 0 {
     totals_agree(a, b, kind, left, top, columns - 1)
-    columns_agree(a, b, kind, left, top, left + columns - 1, patch_side)
+    columns_agree(a, b, kind, left, top, left + columns - 1, square_side)
   }
 }
 
 proof fn columns_agree(a: Layer, b: Layer, kind: Int, left: Int, top: Int, x: Int, rows: Int) {
-  require agree_from(a, b, left, top), left <= x < left + patch_side, 0 <= rows <= patch_side
+  require agree_from(a, b, left, top), left <= x < left + square_side, 0 <= rows <= square_side
   claim a.column_total(kind, x, top, rows) == b.column_total(kind, x, top, rows)
 
   if rows > 0 {

@@ -1,14 +1,14 @@
-// Why the vectors' sums over a patch are the model's totals.
+// Why the vectors' sums over a square are the model's totals.
 part of survey
 
-// Where a plane was cut from. x and y count patches.
+// Where a plane was cut from. x and y count squares.
 spec data Crop { layer: Layer, x: Int, y: Int }
 
 // The first `count` levels of a row, apart from any that are past the photo's edge.
 spec fn has_row(levels: [u8; plane_width], crop: Crop, y: Int, count: Int) -> Bool {
   every x, level in levels {
-    if x < count and crop.x * patch_side + x < crop.layer.photo.width {
-      level == crop.layer.level(crop.x * patch_side + x, crop.y * patch_side + y)
+    if x < count and crop.x * square_side + x < crop.layer.photo.width {
+      level == crop.layer.level(crop.x * square_side + x, crop.y * square_side + y)
     }
   }
 }
@@ -111,8 +111,8 @@ spec fn adds_ends(before: Sums, after: Sums, above: Above, kind: Int, x: Int) ->
 
   ((x1, y1), (x2, y2)) = pairs[kind]
   every k in 0..lanes / 2 {
-    first: i32 = if x1 == x { above[y1 + patch_side][k] -% above[y1][k] } else { 0 }
-    second: i32 = if x2 == x { above[y2 + patch_side][k] -% above[y2][k] } else { 0 }
+    first: i32 = if x1 == x { above[y1 + square_side][k] -% above[y1][k] } else { 0 }
+    second: i32 = if x2 == x { above[y2 + square_side][k] -% above[y2][k] } else { 0 }
     after[k] == before[k] +% first +% second
   }
 }
@@ -127,25 +127,25 @@ proof fn has_ends_added(
   x: Int,
 ) {
   require 0 <= kind < pairs.size, adds_ends(before, after, above, kind, x)
-  require has_quarters(before, plane, kind, left, patch_side, x)
+  require has_quarters(before, plane, kind, left, square_side, x)
   require every y, sums in above { has_levels_above(sums, plane, left + x, y) }
-  claim has_quarters(after, plane, kind, left, patch_side, x + 1)
+  claim has_quarters(after, plane, kind, left, square_side, x + 1)
 }
 
 spec fn quarter(plane: Plane, kind: Int, number: Int) -> Int {
   opaque
 
-  quarter_so_far(plane, kind, 4 * number, patch_side, reach + 1)
+  quarter_so_far(plane, kind, 4 * number, square_side, reach + 1)
 }
 
 proof fn is_a_term(plane: Plane, crop: Crop, kind: Int, x: Int, y: Int) {
   require has_rows(plane, crop, plane.size),
     0 <= kind <= of_levels,
     0 <= x < group_width,
-    0 <= y < patch_side
-  require crop.x * patch_side + x + reach < crop.layer.photo.width
+    0 <= y < square_side
+  require crop.x * square_side + x + reach < crop.layer.photo.width
 
-  term = crop.layer.term(kind, crop.x * patch_side + x, crop.y * patch_side + y)
+  term = crop.layer.term(kind, crop.x * square_side + x, crop.y * square_side + y)
   claim if kind == of_levels {
     term == level_at(plane, x, y)
   } else {
@@ -161,9 +161,9 @@ proof fn is_four_columns(plane: Plane, crop: Crop, kind: Int, x: Int, rows: Int)
   require has_rows(plane, crop, plane.size),
     0 <= kind <= of_levels,
     0 <= x <= group_width - 4,
-    0 <= rows <= patch_side
+    0 <= rows <= square_side
 
-  (layer, left, top) = (crop.layer, crop.x * patch_side + x, crop.y * patch_side)
+  (layer, left, top) = (crop.layer, crop.x * square_side + x, crop.y * square_side)
 
   require left + 4 + reach <= layer.photo.width
 
@@ -187,18 +187,18 @@ proof fn adds_a_quarter(plane: Plane, crop: Crop, kind: Int, k: Int, part: Int) 
     0 <= kind <= of_levels,
     0 <= k < group_size,
     0 <= part < 4
-  require 0 <= crop.x, crop.x + k < patches_along(crop.layer.photo.width)
+  require 0 <= crop.x, crop.x + k < squares_along(crop.layer.photo.width)
 
-  (left, top) = ((crop.x + k) * patch_side, crop.y * patch_side)
+  (left, top) = ((crop.x + k) * square_side, crop.y * square_side)
   claim crop.layer.columns_total(kind, left, top, 4 * part + 4)
     == crop.layer.columns_total(kind, left, top, 4 * part) + quarter(plane, kind, 4 * k + part)
 
-  is_four_columns(plane, crop, kind, 4 * (4 * k + part), patch_side)
+  is_four_columns(plane, crop, kind, 4 * (4 * k + part), square_side)
 }
 
 proof fn is_a_total(plane: Plane, crop: Crop, kind: Int, k: Int) {
   require has_rows(plane, crop, plane.size), 0 <= kind <= of_levels, 0 <= k < group_size
-  require 0 <= crop.x, crop.x + k < patches_along(crop.layer.photo.width)
+  require 0 <= crop.x, crop.x + k < squares_along(crop.layer.photo.width)
   claim crop.layer.total(kind, crop.x + k, crop.y)
     == quarter(plane, kind, 4 * k)
       + quarter(plane, kind, 4 * k + 1)
@@ -211,7 +211,7 @@ proof fn is_a_total(plane: Plane, crop: Crop, kind: Int, k: Int) {
   adds_a_quarter(plane, crop, kind, k, 3)
 }
 
-// The least and the most of a patch's first few totals.
+// The least and the most of a square's first few totals.
 spec fn least_of(layer: Layer, x: Int, y: Int, kinds: Int) -> Int {
   claim every kind in 0..kinds { result <= layer.total(kind, x, y) }
   claim kinds <= 0 or any kind in 0..kinds { result == layer.total(kind, x, y) }
@@ -258,75 +258,75 @@ proof fn extremes_decide(layer: Layer, x: Int, y: Int) {
       ))
 }
 
-// A row of patches is the same in a part of the photo as it is in the whole.
+// A row of squares is the same in a part of the photo as it is in the whole.
 pub proof fn is_a_row_of_the_whole(
-  patches: [Patch],
+  squares: [Square],
   part: Picture,
   photo: Picture,
   first: Int,
   y: Int,
 ) {
-  require part.is_part_of(photo, first * patch_side),
-    0 <= y < patches_along(part.height),
-    is_row(patches, part, y)
-  claim is_row(patches, photo, first + y)
+  require part.is_part_of(photo, first * square_side),
+    0 <= y < squares_along(part.height),
+    is_row(squares, part, y)
+  claim is_row(squares, photo, first + y)
 
-  prove every x, patch in patches { patch.is_at(photo, x, first + y, photo.channels) } by {
+  prove every x, square in squares { square.is_at(photo, x, first + y, photo.channels) } by {
     prove every channel in 0..photo.channels {
       (a, b) = (Layer { photo: part, channel }, Layer { photo, channel })
       a.grain(x, y) == b.grain(x, first + y)
         and a.brightness(x, y) == b.brightness(x, first + y)
         and a.is_even(x, y) == b.is_even(x, first + y)
     } by {
-      patches_agree(Layer { photo: part, channel }, Layer { photo, channel }, first, x, y)
+      squares_agree(Layer { photo: part, channel }, Layer { photo, channel }, first, x, y)
     }
   }
 }
 
 spec fn is_layer_of_part(a: Layer, b: Layer, first: Int) -> Bool {
-  a.photo.is_part_of(b.photo, first * patch_side)
+  a.photo.is_part_of(b.photo, first * square_side)
     and a.channel == b.channel
     and 0 <= a.channel < a.photo.channels
 }
 
-proof fn patches_agree(a: Layer, b: Layer, first: Int, x: Int, y: Int) {
+proof fn squares_agree(a: Layer, b: Layer, first: Int, x: Int, y: Int) {
   require is_layer_of_part(a, b, first),
-    0 <= x < patches_along(a.photo.width),
-    0 <= y < patches_along(a.photo.height)
+    0 <= x < squares_along(a.photo.width),
+    0 <= y < squares_along(a.photo.height)
   claim a.grain(x, y) == b.grain(x, first + y), a.brightness(x, y) == b.brightness(x, first + y)
   claim a.is_even(x, y) == b.is_even(x, first + y)
 
   prove every kind in 0..of_levels + 1 { a.total(kind, x, y) == b.total(kind, x, first + y) } by {
-    totals_agree(a, b, first, kind, x * patch_side, y, patch_side)
+    totals_agree(a, b, first, kind, x * square_side, y, square_side)
   }
 }
 
 proof fn totals_agree(a: Layer, b: Layer, first: Int, kind: Int, left: Int, y: Int, columns: Int) {
-  require is_layer_of_part(a, b, first), 0 <= y < patches_along(a.photo.height)
+  require is_layer_of_part(a, b, first), 0 <= y < squares_along(a.photo.height)
   require 0 <= left, 0 <= columns, left + columns + reach <= a.photo.width
-  claim a.columns_total(kind, left, y * patch_side, columns)
-    == b.columns_total(kind, left, (first + y) * patch_side, columns)
+  claim a.columns_total(kind, left, y * square_side, columns)
+    == b.columns_total(kind, left, (first + y) * square_side, columns)
 
   if columns > 0 {
     totals_agree(a, b, first, kind, left, y, columns - 1)
-    columns_agree(a, b, first, kind, left + columns - 1, y, patch_side)
+    columns_agree(a, b, first, kind, left + columns - 1, y, square_side)
   }
 }
 
 proof fn columns_agree(a: Layer, b: Layer, first: Int, kind: Int, x: Int, y: Int, rows: Int) {
-  require is_layer_of_part(a, b, first), 0 <= y < patches_along(a.photo.height)
-  require 0 <= x < a.photo.width - reach, 0 <= rows <= patch_side
-  claim a.column_total(kind, x, y * patch_side, rows)
-    == b.column_total(kind, x, (first + y) * patch_side, rows)
+  require is_layer_of_part(a, b, first), 0 <= y < squares_along(a.photo.height)
+  require 0 <= x < a.photo.width - reach, 0 <= rows <= square_side
+  claim a.column_total(kind, x, y * square_side, rows)
+    == b.column_total(kind, x, (first + y) * square_side, rows)
 
   if rows > 0 {
     columns_agree(a, b, first, kind, x, y, rows - 1)
-    v = y * patch_side + rows - 1
+    v = y * square_side + rows - 1
     levels_agree(a, b, first, x, v)
   }
 }
 
 proof fn levels_agree(a: Layer, b: Layer, first: Int, x: Int, y: Int) {
   require is_layer_of_part(a, b, first), 0 <= x < a.photo.width, 0 <= y < a.photo.height
-  claim a.level(x, y) == b.level(x, first * patch_side + y)
+  claim a.level(x, y) == b.level(x, first * square_side + y)
 }

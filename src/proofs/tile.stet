@@ -305,8 +305,8 @@ spec fn keeps_phases(kept: [u16], view: View, row: Int, shift: Int, count: Int) 
   }
 }
 
-// The distances that a block's rows need, as far as `compare` has got when it reaches this shift
-// and this row. Those above the block were found earlier.
+// The distances that a batch's rows need, as far as `compare` has got when it reaches this shift
+// and this row. Those above the batch were found earlier.
 spec fn keeps_distances(
   kept: [u16],
   view: View,
@@ -342,7 +342,7 @@ proof fn all_survive_a_store(
 ) {
   start = start_of(at_row, at_shift, phase)
 
-  require 0 <= top <= at_row < top + block_height, bottom <= top + block_height
+  require 0 <= top <= at_row < top + batch_height, bottom <= top + batch_height
   require 0 <= at_shift < shift_count, 0 <= phase < phases, differ_only_at(before, after, start)
   require keeps_distances(before, view, top, bottom, at_shift, at_row)
 
