@@ -4,7 +4,8 @@
 // they lie and however far apart they are. That isn't so of an edge, a slope, hair or a weave. The
 // test compares the square with itself, so it needs no guess at how strong the grain is.
 //
-// This is the plain form. The command runs survey.stet instead, which gives the same answers.
+// This is the plain form. The command runs survey.stet and fitting.stet instead, which give the
+// same answers.
 part proofs/flat
 
 import parallel

@@ -4,6 +4,7 @@ import file_changes { Writer }
 import file_trees
 import io
 import ./blend { Amount, full_amount }
+import ./fitting
 import ./grain_model
 import ./grain_table
 import ./matching
@@ -15,7 +16,6 @@ import ./rectangles { Rectangle }
 import ./removed
 import ./streaming
 import ./strips
-import ./survey
 
 // Removes the grain from a photo, which is a binary PGM or PPM file.
 data Options {
@@ -336,7 +336,7 @@ fn clean_whole(options: Options, marked: [Rectangle]) -> List<Curve> {
 
   photo = netpbm.decode(read_whole(options.photo.path()))
   refuse_outside(options, marked, photo.width, photo.height)
-  curves = read_table(options, photo.channels) else survey.measure(photo, marked)
+  curves = read_table(options, photo.channels) else fitting.measure(photo, marked)
   cleaned = strips.denoise(photo, matching.tolerances(curves, options.strength), options.amount)
 
   // What feeds a pipe may have saved the photo meanwhile, as `tee` does.

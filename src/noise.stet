@@ -24,7 +24,7 @@ pub data Curve { points: List<Point> }
   where every i in 1..points.size { points[i - 1].brightness < points[i].brightness }
 
 // Returns a curve for each channel. If there are rectangles, only they are measured. This is the
-// plain form of `survey.measure`.
+// plain form of `fitting.measure`.
 pub fn measure(picture: Picture, marked: [Rectangle] = []) -> List<Curve> {
   claim grain_model.are_curves_of(result, picture, marked)
 

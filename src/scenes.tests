@@ -104,5 +104,23 @@ pub fn fine_hair(side: Side, degrees: Int) -> Picture {
   })
 }
 
+// Fields of 40 by 40 that each have their own brightness and grain. Some are a weave, some have a
+// channel that's all one level, some have one speck, which is too little to count as grain, and
+// some have a channel that's mostly black.
+pub fn quilt(width: Size, height: Size, channels: Channels, seed: Int) -> Picture {
+  var rng = random.new(seed)
+  fields = List.filled_by(16, _ => (rng.below(8), rng.below(3) * 50, rng.between(1, 150)))
+  painted(width, height, channels, (x, y, channel) => {
+    (kind, darkest, depth) = fields[(x / 40 + y / 40 * 5) % 16]
+    match kind {
+      0 => darkest + (x / 2 + y / 2) % 2 * depth
+      1 if channel == 0 => darkest
+      2 if channel == 0 => darkest + Int(x % 40 == 20 and y % 40 == 16)
+      3 if channel == 0 => max(rng.below(depth + 4) - depth, 0)
+      else => darkest + rng.below(depth)
+    }
+  })
+}
+
 // Tolerates the same difference, in levels, at every brightness.
 pub fn even_tolerances(levels: u8) -> Tolerances { [[u16(levels) * 8; 256]; 3] }

@@ -5,6 +5,7 @@ import file_changes { Writer }
 import io
 import parallel
 import ./blend { Amount }
+import ./fitting
 import ./flat { square_side, reach }
 import ./grain_model { squares_along }
 import ./matching { Tolerances }
@@ -131,7 +132,7 @@ fn fit_reads(
   }
 
   proof grain_model.has_few_squares(layout.width, layout.height)
-  survey.fit(rows, layout.channels, marked)
+  fitting.fit(rows, layout.channels, marked)
 }
 
 spec fn are_rows_from(rows: [List<survey.Square>], photo: Picture, first: Int) -> Bool {

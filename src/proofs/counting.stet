@@ -1,5 +1,5 @@
 // Why counting grains by their bytes finds the model's quartile.
-part of survey
+part of fitting
 
 spec fn has_a_mark_each(marks: [List<Bool>], rows: [List<Square>]) -> Bool {
   marks.size == rows.size and every y, row in marks { row.size == rows[y].size }
@@ -50,7 +50,7 @@ spec fn listed_before(
   is_trusted = marks.get(y) is some(marked) and marked.get(x - 1) == true
   if rows.get(y) is some(row)
       and row.get(x - 1) is some(square)
-      and square.reading(channel, is_trusted, counts_clipped) is some(reading) {
+      and reading_of(square, channel, is_trusted, counts_clipped) is some(reading) {
     before + [reading]
   } else {
     before
@@ -247,6 +247,6 @@ proof fn counts_one_more(readings: [Reading], reading: Reading, band: Int) {
 
 proof fn confirms_as_the_model(square: Square, photo: Picture, curves: [Curve], x: Int, y: Int) {
   require square.is_at(photo, x, y, photo.channels), grain_model.are_first_curves_of(curves, photo)
-  claim square.is_confirmed(curves)
+  claim is_confirmed(square, curves)
     == any channel in 0..photo.channels { Layer { photo, channel }.confirms(x, y) }
 }
