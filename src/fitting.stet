@@ -4,7 +4,7 @@ part proofs/counting
 
 import parallel
 import ./flat { Reading, grain_per_level }
-import ./grain_model { Layer, flats_below, squares_along }
+import ./grain_model { Layer, usable_below, squares_along }
 import ./noise { Curve, Point, Quorum, band_count, band_width }
 import ./picture { Channels, Picture }
 import ./rectangles { Rectangle }
@@ -63,20 +63,21 @@ fn first_curve(rows: [List<Square>], channel: Size) -> Curve {
     }
   }
 
-  are_trusted = in_flat_blocks(rows, channel)
+  are_in_blocks = in_flat_blocks(rows, channel)
   prove every photo: Picture {
     if are_rows(rows, photo) and channel < photo.channels {
-      listed_before(rows, are_trusted, channel, true, 0, rows.size)
+      listed_before(rows, are_in_blocks, channel, :with_clipped, 0, rows.size)
         == Layer { photo, channel }.readings()
     }
   } by {
-    lists_the_readings(rows, are_trusted, Layer { photo, channel }, 0, rows.size)
+    lists_the_readings(rows, are_in_blocks, Layer { photo, channel }, 0, rows.size)
   }
 
-  fit_channel(rows, are_trusted, channel)
+  fit_channel(rows, are_in_blocks, channel)
 }
 
-// Marks a channel's trusted squares that have even grain in a band that the first measure found.
+// Marks the squares of a channel's flat blocks that have even grain, in any channel, in a band that
+// the first measure found.
 fn confirmed(rows: [List<Square>], channel: Size, curves: [Curve]) -> List<List<Bool>> {
   require channel < curves.size <= 3
   proved require is_grid(rows)
@@ -87,9 +88,9 @@ fn confirmed(rows: [List<Square>], channel: Size, curves: [Curve]) -> List<List<
     }
   }
 
-  are_trusted = in_flat_blocks(rows, channel)
+  are_in_blocks = in_flat_blocks(rows, channel)
   marks = List.filled_by(rows.size, y => List.filled_by(rows[y].size, x => {
-    are_trusted[y][x] and is_confirmed(rows[y][x], curves)
+    are_in_blocks[y][x] and is_confirmed(rows[y][x], curves)
   }))
 
   prove every photo: Picture {
@@ -120,7 +121,7 @@ fn is_confirmed(square: Square, curves: [Curve]) -> Bool {
   false
 }
 
-// Returns one channel's readings of the chosen squares, which all count as flat.
+// Returns one channel's readings of the chosen squares, which are all usable.
 fn chosen(
   rows: [List<Square>],
   are_chosen: [List<Bool>],
@@ -149,7 +150,8 @@ fn chosen(
         }
       }
 
-      if are_chosen[y][x] and reading_of(square, channel, true, true) is some(reading) {
+      if are_chosen[y][x]
+          and reading_of(square, channel, :with_clipped, is_usable: true) is some(reading) {
         found.push(reading)
       }
     }
@@ -170,14 +172,14 @@ spec fn are_chosen_in(
     and channel < photo.channels
 }
 
-// Marks the squares that belong to a block of four flat ones with even grain in this channel.
+// Marks the squares that belong to a block that's flat in this channel.
 fn in_flat_blocks(rows: [List<Square>], channel: Size) -> List<List<Bool>> {
   require channel < 3
   proved require is_grid(rows)
   claim has_a_mark_each(result, rows)
   claim every photo: Picture {
     if are_rows(rows, photo) and channel < photo.channels {
-      marks_the_trusted(result, Layer { photo, channel })
+      marks_the_flat_blocks(result, Layer { photo, channel })
     }
   }
 
@@ -198,17 +200,17 @@ fn in_flat_blocks(rows: [List<Square>], channel: Size) -> List<List<Bool>> {
         }
       }
 
-      is_flat = above[x - 1].is_flat_for(channel)
-        & above[x].is_flat_for(channel)
-        & below[x - 1].is_flat_for(channel)
-        & below[x].is_flat_for(channel)
+      is_flat_block = above[x - 1].is_flat(channel)
+        & above[x].is_flat(channel)
+        & below[x - 1].is_flat(channel)
+        & below[x].is_flat(channel)
       prove every photo: Picture {
         if are_rows(rows, photo) and channel < photo.channels {
-          is_flat == Layer { photo, channel }.ends_flat_block(x, y)
+          is_flat_block == Layer { photo, channel }.ends_flat_block(x, y)
         }
       }
 
-      if is_flat {
+      if is_flat_block {
         (marks[y - 1][x - 1], marks[y - 1][x]) = (true, true)
         (marks[y][x - 1], marks[y][x]) = (true, true)
       }
@@ -218,18 +220,21 @@ fn in_flat_blocks(rows: [List<Square>], channel: Size) -> List<List<Bool>> {
   marks
 }
 
-fn fit_channel(rows: [List<Square>], are_trusted: [List<Bool>], channel: Size) -> Curve {
+// Whether a band's clipped squares count as being in it.
+type Clipping = with_clipped | without_clipped
+
+fn fit_channel(rows: [List<Square>], are_usable: [List<Bool>], channel: Size) -> Curve {
   require channel < 3
-  proved require is_grid(rows), has_a_mark_each(are_trusted, rows)
-  spec readings = listed_before(rows, are_trusted, channel, true, 0, rows.size)
+  proved require is_grid(rows), has_a_mark_each(are_usable, rows)
+  spec readings = listed_before(rows, are_usable, channel, :with_clipped, 0, rows.size)
   claim never panics
   claim result.points == grain_model.points(readings, band_count, :first)
 
-  proof lists_the_unclipped(rows, are_trusted, channel, 0, rows.size)
+  proof lists_the_unclipped(rows, are_usable, channel, 0, rows.size)
   spec unclipped_readings = grain_model.unclipped(readings)
-  all = calmest_points(rows, are_trusted, channel, counts_clipped: true)
+  all = calmest_points(rows, are_usable, channel, :with_clipped)
   unclipped = if has_clipped(rows, channel) {
-    calmest_points(rows, are_trusted, channel, counts_clipped: false)
+    calmest_points(rows, are_usable, channel, :without_clipped)
   } else {
     copy all
   }
@@ -264,22 +269,22 @@ fn has_clipped(rows: [List<Square>], channel: Size) -> Bool {
 // Returns each band's point, which is that of its calm squares if there are enough of them.
 fn calmest_points(
   rows: [List<Square>],
-  are_trusted: [List<Bool>],
+  are_usable: [List<Bool>],
   channel: Size,
-  counts_clipped: Bool,
+  clipping: Clipping,
 ) -> List<Point?> {
   require channel < 3
-  proved require is_grid(rows), has_a_mark_each(are_trusted, rows)
-  spec readings = listed_before(rows, are_trusted, channel, counts_clipped, 0, rows.size)
+  proved require is_grid(rows), has_a_mark_each(are_usable, rows)
+  spec readings = listed_before(rows, are_usable, channel, clipping, 0, rows.size)
   claim result.size == band_count
   claim every band, point in result { point == grain_model.calmest_point(readings, band, :first) }
 
-  points = band_points(rows, are_trusted, channel, counts_clipped)
+  points = band_points(rows, are_usable, channel, clipping)
   are_calm = List.filled_by(rows.size, y => List.filled_by(rows[y].size, x => {
-    are_trusted[y][x] and is_calm(rows[y][x], channel, points)
+    are_usable[y][x] and is_calm(rows[y][x], channel, points)
   }))
 
-  calm_points = band_points(rows, are_calm, channel, counts_clipped)
+  calm_points = band_points(rows, are_calm, channel, clipping)
   prove every band, point in points {
     if point is some(found) {
       calm_points[band]
@@ -289,15 +294,15 @@ fn calmest_points(
     }
   } by {
     grain = point?.grain else 0
-    lists_the_calm(rows, are_trusted, are_calm, channel, counts_clipped, band, grain, 0, rows.size)
+    lists_the_calm(rows, are_usable, are_calm, channel, clipping, band, grain, 0, rows.size)
     calm = grain_model.calmer_than(readings, grain)
     grain_model.points_agree(
-      listed_before(rows, are_calm, channel, counts_clipped, 0, rows.size),
+      listed_before(rows, are_calm, channel, clipping, 0, rows.size),
       calm,
       band,
       :first,
     )
-    prove grain > 0 or grain_model.flat_count(calm, band) == 0
+    prove grain > 0 or grain_model.usable_count(calm, band) == 0
   }
 
   List.filled_by(band_count, band => calm_points[band] else points[band])
@@ -310,8 +315,8 @@ inline fn is_calm(square: Square, channel: Size, points: [Point?]) -> Bool {
     and noise.is_calm(square.grains[channel], point)
 }
 
-// What's known of one band of brightness in one channel. The counts by byte find the flat squares'
-// lower quartile without sorting them: first its high byte, and then its low one.
+// What's known of one band of brightness in one channel. The counts by byte find the usable
+// squares' lower quartile without sorting them: first its high byte, and then its low one.
 type Band {
   squares: Int = 0,
   brightness_sum: Int = 0,
@@ -324,29 +329,29 @@ type Band {
 // Returns each band's point, if it has one.
 fn band_points(
   rows: [List<Square>],
-  are_trusted: [List<Bool>],
+  are_usable: [List<Bool>],
   channel: Size,
-  counts_clipped: Bool,
+  clipping: Clipping,
 ) -> List<Point?> {
   require channel < 3
-  proved require is_grid(rows), has_a_mark_each(are_trusted, rows)
-  spec readings = listed_before(rows, are_trusted, channel, counts_clipped, 0, rows.size)
+  proved require is_grid(rows), has_a_mark_each(are_usable, rows)
+  spec readings = listed_before(rows, are_usable, channel, clipping, 0, rows.size)
   claim result.size == band_count
   claim every band, point in result { point == grain_model.point_among(readings, band, :first) }
 
-  proof lists_few(rows, are_trusted, channel, counts_clipped, 0, rows.size)
+  proof lists_few(rows, are_usable, channel, clipping, 0, rows.size)
   var bands = List.filled(band_count, Band {})
   for y, row in rows {
-    invariant have_counted(bands, listed_before(rows, are_trusted, channel, counts_clipped, 0, y))
+    invariant have_counted(bands, listed_before(rows, are_usable, channel, clipping, 0, y))
 
-    marks = are_trusted[y]
+    marks = are_usable[y]
     for x, square in row {
-      spec seen = listed_before(rows, are_trusted, channel, counts_clipped, x, y)
+      spec seen = listed_before(rows, are_usable, channel, clipping, x, y)
 
       invariant have_counted(bands, seen)
 
-      proof lists_few(rows, are_trusted, channel, counts_clipped, x, y)
-      if reading_of(square, channel, marks[x], counts_clipped) is some(reading) {
+      proof lists_few(rows, are_usable, channel, clipping, x, y)
+      if reading_of(square, channel, clipping, is_usable: marks[x]) is some(reading) {
         count_high_byte(edit bands, reading, proof_only(seen))
       }
     }
@@ -360,7 +365,7 @@ fn band_points(
     }
 
     proof counts_add_up(band.by_high_byte, readings, number, 0, 256)
-    prove band.by_high_byte.sum() == grain_model.flat_count(readings, number)
+    prove band.by_high_byte.sum() == grain_model.usable_count(readings, number)
     (band.high_byte, band.rank) = find_rank(band.by_high_byte, band.by_high_byte.sum() / 4)
     prove band.has_chosen(readings, number)
   }
@@ -369,17 +374,17 @@ fn band_points(
     invariant have_refined(
       bands,
       readings,
-      listed_before(rows, are_trusted, channel, counts_clipped, 0, y),
+      listed_before(rows, are_usable, channel, clipping, 0, y),
     )
 
-    marks = are_trusted[y]
+    marks = are_usable[y]
     for x, square in row {
-      spec seen = listed_before(rows, are_trusted, channel, counts_clipped, x, y)
+      spec seen = listed_before(rows, are_usable, channel, clipping, x, y)
 
       invariant have_refined(bands, readings, seen)
 
-      proof lists_few(rows, are_trusted, channel, counts_clipped, x, y)
-      if reading_of(square, channel, marks[x], counts_clipped) is some(reading) {
+      proof lists_few(rows, are_usable, channel, clipping, x, y)
+      if reading_of(square, channel, clipping, is_usable: marks[x]) is some(reading) {
         count_low_byte(edit bands, reading, proof_only(readings), proof_only(seen))
       }
     }
@@ -398,12 +403,12 @@ fn band_points(
 inline fn reading_of(
   square: Square,
   channel: Size,
-  is_trusted: Bool,
-  counts_clipped: Bool,
+  clipping: Clipping,
+  is_usable: Bool,
 ) -> Reading? {
   require channel < 3
 
-  if square.grains[channel] == 0 or (not counts_clipped and square.is_clipped(channel)) {
+  if square.grains[channel] == 0 or (clipping is :without_clipped and square.is_clipped(channel)) {
     return none
   }
 
@@ -411,7 +416,7 @@ inline fn reading_of(
     channel,
     brightness: square.brightnesses[channel],
     grain: square.grains[channel],
-    is_flat: is_trusted,
+    is_usable,
   }
 }
 
@@ -422,7 +427,7 @@ inline fn count_high_byte(edit bands: [Band], reading: Reading, seen: ProofOnly<
 
   edit band = bands[reading.brightness / band_width]
   band.squares += 1
-  if reading.is_flat {
+  if reading.is_usable {
     band.brightness_sum += reading.brightness
     band.by_high_byte[reading.grain >> 8] += 1
   }
@@ -440,7 +445,7 @@ inline fn count_low_byte(
 
   edit band = bands[reading.brightness / band_width]
   band.by_low_byte[reading.grain & 255] += Int(
-    reading.is_flat & (reading.grain >> 8 == band.high_byte)
+    reading.is_usable & (reading.grain >> 8 == band.high_byte)
   )
   prove every n in 0..band_count { bands[n].has_chosen(readings, n) }
 
@@ -457,24 +462,24 @@ fn Band.point(self, readings: ProofOnly<List<Reading>>, number: ProofOnly<Int>) 
   claim result == grain_model.point_among(readings, number, :first)
 
   proof counts_add_up(@by_high_byte, readings, number, 0, 256)
-  flats = @by_high_byte.sum()
-  prove flats == grain_model.flat_count(readings, number)
-  if flats < Quorum.first.squares or flats * 100 < @squares * Quorum.first.percent { return none }
+  usable = @by_high_byte.sum()
+  prove usable == grain_model.usable_count(readings, number)
+  if usable < Quorum.first.squares or usable * 100 < @squares * Quorum.first.percent { return none }
 
   proof counts_add_up(@by_low_byte, readings, number, 256 * @high_byte, 1)
   prove @rank < @by_low_byte[..256].sum()
   grain = @high_byte * 256 + find_rank(@by_low_byte, @rank).0
   proof {
     // The two bytes together are the lower quartile.
-    prove flats_below(readings, number, grain)
-      <= flats / 4
-      < flats_below(readings, number, grain + 1)
+    prove usable_below(readings, number, grain)
+      <= usable / 4
+      < usable_below(readings, number, grain + 1)
     grain_model.was_read(readings, number, grain)
-    grain_model.is_ranked(readings, number, flats / 4, grain, 255 * grain_per_level)
+    grain_model.is_ranked(readings, number, usable / 4, grain, 255 * grain_per_level)
     grain_model.mean_is_in_band(readings, number)
   }
 
-  Point { brightness: u8(@brightness_sum / flats), grain }
+  Point { brightness: u8(@brightness_sum / usable), grain }
 }
 
 // Returns the value that has this rank, counting from 0, and its rank among its equals. With too

@@ -4,6 +4,11 @@
 // they lie and however far apart they are. That isn't so of an edge, a slope, hair or a weave. The
 // test compares the square with itself, so it needs no guess at how strong the grain is.
 //
+// - A square is *even* in a channel if it passes that test there.
+// - It has *no detail* if each of its channels is even, is clipped or has no grain.
+// - It's *flat* in a channel if it has even grain there, and no detail.
+// - A *flat block* is four such squares, two by two.
+//
 // This is the plain form. The command runs survey.stet and fitting.stet instead, which give the
 // same answers.
 part proofs/flat
@@ -22,8 +27,9 @@ pub const square_area = square_side * square_side
 pub const grain_per_level = 256
 pub type Grain = Int where 0 <= it <= 255 * grain_per_level
 
-// One channel of a square. Unless the square is flat, its `grain` has detail in it too.
-pub data Reading { channel: Size, brightness: u8, grain: Grain, is_flat: Bool }
+// One channel of a square, as a curve is fitted to it. A band's grain only comes from its usable
+// readings. The others may have detail in their `grain`, and only count toward the band's size.
+pub data Reading { channel: Size, brightness: u8, grain: Grain, is_usable: Bool }
 
 // Whether a square is so near to black or white that some of its grain was cut off. Its brightness
 // was rounded down, so 254 treats both ends alike.
@@ -96,11 +102,18 @@ pub const max_spread_percent = 35
 // pairs differ alike, but then another usually joins one stitch to the next.
 pub const min_difference_percent = 75
 
-// A reading for each channel that has grain.
-type Square = List<Reading>
+// What one channel of a square shows by itself.
+type Finding { channel: Size, brightness: u8, grain: Grain, is_even: Bool }
 
-// Cuts the picture into squares, and returns their readings. One only counts as flat if its
-// square lies in a block that's flat for its channel.
+fn Finding.reading(self, is_usable: Bool) -> Reading {
+  Reading { channel: @channel, brightness: @brightness, grain: @grain, is_usable }
+}
+
+// A finding for each channel that has grain.
+type Square = List<Finding>
+
+// Cuts the picture into squares, and returns their readings. One is usable if its square lies in a
+// block that's flat in its channel.
 pub fn readings(picture: Picture) -> List<Reading> {
   claim every channel in 0..picture.channels {
     in_channel(result, channel) == Layer { photo: picture, channel }.readings()
@@ -115,26 +128,26 @@ pub fn readings(picture: Picture) -> List<Reading> {
     for x, square in row {
       invariant are_found(found, picture, x, y)
 
-      var are_flat = [false; 3]
-      for channel in 0..3 { are_flat[channel] = is_in_flat_block(rows, x, y, channel) }
+      var are_usable = [false; 3]
+      for channel in 0..3 { are_usable[channel] = is_in_flat_block(rows, x, y, channel) }
       prove every channel in 0..picture.channels {
-        are_flat[channel] == Layer { photo: picture, channel }.is_trusted(x, y)
+        are_usable[channel] == Layer { photo: picture, channel }.is_in_flat_block(x, y)
       } by {
-        trusts_as_the_model(rows, Layer { photo: picture, channel }, x, y)
+        finds_blocks_as_the_model(rows, Layer { photo: picture, channel }, x, y)
       }
 
       spec before = found
-      found.append(square.map(reading => Reading { ..reading, is_flat: are_flat[reading.channel] }))
-      proof takes_verdicts(picture, x, y, picture.channels, are_flat)
-      proof adds_a_square(before, found, picture, x, y, are_flat)
+      found.append(square.map(each => each.reading(is_usable: are_usable[each.channel])))
+      proof gives_the_readings(picture, x, y, picture.channels, are_usable)
+      proof adds_a_square(before, found, picture, x, y, are_usable)
     }
   }
 
   found
 }
 
-// Marks a channel's flat squares that have even grain in a band that the first measure found. Hair
-// passes as flat here and there, but too seldom to make a band in any channel.
+// Marks the squares of a channel's flat blocks that have even grain, in any channel, in a band that
+// the first measure found. Hair passes as flat here and there, but too seldom to make such a band.
 pub fn confirmed(picture: Picture, curves: [Curve], channel: Size) -> List<List<Bool>> {
   proved require grain_model.are_first_curves_of(curves, picture), channel < picture.channels
   claim marks_the_chosen(result, Layer { photo: picture, channel }, [])
@@ -157,13 +170,13 @@ fn is_confirmed(
   proved require y < rows.size, x < rows[y].size, channel < photo.channels
   claim result == Layer { photo, channel }.is_chosen([], x, y)
 
-  proof trusts_as_the_model(rows, Layer { photo, channel }, x, y)
+  proof finds_blocks_as_the_model(rows, Layer { photo, channel }, x, y)
   proof confirms_as_the_model(photo, curves, x, y, photo.channels)
   is_in_flat_block(rows, x, y, channel)
-    and rows[y][x].any(each => each.is_flat and curves[each.channel].has_band_of(each.brightness))
+    and rows[y][x].any(each => each.is_even and curves[each.channel].has_band_of(each.brightness))
 }
 
-// Returns one channel's readings of the chosen squares, which all count as flat.
+// Returns one channel's readings of the chosen squares, which are all usable.
 pub fn chosen(
   picture: Picture,
   are_chosen: [List<Bool>],
@@ -181,8 +194,8 @@ pub fn chosen(
     for x, square in square_row(picture, y) {
       invariant found == layer.chosen_before(marked, x, y)
 
-      all = square.map(reading => Reading { ..reading, is_flat: true })
-      proof takes_verdicts(picture, x, y, picture.channels, [true; 3])
+      all = square.map(each => each.reading(is_usable: true))
+      proof gives_the_readings(picture, x, y, picture.channels, [true; 3])
       proof has_one_reading(layer, x, y, picture.channels, [true; 3])
       if marks[x] {
         found.append(all.filter(reading => reading.channel == channel))
@@ -214,8 +227,8 @@ fn is_in_flat_block(rows: [List<Square>], x: Int, y: Int, channel: Int) -> Bool 
 fn is_flat_at(rows: [List<Square>], x: Int, y: Int, channel: Int) -> Bool {
   rows.get(y) is some(row)
     and row.get(x) is some(square)
-    and square.any(each => each.channel == channel and each.is_flat)
-    and square.all(each => each.is_flat or is_clipped(each.brightness, each.grain))
+    and square.any(each => each.channel == channel and each.is_even)
+    and square.all(each => each.is_even or is_clipped(each.brightness, each.grain))
 }
 
 // Sums down each column of samples in a row of squares. `differences` has a list for each pair.
@@ -259,10 +272,10 @@ fn square_row(picture: Picture, number: Size) -> List<Square> {
 fn ColumnSums.square(self, photo: Picture, x: Size, y: Size) -> Square {
   proved require x < grain_model.squares_along(photo.width),
     @are_of(photo, y * square_side, square_side)
-  claim result == square_readings(photo, x, y, photo.channels, none)
+  claim result == findings(photo, x, y, photo.channels)
 
   channels = photo.channels
-  var found = List<Reading>()
+  var found = List<Finding>()
   for channel in 0..channels {
     spec layer = Layer { photo, channel }
     first_column = x * square_side * channels + channel
@@ -287,9 +300,9 @@ fn ColumnSums.square(self, photo: Picture, x: Size, y: Size) -> Square {
     proof adds_columns(@levels, layer, of_levels, x, y, square_side)
     brightness = u8(square_total(@levels, first_column, channels) / square_area)
     prove brightness == layer.brightness(x, y)
-    is_flat = are_alike(measured) and totals.all(total => not is_repeat(total, measured.sum()))
-    prove is_flat == layer.is_even(x, y)
-    found.push(Reading { channel, brightness, grain, is_flat })
+    is_even = are_alike(measured) and totals.all(total => not is_repeat(total, measured.sum()))
+    prove is_even == layer.is_even(x, y)
+    found.push(Finding { channel, brightness, grain, is_even })
   }
 
   found

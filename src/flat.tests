@@ -1,16 +1,17 @@
 import ./scenes { Texture, painted, with_grain }
 
-fn flat_readings(picture: Picture) -> List<Reading> {
-  readings(picture).filter(reading => reading.is_flat)
+fn usable_readings(picture: Picture) -> List<Reading> {
+  readings(picture).filter(reading => reading.is_usable)
 }
 
 test "a reading, worked by hand" {
   // One sample is 32 above the rest, and one is 32 below. Each is in 2 pairs of each kind, so the
   // 256 pairs of a kind differ by half a level on average. The squares around them have no grain,
-  // so theirs isn't flat.
+  // so theirs isn't in a flat block.
   picture =
     painted(38, 38, 1, (x, y, _) => 100 + 32 * (Int((x, y) == (8, 8)) - Int((x, y) == (9, 8))))
-  expect readings(picture) == [Reading { channel: 0, brightness: 100, grain: 128, is_flat: false }]
+  expect readings(picture)
+    == [Reading { channel: 0, brightness: 100, grain: 128, is_usable: false }]
 }
 
 test "a square has no grain if over four fifths of its samples are its darkest or its brightest" {
@@ -28,7 +29,7 @@ test "a square has no grain if over four fifths of its samples are its darkest o
 
 test "pure grain is flat, whatever its strength" {
   grain = each(2.0, 8.0, 30.0)
-  found = flat_readings(with_grain(painted(70, 70, 1, (_, _, _) => 128), 1, (_, _) => grain))
+  found = usable_readings(with_grain(painted(70, 70, 1, (_, _, _) => 128), 1, (_, _) => grain))
   expect found.size == 16
   for reading in found {
     expect (F64(reading.grain) / 256.0 / grain - 1.0).abs() < 0.15
@@ -38,7 +39,7 @@ test "pure grain is flat, whatever its strength" {
 test "hair and fabric aren't flat" {
   texture = each(Texture.all)
   clean = painted(70, 70, 1, (x, y, _) => texture.level(x, y))
-  expect flat_readings(with_grain(clean, 2, (_, _) => 8.0)) == []
+  expect usable_readings(with_grain(clean, 2, (_, _) => 8.0)) == []
 }
 
 test "flat squares only count in a block of four" {
@@ -48,13 +49,13 @@ test "flat squares only count in a block of four" {
     if left <= x < left + 12 and top <= y < top + 12 { Texture.weave.level(x, y) } else { 100 }
   })
 
-  expect flat_readings(with_grain(clean, 7, (_, _) => 8.0)) == []
+  expect usable_readings(with_grain(clean, 7, (_, _) => 8.0)) == []
 }
 
 test "an edge or a steep slope isn't flat" {
   edge = painted(38, 38, 1, (x, _, _) => if x < 9 or x >= 25 { 60 } else { 140 })
   slope = painted(38, 38, 1, (_, y, _) => 60 + 4 * y)
-  expect flat_readings(with_grain(each(edge, slope), 3, (_, _) => 8.0)) == []
+  expect usable_readings(with_grain(each(edge, slope), 3, (_, _) => 8.0)) == []
 }
 
 test "detail in one channel rules out the whole square" {
@@ -63,18 +64,19 @@ test "detail in one channel rules out the whole square" {
     if channel == detailed { Texture.weave.level(x, y) } else { 100 }
   })
 
-  expect flat_readings(with_grain(clean, 4, (_, _) => 8.0)) == []
+  expect usable_readings(with_grain(clean, 4, (_, _) => 8.0)) == []
 }
 
 test "detail in a clipped channel only rules out that channel" {
   clean = painted(38, 38, 3, (x, _, channel) => if channel < 2 { 100 } else { 9 * Int(x % 4 == 0) })
-  found = flat_readings(with_grain(clean, 4, (_, channel) => if channel < 2 { 8.0 } else { 0.0 }))
+  found = usable_readings(with_grain(clean, 4, (_, channel) => if channel < 2 { 8.0 } else { 0.0 }))
   expect found.map(reading => reading.channel) == [0, 1, 0, 1, 0, 1, 0, 1]
 }
 
 test "a channel with no grain gives no reading" {
   clean = painted(38, 38, 3, (_, _, channel) => if channel == 1 { 255 } else { 100 })
-  found = flat_readings(with_grain(clean, 5, (_, channel) => if channel == 1 { 0.0 } else { 8.0 }))
+  found =
+    usable_readings(with_grain(clean, 5, (_, channel) => if channel == 1 { 0.0 } else { 8.0 }))
   expect found.map(reading => reading.channel) == [0, 2, 0, 2, 0, 2, 0, 2]
 }
 
@@ -93,11 +95,11 @@ test "a small detail on a plain background is never measured, even if other chan
   })
 
   photo = with_grain(clean, 8, (_, channel) => if are_grainy[channel] { 8.0 } else { 0.0 })
-  expect flat_readings(photo).filter(reading => not are_grainy[reading.channel]) == []
+  expect usable_readings(photo).filter(reading => not are_grainy[reading.channel]) == []
 }
 
 test "a picture that's too small for four squares gives no reading" {
   (width, height) = each((1, 1), (21, 40), (40, 21), (37, 40), (40, 37), (1, 40))
-  expect flat_readings(with_grain(painted(width, height, 3, (_, _, _) => 100), 6, (_, _) => 8.0))
+  expect usable_readings(with_grain(painted(width, height, 3, (_, _, _) => 100), 6, (_, _) => 8.0))
     == []
 }

@@ -119,7 +119,7 @@ pub spec fn Layer.is_even(self, x: Int, y: Int) -> Bool {
 }
 
 // A channel that's clipped has too little of its grain left to be even, so it shows no detail.
-pub spec fn is_flat_in(photo: Picture, x: Int, y: Int, channels: Int) -> Bool {
+pub spec fn has_no_detail(photo: Picture, x: Int, y: Int, channels: Int) -> Bool {
   every channel in 0..channels {
     layer = Layer { photo, channel }
     grain = layer.grain(x, y)
@@ -133,13 +133,13 @@ pub inline spec fn Layer.has_even_grain(self, x: Int, y: Int) -> Bool {
   @grain(x, y) != 0 and @is_even(x, y)
 }
 
-// Whether a square is flat, and has even grain in this channel.
+// A square is flat in this channel if it has even grain here, and no detail in any channel.
 pub spec fn Layer.is_flat(self, x: Int, y: Int) -> Bool {
   opaque
 
   0 <= x < squares_along(@photo.width)
     and 0 <= y < squares_along(@photo.height)
-    and is_flat_in(@photo, x, y, @photo.channels)
+    and has_no_detail(@photo, x, y, @photo.channels)
     and @has_even_grain(x, y)
 }
 
@@ -148,7 +148,7 @@ pub spec fn Layer.ends_flat_block(self, x: Int, y: Int) -> Bool {
   @is_flat(x - 1, y - 1) and @is_flat(x, y - 1) and @is_flat(x - 1, y) and @is_flat(x, y)
 }
 
-pub spec fn Layer.is_trusted(self, x: Int, y: Int) -> Bool {
+pub spec fn Layer.is_in_flat_block(self, x: Int, y: Int) -> Bool {
   opaque
 
   @ends_flat_block(x, y)
@@ -158,16 +158,9 @@ pub spec fn Layer.is_trusted(self, x: Int, y: Int) -> Bool {
 }
 
 // A square with no grain has no reading.
-pub spec fn Layer.reading(self, x: Int, y: Int, counts_as_flat: Bool) -> [Reading] {
+pub spec fn Layer.reading(self, x: Int, y: Int, is_usable: Bool) -> [Reading] {
   if @grain(x, y) == 0 or not 0 <= @channel < 3 { return [] }
-  [
-    Reading {
-      channel: @channel,
-      brightness: u8(@brightness(x, y)),
-      grain: @grain(x, y),
-      is_flat: counts_as_flat,
-    },
-  ]
+  [Reading { channel: @channel, brightness: u8(@brightness(x, y)), grain: @grain(x, y), is_usable }]
 }
 
 // The readings of the squares that are above this one's row, or to its left.
@@ -176,7 +169,7 @@ pub spec fn Layer.readings_before(self, x: Int, y: Int) -> [Reading] {
   claim result.size <= max(y, 0) * squares_along(@photo.width) + max(x, 0)
 
   if x > 0 {
-    return @readings_before(x - 1, y) + @reading(x - 1, y, @is_trusted(x - 1, y))
+    return @readings_before(x - 1, y) + @reading(x - 1, y, @is_in_flat_block(x - 1, y))
   }
 
   if y > 0 { @readings_before(squares_along(@photo.width), y - 1) } else { [] }
@@ -184,21 +177,21 @@ pub spec fn Layer.readings_before(self, x: Int, y: Int) -> [Reading] {
 
 pub spec fn Layer.readings(self) -> [Reading] { @readings_before(0, squares_along(@photo.height)) }
 
-pub inline spec fn is_flat_in_band(reading: Reading, band: Int) -> Bool {
-  reading.brightness / band_width == band and reading.is_flat
+pub inline spec fn is_usable_in_band(reading: Reading, band: Int) -> Bool {
+  reading.brightness / band_width == band and reading.is_usable
 }
 
-// How many of a band's flat readings have less than this grain.
-pub spec fn flats_below(readings: [Reading], band: Int, grain: Int) -> Int {
+// How many of a band's usable readings have less than this grain.
+pub spec fn usable_below(readings: [Reading], band: Int, grain: Int) -> Int {
   claim 0 <= result <= readings.size
 
-  readings.count(each => is_flat_in_band(each, band) and each.grain < grain)
+  readings.count(each => is_usable_in_band(each, band) and each.grain < grain)
 }
 
-pub spec fn flat_count(readings: [Reading], band: Int) -> Int {
-  claim result == flats_below(readings, band, 256 * grain_per_level)
+pub spec fn usable_count(readings: [Reading], band: Int) -> Int {
+  claim result == usable_below(readings, band, 256 * grain_per_level)
 
-  readings.count(each => is_flat_in_band(each, band))
+  readings.count(each => is_usable_in_band(each, band))
 }
 
 pub spec fn square_count(readings: [Reading], band: Int) -> Int {
@@ -210,41 +203,41 @@ pub spec fn square_count(readings: [Reading], band: Int) -> Int {
 pub spec fn brightness_sum(readings: [Reading], band: Int) -> Int {
   claim 0 <= result <= 255 * readings.size
 
-  readings.sum(each => if is_flat_in_band(each, band) { Int(each.brightness) } else { 0 })
+  readings.sum(each => if is_usable_in_band(each, band) { Int(each.brightness) } else { 0 })
 }
 
-// The grain of the flat reading that has this rank in its band, counting from 0.
+// The grain of the usable reading that has this rank in its band, counting from 0.
 pub spec fn ranked(readings: [Reading], band: Int, rank: Int, at_most: Int) -> Int {
   claim 0 <= result <= max(at_most, 0)
 
   if at_most <= 0 { return 0 }
-  if flats_below(readings, band, at_most) <= rank {
+  if usable_below(readings, band, at_most) <= rank {
     at_most
   } else {
     ranked(readings, band, rank, at_most - 1)
   }
 }
 
-// A band with enough flat readings has one point, with their mean brightness and lower quartile.
+// A band with enough usable readings has one point, with their mean brightness and lower quartile.
 pub spec fn point_among(readings: [Reading], band: Int, quorum: Quorum) -> Point? {
   opaque
 
-  flats = flat_count(readings, band)
-  if flats < quorum.squares or flats * 100 < square_count(readings, band) * quorum.percent {
+  usable = usable_count(readings, band)
+  if usable < quorum.squares or usable * 100 < square_count(readings, band) * quorum.percent {
     return none
   }
 
   Point {
-    brightness: u8(min(brightness_sum(readings, band) / flats, 255)),
-    grain: ranked(readings, band, flats / 4, 255 * grain_per_level),
+    brightness: u8(min(brightness_sum(readings, band) / usable, 255)),
+    grain: ranked(readings, band, usable / 4, 255 * grain_per_level),
   }
 }
 
-// The same readings, of which only those with less than half of this grain still count as flat.
+// The same readings, of which only those with less than half of this grain are still usable.
 pub spec fn calmer_than(readings: [Reading], grain: Int) -> [Reading] {
   claim result.size == readings.size
 
-  readings.map(each => Reading { ..each, is_flat: each.is_flat and 2 * each.grain < grain })
+  readings.map(each => Reading { ..each, is_usable: each.is_usable and 2 * each.grain < grain })
 }
 
 // The first measure goes by a band's calm readings alone, if there are enough of them.
@@ -307,7 +300,7 @@ pub spec fn Layer.is_chosen(self, marked: [Rectangle], x: Int, y: Int) -> Bool {
   opaque
 
   if marked.size > 0 { return is_marked(marked, x, y) }
-  @is_trusted(x, y)
+  @is_in_flat_block(x, y)
     and any channel in 0..@photo.channels { Layer { photo: @photo, channel }.confirms(x, y) }
 }
 
@@ -319,13 +312,13 @@ pub spec fn marks_the_chosen(marks: [List<Bool>], layer: Layer, marked: [Rectang
   }
 }
 
-// Like `readings_before`, but of the chosen squares alone, which all count as flat.
+// Like `readings_before`, but of the chosen squares alone, which are all usable.
 pub spec fn Layer.chosen_before(self, marked: [Rectangle], x: Int, y: Int) -> [Reading] {
   decreases (max(y, 0), max(x, 0))
 
   if x > 0 {
     return @chosen_before(marked, x - 1, y)
-      + if @is_chosen(marked, x - 1, y) { @reading(x - 1, y, true) } else { [] }
+      + if @is_chosen(marked, x - 1, y) { @reading(x - 1, y, is_usable: true) } else { [] }
   }
 
   if y > 0 { @chosen_before(marked, squares_along(@photo.width), y - 1) } else { [] }
@@ -362,24 +355,24 @@ pub spec fn are_curves_of(curves: [Curve], photo: Picture, marked: [Rectangle]) 
 // whose pixels differ alike in every direction, and which lies in a block of four flat squares.
 pub proof fn is_measured_on_a_flat_square(layer: Layer, point: Point) {
   require 0 <= layer.channel < layer.photo.channels, layer.points([]).has(point)
-  claim layer.has_flat_square(point.brightness / band_width, point.grain)
+  claim layer.has_square_in_flat_block(point.brightness / band_width, point.grain)
 
   if layer.is_measured_again() {
     is_from_a_reading(layer.chosen([]), band_count, :second, point)
     are_from_chosen_squares(layer, 0, squares_along(layer.photo.height))
   } else {
     is_from_a_reading(layer.readings(), band_count, :first, point)
-    are_from_flat_squares(layer, 0, squares_along(layer.photo.height))
+    are_from_flat_blocks(layer, 0, squares_along(layer.photo.height))
   }
 }
 
 // A band that can be measured without its clipped squares has a point, whose grain is that of a
-// flat square that isn't clipped.
+// usable square that isn't clipped.
 pub proof fn is_measured_on_an_unclipped_square(readings: [Reading], band: Int, quorum: Quorum) {
   require 0 <= band < band_count, point_among(unclipped(readings), band, quorum) is not none
   claim any point in points(readings, band_count, quorum) {
     point.brightness / band_width == band and any each in readings {
-      is_flat_in_band(each, band)
+      is_usable_in_band(each, band)
         and each.grain == point.grain
         and not is_clipped(each.brightness, each.grain)
     }
@@ -389,12 +382,13 @@ pub proof fn is_measured_on_an_unclipped_square(readings: [Reading], band: Int, 
   keeps_a_point(readings, band_count, band, quorum)
 }
 
-// A channel gets a grain if three of its flat squares in one band are confirmed by any channel.
+// A channel gets a grain if, in one band, three squares of its flat blocks are confirmed by any
+// channel.
 pub proof fn leaves_no_channel_out(curves: [Curve], photo: Picture, channel: Int, band: Int) {
   readings = Layer { photo, channel }.chosen([])
 
   require are_curves_of(curves, photo, []), any curve in curves { curve.points.size > 0 }
-  require 0 <= channel < photo.channels, 0 <= band < band_count, flat_count(readings, band) >= 3
+  require 0 <= channel < photo.channels, 0 <= band < band_count, usable_count(readings, band) >= 3
 
   claim curves[channel].points.size > 0
 
@@ -472,12 +466,12 @@ spec fn Layer.has_marked_square(self, marked: [Rectangle], band: Int, grain: Int
   }
 }
 
-spec fn Layer.has_flat_square(self, band: Int, grain: Int) -> Bool {
+spec fn Layer.has_square_in_flat_block(self, band: Int, grain: Int) -> Bool {
   opaque
 
   any y in 0..squares_along(@photo.height) {
     any x in 0..squares_along(@photo.width) {
-      @is_trusted(x, y)
+      @is_in_flat_block(x, y)
         and @is_even(x, y)
         and @brightness(x, y) / band_width == band
         and @grain(x, y) == grain

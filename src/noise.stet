@@ -1,14 +1,14 @@
 // Learns how strong a picture's grain is at each brightness, channel by channel.
 import ./flat { Grain, Reading, grain_per_level }
-import ./grain_model { flats_below }
+import ./grain_model { usable_below }
 import ./picture { Picture }
 import ./rectangles { Rectangle }
 
 pub const band_width = 16
 pub const band_count = 256 / band_width
 
-// How many of a band's squares have to be flat, and what share of them. Where there's only hair, a
-// few still pass as flat by chance. Sand always does, so the first measure prefers the squares that
+// How many of a band's squares have to be usable, and what share of them. Where there's only hair,
+// a few pass as flat by chance. Sand always does, so the first measure prefers the squares that
 // are much calmer than the rest, if there are that many of them.
 pub table Quorum | squares: Int | percent: Int | prefers_calm: Bool {
   first          | 3            | 10           | true
@@ -19,7 +19,7 @@ pub table Quorum | squares: Int | percent: Int | prefers_calm: Bool {
 // The grain at one brightness.
 pub data Point { brightness: u8, grain: Grain }
 
-// A channel's grain, with a point for each band of brightness that had enough flat squares.
+// A channel's grain, with a point for each band of brightness that had enough usable squares.
 pub data Curve { points: List<Point> }
   where every i in 1..points.size { points[i - 1].brightness < points[i].brightness }
 
@@ -89,7 +89,7 @@ fn calmest_point(readings: [Reading], band: Int, quorum: Quorum) -> Point? {
   if not quorum.prefers_calm { return point }
 
   calm = readings.map(reading => {
-    Reading { ..reading, is_flat: reading.is_flat and is_calm(reading.grain, point) }
+    Reading { ..reading, is_usable: reading.is_usable and is_calm(reading.grain, point) }
   })
 
   point_among(calm, band, quorum) else point
@@ -102,33 +102,36 @@ fn point_among(readings: [Reading], band: Int, quorum: Quorum) -> Point? {
   claim result == grain_model.point_among(readings, band, quorum)
 
   in_band = readings.filter(reading => reading.brightness / band_width == band)
-  var flats = in_band.filter(reading => reading.is_flat)
-  prove flats.size == grain_model.flat_count(readings, band)
-  if flats.size < quorum.squares or flats.size * 100 < in_band.size * quorum.percent { return none }
-
-  // Faint detail that passed as flat can only add to a reading, so this takes the lower quartile.
-  flats.sort_by_int(reading => reading.grain)
-  brightness = u8(flats.sum(reading => Int(reading.brightness)) / flats.size)
-  prove flats.sum(reading => Int(reading.brightness)) == grain_model.brightness_sum(readings, band)
-  proof has_its_rank(readings, band, flats, flats.size / 4)
-  Point { brightness, grain: flats[flats.size / 4].grain }
-}
-
-proof fn has_its_rank(readings: [Reading], band: Int, flats: [Reading], rank: Int) {
-  in_band = readings.filter(reading => reading.brightness / band_width == band)
-
-  require is_permutation(flats, in_band.filter(reading => reading.is_flat)), 0 <= rank < flats.size
-  require every j in 0..flats.size {
-    every i in 0..j { flats[i].grain <= flats[j].grain }
+  var usable = in_band.filter(reading => reading.is_usable)
+  prove usable.size == grain_model.usable_count(readings, band)
+  if usable.size < quorum.squares or usable.size * 100 < in_band.size * quorum.percent {
+    return none
   }
 
-  grain = flats[rank].grain
+  // Faint detail that passed as flat can only add to a reading, so this takes the lower quartile.
+  usable.sort_by_int(reading => reading.grain)
+  brightness = u8(usable.sum(reading => Int(reading.brightness)) / usable.size)
+  prove usable.sum(reading => Int(reading.brightness)) == grain_model.brightness_sum(readings, band)
+  proof has_its_rank(readings, band, usable, usable.size / 4)
+  Point { brightness, grain: usable[usable.size / 4].grain }
+}
+
+proof fn has_its_rank(readings: [Reading], band: Int, usable: [Reading], rank: Int) {
+  in_band = readings.filter(reading => reading.brightness / band_width == band)
+
+  require is_permutation(usable, in_band.filter(reading => reading.is_usable)),
+    0 <= rank < usable.size
+  require every j in 0..usable.size {
+    every i in 0..j { usable[i].grain <= usable[j].grain }
+  }
+
+  grain = usable[rank].grain
   claim grain == grain_model.ranked(readings, band, rank, 255 * grain_per_level)
 
-  prove flats[rank..].count(each => each.grain < grain) == 0
-  prove flats[..rank + 1].count(each => each.grain < grain + 1) == rank + 1
-  prove flats.count(each => each.grain < grain) == flats_below(readings, band, grain)
-  prove flats.count(each => each.grain < grain + 1) == flats_below(readings, band, grain + 1)
+  prove usable[rank..].count(each => each.grain < grain) == 0
+  prove usable[..rank + 1].count(each => each.grain < grain + 1) == rank + 1
+  prove usable.count(each => each.grain < grain) == usable_below(readings, band, grain)
+  prove usable.count(each => each.grain < grain + 1) == usable_below(readings, band, grain + 1)
   grain_model.is_ranked(readings, band, rank, grain, 255 * grain_per_level)
 }
 

@@ -208,24 +208,24 @@ test "a little wall that stands out from the cloth in any channel is measured in
 test "a band takes its lower quartile, and needs three squares" {
   samples: List<(u8, Grain)> = [(16, 900), (31, 100), (20, 200), (21, 800), (32, 5), (47, 5)]
   readings =
-    samples.map(((brightness, grain)) => Reading { channel: 0, brightness, grain, is_flat: true })
+    samples.map(((brightness, grain)) => Reading { channel: 0, brightness, grain, is_usable: true })
   expect fit(readings, :first).points == [Point { brightness: 22, grain: 200 }]
   expect fit(readings[..3], :first).points == [Point { brightness: 22, grain: 100 }]
 }
 
-test "a band is left out if under a tenth of its squares are flat" {
+test "a band is left out if under a tenth of its squares are usable" {
   readings =
-    List.filled_by(31, i => Reading { channel: 0, brightness: 80, grain: 900, is_flat: i < 3 })
+    List.filled_by(31, i => Reading { channel: 0, brightness: 80, grain: 900, is_usable: i < 3 })
   expect fit(readings[..30], :first).points == [Point { brightness: 80, grain: 900 }]
   expect fit(readings, :first).points == []
 }
 
-fn alike(count: Size, brightness: u8, grain: Grain, is_flat: Bool = true) -> List<Reading> {
-  List.filled(count, Reading { channel: 0, brightness, grain, is_flat })
+fn alike(count: Size, brightness: u8, grain: Grain, is_usable: Bool = true) -> List<Reading> {
+  List.filled(count, Reading { channel: 0, brightness, grain, is_usable })
 }
 
 test "a band goes by its squares of under half its grain, if they're three and a tenth" {
-  // These are the calm squares' count and grain, and how many squares aren't flat.
+  // These are the calm squares' count and grain, and how many squares aren't usable.
   (count, grain, others, is_used) = each(
     (3, 499, 0, true),
     (3, 500, 0, false),
@@ -234,7 +234,8 @@ test "a band goes by its squares of under half its grain, if they're three and a
     (3, 499, 16, false),
   )
 
-  readings = alike(12, 80, 1000) + alike(count, 90, grain) + alike(others, 80, 100, is_flat: false)
+  readings =
+    alike(12, 80, 1000) + alike(count, 90, grain) + alike(others, 80, 100, is_usable: false)
   [point] = fit(readings, :first).points else panic("the band is measured")
   expect if is_used { point == Point { brightness: 90, grain } } else { point.grain == 1000 }
 }
@@ -255,23 +256,23 @@ test "clipped squares that were left out aren't calm, and don't count toward the
 }
 
 test "clipped squares only count if a band can't be measured without them" {
-  // These are how many unclipped squares are flat and how many aren't, and the grain that's found.
-  (flats, others, grain) = each((3, 0, 900), (3, 27, 900), (2, 0, 300), (3, 28, 300))
-  sky = List.filled(100, Reading { channel: 0, brightness: 1, grain: 300, is_flat: true })
-  shadow = List.filled_by(flats + others, i => {
-    Reading { channel: 0, brightness: 10, grain: 900, is_flat: i < flats }
+  // These are how many unclipped squares are usable and how many aren't, and the band's grain.
+  (usable, others, grain) = each((3, 0, 900), (3, 27, 900), (2, 0, 300), (3, 28, 300))
+  sky = List.filled(100, Reading { channel: 0, brightness: 1, grain: 300, is_usable: true })
+  shadow = List.filled_by(usable + others, i => {
+    Reading { channel: 0, brightness: 10, grain: 900, is_usable: i < usable }
   })
 
   expect fit(sky + shadow, :first).points.map(point => point.grain) == [grain]
 }
 
-test "with no share asked for, three flat squares are still needed, and unclipped ones come first" {
-  // These are how many clipped and unclipped squares are flat, and the grain that's found.
+test "with no share asked for, three squares are still needed, and unclipped ones come first" {
+  // These are how many clipped and unclipped squares are usable, and the grain that's found.
   (clipped, unclipped, grains) =
     each<(Int, Int, List<Int>)>((9, 3, [900]), (1, 2, [300]), (0, 2, []))
-  sky = List.filled(clipped, Reading { channel: 0, brightness: 1, grain: 300, is_flat: true })
+  sky = List.filled(clipped, Reading { channel: 0, brightness: 1, grain: 300, is_usable: true })
   shadow = List.filled_by(200, i => {
-    Reading { channel: 0, brightness: 10, grain: 900, is_flat: i < unclipped }
+    Reading { channel: 0, brightness: 10, grain: 900, is_usable: i < unclipped }
   })
 
   expect fit(sky + shadow, :second).points.map(point => point.grain) == grains

@@ -5,26 +5,25 @@ part proofs/survey
 import ./flat {
   grain_per_level, max_spread_percent, measured_pairs, pairs, reach, square_area, square_side,
 }
-import ./grain_model { Layer, is_flat_in, of_levels, squares_along }
+import ./grain_model { Layer, has_no_detail, of_levels, squares_along }
 import ./model
 import ./picture { Picture }
 import ./vectors { Sums, add_products, bytes, channel_of, lanes }
 
 pub type ShortGrain = u16 where it <= 255 * grain_per_level
 
-// A channel with a grain of 0 has no reading, and isn't even. `is_flat` is about this square alone:
-// each of its channels is even, is clipped or has no grain.
+// A channel with a grain of 0 has no reading, and isn't even. flat.stet defines these words.
 pub data Square {
   grains: [ShortGrain; 3],
   brightnesses: [u8; 3],
   are_even: [Bool; 3],
-  is_flat: Bool,
+  has_no_detail: Bool,
 }
 
-pub inline fn Square.is_flat_for(self, channel: Size) -> Bool {
+pub inline fn Square.is_flat(self, channel: Size) -> Bool {
   require channel < 3
 
-  @is_flat & @are_even[channel]
+  @has_no_detail & @are_even[channel]
 }
 
 pub inline fn Square.is_clipped(self, channel: Size) -> Bool {
@@ -37,7 +36,7 @@ pub inline fn Square.is_clipped(self, channel: Size) -> Bool {
 pub spec fn Square.is_at(self, photo: Picture, x: Int, y: Int, channels: Int) -> Bool {
   opaque
 
-  @is_flat == is_flat_in(photo, x, y, channels) and every channel in 0..3 {
+  @has_no_detail == has_no_detail(photo, x, y, channels) and every channel in 0..3 {
     layer = Layer { photo, channel }
     if channel < channels {
       @grains[channel] == layer.grain(x, y)
@@ -83,7 +82,13 @@ simd fn measure_row<channels>(picture: Picture, number: Size) -> List<Square> {
   proved require picture.channels == channels, number < squares_along(picture.height)
   claim is_row(result, picture, number)
 
-  unmeasured = Square { grains: [0; 3], brightnesses: [0; 3], are_even: [false; 3], is_flat: true }
+  unmeasured = Square {
+    grains: [0; 3],
+    brightnesses: [0; 3],
+    are_even: [false; 3],
+    has_no_detail: true,
+  }
+
   var squares = List.filled(flat.squares_along(picture.width), unmeasured)
   var planes: [Plane; channels] = [[[0; plane_width]; square_side + reach]; channels]
   var padded = [u8(0); plane_width * channels]
@@ -205,7 +210,8 @@ simd fn measure_group(plane: Plane, channel: Size, edit squares: [Square], crop:
     are_alike = Int(most[k]) * 100 <= Int(least[k]) * (100 + max_spread_percent)
     is_even = are_alike and not flat.is_repeat(least_of_all[k], all[k])
     square.are_even[channel] = (grain != 0) & is_even
-    square.is_flat = square.is_flat & ((grain == 0) | is_even | square.is_clipped(channel))
+    square.has_no_detail =
+      square.has_no_detail & ((grain == 0) | is_even | square.is_clipped(channel))
     prove square.is_at(layer.photo, crop.x + k, crop.y, channel + 1)
   }
 }

@@ -8,7 +8,7 @@ test "every reading is the plain one, on both sides of a group's edge" {
   picture = quilt(width, 54, each(1, 3), width)
   found = fitting.readings(picture)
   expect found == flat.readings(picture)
-  expect found.any(reading => reading.is_flat)
+  expect found.any(reading => reading.is_usable)
   expect fitting.measure(picture, []) == noise.measure(picture)
 }
 

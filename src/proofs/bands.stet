@@ -7,34 +7,34 @@ pub proof fn has_few_squares(width: Size, height: Size) {
 
 pub proof fn counts_rise(readings: [Reading], band: Int, low: Int, high: Int) {
   require low <= high
-  claim flats_below(readings, band, low) <= flats_below(readings, band, high)
+  claim usable_below(readings, band, low) <= usable_below(readings, band, high)
 }
 
 pub proof fn is_ranked(readings: [Reading], band: Int, rank: Int, grain: Int, at_most: Int) {
   require 0 <= grain <= at_most
-  require flats_below(readings, band, grain) <= rank < flats_below(readings, band, grain + 1)
+  require usable_below(readings, band, grain) <= rank < usable_below(readings, band, grain + 1)
   claim ranked(readings, band, rank, at_most) == grain
 
   if at_most > grain { is_ranked(readings, band, rank, grain, at_most - 1) }
 }
 
 pub proof fn was_read(readings: [Reading], band: Int, grain: Int) {
-  require flats_below(readings, band, grain) < flats_below(readings, band, grain + 1)
-  claim any each in readings { is_flat_in_band(each, band) and each.grain == grain }
+  require usable_below(readings, band, grain) < usable_below(readings, band, grain + 1)
+  claim any each in readings { is_usable_in_band(each, band) and each.grain == grain }
 }
 
 proof fn sum_is_in_band(readings: [Reading], band: Int) {
-  flats = flat_count(readings, band)
-  claim band * band_width * flats
+  usable = usable_count(readings, band)
+  claim band * band_width * usable
     <= brightness_sum(readings, band)
-    <= ((band + 1) * band_width - 1) * flats
+    <= ((band + 1) * band_width - 1) * usable
 
   if readings.size > 0 { sum_is_in_band(readings[..readings.size - 1], band) }
 }
 
 pub proof fn mean_is_in_band(readings: [Reading], band: Int) {
-  flats = flat_count(readings, band)
-  claim if flats > 0 { brightness_sum(readings, band) / flats / band_width == band }
+  usable = usable_count(readings, band)
+  claim if usable > 0 { brightness_sum(readings, band) / usable / band_width == band }
 
   sum_is_in_band(readings, band)
 }
@@ -56,12 +56,12 @@ pub proof fn points_are_in_order(readings: [Reading], bands: Int, quorum: Quorum
 }
 
 proof fn has_its_rank(readings: [Reading], band: Int, rank: Int, at_most: Int) {
-  require at_most >= 0, 0 <= rank < flats_below(readings, band, at_most + 1)
+  require at_most >= 0, 0 <= rank < usable_below(readings, band, at_most + 1)
 
   grain = ranked(readings, band, rank, at_most)
-  claim flats_below(readings, band, grain) <= rank < flats_below(readings, band, grain + 1)
+  claim usable_below(readings, band, grain) <= rank < usable_below(readings, band, grain + 1)
 
-  if at_most > 0 and flats_below(readings, band, at_most) > rank {
+  if at_most > 0 and usable_below(readings, band, at_most) > rank {
     has_its_rank(readings, band, rank, at_most - 1)
   }
 }
@@ -69,11 +69,11 @@ proof fn has_its_rank(readings: [Reading], band: Int, rank: Int, at_most: Int) {
 proof fn is_among_them(readings: [Reading], band: Int, quorum: Quorum) {
   claim if point_among(readings, band, quorum) is some(point) {
     point.brightness / band_width == band
-      and any each in readings { is_flat_in_band(each, band) and each.grain == point.grain }
+      and any each in readings { is_usable_in_band(each, band) and each.grain == point.grain }
   }
 
   if point_among(readings, band, quorum) is some(point) {
-    has_its_rank(readings, band, flat_count(readings, band) / 4, 255 * grain_per_level)
+    has_its_rank(readings, band, usable_count(readings, band) / 4, 255 * grain_per_level)
     mean_is_in_band(readings, band)
   }
 }
@@ -83,12 +83,12 @@ proof fn calmest_is_among_them(readings: [Reading], band: Int, quorum: Quorum) {
     == (point_among(readings, band, quorum) is none)
   claim if calmest_point(readings, band, quorum) is some(point) {
     point.brightness / band_width == band
-      and any each in readings { is_flat_in_band(each, band) and each.grain == point.grain }
+      and any each in readings { is_usable_in_band(each, band) and each.grain == point.grain }
   }
 
   is_among_them(readings, band, quorum)
 
-  // A reading that still counts as flat among the calm ones was flat to begin with.
+  // A reading that is still usable among the calm ones was usable to begin with.
   if point_among(readings, band, quorum) is some(point) {
     is_among_them(calmer_than(readings, point.grain), band, quorum)
   }
@@ -98,14 +98,14 @@ proof fn calmest_is_among_them(readings: [Reading], band: Int, quorum: Quorum) {
 pub spec fn agree_in_band(a: [Reading], b: [Reading], band: Int) -> Bool {
   square_count(a, band) == square_count(b, band)
     and brightness_sum(a, band) == brightness_sum(b, band)
-    and every grain: Int { flats_below(a, band, grain) == flats_below(b, band, grain) }
+    and every grain: Int { usable_below(a, band, grain) == usable_below(b, band, grain) }
 }
 
 pub proof fn points_agree(a: [Reading], b: [Reading], band: Int, quorum: Quorum) {
   require agree_in_band(a, b, band)
   claim point_among(a, band, quorum) == point_among(b, band, quorum)
 
-  ranks_agree(a, b, band, flat_count(a, band) / 4, 255 * grain_per_level)
+  ranks_agree(a, b, band, usable_count(a, band) / 4, 255 * grain_per_level)
 }
 
 proof fn ranks_agree(a: [Reading], b: [Reading], band: Int, rank: Int, at_most: Int) {
@@ -127,7 +127,7 @@ proof fn keeps_a_point(readings: [Reading], bands: Int, band: Int, quorum: Quoru
 proof fn is_from_a_reading(readings: [Reading], bands: Int, quorum: Quorum, point: Point) {
   require bands <= band_count, points(readings, bands, quorum).has(point)
   claim any each in readings {
-    is_flat_in_band(each, point.brightness / band_width) and each.grain == point.grain
+    is_usable_in_band(each, point.brightness / band_width) and each.grain == point.grain
   }
 
   band = bands - 1
@@ -139,19 +139,19 @@ proof fn is_from_a_reading(readings: [Reading], bands: Int, quorum: Quorum, poin
   }
 }
 
-proof fn are_from_flat_squares(layer: Layer, x: Int, y: Int) {
+proof fn are_from_flat_blocks(layer: Layer, x: Int, y: Int) {
   require 0 <= layer.channel < layer.photo.channels
   decreases (max(y, 0), max(x, 0))
   claim every each in layer.readings_before(x, y) {
-    if each.is_flat {
-      layer.has_flat_square(each.brightness / band_width, each.grain)
+    if each.is_usable {
+      layer.has_square_in_flat_block(each.brightness / band_width, each.grain)
     }
   }
 
   if x > 0 {
-    are_from_flat_squares(layer, x - 1, y)
+    are_from_flat_blocks(layer, x - 1, y)
   } else if y > 0 {
-    are_from_flat_squares(layer, squares_along(layer.photo.width), y - 1)
+    are_from_flat_blocks(layer, squares_along(layer.photo.width), y - 1)
   }
 }
 
@@ -159,7 +159,7 @@ proof fn are_from_chosen_squares(layer: Layer, x: Int, y: Int) {
   require 0 <= layer.channel < layer.photo.channels
   decreases (max(y, 0), max(x, 0))
   claim every each in layer.chosen_before([], x, y) {
-    layer.has_flat_square(each.brightness / band_width, each.grain)
+    layer.has_square_in_flat_block(each.brightness / band_width, each.grain)
   }
 
   if x > 0 {

@@ -22,10 +22,10 @@ inline spec fn was_seen(layer: Layer, x: Int, y: Int, end_x: Int, end_y: Int) ->
   (y < end_y or (y == end_y and x < end_x)) and layer.ends_flat_block(x, y)
 }
 
-spec fn marks_the_trusted(marks: [List<Bool>], layer: Layer) -> Bool {
+spec fn marks_the_flat_blocks(marks: [List<Bool>], layer: Layer) -> Bool {
   marks.size == squares_along(layer.photo.height) and every y, row in marks {
     row.size == squares_along(layer.photo.width)
-      and every x, mark in row { mark == layer.is_trusted(x, y) }
+      and every x, mark in row { mark == layer.is_in_flat_block(x, y) }
   }
 }
 
@@ -34,7 +34,7 @@ spec fn listed_before(
   rows: [List<Square>],
   marks: [List<Bool>],
   channel: Int,
-  counts_clipped: Bool,
+  clipping: Clipping,
   x: Int,
   y: Int,
 ) -> [Reading] {
@@ -43,14 +43,14 @@ spec fn listed_before(
 
   if x <= 0 {
     above = rows.get(y - 1) else return []
-    return listed_before(rows, marks, channel, counts_clipped, above.size, y - 1)
+    return listed_before(rows, marks, channel, clipping, above.size, y - 1)
   }
 
-  before = listed_before(rows, marks, channel, counts_clipped, x - 1, y)
-  is_trusted = marks.get(y) is some(marked) and marked.get(x - 1) == true
+  before = listed_before(rows, marks, channel, clipping, x - 1, y)
+  is_usable = marks.get(y) is some(marked) and marked.get(x - 1) == true
   if rows.get(y) is some(row)
       and row.get(x - 1) is some(square)
-      and reading_of(square, channel, is_trusted, counts_clipped) is some(reading) {
+      and reading_of(square, channel, clipping, is_usable) is some(reading) {
     before + [reading]
   } else {
     before
@@ -61,7 +61,7 @@ proof fn lists_few(
   rows: [List<Square>],
   marks: [List<Bool>],
   channel: Int,
-  counts_clipped: Bool,
+  clipping: Clipping,
   x: Int,
   y: Int,
 ) {
@@ -74,12 +74,12 @@ proof fn lists_few(
     x == 0 or y < rows.size
   decreases (y, x)
 
-  claim listed_before(rows, marks, channel, counts_clipped, x, y).size <= y * width + x <= 1 << 48
+  claim listed_before(rows, marks, channel, clipping, x, y).size <= y * width + x <= 1 << 48
 
   if x > 0 {
-    lists_few(rows, marks, channel, counts_clipped, x - 1, y)
+    lists_few(rows, marks, channel, clipping, x - 1, y)
   } else if y > 0 {
-    lists_few(rows, marks, channel, counts_clipped, width, y - 1)
+    lists_few(rows, marks, channel, clipping, width, y - 1)
   }
 }
 
@@ -91,11 +91,12 @@ proof fn lists_the_readings(
   y: Int,
 ) {
   require are_rows(rows, layer.photo),
-    marks_the_trusted(marks, layer),
+    marks_the_flat_blocks(marks, layer),
     0 <= layer.channel < layer.photo.channels
   require 0 <= x <= squares_along(layer.photo.width), 0 <= y <= rows.size, x == 0 or y < rows.size
   decreases (y, x)
-  claim listed_before(rows, marks, layer.channel, true, x, y) == layer.readings_before(x, y)
+  claim listed_before(rows, marks, layer.channel, :with_clipped, x, y)
+    == layer.readings_before(x, y)
 
   if x > 0 {
     lists_the_readings(rows, marks, layer, x - 1, y)
@@ -115,8 +116,8 @@ proof fn lists_the_unclipped(
   require 0 <= channel < 3
   decreases (max(y, 0), max(x, 0))
 
-  readings = listed_before(rows, marks, channel, true, x, y)
-  unclipped = listed_before(rows, marks, channel, false, x, y)
+  readings = listed_before(rows, marks, channel, :with_clipped, x, y)
+  unclipped = listed_before(rows, marks, channel, :without_clipped, x, y)
   claim unclipped == grain_model.unclipped(readings)
   claim unclipped == readings or any row in rows {
     any square in row { square.is_clipped(channel) }
@@ -135,7 +136,7 @@ proof fn lists_the_calm(
   marks: [List<Bool>],
   calm_marks: [List<Bool>],
   channel: Int,
-  counts_clipped: Bool,
+  clipping: Clipping,
   band: Int,
   grain: Int,
   x: Int,
@@ -152,15 +153,15 @@ proof fn lists_the_calm(
 
   decreases (max(y, 0), max(x, 0))
   claim grain_model.agree_in_band(
-    listed_before(rows, calm_marks, channel, counts_clipped, x, y),
-    grain_model.calmer_than(listed_before(rows, marks, channel, counts_clipped, x, y), grain),
+    listed_before(rows, calm_marks, channel, clipping, x, y),
+    grain_model.calmer_than(listed_before(rows, marks, channel, clipping, x, y), grain),
     band,
   )
 
   if x > 0 {
-    lists_the_calm(rows, marks, calm_marks, channel, counts_clipped, band, grain, x - 1, y)
+    lists_the_calm(rows, marks, calm_marks, channel, clipping, band, grain, x - 1, y)
   } else if rows.get(y - 1) is some(above) {
-    lists_the_calm(rows, marks, calm_marks, channel, counts_clipped, band, grain, above.size, y - 1)
+    lists_the_calm(rows, marks, calm_marks, channel, clipping, band, grain, above.size, y - 1)
   }
 }
 
@@ -174,8 +175,8 @@ spec fn are_counts(
 ) -> Bool {
   every i, count in counts {
     count
-      == flats_below(readings, band, base + step * (i + 1))
-        - flats_below(readings, band, base + step * i)
+      == usable_below(readings, band, base + step * (i + 1))
+        - usable_below(readings, band, base + step * i)
   }
 }
 
@@ -191,14 +192,14 @@ spec fn Band.has_counted(self, readings: [Reading], number: Int) -> Bool {
 spec fn Band.has_chosen(self, readings: [Reading], number: Int) -> Bool {
   opaque
 
-  flats = grain_model.flat_count(readings, number)
+  usable = grain_model.usable_count(readings, number)
   @has_counted(readings, number)
     and 0 <= @high_byte <= 256
-    and if flats > 0 {
-      flats_below(readings, number, 256 * @high_byte)
-          <= flats / 4
-          < flats_below(readings, number, 256 * (@high_byte + 1))
-        and @rank == flats / 4 - flats_below(readings, number, 256 * @high_byte)
+    and if usable > 0 {
+      usable_below(readings, number, 256 * @high_byte)
+          <= usable / 4
+          < usable_below(readings, number, 256 * (@high_byte + 1))
+        and @rank == usable / 4 - usable_below(readings, number, 256 * @high_byte)
     }
 }
 
@@ -226,16 +227,16 @@ proof fn counts_add_up(counts: [Int; 256], readings: [Reading], band: Int, base:
 
   claim every n in 0..257 {
     counts[..n].sum()
-      == flats_below(readings, band, base + step * n) - flats_below(readings, band, base)
+      == usable_below(readings, band, base + step * n) - usable_below(readings, band, base)
   }
 }
 
 proof fn counts_one_more(readings: [Reading], reading: Reading, band: Int) {
   more = readings + [reading]
-  is_counted = grain_model.is_flat_in_band(reading, band)
+  is_counted = grain_model.is_usable_in_band(reading, band)
   claim every grain in 0..1 << 17 {
-    flats_below(more, band, grain)
-      == flats_below(readings, band, grain) + Int(is_counted and reading.grain < grain)
+    usable_below(more, band, grain)
+      == usable_below(readings, band, grain) + Int(is_counted and reading.grain < grain)
   }
 
   claim grain_model.square_count(more, band)

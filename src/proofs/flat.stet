@@ -58,23 +58,36 @@ proof fn adds_columns(sums: [u16], layer: Layer, kind: Int, x: Int, y: Int, coun
   if count > 0 { adds_columns(sums, layer, kind, x, y, count - 1) }
 }
 
-// The readings of a square's first few channels. With no verdicts, each says whether it's even.
+// These two are of a square's first few channels.
+spec fn findings(photo: Picture, x: Int, y: Int, channels: Int) -> [Finding] {
+  if not 1 <= channels <= 3 { return [] }
+  (earlier, layer) = (findings(photo, x, y, channels - 1), Layer { photo, channel: channels - 1 })
+  if layer.grain(x, y) == 0 { return earlier }
+  last = Finding {
+    channel: layer.channel,
+    brightness: u8(layer.brightness(x, y)),
+    grain: layer.grain(x, y),
+    is_even: layer.is_even(x, y),
+  }
+
+  earlier + [last]
+}
+
 spec fn square_readings(
   photo: Picture,
   x: Int,
   y: Int,
   channels: Int,
-  verdicts: [Bool; 3]?,
+  are_usable: [Bool; 3],
 ) -> [Reading] {
   if not 1 <= channels <= 3 { return [] }
-  layer = Layer { photo, channel: channels - 1 }
-  verdict = if verdicts is some(all) { all[channels - 1] } else { layer.is_even(x, y) }
-  square_readings(photo, x, y, channels - 1, verdicts) + layer.reading(x, y, verdict)
+  square_readings(photo, x, y, channels - 1, are_usable)
+    + Layer { photo, channel: channels - 1 }.reading(x, y, are_usable[channels - 1])
 }
 
 spec fn is_row(row: [Square], photo: Picture, y: Int) -> Bool {
   row.size == grain_model.squares_along(photo.width)
-    and every x, square in row { square == square_readings(photo, x, y, photo.channels, none) }
+    and every x, square in row { square == findings(photo, x, y, photo.channels) }
 }
 
 spec fn are_rows(rows: [List<Square>], photo: Picture) -> Bool {
@@ -82,37 +95,37 @@ spec fn are_rows(rows: [List<Square>], photo: Picture) -> Bool {
     and every y, row in rows { is_row(row, photo, y) }
 }
 
-proof fn are_all_even(photo: Picture, x: Int, y: Int, channels: Int) {
+proof fn finds_detail_as_the_model(photo: Picture, x: Int, y: Int, channels: Int) {
   require 0 <= channels <= 3
-  claim grain_model.is_flat_in(photo, x, y, channels)
-    == every each in square_readings(photo, x, y, channels, none) {
-      each.is_flat or is_clipped(each.brightness, each.grain)
+  claim grain_model.has_no_detail(photo, x, y, channels)
+    == every each in findings(photo, x, y, channels) {
+      each.is_even or is_clipped(each.brightness, each.grain)
     }
 
-  if channels > 0 { are_all_even(photo, x, y, channels - 1) }
+  if channels > 0 { finds_detail_as_the_model(photo, x, y, channels - 1) }
 }
 
-proof fn has_an_even_reading(layer: Layer, x: Int, y: Int, channels: Int) {
+proof fn has_an_even_finding(layer: Layer, x: Int, y: Int, channels: Int) {
   require 0 <= channels <= 3
   claim (0 <= layer.channel < channels and layer.has_even_grain(x, y))
-    == any each in square_readings(layer.photo, x, y, channels, none) {
-      each.channel == layer.channel and each.is_flat
+    == any each in findings(layer.photo, x, y, channels) {
+      each.channel == layer.channel and each.is_even
     }
 
-  if channels > 0 { has_an_even_reading(layer, x, y, channels - 1) }
+  if channels > 0 { has_an_even_finding(layer, x, y, channels - 1) }
 }
 
 proof fn is_flat_as_the_model(rows: [List<Square>], layer: Layer, x: Int, y: Int) {
   require are_rows(rows, layer.photo), 0 <= layer.channel < layer.photo.channels
   claim is_flat_at(rows, x, y, layer.channel) == layer.is_flat(x, y)
 
-  are_all_even(layer.photo, x, y, layer.photo.channels)
-  has_an_even_reading(layer, x, y, layer.photo.channels)
+  finds_detail_as_the_model(layer.photo, x, y, layer.photo.channels)
+  has_an_even_finding(layer, x, y, layer.photo.channels)
 }
 
-proof fn trusts_as_the_model(rows: [List<Square>], layer: Layer, x: Size, y: Size) {
+proof fn finds_blocks_as_the_model(rows: [List<Square>], layer: Layer, x: Size, y: Size) {
   require are_rows(rows, layer.photo), 0 <= layer.channel < layer.photo.channels
-  claim is_in_flat_block(rows, x, y, layer.channel) == layer.is_trusted(x, y)
+  claim is_in_flat_block(rows, x, y, layer.channel) == layer.is_in_flat_block(x, y)
 
   prove every u in x - 1..x + 2 {
     every v in y - 1..y + 2 { is_flat_at(rows, u, v, layer.channel) == layer.is_flat(u, v) }
@@ -127,23 +140,23 @@ spec fn are_found(found: [Reading], photo: Picture, x: Int, y: Int) -> Bool {
   }
 }
 
-proof fn takes_verdicts(photo: Picture, x: Int, y: Int, channels: Int, are_flat: [Bool; 3]) {
+proof fn gives_the_readings(photo: Picture, x: Int, y: Int, channels: Int, are_usable: [Bool; 3]) {
   require 0 <= channels <= 3
 
-  square = square_readings(photo, x, y, channels, none)
+  square = findings(photo, x, y, channels)
   claim every each in square { each.channel < channels }
-  claim square.map(reading => Reading { ..reading, is_flat: are_flat[reading.channel] })
-    == square_readings(photo, x, y, channels, are_flat)
+  claim square.map(each => each.reading(are_usable[each.channel]))
+    == square_readings(photo, x, y, channels, are_usable)
 
-  if channels > 0 { takes_verdicts(photo, x, y, channels - 1, are_flat) }
+  if channels > 0 { gives_the_readings(photo, x, y, channels - 1, are_usable) }
 }
 
-proof fn has_one_reading(layer: Layer, x: Int, y: Int, channels: Int, are_flat: [Bool; 3]) {
+proof fn has_one_reading(layer: Layer, x: Int, y: Int, channels: Int, are_usable: [Bool; 3]) {
   require 0 <= layer.channel < 3, channels <= 3
-  claim in_channel(square_readings(layer.photo, x, y, channels, are_flat), layer.channel)
-    == if layer.channel < channels { layer.reading(x, y, are_flat[layer.channel]) } else { [] }
+  claim in_channel(square_readings(layer.photo, x, y, channels, are_usable), layer.channel)
+    == if layer.channel < channels { layer.reading(x, y, are_usable[layer.channel]) } else { [] }
 
-  if channels > 0 { has_one_reading(layer, x, y, channels - 1, are_flat) }
+  if channels > 0 { has_one_reading(layer, x, y, channels - 1, are_usable) }
 }
 
 proof fn adds_a_square(
@@ -152,30 +165,30 @@ proof fn adds_a_square(
   photo: Picture,
   x: Size,
   y: Size,
-  are_flat: [Bool; 3],
+  are_usable: [Bool; 3],
 ) {
   require are_found(before, photo, x, y)
   require every channel in 0..photo.channels {
-    are_flat[channel] == Layer { photo, channel }.is_trusted(x, y)
+    are_usable[channel] == Layer { photo, channel }.is_in_flat_block(x, y)
   }
 
-  require after == before + square_readings(photo, x, y, photo.channels, are_flat)
+  require after == before + square_readings(photo, x, y, photo.channels, are_usable)
   claim are_found(after, photo, x + 1, y)
 
   prove every channel in 0..photo.channels {
     in_channel(after, channel) == Layer { photo, channel }.readings_before(x + 1, y)
   } by {
-    has_one_reading(Layer { photo, channel }, x, y, photo.channels, are_flat)
+    has_one_reading(Layer { photo, channel }, x, y, photo.channels, are_usable)
   }
 }
 
 proof fn confirms_as_the_model(photo: Picture, curves: [Curve], x: Int, y: Int, channels: Int) {
   require grain_model.are_first_curves_of(curves, photo), 0 <= channels <= photo.channels
 
-  square = square_readings(photo, x, y, channels, none)
+  square = findings(photo, x, y, channels)
   claim every each in square { each.channel < channels }
   claim (any each in square {
-    each.is_flat and curves[each.channel].has_band_of(each.brightness)
+    each.is_even and curves[each.channel].has_band_of(each.brightness)
   }) == any channel in 0..channels { Layer { photo, channel }.confirms(x, y) }
 
   if channels > 0 { confirms_as_the_model(photo, curves, x, y, channels - 1) }

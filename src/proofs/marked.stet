@@ -27,7 +27,7 @@ proof fn counts_a_marked_square(layer: Layer, marked: [Rectangle], u: Int, v: In
   require 0 <= u < squares_along(layer.photo.width), 0 <= v, is_place(layer.photo, x, y)
   require v < y or (v == y and u < x)
   decreases (y, x)
-  claim flat_count(layer.chosen_before(marked, x, y), layer.brightness(u, v) / band_width) > 0
+  claim usable_count(layer.chosen_before(marked, x, y), layer.brightness(u, v) / band_width) > 0
 
   if x > 0 {
     if (u, v) != (x - 1, y) { counts_a_marked_square(layer, marked, u, v, x - 1, y) }
@@ -69,7 +69,7 @@ spec fn agree_from(a: Layer, b: Layer, left: Int, top: Int) -> Bool {
 
 proof fn readings_agree(a: Layer, b: Layer, x: Int, y: Int) {
   require agree_from(a, b, x * square_side, y * square_side)
-  claim a.reading(x, y, true) == b.reading(x, y, true)
+  claim a.reading(x, y, is_usable: true) == b.reading(x, y, is_usable: true)
 
   prove every kind in 0..of_levels + 1 { a.total(kind, x, y) == b.total(kind, x, y) } by {
     totals_agree(a, b, kind, x * square_side, y * square_side, square_side)
