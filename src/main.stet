@@ -324,7 +324,7 @@ fn clean_whole(options: Options, marked: [Rectangle]) -> List<Curve> {
         and (any save(file, saved) returned _ {
           file == options.cleaned
             and saved.samples.size == photo.samples.size
-            and model.are_blended(saved.samples, photo, tolerances, options.amount, 0)
+            and model.are_cleaned(saved.samples, photo, tolerances, options.amount, 0)
         })
         and any save(file, saved) returned _ {
           file == options.removed

@@ -160,7 +160,7 @@ pub spec fn Pixel.total_sum(self, columns: Int, channel: Int) -> Int {
 }
 
 // The weighted average of the search area, rounded to the nearest level.
-pub spec fn Pixel.cleaned(self, channel: Int) -> Int {
+pub spec fn Pixel.average(self, channel: Int) -> Int {
   opaque
 
   claim 0 <= result <= 255
@@ -170,9 +170,9 @@ pub spec fn Pixel.cleaned(self, channel: Int) -> Int {
 }
 
 // Adds `amount` percent of the filter's change to a level, with a half going away from zero.
-pub spec fn scaled(own: Int, filtered: Int, amount: Int) -> Int {
-  size = ((filtered - own).abs() * amount + 50) / 100
-  if filtered < own { own - size } else { own + size }
+pub spec fn scaled(own: Int, average: Int, amount: Int) -> Int {
+  size = ((average - own).abs() * amount + 50) / 100
+  if average < own { own - size } else { own + size }
 }
 
 pub spec data Range { darkest: Int, brightest: Int }
@@ -191,19 +191,19 @@ pub spec fn Pixel.range(self, channel: Int, count: Int) -> Range {
   Range { darkest: min(so_far.darkest, found), brightest: max(so_far.brightest, found) }
 }
 
-// The level that's saved. It stops at the ends of its look-alikes' range, and so at 0 and 255.
-pub spec fn Pixel.blended(self, amount: Int, channel: Int) -> Int {
+// The cleaned picture's level. It stops at the ends of its look-alikes' range, and so at 0 and 255.
+pub spec fn Pixel.cleaned(self, amount: Int, channel: Int) -> Int {
   opaque
 
   claim 0 <= result <= 255
 
-  wanted = scaled(@level_of(0, 0, channel), @cleaned(channel), amount)
+  wanted = scaled(@level_of(0, 0, channel), @average(channel), amount)
   Range { darkest, brightest } = @range(channel, search_area)
   min(max(wanted, darkest), brightest)
 }
 
-// The saved level of a sample, whose index counts from the start of row `top`.
-pub spec fn blended_from(
+// The cleaned level of a sample, whose index counts from the start of row `top`.
+pub spec fn cleaned_from(
   photo: Picture,
   tolerances: Tolerances,
   amount: Int,
@@ -215,22 +215,22 @@ pub spec fn blended_from(
   claim 0 <= result <= 255
 
   (x, y) = (index / photo.channels % photo.width, top + index / photo.channels / photo.width)
-  Pixel { photo, tolerances, x, y }.blended(amount, index % photo.channels)
+  Pixel { photo, tolerances, x, y }.cleaned(amount, index % photo.channels)
 }
 
-pub inline spec fn blended(photo: Picture, tolerances: Tolerances, amount: Int, index: Int) -> Int {
-  blended_from(photo, tolerances, amount, 0, index)
+pub inline spec fn cleaned(photo: Picture, tolerances: Tolerances, amount: Int, index: Int) -> Int {
+  cleaned_from(photo, tolerances, amount, 0, index)
 }
 
-// Whether these are the saved picture's samples from row `top` on.
-pub spec fn are_blended(
+// Whether these are the cleaned picture's samples from row `top` on.
+pub spec fn are_cleaned(
   samples: [u8],
   photo: Picture,
   tolerances: Tolerances,
   amount: Int,
   top: Int,
 ) -> Bool {
-  every i, found in samples { found == blended_from(photo, tolerances, amount, top, i) }
+  every i, found in samples { found == cleaned_from(photo, tolerances, amount, top, i) }
 }
 
 // Rule 1: a patch that differs by more than the noise limit has no weight in the average.
@@ -251,7 +251,7 @@ spec fn Pixel.has_look_alikes_between(self, channel: Int, low: Int, high: Int) -
 // within the noise limit, whatever the other neighbors are.
 pub proof fn stays_among_look_alikes(pixel: Pixel, channel: Int, low: Int, high: Int) {
   require pixel.has_look_alikes_between(channel, low, high)
-  claim low <= pixel.cleaned(channel) <= high
+  claim low <= pixel.average(channel) <= high
 
   total_is_between(pixel, search_side, channel, low, high)
 }
@@ -265,7 +265,7 @@ pub proof fn blends_among_look_alikes(
   high: Int,
 ) {
   require pixel.has_look_alikes_between(channel, low, high)
-  claim low <= pixel.blended(amount, channel) <= high
+  claim low <= pixel.cleaned(amount, channel) <= high
 
   range_is_between(pixel, channel, search_area, low, high)
 }
@@ -285,12 +285,12 @@ spec fn have_the_same_look_alikes(a: Pixel, b: Pixel, channel: Int) -> Bool {
 // Rule 1: at any amount, it makes no difference what's in the patches that are over the limit.
 pub proof fn unlike_patches_change_nothing(a: Pixel, b: Pixel, amount: Int, channel: Int) {
   require have_the_same_look_alikes(a, b, channel)
-  claim a.blended(amount, channel) == b.blended(amount, channel)
+  claim a.cleaned(amount, channel) == b.cleaned(amount, channel)
 
   totals_agree(a, b, search_side, channel)
   ranges_agree(a, b, channel, search_area)
   prove a.is_like(0, 0)
-  prove a.cleaned(channel) == b.cleaned(channel)
+  prove a.average(channel) == b.average(channel)
 }
 
 // Rule 2: a result is within any bounds that the photo's own samples in its search area are within.
@@ -304,7 +304,7 @@ pub proof fn stays_in_range(pixel: Pixel, channel: Int, low: Int, high: Int) {
     }
   }
 
-  claim low <= pixel.cleaned(channel) <= high
+  claim low <= pixel.average(channel) <= high
 
   stays_among_look_alikes(pixel, channel, low, high)
 }
@@ -317,7 +317,7 @@ pub proof fn no_tolerance_changes_nothing(pixel: Pixel, channel: Int) {
   }
 
   own = pixel.level_of(0, 0, channel)
-  claim pixel.cleaned(channel) == own
+  claim pixel.average(channel) == own
 
   prove pixel.limit() == 0
   stays_among_look_alikes(pixel, channel, own, own)
@@ -333,8 +333,8 @@ pub proof fn counts_from_a_row(
   require top >= 0, index >= 0
 
   whole = top * photo.width * photo.channels + index
-  claim blended_from(photo, tolerances, amount, top, index)
-    == blended(photo, tolerances, amount, whole)
+  claim cleaned_from(photo, tolerances, amount, top, index)
+    == cleaned(photo, tolerances, amount, whole)
 
   pixel = index / photo.channels
   prove whole / photo.channels == top * photo.width + pixel

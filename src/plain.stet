@@ -12,7 +12,7 @@ pub fn denoise(photo: Picture, tolerances: Tolerances, amount: Amount = full_amo
   claim result.width == photo.width and result.height == photo.height
   claim result.channels == photo.channels
   claim every i, level in result.samples { is_in_range(photo, position(photo, i), level) }
-  claim every i, level in result.samples { level == model.blended(photo, tolerances, amount, i) }
+  claim every i, level in result.samples { level == model.cleaned(photo, tolerances, amount, i) }
 
   var samples = List<u8>(), neighbors = List<Neighbor>()
   for i in 0..photo.samples.size {
@@ -27,12 +27,12 @@ pub fn denoise(photo: Picture, tolerances: Tolerances, amount: Amount = full_amo
 
     at = position(photo, i)
     if at.channel == 0 { neighbors = look_alikes(photo, tolerances, at.x, at.y) }
-    filtered = average(photo, at, neighbors)
-    prove filtered == pixel.cleaned(at.channel)
-    wanted = scaled(photo.samples[i], filtered, amount)
+    average = weighted_average(photo, at, neighbors)
+    prove average == pixel.average(at.channel)
+    wanted = scaled(photo.samples[i], average, amount)
     samples.push(nearest_in_range(photo, at, neighbors, wanted))
-    prove samples[i] == pixel.blended(amount, at.channel)
-    prove samples[i] == model.blended(photo, tolerances, amount, i)
+    prove samples[i] == pixel.cleaned(amount, at.channel)
+    prove samples[i] == model.cleaned(photo, tolerances, amount, i)
   }
 
   Picture { ..photo, samples }
@@ -212,7 +212,7 @@ pub proof fn closer_weighs_more(closer: Size, further: Size, limit: Limit) {
 }
 
 // Returns the weighted average of a sample and its neighbors, rounded to the nearest level.
-fn average(photo: Picture, at: Position, neighbors: [Neighbor]) -> u8 {
+fn weighted_average(photo: Picture, at: Position, neighbors: [Neighbor]) -> u8 {
   require at.x < photo.width, at.y < photo.height, at.channel < photo.channels
   claim is_in_range(photo, at, result)
   spec weights = max_weight + neighbors.sum(each => each.weight)
@@ -246,10 +246,10 @@ fn average(photo: Picture, at: Position, neighbors: [Neighbor]) -> u8 {
 }
 
 // Adds `amount` percent of the filter's change to a level, with a half going away from zero.
-fn scaled(own: u8, filtered: u8, amount: Amount) -> Int {
-  claim result == model.scaled(own, filtered, amount)
+fn scaled(own: u8, average: u8, amount: Amount) -> Int {
+  claim result == model.scaled(own, average, amount)
 
-  hundredths = (Int(filtered) - own) * amount
+  hundredths = (Int(average) - own) * amount
   own + (hundredths + 50 * hundredths.sign()) / 100
 }
 

@@ -43,7 +43,7 @@ pub spec fn is_drawn_at(
   amount: Int,
 ) -> Bool {
   0 <= start and start + levels.size <= photo.samples.size and every i, level in levels {
-    shows(photo.samples[start + i], u8(model.blended(photo, tolerances, amount, start + i)), level)
+    shows(photo.samples[start + i], u8(model.cleaned(photo, tolerances, amount, start + i)), level)
   }
 }
 

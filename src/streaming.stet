@@ -200,24 +200,24 @@ fn Source.job(self, top: Size, bottom: Size, tolerances: Tolerances, amount: Amo
 }
 
 // Whichever thread made it, this has the cleaned samples of its job's strip.
-type Filtered { job: Job, samples: List<u8> }
+type CleanedStrip { job: Job, samples: List<u8> }
   claim @samples.size == (@job.bottom - @job.top) * @job.part.width * @job.part.channels
-  claim model.are_blended(@samples, @job.part, @job.tolerances, @job.amount, @job.top - @job.first)
+  claim model.are_cleaned(@samples, @job.part, @job.tolerances, @job.amount, @job.top - @job.first)
 
 // A job has one stage, and needs nothing from another.
 Job is parallel.Step {
-  fn reads(self, _stage: Size, _slot: Size, _earlier: [Filtered?]) -> Size? { none }
+  fn reads(self, _stage: Size, _slot: Size, _earlier: [CleanedStrip?]) -> Size? { none }
   fn writes(self, _slot: Size) -> Bool { false }
 
   fn run(
     take self,
     _stage: Size,
     take _work: ()?,
-    take _inputs: List<Filtered?>,
-  ) -> (Filtered, ()?) {
+    take _inputs: List<CleanedStrip?>,
+  ) -> (CleanedStrip, ()?) {
     var samples = List.filled((@bottom - @top) * @row_size(), u8(0))
     strips.denoise_strip(@part, @tolerances, @amount, @top - @first, edit samples)
-    (Filtered { job: self, samples }, none)
+    (CleanedStrip { job: self, samples }, none)
   }
 }
 
@@ -244,7 +244,7 @@ pub fn Source.clean(
   cleaned_file.add(header)
   removed_file.add(header)
 
-  var slots = List<List<Filtered>>()
+  var slots = List<List<CleanedStrip>>()
   _ = parallel.run_ahead(
     next: (number, _) => {
       top = number * strip_height
@@ -271,7 +271,7 @@ pub fn Source.clean(
   if @file.stat() != @stat { fail @file.error(:changed) }
 }
 
-fn Filtered.write(
+fn CleanedStrip.write(
   take self,
   header_size: Size,
   piece_size: PieceSize,
@@ -286,7 +286,7 @@ fn Filtered.write(
   claim before add_cleaned(file, piece) {
     every photo: Picture {
       if @job.is_from(photo) {
-        is_blended_at(piece, file.position() - header_size, photo, @job.tolerances, @job.amount)
+        is_cleaned_at(piece, file.position() - header_size, photo, @job.tolerances, @job.amount)
       }
     }
   }
@@ -321,7 +321,7 @@ fn Filtered.write(
   before = @job.part.samples[(@job.top - @job.first) * @job.row_size()..]
   prove every photo: Picture {
     if job.is_from(photo) {
-      is_blended_at(cleaned, start, photo, job.tolerances, job.amount)
+      is_cleaned_at(cleaned, start, photo, job.tolerances, job.amount)
         and appears_at(photo.samples, before, start)
     }
   } by {
@@ -360,12 +360,12 @@ fn add_removed(edit file: Writer, piece: [u8]) {
   file.add(piece)
 }
 
-spec fn is_blended_at(
+spec fn is_cleaned_at(
   piece: [u8],
   start: Int,
   photo: Picture,
   tolerances: Tolerances,
   amount: Int,
 ) -> Bool {
-  every i, level in piece { level == model.blended(photo, tolerances, amount, start + i) }
+  every i, level in piece { level == model.cleaned(photo, tolerances, amount, start + i) }
 }

@@ -21,19 +21,19 @@ pub fn denoise(
   claim result.width == photo.width,
     result.height == photo.height,
     result.channels == photo.channels
-  claim model.are_blended(result.samples, photo, tolerances, amount, 0)
+  claim model.are_cleaned(result.samples, photo, tolerances, amount, 0)
 
   row_size = photo.width * photo.channels
   var samples = List.filled(photo.samples.size, u8(0))
   samples.parallel_chunks(min(strip_height, photo.height) * row_size, (start, edit strip) => {
     invariant every i in 0..min(start, samples.size) {
-      samples[i] == model.blended(photo, tolerances, amount, i)
+      samples[i] == model.cleaned(photo, tolerances, amount, i)
     }
 
     prove start % row_size == 0 and strip.size % row_size == 0
     denoise_strip(photo, tolerances, amount, start / row_size, edit strip)
     prove every i, level in strip {
-      level == model.blended(photo, tolerances, amount, start + i)
+      level == model.cleaned(photo, tolerances, amount, start + i)
     } by {
       model.counts_from_a_row(photo, tolerances, amount, start / row_size, i)
     }
@@ -51,7 +51,7 @@ pub fn denoise_strip(
   edit strip: [u8],
 ) {
   proved require is_whole_rows(photo, top, strip.size)
-  claim model.are_blended(strip, photo, tolerances, amount, top)
+  claim model.are_cleaned(strip, photo, tolerances, amount, top)
 
   if photo.channels == 1 {
     denoise_tiles<1>(photo, tolerances, amount, top, edit strip)
@@ -73,7 +73,7 @@ fn denoise_tiles<channels>(
   edit strip: [u8],
 ) {
   proved require photo.channels == channels, is_whole_rows(photo, top, strip.size)
-  claim model.are_blended(strip, photo, tolerances, amount, top)
+  claim model.are_cleaned(strip, photo, tolerances, amount, top)
 
   height = strip.size / (photo.width * channels)
   var tile = Tile.new<channels>(tolerances)
@@ -81,7 +81,7 @@ fn denoise_tiles<channels>(
     // The pixels to the left of this tile are finished.
     invariant every i, level in strip {
       if i / channels % photo.width < left {
-        level == model.blended_from(photo, tolerances, amount, top, i)
+        level == model.cleaned_from(photo, tolerances, amount, top, i)
       }
     }
 

@@ -142,7 +142,7 @@ pub spec fn is_done(
   every i, level in strip {
     pixel = i / photo.channels
     if area.reaches(pixel % photo.width, pixel / photo.width, rows) {
-      level == model.blended_from(photo, tolerances, amount, area.top, i)
+      level == model.cleaned_from(photo, tolerances, amount, area.top, i)
     }
   }
 }
@@ -604,13 +604,13 @@ simd fn Tile.average<channels>(edit self, row: Size, amount: Amount, view: Proof
     proof keeps_the_averages(levels, view, row)
   }
 
-  prove are_blended(levels, view, row, amount)
+  prove are_cleaned(levels, view, row, amount)
 
   var packed: [PackedLine; channels] = [[zeros; phases / 2]; channels]
   for channel in 0..channels {
     invariant every done in 0..channel {
       every x in margin..view.width - margin {
-        lines.packed_level(packed[done], x) == view.pixel(x, row).blended(amount, done)
+        lines.packed_level(packed[done], x) == view.pixel(x, row).cleaned(amount, done)
       }
     }
 
@@ -633,7 +633,7 @@ inline fn Tile.average_row<channels>(
   proved require parity == row % 2, @can_average(view, row)
   claim every channel in 0..channels {
     every phase in 0..phases {
-      has_cleaned(levels[channel][phase], Group { view, row, phase }, channel)
+      has_averages(levels[channel][phase], Group { view, row, phase }, channel)
     }
   }
 
@@ -641,7 +641,7 @@ inline fn Tile.average_row<channels>(
   while phase < phases {
     invariant every channel in 0..channels {
       every done in 0..phase {
-        has_cleaned(levels[channel][done], Group { view, row, phase: done }, channel)
+        has_averages(levels[channel][done], Group { view, row, phase: done }, channel)
       }
     }
 
@@ -673,7 +673,7 @@ inline fn Tile.average_row<channels>(
     }
 
     for channel in 0..channels {
-      invariant every done in 0..channel { has_cleaned(levels[done][phase], group, done) }
+      invariant every done in 0..channel { has_averages(levels[done][phase], group, done) }
 
       levels[channel][phase] = rounded_averages(sums[channel], totals)
       proof ends_the_area(
@@ -690,7 +690,7 @@ inline fn Tile.average_row<channels>(
   }
 }
 
-// Scales each cleaned level's change by the amount.
+// Turns each average into a cleaned level, by scaling its change by the amount.
 simd fn Tile.blend<channels>(
   self,
   row: Size,
@@ -702,17 +702,17 @@ simd fn Tile.blend<channels>(
   proved require @can_average(view, row), has_colors_around(@colors, view, row)
   proved require every channel in 0..channels {
     every phase in 0..phases {
-      has_cleaned(levels[channel][phase], Group { view, row, phase }, channel)
+      has_averages(levels[channel][phase], Group { view, row, phase }, channel)
     }
   }
 
-  claim are_blended(levels, view, row, amount)
+  claim are_cleaned(levels, view, row, amount)
 
   var phase: Size = 0
   while phase < phases {
     invariant every channel in 0..channels {
       every other in 0..phases {
-        has_blended_or_cleaned(
+        has_cleaned_or_averages(
           levels[channel][other],
           Group { view, row, phase: other },
           amount,
@@ -736,7 +736,7 @@ simd fn Tile.blend<channels>(
     for channel in 0..channels {
       invariant every each in 0..channels {
         every other in 0..phases {
-          has_blended_or_cleaned(
+          has_cleaned_or_averages(
             levels[each][other],
             Group { view, row, phase: other },
             amount,
@@ -746,11 +746,11 @@ simd fn Tile.blend<channels>(
         }
       }
 
-      (before, filtered) = (own.levels<channels>(channel), levels[channel][phase])
+      (before, average) = (own.levels<channels>(channel), levels[channel][phase])
       (low, high) = (darkest.levels<channels>(channel), brightest.levels<channels>(channel))
-      found = words(k => blend.blended(before[k], filtered[k], amount, low[k], high[k]))
-      prove has_blended(found, group, amount, channel) by {
-        blends_a_group(found, before, filtered, low, high, group, amount, channel)
+      found = words(k => blend.blended(before[k], average[k], amount, low[k], high[k]))
+      prove has_cleaned(found, group, amount, channel) by {
+        blends_a_group(found, before, average, low, high, group, amount, channel)
       }
 
       levels[channel][phase] = found

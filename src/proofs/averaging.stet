@@ -234,9 +234,9 @@ proof fn ends_a_column(
 }
 
 // Even the margin's levels have to be bytes, since two phases are packed into one word.
-spec fn has_cleaned(levels: Words, group: Group, channel: Int) -> Bool {
+spec fn has_averages(levels: Words, group: Group, channel: Int) -> Bool {
   every k in 0..lanes {
-    levels[k] < 256 and if group.has(k) { levels[k] == group.pixel(k).cleaned(channel) }
+    levels[k] < 256 and if group.has(k) { levels[k] == group.pixel(k).average(channel) }
   }
 }
 
@@ -244,7 +244,7 @@ spec fn has_results(samples: [u8], view: View, row: Int, amount: Int) -> Bool {
   channels = view.photo.channels
   every i, level in samples {
     if view.has(i / channels, margin) {
-      level == view.pixel(i / channels, row).blended(amount, i % channels)
+      level == view.pixel(i / channels, row).cleaned(amount, i % channels)
     }
   }
 }
@@ -280,10 +280,10 @@ proof fn ends_the_area(
     dy <= -search_radius,
     are_averages(levels, sums[channel], totals)
   require every half in 0..2 { has_added(totals, sums, group, half, search_radius + 1, dy) }
-  claim has_cleaned(levels, group, channel)
+  claim has_averages(levels, group, channel)
 
   prove every k in 0..lanes {
-    if group.has(k) { levels[k] == group.pixel(k).cleaned(channel) }
+    if group.has(k) { levels[k] == group.pixel(k).average(channel) }
   } by {
     (half, place) = (k % 8 / 4, k / 8 * 4 + k % 4)
     pixel = group.pixel(k)

@@ -57,34 +57,34 @@ spec fn has_ranges(darkest: Colors, brightest: Colors, group: Group, count: Int)
   }
 }
 
-spec fn has_blended(levels: Words, group: Group, amount: Int, channel: Int) -> Bool {
+spec fn has_cleaned(levels: Words, group: Group, amount: Int, channel: Int) -> Bool {
   opaque
 
   every k in 0..lanes {
-    levels[k] < 256 and if group.has(k) { levels[k] == group.pixel(k).blended(amount, channel) }
+    levels[k] < 256 and if group.has(k) { levels[k] == group.pixel(k).cleaned(amount, channel) }
   }
 }
 
-spec fn has_blended_or_cleaned(
+spec fn has_cleaned_or_averages(
   levels: Words,
   group: Group,
   amount: Int,
   channel: Int,
-  is_blended: Bool,
+  is_cleaned: Bool,
 ) -> Bool {
   opaque
 
-  if is_blended {
-    has_blended(levels, group, amount, channel)
+  if is_cleaned {
+    has_cleaned(levels, group, amount, channel)
   } else {
-    has_cleaned(levels, group, channel)
+    has_averages(levels, group, channel)
   }
 }
 
-spec fn are_blended(levels: [Line], view: View, row: Int, amount: Int) -> Bool {
+spec fn are_cleaned(levels: [Line], view: View, row: Int, amount: Int) -> Bool {
   every channel, line in levels {
     every phase in 0..phases {
-      has_blended(line[phase], Group { view, row, phase }, amount, channel)
+      has_cleaned(line[phase], Group { view, row, phase }, amount, channel)
     }
   }
 }
@@ -92,7 +92,7 @@ spec fn are_blended(levels: [Line], view: View, row: Int, amount: Int) -> Bool {
 proof fn blends_a_group(
   found: Words,
   own: Words,
-  filtered: Words,
+  average: Words,
   low: Words,
   high: Words,
   group: Group,
@@ -100,9 +100,9 @@ proof fn blends_a_group(
   channel: Int,
 ) {
   require has_levels(own, group.view, group.row, group.phase, channel),
-    has_cleaned(filtered, group, channel)
+    has_averages(average, group, channel)
   require every k in 0..lanes {
-    found[k] == blend.blended(own[k], filtered[k], amount, low[k], high[k])
+    found[k] == blend.blended(own[k], average[k], amount, low[k], high[k])
   }
 
   require every k in 0..lanes {
@@ -116,10 +116,10 @@ proof fn blends_a_group(
     }
   }
 
-  claim has_blended(found, group, amount, channel)
+  claim has_cleaned(found, group, amount, channel)
 
   prove every k in 0..lanes {
-    if group.has(k) { found[k] == group.pixel(k).blended(amount, channel) }
+    if group.has(k) { found[k] == group.pixel(k).cleaned(amount, channel) }
   } by {
     if amount <= full_amount { model.is_never_stopped(group.pixel(k), amount, channel) }
   }
@@ -128,15 +128,15 @@ proof fn blends_a_group(
 proof fn keeps_the_averages(levels: [Line], view: View, row: Int) {
   require every channel, line in levels {
     every phase in 0..phases {
-      has_cleaned(line[phase], Group { view, row, phase }, channel)
+      has_averages(line[phase], Group { view, row, phase }, channel)
     }
   }
 
-  claim are_blended(levels, view, row, full_amount)
+  claim are_cleaned(levels, view, row, full_amount)
 
   prove every channel in 0..levels.size {
     every x in 0..line_width {
-      view.pixel(x, row).blended(full_amount, channel) == view.pixel(x, row).cleaned(channel)
+      view.pixel(x, row).cleaned(full_amount, channel) == view.pixel(x, row).average(channel)
     }
   } by {
     model.is_never_stopped(view.pixel(x, row), full_amount, channel)

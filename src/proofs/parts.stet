@@ -22,8 +22,8 @@ pub proof fn cleans_as_the_whole(
 ) {
   require covers(part, photo, first, top, bottom)
   claim every i in 0..(bottom - top) * part.width * part.channels {
-    blended_from(part, tolerances, amount, top - first, i)
-      == blended(photo, tolerances, amount, top * part.width * part.channels + i)
+    cleaned_from(part, tolerances, amount, top - first, i)
+      == cleaned(photo, tolerances, amount, top * part.width * part.channels + i)
   } by {
     (x, y) = (i / photo.channels % photo.width, top + i / photo.channels / photo.width)
     (here, there) =

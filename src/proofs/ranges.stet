@@ -17,10 +17,10 @@ spec fn Pixel.has_area_between(self, channel: Int, low: Int, high: Int) -> Bool 
 }
 
 // The scaled change is at most half of a level off, and a half goes away from zero.
-pub proof fn scales_to_the_nearest(own: Int, filtered: Int, amount: Int) {
+pub proof fn scales_to_the_nearest(own: Int, average: Int, amount: Int) {
   require amount >= 0
 
-  (exact, found) = ((filtered - own) * amount, 100 * (scaled(own, filtered, amount) - own))
+  (exact, found) = ((average - own) * amount, 100 * (scaled(own, average, amount) - own))
   claim (found - exact).abs() <= 50
   claim if (found - exact).abs() == 50 { found.abs() > exact.abs() }
 }
@@ -28,7 +28,7 @@ pub proof fn scales_to_the_nearest(own: Int, filtered: Int, amount: Int) {
 // Rule 2: at any amount, a result is within any bounds that its search area is within.
 pub proof fn blends_in_range(pixel: Pixel, amount: Int, channel: Int, low: Int, high: Int) {
   require pixel.is_inside(), pixel.has_area_between(channel, low, high)
-  claim low <= pixel.blended(amount, channel) <= high
+  claim low <= pixel.cleaned(amount, channel) <= high
 
   blends_among_look_alikes(pixel, amount, channel, low, high)
 }
@@ -48,9 +48,9 @@ pub proof fn only_stops_out_of_range(
 ) {
   require pixel.is_like(dark.0, dark.1), pixel.is_like(bright.0, bright.1)
 
-  wanted = scaled(pixel.level_of(0, 0, channel), pixel.cleaned(channel), amount)
-  claim pixel.blended(amount, channel) <= max(wanted, pixel.level_of(dark.0, dark.1, channel))
-  claim pixel.blended(amount, channel) >= min(wanted, pixel.level_of(bright.0, bright.1, channel))
+  wanted = scaled(pixel.level_of(0, 0, channel), pixel.average(channel), amount)
+  claim pixel.cleaned(amount, channel) <= max(wanted, pixel.level_of(dark.0, dark.1, channel))
+  claim pixel.cleaned(amount, channel) >= min(wanted, pixel.level_of(bright.0, bright.1, channel))
 
   // The range takes in both of them.
   range_has(pixel, channel, search_area, dark.0, dark.1)
@@ -61,12 +61,12 @@ pub proof fn only_stops_out_of_range(
 pub proof fn blends_between(pixel: Pixel, amount: Int, channel: Int) {
   require pixel.is_inside(), 0 <= amount <= 100
 
-  (own, filtered) = (stored(pixel.photo, pixel.x, pixel.y, channel), pixel.cleaned(channel))
-  found = pixel.blended(amount, channel)
-  claim found == scaled(own, filtered, amount)
-  claim min(own, filtered) <= found <= max(own, filtered)
+  (own, average) = (stored(pixel.photo, pixel.x, pixel.y, channel), pixel.average(channel))
+  found = pixel.cleaned(amount, channel)
+  claim found == scaled(own, average, amount)
+  claim min(own, average) <= found <= max(own, average)
   claim if amount == 0 { found == own }
-  claim if amount == 100 { found == filtered }
+  claim if amount == 100 { found == average }
 
   is_never_stopped(pixel, amount, channel)
 }
@@ -74,9 +74,9 @@ pub proof fn blends_between(pixel: Pixel, amount: Int, channel: Int) {
 pub proof fn is_never_stopped(pixel: Pixel, amount: Int, channel: Int) {
   require 0 <= amount <= 100
 
-  (own, filtered) = (pixel.level_of(0, 0, channel), pixel.cleaned(channel))
-  claim pixel.blended(amount, channel) == scaled(own, filtered, amount)
-  claim min(own, filtered) <= scaled(own, filtered, amount) <= max(own, filtered)
+  (own, average) = (pixel.level_of(0, 0, channel), pixel.average(channel))
+  claim pixel.cleaned(amount, channel) == scaled(own, average, amount)
+  claim min(own, average) <= scaled(own, average, amount) <= max(own, average)
 
   Range { darkest, brightest } = pixel.range(channel, search_area)
   prove every dx in -search_radius..=search_radius {

@@ -403,7 +403,7 @@ proof fn writes_a_row(
 
   prove every i, level in after {
     if area.reaches(i / channels % photo.width, i / channels / photo.width, y + 1) {
-      level == model.blended_from(photo, tolerances, amount, area.top, i)
+      level == model.cleaned_from(photo, tolerances, amount, area.top, i)
     }
   }
 }
