@@ -1,6 +1,6 @@
 // What every level of a cleaned picture should be. This is never run: the filters are proved to
-// give these levels, and the lemmas at the end show that these levels keep the owner's rules.
-part proofs/parts, proofs/ranges
+// give these levels, and filter_rules.stet shows that these levels keep the owner's rules.
+part filter_rules, proofs/look_alikes, proofs/parts
 
 import ./matching {
   Tolerances, max_distance, max_weight, patch_radius, search_area, search_radius, search_side,
@@ -231,138 +231,4 @@ pub spec fn are_cleaned(
   top: Int,
 ) -> Bool {
   every i, found in samples { found == cleaned_from(photo, tolerances, amount, top, i) }
-}
-
-// Rule 1: a patch that differs by more than the noise limit has no weight in the average.
-pub proof fn unlike_patches_weigh_nothing(pixel: Pixel, dx: Int, dy: Int) {
-  require pixel.distance_to(dx, dy) > pixel.limit()
-  claim pixel.weight_of(dx, dy) == 0
-}
-
-spec fn Pixel.has_look_alikes_between(self, channel: Int, low: Int, high: Int) -> Bool {
-  every dx in -search_radius..=search_radius {
-    every dy in -search_radius..=search_radius {
-      if @distance_to(dx, dy) <= @limit() { low <= @level_of(dx, dy, channel) <= high }
-    }
-  }
-}
-
-// So nothing leaks across an edge: a result stays within the levels of the neighbors that are
-// within the noise limit, whatever the other neighbors are.
-pub proof fn stays_among_look_alikes(pixel: Pixel, channel: Int, low: Int, high: Int) {
-  require pixel.has_look_alikes_between(channel, low, high)
-  claim low <= pixel.average(channel) <= high
-
-  total_is_between(pixel, search_side, channel, low, high)
-}
-
-// The same goes for the level that's saved, at any amount.
-pub proof fn blends_among_look_alikes(
-  pixel: Pixel,
-  amount: Int,
-  channel: Int,
-  low: Int,
-  high: Int,
-) {
-  require pixel.has_look_alikes_between(channel, low, high)
-  claim low <= pixel.cleaned(amount, channel) <= high
-
-  range_is_between(pixel, channel, search_area, low, high)
-}
-
-// Whether each neighbor is over the noise limit of both pixels, or is just the same for both.
-spec fn have_the_same_look_alikes(a: Pixel, b: Pixel, channel: Int) -> Bool {
-  a.limit() == b.limit() and every dx in -search_radius..=search_radius {
-    every dy in -search_radius..=search_radius {
-      if a.distance_to(dx, dy) <= a.limit() or b.distance_to(dx, dy) <= b.limit() {
-        a.distance_to(dx, dy) == b.distance_to(dx, dy)
-          and a.level_of(dx, dy, channel) == b.level_of(dx, dy, channel)
-      }
-    }
-  }
-}
-
-// Rule 1: at any amount, it makes no difference what's in the patches that are over the limit.
-pub proof fn unlike_patches_change_nothing(a: Pixel, b: Pixel, amount: Int, channel: Int) {
-  require have_the_same_look_alikes(a, b, channel)
-  claim a.cleaned(amount, channel) == b.cleaned(amount, channel)
-
-  totals_agree(a, b, search_side, channel)
-  ranges_agree(a, b, channel, search_area)
-  prove a.is_like(0, 0)
-  prove a.average(channel) == b.average(channel)
-}
-
-// Rule 2: a result is within any bounds that the photo's own samples in its search area are within.
-pub proof fn stays_in_range(pixel: Pixel, channel: Int, low: Int, high: Int) {
-  require 0 <= pixel.x < pixel.photo.width, 0 <= pixel.y < pixel.photo.height
-  require every x in 0..pixel.photo.width {
-    every y in 0..pixel.photo.height {
-      if (x - pixel.x).abs() <= search_radius and (y - pixel.y).abs() <= search_radius {
-        low <= stored(pixel.photo, x, y, channel) <= high
-      }
-    }
-  }
-
-  claim low <= pixel.average(channel) <= high
-
-  stays_among_look_alikes(pixel, channel, low, high)
-}
-
-// If nothing is tolerated, nothing changes.
-pub proof fn no_tolerance_changes_nothing(pixel: Pixel, channel: Int) {
-  require 0 <= channel < pixel.photo.channels
-  require every row in pixel.tolerances {
-    every tolerance in row { tolerance == 0 }
-  }
-
-  own = pixel.level_of(0, 0, channel)
-  claim pixel.average(channel) == own
-
-  prove pixel.limit() == 0
-  stays_among_look_alikes(pixel, channel, own, own)
-}
-
-pub proof fn counts_from_a_row(
-  photo: Picture,
-  tolerances: Tolerances,
-  amount: Int,
-  top: Int,
-  index: Int,
-) {
-  require top >= 0, index >= 0
-
-  whole = top * photo.width * photo.channels + index
-  claim cleaned_from(photo, tolerances, amount, top, index)
-    == cleaned(photo, tolerances, amount, whole)
-
-  pixel = index / photo.channels
-  prove whole / photo.channels == top * photo.width + pixel
-    and whole % photo.channels == index % photo.channels
-}
-
-proof fn total_is_between(pixel: Pixel, columns: Int, channel: Int, low: Int, high: Int) {
-  require 0 <= columns <= search_side, pixel.has_look_alikes_between(channel, low, high)
-
-  total = pixel.total_weight(columns)
-  claim low * total <= pixel.total_sum(columns, channel) <= high * total
-
-  if columns > 0 {
-    total_is_between(pixel, columns - 1, channel, low, high)
-    column_is_between(pixel, columns - 1 - search_radius, search_side, channel, low, high)
-  }
-}
-
-proof fn column_is_between(pixel: Pixel, dx: Int, rows: Int, channel: Int, low: Int, high: Int) {
-  require -search_radius <= dx <= search_radius, 0 <= rows <= search_side
-  require pixel.has_look_alikes_between(channel, low, high)
-
-  total = pixel.column_weight(dx, rows)
-  claim low * total <= pixel.column_sum(dx, rows, channel) <= high * total
-
-  if rows > 0 {
-    dy = rows - 1 - search_radius
-    column_is_between(pixel, dx, rows - 1, channel, low, high)
-    if pixel.distance_to(dx, dy) > pixel.limit() { unlike_patches_weigh_nothing(pixel, dx, dy) }
-  }
 }

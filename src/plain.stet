@@ -11,7 +11,6 @@ import ./picture { Picture, mirrored }
 pub fn denoise(photo: Picture, tolerances: Tolerances, amount: Amount = full_amount) -> Picture {
   claim result.width == photo.width and result.height == photo.height
   claim result.channels == photo.channels
-  claim every i, level in result.samples { is_in_range(photo, position(photo, i), level) }
   claim every i, level in result.samples { level == model.cleaned(photo, tolerances, amount, i) }
 
   var samples = List<u8>(), neighbors = List<Neighbor>()
@@ -36,33 +35,6 @@ pub fn denoise(photo: Picture, tolerances: Tolerances, amount: Amount = full_amo
   }
 
   Picture { ..photo, samples }
-}
-
-// Whether a level lies between the darkest and the brightest in a sample's search area.
-spec fn is_in_range(photo: Picture, at: Position, level: Int) -> Bool {
-  has_darker = any x in 0..photo.width {
-    any y in 0..photo.height {
-      is_searched(photo, at, x, y) and stored(photo, at, x, y) <= level
-    }
-  }
-
-  has_brighter = any x in 0..photo.width {
-    any y in 0..photo.height {
-      is_searched(photo, at, x, y) and stored(photo, at, x, y) >= level
-    }
-  }
-
-  has_darker and has_brighter
-}
-
-spec fn is_searched(photo: Picture, at: Position, x: Int, y: Int) -> Bool {
-  is_inside = 0 <= x < photo.width and 0 <= y < photo.height
-  is_inside and (x - at.x).abs() <= search_radius and (y - at.y).abs() <= search_radius
-}
-
-// The level of another pixel, in the same channel as `at`.
-spec fn stored(photo: Picture, at: Position, x: Int, y: Int) -> Int {
-  photo.samples.get((y * photo.width + x) * photo.channels + at.channel) else 0
 }
 
 type Position { x: Size, y: Size, channel: Size }
@@ -214,32 +186,19 @@ pub proof fn closer_weighs_more(closer: Size, further: Size, limit: Limit) {
 // Returns the weighted average of a sample and its neighbors, rounded to the nearest level.
 fn weighted_average(photo: Picture, at: Position, neighbors: [Neighbor]) -> u8 {
   require at.x < photo.width, at.y < photo.height, at.channel < photo.channels
-  claim is_in_range(photo, at, result)
   spec weights = max_weight + neighbors.sum(each => each.weight)
   spec own = max_weight * model.level(photo, at.x, at.y, at.channel)
   claim result
     == (own + weighted_sum(neighbors, photo, at.x, at.y, at.channel) + weights / 2) / weights
 
   var sum = max_weight * Int(sample(photo, at.x, at.y, at.channel)), total = max_weight
-
-  // Where the darkest and the brightest samples so far are.
-  spec var dark = (at.x, at.y)
-  spec var bright = (at.x, at.y)
   for done, neighbor in neighbors {
     invariant total == max_weight + neighbors[..done].sum(each => each.weight)
     invariant sum == own + weighted_sum(neighbors[..done], photo, at.x, at.y, at.channel)
-    invariant is_searched(photo, at, dark.0, dark.1) and is_searched(photo, at, bright.0, bright.1)
-    invariant sum >= stored(photo, at, dark.0, dark.1) * total
-    invariant sum <= stored(photo, at, bright.0, bright.1) * total
+    invariant 0 <= sum <= 255 * total
 
-    (x, y) = (at.x + neighbor.dx, at.y + neighbor.dy)
-    level = sample(photo, x, y, at.channel)
-    sum += neighbor.weight * level
+    sum += neighbor.weight * sample(photo, at.x + neighbor.dx, at.y + neighbor.dy, at.channel)
     total += neighbor.weight
-
-    spec here = (mirrored(x, photo.width), mirrored(y, photo.height))
-    spec dark = if level < stored(photo, at, dark.0, dark.1) { here } else { dark }
-    spec bright = if level > stored(photo, at, bright.0, bright.1) { here } else { bright }
   }
 
   u8((sum + total / 2) / total)
@@ -256,33 +215,19 @@ fn scaled(own: u8, average: u8, amount: Amount) -> Int {
 // Stops a level at the darkest or the brightest among a sample and its neighbors.
 fn nearest_in_range(photo: Picture, at: Position, neighbors: [Neighbor], wanted: Int) -> u8 {
   require at.x < photo.width, at.y < photo.height, at.channel < photo.channels
-  claim is_in_range(photo, at, result)
   spec range = range_of(neighbors, photo, at.x, at.y, at.channel)
   claim result == min(max(wanted, range.darkest), range.brightest)
 
   own = sample(photo, at.x, at.y, at.channel)
   var darkest = own, brightest = own
-
-  // Where those two are.
-  spec var dark = (at.x, at.y)
-  spec var bright = (at.x, at.y)
   for done, neighbor in neighbors {
     invariant Range { darkest, brightest }
       == range_of(neighbors[..done], photo, at.x, at.y, at.channel)
-    invariant is_found_at(photo, at, dark, darkest), is_found_at(photo, at, bright, brightest)
 
-    (x, y) = (at.x + neighbor.dx, at.y + neighbor.dy)
-    level = sample(photo, x, y, at.channel)
-    spec here = (mirrored(x, photo.width), mirrored(y, photo.height))
-    spec dark = if level < darkest { here } else { dark }
-    spec bright = if level > brightest { here } else { bright }
+    level = sample(photo, at.x + neighbor.dx, at.y + neighbor.dy, at.channel)
     darkest = min(darkest, level)
     brightest = max(brightest, level)
   }
 
   u8(wanted.clamp(darkest, brightest))
-}
-
-spec fn is_found_at(photo: Picture, at: Position, place: (Int, Int), level: Int) -> Bool {
-  is_searched(photo, at, place.0, place.1) and stored(photo, at, place.0, place.1) == level
 }

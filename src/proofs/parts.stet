@@ -35,6 +35,24 @@ pub proof fn cleans_as_the_whole(
   }
 }
 
+pub proof fn counts_from_a_row(
+  photo: Picture,
+  tolerances: Tolerances,
+  amount: Int,
+  top: Int,
+  index: Int,
+) {
+  require top >= 0, index >= 0
+
+  whole = top * photo.width * photo.channels + index
+  claim cleaned_from(photo, tolerances, amount, top, index)
+    == cleaned(photo, tolerances, amount, whole)
+
+  pixel = index / photo.channels
+  prove whole / photo.channels == top * photo.width + pixel
+    and whole % photo.channels == index % photo.channels
+}
+
 spec fn look_the_same(a: Pixel, b: Pixel) -> Bool {
   reach = search_radius + patch_radius
   a.photo.channels == b.photo.channels
