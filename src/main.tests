@@ -3,7 +3,9 @@ import server/scenarios {
   CommandResult, check_all_or_nothing, main_host, read_file, read_file_bytes, run_command,
   write_file,
 }
-import ./scenes { Cloth, Texture, painted, with_grain }
+import ./photos
+import ./plain
+import ./scenes { Cloth, Texture, file_of, painted, with_grain }
 
 const tiny_photo = "P5\n2 1\n255\nab"
 
@@ -16,15 +18,62 @@ fn with_tool(scene: fn()) {
   )
 }
 
+// Saves the photo as "photo". With a long header, it has to be read whole.
+fn write_photo(file: [u8], has_long_header: Bool = false) {
+  comment = if has_long_header { " #{"-".repeat(5000)}" } else { "" }
+  write_file("photo", concat([file[..2], comment, file[2..]]))
+}
+
 // Saves a gray wall with 8 levels of grain as "wall", and returns it.
 fn write_wall() -> Picture {
   wall = with_grain(painted(38, 38, 1, (_, _, _) => 40), 1, (_, _) => 8.0)
-  write_file("wall", concat([netpbm.header(wall), wall.samples]))
+  write_file("wall", file_of(wall))
   wall
 }
 
 fn read_picture(name: Str) -> Picture {
   netpbm.decode(read_file_bytes(name) else panic("{name} wasn't saved"))
+}
+
+// The sum of a saved picture's samples, which is how the owner's cases say what's in it.
+fn total_of(name: Str) -> Int { read_picture(name).samples.sum(level => Int(level)) }
+
+fn expect_nothing_saved() {
+  expect read_file_bytes("out") is none and read_file_bytes("removed") is none
+}
+
+// The average difference between two gray pictures, in the columns from `left` up to `right`.
+fn error_in(picture: Picture, truth: Picture, left: Size, right: Size) -> F64 {
+  var total = 0
+  for y in 0..truth.height {
+    for x in left..right { total += (Int(picture.row(y)[x]) - truth.row(y)[x]).abs() }
+  }
+
+  F64(total) / F64((right - left) * truth.height)
+}
+
+// The total difference between neighbors in one channel, in 32 by 32 pixels at the left edge.
+fn roughness(picture: Picture, channel: Size, top: Size) -> Int {
+  var total = 0
+  for y in top..top + 32 {
+    for x in 0..32 {
+      at = x * picture.channels + channel
+      total += (Int(picture.row(y)[at]) - picture.row(y)[at + picture.channels]).abs()
+    }
+  }
+
+  total
+}
+
+fn negative(picture: Picture) -> Picture {
+  Picture { ..picture, samples: picture.samples.map(level => 255 - level) }
+}
+
+// It's all 100, but for a speck at 15,15 and one more pixel at 10,10.
+fn specks(speck: Int, other: Int) -> Picture {
+  painted(21, 21, 1, (x, y, _) => {
+    if (x, y) == (15, 15) { speck } else if (x, y) == (10, 10) { other } else { 100 }
+  })
 }
 
 test "a grainy photo is measured and cleaned, and what was removed is saved" with scenarios {
@@ -54,7 +103,7 @@ test "a photo that's missing or damaged is reported, and nothing is saved" with 
       == CommandResult { exit_code: 1, stderr: "degrain: \"absent\": no such file or folder\n" }
     expect run_command("cut out removed")
       == CommandResult { exit_code: 1, stderr: "degrain: cut: it ends before its last pixel\n" }
-    expect read_file("out") is none and read_file("removed") is none
+    expect_nothing_saved()
   })
 }
 
@@ -63,7 +112,7 @@ test "the photo is never overwritten, however it's named" with scenarios {
     result = run_command(each("tiny tiny removed", "tiny out tiny", "tiny out ./tiny"))
     expect result.exit_code == 2 and result.stderr.contains("a result would overwrite the photo")
     expect read_file("tiny") == tiny_photo
-    expect read_file("out") is none and read_file("removed") is none
+    expect_nothing_saved()
   })
 }
 
@@ -94,8 +143,8 @@ test "whatever fails, a result's file is the old one or the whole new one" with 
 test "a photo that has to be read whole gives the same results" with scenarios {
   with_tool(() => {
     wall = write_wall()
-    write_file("long", concat(["P5 #{"-".repeat(5000)}\n38 38 255\n", wall.samples]))
-    expect run_command("long out2 removed2") == run_command("wall out removed")
+    write_photo(file_of(wall), has_long_header: true)
+    expect run_command("photo out2 removed2") == run_command("wall out removed")
     expect read_picture("out2") == read_picture("out")
     expect read_picture("removed2") == read_picture("removed")
   })
@@ -133,23 +182,13 @@ test "a strength of 0 changes nothing, and one below 0 is refused" with scenario
   })
 }
 
-// The average difference between two gray pictures, in the columns from `left` up to `right`.
-fn error_in(picture: Picture, truth: Picture, left: Size, right: Size) -> F64 {
-  var total = 0
-  for y in 0..truth.height {
-    for x in left..right { total += (Int(picture.row(y)[x]) - truth.row(y)[x]).abs() }
-  }
-
-  F64(total) / F64((right - left) * truth.height)
-}
-
 // A blur that left so little grain would be about 20 levels off in the texture.
 test "the grain goes, and hair and fabric stay" with scenarios {
   texture = each(Texture.all)
   truth = painted(96, 38, 1, (x, y, _) => if x < 38 { 100 } else { texture.level(x, y) })
   photo = with_grain(truth, 2, (_, _) => 8.0)
   with_tool(() => {
-    write_file("photo", concat([netpbm.header(photo), photo.samples]))
+    write_photo(file_of(photo))
     expect run_command("photo out removed").exit_code == 0
     cleaned = read_picture("out")
     expect error_in(cleaned, truth, 0, 38) < error_in(photo, truth, 0, 38) / 3.0
@@ -164,7 +203,7 @@ test "a plaid isn't taken for grain, even if nothing flat has its brightness" wi
 
   photo = with_grain(truth, 3, (_, _) => 4.0)
   with_tool(() => {
-    write_file("photo", concat([netpbm.header(photo), photo.samples]))
+    write_photo(file_of(photo))
     result = run_command("photo out removed")
     expect error_in(read_picture("out"), truth, 40, 96) < error_in(photo, truth, 40, 96)
     expect result.stdout.lines().size == 2 and result.stdout.contains("32-47")
@@ -183,38 +222,18 @@ test "lights in a black sky aren't taken for the grain of the shadows" with scen
 
   photo = with_grain(truth, 4, (level, _) => if level is 0 | 250 { 0.0 } else { 2.0 })
   with_tool(() => {
-    write_file("photo", concat([netpbm.header(photo), photo.samples]))
+    write_photo(file_of(photo))
     result = run_command("photo out removed")
     expect error_in(read_picture("out"), truth, 54, 150) < error_in(photo, truth, 54, 150) * 1.1
     expect result.stdout.lines().size == 2 and result.stdout.contains("112-127")
   })
 }
 
-const night_pgm: [u8] = embed "../test/photos/night.pgm"
-const sky_pgm: [u8] = embed "../test/photos/sky.pgm"
-
-fn negative(picture: Picture) -> Picture {
-  Picture { ..picture, samples: picture.samples.map(level => 255 - level) }
-}
-
-// The total difference between neighbors in one channel, in 32 by 32 pixels at the left edge.
-fn roughness(picture: Picture, channel: Size, top: Size) -> Int {
-  var total = 0
-  for y in top..top + 32 {
-    for x in 0..32 {
-      at = x * picture.channels + channel
-      total += (Int(picture.row(y)[at]) - picture.row(y)[at + picture.channels]).abs()
-    }
-  }
-
-  total
-}
-
 test "a sky that's clipped to black or white doesn't leave its band grainy" with scenarios {
-  night = netpbm.decode(night_pgm)
+  night = netpbm.decode(photos.night)
   (photo, band) = each((night, "   0-15"), (negative(night), "240-255"))
   with_tool(() => {
-    write_file("photo", concat([netpbm.header(photo), photo.samples]))
+    write_photo(file_of(photo))
     expect run_command("photo out removed")
       == CommandResult { stdout: "brightness   gray\n   {band}    4.3\n" }
     expect roughness(read_picture("out"), 0, 70) < roughness(photo, 0, 70) / 4
@@ -223,18 +242,15 @@ test "a sky that's clipped to black or white doesn't leave its band grainy" with
 
 test "a photo that's all clipped sky is measured on that" with scenarios {
   with_tool(() => {
-    write_file("sky", sky_pgm)
+    write_file("sky", photos.sky)
     expect run_command("sky out removed")
       == CommandResult { stdout: "brightness   gray\n      0-15    1.2\n" }
   })
 }
 
-const cloth_ppm: [u8] = embed "../test/photos/cloth.ppm"
-const cloth_pgm: [u8] = embed "../test/photos/cloth.pgm"
-
 test "a little wall that only stands out from the cloth in blue is cleaned" with scenarios {
   with_tool(() => {
-    write_file("cloth", cloth_ppm)
+    write_file("cloth", photos.color_cloth)
     result = run_command("cloth out removed")
     expect result.exit_code == 0
     expect result.stdout.lines() == [
@@ -252,17 +268,15 @@ test "a little wall that only stands out from the cloth in blue is cleaned" with
 
 test "a little wall that stands out in no channel isn't measured" with scenarios {
   with_tool(() => {
-    write_file("cloth", cloth_pgm)
+    write_file("cloth", photos.gray_cloth)
     expect run_command("cloth out removed") == CommandResult { stdout: "No grain was found.\n" }
     expect read_picture("out") == read_picture("cloth")
   })
 }
 
-const tangle_ppm: [u8] = embed "../test/photos/tangle.ppm"
-
 test "a channel that's measured again doesn't take a tangle of hair for grain" with scenarios {
   with_tool(() => {
-    write_file("tangle", tangle_ppm)
+    write_file("tangle", photos.tangle)
     result = run_command("tangle out removed")
     expect result.exit_code == 0
     expect result.stdout.lines() == [
@@ -275,26 +289,20 @@ test "a channel that's measured again doesn't take a tangle of hair for grain" w
   })
 }
 
-const dusk_pgm: [u8] = embed "../test/photos/dusk.pgm"
-
-// Saves the photo as "photo". With a long header, it has to be read whole.
-fn write_photo(file: [u8], has_long_header: Bool) {
-  comment = if has_long_header { " #{"-".repeat(5000)}" } else { "" }
-  write_file("photo", concat([file[..2], comment, file[2..]]))
-}
-
 test "smeared grain is measured in the rectangles that I point at" with scenarios {
   with_tool(() => {
-    write_photo(dusk_pgm, has_long_header: each(false, true))
+    write_photo(photos.dusk, has_long_header: each(false, true))
     expect run_command("photo out removed --flat 0,0,38,54 --flat 80,0,38,38 --flat 0,0,38,22")
       == CommandResult { stdout: "brightness   gray\n     32-47    5.6\n    96-111    3.6\n" }
-    expect read_picture("out").samples.sum(level => Int(level)) == 455_648
+
+    // The total is the owner's, from the cases that came with --flat.
+    expect total_of("out") == 455_648
   })
 }
 
 test "one square in the photo's corner is enough, and the strength still applies" with scenarios {
   with_tool(() => {
-    write_photo(dusk_pgm, has_long_header: each(false, true))
+    write_photo(photos.dusk, has_long_header: each(false, true))
     strength = each(0, 100)
     expect run_command("--flat 96,32,22,22 photo out removed --strength {strength}")
       == CommandResult { stdout: "brightness   gray\n    96-111    3.6\n" }
@@ -312,15 +320,13 @@ test "a wrong rectangle is quoted, and nothing is saved" with scenarios {
   )
 
   with_tool(() => {
-    write_photo(dusk_pgm, has_long_header: each(false, true))
+    write_photo(photos.dusk, has_long_header: each(false, true))
     result = run_command("photo out removed --flat 80,0,38,38 --flat {rectangle}")
     expect result.exit_code == 2 and result.stdout == ""
     expect result.stderr.contains(rectangle) and result.stderr.contains(reason)
-    expect read_file("out") is none and read_file("removed") is none
+    expect_nothing_saved()
   })
 }
-
-const scarf_ppm: [u8] = embed "../test/photos/scarf.ppm"
 
 const edited_table =
   "brightness red green blue\r\n\r\n32-47\t-\t3.5\t-\r\n48-63 - - -\r\n  64-79  4  6.1  -\r\n"
@@ -328,7 +334,7 @@ const edited_table =
 
 test "a photo that's too small to measure is cleaned by an edited table" with scenarios {
   with_tool(() => {
-    write_photo(scarf_ppm, has_long_header: each(false, true))
+    write_photo(photos.scarf, has_long_header: each(false, true))
     write_file("table", edited_table)
     result = run_command("photo out removed --grain table --strength 90")
     expect result.exit_code == 0
@@ -339,14 +345,15 @@ test "a photo that's too small to measure is cleaned by an edited table" with sc
       "    96-111    7.5      -    4.2",
     ]
 
-    expect read_picture("out").samples.sum(level => Int(level)) == 96_263
+    // The total is the owner's, from the cases that came with --grain.
+    expect total_of("out") == 96_263
   })
 }
 
 test "a table that was printed is printed back, whatever the photo's own grain" with scenarios {
   with_tool(() => {
     wall = write_wall()
-    write_file("dusk", dusk_pgm)
+    write_file("dusk", photos.dusk)
     first = run_command(each("tiny out removed", "dusk out removed --flat 0,0,38,54"))
     write_file("table", first.stdout)
     expect run_command("wall out removed --grain table") == first
@@ -366,11 +373,11 @@ test "a wrong table is named with its first wrong line, and nothing is saved" wi
   )
 
   with_tool(() => {
-    write_photo(scarf_ppm, has_long_header: each(false, true))
+    write_photo(photos.scarf, has_long_header: each(false, true))
     write_file("wrong.txt", table)
     expect run_command("photo out removed --grain wrong.txt")
       == CommandResult { exit_code: 1, stderr: "degrain: wrong.txt: {message}\n" }
-    expect read_file("out") is none and read_file("removed") is none
+    expect_nothing_saved()
   })
 }
 
@@ -378,7 +385,7 @@ test "a table that's missing is reported, and nothing is saved" with scenarios {
   with_tool(() => {
     expect run_command("tiny out removed --grain absent")
       == CommandResult { exit_code: 1, stderr: "degrain: \"absent\": no such file or folder\n" }
-    expect read_file("out") is none and read_file("removed") is none
+    expect_nothing_saved()
   })
 }
 
@@ -387,14 +394,14 @@ test "a folder that's given as the table is called a folder" with scenarios {
     write_file("tables/gray.txt", "brightness gray\n96-111 4\n")
     expect run_command("tiny out removed --grain tables")
       == CommandResult { exit_code: 1, stderr: "degrain: \"tables\": it's a folder\n" }
-    expect read_file("out") is none and read_file("removed") is none
+    expect_nothing_saved()
   })
 }
 
 test "the table is never overwritten, however it's named" with scenarios {
   with_tool(() => {
     main_host().edit_disk(disk => { disk.ignores_case = true })
-    write_file("scarf", scarf_ppm)
+    write_file("scarf", photos.scarf)
     write_file("table", edited_table)
     results = each("table out", "out ./table", "out TABLE")
     result = run_command("scarf {results} --grain table {each("", "--replace")}")
@@ -409,21 +416,17 @@ test "--flat and --grain can't be given together" with scenarios {
     write_file("table", "No grain was found.\n")
     result = run_command("wall out removed --flat 0,0,38,38 --grain table")
     expect result.exit_code == 2 and result.stderr.contains("can't be used together")
-    expect read_file("out") is none and read_file("removed") is none
+    expect_nothing_saved()
   })
 }
 
-const plaster_pgm: [u8] = embed "../test/photos/plaster.pgm"
-const smeared_pgm: [u8] = embed "../test/photos/smeared.pgm"
-const swatch_ppm: [u8] = embed "../test/photos/swatch.ppm"
-
-fn total_of(name: Str) -> Int { read_picture(name).samples.sum(level => Int(level)) }
-
 test "an amount below 100 keeps a share of the grain" with scenarios {
   with_tool(() => {
-    write_photo(plaster_pgm, has_long_header: each(false, true))
+    write_photo(photos.plaster, has_long_header: each(false, true))
     expect run_command("photo out removed --amount 70")
       == CommandResult { stdout: "brightness   gray\n     64-79    7.6\n" }
+
+    // The totals are the owner's, from the cases that came with --amount.
     expect total_of("out") == 115_374 and total_of("removed") == 204_872
 
     expect run_command("out again removed --flat 0,0,40,40 --amount 0")
@@ -435,10 +438,13 @@ test "an amount below 100 keeps a share of the grain" with scenarios {
 
 test "an amount above 100 takes out more of a smeared grain" with scenarios {
   with_tool(() => {
-    write_photo(smeared_pgm, has_long_header: each(false, true))
+    write_photo(photos.smeared, has_long_header: each(false, true))
     expect run_command("photo out removed --flat 0,0,24,24 --amount 130")
       == CommandResult { stdout: "brightness   gray\n     48-63    6.6\n" }
+
+    // The totals are the owner's, from the cases that came with --amount.
     expect total_of("out") == 32_323 and total_of("removed") == 73_540
+
     expect run_command("out again removed --flat 0,0,24,24 --amount 100")
       == CommandResult { stdout: "brightness   gray\n     48-63    2.0\n" }
   })
@@ -446,19 +452,23 @@ test "an amount above 100 takes out more of a smeared grain" with scenarios {
 
 test "no amount makes a pixel darker or brighter than all of its search area" with scenarios {
   with_tool(() => {
-    write_photo(plaster_pgm, has_long_header: each(false, true))
+    write_photo(photos.plaster, has_long_header: each(false, true))
     expect run_command("photo out removed --amount 200").exit_code == 0
 
     // The filter takes a 97 to 75 and a 48 to 70, so twice its change would give 53 and 92.
     cleaned = read_picture("out")
     expect cleaned.samples[413] == 56 and cleaned.samples[1526] == 85
+
+    // No case of the owner's has this amount, so the totals are those of the plain filter's result.
+    photo = netpbm.decode(photos.plaster)
+    expect cleaned == plain.denoise(photo, matching.tolerances(noise.measure(photo), 100), 200)
     expect total_of("out") == 115_383 and total_of("removed") == 204_704
   })
 }
 
 test "an amount works with a table and a strength" with scenarios {
   with_tool(() => {
-    write_photo(swatch_ppm, has_long_header: each(false, true))
+    write_photo(photos.swatch, has_long_header: each(false, true))
     write_file("table", "brightness red green blue\n48-63 - 5.5 5\n80-95 6 - -\n")
     result = run_command("photo out removed --grain table --strength 120 --amount 50")
     expect result.exit_code == 0
@@ -468,13 +478,14 @@ test "an amount works with a table and a strength" with scenarios {
       "     80-95    6.0      -      -",
     ]
 
+    // The totals are the owner's, from the cases that came with --amount.
     expect total_of("out") == 22_057 and total_of("removed") == 36_844
   })
 }
 
 test "no amount changes the table, and 100 changes nothing at all" with scenarios {
   with_tool(() => {
-    write_photo(plaster_pgm, has_long_header: each(false, true))
+    write_photo(photos.plaster, has_long_header: each(false, true))
     amount = each(0, 100, 200)
     expect run_command("photo out2 removed2 --amount {amount}") == run_command("photo out removed")
     expect (read_file_bytes("out2") == read_file_bytes("out")) == (amount == 100)
@@ -487,27 +498,22 @@ test "an amount that isn't a whole number from 0 to 200 is refused" with scenari
     amount = each("201", "70.5", "-1", "70%", "1e2", "half", "99999999999999999999", "")
     result = run_command("tiny out removed --amount {amount}")
     expect result.exit_code == 2 and result.stdout == "" and result.stderr.contains("--amount")
-    expect read_file("out") is none and read_file("removed") is none
+    expect_nothing_saved()
   })
 }
 
-const knit_pgm: [u8] = embed "../test/photos/knit.pgm"
-
 test "a sweater keeps its stitches, and only the wall above it is measured" with scenarios {
   with_tool(() => {
-    write_file("knit", knit_pgm)
+    write_file("knit", photos.knit)
     expect run_command("knit out removed")
       == CommandResult { stdout: "brightness   gray\n     16-31    4.4\n" }
     expect roughness(read_picture("out"), 0, 80) > roughness(read_picture("knit"), 0, 80) * 9 / 10
   })
 }
 
-const beach_pgm: [u8] = embed "../test/photos/beach.pgm"
-const uneven_pgm: [u8] = embed "../test/photos/uneven.pgm"
-
 test "sand stays rough below a plain sky that's as bright" with scenarios {
   with_tool(() => {
-    write_file("beach", beach_pgm)
+    write_file("beach", photos.beach)
     expect run_command("beach out removed")
       == CommandResult { stdout: "brightness   gray\n     64-79    4.4\n" }
     expect roughness(read_picture("out"), 0, 160)
@@ -517,17 +523,15 @@ test "sand stays rough below a plain sky that's as bright" with scenarios {
 
 test "a part of a wall that's only a little calmer doesn't set its grain" with scenarios {
   with_tool(() => {
-    write_file("wall", uneven_pgm)
+    write_file("wall", photos.uneven)
     expect run_command("wall out removed")
       == CommandResult { stdout: "brightness   gray\n     64-79    6.3\n" }
   })
 }
 
-const lamp_ppm: [u8] = embed "../test/photos/lamp.ppm"
-
 test "a wall under a street lamp is cleaned, though its blue is nearly all black" with scenarios {
   with_tool(() => {
-    write_file("lamp", lamp_ppm)
+    write_file("lamp", photos.lamp)
     result = run_command("lamp out removed")
     expect result.exit_code == 0
     expect result.stdout.lines() == [
@@ -543,12 +547,9 @@ test "a wall under a street lamp is cleaned, though its blue is nearly all black
   })
 }
 
-const stars_pgm: [u8] = embed "../test/photos/stars.pgm"
-const frame_pgm: [u8] = embed "../test/photos/frame.pgm"
-
 test "stars in a black sky aren't grain, even if I point at them" with scenarios {
   with_tool(() => {
-    write_file("stars", stars_pgm)
+    write_file("stars", photos.stars)
     expect run_command("stars out removed {each("", "--flat 0,0,86,54")}")
       == CommandResult { stdout: "No grain was found.\n" }
     expect read_picture("out") == read_picture("stars")
@@ -557,16 +558,9 @@ test "stars in a black sky aren't grain, even if I point at them" with scenarios
 
 test "a sky that's nearly all black gets no row" with scenarios {
   with_tool(() => {
-    write_file("frame", frame_pgm)
+    write_file("frame", photos.frame)
     expect run_command("frame out removed")
       == CommandResult { stdout: "brightness   gray\n     16-31    5.5\n" }
-  })
-}
-
-// It's all 100, but for a speck at 15,15 and one more pixel at 10,10.
-fn specks(speck: Int, other: Int) -> Picture {
-  painted(21, 21, 1, (x, y, _) => {
-    if (x, y) == (15, 15) { speck } else if (x, y) == (10, 10) { other } else { 100 }
   })
 }
 
@@ -575,7 +569,7 @@ test "a speck that's over the noise limit doesn't change my pixel at an amount o
   speck = each(0, 100)
   photo = specks(speck, 110)
   with_tool(() => {
-    write_photo(concat([netpbm.header(photo), photo.samples]), has_long_header: each(false, true))
+    write_photo(file_of(photo), has_long_header: each(false, true))
     write_file("table", "brightness gray\n96-111 4\n")
     expect run_command("photo out removed --grain table --amount 200")
       == CommandResult { stdout: "brightness   gray\n    96-111    4.0\n" }

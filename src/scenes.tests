@@ -2,6 +2,7 @@
 import math { pi, tau }
 import random
 import ./matching { Tolerances }
+import ./netpbm
 import ./picture { Channels, Picture, Side }
 
 // `level` is given x, y and the channel.
@@ -20,6 +21,8 @@ pub fn painted(
 
   Picture { width, height, channels, samples }
 }
+
+pub fn file_of(picture: Picture) -> List<u8> { concat([netpbm.header(picture), picture.samples]) }
 
 // Adds Gaussian grain. `grain` is given a sample's level and channel, and returns the average
 // difference that two such samples should have.

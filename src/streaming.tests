@@ -3,11 +3,9 @@ import system { FakeDisk }
 import ./blend { full_amount }
 import ./picture { Channels }
 import ./plain
-import ./scenes { even_tolerances, painted }
+import ./scenes { even_tolerances, file_of, painted }
 
 with Fs, Disk, FileInfo, FileControl = FakeDisk.new()
-
-fn file_of(picture: Picture) -> List<u8> { concat([netpbm.header(picture), picture.samples]) }
 
 // Saves a grainy picture that brightens downward as "photo", and opens it.
 fn open_photo(width: Size, height: Size, channels: Channels, seed: Int) -> (Picture, Source) {
