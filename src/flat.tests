@@ -4,7 +4,7 @@ fn usable_readings(picture: Picture) -> List<Reading> {
   readings(picture).filter(reading => reading.is_usable)
 }
 
-test "a reading, worked by hand" {
+test "a square's reading is the one that was worked by hand" {
   // One sample is 32 above the rest, and one is 32 below. Each is in 2 pairs of each kind, so the
   // 256 pairs of a kind differ by half a level on average. The squares around them have no grain,
   // so theirs isn't in a flat block.

@@ -98,7 +98,7 @@ test "a printed table is printed back unchanged" (
   expect noise.report(read(printed, channels)) == printed
 }
 
-test "so is every grain that there is, and a table with none" {
+test "every grain that there is, and a table with none, is printed back unchanged" {
   for grain in 0..=255 * grain_per_level {
     printed = noise.report([Curve { points: [Point { brightness: u8(grain % 256), grain }] }])
     expect noise.report(read(printed, 1)) == printed

@@ -61,6 +61,11 @@ test "a plain wall's grain is found, whether it's fine or smeared, faint or stro
   }
 }
 
+test "grain that's smeared over its neighbors is measured" {
+  fine = with_grain(painted(104, 104, 3, (_, _, _) => 104), 4, (_, _) => 16.0)
+  for curve in measure(smeared(fine)) { expect is_near(curve.grain_at(104), 6.0) }
+}
+
 test "fine hair isn't taken for grain, whatever its angle" {
   mistaken = List.filled_by(180, degrees => degrees).filter(degrees => {
     hair = with_grain(fine_hair(72, degrees), degrees, (_, _) => 4.0)
@@ -205,23 +210,22 @@ test "a little wall that stands out from the cloth in any channel is measured in
   }
 }
 
+// The readings of `count` squares that are all the same.
+fn alike(count: Size, brightness: u8, grain: Grain, is_usable: Bool = true) -> List<Reading> {
+  List.filled(count, Reading { channel: 0, brightness, grain, is_usable })
+}
+
 test "a band takes its lower quartile, and needs three squares" {
-  samples: List<(u8, Grain)> = [(16, 900), (31, 100), (20, 200), (21, 800), (32, 5), (47, 5)]
-  readings =
-    samples.map(((brightness, grain)) => Reading { channel: 0, brightness, grain, is_usable: true })
+  squares: List<(u8, Grain)> = [(16, 900), (31, 100), (20, 200), (21, 800), (32, 5), (47, 5)]
+  readings = squares.flat_map(((brightness, grain)) => alike(1, brightness, grain))
   expect fit(readings, :first).points == [Point { brightness: 22, grain: 200 }]
   expect fit(readings[..3], :first).points == [Point { brightness: 22, grain: 100 }]
 }
 
 test "a band is left out if under a tenth of its squares are usable" {
-  readings =
-    List.filled_by(31, i => Reading { channel: 0, brightness: 80, grain: 900, is_usable: i < 3 })
+  readings = alike(3, 80, 900) + alike(28, 80, 900, is_usable: false)
   expect fit(readings[..30], :first).points == [Point { brightness: 80, grain: 900 }]
   expect fit(readings, :first).points == []
-}
-
-fn alike(count: Size, brightness: u8, grain: Grain, is_usable: Bool = true) -> List<Reading> {
-  List.filled(count, Reading { channel: 0, brightness, grain, is_usable })
 }
 
 test "a band goes by its squares of under half its grain, if they're three and a tenth" {
@@ -240,7 +244,7 @@ test "a band goes by its squares of under half its grain, if they're three and a
   expect if is_used { point == Point { brightness: 90, grain } } else { point.grain == 1000 }
 }
 
-test "it only does so once, and not in a second measure or in rectangles" {
+test "calm squares are only preferred once, and not in a second measure or in rectangles" {
   readings = alike(60, 80, 4000) + alike(12, 80, 1000) + alike(3, 80, 100)
   (quorum, grain) = each<(Quorum, Int)>((:first, 1000), (:second, 4000), (:marked, 4000))
   expect fit(readings, quorum).points == [Point { brightness: 80, grain }]
@@ -258,29 +262,18 @@ test "clipped squares that were left out aren't calm, and don't count toward the
 test "clipped squares only count if a band can't be measured without them" {
   // These are how many unclipped squares are usable and how many aren't, and the band's grain.
   (usable, others, grain) = each((3, 0, 900), (3, 27, 900), (2, 0, 300), (3, 28, 300))
-  sky = List.filled(100, Reading { channel: 0, brightness: 1, grain: 300, is_usable: true })
-  shadow = List.filled_by(usable + others, i => {
-    Reading { channel: 0, brightness: 10, grain: 900, is_usable: i < usable }
-  })
-
+  sky = alike(100, 1, 300)
+  shadow = alike(usable, 10, 900) + alike(others, 10, 900, is_usable: false)
   expect fit(sky + shadow, :first).points.map(point => point.grain) == [grain]
 }
 
-test "with no share asked for, three squares are still needed, and unclipped ones come first" {
+test "a second measure needs three squares but not a tenth, and unclipped ones come first" {
   // These are how many clipped and unclipped squares are usable, and the grain that's found.
   (clipped, unclipped, grains) =
     each<(Int, Int, List<Int>)>((9, 3, [900]), (1, 2, [300]), (0, 2, []))
-  sky = List.filled(clipped, Reading { channel: 0, brightness: 1, grain: 300, is_usable: true })
-  shadow = List.filled_by(200, i => {
-    Reading { channel: 0, brightness: 10, grain: 900, is_usable: i < unclipped }
-  })
-
+  sky = alike(clipped, 1, 300)
+  shadow = alike(unclipped, 10, 900) + alike(200 - unclipped, 10, 900, is_usable: false)
   expect fit(sky + shadow, :second).points.map(point => point.grain) == grains
-}
-
-test "grain that's smeared over its neighbors is measured too" {
-  fine = with_grain(painted(104, 104, 3, (_, _, _) => 104), 4, (_, _) => 16.0)
-  for curve in measure(smeared(fine)) { expect is_near(curve.grain_at(104), 6.0) }
 }
 
 fn two_points() -> Curve {

@@ -13,7 +13,7 @@ fn speck(level: Int) -> Picture {
   painted(15, 15, 1, (x, y, _) => if x == 7 and y == 7 { level } else { 100 })
 }
 
-test "an average, worked by hand" {
+test "a speck's average is the one that was worked by hand" {
   // The limit is 9 * 20 = 180. The 112 patches that miss the speck are 120 from its own, and weigh
   // 14 each. The other 8 are 240 from it. So the speck becomes 100 + 120 * 31 / (31 + 112 * 14).
   expect denoise(speck(220), even_tolerances(20)).samples[7 * 15 + 7] == 102
@@ -24,7 +24,7 @@ test "a speck that differs by more than the limit is kept, and doesn't leak" {
   expect denoise(speck(150), even_tolerances(10)) != speck(150)
 }
 
-test "the limit follows the brightness" {
+test "the noise limit follows the brightness" {
   var shadows_only = even_tolerances(0)
   shadows_only[0][..128].fill(20 * 8)
   bumpy = painted(16, 4, 1, (x, y, _) => (if x < 8 { 40 } else { 200 }) + (x + y) % 2 * 4)
@@ -66,7 +66,7 @@ test "one dark pixel lets the change go further, if it's in the search area" {
   expect denoise(photo, even_tolerances(20), 200).samples[7 * 15 + 7] == level
 }
 
-test "it does if its patch is at the noise limit, where it has no weight, and not if it's over" {
+test "a dark pixel lets the change go further if it's at the noise limit, but not if it's over" {
   // The limit is 180, and the two patches only differ in their middles.
   (dark, level) = each((40, 40), (39, 100))
   var photo = speck(220)

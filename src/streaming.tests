@@ -67,11 +67,11 @@ test "there's no seam between strips, even if the last is shorter than a margin"
   expect_plain_results(3, height, each(1, 3), usual_height)
 }
 
-test "nor is there one at another amount, where a level's range reaches into the next strips" {
+test "there's no seam at any amount, even where a level's range reaches into the next strips" {
   expect_plain_results(4, 30, each(1, 3), each(1, 7), amount: each(70, 200))
 }
 
-test "a piece may end inside the header, a pixel, a row or a strip" {
+test "a written piece may end inside the header, a pixel, a row or a strip" {
   expect_plain_results(5, 17, 3, 8, each(1, 7, 15, 64, 131))
 }
 

@@ -39,7 +39,7 @@ test "small pictures give the plain filter's bytes, in strips of any height" (
   expect denoise(photo, tolerances, full_amount, strip_height) == plain.denoise(photo, tolerances)
 }
 
-test "so do they at any amount" (
+test "small pictures give the plain filter's bytes at any amount" (
   width: SmallSide,
   height: SmallSide,
   channels: Channels,
@@ -53,7 +53,9 @@ test "so do they at any amount" (
     == plain.denoise(photo, tolerances, amount)
 }
 
-test "up to 100, a result lies between the photo's level and the filter's" (seed: u16) {
+test "up to an amount of 100, a result lies between the photo's level and the filter's" (
+  seed: u16,
+) {
   (photo, tolerances) = speckled(9, 7, 3, 60, seed)
   full = denoise(photo, tolerances, full_amount)
   expect denoise(photo, tolerances, 0) == photo
@@ -77,18 +79,18 @@ test "there's no seam between tiles or strips" {
   expect denoise(photo, tolerances, full_amount) == plain.denoise(photo, tolerances)
 }
 
-test "nor is there one above an amount of 100, where a range reaches across them" {
+test "there's no seam above an amount of 100, where a range reaches across tiles and strips" {
   (width, height) = each((max_width + 7, 2), (3, usual_height + 7))
   (photo, tolerances) = speckled(width, height, each(1, 3), 40, 1)
   expect denoise(photo, tolerances, 200) == plain.denoise(photo, tolerances, 200)
 }
 
-test "a full tile, and the corner where four meet" {
+test "a full tile, and the corner where four meet, give the plain filter's bytes" {
   (photo, tolerances) = speckled(max_width + 2, usual_height + 2, 1, 40, 2)
   expect denoise(photo, tolerances, full_amount) == plain.denoise(photo, tolerances)
 }
 
-test "the largest sums and distances fit" {
+test "the filter's largest sums and distances don't wrap" {
   white = painted(12, 12, 3, (_, _, _) => 255)
   checkered = painted(12, 12, 3, (x, y, _) => (x + y) % 2 * 255)
   (photo, tolerances) = (each(white, checkered), even_tolerances(each(0, 200, 255)))

@@ -12,7 +12,7 @@ test "every reading is the plain one, on both sides of a group's edge" {
   expect fitting.measure(picture, []) == noise.measure(picture)
 }
 
-test "the largest sums fit" {
+test "a square's largest sums don't wrap" {
   var rng = random.new(1)
   white = painted(38, 38, 3, (_, _, _) => 255 - rng.below(2))
   harsh = painted(38, 38, 3, (_, _, _) => 255 * rng.below(2))

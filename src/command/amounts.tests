@@ -93,7 +93,7 @@ test "an amount works with a table and a strength" with scenarios {
   })
 }
 
-test "no amount changes the table, and 100 changes nothing at all" with scenarios {
+test "no amount changes the table, and 100 is the same as no amount" with scenarios {
   with_tool(() => {
     write_photo(photos.plaster, has_long_header: each(false, true))
     amount = each(0, 100, 200)

@@ -136,7 +136,7 @@ test "a sky that's clipped to black or white doesn't leave its band grainy" with
   })
 }
 
-test "a photo that's all clipped sky is measured on that" with scenarios {
+test "a photo that's all clipped sky is measured on its clipped squares" with scenarios {
   with_tool(() => {
     write_file("sky", photos.sky)
     expect run_command("sky out removed")
