@@ -2,6 +2,7 @@
 // have a file for each feature.
 import server/scenarios { CommandResult, read_file, read_file_bytes, run_command, write_file }
 import ./netpbm
+import ./photos
 import ./picture { Picture }
 import ./scenes { file_of, painted, with_grain }
 
@@ -50,6 +51,21 @@ test "a grainy photo is measured and cleaned, and what was removed is saved" wit
     for i, level in read_picture("removed").samples {
       expect cleaned.samples[i] + (Int(level) - 128) / 4 == wall.samples[i]
     }
+  })
+}
+
+test "the results drop the photo's comment, and the removed picture is grain" with scenarios {
+  with_tool(() => {
+    write_photo(photos.door)
+    expect run_command("photo out removed -s 70")
+      == CommandResult { stdout: "brightness   gray\n     80-95    6.9\n" }
+    for name in ["out", "removed"] { expect read_file_bytes(name) == file_of(read_picture(name)) }
+
+    // The totals are the owner's, from the case that came with this photo.
+    expect total_of("out") == 140_926 and total_of("removed") == 204_708
+
+    expect run_command("removed again removed2 --flat 0,0,40,40")
+      == CommandResult { stdout: "brightness   gray\n   112-127   19.0\n   128-143   18.9\n" }
   })
 }
 

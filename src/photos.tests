@@ -6,8 +6,17 @@ pub const beach: [u8] = embed "../test/photos/beach.pgm"
 // Striped cloth, and a little wall that only stands out from it in blue
 pub const color_cloth: [u8] = embed "../test/photos/cloth.ppm"
 
+// A plain door, with a comment in its header
+pub const door: [u8] = embed "../test/photos/door.pgm"
+
+// A plain sky above sand that's little over twice as strong as its grain
+pub const dune: [u8] = embed "../test/photos/dune.pgm"
+
 // Two areas of smeared grain, with detail between them
 pub const dusk: [u8] = embed "../test/photos/dusk.pgm"
+
+// A wall that's nearly all at one level, with the rest a level brighter
+pub const faint: [u8] = embed "../test/photos/faint.pgm"
 
 // A shadow, and a sky that's nearly all black
 pub const frame: [u8] = embed "../test/photos/frame.pgm"

@@ -2,7 +2,8 @@
 import server/scenarios {
   CommandResult, check_all_or_nothing, main_host, read_file, run_command, write_file,
 }
-import /src/main { expect_nothing_saved, tiny_photo, with_tool }
+import /src/main { expect_nothing_saved, tiny_photo, total_of, with_tool, write_photo }
+import /src/photos
 
 test "a photo that's missing or damaged is reported, and nothing is saved" with scenarios {
   with_tool(() => {
@@ -10,6 +11,15 @@ test "a photo that's missing or damaged is reported, and nothing is saved" with 
       == CommandResult { exit_code: 1, stderr: "degrain: \"absent\": no such file or folder\n" }
     expect run_command("cut out removed")
       == CommandResult { exit_code: 1, stderr: "degrain: cut: it ends before its last pixel\n" }
+    expect_nothing_saved()
+  })
+}
+
+test "a photo that lacks only its last pixel is refused, and nothing is saved" with scenarios {
+  with_tool(() => {
+    write_photo(photos.door[..photos.door.size - 1], has_long_header: each(false, true))
+    expect run_command("photo out removed")
+      == CommandResult { exit_code: 1, stderr: "degrain: photo: it ends before its last pixel\n" }
     expect_nothing_saved()
   })
 }
@@ -52,6 +62,21 @@ test "the cleaned picture is saved even if the other result can't be" with scena
     result = run_command("tiny out nowhere/removed")
     expect result.exit_code == 1 and result.stderr.contains("no such file or folder")
     expect read_file("out") == tiny_photo
+  })
+}
+
+test "the picture that stays when the other result fails is fully cleaned" with scenarios {
+  with_tool(() => {
+    write_photo(photos.door)
+    result = run_command("photo out nowhere/removed")
+    expect result.exit_code == 1 and result.stdout == ""
+    expect result.stderr.contains("no such file or folder")
+
+    // The total is the owner's, from the case that came with this photo.
+    expect total_of("out") == 140_860
+
+    expect run_command("out again removed --flat 0,0,40,40")
+      == CommandResult { stdout: "brightness   gray\n     80-95    1.0\n" }
   })
 }
 

@@ -81,6 +81,15 @@ test "sand stays rough below a plain sky that's as bright" with scenarios {
   })
 }
 
+// README.md gives this as a limit.
+test "sand that's little over twice the grain can set its band's grain" with scenarios {
+  with_tool(() => {
+    write_photo(photos.dune)
+    expect run_command("photo out removed")
+      == CommandResult { stdout: "brightness   gray\n     64-79    7.8\n" }
+  })
+}
+
 test "a part of a wall that's only a little calmer doesn't set its grain" with scenarios {
   with_tool(() => {
     write_file("wall", photos.uneven)
@@ -114,6 +123,17 @@ test "stars in a black sky aren't grain, even if I point at them" with scenarios
     expect run_command("stars out removed {each("", "--flat 0,0,86,54")}")
       == CommandResult { stdout: "No grain was found.\n" }
     expect read_picture("out") == read_picture("stars")
+  })
+}
+
+// README.md gives this as a limit.
+test "a wall whose faint grain is all to one side gets no row, even if I point at it"
+    with scenarios {
+  with_tool(() => {
+    write_photo(photos.faint)
+    expect run_command("photo out removed --flat 0,0,38,38")
+      == CommandResult { stdout: "No grain was found.\n" }
+    expect read_picture("out") == read_picture("photo")
   })
 }
 

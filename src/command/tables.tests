@@ -38,6 +38,18 @@ test "a table that was printed is printed back, whatever the photo's own grain" 
   })
 }
 
+test "only the last table that's given is read" with scenarios {
+  with_tool(() => {
+    write_photo(photos.door)
+    write_file("wrong.txt", "brightness gray\n80-95 x\n")
+    write_file("none.txt", "No grain was found.\n")
+    expect run_command("photo out removed --grain wrong.txt --grain none.txt")
+      == CommandResult { stdout: "No grain was found.\n" }
+    expect read_picture("out") == read_picture("photo")
+    expect read_picture("removed").samples.all(level => level == 128)
+  })
+}
+
 test "a wrong table is named with its first wrong line, and nothing is saved" with scenarios {
   (table, message) = each(
     (

@@ -1,0 +1,4 @@
+P5
+38 38
+255
+dddeddddedddddddddddddddddddeeddddddddddddddddddddddeddedddddddddddddeddddddeddddedddddddddddddddddddddddddedddddddeddddddddddeddddedddddddedddeddddededdddddddedeedddeddddddddeddddedddeddddedddddddddeddddddddddedddddeddeeddddddddddddddeedededddedddddddddddededddddddeedddddddddedddddddddddddddddddddedddddddddddddddddddedddddedddddddddedddddddddeddddeddddddeeddddddddedddddddddddddddedddedddedddedddddddeddddddddddddddddddeededddeddddddddedddddeddddddddedddddddddddddddddddddddddededddddddddeddedddddeeddddddddddededddddeeddddddedddeddddeddedddedddeddddddddddddedddddeddddddddddedddddddeedddedddeddeddeddeddddeddedddddddddddeddddddeddddddddddeeddddddddeddddddddddedddddddddeeddedddeddddddddddeddeddddddedddddddeedddddddddddddddddddddddddddddddddddddddddddddddeddddddddddddddddddedddddddeddddddddddedeedddddeeddddddddedddddddedddeddedddddddddddddddddddddddddddddddddddddddddeddddddddddddddddddddddddddddddedddedddddddddddddeddedddeddeddddddddedddedededdddeeedddddedddddedddedddddddddededdeddddddedddddddddddddddddddeddddddddddddedededdddddddddedddddddeeeedddddddedddddeddddeedddddddddddddddddddddddddddddddddedddddddddddddddedddddddddddddedddeddddddddedddedddddddddedddddddeddddddddddddddddddddddddddddddddddededdddddeeddddddddddeddeddeedddededddddddddeddddeddddededddedddeeddddddeeddddddddddddedddddddedddddddddddddddedddeddddedddddddddddddeeddeddddddddedddddddeddddddddddedddddddddeededdddddddedddddddddddddddddddddeedddedddddedddddddeeddddede
