@@ -1,16 +1,16 @@
 // The fast filter, for a piece of the picture that's one line of vectors wide (see lines.stet).
 //
-// It works down the tile a few rows at a time, in three stages, and keeps only the latest rows of
+// It works down the tile a few rows at a time, in four stages, and keeps only the latest rows of
 // each, so that everything stays in a core's cache:
-// 1. `load` lays out a row of the photo in the forms that the other two stages read.
+// 1. `load` lays out a row of the photo in the forms that the other stages read.
 // 2. `compare` finds the distance from each patch to its shifted copy, for each shift.
 // 3. `average` turns a row's distances into weights, and adds up its neighbors four at a time.
-//    At any amount but the full one, `blend` then scales each change.
+// 4. `blend` scales each change, at any amount but the full one. It's in tile_blend.stet.
 //
 // Sums in the hot loops are written with `+%`, which has no guard. Each stage claims that its sums
 // equal the model's exact ones, so none that reaches a result wraps. The terms of those claims, and
-// their lemmas, are in the parts.
-part proofs/averaging, proofs/blending, proofs/tile
+// their lemmas, are in proofs/.
+part tile_blend, proofs/averaging, proofs/blending, proofs/tile
 
 import ./blend { Amount, full_amount }
 import ./lines { Line, PackedLine, line_width, phases }
@@ -63,11 +63,15 @@ claim max_distance * tolerance_per_level <= 65_535
 // pixel than three differences do. These are the parts of that. A gray pixel only has its `sum`.
 type Colors { sum: Words, red_and_green: Words, twice_blue: Words }
 
-const black = Colors { sum: zeros, red_and_green: zeros, twice_blue: zeros }
-const white = Colors { sum: [255; lanes], red_and_green: [65_535; lanes], twice_blue: [510; lanes] }
-
 // A dot product takes the levels as signed bytes, so they're kept less this.
 const mid_level = 128
+
+// A stack has a pixel's levels in four rows, which one dot product adds up. Three stacks cover a
+// column of the search area and one more row. That row is below the area for an even row, and above
+// it for the odd row that follows, so the two use the same stacks.
+const stack_height = 4
+const stacks_per_column = 3
+const stacked_rows = stacks_per_column * stack_height
 
 // Working space, which can be used for one tile after another. Row r is kept at r modulo the size.
 pub type Tile<channels> {
@@ -96,6 +100,7 @@ pub inline spec fn Tile.is_for<channels>(self, tolerances: Tolerances) -> Bool {
 pub fn Tile.new<channels>(tolerances: Tolerances) -> Box<Tile<channels>> {
   claim result.is_for(tolerances)
 
+  black = Colors { sum: zeros, red_and_green: zeros, twice_blue: zeros }
   var tile = Box.of(Tile<channels> {
     tolerance_bytes: [[[[0; 2 * lanes]; 4]; 2]; channels],
     colors: [[black; wide_phases]; kept_rows],
@@ -203,7 +208,7 @@ pub fn Tile.denoise<channels>(
         strip.prefetch(start + at)
       }
 
-      @average(row, amount, view)
+      @clean_row(row, amount, view)
       spec before = strip
       strip[start..start + size].copy_from(@samples[margin * channels..][..size])
       proof writes_a_row(before, strip, @samples, photo, tolerances, amount, area, row - first_row)
@@ -585,17 +590,19 @@ inline fn slot_of(row: Size, shift: Shift, phase: Int) -> Size {
   lanes + line * line_width + (phase & (phases - 1)) * lanes + (phase >> 3)
 }
 
-// Leaves a row of the result in `samples`.
-simd fn Tile.average<channels>(edit self, row: Size, amount: Amount, view: ProofOnly<View>) {
+// Leaves a row of the cleaned picture in `samples`.
+simd fn Tile.clean_row<channels>(edit self, row: Size, amount: Amount, view: ProofOnly<View>) {
   require row >= first_row
   proved require @can_average(view, row), has_colors_around(@colors, view, row)
   claim has_results(@samples, view, row, amount)
 
   var levels: [Line; channels] = [[zeros; phases]; channels]
+
+  // Each parity gets its own copy of the code, in which the offsets are constants.
   if row % 2 == 0 {
-    @average_row(row, 0, edit levels, view)
+    @average(row, 0, edit levels, view)
   } else {
-    @average_row(row, 1, edit levels, view)
+    @average(row, 1, edit levels, view)
   }
 
   if amount != full_amount {
@@ -620,9 +627,8 @@ simd fn Tile.average<channels>(edit self, row: Size, amount: Amount, view: Proof
   lines.gather<channels>(packed, edit @samples)
 }
 
-// Three stacks cover a column of the search area and one more row. That row is below the area for
-// an even row, and above it for the odd row that follows, so the two use the same stacks.
-inline fn Tile.average_row<channels>(
+// Finds each pixel's weighted average. `parity` is 0 for an even row, and 1 for an odd one.
+inline fn Tile.average<channels>(
   self,
   row: Size,
   parity: Int,
@@ -637,6 +643,7 @@ inline fn Tile.average_row<channels>(
     }
   }
 
+  first_dy = -search_radius - parity  // The offset of the highest row in a column's stacks
   var phase: Size = 0
   while phase < phases {
     invariant every channel in 0..channels {
@@ -651,196 +658,35 @@ inline fn Tile.average_row<channels>(
     var sums: [[Sums; 2]; channels] = [[[0; lanes / 2]; 2]; channels]
     for column in 0..search_side {
       invariant every half in 0..2 {
-        has_added(totals, sums, group, half, column - search_radius, -search_radius - parity)
+        has_added(totals, sums, group, half, column - search_radius, first_dy)
       }
 
       dx = column - search_radius
-      for level in 0..3 {
-        dy = 4 * level - search_radius - parity
-        var weights = [zeros; 4]
-        for i in 0..4 {
+      for stack in 0..stacks_per_column {
+        dy = first_dy + stack * stack_height
+        var weights = [zeros; stack_height]
+        for i in 0..stack_height {
           invariant every done in 0..i { has_fine_weights(weights[done], group, dx, dy + done) }
 
           weights[i] = @weights_to(row, phase, dx, dy + i, cutoffs, scales, view)
         }
 
-        stacks = @stacks[(row / 2 + 2 * level - 1) % (kept_rows / 2)][phase + column]
+        stacks = @stacks[(row / 2 + 2 * stack - 1) % (kept_rows / 2)][phase + column]
         add_stacks<channels>(edit totals, edit sums, weights, stacks, group, proof_only((dx, dy)))
       }
 
-      proof ends_a_column(totals, sums, group, 0, dx, 12 - search_radius - parity)
-      proof ends_a_column(totals, sums, group, 1, dx, 12 - search_radius - parity)
+      proof ends_a_column(totals, sums, group, 0, dx, first_dy + stacked_rows)
+      proof ends_a_column(totals, sums, group, 1, dx, first_dy + stacked_rows)
     }
 
     for channel in 0..channels {
       invariant every done in 0..channel { has_averages(levels[done][phase], group, done) }
 
       levels[channel][phase] = rounded_averages(sums[channel], totals)
-      proof ends_the_area(
-        levels[channel][phase],
-        totals,
-        sums,
-        group,
-        -search_radius - parity,
-        channel,
-      )
+      proof ends_the_area(levels[channel][phase], totals, sums, group, first_dy, channel)
     }
 
     phase += 1
-  }
-}
-
-// Turns each average into a cleaned level, by scaling its change by the amount.
-simd fn Tile.blend<channels>(
-  self,
-  row: Size,
-  amount: Amount,
-  edit levels: [Line; channels],
-  view: ProofOnly<View>,
-) {
-  require row >= first_row
-  proved require @can_average(view, row), has_colors_around(@colors, view, row)
-  proved require every channel in 0..channels {
-    every phase in 0..phases {
-      has_averages(levels[channel][phase], Group { view, row, phase }, channel)
-    }
-  }
-
-  claim are_cleaned(levels, view, row, amount)
-
-  var phase: Size = 0
-  while phase < phases {
-    invariant every channel in 0..channels {
-      every other in 0..phases {
-        has_cleaned_or_averages(
-          levels[channel][other],
-          Group { view, row, phase: other },
-          amount,
-          channel,
-          other < phase,
-        )
-      }
-    }
-
-    spec group = Group { view, row, phase }
-    own = @colors[row % kept_rows][phase + search_radius]
-    proof has_its_levels(own, view, row, phase)
-
-    // A smaller amount stays between two levels that are both in range.
-    (darkest, brightest) = if amount > full_amount {
-      @ranges(row, phase, view)
-    } else {
-      (black, white)
-    }
-
-    for channel in 0..channels {
-      invariant every each in 0..channels {
-        every other in 0..phases {
-          has_cleaned_or_averages(
-            levels[each][other],
-            Group { view, row, phase: other },
-            amount,
-            each,
-            other < phase or (other == phase and each < channel),
-          )
-        }
-      }
-
-      (before, average) = (own.levels<channels>(channel), levels[channel][phase])
-      (low, high) = (darkest.levels<channels>(channel), brightest.levels<channels>(channel))
-      found = words(k => blend.blended(before[k], average[k], amount, low[k], high[k]))
-      prove has_cleaned(found, group, amount, channel) by {
-        blends_a_group(found, before, average, low, high, group, amount, channel)
-      }
-
-      levels[channel][phase] = found
-    }
-
-    phase += 1
-  }
-}
-
-// Returns the darkest and the brightest levels among each pixel and its look-alikes.
-inline fn Tile.ranges<channels>(
-  self,
-  row: Size,
-  phase: Size,
-  view: ProofOnly<View>,
-) -> (Colors, Colors) {
-  require row >= first_row, phase < phases
-  proved require @can_average(view, row), has_colors_around(@colors, view, row)
-  claim has_ranges(result.0, result.1, Group { view, row, phase }, search_area)
-
-  spec group = Group { view, row, phase }
-  (cutoffs, _) = @limits(row, phase, view)
-  own = @colors[row % kept_rows][phase + search_radius]
-  proof has_its_levels(own, view, row, phase)
-  var darkest = copy own, brightest = copy own
-  for column in 0..search_side {
-    invariant has_ranges(darkest, brightest, group, column * search_side)
-
-    for down in 0..search_side {
-      invariant has_ranges(darkest, brightest, group, column * search_side + down)
-
-      (dx, dy) = (column - search_radius, down - search_radius)
-      if dx == 0 and dy == 0 { continue }
-
-      // A pixel stands in for its unlike neighbors.
-      other = @colors[(row + dy) % kept_rows][phase + column]
-      proof has_its_levels(other, view, row + dy, phase + dx)
-      like = other.if_within<channels>(@distances_to(row, phase, dx, dy, view), cutoffs, own)
-      (darkest, brightest) = (darkest.darker<channels>(like), brightest.brighter<channels>(like))
-    }
-  }
-
-  (darkest, brightest)
-}
-
-// Keeps the pixels whose distances are below their cutoffs, and takes the others from `rest`.
-inline fn Colors.if_within<channels>(
-  self,
-  distances: Words,
-  cutoffs: Words,
-  rest: Colors,
-) -> Colors {
-  claim every channel in 0..channels {
-    every k in 0..lanes {
-      result.level(channels, channel, k)
-        == if distances[k] < cutoffs[k] {
-          @level(channels, channel, k)
-        } else {
-          rest.level(channels, channel, k)
-        }
-    }
-  }
-
-  Colors {
-    sum: if_less(distances, cutoffs, @sum, rest.sum),
-    red_and_green: if_less(distances, cutoffs, @red_and_green, rest.red_and_green),
-    twice_blue: if_less(distances, cutoffs, @twice_blue, rest.twice_blue),
-  }
-}
-
-// These two go channel by channel, so a color pixel's `sum` is no longer that of its levels.
-inline fn Colors.darker<channels>(self, other: Colors) -> Colors {
-  claim are_darker(result, self, other, channels)
-
-  (here, there) = (as_bytes(@red_and_green), as_bytes(other.red_and_green))
-  Colors {
-    sum: words(k => min(@sum[k], other.sum[k])),
-    red_and_green: as_words(bytes(k => min(here[k], there[k]))),
-    twice_blue: words(k => min(@twice_blue[k], other.twice_blue[k])),
-  }
-}
-
-inline fn Colors.brighter<channels>(self, other: Colors) -> Colors {
-  claim are_brighter(result, self, other, channels)
-
-  (here, there) = (as_bytes(@red_and_green), as_bytes(other.red_and_green))
-  Colors {
-    sum: words(k => max(@sum[k], other.sum[k])),
-    red_and_green: as_words(bytes(k => max(here[k], there[k]))),
-    twice_blue: words(k => max(@twice_blue[k], other.twice_blue[k])),
   }
 }
 
@@ -898,7 +744,7 @@ inline fn Tile.weights_to<channels>(
 inline fn add_stacks<channels>(
   edit totals: [Sums; 2],
   edit sums: [[Sums; 2]; channels],
-  weights: [Words; 4],
+  weights: [Words; stack_height],
   stacks: [[Bytes; 2]; channels],
   group: ProofOnly<Group>,
   first: ProofOnly<(Int, Int)>,
@@ -907,14 +753,14 @@ inline fn add_stacks<channels>(
   spec dy = first.1
   proved require -search_radius <= dx <= search_radius,
     has_stacks(stacks, group.view, group.row + dy + 3, group.phase + dx)
-  proved require every i in 0..4 { has_fine_weights(weights[i], group, dx, dy + i) }
+  proved require every i in 0..stack_height { has_fine_weights(weights[i], group, dx, dy + i) }
   proved require every half in 0..2 { has_added(totals, sums, group, half, dx, dy) }
-  claim every half in 0..2 { has_added(totals, sums, group, half, dx, dy + 4) }
+  claim every half in 0..2 { has_added(totals, sums, group, half, dx, dy + stack_height) }
 
   (upper, lower) = (pair_weights(weights[0], weights[1]), pair_weights(weights[2], weights[3]))
   for half in 0..2 {
     invariant every other in 0..2 {
-      has_added(totals, sums, group, other, dx, if other < half { dy + 4 } else { dy })
+      has_added(totals, sums, group, other, dx, if other < half { dy + stack_height } else { dy })
     }
 
     spec totals_before = totals
@@ -930,7 +776,7 @@ inline fn add_stacks<channels>(
             group,
             half,
             dx,
-            if other < channel { dy + 4 } else { dy },
+            if other < channel { dy + stack_height } else { dy },
             other,
           )
       }

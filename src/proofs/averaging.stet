@@ -229,8 +229,8 @@ proof fn ends_a_column(
     dx >= -search_radius,
     dy > search_radius,
     has_added(totals, sums, group, half, dx, dy)
-  require dy - 12 <= -search_radius
-  claim has_added(totals, sums, group, half, dx + 1, dy - 12)
+  require dy - stacked_rows <= -search_radius
+  claim has_added(totals, sums, group, half, dx + 1, dy - stacked_rows)
 }
 
 // Even the margin's levels have to be bytes, since two phases are packed into one word.

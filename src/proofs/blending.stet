@@ -23,35 +23,42 @@ proof fn has_its_levels(colors: Colors, view: View, row: Int, phase: Int) {
   }
 }
 
-spec fn are_darker(found: Colors, a: Colors, b: Colors, channels: Int) -> Bool {
-  every channel in 0..channels {
+spec fn Levels.level(self, channel: Int, k: Int) -> Int {
+  require 0 <= k < lanes
+
+  match channel {
+    0 => @first_two[k] % 256
+    1 => @first_two[k] / 256
+    else => @twice_third[k] / 2
+  }
+}
+
+spec fn are_darker(found: Levels, a: Levels, b: Levels) -> Bool {
+  every channel in 0..3 {
     every k in 0..lanes {
-      found.level(channels, channel, k)
-        == min(a.level(channels, channel, k), b.level(channels, channel, k))
+      found.level(channel, k) == min(a.level(channel, k), b.level(channel, k))
     }
   }
 }
 
-spec fn are_brighter(found: Colors, a: Colors, b: Colors, channels: Int) -> Bool {
-  every channel in 0..channels {
+spec fn are_brighter(found: Levels, a: Levels, b: Levels) -> Bool {
+  every channel in 0..3 {
     every k in 0..lanes {
-      found.level(channels, channel, k)
-        == max(a.level(channels, channel, k), b.level(channels, channel, k))
+      found.level(channel, k) == max(a.level(channel, k), b.level(channel, k))
     }
   }
 }
 
 // The ranges that take in each pixel's first `count` neighbors.
-spec fn has_ranges(darkest: Colors, brightest: Colors, group: Group, count: Int) -> Bool {
+spec fn has_ranges(darkest: Levels, brightest: Levels, group: Group, count: Int) -> Bool {
   opaque
 
-  channels = group.view.photo.channels
-  every channel in 0..channels {
+  every channel in 0..group.view.photo.channels {
     every k in 0..lanes {
       range = group.pixel(k).range(channel, count)
       if group.has(k) {
-        darkest.level(channels, channel, k) == range.darkest
-          and brightest.level(channels, channel, k) == range.brightest
+        darkest.level(channel, k) == range.darkest
+          and brightest.level(channel, k) == range.brightest
       }
     }
   }
