@@ -1,5 +1,5 @@
 # Notes
-README.md says what a patch, a search area, a square, a block and a band are.
+README.md defines the words that these rules use, such as patch, square, block and flat.
 
 ## Rules that must always hold
 1. A patch that differs from mine by more than the noise limit contributes nothing to my pixel,
@@ -33,8 +33,8 @@ README.md says what a patch, a search area, a square, a block and a band are.
 - A square's grain is the average of ten ways to pair its pixels. To be even, none of those may
   differ by over 35% more than another, and no pairs that are 6 pixels apart, across or down, may
   differ by less than 75% of the grain.
-- A band is measured if at least three of its squares, and a tenth of them, are in flat blocks. A
-  square with no grain doesn't count among its band's squares.
+- The first measure takes a band if at least three of its squares, and a tenth of them, are in flat
+  blocks. A square with no grain doesn't count among its band's squares.
 - A square is clipped in a channel if its brightness (its average level, rounded down) is less than
   its grain, or the two add up to more than 254. A band is measured as if its clipped squares
   weren't in it, even when its calm squares are counted, or with them if it can't be measured so.

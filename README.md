@@ -1,48 +1,66 @@
 # degrain
 
-Removes the grain from a low-light photo, and keeps its hair and fabric. It finds the photo's flat
-squares, and learns from them how grainy each brightness is. Then it averages each pixel with those
-nearby whose surroundings look alike.
+degrain is a command that removes the grain from a low-light photo, and keeps its hair and fabric.
+It finds the flat parts of the photo, and learns from them how grainy each brightness is. Then it
+averages each pixel with those nearby whose surroundings look alike.
 
-    stet build -o degrain
-    ./degrain photo.ppm cleaned.ppm removed.ppm
-    ./degrain photo.ppm cleaned.ppm removed.ppm --strength 80
-    ./degrain photo.ppm cleaned.ppm removed.ppm --amount 70
-    djpeg -pnm photo.jpg | ./degrain /dev/stdin cleaned.ppm removed.ppm
+## Cleaning a photo
+Build the command, and give it a photo and the names of its two results. This example runs from the
+project's top folder, on a little photo of striped cloth and a blue wall:
+
+    $ stet build -o degrain
+    $ ./degrain test/photos/cloth.ppm cleaned.ppm removed.ppm
+    brightness    red  green   blue
+         32-47    4.6    4.5      -
+        96-111      -      -    4.7
+
+The table gives the grain that was found at each brightness, as the average difference in levels
+between two pixels that should be equal. A `-` means that the channel wasn't measured there.
+
+cleaned.ppm is the photo without its grain. removed.ppm is mid-gray where nothing changed, and shows
+each change four times as large. It should look like plain grain. If you can make out the subject in
+it, try `--strength 80`. The strength is a percentage of the usual *noise limit*, which is how much
+two pixels' surroundings may differ and still look alike.
 
 The pictures are binary PPM (color) or PGM (gray), with 8 bits a sample, so convert a JPEG or a PNG
-first. The photo may be `/dev/stdin`, and one result may be `/dev/null`.
+first. One result may be `/dev/null`, and the photo may be `/dev/stdin`. If you have a photo.jpg and
+the converter djpeg, this cleans it:
+
+    djpeg -pnm photo.jpg | ./degrain /dev/stdin photo-cleaned.ppm /dev/null
 
 Results that exist already are replaced, unless the photo comes from a pipe, named or not. Nothing
 can tell which file feeds a pipe, so then the command writes nothing and exits with 2. `--replace`
 lifts that refusal and no other. With it, a piped photo's own file is your responsibility.
 
-removed.ppm is mid-gray where nothing changed, and shows each change four times as large. It should
-look like plain grain. If you can make out the subject in it, lower `--strength`, which is the noise
-limit as a percentage of the usual one.
-
-The command prints the grain that it found, as the average difference in levels between two pixels
-that should be equal:
-
-    brightness    red  green   blue
-         16-31    7.1    7.2      -
-         32-47    7.7    7.8    8.0
-
-It exits with 1 if a file can't be read or saved, and with 2 for a wrong command line. A
+The command exits with 1 if a file can't be read or saved, and with 2 for a wrong command line. A
 24-megapixel color photo takes about 0.2 s on four cores with AVX-512, and 27 MB of memory. From a
 pipe it has to be held whole, which takes about twice as long, and 145 MB.
 
-Some photos are measured wrongly. For those, use either of the next two options. Both work with
-`--strength` and with a piped photo.
+## The words that are used here
+The code and its tests use these words in the same way as this page.
+- A pixel's *patch* is the 3 by 3 pixels around it, and its *search area* is the 11 by 11. Its
+  *look-alikes* are the neighbors in that area whose patches are within the noise limit of its own.
+- Grain is measured on *squares* of 16 by 16, for each channel and each *band* of 16 levels of
+  brightness. A *block* is four squares, two by two.
+- A square is *even* in a channel if its pixels differ about equally in the ten ways that are
+  measured, and not much less in any way that's 6 apart. It has *detail* if some channel that has
+  grain is neither even nor clipped to black or white.
+- A square is *flat* in a channel if it has even grain there, and has no detail. A block is flat if
+  all four of its squares are.
+
+## Limits of the measure
+Some photos are measured wrongly. For those, use `--flat` or `--grain`, which the next two sections
+describe. Both work with `--strength` and with a piped photo.
 - **Detail can be taken for grain,** and is then smoothed away. That often shows as a jump in the
   table, but not always.
-  - Texture that's as random as grain, such as sand or a dense tangle of hair, can be. It's safe if
-    a plain area with well under half of its grain is a tenth of what has that brightness. Sand
-    that's little over twice as strong as the grain may be smoothed even beside a plain sky.
+  - Texture that's as random as grain, such as sand or a dense tangle of hair, can be mistaken. It's
+    safe if a plain area with well under half of its grain is a tenth of what has that brightness.
+  - Sand that's little over twice as strong as the grain may be smoothed even beside a plain sky.
   - Of 324 made-up knits, with stitches 3 to 20 pixels wide and at every 10 degrees, 23 are
-    mistaken, and 20 of those are 11 to 17 wide. Small polka dots often are too.
-  - So can a weave that's little stronger than the grain, and hair that's finer than a pixel. So can
-    wavy hair in a channel that's measured again, if in another it's as bright as something flat.
+    mistaken, and 20 of those are 11 to 17 wide. Small polka dots are often mistaken too.
+  - A weave that's little stronger than the grain can be mistaken, and so can hair that's finer than
+    a pixel. Wavy hair can be mistaken in a channel that's measured again (see rule 4 below), if in
+    another channel it's as bright as something flat.
 - **A calm area, such as a mat around the photo, can hide its band's grain.** It only has to be a
   tenth of what has that brightness, and the rest then stays grainy.
 - **Grain may not be found.** Banding or a steep slope can stop that, and so can a camera that has
@@ -60,8 +78,9 @@ numbers are whole pixels, and 0,0 is the top left. Repeat it to cover more brigh
         96-111    3.6
 
 Only the rectangles are measured, and any detail in them is taken for grain. Each has to lie within
-the photo, and hold a square of 22 by 22 whose corner is at multiples of 16. One that's 37 by 37
-always does. A wrong rectangle is refused with exit code 2.
+the photo, and hold a square along with the 6 pixels to its right and below. That's 22 by 22 pixels
+whose corner is at multiples of 16, and a rectangle of 37 by 37 always holds them. A wrong rectangle
+is refused with exit code 2.
 
 ## Giving the grain in a table
 `--grain TABLE` takes the grain from a saved copy of the printed table, which you may edit. The
@@ -111,19 +130,25 @@ unevenly: detail and the strongest specks are left alone first, while the calmes
 smoothed. `--amount` doesn't change who's averaged. It keeps the same share of whatever was taken
 out, grain and weave alike.
 
-A sample stops at the darkest or the brightest level among itself and the neighbors that look like
-it, which only holds it back above 100. So it never gets darker or brighter than everything around
-it, and an unlike speck nearby makes no difference. The removed picture goes by the result that's
-saved, and the table is the same at any amount. It works with every other option and with a piped
+A sample stops at the darkest or the brightest level among itself and its look-alikes, which only
+holds it back above 100. So it never gets darker or brighter than everything around it, and an
+unlike speck nearby makes no difference. The removed picture goes by the result that's saved, and
+the table is the same at any amount. `--amount` works with every other option and with a piped
 photo. Above 100 a run takes about a third longer. A wrong amount is refused with exit code 2.
 
 ## What's proved
-src/model.stet says what each cleaned level should be, and src/grain_model.stet says what the grain
-should be measured as. Neither is ever run. The fast code and the plain code are each proved to give
-those answers, for every picture. The numbers here are those of the rules in NOTES.md.
+The program has fast code, which the command runs, and a plain version that's easier to read. Each
+is proved to give the answers of a model, for every picture. The models are never run. All of
+these files are in src/:
 
-A pixel's *patch* is the 3 by 3 pixels around it, and its *search area* is the 11 by 11. Grain is
-measured on *squares* of 16 by 16, for each *band* of 16 levels of brightness.
+| The job | Its model | The plain version | The fast code |
+|-|-|-|-|
+| Measuring | grain_model.stet | flat.stet, noise.stet | survey.stet, fitting.stet |
+| Cleaning | model.stet | plain.stet | strips.stet, tile.stet |
+
+These rules are proved, and have the same numbers as in NOTES.md. src/filter_rules.stet states rules
+1, 2 and 9, and the end of src/grain_model.stet states 4 and 7. `stet prove` checks the proofs, and
+`stet test --scripts` runs the tests.
 
 1. At any amount, a neighbor whose patch differs by more than the noise limit contributes nothing to
    a pixel's result. Two pixels with the same limit and the same other neighbors get the same
@@ -134,22 +159,19 @@ measured on *squares* of 16 by 16, for each *band* of 16 levels of brightness.
 2. Every result lies between the darkest and the brightest values in its search area, at any amount.
 3. The fast filter gives exactly the plain filter's bytes, in strips of any height and at any
    amount.
-4. Without `--flat` or `--grain`, a band's grain is that of a square in that band, in a block of
-   four flat squares that all have grain in that channel. A square counts as flat if its pixels
-   differ about equally in the ten ways that are measured, and not much less in any way that's 6
-   apart. That has to hold in its own channel, and in each other that has grain and isn't clipped.
-   That doesn't prove that every plain area counts as flat, or that no detail does, and neither is
-   so.
+4. Without `--flat` or `--grain`, a band's grain is that of a square in that band, in a block that's
+   flat in that channel. That doesn't prove that every plain area counts as flat, or that no hair or
+   fabric does, and neither is so.
    - A square has no grain in a channel if more than four fifths of it is at its darkest level, or
      at its brightest. That holds with `--flat` too.
-   - If at least three of a band's flat squares, and a tenth of its squares, have less than half of
-     its grain, the first measure goes by them alone.
+   - A band's *calm* squares are those in flat blocks that have less than half of its grain. If
+     they're at least three, and a tenth of its squares, the first measure goes by them alone, once.
    - A brightness that wasn't measured gets a grain between those of the nearest that were.
    - Where a band can be measured without the squares that are clipped to black or white, its grain
      is that of a square that isn't clipped.
    - If one channel has no measured band and another has, the first is measured again. That only
-     uses squares that are also flat in another channel, in a band that was found there, and three
-     of them in one band are enough.
+     uses the squares of its flat blocks that are also flat in another channel, in a band that was
+     found there, and three of them in one band are enough.
    - With `--flat`, a band's grain is that of a square in that band that's within one rectangle. One
      such square is enough, unless it has no grain.
 5. Each level of the removed picture shows the difference between the photo's sample and the cleaned
@@ -189,14 +211,14 @@ measured on *squares* of 16 by 16, for each *band* of 16 levels of brightness.
   (test/same_bytes.stet).
 
 ## What's only tested
-- That a plain area's grain is found, even if another channel is clipped, that hair, fabric and
-  small lights aren't taken for grain, and how good the result is. The tests use made-up scenes with
-  known grain, at many sizes and angles, and no photos from a camera.
-- Reading the command line, which files are accepted, the results' headers and the printed table.
-- Reading a rectangle, a table or an amount, and which of them are refused.
-- That the amount never changes the printed table (rule 10).
-- That a piped photo's refusal comes before either save, and that `--replace` lifts it.
-- Reading a photo whole, and refusing a wrong file without reading all of it.
-- That each result's bytes reach the disk under its own name, whole or not at all.
+- Tests show that a plain area's grain is found, even if another channel is clipped, that hair,
+  fabric and small lights aren't taken for grain, and how good the result is. They use made-up
+  scenes with known grain, at many sizes and angles, and no photos from a camera.
+- They cover how the command line, a rectangle, a table and an amount are read, and which of those
+  and which files are refused. They also cover the results' headers and the printed table.
+- They show that the amount never changes the printed table, which is rule 10.
+- They show that a piped photo's refusal comes before either save, and that `--replace` lifts it.
+- They cover reading a photo whole, and refusing a wrong file without reading all of it.
+- They show that each result's bytes reach the disk under its own name, whole or not at all.
 
 Indexes and sums that aren't proved are checked at run time.
