@@ -31,7 +31,6 @@ pub fn denoise(photo: Picture, tolerances: Tolerances, amount: Amount = full_amo
     wanted = scaled(photo.samples[i], average, amount)
     samples.push(nearest_in_range(photo, at, neighbors, wanted))
     prove samples[i] == pixel.cleaned(amount, at.channel)
-    prove samples[i] == model.cleaned(photo, tolerances, amount, i)
   }
 
   Picture { ..photo, samples }

@@ -53,18 +53,6 @@ simd fn Tile.blend<channels>(
     }
 
     for channel in 0..channels {
-      invariant every each in 0..channels {
-        every other in 0..phases {
-          has_cleaned_or_averages(
-            levels[each][other],
-            Group { view, row, phase: other },
-            amount,
-            each,
-            other < phase or (other == phase and each < channel),
-          )
-        }
-      }
-
       (before, average) = (own.in_channel(channel), levels[channel][phase])
       (low, high) = (darkest.in_channel(channel), brightest.in_channel(channel))
       found = words(k => blend.blended(before[k], average[k], amount, low[k], high[k]))

@@ -36,6 +36,7 @@ pub proof fn mean_is_in_band(readings: [Reading], band: Int) {
   usable = usable_count(readings, band)
   claim if usable > 0 { brightness_sum(readings, band) / usable / band_width == band }
 
+  // Each brightness is in the band, so their sum is between the same multiple of its ends.
   sum_is_in_band(readings, band)
 }
 

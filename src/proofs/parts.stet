@@ -155,7 +155,10 @@ proof fn look_alikes_agree(a: Pixel, b: Pixel, channel: Int) {
         and a.level_of(dx, dy, channel) == b.level_of(dx, dy, channel)
     }
   } by {
+    // A neighbor's patch lies within the surroundings that the two pixels share.
     distances_agree(a, b, dx, dy)
+
+    // So does the neighbor itself.
     prove agree_at(a, b, dx, dy)
   }
 }
